@@ -1,0 +1,20 @@
+// A patron's suggestion, as it's saved.
+import server/store
+import /share/topics { Topic }
+
+// A form shows the message that follows each `where`.
+pub type Title = Text
+  where not it.is_blank() and it.char_count() <= 80, "Say what you'd like, in up to 80 characters."
+
+pub type Details = Text where it.char_count() <= 400, "Keep the details to 400 characters."
+
+// All that its author writes, and all that a voter reads.
+pub data Wording { title: Title, details: Details = "", topic: Topic = :other }
+
+pub data Suggestion { author_id: Text, wording: Wording, sent_at: Moment }
+
+pub data SuggestionIndexes { author: store.Index<Text> }
+
+pub SuggestionIndexes is store.Indexes<Text, Suggestion> {
+  fn add_keys(edit self, _id: Text, suggestion: Suggestion) { @author.add(suggestion.author_id) }
+}
