@@ -29,6 +29,8 @@ pub const store_options: saved_state.Options = saved_state.Options {
   members: members.Options {
     token_transport: :cookie,
     names: :confirmed_emails,
+    // People walk away from public computers. Once this has passed, their screen hides itself.
+    idle_timeout: 15m,
     // So that an admin who leaves can be removed by another.
     top_role: Role.admin.rank(),
   },

@@ -1,18 +1,68 @@
-// What the screens share.
+// The frame that goes around every screen.
+import avatar { Avatar }
+import icons { Icon }
+import router
+import widgets/dialog
+import widgets/toasts
+import ../../src/account { Me }
 import ./sign_in { SignInAgain }
 
-// Goes around every screen.
 pub view Layout(children: view()) {
+  live me = await Server.account.me_if_signed_in()
+
+  task live { await Server.follow_changes() }
+
   <title>"Every Suggestion Gets Seen"</title>
   if Server.session_ended { <SignInAgain/> }
 
-  // Put any header in here too. An invisible screen keeps its typing and its scroll position.
-  <div class.signed-out={Server.session_ended}>
-    <main class="flow narrow">children()</main>
+  // An invisible screen keeps its typing and its scroll position.
+  <div class="shell" class.signed-out={Server.session_ended}>
+    <header>
+      <a class="brand" href="/">
+        <Icon name={icons.library_big}/>
+        <span>"Every Suggestion Gets Seen"</span>
+      </a>
+      <Navigation me={@me}/>
+      if @me is some(me) { <AccountButtons me={me}/> }
+    </header>
+    <main class="flow">children()</main>
   </div>
+  <dialog.ConfirmDialog/>
+  <toasts.ToastList/>
 
   // The last title wins, and the screen's may be private.
   if Server.session_ended { <title>"Sign in again"</title> }
+}
+
+view Navigation(me: Me?) {
+  <nav aria-label="Main">
+    match me?.role {
+      none => <NavLink section=""><Icon name={icons.log_in}/>"Take part"</NavLink>
+      some(:patron) => {
+        <NavLink section=""><Icon name={icons.lightbulb}/>"Suggest"</NavLink>
+      }
+      some(:librarian | :admin) => {
+        <NavLink section="people"><Icon name={icons.users}/>"People"</NavLink>
+      }
+    }
+  </nav>
+}
+
+// `section` is the first segment of the screen's path.
+view NavLink(section: Str, children: view()) {
+  live is_current = (router.segments().first() else "") == section
+
+  <a href="/{section}" aria-current={if @is_current { "page" }}>
+    children()
+  </a>
+}
+
+// Signing out is never tucked into a menu, since the next person at the computer may be waiting.
+view AccountButtons(me: Me) {
+  <div class="row account">
+    <a href="/account" aria-label="Your account" title={me.name}><Avatar name={me.name}/></a>
+    <button on.click={Server.sign_out("/")}>"Sign out"</button>
+  </div>
 }
 
 // An input and its label. If what's typed is refused, Stet puts the reason after the label, inside

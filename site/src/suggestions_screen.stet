@@ -6,10 +6,8 @@ import ./layout { Field, Layout }
 view SuggestionsScreen() at "/" in Layout {
   live mine = await Server.suggestions.mine()
 
-  <header>
-    <h1>"Your suggestions"</h1>
-    <button on.click={Server.sign_out("/")}>"Sign out"</button>
-  </header>
+  <title>"Your suggestions"</title>
+  <h1>"Your suggestions"</h1>
   <form
     class="card"
     on.submit={
