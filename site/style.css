@@ -17,6 +17,7 @@ h1 { font-size: 1.9rem }
 .brand { font-family: var(--font-heading); font-size: 1.1rem }
 .account { flex-wrap: nowrap }
 .account a { text-decoration: none }
+.start-round { max-width: 46rem }
 .small-form { max-width: 28rem }
 
 .sign-in { width: 100%; max-width: 24rem; margin-inline: auto }

@@ -6,6 +6,7 @@ import ./account_mail
 import ./suggestions
 import ./people
 import ./reset
+import ./rounds
 import ./state { database }
 
 pub fn config() -> http.Config {
@@ -17,6 +18,7 @@ pub fn config() -> http.Config {
 // A file's add_routes serves its queries and mutations.
 pub fn add(edit router: backend.Router) {
   account.add_routes(edit router)
+  rounds.add_routes(edit router)
   suggestions.add_routes(edit router)
   people.add_routes(edit router)
   reset.add_routes(edit router)

@@ -6,6 +6,7 @@ import server/members
 import server/saved_state
 import server/store
 import ./roles { Role }
+import ./saved/round { Round, Stage }
 import ./saved/suggestion { Suggestion, SuggestionIndexes }
 
 // A form shows the message that follows each `where`.
@@ -18,6 +19,9 @@ pub type State {
 
   // By id, which puts the oldest first.
   pub suggestions: store.Table<Text, Suggestion, store.InMemory, SuggestionIndexes> = store.Table(),
+
+  // By number, counting from 1.
+  pub rounds: store.Table<Int, Round> = store.Table(),
 }
 
 pub State is store.Tables
@@ -34,4 +38,18 @@ pub const store_options: saved_state.Options = saved_state.Options {
     // So that an admin who leaves can be removed by another.
     top_role: Role.admin.rank(),
   },
+}
+
+// The latest round's number, or 0 before the first.
+pub fn State.latest_round(self) -> Int { @rounds.size() }
+
+pub fn State.may_start_round(self) -> Bool { @latest_round() == 0 }
+
+// A round ends by the clock, so no job has to run for answers to stop.
+pub fn State.is_open(self, number: Int, now: Moment) -> Bool {
+  @rounds.get(number) is some(round) and now < round.schedule.closes_at
+}
+
+pub fn State.stage(self, number: Int, now: Moment) -> Stage {
+  if @is_open(number, now) { :open } else { :ended }
 }

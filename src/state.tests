@@ -1,17 +1,26 @@
 // These tests break each rule in rules.stet on purpose. The mutations never do, so nothing else
 // would notice if a rule were weakened or removed.
+import ./saved/round { Minimum, Schedule }
 import ./saved/suggestion { Wording }
+
+const closing_time = Moment.epoch() + 1h
+
+fn spring(minimum: Minimum = 2, closes_at: Moment = closing_time) -> Round {
+  Round { schedule: Schedule { title: "Spring ideas", closes_at }, minimum, hand_size: 2 }
+}
 
 fn by(author_id: Str) -> Suggestion {
   Suggestion { author_id, wording: Wording { title: "A quiet row" }, sent_at: Moment.epoch() }
 }
 
-// Lee is a librarian, and everyone else is a patron. Ann has made one suggestion.
-fn is_allowed(user_id: Str, make_edit: fn(edit State)) -> Bool {
+// Lee is a librarian, and everyone else is a patron. Round 1 is open until `closing_time`, and Ann
+// has made one suggestion.
+fn is_allowed(user_id: Str, now: Moment = Moment.epoch(), make_edit: fn(edit State)) -> Bool {
   var before = State {}
+  before.rounds.insert(1, spring())
   before.suggestions.insert("waiting", by("ann"))
   role = if user_id == "lee" { Role.librarian } else { Role.patron }
-  var after = copy before, tx = saved_state.fake_tx(user_id, Moment.epoch(), role.rank())
+  var after = copy before, tx = saved_state.fake_tx(user_id, now, role.rank())
   make_edit(edit after)
   saved_state.run_rules(before, after, edit tx)
   tx.broken_rule is none
@@ -27,4 +36,21 @@ test "only its author writes or withdraws a suggestion" {
   expect not is_allowed("bo", db => db.suggestions.put("new", by("ann")))
   expect not is_allowed("bo", db => db.suggestions.put("waiting", by("bo")))
   expect not is_allowed("bo", db => db.suggestions.remove("waiting"))
+}
+
+test "only a librarian runs a round" {
+  extended = spring(closes_at: closing_time + 24h)
+  expect is_allowed("lee", db => db.rounds.put(1, extended))
+  expect not is_allowed("ann", db => db.rounds.put(1, extended))
+}
+
+test "rounds come one at a time, keep their minimum, and never reopen" {
+  expect not is_allowed("lee", db => db.rounds.put(2, spring()))
+  expect not is_allowed("lee", db => db.rounds.put(1, spring(minimum: 1)))
+  expect not is_allowed("lee", db => db.rounds.remove(1))
+  expect not is_allowed(
+    "lee",
+    closing_time,
+    db => db.rounds.put(1, spring(closes_at: closing_time + 24h)),
+  )
 }

@@ -3,8 +3,10 @@ import calls { CallError }
 import site
 import ./layout { Layout }
 import ./account_screen
+import ./home_screen
 import ./people_screen
 import ./reset_screens
+import ./round_screen
 import ./suggestions_screen
 import ./welcome { Welcome }
 

@@ -39,9 +39,10 @@ view Navigation(me: Me?) {
     match me?.role {
       none => <NavLink section=""><Icon name={icons.log_in}/>"Take part"</NavLink>
       some(:patron) => {
-        <NavLink section=""><Icon name={icons.lightbulb}/>"Suggest"</NavLink>
+        <NavLink section="suggestions"><Icon name={icons.lightbulb}/>"Suggest"</NavLink>
       }
       some(:librarian | :admin) => {
+        <NavLink section="round"><Icon name={icons.chart_bar}/>"Round"</NavLink>
         <NavLink section="people"><Icon name={icons.users}/>"People"</NavLink>
       }
     }

@@ -3,7 +3,7 @@ import ../../share/topics { Topic }
 import ../../src/suggestions
 import ./layout { Field, Layout }
 
-view SuggestionsScreen() at "/" in Layout {
+view SuggestionsScreen() at "/suggestions" in Layout {
   live mine = await Server.suggestions.mine()
 
   <title>"Your suggestions"</title>

@@ -1,0 +1,71 @@
+// The forms that start a round and change its name or its closing time.
+import editing { Draft }
+import locale
+import widgets/dialog
+import ../../src/rounds { RoundInfo }
+import ./layout { Field }
+
+pub view StartRoundForm() {
+  var closes_at = evening_in_two_weeks(Clock.now())
+
+  // allow(unchecked-edit): the closing time is only suggested, and the form replaces nothing.
+  <form class="card start-round" key={1} on.submit={await Server.rounds.start(form)}>
+    <h2>"Start a round"</h2>
+    <div class="columns">
+      <Field label="Name" name="title" placeholder="Spring ideas" required/>
+      <Field
+        label="Voting closes"
+        name="closes_at"
+        type="datetime-local"
+        value={@closes_at}
+        required
+      />
+    </div>
+    <div class="columns">
+      <NumberField label="Answers needed to rank" name="minimum" value="10" min="1" max="1000">
+        "Only yes and no count toward this. It can't be changed once the round starts."
+      </NumberField>
+      <NumberField label="Suggestions in a hand" name="hand_size" value="3" min="2" max="6">
+        "How many each patron is dealt at a time. They can always ask for more."
+      </NumberField>
+    </div>
+    <button class="primary">"Start the round"</button>
+  </form>
+}
+
+view NumberField(label: Str, children: view(), ...input) {
+  <div>
+    <label>
+      {label} <input type="number" aria-label={label} required .../> <small>children()</small>
+    </label>
+  </div>
+}
+
+// By the librarian's own clock, as a datetime-local field writes it.
+fn evening_in_two_weeks(now: Moment) -> Text {
+  day = locale.local_date(now)?.plus_days(14) else return ""
+  "{day}T18:00"
+}
+
+pub view ScheduleDialog(round: RoundInfo, on.close) {
+  var draft = Draft.of(round.schedule)
+
+  <dialog.Dialog aria-label="Change the round" on.close={on.close()}>
+    <form
+      edits={edit @draft}
+      key={round.number}
+      on.submit={
+        await Server.rounds.reschedule(round.number, form)
+        on.close()
+      }
+    >
+      <h2>"Change the round"</h2>
+      <Field label="Name" value={edit @draft.title} required/>
+      <Field label="Voting closes" type="datetime-local" value={edit @draft.closes_at} required/>
+      <footer>
+        <button type="button" on.click={on.close()}>"Cancel"</button>
+        <button class="primary">"Save"</button>
+      </footer>
+    </form>
+  </dialog.Dialog>
+}

@@ -1,0 +1,54 @@
+// The librarian's view of the latest round, from its start to its results.
+import locale
+import widgets/dialog
+import ../../src/rounds { RoundInfo }
+import ./layout { Layout }
+import ./round_forms { ScheduleDialog, StartRoundForm }
+
+view RoundScreen() at "/round" in Layout {
+  live latest = await Server.rounds.latest()
+
+  <title>"The round"</title>
+  if @latest is some(round) {
+    <RoundHeader round={round} key={round.number}/>
+  } else {
+    <hgroup>
+      <h1>"No round is open"</h1>
+      <p>"Start one, and then approve the suggestions that patrons will be dealt."</p>
+    </hgroup>
+    <StartRoundForm/>
+  }
+}
+
+view RoundHeader(round: RoundInfo) {
+  live closing_time = locale.date_time(round.schedule.closes_at)
+  var is_changing = false
+
+  fn end_early() {
+    is_sure = await dialog.confirm(
+      "End voting now?",
+      detail: "Nobody can answer after this, and the round can't be reopened.",
+      accept: "End voting",
+      is_destructive: true,
+    )
+    if is_sure { await Server.rounds.end_now(round.number) }
+  }
+
+  <header>
+    <hgroup>
+      <h1>{round.schedule.title}</h1>
+      if round.stage is :open {
+        <p class="status success">"Voting is open until {@closing_time}"</p>
+      } else {
+        <p class="status warning">"Voting ended on {@closing_time}"</p>
+      }
+    </hgroup>
+    if round.stage is :open {
+      <button on.click={@is_changing = true}>"Change name or date"</button>
+      <button on.click={await end_early()}>"End voting early"</button>
+    }
+  </header>
+  if @is_changing {
+    <ScheduleDialog round={round} on.close={@is_changing = false}/>
+  }
+}

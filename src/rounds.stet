@@ -1,0 +1,71 @@
+// Starting and ending rounds, which librarians do.
+import calls { Edit }
+import server/backend { Now, Staff, Tx }
+import ./saved/round { HandSize, Minimum, Round, Schedule, Stage }
+import ./state { State }
+
+const longest_round = 366 * 24h
+
+// What anyone who is signed in may know of a round.
+pub data RoundInfo { number: Int, schedule: Schedule, minimum: Int, hand_size: Int, stage: Stage }
+
+pub fn latest_info(db: State, now: Moment) -> RoundInfo? {
+  number = db.latest_round()
+  Round { schedule, minimum, hand_size } = try db.rounds.get(number)
+  RoundInfo { number, schedule, minimum, hand_size, stage: db.stage(number, now) }
+}
+
+export query latest(_: Staff, db: State, now: Now) -> RoundInfo? { latest_info(db, now) }
+
+export mutation start(
+  _: Staff,
+  edit db: State,
+  edit tx: Tx,
+  schedule: Schedule,
+  minimum: Minimum,
+  hand_size: HandSize,
+) {
+  if not db.may_start_round() {
+    fail calls.invalid("A round is already under way. Publish its results before starting another.")
+  }
+
+  check_closing_time(schedule.closes_at, tx.now)
+  db.rounds.insert(db.latest_round() + 1, Round { schedule, minimum, hand_size })
+}
+
+export mutation reschedule(
+  _: Staff,
+  edit db: State,
+  edit tx: Tx,
+  number: Int,
+  change: Edit<Schedule>,
+) -> Schedule {
+  var round = open_round(db, number, tx.now)
+  round.schedule = change.over(round.schedule)
+  check_closing_time(round.schedule.closes_at, tx.now)
+  db.rounds.put(number, round)
+  round.schedule
+}
+
+// The round is named, so that a screen that's out of date can't end a later one.
+export mutation end_now(_: Staff, edit db: State, edit tx: Tx, number: Int) {
+  var round = open_round(db, number, tx.now)
+  round.schedule.closes_at = tx.now
+  db.rounds.put(number, round)
+}
+
+fn open_round(db: State, number: Int, now: Moment) -> Round {
+  round = db.rounds.get(number) else fail calls.not_found("There's no such round.")
+  if not db.is_open(number, now) { fail calls.invalid("That round has already ended.") }
+  round
+}
+
+fn check_closing_time(closes_at: Moment, now: Moment) {
+  if closes_at <= now {
+    fail calls.invalid("That time has already passed. Choose a later one.", field: "closes_at")
+  }
+
+  if closes_at > now + longest_round {
+    fail calls.invalid("Choose a time within the next year.", field: "closes_at")
+  }
+}

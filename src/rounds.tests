@@ -1,0 +1,119 @@
+import test_tabs { css, open_blank_tab }
+import time
+import server/scenarios { TestClient, becomes_true, wait }
+import ./account { joined, sign_in_by_form, signed_in }
+import ./main { play }
+
+with scenarios
+
+// A scene starts just after 09:00 UTC on March 1, 2027.
+pub fn at(text: Str) -> Moment { time.parse("{text}:00Z") else panic("that isn't a time") }
+
+pub fn start_round(
+  librarian: TestClient,
+  minimum: Minimum = 2,
+  hand_size: HandSize = 3,
+  closes: Str = "2027-03-15T18:00",
+) {
+  schedule = Schedule { title: "Spring ideas", closes_at: at(closes) }
+  librarian.send(Server.rounds.start(schedule, minimum, hand_size))
+}
+
+fn latest_round(librarian: TestClient) -> RoundInfo {
+  librarian.send(Server.rounds.latest()) else panic("no round has started")
+}
+
+fn move_closing_time(librarian: TestClient, closes: Str) {
+  seen = latest_round(librarian).schedule
+  moved = Schedule { ..seen, closes_at: at(closes) }
+  _ = librarian.send(Server.rounds.reschedule(1, Edit.of(seen, moved)))
+}
+
+test "a round can't close in the past, or years from now" {
+  play(() => {
+    lee = signed_in("admin")
+    expect start_round(lee, closes: "2027-03-01T09:00") fails e
+      and e.message.contains("has already passed")
+    expect start_round(lee, closes: "2072-03-15T18:00") fails e
+      and e.message.contains("within the next year")
+    start_round(lee)
+    expect move_closing_time(lee, "2027-02-28T18:00") fails e
+      and e.message.contains("has already passed")
+  })
+}
+
+test "there's one round at a time" {
+  play(() => {
+    lee = signed_in("admin")
+    start_round(lee)
+    expect start_round(lee) fails e and e.message.contains("already under way")
+    lee.send(Server.rounds.end_now(1))
+    expect start_round(lee) fails e and e.message.contains("Publish its results")
+  })
+}
+
+test "a round that has ended can't be reopened" {
+  play(() => {
+    lee = signed_in("admin")
+    start_round(lee, closes: "2027-03-01T09:05")
+    if each(true, false) { wait(5m) } else { lee.send(Server.rounds.end_now(1)) }
+    expect latest_round(lee).stage is :ended
+    expect move_closing_time(lee, "2027-03-20T18:00") fails e
+      and e.message == "That round has already ended."
+    expect lee.send(Server.rounds.end_now(1)) fails e
+      and e.message == "That round has already ended."
+  })
+}
+
+test "a patron can't start or end a round" {
+  play(() => {
+    ann = joined("ann")
+    expect start_round(ann) fails e and e.kind is :forbidden
+    start_round(signed_in("admin"))
+    expect ann.send(Server.rounds.end_now(1)) fails e and e.kind is :forbidden
+  })
+}
+
+// ## Through the page
+
+test "a librarian starts a round by their own clock, moves its end, and ends it early"
+    with test_tabs {
+  play(() => {
+    lee = signed_in("admin")
+    tab = open_blank_tab()
+    tab.set_time_zone("America/Chicago")
+    tab.visit("/")
+    sign_in_by_form(tab, "admin", "a-password")
+    expect tab.address() == "/round" and tab.value("Voting closes") == "2027-03-15T18:00"
+    tab.type("Name", "Spring ideas")
+    tab.type("Answers needed to rank", "7")
+    tab.type("Suggestions in a hand", "4")
+    tab.click("Start the round")
+    round = latest_round(lee)
+    expect (round.minimum, round.hand_size) == (7, 4)
+    expect round.schedule.closes_at == at("2027-03-15T23:00")
+    expect tab.is_visible("Voting is open until Mar 15, 2027, 6:00 PM")
+
+    tab.click("Change name or date")
+    tab.type("Voting closes", "2027-02-20T17:30")
+    tab.click("Save")
+    expect tab.has_text(css("dialog"), "That time has already passed.")
+    tab.type("Voting closes", "2027-03-20T17:30")
+    tab.click("Save")
+    expect tab.is_visible("Voting is open until Mar 20, 2027, 5:30 PM")
+
+    tab.click("End voting early")
+    tab.click("End voting")
+    expect tab.is_visible("Voting ended on Mar 1, 2027, 3:00 AM")
+  })
+}
+
+test "an open screen shows that the closing time has come" with test_tabs {
+  play(() => {
+    lee = signed_in("admin")
+    start_round(lee, closes: "2027-03-01T09:01")
+    tab = lee.open_tab("/round")
+    expect becomes_true(70s, () => tab.is_visible("Voting ended on Mar 1, 2027, 9:01 AM"))
+    expect not tab.is_visible("End voting early")
+  })
+}

@@ -1,0 +1,16 @@
+// A round of voting, as it's saved.
+
+pub type RoundTitle = Text
+  where not it.is_blank() and it.char_count() <= 60, "Name the round, in up to 60 characters."
+
+pub type Minimum = Int where 1 <= it <= 1_000, "Choose a number from 1 to 1,000."
+pub type HandSize = Int where 2 <= it <= 6, "Choose a number from 2 to 6."
+
+// The part of a round that a librarian can change while it's open.
+pub data Schedule { title: RoundTitle, closes_at: Moment }
+
+// `minimum` is how many yes or no answers a suggestion needs to be ranked. It's fixed at the start,
+// so that nobody can tune it after seeing the scores.
+pub data Round { schedule: Schedule, minimum: Minimum, hand_size: HandSize }
+
+pub type Stage = open | ended
