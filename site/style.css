@@ -8,6 +8,7 @@
   --font-heading: "Iowan Old Style", "Palatino Linotype", Palatino, Charter, Georgia, serif;
   --desk: light-dark(#f6f2e9, #171613);
   --paper: light-dark(#fffdf7, #24221d);
+  --card-rule: light-dark(#dc9a90, #8a4a42);
 }
 
 body { background: var(--desk) }
@@ -19,6 +20,18 @@ h1 { font-size: 1.9rem }
 .account a { text-decoration: none }
 .start-round { max-width: 46rem }
 .small-form { max-width: 28rem }
+
+.cards { display: grid; grid-template-columns: repeat(auto-fill, minmax(min(19rem, 100%), 1fr)); gap: 1.25rem }
+
+/* What a librarian has written about a suggestion. */
+.note {
+  padding: 0.5rem 0.75rem;
+  border-inline-start: 3px solid var(--primary-text);
+  background: var(--muted);
+  font-size: 0.925rem;
+  white-space: pre-line;
+  overflow-wrap: anywhere;
+}
 
 .sign-in { width: 100%; max-width: 24rem; margin-inline: auto }
 .signed-out { visibility: hidden }

@@ -17,3 +17,14 @@ pub fn check_is_patron(rank: Int) {
 pub fn own_suggestions(db: State, user: User) -> List<(Text, Suggestion)> {
   db.suggestions.all_with_key(it => it.author, user.id).reversed().to_list()
 }
+
+// A patron who becomes a librarian may still have a suggestion waiting.
+pub fn suggestion_to_review(db: State, librarian_id: Str, id: Str) -> Suggestion {
+  saved =
+    db.suggestions.get(id) else fail calls.not_found("Its author has withdrawn that suggestion.")
+  if saved.author_id == librarian_id {
+    fail calls.forbidden("That's your own suggestion, so another librarian has to review it.")
+  }
+
+  saved
+}

@@ -6,6 +6,7 @@ import ./account_mail
 import ./suggestions
 import ./people
 import ./reset
+import ./review
 import ./rounds
 import ./state { database }
 
@@ -18,6 +19,7 @@ pub fn config() -> http.Config {
 // A file's add_routes serves its queries and mutations.
 pub fn add(edit router: backend.Router) {
   account.add_routes(edit router)
+  review.add_routes(edit router)
   rounds.add_routes(edit router)
   suggestions.add_routes(edit router)
   people.add_routes(edit router)

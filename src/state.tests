@@ -1,7 +1,7 @@
 // These tests break each rule in rules.stet on purpose. The mutations never do, so nothing else
 // would notice if a rule were weakened or removed.
 import ./saved/round { Minimum, Schedule }
-import ./saved/suggestion { Wording }
+import ./saved/suggestion { Status, Wording }
 
 const closing_time = Moment.epoch() + 1h
 
@@ -9,16 +9,22 @@ fn spring(minimum: Minimum = 2, closes_at: Moment = closing_time) -> Round {
   Round { schedule: Schedule { title: "Spring ideas", closes_at }, minimum, hand_size: 2 }
 }
 
-fn by(author_id: Str) -> Suggestion {
-  Suggestion { author_id, wording: Wording { title: "A quiet row" }, sent_at: Moment.epoch() }
+fn by(author_id: Str, status: Status = :waiting) -> Suggestion {
+  Suggestion {
+    author_id,
+    wording: Wording { title: "A quiet row" },
+    sent_at: Moment.epoch(),
+    status,
+  }
 }
 
 // Lee is a librarian, and everyone else is a patron. Round 1 is open until `closing_time`, and Ann
-// has made one suggestion.
+// has one suggestion waiting and one approved.
 fn is_allowed(user_id: Str, now: Moment = Moment.epoch(), make_edit: fn(edit State)) -> Bool {
   var before = State {}
   before.rounds.insert(1, spring())
   before.suggestions.insert("waiting", by("ann"))
+  before.suggestions.insert("approved", by("ann", :approved(1)))
   role = if user_id == "lee" { Role.librarian } else { Role.patron }
   var after = copy before, tx = saved_state.fake_tx(user_id, now, role.rank())
   make_edit(edit after)
@@ -35,7 +41,27 @@ test "only its author writes or withdraws a suggestion" {
   expect is_allowed("ann", db => db.suggestions.put("new", by("ann")))
   expect not is_allowed("bo", db => db.suggestions.put("new", by("ann")))
   expect not is_allowed("bo", db => db.suggestions.put("waiting", by("bo")))
-  expect not is_allowed("bo", db => db.suggestions.remove("waiting"))
+  expect not is_allowed(each("bo", "lee"), db => db.suggestions.remove("waiting"))
+  expect is_allowed("ann", db => reword(edit db, "waiting"))
+  expect not is_allowed(each("bo", "lee"), db => reword(edit db, "waiting"))
+}
+
+fn reword(edit db: State, id: Str) {
+  _ = db.suggestions.update(id, suggestion => { suggestion.wording.title = "A loud row" })
+}
+
+test "only a librarian reviews a suggestion, and never their own" {
+  status: Status = each(:approved(1), :declined("No room."))
+  expect is_allowed("lee", db => db.suggestions.put("waiting", by("ann", status)))
+  expect not is_allowed(each("ann", "bo"), db => db.suggestions.put("waiting", by("ann", status)))
+  expect not is_allowed("ann", db => db.suggestions.put("new", by("ann", status)))
+  expect not is_allowed("lee", db => db.suggestions.put("new", by("lee", status)))
+}
+
+test "an approved suggestion is never reworded or deleted" {
+  expect not is_allowed("ann", db => reword(edit db, "approved"))
+  expect not is_allowed("ann", db => db.suggestions.remove("approved"))
+  expect not is_allowed(each("ann", "lee"), db => db.suggestions.put("approved", by("ann")))
 }
 
 test "only a librarian runs a round" {

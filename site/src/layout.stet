@@ -5,6 +5,7 @@ import router
 import widgets/dialog
 import widgets/toasts
 import ../../src/account { Me }
+import ../../src/review
 import ./sign_in { SignInAgain }
 
 pub view Layout(children: view()) {
@@ -43,10 +44,17 @@ view Navigation(me: Me?) {
       }
       some(:librarian | :admin) => {
         <NavLink section="round"><Icon name={icons.chart_bar}/>"Round"</NavLink>
+        <NavLink section="review"><Icon name={icons.inbox}/>"Review"<WaitingCount/></NavLink>
         <NavLink section="people"><Icon name={icons.users}/>"People"</NavLink>
       }
     }
   </nav>
+}
+
+view WaitingCount() {
+  live count = Server.review.waiting_count()
+
+  if @count is some(count) and count > 0 { <span class="badge primary">"{count}"</span> }
 }
 
 // `section` is the first segment of the screen's path.

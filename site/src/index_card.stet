@@ -1,0 +1,25 @@
+// A suggestion, drawn as a card from a library's catalog.
+import icons { Icon }
+import ../../share/topics { Topic }
+import ../../src/saved/suggestion { Wording }
+
+// `children` goes at the foot of the card.
+pub view IndexCard(wording: Wording, children: view(), ...article) {
+  <article class="index-card" aria-label={wording.title} ...>
+    <p class="topic"><TopicIcon topic={wording.topic}/>{wording.topic.label}</p>
+    <h3>{wording.title}</h3>
+    <p class="details">{wording.details}</p>
+    children()
+  </article>
+}
+
+view TopicIcon(topic: Topic) {
+  match topic {
+    :sessions => <Icon name={icons.clock}/>
+    :space => <Icon name={icons.armchair}/>
+    :equipment => <Icon name={icons.monitor}/>
+    :printing => <Icon name={icons.printer}/>
+    :help => <Icon name={icons.hand_helping}/>
+    :other => <Icon name={icons.lightbulb}/>
+  }
+}

@@ -1,0 +1,26 @@
+// Asks a librarian why a suggestion won't be voted on.
+import widgets/dialog
+import ../../src/saved/suggestion { Reason }
+
+// `title` is the suggestion's, and `verb` labels the button.
+pub view ReasonDialog(title: Str, verb: Str, on.give: Reason, on.close) {
+  <dialog.Dialog aria-label="{verb} this suggestion" on.close={on.close()}>
+    <form
+      on.submit={
+        await on.give(form)
+        on.close()
+      }
+    >
+      <h2>"{verb} “{title}”?"</h2>
+      <label>
+        "Reason"
+        <textarea name="value" aria-label="Reason" rows="3" required autofocus></textarea>
+        <small>"Only the patron who suggested it and other librarians will read this."</small>
+      </label>
+      <footer>
+        <button type="button" on.click={on.close()}>"Cancel"</button>
+        <button class="danger">{verb}</button>
+      </footer>
+    </form>
+  </dialog.Dialog>
+}

@@ -1,0 +1,90 @@
+import test_tabs { css }
+import server/scenarios { TestClient, becomes_true, wait }
+import ./account { joined, signed_in }
+import ./main { play }
+import ./people { invited }
+import ./rounds { start_round }
+import ./saved/suggestion { Title }
+import ./suggestions { suggest }
+
+with scenarios
+
+// What a librarian sees of a suggestion that's waiting.
+pub fn as_sent(id: Str, title: Title) -> Seen<Proposal> {
+  Seen.of(Proposal { id, wording: Wording { title }, status: :waiting })
+}
+
+// Has a patron make a suggestion and a librarian approve it, and returns its id.
+pub fn approved(librarian: TestClient, author: TestClient, title: Title) -> Text {
+  id = suggest(author, title)
+  librarian.send(Server.review.approve(as_sent(id, title)))
+  id
+}
+
+test "a suggestion is approved only while a round is open" {
+  play(() => {
+    (lee, ann) = (signed_in("admin"), joined("ann"))
+    expect approved(lee, ann, "Too early") fails e and e.message.contains("No round is open")
+    start_round(lee, closes: "2027-03-01T09:05")
+    _ = approved(lee, ann, "In time")
+    wait(5m)
+    expect approved(lee, ann, "Too late") fails e and e.message.contains("No round is open")
+    expect lee.send(Server.review.waiting_count()) == 2
+  })
+}
+
+test "of two librarians who decide on one suggestion, the second is told" {
+  play(() => {
+    (lee, (max, _), ann) = (signed_in("admin"), invited("max", :librarian), joined("ann"))
+    start_round(lee)
+    first = as_sent(approved(lee, ann, "A quiet row"), "A quiet row")
+    expect max.send(Server.review.decline(first, "No room.")) fails e
+      and e.message.contains("already approved")
+
+    second = as_sent(suggest(ann, "Free coffee"), "Free coffee")
+    max.send(Server.review.decline(second, "No drinks near the computers."))
+    expect lee.send(Server.review.approve(second)) fails e and e.code == "changed_elsewhere"
+  })
+}
+
+test "nobody reviews their own suggestion, even once they've become a librarian" {
+  play(() => {
+    (lee, (ann, ann_id)) = (signed_in("admin"), invited("ann"))
+    start_round(lee)
+    approving = Server.review.approve(as_sent(suggest(ann, "A quiet row"), "A quiet row"))
+    expect ann.send(approving) fails e and e.kind is :forbidden
+    lee.send(Server.people.set_role(ann_id, :librarian))
+    expect signed_in("ann").send(approving) fails e and e.message.contains("your own")
+  })
+}
+
+// ## Through the page
+
+test "a librarian works through the queue, oldest first, and can change their mind" with test_tabs {
+  play(() => {
+    (lee, ann, bo) = (signed_in("admin"), joined("ann"), joined("bo"))
+    _ = (suggest(bo, "Free coffee"), suggest(ann, "A quiet row"), suggest(bo, "Longer sessions"))
+    tab = lee.open_tab("/review")
+    expect tab.texts(css("h3")) == ["Free coffee", "A quiet row", "Longer sessions"]
+    expect tab.texts(css(".byline")).map(text => Text(text.cut(',').0))
+      == ["From bo", "From ann", "From bo"]
+    expect tab.texts(css("nav .badge")) == ["3"] and tab.is_disabled("Approve A quiet row")
+
+    start_round(lee)
+    expect becomes_true(5s, () => not tab.is_disabled("Approve A quiet row"))
+    wait(1s)
+    tab.click("Approve A quiet row")
+    wait(1s)
+    tab.click("Decline Free coffee")
+    tab.type("Reason", "No drinks near the computers.")
+    tab.click(css("dialog .danger"))
+    expect tab.texts(css("h3")) == ["Longer sessions"]
+    expect tab.is_visible("Waiting (1)") and tab.texts(css("nav .badge")) == ["1"]
+
+    wait(1s)
+    tab.click("Declined")
+    expect tab.texts(css(".note")) == ["Declined: No drinks near the computers."]
+    tab.click("Approve Free coffee")
+    expect tab.is_visible("Nothing has been declined.")
+  })
+}
