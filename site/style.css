@@ -22,6 +22,11 @@ h1 { font-size: 1.9rem }
 .small-form { max-width: 28rem }
 
 .cards { display: grid; grid-template-columns: repeat(auto-fill, minmax(min(19rem, 100%), 1fr)); gap: 1.25rem }
+.beside-form { display: grid; grid-template-columns: 24rem minmax(0, 1fr); gap: 2rem; align-items: start }
+
+@media (max-width: 52rem) {
+  .beside-form { grid-template-columns: minmax(0, 1fr) }
+}
 
 /* What a librarian has written about a suggestion. */
 .note {

@@ -18,6 +18,17 @@ pub fn own_suggestions(db: State, user: User) -> List<(Text, Suggestion)> {
   db.suggestions.all_with_key(it => it.author, user.id).reversed().to_list()
 }
 
+// For its author to reword or withdraw. Anyone else is told nothing about it.
+pub fn suggestion_to_change(db: State, author_id: Str, id: Str) -> Suggestion {
+  saved = db.suggestions.get(id) else fail calls.not_found("That suggestion has been deleted.")
+  if saved.author_id != author_id { fail calls.not_found("That suggestion has been deleted.") }
+  if saved.was_approved() {
+    fail calls.forbidden("That suggestion has been put to the vote, so it can't be changed.")
+  }
+
+  saved
+}
+
 // A patron who becomes a librarian may still have a suggestion waiting.
 pub fn suggestion_to_review(db: State, librarian_id: Str, id: Str) -> Suggestion {
   saved =

@@ -1,20 +1,71 @@
-// A patron's own suggestions.
-import server/backend { Tx, User }
+// A patron's own suggestions: making one, rewording it, withdrawing it, and following it.
+import calls { Edit, Seen }
+import server/backend { Now, Tx, User }
 import ./access
 import ./saved/suggestion { Suggestion, Wording }
 import ./state { State }
 
-pub data OwnSuggestion { key id: Text, wording: Wording, sent_at: Moment }
+// So that one person can't bury the librarian's queue.
+const most_waiting = 5
 
-export query mine(user: User, db: State) -> List<OwnSuggestion> {
-  access.own_suggestions(db, user)
-    .map(((id, saved)) => OwnSuggestion { id, wording: saved.wording, sent_at: saved.sent_at })
+// How far a suggestion has got. None of this tells its author a score that isn't published.
+pub type Progress = waiting | declined(reason: Text) | in_voting | awaiting_results
+
+pub data OwnSuggestion { key id: Text, wording: Wording, progress: Progress }
+
+export query mine(user: User, db: State, now: Now) -> List<OwnSuggestion> {
+  access.own_suggestions(db, user).map(((id, saved)) => describe(db, id, saved, now))
+}
+
+fn describe(db: State, id: Str, saved: Suggestion, now: Moment) -> OwnSuggestion {
+  progress: Progress = match saved.status {
+    :waiting => :waiting
+    :declined(reason) => :declined(reason)
+    :approved(number) => if db.is_open(number, now) { :in_voting } else { :awaiting_results }
+  }
+
+  OwnSuggestion { id, wording: saved.wording, progress }
 }
 
 // Returns the new suggestion's id.
 export mutation send(edit db: State, edit tx: Tx, wording: Wording) -> Text {
   access.check_is_patron(tx.role)
+  check_has_room(db, tx.user_id)
   id = tx.new_id()
   db.suggestions.insert(id, Suggestion { author_id: tx.user_id, wording, sent_at: tx.now })
   id
+}
+
+// A suggestion that was declined goes to the back of the queue. One that's waiting keeps its place.
+export mutation reword(edit db: State, edit tx: Tx, id: Text, change: Edit<Wording>) -> Wording {
+  access.check_is_patron(tx.role)
+  var saved = access.suggestion_to_change(db, tx.user_id, id)
+  wording = change.over(saved.wording)
+  if saved.status is :declined(_) {
+    if wording == saved.wording {
+      fail calls.invalid("Change something before you send it again.")
+    }
+
+    check_has_room(db, tx.user_id)
+    saved.sent_at = tx.now
+  }
+
+  db.suggestions.put(id, Suggestion { ..saved, wording, status: :waiting })
+  wording
+}
+
+export mutation withdraw(edit db: State, edit tx: Tx, seen: Seen<OwnSuggestion>) {
+  id = seen.value.id
+  saved = access.suggestion_to_change(db, tx.user_id, id)
+  seen.check_unchanged(describe(db, id, saved, tx.now))
+  db.suggestions.remove(id)
+}
+
+fn check_has_room(db: State, author_id: Str) {
+  own = db.suggestions.all_with_key(it => it.author, author_id).values()
+  if own.count(saved => saved.status is :waiting) >= most_waiting {
+    fail calls.invalid(
+      "You already have {most_waiting} suggestions waiting. You can send more once a librarian has read them."
+    )
+  }
 }

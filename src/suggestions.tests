@@ -1,7 +1,9 @@
 import test_tabs { css, open_tab }
-import server/scenarios { TestClient, anonymous, kill, start }
+import server/scenarios { TestClient, anonymous, becomes_true, kill, start, wait }
 import ./account { join_by_form, joined, signed_in }
 import ./main { play }
+import ./review { approved, as_sent }
+import ./rounds { start_round }
 import ./saved/suggestion { Title }
 
 with scenarios
@@ -30,6 +32,52 @@ test "only a patron can make a suggestion" {
   })
 }
 
+fn reword_as(patron: TestClient, id: Str, old_title: Title, title: Title) {
+  _ = patron.send(
+    Server.suggestions.reword(id, Edit.of(Wording { title: old_title }, Wording { title }))
+  )
+}
+
+test "only its author changes a suggestion, and only until it's approved" {
+  play(() => {
+    (lee, ann, bo) = (signed_in("admin"), joined("ann"), joined("bo"))
+    start_round(lee)
+    id = suggest(ann, "A quiet row")
+    withdrawing = Server.suggestions.withdraw(Seen.of(ann.send(Server.suggestions.mine())[0]))
+    expect reword_as(bo, id, "A quiet row", "A loud row") fails e and e.kind is :not_found
+    expect bo.send(withdrawing) fails e and e.kind is :not_found
+
+    lee.send(Server.review.approve(as_sent(id, "A quiet row")))
+    expect reword_as(ann, id, "A quiet row", "A loud row") fails e
+      and e.message.contains("put to the vote")
+    expect ann.send(withdrawing) fails e and e.message.contains("put to the vote")
+  })
+}
+
+test "words that a librarian hasn't read can't be approved" {
+  play(() => {
+    (lee, ann) = (signed_in("admin"), joined("ann"))
+    start_round(lee)
+    id = suggest(ann, "A quiet row")
+    reword_as(ann, id, "A quiet row", "A loud row")
+    expect lee.send(Server.review.approve(as_sent(id, "A quiet row"))) fails e
+      and e.code == "changed_elsewhere"
+  })
+}
+
+test "a patron can have five suggestions waiting, counting any that they send again" {
+  play(() => {
+    (lee, ann) = (signed_in("admin"), joined("ann"))
+    first = suggest(ann, "Idea 1")
+    for number in 2..=5 { _ = suggest(ann, "Idea {number}") }
+    expect suggest(ann, "Idea 6") fails e and e.message.contains("5 suggestions waiting")
+    lee.send(Server.review.decline(as_sent(first, "Idea 1"), "Too vague."))
+    _ = suggest(ann, "Idea 6")
+    expect reword_as(ann, first, "Idea 1", "Clearer") fails e
+      and e.message.contains("5 suggestions waiting")
+  })
+}
+
 // ## Through the page
 
 test "a patron sees their own suggestions, newest first" with test_tabs {
@@ -44,5 +92,52 @@ test "a patron sees their own suggestions, newest first" with test_tabs {
 
     expect tab.texts(css("h3")) == ["Longer sessions", "A quiet row"]
     expect tab.value("Your suggestion") == ""
+  })
+}
+
+test "a mistake is explained, and what was typed stays" with test_tabs {
+  play(() => {
+    tab = joined("ann").open_tab("/suggestions")
+    tab.type("Your suggestion", "x".repeat(81))
+    tab.click("Send to the librarian")
+    expect tab.is_visible("Say what you'd like, in up to 80 characters.")
+    expect tab.value("Your suggestion").size == 81
+  })
+}
+
+test "a patron reads why they were declined, tries again, and follows it to the vote"
+    with test_tabs {
+  play(() => {
+    (lee, ann) = (signed_in("admin"), joined("ann"))
+    start_round(lee)
+    id = suggest(ann, "Quiet")
+    lee.send(Server.review.decline(as_sent(id, "Quiet"), "Where?"))
+    tab = ann.open_tab("/suggestions")
+    expect tab.is_visible("Declined") and tab.is_visible("The librarian says: Where?")
+
+    tab.click("Reword Quiet")
+    tab.click("Send again")
+    expect tab.is_visible("Change something before you send it again.")
+    wait(1s)
+    tab.type(css("dialog input"), "A quiet row")
+    tab.click("Send again")
+    expect tab.is_visible("Waiting for a librarian")
+
+    lee.send(Server.review.approve(as_sent(id, "A quiet row")))
+    expect becomes_true(5s, () => tab.has_text(css("article"), "Being voted on"))
+    expect not tab.is_visible("Reword A quiet row")
+    lee.send(Server.rounds.end_now(1))
+    expect becomes_true(5s, () => tab.has_text(css("article"), "Voting has ended"))
+  })
+}
+
+test "a patron deletes a suggestion that's waiting" with test_tabs {
+  play(() => {
+    ann = joined("ann")
+    _ = (suggest(ann, "A quiet row"), suggest(ann, "Free coffee"))
+    tab = ann.open_tab("/suggestions")
+    tab.click("Delete Free coffee")
+    tab.click(css("dialog .danger"))
+    expect tab.texts(css("h3")) == ["A quiet row"]
   })
 }

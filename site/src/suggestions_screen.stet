@@ -1,29 +1,73 @@
 // A patron's own suggestions, and the form for a new one.
-import ../../share/topics { Topic }
-import ../../src/suggestions
-import ./layout { Field, Layout }
+import calls
+import widgets/dialog
+import ../../src/suggestions { OwnSuggestion, Progress }
+import ./index_card { IndexCard }
+import ./layout { Layout }
+import ./suggestion_forms { NewSuggestionForm, RewordDialog }
 
 view SuggestionsScreen() at "/suggestions" in Layout {
   live mine = await Server.suggestions.mine()
 
   <title>"Your suggestions"</title>
-  <h1>"Your suggestions"</h1>
-  <form
-    class="card"
-    on.submit={
-      _ = await Server.suggestions.send(form)
-      form.reset()
+  <hgroup>
+    <h1>"What would make the computers better?"</h1>
+    <p>"It's never too late in a round. New suggestions are dealt first until they catch up."</p>
+  </hgroup>
+  <div class="beside-form">
+    <NewSuggestionForm/>
+    <div class="stack" role="region" aria-label="Your suggestions" tabindex="-1">
+      if @mine.is_empty() {
+        <p class="empty">
+          "Your suggestions will be here, so that you can see how each is getting on."
+        </p>
+      }
+      for suggestion in @mine { <OwnCard suggestion={suggestion}/> }
+    </div>
+  </div>
+}
+
+view OwnCard(suggestion: OwnSuggestion) {
+  live title = suggestion.wording.title
+  live decision = calls.deciding_on(suggestion)
+  var is_rewording = false
+
+  fn withdraw() {
+    if await dialog.confirm("Delete “{@title}”?", accept: "Delete", is_destructive: true) {
+      await Server.suggestions.withdraw(@decision.seen)
     }
-  >
-    <Field label="Your suggestion" name="title" required/>
-    <label>"Why would it help?" <textarea name="details"></textarea></label>
-    <label>
-      "Topic"
-      <select name="topic" value="other">
-        for topic in Topic.all { <option value={topic.name}>{topic.label}</option> }
-      </select>
-    </label>
-    <button class="primary">"Send to the librarian"</button>
-  </form>
-  for suggestion in @mine { <h3>{suggestion.wording.title}</h3> }
+  }
+
+  <IndexCard wording={suggestion.wording}>
+    if suggestion.progress is :declined(reason) {
+      <p class="note"><strong>"The librarian says: "</strong>{reason}</p>
+    }
+    <div class="row">
+      <ProgressLine progress={suggestion.progress}/>
+      if suggestion.progress is :waiting | :declined(_) {
+        <button
+          class="ghost small end"
+          aria-label="Reword {@title}"
+          on.click={@is_rewording = true}
+        >
+          "Reword"
+        </button>
+        <button class="ghost small" aria-label="Delete {@title}" on.click={await withdraw()}>
+          "Delete"
+        </button>
+      }
+    </div>
+  </IndexCard>
+  if @is_rewording {
+    <RewordDialog suggestion={suggestion} on.close={@is_rewording = false}/>
+  }
+}
+
+view ProgressLine(progress: Progress) {
+  match progress {
+    :waiting => <p class="status warning">"Waiting for a librarian"</p>
+    :declined(_) => <p class="status danger">"Declined"</p>
+    :in_voting => <p class="status success">"Being voted on"</p>
+    :awaiting_results => <p class="status">"Voting has ended, and the results are on their way"</p>
+  }
 }
