@@ -39,3 +39,22 @@ pub fn suggestion_to_review(db: State, librarian_id: Str, id: Str) -> Suggestion
 
   saved
 }
+
+// Returns the round that the patron's answer would count in, if they may give one.
+pub fn round_to_answer_in(db: State, patron_id: Str, id: Str, now: Moment) -> Int {
+  // This comes first, so that guessing at ids tells a patron nothing.
+  if not db.cards.has((patron_id, id)) {
+    fail calls.not_found("That suggestion wasn't dealt to you.")
+  }
+
+  if db.has_answered(patron_id, id) {
+    fail calls.invalid("You've already answered that one, and your first answer stands.")
+  }
+
+  number = db.round_of(id) else fail calls.invalid("A librarian has taken that one out of voting.")
+  if not db.is_open(number, now) {
+    fail calls.invalid("Voting has ended for this round, so that answer wasn't counted.")
+  }
+
+  number
+}

@@ -4,6 +4,7 @@ import server/http
 import ./account
 import ./account_mail
 import ./suggestions
+import ./voting
 import ./people
 import ./reset
 import ./review
@@ -24,6 +25,7 @@ pub fn add(edit router: backend.Router) {
   suggestions.add_routes(edit router)
   people.add_routes(edit router)
   reset.add_routes(edit router)
+  voting.add_routes(edit router)
   backend.add_sign_out(edit router, database)
   router.background(() => account_mail.send_codes(database))
   router.background(() => account_mail.send_links(database))

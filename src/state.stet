@@ -1,11 +1,15 @@
 // What the server saves. The rows' types are in saved/, and rules.stet says how they may change.
 // Rows are held in memory, and each change is synced to a log on disk before the reply is sent.
+part ballots
 part rules
 
+import server/backend { User }
 import server/members
+import server/private_rows { Private }
 import server/saved_state
 import server/store
 import ./roles { Role }
+import ./saved/card { Answer, Ballot, BallotIndexes, Card, CardIndexes, CardKey }
 import ./saved/round { Round, Stage }
 import ./saved/suggestion { Suggestion, SuggestionIndexes }
 
@@ -22,6 +26,12 @@ pub type State {
 
   // By number, counting from 1.
   pub rounds: store.Table<Int, Round> = store.Table(),
+
+  // Every suggestion that each patron has been dealt.
+  pub cards: store.Table<CardKey, Card, store.InMemory, CardIndexes> = store.Table(),
+
+  // Their answers, which other modules reach only through ballots.stet.
+  ballots: store.Table<CardKey, Private<Ballot>, store.InMemory, BallotIndexes> = store.Table(),
 }
 
 pub State is store.Tables
@@ -52,4 +62,15 @@ pub fn State.is_open(self, number: Int, now: Moment) -> Bool {
 
 pub fn State.stage(self, number: Int, now: Moment) -> Stage {
   if @is_open(number, now) { :open } else { :ended }
+}
+
+// The round that a suggestion is in, if it's approved.
+pub fn State.round_of(self, suggestion_id: Str) -> Int? {
+  saved = try @suggestions.get(suggestion_id)
+  if saved.status is :approved(number) { number } else { none }
+}
+
+// Their ids, oldest first.
+pub fn State.suggestions_in(self, number: Int) -> List<Text> {
+  @suggestions.all_with_key(it => it.round, number).keys()
 }

@@ -1,0 +1,23 @@
+// The patrons' answers. Their table is private to this module, so these functions give all that the
+// rest of the server can learn from it.
+part of state
+
+// The answer is always the caller's own.
+pub fn State.cast(edit self, tx: saved_state.Tx, suggestion_id: Str, ballot: Ballot) {
+  @ballots.insert((tx.user_id, suggestion_id), Private(tx.user_id, ballot))
+}
+
+pub fn State.has_answered(self, patron_id: Str, suggestion_id: Str) -> Bool {
+  @ballots.has((patron_id, suggestion_id))
+}
+
+// Only the server's sign-in can make a User, so nobody can ask for another person's answer.
+pub fn State.own_answer(self, user: User, suggestion_id: Str) -> Answer? {
+  stored = try @ballots.get((user.id, suggestion_id))
+  stored.read(private_rows.read_as(user.id))?.answer
+}
+
+// Counts yes, no and skip alike, so it says nothing of the score.
+pub fn State.answer_count(self, suggestion_id: Str) -> Int {
+  @ballots.count_by(it => it.suggestion, suggestion_id)
+}
