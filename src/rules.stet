@@ -10,7 +10,7 @@ pub State is saved_state.Stored {
 
   fn rules(before: State, after: State, edit tx: saved_state.Tx) {
     // A new table won't compile until it's listed here.
-    State { names, suggestions: _, rounds, cards: _, ballots: _ } = after
+    State { names, suggestions: _, rounds, cards, ballots } = after
 
     only_own_name = names.all_changes(before.names, (member_id, _, _) => member_id == tx.user_id)
     tx.guard_rule(
@@ -48,6 +48,31 @@ pub State is saved_state.Stored {
       rounds_go_in_order(before, after, tx.now),
     )
     proved require kept_rounds_in_order
+
+    kept_dealing = tx.keeps_rule(
+      "a patron is dealt only other people's suggestions from the open round",
+      deals_only_others(before, after, tx.user_id, is_librarian, tx.now),
+    )
+    proved require kept_dealing
+
+    kept_fairness = tx.keeps_rule(
+      "a patron is dealt the least answered suggestions that they haven't seen",
+      deals_least_answered(before, after, tx.user_id),
+    )
+    proved require kept_fairness
+
+    kept_answering = tx.keeps_rule(
+      "a patron answers only what they were dealt, while its round is open",
+      answers_only_dealt(before, after, tx.user_id, is_librarian, tx.now),
+    )
+    proved require kept_answering
+
+    kept_once = tx.keeps_rule(
+      "nothing is dealt to a patron twice, and no answer is changed or removed",
+      cards.all_old_rows(before.cards, _ => false)
+        and ballots.all_old_rows(before.ballots, _ => false),
+    )
+    proved require kept_once
   }
 }
 
@@ -86,5 +111,52 @@ fn rounds_go_in_order(before: State, after: State, now: Moment) -> Bool {
     round = new_row else return false
     previous = old_row else return number == before.latest_round() + 1 and before.may_start_round()
     before.is_open(number, now) and round.minimum == previous.minimum
+  })
+}
+
+fn deals_only_others(
+  before: State,
+  after: State,
+  user_id: Str,
+  is_librarian: Bool,
+  now: Moment,
+) -> Bool {
+  after.cards.all_changes(before.cards, (key, _, _) => {
+    (patron_id, suggestion_id) = key
+    saved = before.suggestions.get(suggestion_id) else return false
+    :approved(number) = saved.status else return false
+    patron_id == user_id
+      and not is_librarian
+      and saved.author_id != user_id
+      and before.is_open(number, now)
+  })
+}
+
+// Whatever is left for the patron in the round has at least as many answers as what they're dealt.
+fn deals_least_answered(before: State, after: State, user_id: Str) -> Bool {
+  after.cards.all_changes(before.cards, (key, _, _) => {
+    answers = before.answer_count(key.1)
+    number = before.round_of(key.1) else return false
+    before.suggestions_in(number).all(other => {
+      before.suggestions.get(other)?.author_id == user_id
+        or after.cards.has((user_id, other))
+        or before.answer_count(other) >= answers
+    })
+  })
+}
+
+fn answers_only_dealt(
+  before: State,
+  after: State,
+  user_id: Str,
+  is_librarian: Bool,
+  now: Moment,
+) -> Bool {
+  after.ballots.all_changes(before.ballots, (key, _, new_row) => {
+    is_own = key.0 == user_id and new_row?.owner == user_id and not is_librarian
+    is_own
+      and before.cards.has(key)
+      and before.round_of(key.1) is some(number)
+      and before.is_open(number, now)
   })
 }

@@ -72,5 +72,7 @@ pub fn State.round_of(self, suggestion_id: Str) -> Int? {
 
 // Their ids, oldest first.
 pub fn State.suggestions_in(self, number: Int) -> List<Text> {
+  claim every id: Text { result.has(id) == (@round_of(id) == number) }
+
   @suggestions.all_with_key(it => it.round, number).keys()
 }

@@ -18,13 +18,24 @@ fn by(author_id: Str, status: Status = :waiting) -> Suggestion {
   }
 }
 
+fn deal(edit db: State, patron_id: Str, id: Str, hand: Int = 1) {
+  db.cards.put((patron_id, id), Card { hand, position: 0 })
+}
+
+fn answer(edit db: State, patron_id: Str, id: Str, given: Answer) {
+  db.ballots.put((patron_id, id), Private(patron_id, Ballot { answer: given, round: 1 }))
+}
+
 // Lee is a librarian, and everyone else is a patron. Round 1 is open until `closing_time`, and Ann
-// has one suggestion waiting and one approved.
+// has one suggestion waiting and two approved. Cy has answered one of those, and holds the other.
 fn is_allowed(user_id: Str, now: Moment = Moment.epoch(), make_edit: fn(edit State)) -> Bool {
   var before = State {}
   before.rounds.insert(1, spring())
   before.suggestions.insert("waiting", by("ann"))
   before.suggestions.insert("approved", by("ann", :approved(1)))
+  before.suggestions.insert("answered", by("ann", :approved(1)))
+  for id in ["approved", "answered"] { deal(edit before, "cy", id) }
+  answer(edit before, "cy", "answered", :yes)
   role = if user_id == "lee" { Role.librarian } else { Role.patron }
   var after = copy before, tx = saved_state.fake_tx(user_id, now, role.rank())
   make_edit(edit after)
@@ -79,4 +90,33 @@ test "rounds come one at a time, keep their minimum, and never reopen" {
     closing_time,
     db => db.rounds.put(1, spring(closes_at: closing_time + 24h)),
   )
+}
+
+test "a patron is dealt only other people's suggestions from the open round" {
+  expect is_allowed("bo", db => deal(edit db, "bo", "approved"))
+  expect not is_allowed("ann", db => deal(edit db, "ann", "approved"))
+  expect not is_allowed("lee", db => deal(edit db, "lee", "approved"))
+  expect not is_allowed("cy", db => deal(edit db, "bo", "approved"))
+  expect not is_allowed("bo", db => deal(edit db, "bo", each("waiting", "missing")))
+  expect not is_allowed("bo", closing_time, db => deal(edit db, "bo", "approved"))
+}
+
+test "a patron is dealt the least answered suggestions that they haven't seen" {
+  expect not is_allowed("bo", db => deal(edit db, "bo", "answered"))
+  expect is_allowed("bo", db => {
+    for id in ["approved", "answered"] { deal(edit db, "bo", id) }
+  })
+}
+
+test "a patron answers only what they were dealt, while its round is open" {
+  expect is_allowed("cy", db => answer(edit db, "cy", "approved", :no))
+  expect not is_allowed("bo", db => answer(edit db, each("bo", "cy"), "approved", :no))
+  expect not is_allowed("cy", closing_time, db => answer(edit db, "cy", "approved", :no))
+}
+
+test "nothing is dealt to a patron twice, and no answer is changed or removed" {
+  expect not is_allowed("cy", db => deal(edit db, "cy", "approved", hand: 2))
+  expect not is_allowed("cy", db => db.cards.remove(("cy", "approved")))
+  expect not is_allowed("cy", db => answer(edit db, "cy", "answered", :no))
+  expect not is_allowed(each("cy", "lee"), db => db.ballots.remove(("cy", "answered")))
 }

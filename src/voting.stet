@@ -4,7 +4,7 @@ import server/backend { Now, Tx, User }
 import ./access
 import ./dealing { Candidate }
 import ./rounds { RoundInfo }
-import ./saved/card { Answer, Ballot, Card }
+import ./saved/card { Answer, Ballot, Card, CardKey }
 import ./saved/suggestion { Wording }
 import ./state { State }
 
@@ -44,10 +44,32 @@ export mutation deal(edit db: State, edit tx: Tx) {
   if latest_hand(db, tx.user_id, number).any(id => not db.has_answered(tx.user_id, id)) { return }
 
   next_hand = hands_dealt(db, tx.user_id) + 1
-  candidates = unseen(db, tx.user_id, number).map(id => candidate(db, id))
-  for position, dealt in dealing.least_answered(candidates, round.hand_size) {
-    db.cards.insert((tx.user_id, dealt.id), Card { hand: next_hand, position })
+  ids = choose_hand(db, tx.user_id, number, round.hand_size)
+  for position, id in ids {
+    invariant every done in ids[..position] { db.cards.has((tx.user_id, done)) }
+    invariant every key: CardKey { if db.cards.row(key) != (old db).cards.row(key) { ids.has(key.1) } }
+    db.cards.insert((tx.user_id, id), Card { hand: next_hand, position })
   }
+}
+
+fn choose_hand(db: State, patron_id: Str, number: Int, hand_size: Size) -> List<Text> {
+  claim result.size == min(hand_size, unseen(db, patron_id, number).size)
+  claim every id in result { db.round_of(id) == number and is_unseen(db, patron_id, id) }
+  claim every other in db.suggestions_in(number) {
+    if is_unseen(db, patron_id, other) and not result.has(other) {
+      every id in result { db.answer_count(id) <= db.answer_count(other) }
+    }
+  }
+
+  candidates = unseen(db, patron_id, number).map(id => candidate(db, id))
+  chosen = dealing.least_answered(candidates, hand_size)
+  ids = chosen.map(dealt => dealt.id)
+  prove every dealt in chosen { dealt.answers == db.answer_count(dealt.id) and ids.has(dealt.id) }
+  prove every other in unseen(db, patron_id, number) { candidates.has(candidate(db, other)) }
+  prove every other in unseen(db, patron_id, number) {
+    ids.has(other) or every dealt in chosen { dealt.answers <= db.answer_count(other) }
+  }
+  ids
 }
 
 export mutation answer(edit db: State, edit tx: Tx, id: Text, answer: Answer) {
@@ -56,11 +78,14 @@ export mutation answer(edit db: State, edit tx: Tx, id: Text, answer: Answer) {
   db.cast(tx, id, Ballot { answer, round })
 }
 
-// The round's suggestions that the patron didn't write and has never been dealt, oldest first.
+// Oldest first.
 fn unseen(db: State, patron_id: Str, number: Int) -> List<Text> {
-  db.suggestions_in(number).filter(
-    id => db.suggestions.get(id)?.author_id != patron_id and not db.cards.has((patron_id, id))
-  )
+  db.suggestions_in(number).filter(id => is_unseen(db, patron_id, id))
+}
+
+// Whether the patron neither wrote this suggestion nor has ever been dealt it.
+fn is_unseen(db: State, patron_id: Str, id: Str) -> Bool {
+  db.suggestions.get(id)?.author_id != patron_id and not db.cards.has((patron_id, id))
 }
 
 fn candidate(db: State, id: Str) -> Candidate {
