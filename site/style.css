@@ -8,6 +8,7 @@
   --font-heading: "Iowan Old Style", "Palatino Linotype", Palatino, Charter, Georgia, serif;
   --desk: light-dark(#f6f2e9, #171613);
   --paper: light-dark(#fffdf7, #24221d);
+  --red-ink: light-dark(#a8342a, #f0968c);
   --card-rule: light-dark(#dc9a90, #8a4a42);
 }
 

@@ -83,7 +83,7 @@ test "a patron can have five suggestions waiting, counting any that they send ag
 test "a patron sees their own suggestions, newest first" with test_tabs {
   play(() => {
     _ = suggest(joined("bo"), "Someone else's idea")
-    tab = open_tab("/")
+    tab = open_tab("/suggestions")
     join_by_form(tab, "ann")
     for title in ["A quiet row", "Longer sessions"] {
       tab.type("Your suggestion", title)

@@ -47,7 +47,10 @@ export mutation deal(edit db: State, edit tx: Tx) {
   ids = choose_hand(db, tx.user_id, number, round.hand_size)
   for position, id in ids {
     invariant every done in ids[..position] { db.cards.has((tx.user_id, done)) }
-    invariant every key: CardKey { if db.cards.row(key) != (old db).cards.row(key) { ids.has(key.1) } }
+    invariant every key: CardKey {
+      if db.cards.row(key) != (old db).cards.row(key) { ids.has(key.1) }
+    }
+
     db.cards.insert((tx.user_id, id), Card { hand: next_hand, position })
   }
 }
@@ -64,11 +67,15 @@ fn choose_hand(db: State, patron_id: Str, number: Int, hand_size: Size) -> List<
   candidates = unseen(db, patron_id, number).map(id => candidate(db, id))
   chosen = dealing.least_answered(candidates, hand_size)
   ids = chosen.map(dealt => dealt.id)
-  prove every dealt in chosen { dealt.answers == db.answer_count(dealt.id) and ids.has(dealt.id) }
+  prove every dealt in chosen {
+    dealt.answers == db.answer_count(dealt.id) and ids.has(dealt.id)
+  }
+
   prove every other in unseen(db, patron_id, number) { candidates.has(candidate(db, other)) }
   prove every other in unseen(db, patron_id, number) {
     ids.has(other) or every dealt in chosen { dealt.answers <= db.answer_count(other) }
   }
+
   ids
 }
 

@@ -1,6 +1,7 @@
 import tasks
-import server/scenarios { TestClient, kill, start, wait }
-import ./account { joined, signed_in }
+import test_tabs { css, open_tab }
+import server/scenarios { TestClient, becomes_true, kill, start, wait }
+import ./account { joined, sign_in_by_form, signed_in }
 import ./main { play }
 import ./review { approved }
 import ./rounds { start_round }
@@ -117,5 +118,73 @@ test "a librarian isn't dealt a hand" {
   play(() => {
     _ = round_of_anns(["A"])
     expect dealt(signed_in("admin")) fails e and e.kind is :forbidden
+  })
+}
+
+// ## Through the page
+
+test "a patron is dealt a hand as they sign in, answers it, and asks for the rest" with test_tabs {
+  play(() => {
+    _ = round_of_anns(["A quiet row", "Longer sessions", "Headphones"])
+    _ = approved(signed_in("admin"), joined("bo"), "Bo's own")
+    tab = open_tab("/")
+    sign_in_by_form(tab, "bo", "a-password")
+    expect tab.texts(css("h3")) == ["A quiet row", "Longer sessions"]
+    expect tab.is_visible("You've answered 0 of 3") and not tab.is_visible("Deal me 1 more")
+
+    tab.click("No to A quiet row")
+    tab.click("Skip Longer sessions")
+    expect tab.texts(css(".stamp")) == ["You said no", "Skipped"]
+    expect tab.is_visible("You've answered 2 of 3")
+      and tab.is_visible("You haven't seen 1 suggestion yet.")
+    expect (tab.attribute(css("progress"), "value"), tab.attribute(css("progress"), "max"))
+      == (some("2"), some("3"))
+
+    tab.click("Deal me 1 more")
+    tab.click("Yes to Headphones")
+    expect tab.texts(css(".stamp")) == ["You said yes"]
+    expect tab.is_visible("You've seen them all. Thank you!")
+    tab.click("Finish and sign out")
+    expect tab.is_visible("Sign in to take part") and not tab.is_visible("Headphones")
+  })
+}
+
+test "an answer is counted once, whatever the network does" with test_tabs {
+  play(() => {
+    _ = round_of_anns(["A quiet row"])
+    tab = joined("bo").open_tab("/vote")
+    tab.set_network(each(:lost_request(1), :lost_reply(1), :repeat(5s)))
+    tab.click("Yes to A quiet row")
+    wait(45s)
+    expect tab.texts(css(".stamp")) == ["You said yes"] and tab.is_visible("You've answered 1 of 1")
+    expect not tab.has_text(css("body"), "already answered")
+  })
+}
+
+test "a patron whose answer arrives after the round has ended is told that it wasn't counted"
+    with test_tabs {
+  play(() => {
+    _ = round_of_anns(["A quiet row"])
+    (lee, tab) = (signed_in("admin"), joined("bo").open_tab("/vote"))
+    tab.set_network(:late_request(1s))
+    tab.click("Yes to A quiet row")
+    lee.send(Server.rounds.end_now(1))
+    wait(5s)
+    expect tab.has_text(css("body"), "that answer wasn't counted")
+    expect tab.is_visible("Voting has ended for Spring ideas")
+  })
+}
+
+test "a patron who arrives early sees the round open, and then its first suggestion"
+    with test_tabs {
+  play(() => {
+    (lee, tab) = (signed_in("admin"), joined("bo").open_tab("/vote"))
+    expect tab.is_visible("Voting hasn't started yet")
+    start_round(lee)
+    expect becomes_true(5s, () => tab.is_visible("There's nothing to judge yet"))
+    _ = approved(lee, joined("ann"), "A quiet row")
+    wait(4s)
+    tab.click("Deal me 1 more")
+    expect tab.texts(css("h3")) == ["A quiet row"]
   })
 }

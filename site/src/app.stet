@@ -9,6 +9,7 @@ import ./reset_screens
 import ./review_screen
 import ./round_screen
 import ./suggestions_screen
+import ./vote_screen
 import ./welcome { Welcome }
 
 // The next person at a public computer mustn't find what the last one was typing.

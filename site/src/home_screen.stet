@@ -7,7 +7,7 @@ view HomeScreen() at "/" in Layout {
   live me = await Server.account.me()
 
   task go_on {
-    if @me.role is :patron { router.replace("/suggestions") } else { router.replace("/round") }
+    if @me.role is :patron { router.replace("/vote") } else { router.replace("/round") }
   }
 
   <p class="empty" aria-busy="true">"Welcome, {@me.name}."</p>

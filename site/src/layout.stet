@@ -40,6 +40,7 @@ view Navigation(me: Me?) {
     match me?.role {
       none => <NavLink section=""><Icon name={icons.log_in}/>"Take part"</NavLink>
       some(:patron) => {
+        <NavLink section="vote"><Icon name={icons.stamp}/>"Vote"</NavLink>
         <NavLink section="suggestions"><Icon name={icons.lightbulb}/>"Suggest"</NavLink>
       }
       some(:librarian | :admin) => {

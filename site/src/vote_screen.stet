@@ -1,0 +1,115 @@
+// Where a patron judges the suggestions that they've been dealt.
+import icons { Icon }
+import locale
+import ../../src/rounds { RoundInfo }
+import ../../src/voting { Hand }
+import ./hand_card { CardToJudge }
+import ./layout { Layout }
+
+// Signing in loads the page afresh, and so earns one hand unasked. The patron asks for any more.
+var has_settled_in = false
+
+view VoteScreen() at "/vote" in Layout {
+  live hand = await Server.voting.hand()
+
+  <title>"Vote"</title>
+  if @hand.round is some(round) and round.stage is :open {
+    <OpenRound round={round} hand={@hand}/>
+  } else {
+    <div class="empty">
+      <Icon name={icons.hourglass}/>
+      if @hand.round is some(round) {
+        <h1>"Voting has ended for {round.schedule.title}"</h1>
+        <p>
+          "A librarian will publish the results soon. You can still suggest something for the next round."
+        </p>
+      } else {
+        <h1>"Voting hasn't started yet"</h1>
+        <p>"Send in an idea now, and it can be there when the first round opens."</p>
+      }
+      <a class="button primary" href="/suggestions">"Make a suggestion"</a>
+    </div>
+  }
+}
+
+view OpenRound(round: RoundInfo, hand: Hand) {
+  live is_finished = hand.cards.all(card => card.answer is not none)
+  live needs_cards = @is_finished and hand.unseen > 0
+
+  task deal_first_hand {
+    if @needs_cards and not @has_settled_in {
+      // After a failure, the button below is there to try again.
+      await Server.voting.deal() catch _ {}
+    }
+
+    @has_settled_in = true
+  }
+
+  <header>
+    <hgroup>
+      <h1>"Should the library do these?"</h1>
+      <p>"{round.schedule.title} is open until {locale.date_time(round.schedule.closes_at)}."</p>
+    </hgroup>
+    <Progress hand={hand}/>
+  </header>
+  if @needs_cards and not @has_settled_in {
+    <p class="empty" aria-busy="true">"Dealing your cards…"</p>
+  } else {
+    if not hand.cards.is_empty() {
+      <div class="cards">
+        for card in hand.cards { <CardToJudge card={card}/> }
+      </div>
+    }
+    if @is_finished {
+      <WhatNext hand={hand} hand_size={round.hand_size}/>
+    } else {
+      <p class="muted">
+        "You answer each one once, and can't change it. If you aren't sure, skip it: that counts neither for it nor against it."
+      </p>
+    }
+  }
+}
+
+view Progress(hand: Hand) {
+  live total = hand.answered + hand.cards.count(card => card.answer is none) + hand.unseen
+
+  if @total > 0 {
+    <label class="own-progress">
+      <small>"You've answered {hand.answered} of {@total}"</small>
+      <progress max="{@total}" value="{hand.answered}"></progress>
+    </label>
+  }
+}
+
+view WhatNext(hand: Hand, hand_size: Int) {
+  <div class="what-next">
+    <div>
+      if hand.unseen > 0 {
+        <h2>
+          if hand.cards.is_empty() { "Ready for a few?" } else { "Thank you. Time for a few more?" }
+        </h2>
+        <p class="muted">
+          "You haven't seen {hand.unseen.with_noun("suggestion", "suggestions")} yet."
+        </p>
+      } else {
+        <h2>
+          if hand.answered > 0 {
+            "You've seen them all. Thank you!"
+          } else {
+            "There's nothing to judge yet"
+          }
+        </h2>
+        <p class="muted">"Other people's suggestions will be here as a librarian approves them."</p>
+      }
+    </div>
+    <div class="row">
+      if hand.unseen > 0 {
+        <button class="primary" on.click={await Server.voting.deal()}>
+          "Deal me {min(hand.unseen, hand_size)} more"
+        </button>
+      }
+      <a class="button" href="/suggestions">"Make a suggestion"</a>
+      <button on.click={Server.sign_out("/")}>"Finish and sign out"</button>
+    </div>
+  </div>
+}
