@@ -1,0 +1,94 @@
+// Ranks suggestions by their share of yes answers.
+
+// All that a share is worked out from. It has no field for skips, so they can't affect one.
+pub data Score { yes: Size, no: Size }
+
+pub data Tally { id: Text, score: Score, skips: Size }
+
+pub data Rank { place: Int, score: Score }
+
+// `judged` counts yes and no together. A suggestion that has too few has no rank, and so no score
+// for anything to show.
+pub data Standing { id: Text, judged: Int, skips: Int, rank: Rank? }
+
+// The best come first, and those with no rank last. Among equals the most judged comes first.
+pub fn standings(tallies: [Tally], minimum: Int) -> List<Standing> {
+  claim is_permutation(result, tallies.map(tally => standing(tally, tallies, minimum)))
+  claim every i in 1..result.size {
+    if result[i].rank is some(lower) {
+      result[i - 1].rank is some(upper) and upper.place <= lower.place
+    }
+  }
+
+  var listed = tallies.map(tally => standing(tally, tallies, minimum))
+  listed.sort_by(line => (line.rank?.place else Int.max_value(), -line.judged))
+  listed
+}
+
+fn standing(tally: Tally, tallies: [Tally], minimum: Int) -> Standing {
+  claim (result.rank is none) == (tally.score.yes + tally.score.no < minimum)
+  claim if result.rank is some(rank) { rank.score == tally.score }
+
+  Tally { id, score, skips } = tally
+  rank = if score.is_enough(minimum) {
+    some(Rank { place: place(score, tallies, minimum), score })
+  } else {
+    none
+  }
+
+  Standing { id, judged: score.judged(), skips, rank }
+}
+
+// Ties share a place, as in 1, 2, 2, 4.
+fn place(score: Score, tallies: [Tally], minimum: Int) -> Int {
+  1 + tallies.count(other => other.score.is_enough(minimum) and other.score.beats(score))
+}
+
+fn Score.judged(self) -> Int { @yes + @no }
+
+fn Score.is_enough(self, minimum: Int) -> Bool { @judged() >= minimum }
+
+// Compares the two fractions without dividing, so that rounding never makes or breaks a tie.
+fn Score.beats(self, other: Score) -> Bool { i128(@yes) * other.no > i128(other.yes) * @no }
+
+// To the nearest whole percent, except that 0 and 100 mean that nobody disagreed.
+pub fn Score.percent(self) -> Int {
+  require @yes + @no > 0
+  claim 0 <= result <= 100
+  claim (result == 0) == (@yes == 0) and (result == 100) == (@no == 0)
+  claim (result - 1) * (@yes + @no) < 100 * @yes < (result + 1) * (@yes + @no)
+
+  if @yes == 0 { return 0 }
+  if @no == 0 { return 100 }
+  judged = i128(@judged())
+  Int((200 * i128(@yes) + judged) / (2 * judged)).clamp(1, 99)
+}
+
+// ## What's proved of any two suggestions
+
+// The share as the brief defines it: a's yes / (yes + no) is more than b's.
+spec fn has_higher_share(a: Score, b: Score) -> Bool {
+  a.yes * (b.yes + b.no) > b.yes * (a.yes + a.no)
+}
+
+// One is placed ahead of the other exactly if its share is higher, so equal shares tie.
+pub proof fn places_follow_shares(a: Tally, b: Tally, tallies: [Tally], minimum: Int) {
+  require minimum >= 1 and tallies.has(a) and tallies.has(b)
+  claim if standing(a, tallies, minimum).rank is some(first)
+      and standing(b, tallies, minimum).rank is some(second) {
+    (first.place < second.place) == has_higher_share(a.score, b.score)
+  }
+}
+
+// However many skips each suggestion gets, every rank and score stays as it was.
+pub proof fn skips_change_nothing(
+  tally: Tally,
+  tallies: [Tally],
+  minimum: Int,
+  skips: Size,
+  others: [Tally],
+) {
+  require others.map(it => it.score) == tallies.map(it => it.score)
+  claim standing(Tally { ..tally, skips }, others, minimum).rank
+    == standing(tally, tallies, minimum).rank
+}
