@@ -20,6 +20,7 @@ h1 { font-size: 1.9rem }
 .account { flex-wrap: nowrap }
 .account a { text-decoration: none }
 .start-round { max-width: 46rem }
+.on-paper { background: var(--card) }
 .small-form { max-width: 28rem }
 
 .cards { display: grid; grid-template-columns: repeat(auto-fill, minmax(min(19rem, 100%), 1fr)); gap: 1.25rem }

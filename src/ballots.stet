@@ -21,3 +21,28 @@ pub fn State.own_answer(self, user: User, suggestion_id: Str) -> Answer? {
 pub fn State.answer_count(self, suggestion_id: Str) -> Int {
   @ballots.count_by(it => it.suggestion, suggestion_id)
 }
+
+pub fn State.turnout(self, number: Int) -> Turnout {
+  keys = @ballots.all_with_key(it => it.round, number).keys()
+  Turnout { patrons: Set.of(keys.map(key => key.0)).size, answers: keys.size }
+}
+
+// The only way to a score that isn't published. Only an export that's for librarians has a Staff.
+pub fn State.standings(self, _: Staff, number: Int) -> List<Standing> { @rank_round(number) }
+
+fn State.rank_round(self, number: Int) -> List<Standing> {
+  round = @rounds.get(number) else return []
+  ranking.standings(@suggestions_in(number).map(id => @tally(id)), round.minimum)
+}
+
+fn State.tally(self, id: Str) -> Tally {
+  Tally {
+    id,
+    score: Score { yes: @count(id, :yes), no: @count(id, :no) },
+    skips: @count(id, :skip),
+  }
+}
+
+fn State.count(self, suggestion_id: Str, answer: Answer) -> Size {
+  @ballots.count_by(it => it.answer, (suggestion_id, Int(answer)))
+}

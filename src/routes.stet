@@ -9,6 +9,7 @@ import ./people
 import ./reset
 import ./review
 import ./rounds
+import ./standings
 import ./state { database }
 
 pub fn config() -> http.Config {
@@ -22,6 +23,7 @@ pub fn add(edit router: backend.Router) {
   account.add_routes(edit router)
   review.add_routes(edit router)
   rounds.add_routes(edit router)
+  standings.add_routes(edit router)
   suggestions.add_routes(edit router)
   people.add_routes(edit router)
   reset.add_routes(edit router)

@@ -3,14 +3,15 @@
 part ballots
 part rules
 
-import server/backend { User }
+import server/backend { Staff, User }
 import server/members
 import server/private_rows { Private }
 import server/saved_state
 import server/store
+import ./ranking { Score, Standing, Tally }
 import ./roles { Role }
 import ./saved/card { Answer, Ballot, BallotIndexes, Card, CardIndexes, CardKey }
-import ./saved/round { Round, Stage }
+import ./saved/round { Round, Stage, Turnout }
 import ./saved/suggestion { Suggestion, SuggestionIndexes }
 
 // A form shows the message that follows each `where`.
@@ -75,4 +76,8 @@ pub fn State.suggestions_in(self, number: Int) -> List<Text> {
   claim every id: Text { result.has(id) == (@round_of(id) == number) }
 
   @suggestions.all_with_key(it => it.round, number).keys()
+}
+
+pub fn State.approved_suggestion(self, id: Str) -> Suggestion {
+  @suggestions.get(id) else panic("an approved suggestion is never deleted")
 }

@@ -22,7 +22,7 @@ export query hand(user: User, db: State, now: Now) -> Hand {
 
   cards = latest_hand(db, user.id, number).map(id => HandCard {
     id,
-    wording: db.suggestions.get(id)?.wording else panic("an approved suggestion is never deleted"),
+    wording: db.approved_suggestion(id).wording,
     answer: db.own_answer(user, id),
   })
 

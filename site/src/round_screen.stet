@@ -2,15 +2,20 @@
 import locale
 import widgets/dialog
 import ../../src/rounds { RoundInfo }
+import ../../src/standings
 import ./layout { Layout }
 import ./round_forms { ScheduleDialog, StartRoundForm }
+import ./standings_table { RoundFigures, StandingsTable }
 
 view RoundScreen() at "/round" in Layout {
   live latest = await Server.rounds.latest()
+  live standings = await Server.standings.latest()
 
   <title>"The round"</title>
   if @latest is some(round) {
     <RoundHeader round={round} key={round.number}/>
+    <RoundFigures standings={@standings}/>
+    <StandingsTable round={round} rows={@standings.rows}/>
   } else {
     <hgroup>
       <h1>"No round is open"</h1>

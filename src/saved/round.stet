@@ -14,3 +14,6 @@ pub data Schedule { title: RoundTitle, closes_at: Moment }
 pub data Round { schedule: Schedule, minimum: Minimum, hand_size: HandSize }
 
 pub type Stage = open | ended
+
+// How many patrons answered anything while a round was open, and how many answers they gave.
+pub data Turnout { patrons: Int, answers: Int }

@@ -1,0 +1,2 @@
+.title { font-weight: 600; overflow-wrap: anywhere }
+.author { display: block }

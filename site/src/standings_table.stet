@@ -1,0 +1,61 @@
+// The librarian's figures for a round, and its suggestions from first to last.
+import extra/data_table
+import ../../src/rounds { RoundInfo }
+import ../../src/standings { StandingRow, Standings }
+import ./share_bar { ShareBar }
+
+pub view RoundFigures(standings: Standings) {
+  <dl class="stats">
+    <div><dt>"Suggestions"</dt><dd>{standings.rows.size.with_commas()}</dd></div>
+    <div>
+      <dt>"Ranked"</dt><dd>{standings.rows.count(row => row.place is not none).with_commas()}</dd>
+    </div>
+    <div><dt>"Patrons taking part"</dt><dd>{standings.turnout.patrons.with_commas()}</dd></div>
+    <div><dt>"Answers"</dt><dd>{standings.turnout.answers.with_commas()}</dd></div>
+  </dl>
+}
+
+pub view StandingsTable(round: RoundInfo, rows: List<StandingRow>) {
+  live columns = [
+    data_table.column("title", "Suggestion", cell_class: "wrap", also_shows: ["details", "author"]),
+    data_table.column("place", "Place", searchable: false),
+    data_table.column("percent", "Share of yes", searchable: false),
+    data_table.column("yes", "Yes", searchable: false),
+    data_table.column("no", "No", searchable: false),
+    data_table.column("skips", "Skips", searchable: false),
+  ]
+  live table = data_table.table(rows, row => row.id, @columns)
+
+  <div class="row">
+    <p class="muted">
+      "Only librarians see this. A suggestion is ranked once it has {round.minimum.with_noun("yes or no answer", "yes or no answers")}."
+    </p>
+    <div class="end"><data_table.Search table={@table}/></div>
+  </div>
+  <data_table.Table
+    table={@table}
+    label="Standings"
+    class="on-paper"
+    empty="Nothing has been approved for this round."
+  >
+    view cell(row, field) {
+      match field {
+        "title" => {
+          <div>
+            <strong class="title" title={row.details}>{row.title}</strong>
+            <small class="muted author">"From {row.author}"</small>
+          </div>
+        }
+        "percent" => {
+          if row.percent is some(percent) {
+            <ShareBar percent={percent}/>
+          } else {
+            <span class="badge warning">"Has {row.judged} of {round.minimum} answers"</span>
+          }
+        }
+        else => "{@table.cell_text(row, field)}"
+      }
+    }
+  </data_table.Table>
+  <data_table.Footer table={@table}/>
+}

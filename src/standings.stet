@@ -1,0 +1,50 @@
+// How the latest round stands, which only librarians see until it's published.
+import fields
+import server/backend { Staff }
+import ./account
+import ./ranking { Standing }
+import ./saved/round { Turnout }
+import ./state { State }
+
+// `place`, `percent`, `yes` and `no` are none until the suggestion is ranked.
+pub data StandingRow {
+  id: Text,
+  title: Text,
+  details: Text,
+  author: Text,
+  place: Int?,
+  percent: Int?,
+  yes: Int?,
+  no: Int?,
+  judged: Int,
+  skips: Int,
+}
+
+pub StandingRow is fields.Fields
+
+pub data Standings { rows: List<StandingRow>, turnout: Turnout }
+
+export query latest(staff: Staff, db: State) -> Standings {
+  number = db.latest_round()
+  Standings {
+    rows: db.standings(staff, number).map(standing => describe(db, standing)),
+    turnout: db.turnout(number),
+  }
+}
+
+fn describe(db: State, standing: Standing) -> StandingRow {
+  Standing { id, judged, skips, rank } = standing
+  saved = db.approved_suggestion(id)
+  StandingRow {
+    id,
+    title: saved.wording.title,
+    details: saved.wording.details,
+    author: account.name_of(db, saved.author_id),
+    place: rank?.place,
+    percent: rank?.score.percent(),
+    yes: rank.map(it => Int(it.score.yes)),
+    no: rank.map(it => Int(it.score.no)),
+    judged,
+    skips,
+  }
+}
