@@ -64,6 +64,18 @@ export mutation decline(
   db.suggestions.put(seen.value.id, Suggestion { ..saved, status: :declined(reason) })
 }
 
+// For a duplicate, or one that shouldn't have been approved. It leaves every hand that it's in.
+// Once voting has ended this is refused, so that a winner can't be dropped from the results.
+export mutation take_out(_: Staff, edit db: State, edit tx: Tx, id: Text, reason: Reason) {
+  saved = access.suggestion_to_review(db, tx.user_id, id)
+  :approved(number) = saved.status else fail calls.invalid("That suggestion isn't in voting.")
+  if not db.is_open(number, tx.now) {
+    fail calls.invalid("Voting has ended, so that suggestion stays in the results.")
+  }
+
+  db.suggestions.put(id, Suggestion { ..saved, status: :taken_out(number, reason) })
+}
+
 fn undecided(db: State, tx: Tx, seen: Seen<Proposal>) -> Suggestion {
   saved = access.suggestion_to_review(db, tx.user_id, seen.value.id)
   if saved.was_approved() {

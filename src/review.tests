@@ -6,6 +6,7 @@ import ./people { invited }
 import ./rounds { start_round }
 import ./saved/suggestion { Title }
 import ./suggestions { suggest }
+import ./voting { dealt, round_of_anns, say }
 
 with scenarios
 
@@ -58,6 +59,29 @@ test "nobody reviews their own suggestion, even once they've become a librarian"
   })
 }
 
+test "a suggestion that's taken out leaves every hand, and doesn't hold up the next" {
+  play(() => {
+    (ids, lee, bo) = (round_of_anns(["A", "B", "C"]), signed_in("admin"), joined("bo"))
+    expect dealt(bo) == ["A", "B"]
+    say(bo, "A", :yes)
+    lee.send(Server.review.take_out(ids[1], "A duplicate."))
+    expect bo.send(Server.voting.answer(ids[1], :yes)) fails e
+      and e.message.contains("taken that one out")
+    expect dealt(bo) == ["C"]
+    expect dealt(joined("cy")) == ["C", "A"]
+  })
+}
+
+test "nothing is taken out by a patron, or once voting has ended" {
+  play(() => {
+    taking_out = Server.review.take_out(round_of_anns(["A"])[0], "Too expensive.")
+    expect signed_in("ann").send(taking_out) fails e and e.kind is :forbidden
+    lee = signed_in("admin")
+    lee.send(Server.rounds.end_now(1))
+    expect lee.send(taking_out) fails e and e.message.contains("stays in the results")
+  })
+}
+
 // ## Through the page
 
 test "a librarian works through the queue, oldest first, and can change their mind" with test_tabs {
@@ -86,5 +110,26 @@ test "a librarian works through the queue, oldest first, and can change their mi
     expect tab.texts(css(".note")) == ["Declined: No drinks near the computers."]
     tab.click("Approve Free coffee")
     expect tab.is_visible("Nothing has been declined.")
+  })
+}
+
+test "an author sees how many have seen a suggestion, or why it was taken out" with test_tabs {
+  play(() => {
+    (_, bo, cy) = (round_of_anns(["A", "B", "C", "D"]), joined("bo"), joined("cy"))
+    _ = (dealt(bo), dealt(cy))
+    say(bo, "B", :skip)
+    desk = signed_in("admin").open_tab("/round")
+    desk.click("Take out A")
+    desk.type("Reason", "The same as B.")
+    desk.click(css("dialog .danger"))
+    expect desk.texts(css("tbody .title")) == ["B", "C", "D"]
+
+    tab = signed_in("ann").open_tab("/suggestions")
+    expect tab.texts(css("article .status"))[1..] == [
+      "Being voted on, and at the top of the deck",
+      "Being voted on, and seen by 1 patron",
+      "Taken out of voting",
+    ]
+    expect tab.is_visible("The librarian says: The same as B.")
   })
 }

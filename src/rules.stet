@@ -37,6 +37,12 @@ pub State is saved_state.Stored {
     )
     proved require kept_words
 
+    kept_contents = tx.keeps_rule(
+      "a suggestion joins or leaves a round only while that's open",
+      only_open_rounds_change(before, after, tx.now),
+    )
+    proved require kept_contents
+
     kept_librarians_rounds = tx.keeps_rule(
       "only a librarian runs a round",
       is_librarian or rounds.all_changes(before.rounds, (_, _, _) => false),
@@ -103,6 +109,15 @@ fn approved_words_stay(before: State, after: State) -> Bool {
     previous = old_row else return true
     not previous.was_approved()
       or (new_row is some(saved) and saved.was_approved() and saved.wording == previous.wording)
+  })
+}
+
+fn only_open_rounds_change(before: State, after: State, now: Moment) -> Bool {
+  after.suggestions.all_changes(before.suggestions, (id, _, _) => {
+    (left, joined) = (before.round_of(id), after.round_of(id))
+    if left == joined { return true }
+    if joined is some(number) and not after.is_open(number, now) { return false }
+    if left is some(number) { before.is_open(number, now) } else { true }
   })
 }
 

@@ -75,6 +75,14 @@ test "an approved suggestion is never reworded or deleted" {
   expect not is_allowed(each("ann", "lee"), db => db.suggestions.put("approved", by("ann")))
 }
 
+test "a suggestion joins or leaves a round only while that's open" {
+  (id, status): (Str, Status) =
+    each(("waiting", :approved(1)), ("approved", :taken_out(1, "A duplicate.")))
+  expect is_allowed("lee", db => db.suggestions.put(id, by("ann", status)))
+  expect not is_allowed("lee", closing_time, db => db.suggestions.put(id, by("ann", status)))
+  expect not is_allowed("lee", db => db.suggestions.put(id, by("ann", :approved(2))))
+}
+
 test "only a librarian runs a round" {
   extended = spring(closes_at: closing_time + 24h)
   expect is_allowed("lee", db => db.rounds.put(1, extended))

@@ -9,7 +9,12 @@ import ./state { State }
 const most_waiting = 5
 
 // How far a suggestion has got. None of this tells its author a score that isn't published.
-pub type Progress = waiting | declined(reason: Text) | in_voting | awaiting_results
+pub type Progress =
+  | waiting
+  | declined(reason: Text)
+  | in_voting(answers: Int)
+  | taken_out(reason: Text)
+  | awaiting_results
 
 pub data OwnSuggestion { key id: Text, wording: Wording, progress: Progress }
 
@@ -21,7 +26,12 @@ fn describe(db: State, id: Str, saved: Suggestion, now: Moment) -> OwnSuggestion
   progress: Progress = match saved.status {
     :waiting => :waiting
     :declined(reason) => :declined(reason)
-    :approved(number) => if db.is_open(number, now) { :in_voting } else { :awaiting_results }
+    :approved(number) => if db.is_open(number, now) {
+      :in_voting(db.answer_count(id))
+    } else {
+      :awaiting_results
+    }
+    :taken_out(_, reason) => :taken_out(reason)
   }
 
   OwnSuggestion { id, wording: saved.wording, progress }

@@ -1,7 +1,10 @@
 // The librarian's figures for a round, and its suggestions from first to last.
+import icons { Icon }
 import extra/data_table
+import ../../src/review
 import ../../src/rounds { RoundInfo }
 import ../../src/standings { StandingRow, Standings }
+import ./reason_dialog { ReasonDialog }
 import ./share_bar { ShareBar }
 
 pub view RoundFigures(standings: Standings) {
@@ -23,7 +26,9 @@ pub view StandingsTable(round: RoundInfo, rows: List<StandingRow>) {
     data_table.column("yes", "Yes", searchable: false),
     data_table.column("no", "No", searchable: false),
     data_table.column("skips", "Skips", searchable: false),
+    data_table.actions_column("Take out"),
   ]
+  var taking_out: StandingRow? = none
   live table = data_table.table(rows, row => row.id, @columns)
 
   <div class="row">
@@ -53,9 +58,29 @@ pub view StandingsTable(round: RoundInfo, rows: List<StandingRow>) {
             <span class="badge warning">"Has {row.judged} of {round.minimum} answers"</span>
           }
         }
+        "actions" => {
+          if round.stage is :open {
+            <button
+              class="icon ghost"
+              aria-label="Take out {row.title}"
+              title="Take out of voting"
+              on.click={@taking_out = row}
+            >
+              <Icon name={icons.archive_x}/>
+            </button>
+          }
+        }
         else => "{@table.cell_text(row, field)}"
       }
     }
   </data_table.Table>
   <data_table.Footer table={@table}/>
+  if @taking_out is some(row) {
+    <ReasonDialog
+      title={row.title}
+      verb="Take out"
+      on.give={await Server.review.take_out(row.id, value)}
+      on.close={@taking_out = none}
+    />
+  }
 }

@@ -39,7 +39,7 @@ view OwnCard(suggestion: OwnSuggestion) {
   }
 
   <IndexCard wording={suggestion.wording}>
-    if suggestion.progress is :declined(reason) {
+    if suggestion.progress is :declined(reason) | :taken_out(reason) {
       <p class="note"><strong>"The librarian says: "</strong>{reason}</p>
     }
     <div class="row">
@@ -67,7 +67,11 @@ view ProgressLine(progress: Progress) {
   match progress {
     :waiting => <p class="status warning">"Waiting for a librarian"</p>
     :declined(_) => <p class="status danger">"Declined"</p>
-    :in_voting => <p class="status success">"Being voted on"</p>
+    :in_voting(0) => <p class="status success">"Being voted on, and at the top of the deck"</p>
+    :in_voting(answers) => <p class="status success">
+      "Being voted on, and seen by {answers.with_noun("patron", "patrons")}"
+    </p>
+    :taken_out(_) => <p class="status danger">"Taken out of voting"</p>
     :awaiting_results => <p class="status">"Voting has ended, and the results are on their way"</p>
   }
 }

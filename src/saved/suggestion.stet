@@ -14,7 +14,11 @@ pub data Wording { title: Title, details: Details = "", topic: Topic = :other }
 pub type Reason = Text
   where not it.is_blank() and it.char_count() <= 400, "Give a reason, in up to 400 characters."
 
-pub type Status = waiting | declined(reason: Reason) | approved(round: Int)
+pub type Status =
+  | waiting
+  | declined(reason: Reason)
+  | approved(round: Int)
+  | taken_out(round: Int, reason: Reason)
 
 // `sent_at` is when its author last sent it for review.
 pub data Suggestion {
@@ -25,13 +29,14 @@ pub data Suggestion {
 }
 
 // From then on patrons may have answered it, so its words are fixed.
-pub fn Suggestion.was_approved(self) -> Bool { @status is :approved(_) }
+pub fn Suggestion.was_approved(self) -> Bool { @status is :approved(_) | :taken_out(_, _) }
 
 pub data SuggestionIndexes {
   author: store.Index<Text>,
   waiting: store.Index<Moment>,
   declined: store.Index<Moment>,
   round: store.Index<Int>,
+  taken_out: store.Index<Int>,
 }
 
 pub SuggestionIndexes is store.Indexes<Text, Suggestion> {
@@ -41,6 +46,7 @@ pub SuggestionIndexes is store.Indexes<Text, Suggestion> {
       :waiting => @waiting.add(suggestion.sent_at)
       :declined(_) => @declined.add(suggestion.sent_at)
       :approved(round) => @round.add(round)
+      :taken_out(round, _) => @taken_out.add(round)
     }
   }
 }
