@@ -7,6 +7,7 @@ import ./suggestions
 import ./voting
 import ./people
 import ./reset
+import ./results
 import ./review
 import ./rounds
 import ./standings
@@ -21,6 +22,7 @@ pub fn config() -> http.Config {
 // A file's add_routes serves its queries and mutations.
 pub fn add(edit router: backend.Router) {
   account.add_routes(edit router)
+  results.add_routes(edit router)
   review.add_routes(edit router)
   rounds.add_routes(edit router)
   standings.add_routes(edit router)

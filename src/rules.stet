@@ -10,7 +10,7 @@ pub State is saved_state.Stored {
 
   fn rules(before: State, after: State, edit tx: saved_state.Tx) {
     // A new table won't compile until it's listed here.
-    State { names, suggestions: _, rounds, cards, ballots } = after
+    State { names, suggestions: _, rounds, cards, ballots, publications } = after
 
     only_own_name = names.all_changes(before.names, (member_id, _, _) => member_id == tx.user_id)
     tx.guard_rule(
@@ -45,7 +45,9 @@ pub State is saved_state.Stored {
 
     kept_librarians_rounds = tx.keeps_rule(
       "only a librarian runs a round",
-      is_librarian or rounds.all_changes(before.rounds, (_, _, _) => false),
+      is_librarian
+        or (rounds.all_changes(before.rounds, (_, _, _) => false)
+          and publications.all_changes(before.publications, (_, _, _) => false)),
     )
     proved require kept_librarians_rounds
 
@@ -79,6 +81,12 @@ pub State is saved_state.Stored {
         and ballots.all_old_rows(before.ballots, _ => false),
     )
     proved require kept_once
+
+    kept_results = tx.keeps_rule(
+      "results are published once, after their round, and are what the answers add up to",
+      results_are_true(before, after, tx.now),
+    )
+    proved require kept_results
   }
 }
 
@@ -173,5 +181,12 @@ fn answers_only_dealt(
       and before.cards.has(key)
       and before.round_of(key.1) is some(number)
       and before.is_open(number, now)
+  })
+}
+
+fn results_are_true(before: State, after: State, now: Moment) -> Bool {
+  after.publications.all_changes(before.publications, (number, old_row, new_row) => {
+    has_ended = before.rounds.has(number) and not before.is_open(number, now)
+    has_ended and old_row is none and new_row?.standings == before.rank_round(number)
   })
 }

@@ -11,6 +11,7 @@ import server/store
 import ./ranking { Score, Standing, Tally }
 import ./roles { Role }
 import ./saved/card { Answer, Ballot, BallotIndexes, Card, CardIndexes, CardKey }
+import ./saved/publication { Publication }
 import ./saved/round { Round, Stage, Turnout }
 import ./saved/suggestion { Suggestion, SuggestionIndexes }
 
@@ -33,6 +34,9 @@ pub type State {
 
   // Their answers, which other modules reach only through ballots.stet.
   ballots: store.Table<CardKey, Private<Ballot>, store.InMemory, BallotIndexes> = store.Table(),
+
+  // By the round's number.
+  pub publications: store.Table<Int, Publication> = store.Table(),
 }
 
 pub State is store.Tables
@@ -54,15 +58,25 @@ pub const store_options: saved_state.Options = saved_state.Options {
 // The latest round's number, or 0 before the first.
 pub fn State.latest_round(self) -> Int { @rounds.size() }
 
-pub fn State.may_start_round(self) -> Bool { @latest_round() == 0 }
+pub fn State.may_start_round(self) -> Bool {
+  @latest_round() == 0 or @publications.has(@latest_round())
+}
 
 // A round ends by the clock, so no job has to run for answers to stop.
 pub fn State.is_open(self, number: Int, now: Moment) -> Bool {
-  @rounds.get(number) is some(round) and now < round.schedule.closes_at
+  @rounds.get(number) is some(round)
+    and now < round.schedule.closes_at
+    and not @publications.has(number)
 }
 
 pub fn State.stage(self, number: Int, now: Moment) -> Stage {
-  if @is_open(number, now) { :open } else { :ended }
+  if @is_open(number, now) {
+    :open
+  } else if @publications.has(number) {
+    :published
+  } else {
+    :ended
+  }
 }
 
 // The round that a suggestion is in, if it's approved.

@@ -5,7 +5,7 @@ import ./saved/suggestion { Status, Wording }
 
 const closing_time = Moment.epoch() + 1h
 
-fn spring(minimum: Minimum = 2, closes_at: Moment = closing_time) -> Round {
+fn spring(minimum: Minimum = 1, closes_at: Moment = closing_time) -> Round {
   Round { schedule: Schedule { title: "Spring ideas", closes_at }, minimum, hand_size: 2 }
 }
 
@@ -28,14 +28,23 @@ fn answer(edit db: State, patron_id: Str, id: Str, given: Answer) {
 
 // Lee is a librarian, and everyone else is a patron. Round 1 is open until `closing_time`, and Ann
 // has one suggestion waiting and two approved. Cy has answered one of those, and holds the other.
-fn is_allowed(user_id: Str, now: Moment = Moment.epoch(), make_edit: fn(edit State)) -> Bool {
-  var before = State {}
-  before.rounds.insert(1, spring())
-  before.suggestions.insert("waiting", by("ann"))
-  before.suggestions.insert("approved", by("ann", :approved(1)))
-  before.suggestions.insert("answered", by("ann", :approved(1)))
-  for id in ["approved", "answered"] { deal(edit before, "cy", id) }
-  answer(edit before, "cy", "answered", :yes)
+fn open_round() -> State {
+  var db = State {}
+  db.rounds.insert(1, spring())
+  db.suggestions.insert("waiting", by("ann"))
+  db.suggestions.insert("approved", by("ann", :approved(1)))
+  db.suggestions.insert("answered", by("ann", :approved(1)))
+  for id in ["approved", "answered"] { deal(edit db, "cy", id) }
+  answer(edit db, "cy", "answered", :yes)
+  db
+}
+
+fn is_allowed(
+  user_id: Str,
+  now: Moment = Moment.epoch(),
+  before: State = open_round(),
+  make_edit: fn(edit State),
+) -> Bool {
   role = if user_id == "lee" { Role.librarian } else { Role.patron }
   var after = copy before, tx = saved_state.fake_tx(user_id, now, role.rank())
   make_edit(edit after)
@@ -91,7 +100,7 @@ test "only a librarian runs a round" {
 
 test "rounds come one at a time, keep their minimum, and never reopen" {
   expect not is_allowed("lee", db => db.rounds.put(2, spring()))
-  expect not is_allowed("lee", db => db.rounds.put(1, spring(minimum: 1)))
+  expect not is_allowed("lee", db => db.rounds.put(1, spring(minimum: 2)))
   expect not is_allowed("lee", db => db.rounds.remove(1))
   expect not is_allowed(
     "lee",
@@ -127,4 +136,40 @@ test "nothing is dealt to a patron twice, and no answer is changed or removed" {
   expect not is_allowed("cy", db => db.cards.remove(("cy", "approved")))
   expect not is_allowed("cy", db => answer(edit db, "cy", "answered", :no))
   expect not is_allowed(each("cy", "lee"), db => db.ballots.remove(("cy", "answered")))
+}
+
+fn publish(edit db: State, message: Str = "") {
+  db.publications.put(1, Publication {
+    published_at: closing_time,
+    message,
+    standings: db.rank_round(1),
+    turnout: db.turnout(1),
+  })
+}
+
+fn published_round() -> State {
+  var db = open_round()
+  publish(edit db)
+  db
+}
+
+test "results are published once, after their round, and are what the answers add up to" {
+  expect is_allowed("lee", closing_time, db => publish(edit db))
+  expect not is_allowed("ann", closing_time, db => publish(edit db))
+  expect not is_allowed("lee", db => publish(edit db))
+  expect not is_allowed("lee", closing_time, published_round(), db => publish(edit db, "Again"))
+  expect not is_allowed("lee", closing_time, published_round(), db => db.publications.remove(1))
+  expect not is_allowed("lee", closing_time, db => {
+    publish(edit db)
+    _ = db.publications.update(1, rigged => rigged.standings.reverse())
+  })
+}
+
+test "a published round stays closed, even if the clock is set back" {
+  expect not is_allowed(
+    "cy",
+    Moment.epoch(),
+    published_round(),
+    db => answer(edit db, "cy", "approved", :no),
+  )
 }

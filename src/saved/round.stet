@@ -13,7 +13,7 @@ pub data Schedule { title: RoundTitle, closes_at: Moment }
 // so that nobody can tune it after seeing the scores.
 pub data Round { schedule: Schedule, minimum: Minimum, hand_size: HandSize }
 
-pub type Stage = open | ended
+pub type Stage = open | ended | published
 
 // How many patrons answered anything while a round was open, and how many answers they gave.
 pub data Turnout { patrons: Int, answers: Int }

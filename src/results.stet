@@ -1,0 +1,96 @@
+// Publishing a round's results, and reading them. Anyone can read them, and they name nobody.
+import calls
+import server/backend { Staff, Tx }
+import ./ranking { Standing }
+import ./saved/publication { Message, Publication }
+import ./saved/round { Turnout }
+import ./saved/suggestion { Wording }
+import ./state { State }
+
+pub data RankedLine {
+  key id: Text,
+  wording: Wording,
+  place: Int,
+  percent: Int,
+  yes: Int,
+  no: Int,
+  skips: Int,
+}
+
+pub data UnrankedLine { key id: Text, wording: Wording, judged: Int }
+
+pub data RoundResults {
+  number: Int,
+  title: Text,
+  minimum: Int,
+  published_at: Moment,
+  message: Text,
+  turnout: Turnout,
+  ranked: List<RankedLine>,
+  unranked: List<UnrankedLine>,
+  taken_out: Int,
+}
+
+pub data PublishedRound { key number: Int, title: Text }
+
+// Newest first.
+export query published_rounds(db: State) -> List<PublishedRound> by anyone {
+  db.publications.all().reversed().keys().filter_map(number => {
+    PublishedRound { number, title: (try db.rounds.get(number)).schedule.title }
+  })
+}
+
+// With no number, this gives the latest that are published, if any are.
+export query of_round(db: State, wanted: Int?) -> RoundResults? by anyone {
+  number = try (wanted else db.publications.all().reversed().limit(1).keys().first())
+  published = db.publications.get(number)
+    else fail calls.not_found("That round's results haven't been published.")
+  round = db.rounds.get(number) else panic("a round is never removed")
+  RoundResults {
+    number,
+    title: round.schedule.title,
+    minimum: round.minimum,
+    published_at: published.published_at,
+    message: published.message,
+    turnout: published.turnout,
+    ranked: published.standings.filter_map(standing => ranked_line(db, standing)),
+    unranked: published.standings.filter_map(standing => unranked_line(db, standing)),
+    taken_out: db.suggestions.count_by(it => it.taken_out, number),
+  }
+}
+
+fn ranked_line(db: State, standing: Standing) -> RankedLine? {
+  rank = try standing.rank
+  RankedLine {
+    id: standing.id,
+    wording: db.approved_suggestion(standing.id).wording,
+    place: rank.place,
+    percent: rank.score.percent(),
+    yes: rank.score.yes,
+    no: rank.score.no,
+    skips: standing.skips,
+  }
+}
+
+fn unranked_line(db: State, standing: Standing) -> UnrankedLine? {
+  Standing { id, judged, rank, .. } = standing
+  if rank is not none { return none }
+  UnrankedLine { id, wording: db.approved_suggestion(id).wording, judged }
+}
+
+export mutation publish(staff: Staff, edit db: State, edit tx: Tx, number: Int, message: Message) {
+  if not db.rounds.has(number) { fail calls.not_found("There's no such round.") }
+  match db.stage(number, tx.now) {
+    :open => fail calls.invalid("Voting is still open. Publish the results once it has ended.")
+    :published => fail calls.invalid("A librarian has already published those results.")
+    :ended => {}
+  }
+
+  standings = db.standings(staff, number)
+  db.publications.insert(number, Publication {
+    published_at: tx.now,
+    message,
+    standings,
+    turnout: db.turnout(number),
+  })
+}
