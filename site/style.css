@@ -30,6 +30,11 @@ h1 { font-size: 1.9rem }
   .beside-form { grid-template-columns: minmax(0, 1fr) }
 }
 
+@media print {
+  body { background: none }
+  .screen-only, .account { display: none }
+}
+
 /* What a librarian has written about a suggestion. */
 .note {
   padding: 0.5rem 0.75rem;

@@ -1,7 +1,9 @@
 import tasks
-import server/scenarios { TestClient, anonymous, kill, start }
+import test_tabs { css }
+import server/scenarios { TestClient, anonymous, becomes_true, kill, start }
 import ./account { joined, signed_in }
 import ./main { play }
+import ./review { approved }
 import ./rounds { start_round }
 import ./standings { hold_a_vote }
 
@@ -56,5 +58,66 @@ test "a screen that's a round behind can't end or publish the next one" {
     expect lee.send(Server.results.publish(1, "")) fails e
       and e.message.contains("already published")
     expect lee.send(Server.rounds.latest())?.stage == :open
+  })
+}
+
+// ## Through the page
+
+test "a librarian publishes, and a visitor reads every figure" with test_tabs {
+  play(() => {
+    (_, lee) = (hold_a_vote(), signed_in("admin"))
+    lee.send(Server.review.take_out(approved(lee, signed_in("ann"), "Earphones"), "A duplicate."))
+    (desk, board) = (lee.open_tab("/round"), anonymous().open_tab("/results"))
+    expect desk.count(css("textarea")) == 0 and board.is_visible("No results yet")
+    desk.click("End voting early")
+    desk.click("End voting")
+    desk.type("A message to go with them (optional)", "Thank you all!")
+    desk.click(css("form .primary"))
+    expect desk.is_visible("No round is open")
+
+    expect becomes_true(5s, () => board.is_visible("Spring ideas: the results"))
+    expect board.is_visible("4 patrons gave 16 answers. Published on Mar 1, 2027.")
+    expect board.is_visible("Thank you all!")
+    expect board.texts(css("h3")) == ["A quiet row", "Headphones", "Longer sessions"]
+    expect board.texts(css(".place")) == ["1", "2", "3"]
+    expect board.texts(css(".share")) == ["100%", "67%", "25%"]
+    expect (board.attribute(css(".ranked:nth-child(2) .fill"), "style") else "").contains("67%")
+    expect board.texts(css(".counts"))
+      == ["3 yes, 0 no, 1 skipped", "2 yes, 1 no, 1 skipped", "1 yes, 3 no, 0 skipped"]
+    expect board.texts(css(".unranked li > *")) == ["A scanner", "Had 2 of 3 answers"]
+    expect board.has_text(css(".method"), "Librarians took 1 suggestion out of this round.")
+  })
+}
+
+test "an author learns how their suggestions did only when that's published" with test_tabs {
+  play(() => {
+    (_, lee) = (hold_a_vote(), signed_in("admin"))
+    lee.send(Server.rounds.end_now(1))
+    tab = signed_in("ann").open_tab("/suggestions")
+    expect tab.count(css(".status", showing: "the results are on their way")) == 4
+    lee.send(Server.results.publish(1, ""))
+    expect becomes_true(5s, () => tab.is_visible("Ranked number 1, with 100% yes"))
+    expect tab.texts(css("article .status")) == [
+      "Too few answers to rank",
+      "Ranked number 3, with 25% yes",
+      "Ranked number 1, with 100% yes",
+      "Ranked number 2, with 67% yes",
+    ]
+    tab.click("Vote")
+    expect tab.is_visible("The results of Spring ideas are in")
+  })
+}
+
+test "the latest results come first, and earlier ones stay" with test_tabs {
+  play(() => {
+    (_, lee) = (hold_a_vote(), signed_in("admin"))
+    end_and_publish(lee)
+    start_round(lee, minimum: 50, title: "Summer ideas")
+    end_and_publish(lee, 2)
+    board = anonymous().open_tab("/results")
+    expect board.is_visible("Summer ideas: the results")
+    expect board.is_visible("No suggestion had enough answers to be ranked.")
+    board.click("Spring ideas")
+    expect board.texts(css(".share")) == ["100%", "67%", "25%"]
   })
 }

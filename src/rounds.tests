@@ -14,8 +14,9 @@ pub fn start_round(
   minimum: Minimum = 2,
   hand_size: HandSize = 3,
   closes: Str = "2027-03-15T18:00",
+  title: Str = "Spring ideas",
 ) {
-  schedule = Schedule { title: "Spring ideas", closes_at: at(closes) }
+  schedule = Schedule { title, closes_at: at(closes) }
   librarian.send(Server.rounds.start(schedule, minimum, hand_size))
 }
 

@@ -8,7 +8,7 @@ import server/members
 import server/private_rows { Private }
 import server/saved_state
 import server/store
-import ./ranking { Score, Standing, Tally }
+import ./ranking { Rank, Score, Standing, Tally }
 import ./roles { Role }
 import ./saved/card { Answer, Ballot, BallotIndexes, Card, CardIndexes, CardKey }
 import ./saved/publication { Publication }
@@ -94,4 +94,9 @@ pub fn State.suggestions_in(self, number: Int) -> List<Text> {
 
 pub fn State.approved_suggestion(self, id: Str) -> Suggestion {
   @suggestions.get(id) else panic("an approved suggestion is never deleted")
+}
+
+pub fn State.published_rank(self, number: Int, id: Str) -> Rank? {
+  published = try @publications.get(number)
+  (try published.standings.first_where(standing => standing.id == id)).rank
 }

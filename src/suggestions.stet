@@ -15,6 +15,8 @@ pub type Progress =
   | in_voting(answers: Int)
   | taken_out(reason: Text)
   | awaiting_results
+  | ranked(round: Int, place: Int, percent: Int)
+  | not_ranked
 
 pub data OwnSuggestion { key id: Text, wording: Wording, progress: Progress }
 
@@ -26,15 +28,22 @@ fn describe(db: State, id: Str, saved: Suggestion, now: Moment) -> OwnSuggestion
   progress: Progress = match saved.status {
     :waiting => :waiting
     :declined(reason) => :declined(reason)
-    :approved(number) => if db.is_open(number, now) {
-      :in_voting(db.answer_count(id))
-    } else {
-      :awaiting_results
-    }
+    :approved(number) => progress_in_round(db, id, number, now)
     :taken_out(_, reason) => :taken_out(reason)
   }
 
   OwnSuggestion { id, wording: saved.wording, progress }
+}
+
+fn progress_in_round(db: State, id: Str, number: Int, now: Moment) -> Progress {
+  match db.stage(number, now) {
+    :open => :in_voting(db.answer_count(id))
+    :ended => :awaiting_results
+    :published => {
+      rank = db.published_rank(number, id) else return :not_ranked
+      :ranked(number, rank.place, rank.score.percent())
+    }
+  }
 }
 
 // Returns the new suggestion's id.

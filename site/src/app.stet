@@ -6,6 +6,7 @@ import ./account_screen
 import ./home_screen
 import ./people_screen
 import ./reset_screens
+import ./results_screen
 import ./review_screen
 import ./round_screen
 import ./suggestions_screen

@@ -49,6 +49,7 @@ view Navigation(me: Me?) {
         <NavLink section="people"><Icon name={icons.users}/>"People"</NavLink>
       }
     }
+    <NavLink section="results"><Icon name={icons.trophy}/>"Results"</NavLink>
   </nav>
 }
 

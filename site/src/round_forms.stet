@@ -1,7 +1,8 @@
-// The forms that start a round and change its name or its closing time.
+// The forms that start a round, change its name or its closing time, and publish its results.
 import editing { Draft }
 import locale
 import widgets/dialog
+import ../../src/results
 import ../../src/rounds { RoundInfo }
 import ./layout { Field }
 
@@ -68,4 +69,20 @@ pub view ScheduleDialog(round: RoundInfo, on.close) {
       </footer>
     </form>
   </dialog.Dialog>
+}
+
+pub view PublishForm(number: Int) {
+  <form class="card" key={number} on.submit={await Server.results.publish(number, form)}>
+    <h2>"Publish the results"</h2>
+    <label>
+      "A message to go with them (optional)"
+      <textarea name="message" rows="2"></textarea>
+    </label>
+    <div class="row">
+      <button class="primary">"Publish the results"</button>
+      <small class="muted">
+        "Anyone can then read the ranking, without its authors' names. It can't be changed or taken back."
+      </small>
+    </div>
+  </form>
 }

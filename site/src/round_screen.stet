@@ -4,7 +4,7 @@ import widgets/dialog
 import ../../src/rounds { RoundInfo }
 import ../../src/standings
 import ./layout { Layout }
-import ./round_forms { ScheduleDialog, StartRoundForm }
+import ./round_forms { PublishForm, ScheduleDialog, StartRoundForm }
 import ./standings_table { RoundFigures, StandingsTable }
 
 view RoundScreen() at "/round" in Layout {
@@ -12,8 +12,9 @@ view RoundScreen() at "/round" in Layout {
   live standings = await Server.standings.latest()
 
   <title>"The round"</title>
-  if @latest is some(round) {
+  if @latest is some(round) and round.stage is not :published {
     <RoundHeader round={round} key={round.number}/>
+    if round.stage is :ended { <PublishForm number={round.number}/> }
     <RoundFigures standings={@standings}/>
     <StandingsTable round={round} rows={@standings.rows}/>
   } else {
@@ -21,6 +22,13 @@ view RoundScreen() at "/round" in Layout {
       <h1>"No round is open"</h1>
       <p>"Start one, and then approve the suggestions that patrons will be dealt."</p>
     </hgroup>
+    if @latest is some(round) {
+      <p class="alert success">
+        <span>
+          "The results of {round.schedule.title} are published. " <a href="/results">"See them"</a>
+        </span>
+      </p>
+    }
     <StartRoundForm/>
   }
 }

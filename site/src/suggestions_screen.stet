@@ -72,6 +72,10 @@ view ProgressLine(progress: Progress) {
       "Being voted on, and seen by {answers.with_noun("patron", "patrons")}"
     </p>
     :taken_out(_) => <p class="status danger">"Taken out of voting"</p>
+    :ranked(round, place, percent) => <p class="status primary">
+      <a href="/results?round={round}">"Ranked number {place}, with {percent}% yes"</a>
+    </p>
+    :not_ranked => <p class="status">"Too few answers to rank"</p>
     :awaiting_results => <p class="status">"Voting has ended, and the results are on their way"</p>
   }
 }

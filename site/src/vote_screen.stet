@@ -16,20 +16,26 @@ view VoteScreen() at "/vote" in Layout {
   if @hand.round is some(round) and round.stage is :open {
     <OpenRound round={round} hand={@hand}/>
   } else {
-    <div class="empty">
-      <Icon name={icons.hourglass}/>
-      if @hand.round is some(round) {
-        <h1>"Voting has ended for {round.schedule.title}"</h1>
-        <p>
-          "A librarian will publish the results soon. You can still suggest something for the next round."
-        </p>
-      } else {
-        <h1>"Voting hasn't started yet"</h1>
-        <p>"Send in an idea now, and it can be there when the first round opens."</p>
-      }
-      <a class="button primary" href="/suggestions">"Make a suggestion"</a>
-    </div>
+    <BetweenRounds last={@hand.round}/>
   }
+}
+
+view BetweenRounds(last: RoundInfo?) {
+  <div class="empty">
+    <Icon name={icons.hourglass}/>
+    match last {
+      none => <h1>"Voting hasn't started yet"</h1>
+      some(round) if round.stage is :published => {
+        <h1>"The results of {round.schedule.title} are in"</h1>
+        <a class="button primary" href="/results">"See the results"</a>
+      }
+      some(round) => {
+        <h1>"Voting has ended for {round.schedule.title}"</h1>
+        <p>"A librarian will publish the results soon."</p>
+      }
+    }
+    <p><a href="/suggestions">"Make a suggestion"</a>" now, and it can be in the next round."</p>
+  </div>
 }
 
 view OpenRound(round: RoundInfo, hand: Hand) {

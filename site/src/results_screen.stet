@@ -1,0 +1,96 @@
+// A round's published results, which anyone can read or print for the notice board.
+import icons { Icon }
+import locale
+import ../../src/results { PublishedRound, RoundResults }
+import ./layout { Layout }
+import ./ranked_item { RankedItem }
+
+view ResultsScreen(round: Int? = none) at "/results" in Layout {
+  live results = await Server.results.of_round(round)
+  live published = await Server.results.published_rounds()
+
+  <title>"Results"</title>
+  if @results is some(results) {
+    <header>
+      <hgroup>
+        <h1>"{results.title}: the results"</h1>
+        <p>{summary(results)}</p>
+      </hgroup>
+      <button class="screen-only" on.click={Window.print()}>
+        <Icon name={icons.printer}/>"Print"
+      </button>
+    </header>
+    if @published.size > 1 {
+      <RoundLinks published={@published} shown={results.number}/>
+    }
+    if not results.message.is_blank() { <p class="note message">{results.message}</p> }
+    <Ranking results={results}/>
+    if not results.unranked.is_empty() { <Unranked results={results}/> }
+    <p class="muted method">{method(results)}</p>
+  } else {
+    <div class="empty">
+      <Icon name={icons.trophy}/>
+      <h1>"No results yet"</h1>
+      <p>"Scores stay hidden until a round has ended and a librarian publishes them here."</p>
+    </div>
+  }
+}
+
+fn summary(results: RoundResults) -> Text {
+  patrons = results.turnout.patrons.with_noun("patron", "patrons")
+  answers = results.turnout.answers.with_noun("answer", "answers")
+  "{patrons} gave {answers}. Published on {locale.moment_date(results.published_at)}."
+}
+
+fn method(results: RoundResults) -> Text {
+  var text =
+    "Suggestions are ranked by their share of yes among yes and no answers. Skips don't count."
+  if results.taken_out > 0 {
+    text.add(
+      " Librarians took {results.taken_out.with_noun("suggestion", "suggestions")} out of this round."
+    )
+  }
+
+  text
+}
+
+view RoundLinks(published: List<PublishedRound>, shown: Int) {
+  <nav class="row rounds" aria-label="Rounds">
+    for round in published {
+      <a
+        class="button small"
+        href="/results?round={round.number}"
+        aria-current={if round.number == shown { "page" }}
+      >
+        {round.title}
+      </a>
+    }
+  </nav>
+}
+
+view Ranking(results: RoundResults) {
+  if results.ranked.is_empty() {
+    <p class="empty">"No suggestion had enough answers to be ranked."</p>
+  } else {
+    <ol class="ranking">
+      for line in results.ranked { <RankedItem line={line}/> }
+    </ol>
+  }
+}
+
+view Unranked(results: RoundResults) {
+  <section>
+    <hgroup>
+      <h2>"Not ranked"</h2>
+      <p>"These had too few yes or no answers for a fair score."</p>
+    </hgroup>
+    <ul class="list unranked">
+      for line in results.unranked {
+        <li>
+          <div>{line.wording.title}</div>
+          <small class="muted">"Had {line.judged} of {results.minimum} answers"</small>
+        </li>
+      }
+    </ul>
+  </section>
+}
