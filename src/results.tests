@@ -6,6 +6,7 @@ import ./main { play }
 import ./review { approved }
 import ./rounds { start_round }
 import ./standings { hold_a_vote }
+import ./voting { dealt, play_hand }
 
 with scenarios
 
@@ -61,6 +62,32 @@ test "a screen that's a round behind can't end or publish the next one" {
   })
 }
 
+test "an unranked suggestion goes into the next round with its answers, and nobody answers it twice" {
+  play(() => {
+    (ids, lee) = (hold_a_vote(), signed_in("admin"))
+    end_and_publish(lee)
+    first_results = anonymous().send(Server.results.of_round(1))
+    start_round(lee, minimum: 3)
+    _ = approved(lee, signed_in("ann"), "New")
+    (bo, flo) = (signed_in("bo"), signed_in("flo"))
+    expect bo.send(Server.voting.answer(ids[3], :yes)) fails e
+      and e.message.contains("already answered")
+    expect dealt(bo) == ["New"]
+
+    // Flo still holds the whole of her hand from the first round.
+    expect flo.send(Server.voting.answer(ids[0], :no)) fails e
+      and e.message.contains("Voting has ended")
+    expect play_hand(flo, :no) == ["A scanner"]
+
+    end_and_publish(lee, 2)
+    results = anonymous().send(Server.results.of_round(2)) else panic("they're published")
+    expect results.ranked.map(line => (line.wording.title, line.yes, line.no))
+      == [("A scanner", 2, 1)]
+    expect results.turnout == Turnout { patrons: 1, answers: 1 }
+    expect anonymous().send(Server.results.of_round(1)) == first_results
+  })
+}
+
 // ## Through the page
 
 test "a librarian publishes, and a visitor reads every figure" with test_tabs {
@@ -73,7 +100,7 @@ test "a librarian publishes, and a visitor reads every figure" with test_tabs {
     desk.click("End voting")
     desk.type("A message to go with them (optional)", "Thank you all!")
     desk.click(css("form .primary"))
-    expect desk.is_visible("No round is open")
+    expect desk.is_visible("It will begin with 1 suggestion that the last round couldn't rank.")
 
     expect becomes_true(5s, () => board.is_visible("Spring ideas: the results"))
     expect board.is_visible("4 patrons gave 16 answers. Published on Mar 1, 2027.")
@@ -98,7 +125,7 @@ test "an author learns how their suggestions did only when that's published" wit
     lee.send(Server.results.publish(1, ""))
     expect becomes_true(5s, () => tab.is_visible("Ranked number 1, with 100% yes"))
     expect tab.texts(css("article .status")) == [
-      "Too few answers to rank",
+      "Too few answers to rank, so it goes into the next round",
       "Ranked number 3, with 25% yes",
       "Ranked number 1, with 100% yes",
       "Ranked number 2, with 67% yes",

@@ -30,7 +30,20 @@ export mutation start(
   }
 
   check_closing_time(schedule.closes_at, tx.now)
-  db.rounds.insert(db.latest_round() + 1, Round { schedule, minimum, hand_size })
+  last = db.latest_round()
+  db.rounds.insert(last + 1, Round { schedule, minimum, hand_size })
+  if db.publications.has(last) { carry_over(edit db, last, tx.now) }
+}
+
+// What the last round couldn't rank gets another hearing. It keeps its answers, so nobody is asked
+// about it twice.
+fn carry_over(edit db: State, last: Int, now: Moment) {
+  if not db.is_open(last + 1, now) { panic("the next round has just been opened") }
+  for id in db.suggestions_in(last) {
+    if db.published_rank(last, id) is none {
+      _ = db.suggestions.update(id, suggestion => { suggestion.status = :approved(last + 1) })
+    }
+  }
 }
 
 export mutation reschedule(

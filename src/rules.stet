@@ -38,7 +38,7 @@ pub State is saved_state.Stored {
     proved require kept_words
 
     kept_contents = tx.keeps_rule(
-      "a suggestion joins or leaves a round only while that's open",
+      "a suggestion joins only an open round, and leaves an ended one only if it had no rank",
       only_open_rounds_change(before, after, tx.now),
     )
     proved require kept_contents
@@ -125,7 +125,11 @@ fn only_open_rounds_change(before: State, after: State, now: Moment) -> Bool {
     (left, joined) = (before.round_of(id), after.round_of(id))
     if left == joined { return true }
     if joined is some(number) and not after.is_open(number, now) { return false }
-    if left is some(number) { before.is_open(number, now) } else { true }
+    number = left else return true
+    is_carried_over = joined is not none
+      and before.publications.has(number)
+      and before.published_rank(number, id) is none
+    before.is_open(number, now) or is_carried_over
   })
 }
 

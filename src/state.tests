@@ -84,7 +84,7 @@ test "an approved suggestion is never reworded or deleted" {
   expect not is_allowed(each("ann", "lee"), db => db.suggestions.put("approved", by("ann")))
 }
 
-test "a suggestion joins or leaves a round only while that's open" {
+test "a suggestion joins or leaves a round while that's open" {
   (id, status): (Str, Status) =
     each(("waiting", :approved(1)), ("approved", :taken_out(1, "A duplicate.")))
   expect is_allowed("lee", db => db.suggestions.put(id, by("ann", status)))
@@ -171,5 +171,25 @@ test "a published round stays closed, even if the clock is set back" {
     Moment.epoch(),
     published_round(),
     db => answer(edit db, "cy", "approved", :no),
+  )
+}
+
+fn start_next_round(edit db: State, carrying: Str) {
+  db.rounds.insert(2, spring(closes_at: closing_time + 24h))
+  db.suggestions.put(carrying, by("ann", :approved(2)))
+}
+
+test "only a suggestion that had no rank is carried into the next round" {
+  expect is_allowed(
+    "lee",
+    closing_time,
+    published_round(),
+    db => start_next_round(edit db, "approved"),
+  )
+  expect not is_allowed(
+    "lee",
+    closing_time,
+    published_round(),
+    db => start_next_round(edit db, "answered"),
   )
 }

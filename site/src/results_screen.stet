@@ -82,7 +82,9 @@ view Unranked(results: RoundResults) {
   <section>
     <hgroup>
       <h2>"Not ranked"</h2>
-      <p>"These had too few yes or no answers for a fair score."</p>
+      <p>
+        "These had too few yes or no answers for a fair score, so each goes into the following round."
+      </p>
     </hgroup>
     <ul class="list unranked">
       for line in results.unranked {

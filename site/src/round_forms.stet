@@ -6,7 +6,8 @@ import ../../src/results
 import ../../src/rounds { RoundInfo }
 import ./layout { Field }
 
-pub view StartRoundForm() {
+// `carried_over` is how many suggestions the last round couldn't rank.
+pub view StartRoundForm(carried_over: Int) {
   var closes_at = evening_in_two_weeks(Clock.now())
 
   // allow(unchecked-edit): the closing time is only suggested, and the form replaces nothing.
@@ -30,6 +31,11 @@ pub view StartRoundForm() {
         "How many each patron is dealt at a time. They can always ask for more."
       </NumberField>
     </div>
+    if carried_over > 0 {
+      <p>
+        "It will begin with {carried_over.with_noun("suggestion", "suggestions")} that the last round couldn't rank."
+      </p>
+    }
     <button class="primary">"Start the round"</button>
   </form>
 }

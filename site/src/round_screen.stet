@@ -29,7 +29,7 @@ view RoundScreen() at "/round" in Layout {
         </span>
       </p>
     }
-    <StartRoundForm/>
+    <StartRoundForm carried_over={@standings.rows.count(row => row.place is none)}/>
   }
 }
 
