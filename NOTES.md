@@ -36,10 +36,13 @@ Ranking and rounds:
 12. Only a librarian starts, changes or publishes a round, and the next starts only when the last is published.
 13. A round's minimum never changes, and a round that has ended never reopens.
 14. Results are published only after their round has ended. They're what the answers add up to, and they never change.
+15. Only a librarian replies for the library, and only to a suggestion whose rank is published.
 
 ## Other rules that a user would notice
 - A patron can have five suggestions waiting for review at once.
 - A suggestion that's declined or taken out comes with a reason, which its author reads. The author can reword a declined one and send it again.
+- A suggestion can be taken out only while its round is open, and the results say how many were.
+- An author sees how many patrons have answered their suggestion, but not how.
 - Suggestions can be made at any time, but are approved only while a round is open.
 - Among equally answered suggestions, the one that's in the fewest hands is dealt first, and then the oldest.
 - A patron who finishes a hand can ask for another, until they've seen everything.

@@ -49,8 +49,8 @@ fn set_up_users(name: Str) -> Customer {
     people: [user],
     staff: [copy admin, copy clerk],  // They may see every user's data.
     staff_only: [
-      "/_calls/people/*", "/_calls/results/publish", "/_calls/review/*", "/_calls/rounds/*",
-      "/_calls/standings/*",
+      "/_calls/people/*", "/_calls/replies/*", "/_calls/results/publish", "/_calls/review/*",
+      "/_calls/rounds/*", "/_calls/standings/*",
     ],
     refused: [(signed_out, "/_calls/account/me"), (clerk, only_for_admins)],
     leavers: [(leaver, admin.new_call(Server.people.set_disabled(leaver_id, true)))],

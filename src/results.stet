@@ -2,6 +2,7 @@
 import calls
 import server/backend { Staff, Tx }
 import ./ranking { Standing }
+import ./replies { Reply }
 import ./saved/publication { Message, Publication }
 import ./saved/round { Turnout }
 import ./saved/suggestion { Wording }
@@ -15,6 +16,7 @@ pub data RankedLine {
   yes: Int,
   no: Int,
   skips: Int,
+  reply: Reply,
 }
 
 pub data UnrankedLine { key id: Text, wording: Wording, judged: Int }
@@ -69,6 +71,7 @@ fn ranked_line(db: State, standing: Standing) -> RankedLine? {
     yes: rank.score.yes,
     no: rank.score.no,
     skips: standing.skips,
+    reply: replies.reply_to(db, standing.id),
   }
 }
 

@@ -6,6 +6,7 @@ import ./account_mail
 import ./suggestions
 import ./voting
 import ./people
+import ./replies
 import ./reset
 import ./results
 import ./review
@@ -28,6 +29,7 @@ pub fn add(edit router: backend.Router) {
   standings.add_routes(edit router)
   suggestions.add_routes(edit router)
   people.add_routes(edit router)
+  replies.add_routes(edit router)
   reset.add_routes(edit router)
   voting.add_routes(edit router)
   backend.add_sign_out(edit router, database)

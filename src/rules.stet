@@ -10,7 +10,7 @@ pub State is saved_state.Stored {
 
   fn rules(before: State, after: State, edit tx: saved_state.Tx) {
     // A new table won't compile until it's listed here.
-    State { names, suggestions: _, rounds, cards, ballots, publications } = after
+    State { names, suggestions: _, rounds, cards, ballots, publications, replies } = after
 
     only_own_name = names.all_changes(before.names, (member_id, _, _) => member_id == tx.user_id)
     tx.guard_rule(
@@ -87,6 +87,15 @@ pub State is saved_state.Stored {
       results_are_true(before, after, tx.now),
     )
     proved require kept_results
+
+    kept_replies = tx.keeps_rule(
+      "only a librarian replies, and only to a published rank",
+      replies.all_changes(
+        before.replies,
+        (id, _, _) => is_librarian and before.has_published_rank(id),
+      ),
+    )
+    proved require kept_replies
   }
 }
 

@@ -11,7 +11,7 @@ import server/store
 import ./ranking { Rank, Score, Standing, Tally }
 import ./roles { Role }
 import ./saved/card { Answer, Ballot, BallotIndexes, Card, CardIndexes, CardKey }
-import ./saved/publication { Publication }
+import ./saved/publication { Publication, SavedReply }
 import ./saved/round { Round, Stage, Turnout }
 import ./saved/suggestion { Suggestion, SuggestionIndexes }
 
@@ -37,6 +37,9 @@ pub type State {
 
   // By the round's number.
   pub publications: store.Table<Int, Publication> = store.Table(),
+
+  // By the suggestion's id.
+  pub replies: store.Table<Text, SavedReply> = store.Table(),
 }
 
 pub State is store.Tables
@@ -99,4 +102,8 @@ pub fn State.approved_suggestion(self, id: Str) -> Suggestion {
 pub fn State.published_rank(self, number: Int, id: Str) -> Rank? {
   published = try @publications.get(number)
   (try published.standings.first_where(standing => standing.id == id)).rank
+}
+
+pub fn State.has_published_rank(self, id: Str) -> Bool {
+  @round_of(id) is some(number) and @published_rank(number, id) is not none
 }

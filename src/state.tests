@@ -193,3 +193,15 @@ test "only a suggestion that had no rank is carried into the next round" {
     db => start_next_round(edit db, "answered"),
   )
 }
+
+test "only a librarian replies, and only to a published rank" {
+  reply = SavedReply { plan: :planned, note: "" }
+  expect is_allowed("lee", closing_time, published_round(), db => db.replies.put("answered", reply))
+  expect not is_allowed(
+    "ann",
+    closing_time,
+    published_round(),
+    db => db.replies.put("answered", reply),
+  )
+  expect not is_allowed("lee", closing_time, db => db.replies.put("answered", reply))
+}

@@ -23,6 +23,8 @@
 
 .words { display: grid; gap: 0.35rem; align-self: center; overflow-wrap: anywhere }
 h3 { font: 700 1.2rem / 1.25 var(--font-heading) }
+.reply .badge { margin-inline-end: 0.5rem }
+.link { justify-self: start; font-size: 0.875rem }
 .details { white-space: pre-line }
 
 @media (max-width: 40rem) {

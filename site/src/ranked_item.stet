@@ -1,17 +1,43 @@
 // One suggestion in the published results.
 import ../../src/results { RankedLine }
+import ../../src/replies { Reply }
+import ./reply_dialog { ReplyDialog }
 import ./share_bar { ShareBar }
 
-pub view RankedItem(line: RankedLine) {
+pub view RankedItem(line: RankedLine, may_reply: Bool) {
+  var is_replying = false
+
   <li class="ranked">
     <span class="place" class.first={line.place == 1}>"{line.place}"</span>
     <div class="words">
       <h3>{line.wording.title}</h3>
       if not line.wording.details.is_blank() { <p class="muted details">{line.wording.details}</p> }
+      <ReplyLine reply={line.reply}/>
+      if may_reply {
+        <button
+          class="link screen-only"
+          aria-label="Reply to {line.wording.title}"
+          on.click={@is_replying = true}
+        >
+          "Reply for the library"
+        </button>
+      }
+      if @is_replying {
+        <ReplyDialog line={line} on.close={@is_replying = false}/>
+      }
     </div>
     <div class="score">
       <ShareBar percent={line.percent}/>
       <small class="muted counts">"{line.yes} yes, {line.no} no, {line.skips} skipped"</small>
     </div>
   </li>
+}
+
+view ReplyLine(reply: Reply) {
+  if reply.plan is not :undecided or not reply.note.is_blank() {
+    <p class="reply">
+      <span class="badge {reply.plan.tone}">{reply.plan.label}</span>
+      <span class="details">{reply.note}</span>
+    </p>
+  }
 }

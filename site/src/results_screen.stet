@@ -1,6 +1,7 @@
 // A round's published results, which anyone can read or print for the notice board.
 import icons { Icon }
 import locale
+import ../../src/account
 import ../../src/results { PublishedRound, RoundResults }
 import ./layout { Layout }
 import ./ranked_item { RankedItem }
@@ -8,6 +9,7 @@ import ./ranked_item { RankedItem }
 view ResultsScreen(round: Int? = none) at "/results" in Layout {
   live results = await Server.results.of_round(round)
   live published = await Server.results.published_rounds()
+  live me = await Server.account.me_if_signed_in()
 
   <title>"Results"</title>
   if @results is some(results) {
@@ -24,7 +26,7 @@ view ResultsScreen(round: Int? = none) at "/results" in Layout {
       <RoundLinks published={@published} shown={results.number}/>
     }
     if not results.message.is_blank() { <p class="note message">{results.message}</p> }
-    <Ranking results={results}/>
+    <Ranking results={results} may_reply={@me?.role is some(:librarian | :admin)}/>
     if not results.unranked.is_empty() { <Unranked results={results}/> }
     <p class="muted method">{method(results)}</p>
   } else {
@@ -68,12 +70,12 @@ view RoundLinks(published: List<PublishedRound>, shown: Int) {
   </nav>
 }
 
-view Ranking(results: RoundResults) {
+view Ranking(results: RoundResults, may_reply: Bool) {
   if results.ranked.is_empty() {
     <p class="empty">"No suggestion had enough answers to be ranked."</p>
   } else {
     <ol class="ranking">
-      for line in results.ranked { <RankedItem line={line}/> }
+      for line in results.ranked { <RankedItem line={line} may_reply={may_reply}/> }
     </ol>
   }
 }

@@ -1,4 +1,5 @@
-// A round's results, as they were published.
+// A round's results, as they were published, and the library's replies to them.
+import /share/plans { Plan }
 import ../ranking { Standing }
 import ./round { Turnout }
 
@@ -10,3 +11,5 @@ pub data Publication {
   standings: List<Standing>,
   turnout: Turnout,
 }
+
+pub data SavedReply { plan: Plan, note: Message }

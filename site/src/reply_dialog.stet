@@ -1,0 +1,36 @@
+// Where a librarian says what the library will do about a suggestion.
+import editing { Draft }
+import widgets/dialog
+import ../../share/plans { Plan }
+import ../../src/replies
+import ../../src/results { RankedLine }
+
+pub view ReplyDialog(line: RankedLine, on.close) {
+  var draft = Draft.of(line.reply)
+
+  <dialog.Dialog aria-label="The library's reply" on.close={on.close()}>
+    <form
+      edits={edit @draft}
+      key={line.id}
+      on.submit={
+        await Server.replies.write(line.id, form)
+        on.close()
+      }
+    >
+      <h2>"Reply to “{line.wording.title}”"</h2>
+      <label>
+        "What will the library do?"
+        <select value={edit @draft.plan}>
+          for plan in Plan.all { <option value={plan.name}>{plan.label}</option> }
+        </select>
+      </label>
+      <label>
+        "A note for everyone (optional)" <textarea rows="3" value={edit @draft.note}></textarea>
+      </label>
+      <footer>
+        <button type="button" on.click={on.close()}>"Cancel"</button>
+        <button class="primary">"Save"</button>
+      </footer>
+    </form>
+  </dialog.Dialog>
+}
