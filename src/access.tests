@@ -4,22 +4,142 @@ import server/two_worlds
 import ./account { joined, signed_in }
 import ./main { play }
 import ./people { invited }
+import ./results { end_and_publish }
+import ./review { approved }
+import ./rounds { start_round }
+import ./saved/card { Answer }
+import ./saved/suggestion { Wording }
+import ./suggestions { suggest }
+import ./voting { dealt, play_hand, round_of_anns }
 
-// This fails if a user can see or change what's another's, or use what's only for staff. It finds
-// each export by itself, so keep it when you replace the example. If the app is meant to share
-// something, list that here.
-test "each route keeps users apart" with scenarios {
+with scenarios
+
+// This fails if a patron can see or change what's another's, or use what's only for librarians. It
+// finds each export by itself.
+test "each route keeps users apart" {
   set_time_limit(5m)
-  access_test.run(play, set_up_users, [
+  access_test.run(play_with_a_round, set_up_users, [
     :shared("/_calls/account/join"),
     :shared("/_calls/reset/*"),
+    // Patrons are dealt each other's suggestions. The tests below cover what a hand mustn't show.
+    :shared_reply("/_calls/voting/hand"),
+    :shared_input("/_calls/voting/answer", "id"),
+    // An author is told how many others have answered. The tests below cover the rest of that
+    // reply.
+    :shared_reply("/_calls/suggestions/mine"),
+    :shared("/_calls/results/of_round /_calls/results/published_rounds"),
   ])
 }
 
-// The test above lets a `:shared` route send anything. This one plays a scene twice, changing only
-// a secret, and fails if any route then sends an outsider something different. Copy it for each
-// thing that your app hides, such as a private title or a bid.
-test "only staff can tell what a member's email address is" with scenarios {
+fn play_with_a_round(scene: fn()) {
+  play(() => {
+    _ = round_of_anns(["A quiet row", "Longer sessions", "Headphones"])
+    scene()
+  })
+}
+
+// List what a lower role may use after `except`, so that a route that's added later is refused too.
+const only_for_admins = """
+  /_calls/people/* except /_calls/people/list /_calls/people/invite /_calls/people/withdraw
+  /_calls/people/set_disabled
+  """
+
+// This is called for each of two users, on one server.
+fn set_up_users(name: Str) -> Customer {
+  (patron, signed_out, admin) = (joined(name), joined("old-{name}"), signed_in("admin"))
+  expect signed_out.post("/_calls/sign_out", "").status() == 204
+  (librarian, _) = invited("clerk-{name}", :librarian)
+  (leaver, leaver_id) = invited("left-{name}", :librarian)
+  _ = (approved(admin, patron, "Approved for {name}"), suggest(patron, "Waiting for {name}"))
+  _ = (play_hand(patron, :yes), dealt(patron))
+  Customer {
+    people: [patron],
+    staff: [copy admin, copy librarian],  // They may see every user's data.
+    staff_only: [
+      "/_calls/people/* /_calls/replies/* /_calls/review/* /_calls/rounds/* /_calls/standings/*",
+      "/_calls/results/publish",
+    ],
+    refused: [
+      (signed_out, "/_calls/account/me"),
+      (copy librarian, only_for_admins),
+      (librarian, "/_calls/voting/* /_calls/suggestions/send"),
+    ],
+    leavers: [(leaver, admin.new_call(Server.people.set_disabled(leaver_id, true)))],
+  }
+}
+
+// ## Secrets
+// Each of these plays a scene twice, changing only a secret, and fails if any route then sends an
+// outsider something different.
+
+test "no patron or visitor can tell how someone answered before the results are published" {
+  set_time_limit(5m)
+  other_answer = each(Answer.no, Answer.skip)
+  two_worlds.run(play, worlds => {
+    (ids, bo, cy) = (round_of_anns(["A", "B", "C"]), joined("bo"), joined("cy"))
+    _ = (play_hand(joined("di"), :yes), dealt(bo))
+    _ = worlds.secretly_either(
+      owner: bo,
+      outsiders: [signed_in("ann"), copy cy, anonymous()],
+      () => bo.post_call(Server.voting.answer(ids[0], :yes)),
+      () => bo.post_call(Server.voting.answer(ids[0], other_answer)),
+    )
+    _ = (play_hand(cy, :no), dealt(cy))
+  })
+}
+
+test "nobody else, even a librarian, can tell the score of a suggestion that isn't ranked" {
+  set_time_limit(5m)
+  two_worlds.run(play, worlds => {
+    (ids, lee, bo) = (round_of_anns(["A"]), signed_in("admin"), joined("bo"))
+    _ = dealt(bo)
+    _ = worlds.secretly_either(
+      owner: bo,
+      outsiders: [copy lee, signed_in("ann"), anonymous()],
+      () => bo.post_call(Server.voting.answer(ids[0], :yes)),
+      () => bo.post_call(Server.voting.answer(ids[0], :no)),
+    )
+    end_and_publish(lee)
+    start_round(lee)
+  })
+}
+
+test "no other patron can read a suggestion that isn't approved" {
+  set_time_limit(5m)
+  two_worlds.run(play, worlds => {
+    (_, ann, bo) = (round_of_anns(["A"]), signed_in("ann"), joined("bo"))
+    _ = worlds.secretly_either(
+      owner: ann,
+      outsiders: [copy bo, anonymous()],
+      () => ann.post_call(Server.suggestions.send(Wording { title: "Free coffee" })),
+      () => ann.post_call(Server.suggestions.send(Wording { title: "Free muffins" })),
+    )
+    _ = dealt(bo)
+  })
+}
+
+test "no other patron can tell who wrote a suggestion, in their hand or in the results" {
+  set_time_limit(5m)
+  is_published = each(false, true)
+  two_worlds.run(play, worlds => {
+    (lee, ann, bo, cy) = (signed_in("admin"), joined("ann"), joined("bo"), joined("cy"))
+    start_round(lee, minimum: 1)
+    sending = Server.suggestions.send(Wording { title: "A quiet row" })
+    _ = worlds.secretly_either(
+      owner: lee,
+      outsiders: [copy cy, anonymous()],
+      () => ann.post_call(sending),
+      () => bo.post_call(sending),
+    )
+    lee.send(
+      Server.review.approve(calls.Seen.of(lee.send(Server.review.queue()).waiting[0].proposal))
+    )
+    _ = play_hand(cy, :yes)
+    if is_published { end_and_publish(lee) }
+  })
+}
+
+test "only librarians can tell what someone's email address is" {
   set_time_limit(5m)
   two_worlds.run(play, worlds => {
     (admin, (bo, _)) = (signed_in("admin"), invited("bo"))
@@ -30,29 +150,4 @@ test "only staff can tell what a member's email address is" with scenarios {
       () => admin.post_call(Server.people.invite("Ann", "amy@example.com", :patron)),
     )
   })
-}
-
-// List what a lower role may use after `except`, so that a route that's added later is refused too.
-const only_for_admins = """
-  /_calls/people/* except /_calls/people/list /_calls/people/invite /_calls/people/withdraw
-  /_calls/people/set_disabled
-  """
-
-// This is called for each of two users, on one server. If the test can't make an export work, it
-// prints a line to add here, and a release waits for that.
-fn set_up_users(name: Str) -> Customer {
-  (user, signed_out, admin) = (joined(name), joined("old-{name}"), signed_in("admin"))
-  expect signed_out.post("/_calls/sign_out", "").status() == 204
-  ((clerk, _), (leaver, leaver_id)) =
-    (invited("clerk-{name}", :librarian), invited("left-{name}", :librarian))
-  Customer {
-    people: [user],
-    staff: [copy admin, copy clerk],  // They may see every user's data.
-    staff_only: [
-      "/_calls/people/*", "/_calls/replies/*", "/_calls/results/publish", "/_calls/review/*",
-      "/_calls/rounds/*", "/_calls/standings/*",
-    ],
-    refused: [(signed_out, "/_calls/account/me"), (clerk, only_for_admins)],
-    leavers: [(leaver, admin.new_call(Server.people.set_disabled(leaver_id, true)))],
-  }
 }
