@@ -13,14 +13,22 @@
 }
 
 body { background: var(--desk) }
-main.flow { max-width: 70rem }
 h1 { font-size: 1.9rem }
 
-.brand { font-family: var(--font-heading); font-size: 1.1rem }
+.brand { font: 700 1.1rem / 1.1 var(--font-heading) }
+.shell > header nav .badge { background: var(--primary); color: var(--primary-foreground) }
 .account { flex-wrap: nowrap }
-.account a { text-decoration: none }
+.account a { flex-wrap: nowrap; color: inherit; text-decoration: none }
+.account .name { max-width: 9rem; overflow: hidden; text-overflow: ellipsis; white-space: nowrap }
+
+/* For a button on the desk, where the look's gray ones are too faint. */
+.outlined { border: 1px solid var(--input); background: var(--paper) }
+.outlined:hover { background: var(--muted) }
+
+.empty { gap: 0.9rem }
+.card { --card: var(--paper) }
 .start-round { max-width: 46rem }
-.on-paper { background: var(--card) }
+.publish { max-width: none }
 .small-form { max-width: 28rem }
 
 .cards { display: grid; grid-template-columns: repeat(auto-fill, minmax(min(19rem, 100%), 1fr)); gap: 1.25rem }
@@ -28,6 +36,10 @@ h1 { font-size: 1.9rem }
 
 @media (max-width: 52rem) {
   .beside-form { grid-template-columns: minmax(0, 1fr) }
+}
+
+@media (max-width: 66rem) {
+  .account .name { display: none }
 }
 
 @media print {
@@ -39,7 +51,7 @@ h1 { font-size: 1.9rem }
 .note {
   padding: 0.5rem 0.75rem;
   border-inline-start: 3px solid var(--primary-text);
-  background: var(--muted);
+  background: color-mix(in srgb, var(--primary) 9%, var(--paper));
   font-size: 0.925rem;
   white-space: pre-line;
   overflow-wrap: anywhere;

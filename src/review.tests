@@ -113,7 +113,7 @@ test "a librarian works through the queue, oldest first, and can change their mi
   })
 }
 
-test "an author sees how many have seen a suggestion, or why it was taken out" with test_tabs {
+test "an author sees how many have answered a suggestion, or why it was taken out" with test_tabs {
   play(() => {
     (_, bo, cy) = (round_of_anns(["A", "B", "C", "D"]), joined("bo"), joined("cy"))
     _ = (dealt(bo), dealt(cy))
@@ -127,7 +127,7 @@ test "an author sees how many have seen a suggestion, or why it was taken out" w
     tab = signed_in("ann").open_tab("/suggestions")
     expect tab.texts(css("article .status"))[1..] == [
       "Being voted on, and at the top of the deck",
-      "Being voted on, and seen by 1 patron",
+      "Being voted on, and answered by 1 patron",
       "Taken out of voting",
     ]
     expect tab.is_visible("The librarian says: The same as B.")

@@ -12,6 +12,8 @@
   break-inside: avoid;
 }
 
+.index-card > :global(*) { max-width: none; margin-block: 0 }
+
 /* The red rule along the top of a catalog card. */
 .topic {
   display: flex;
@@ -29,3 +31,4 @@
 
 h3 { font: 700 1.3rem / 1.25 var(--font-heading) }
 .details { flex-grow: 1; white-space: pre-line }
+.details:empty { margin-top: -0.75rem }

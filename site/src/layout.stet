@@ -71,7 +71,9 @@ view NavLink(section: Str, children: view()) {
 // Signing out is never tucked into a menu, since the next person at the computer may be waiting.
 view AccountButtons(me: Me) {
   <div class="row account">
-    <a href="/account" aria-label="Your account" title={me.name}><Avatar name={me.name}/></a>
+    <a class="row" href="/account" aria-label="Your account, {me.name}">
+      <Avatar name={me.name}/><span class="name">{me.name}</span>
+    </a>
     <button on.click={Server.sign_out("/")}>"Sign out"</button>
   </div>
 }

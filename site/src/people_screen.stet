@@ -20,8 +20,7 @@ view PeopleScreen() at "/people" in Layout {
     data_table.column("role", "Role"),
     data_table.actions_column("Change"),
   ]
-  live table =
-    data_table.table(@everyone, person => person.id, @columns, default_sort: "-role,name")
+  live table = data_table.table(@everyone, person => person.id, @columns, default_sort: "-role")
   var is_inviting = false
 
   <title>"People"</title>
@@ -29,19 +28,21 @@ view PeopleScreen() at "/people" in Layout {
     <hgroup>
       <h1>"People"</h1><p>"Patrons can join by themselves. An admin makes someone a librarian."</p>
     </hgroup>
-    <data_table.Search table={@table}/>
     <button class="primary" on.click={@is_inviting = true}>"Invite someone"</button>
   </header>
-  <data_table.Table table={@table} label="People" class="on-paper">
-    view cell(person, field) {
-      match field {
-        "role" => <RoleCell person={person}/>
-        "actions" => if person.may_change { <PersonMenu person={person} is_admin={@is_admin}/> }
-        else => "{@table.cell_text(person, field)}"
+  <div class="card stack">
+    <data_table.Search table={@table}/>
+    <data_table.Table table={@table} label="People">
+      view cell(person, field) {
+        match field {
+          "role" => <RoleCell person={person}/>
+          "actions" => if person.may_change { <PersonMenu person={person} is_admin={@is_admin}/> }
+          else => "{@table.cell_text(person, field)}"
+        }
       }
-    }
-  </data_table.Table>
-  <data_table.Footer table={@table}/>
+    </data_table.Table>
+    <data_table.Footer table={@table}/>
+  </div>
   if @is_inviting {
     <InviteDialog is_admin={@is_admin} on.close={@is_inviting = false}/>
   }

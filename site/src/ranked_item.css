@@ -22,6 +22,7 @@
 .place.first { border-color: var(--primary); background: var(--primary); color: var(--primary-foreground); print-color-adjust: exact }
 
 .words { display: grid; gap: 0.35rem; align-self: center; overflow-wrap: anywhere }
+.words > * { margin-block: 0 }
 h3 { font: 700 1.2rem / 1.25 var(--font-heading) }
 .reply .badge { margin-inline-end: 0.5rem }
 .link { justify-self: start; font-size: 0.875rem }

@@ -15,7 +15,7 @@ pub view ReasonDialog(title: Str, verb: Str, on.give: Reason, on.close) {
       <label>
         "Reason"
         <textarea name="value" aria-label="Reason" rows="3" required autofocus></textarea>
-        <small>"Only the patron who suggested it and other librarians will read this."</small>
+        <small>"The patron who suggested it will read this. Other patrons won't."</small>
       </label>
       <footer>
         <button type="button" on.click={on.close()}>"Cancel"</button>

@@ -18,7 +18,7 @@ view ResultsScreen(round: Int? = none) at "/results" in Layout {
         <h1>"{results.title}: the results"</h1>
         <p>{summary(results)}</p>
       </hgroup>
-      <button class="screen-only" on.click={Window.print()}>
+      <button class="outlined wide-only screen-only" on.click={Window.print()}>
         <Icon name={icons.printer}/>"Print"
       </button>
     </header>
@@ -60,7 +60,7 @@ view RoundLinks(published: List<PublishedRound>, shown: Int) {
   <nav class="row rounds" aria-label="Rounds">
     for round in published {
       <a
-        class="button small"
+        class="button outlined small"
         href="/results?round={round.number}"
         aria-current={if round.number == shown { "page" }}
       >

@@ -78,7 +78,7 @@ pub view ScheduleDialog(round: RoundInfo, on.close) {
 }
 
 pub view PublishForm(number: Int) {
-  <form class="card" key={number} on.submit={await Server.results.publish(number, form)}>
+  <form class="card publish" key={number} on.submit={await Server.results.publish(number, form)}>
     <h2>"Publish the results"</h2>
     <label>
       "A message to go with them (optional)"

@@ -16,7 +16,7 @@ view RoundScreen() at "/round" in Layout {
     <RoundHeader round={round} key={round.number}/>
     if round.stage is :ended { <PublishForm number={round.number}/> }
     <RoundFigures standings={@standings}/>
-    <StandingsTable round={round} rows={@standings.rows}/>
+    <div class="card stack"><StandingsTable round={round} rows={@standings.rows}/></div>
   } else {
     <hgroup>
       <h1>"No round is open"</h1>
@@ -57,8 +57,8 @@ view RoundHeader(round: RoundInfo) {
       }
     </hgroup>
     if round.stage is :open {
-      <button on.click={@is_changing = true}>"Change name or date"</button>
-      <button on.click={await end_early()}>"End voting early"</button>
+      <button class="outlined" on.click={@is_changing = true}>"Change name or date"</button>
+      <button class="outlined" on.click={await end_early()}>"End voting early"</button>
     }
   </header>
   if @is_changing {

@@ -40,7 +40,6 @@ pub view StandingsTable(round: RoundInfo, rows: List<StandingRow>) {
   <data_table.Table
     table={@table}
     label="Standings"
-    class="on-paper"
     empty="Nothing has been approved for this round."
   >
     view cell(row, field) {

@@ -17,6 +17,7 @@ view SuggestionsScreen() at "/suggestions" in Layout {
   <div class="beside-form">
     <NewSuggestionForm/>
     <div class="stack" role="region" aria-label="Your suggestions" tabindex="-1">
+      <h2 class="sr-only">"Your suggestions"</h2>
       if @mine.is_empty() {
         <p class="empty">
           "Your suggestions will be here, so that you can see how each is getting on."
@@ -69,7 +70,7 @@ view ProgressLine(progress: Progress) {
     :declined(_) => <p class="status danger">"Declined"</p>
     :in_voting(0) => <p class="status success">"Being voted on, and at the top of the deck"</p>
     :in_voting(answers) => <p class="status success">
-      "Being voted on, and seen by {answers.with_noun("patron", "patrons")}"
+      "Being voted on, and answered by {answers.with_noun("patron", "patrons")}"
     </p>
     :taken_out(_) => <p class="status danger">"Taken out of voting"</p>
     :ranked(round, place, percent) => <p class="status primary">

@@ -11,3 +11,8 @@
   border-radius: var(--radius);
   background: color-mix(in srgb, var(--primary) 10%, var(--desk));
 }
+
+/* A hand of four would otherwise leave one card on a row by itself. */
+@media (min-width: 44rem) {
+  .in-pairs { grid-template-columns: 1fr 1fr }
+}

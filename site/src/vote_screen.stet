@@ -54,7 +54,9 @@ view OpenRound(round: RoundInfo, hand: Hand) {
   <header>
     <hgroup>
       <h1>"Should the library do these?"</h1>
-      <p>"{round.schedule.title} is open until {locale.date_time(round.schedule.closes_at)}."</p>
+      <p>
+        "{round.schedule.title}: voting is open until {locale.date_time(round.schedule.closes_at)}."
+      </p>
     </hgroup>
     <Progress hand={hand}/>
   </header>
@@ -62,7 +64,7 @@ view OpenRound(round: RoundInfo, hand: Hand) {
     <p class="empty" aria-busy="true">"Dealing your cards…"</p>
   } else {
     if not hand.cards.is_empty() {
-      <div class="cards">
+      <div class="cards" class.in-pairs={hand.cards.size is 2 | 4}>
         for card in hand.cards { <CardToJudge card={card}/> }
       </div>
     }
@@ -114,8 +116,8 @@ view WhatNext(hand: Hand, hand_size: Int) {
           "Deal me {min(hand.unseen, hand_size)} more"
         </button>
       }
-      <a class="button" href="/suggestions">"Make a suggestion"</a>
-      <button on.click={Server.sign_out("/")}>"Finish and sign out"</button>
+      <a class="button outlined" href="/suggestions">"Make a suggestion"</a>
+      <button class="outlined" on.click={Server.sign_out("/")}>"Finish and sign out"</button>
     </div>
   </div>
 }
