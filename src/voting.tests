@@ -6,6 +6,7 @@ import ./main { play }
 import ./review { approved }
 import ./rounds { start_round }
 import ./suggestions { suggest }
+import ./standings
 
 with scenarios
 
@@ -100,6 +101,18 @@ test "of three answers that one patron sends at once, exactly one counts" {
       winner = replies.find_where(reply => reply.status() == 200) else panic("none was saved")
       expect bo.send(Server.voting.hand()).cards[0].answer == Answer.all[winner]
     })
+  })
+}
+
+test "an answer is counted once, even if the server crashes or its disk fails" {
+  set_time_limit(2m)
+  play(() => {
+    (ids, lee, bo) = (round_of_anns(["A"]), signed_in("admin"), joined("bo"))
+    _ = dealt(bo)
+    same_call = bo.with_header("idempotency-key", "first-answer")
+    _ = simulate(() => same_call.post_call(Server.voting.answer(ids[0], :yes)))
+    same_call.send(Server.voting.answer(ids[0], :yes))
+    expect lee.send(Server.standings.latest()).rows[0].judged == 1
   })
 }
 
