@@ -27,7 +27,7 @@ h1 { font-size: 1.9rem }
 
 .empty { gap: 0.9rem }
 .card { --card: var(--paper) }
-.start-round { max-width: 46rem }
+.start-round { max-width: 44rem }
 .publish { max-width: none }
 .small-form { max-width: 28rem }
 

@@ -1,9 +1,9 @@
-// Who may see and do what. Queries and mutations get their rows from these functions, and don't
-// test the user themselves.
+// Who may see and do what. An export that's only for librarians takes a `Staff`. Every other test
+// of who the user is goes here, apart from reading answers, which is in ballots.stet.
 import calls
 import server/backend { User }
 import ./roles
-import ./saved/suggestion { Suggestion }
+import ./rows/suggestion { Suggestion }
 import ./state { State }
 
 // Librarians see the scores, so they take no part.

@@ -7,8 +7,8 @@ import ./people { invited }
 import ./results { end_and_publish }
 import ./review { approved }
 import ./rounds { start_round }
-import ./saved/card { Answer }
-import ./saved/suggestion { Wording }
+import ./rows/card { Answer }
+import ./rows/suggestion { Wording }
 import ./suggestions { suggest }
 import ./voting { dealt, play_hand, round_of_anns }
 

@@ -2,7 +2,7 @@
 import calls { Edit }
 import server/backend { Staff }
 import /share/plans { Plan }
-import ./saved/publication { Message, SavedReply }
+import ./rows/publication { Message, SavedReply }
 import ./state { State }
 
 pub data Reply { plan: Plan = :undecided, note: Message = "" }

@@ -3,9 +3,9 @@ import calls
 import server/backend { Staff, Tx }
 import ./ranking { Standing }
 import ./replies { Reply }
-import ./saved/publication { Message, Publication }
-import ./saved/round { Turnout }
-import ./saved/suggestion { Wording }
+import ./rows/publication { Message, Publication }
+import ./rows/round { Turnout }
+import ./rows/suggestion { Wording }
 import ./state { State }
 
 pub data RankedLine {

@@ -3,7 +3,7 @@ import calls { Seen }
 import server/backend { Staff, Tx }
 import ./access
 import ./account
-import ./saved/suggestion { Reason, Status, Suggestion, Wording }
+import ./rows/suggestion { Reason, Status, Suggestion, Wording }
 import ./state { State }
 
 // All that a decision depends on. If the author has reworded it since, or another librarian has

@@ -4,7 +4,7 @@ import ./account { joined, signed_in }
 import ./main { play }
 import ./people { invited }
 import ./rounds { start_round }
-import ./saved/suggestion { Title }
+import ./rows/suggestion { Title }
 import ./suggestions { suggest }
 import ./voting { dealt, round_of_anns, say }
 

@@ -1,7 +1,7 @@
 // Starting and ending rounds, which librarians do.
 import calls { Edit }
 import server/backend { Now, Staff, Tx }
-import ./saved/round { HandSize, Minimum, Round, Schedule, Stage }
+import ./rows/round { HandSize, Minimum, Round, Schedule, Stage }
 import ./state { State }
 
 const longest_round = 366 * 24h

@@ -3,8 +3,6 @@ import server/backend
 import server/http
 import ./account
 import ./account_mail
-import ./suggestions
-import ./voting
 import ./people
 import ./replies
 import ./reset
@@ -13,6 +11,8 @@ import ./review
 import ./rounds
 import ./standings
 import ./state { database }
+import ./suggestions
+import ./voting
 
 pub fn config() -> http.Config {
   http.Config {
@@ -23,14 +23,14 @@ pub fn config() -> http.Config {
 // A file's add_routes serves its queries and mutations.
 pub fn add(edit router: backend.Router) {
   account.add_routes(edit router)
+  people.add_routes(edit router)
+  replies.add_routes(edit router)
+  reset.add_routes(edit router)
   results.add_routes(edit router)
   review.add_routes(edit router)
   rounds.add_routes(edit router)
   standings.add_routes(edit router)
   suggestions.add_routes(edit router)
-  people.add_routes(edit router)
-  replies.add_routes(edit router)
-  reset.add_routes(edit router)
   voting.add_routes(edit router)
   backend.add_sign_out(edit router, database)
   router.background(() => account_mail.send_codes(database))

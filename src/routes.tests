@@ -5,7 +5,7 @@ import ./main { play }
 import ./results { end_and_publish }
 import ./review { approved }
 import ./rounds { start_round }
-import ./saved/card { Answer }
+import ./rows/card { Answer }
 
 // Four patrons and a librarian take steps at random. The model keeps a list of all that's happened,
 // and works everything out from that by counting, without any of the server's code.

@@ -1,6 +1,9 @@
 // The rules that every change has to follow, whichever mutation, job or sign-up made it. If one is
 // broken, nothing is saved. `stet prove` shows that no change breaks one that has a
 // `proved require`, and state.tests breaks each on purpose.
+//
+// `all_changes` gives each changed row's key, the row as it was, and the row as it is. The first
+// row is none if it was added, and the second if it was removed.
 part of state
 
 pub State is saved_state.Stored {
@@ -11,12 +14,10 @@ pub State is saved_state.Stored {
   fn rules(before: State, after: State, edit tx: saved_state.Tx) {
     // A new table won't compile until it's listed here.
     State { names, suggestions: _, rounds, cards, ballots, publications, replies } = after
+    is_librarian = roles.is_librarian(tx.role)
 
     only_own_name = names.all_changes(before.names, (member_id, _, _) => member_id == tx.user_id)
-    tx.guard_rule(
-      "only a librarian can set someone else's name",
-      only_own_name or roles.is_librarian(tx.role),
-    )
+    tx.guard_rule("only a librarian can set someone else's name", only_own_name or is_librarian)
 
     kept_authors = tx.keeps_rule(
       "only its author writes or withdraws a suggestion",
@@ -24,7 +25,6 @@ pub State is saved_state.Stored {
     )
     proved require kept_authors
 
-    is_librarian = roles.is_librarian(tx.role)
     kept_reviews = tx.keeps_rule(
       "only a librarian reviews a suggestion, and never their own",
       only_librarians_review(before, after, tx.user_id, is_librarian),
@@ -97,109 +97,4 @@ pub State is saved_state.Stored {
     )
     proved require kept_replies
   }
-}
-
-// In each rule, `old_row` is none for a row that's added, and `new_row` for one that's removed.
-
-fn only_authors_write(before: State, after: State, user_id: Str) -> Bool {
-  after.suggestions.all_changes(before.suggestions, (_, old_row, new_row) => {
-    match (old_row, new_row) {
-      (some(previous), some(saved)) => saved.author_id == previous.author_id
-        and (saved.wording == previous.wording or saved.author_id == user_id)
-      (some(only), none) | (none, some(only)) => only.author_id == user_id
-      (none, none) => true
-    }
-  })
-}
-
-fn only_librarians_review(before: State, after: State, user_id: Str, is_librarian: Bool) -> Bool {
-  after.suggestions.all_changes(before.suggestions, (_, old_row, new_row) => {
-    saved = new_row else return true
-    if saved.status is :waiting or old_row?.status == saved.status { return true }
-    is_first_decision = old_row?.was_approved() != true
-    is_librarian and not (is_first_decision and saved.author_id == user_id)
-  })
-}
-
-fn approved_words_stay(before: State, after: State) -> Bool {
-  after.suggestions.all_changes(before.suggestions, (_, old_row, new_row) => {
-    previous = old_row else return true
-    not previous.was_approved()
-      or (new_row is some(saved) and saved.was_approved() and saved.wording == previous.wording)
-  })
-}
-
-fn only_open_rounds_change(before: State, after: State, now: Moment) -> Bool {
-  after.suggestions.all_changes(before.suggestions, (id, _, _) => {
-    (left, joined) = (before.round_of(id), after.round_of(id))
-    if left == joined { return true }
-    if joined is some(number) and not after.is_open(number, now) { return false }
-    number = left else return true
-    is_carried_over = joined is not none
-      and before.publications.has(number)
-      and before.published_rank(number, id) is none
-    before.is_open(number, now) or is_carried_over
-  })
-}
-
-fn rounds_go_in_order(before: State, after: State, now: Moment) -> Bool {
-  after.rounds.all_changes(before.rounds, (number, old_row, new_row) => {
-    round = new_row else return false
-    previous = old_row else return number == before.latest_round() + 1 and before.may_start_round()
-    before.is_open(number, now) and round.minimum == previous.minimum
-  })
-}
-
-fn deals_only_others(
-  before: State,
-  after: State,
-  user_id: Str,
-  is_librarian: Bool,
-  now: Moment,
-) -> Bool {
-  after.cards.all_changes(before.cards, (key, _, _) => {
-    (patron_id, suggestion_id) = key
-    saved = before.suggestions.get(suggestion_id) else return false
-    :approved(number) = saved.status else return false
-    patron_id == user_id
-      and not is_librarian
-      and saved.author_id != user_id
-      and before.is_open(number, now)
-  })
-}
-
-// Whatever is left for the patron in the round has at least as many answers as what they're dealt.
-fn deals_least_answered(before: State, after: State, user_id: Str) -> Bool {
-  after.cards.all_changes(before.cards, (key, _, _) => {
-    answers = before.answer_count(key.1)
-    number = before.round_of(key.1) else return false
-    before.suggestions_in(number).all(other => {
-      before.suggestions.get(other)?.author_id == user_id
-        or after.cards.has((user_id, other))
-        or before.answer_count(other) >= answers
-    })
-  })
-}
-
-fn answers_only_dealt(
-  before: State,
-  after: State,
-  user_id: Str,
-  is_librarian: Bool,
-  now: Moment,
-) -> Bool {
-  after.ballots.all_changes(before.ballots, (key, _, new_row) => {
-    is_own = key.0 == user_id and new_row?.owner == user_id and not is_librarian
-    is_own
-      and before.cards.has(key)
-      and before.round_of(key.1) is some(number)
-      and before.is_open(number, now)
-  })
-}
-
-fn results_are_true(before: State, after: State, now: Moment) -> Bool {
-  after.publications.all_changes(before.publications, (number, old_row, new_row) => {
-    has_ended = before.rounds.has(number) and not before.is_open(number, now)
-    has_ended and old_row is none and new_row?.standings == before.rank_round(number)
-  })
 }

@@ -3,7 +3,7 @@ import fields
 import server/backend { Staff }
 import ./account
 import ./ranking { Standing }
-import ./saved/round { Turnout }
+import ./rows/round { Turnout }
 import ./state { State }
 
 // `place`, `percent`, `yes` and `no` are none until the suggestion is ranked.

@@ -4,7 +4,7 @@ import ./account { joined, signed_in }
 import ./main { play }
 import ./review { approved }
 import ./rounds { start_round }
-import ./saved/card { Answer }
+import ./rows/card { Answer }
 import ./voting { dealt, say }
 
 with scenarios

@@ -1,7 +1,10 @@
-// What the server saves. The rows' types are in saved/, and rules.stet says how they may change.
+// What the server saves. The rows' types are in rows/, and rules.stet says how they may change.
 // Rows are held in memory, and each change is synced to a log on disk before the reply is sent.
 part ballots
+part round_rules
 part rules
+part suggestion_rules
+part voting_rules
 
 import server/backend { Staff, User }
 import server/members
@@ -10,10 +13,10 @@ import server/saved_state
 import server/store
 import ./ranking { Rank, Score, Standing, Tally }
 import ./roles { Role }
-import ./saved/card { Answer, Ballot, BallotIndexes, Card, CardIndexes, CardKey }
-import ./saved/publication { Publication, SavedReply }
-import ./saved/round { Round, Stage, Turnout }
-import ./saved/suggestion { Suggestion, SuggestionIndexes }
+import ./rows/card { Answer, Ballot, BallotIndexes, Card, CardIndexes, CardKey }
+import ./rows/publication { Publication, SavedReply }
+import ./rows/round { Round, Stage, Turnout }
+import ./rows/suggestion { Suggestion, SuggestionIndexes }
 
 // A form shows the message that follows each `where`.
 pub type UserName = Text

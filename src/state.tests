@@ -1,7 +1,7 @@
 // These tests break each rule in rules.stet on purpose. The mutations never do, so nothing else
 // would notice if a rule were weakened or removed.
-import ./saved/round { Minimum, Schedule }
-import ./saved/suggestion { Status, Wording }
+import ./rows/round { Minimum, Schedule }
+import ./rows/suggestion { Status, Wording }
 
 const closing_time = Moment.epoch() + 1h
 

@@ -2,7 +2,7 @@
 import calls { Edit, Seen }
 import server/backend { Now, Tx, User }
 import ./access
-import ./saved/suggestion { Suggestion, Wording }
+import ./rows/suggestion { Suggestion, Wording }
 import ./state { State }
 
 // So that one person can't bury the librarian's queue.

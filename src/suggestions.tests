@@ -4,7 +4,7 @@ import ./account { join_by_form, joined, signed_in }
 import ./main { play }
 import ./review { approved, as_sent }
 import ./rounds { start_round }
-import ./saved/suggestion { Title }
+import ./rows/suggestion { Title }
 
 with scenarios
 

@@ -4,8 +4,8 @@ import server/backend { Now, Tx, User }
 import ./access
 import ./dealing { Candidate }
 import ./rounds { RoundInfo }
-import ./saved/card { Answer, Ballot, Card, CardKey }
-import ./saved/suggestion { Wording }
+import ./rows/card { Answer, Ballot, Card, CardKey }
+import ./rows/suggestion { Wording }
 import ./state { State }
 
 // It has no author and no count, so that nothing sways the answer.
@@ -67,6 +67,8 @@ fn choose_hand(db: State, patron_id: Str, number: Int, hand_size: Size) -> List<
   candidates = unseen(db, patron_id, number).map(id => candidate(db, id))
   chosen = dealing.least_answered(candidates, hand_size)
   ids = chosen.map(dealt => dealt.id)
+
+  // These steps carry what `least_answered` claims about candidates over to their ids.
   prove every dealt in chosen {
     dealt.answers == db.answer_count(dealt.id) and ids.has(dealt.id)
   }

@@ -1,7 +1,7 @@
 // One card in a patron's hand. Its buttons give way to a stamp in the same space, so that nothing
 // moves under the pointer.
 import icons { Icon }
-import ../../src/saved/card { Answer }
+import ../../src/rows/card { Answer }
 import ../../src/voting { HandCard }
 import ./index_card { IndexCard }
 

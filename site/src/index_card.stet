@@ -1,7 +1,7 @@
 // A suggestion, drawn as a card from a library's catalog.
 import icons { Icon }
 import ../../share/topics { Topic }
-import ../../src/saved/suggestion { Wording }
+import ../../src/rows/suggestion { Wording }
 
 // `children` goes at the foot of the card.
 pub view IndexCard(wording: Wording, children: view(), ...article) {

@@ -1,6 +1,6 @@
 // Asks a librarian why a suggestion won't be voted on.
 import widgets/dialog
-import ../../src/saved/suggestion { Reason }
+import ../../src/rows/suggestion { Reason }
 
 // `title` is the suggestion's, and `verb` labels the button.
 pub view ReasonDialog(title: Str, verb: Str, on.give: Reason, on.close) {

@@ -3,7 +3,7 @@ import editing { Draft }
 import widgets/dialog
 import widgets/toasts
 import ../../share/topics { Topic }
-import ../../src/saved/suggestion { Wording }
+import ../../src/rows/suggestion { Wording }
 import ../../src/suggestions { OwnSuggestion }
 import ./layout { Field }
 

@@ -1,0 +1,30 @@
+// The rules about rounds and their results, which rules.stet applies.
+part of state
+
+fn only_open_rounds_change(before: State, after: State, now: Moment) -> Bool {
+  after.suggestions.all_changes(before.suggestions, (id, _, _) => {
+    (left, joined) = (before.round_of(id), after.round_of(id))
+    if left == joined { return true }
+    if joined is some(number) and not after.is_open(number, now) { return false }
+    number = left else return true
+    is_carried_over = joined is not none
+      and before.publications.has(number)
+      and before.published_rank(number, id) is none
+    before.is_open(number, now) or is_carried_over
+  })
+}
+
+fn rounds_go_in_order(before: State, after: State, now: Moment) -> Bool {
+  after.rounds.all_changes(before.rounds, (number, old_row, new_row) => {
+    round = new_row else return false
+    previous = old_row else return number == before.latest_round() + 1 and before.may_start_round()
+    before.is_open(number, now) and round.minimum == previous.minimum
+  })
+}
+
+fn results_are_true(before: State, after: State, now: Moment) -> Bool {
+  after.publications.all_changes(before.publications, (number, old_row, new_row) => {
+    has_ended = before.rounds.has(number) and not before.is_open(number, now)
+    has_ended and old_row is none and new_row?.standings == before.rank_round(number)
+  })
+}

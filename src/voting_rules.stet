@@ -1,0 +1,49 @@
+// The rules about dealing and answering, which rules.stet applies.
+part of state
+
+fn deals_only_others(
+  before: State,
+  after: State,
+  user_id: Str,
+  is_librarian: Bool,
+  now: Moment,
+) -> Bool {
+  after.cards.all_changes(before.cards, (key, _, _) => {
+    (patron_id, suggestion_id) = key
+    saved = before.suggestions.get(suggestion_id) else return false
+    :approved(number) = saved.status else return false
+    patron_id == user_id
+      and not is_librarian
+      and saved.author_id != user_id
+      and before.is_open(number, now)
+  })
+}
+
+// Whatever is left for the patron in the round has at least as many answers as what they're dealt.
+fn deals_least_answered(before: State, after: State, user_id: Str) -> Bool {
+  after.cards.all_changes(before.cards, (key, _, _) => {
+    answers = before.answer_count(key.1)
+    number = before.round_of(key.1) else return false
+    before.suggestions_in(number).all(other => {
+      before.suggestions.get(other)?.author_id == user_id
+        or after.cards.has((user_id, other))
+        or before.answer_count(other) >= answers
+    })
+  })
+}
+
+fn answers_only_dealt(
+  before: State,
+  after: State,
+  user_id: Str,
+  is_librarian: Bool,
+  now: Moment,
+) -> Bool {
+  after.ballots.all_changes(before.ballots, (key, _, new_row) => {
+    is_own = key.0 == user_id and new_row?.owner == user_id and not is_librarian
+    is_own
+      and before.cards.has(key)
+      and before.round_of(key.1) is some(number)
+      and before.is_open(number, now)
+  })
+}
