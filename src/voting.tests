@@ -3,6 +3,7 @@ import test_tabs { css, open_tab }
 import server/scenarios { TestClient, becomes_true, kill, start, wait }
 import ./account { joined, sign_in_by_form, signed_in }
 import ./main { play }
+import ./results { end_and_publish }
 import ./review { approved }
 import ./rounds { start_round }
 import ./suggestions { suggest }
@@ -199,5 +200,32 @@ test "a patron who arrives early sees the round open, and then its first suggest
     wait(4s)
     tab.click("Deal me 1 more")
     expect tab.texts(css("h3")) == ["A quiet row"]
+  })
+}
+
+test "what a patron writes reaches the librarian, the voter and the results" with test_tabs {
+  play(() => {
+    (lee, why) = (signed_in("admin"), "<b>No calls</b> by the window.")
+    start_round(lee, minimum: 1)
+    author = joined("ann").open_tab("/suggestions")
+    author.type("Your suggestion", "A quiet row")
+    author.type("Why would it help? (optional)", why)
+    author.type("Topic", "space")
+    author.click("Send to the librarian")
+
+    desk = lee.open_tab("/review")
+    expect desk.texts(css("article > p")) == ["Space and quiet", why]
+    desk.click("Approve A quiet row")
+    desk.visit("/round")
+    expect desk.texts(css("tbody .author")) == ["From ann"]
+
+    voter = joined("bo").open_tab("/vote")
+    expect voter.texts(css("article > p")) == ["Space and quiet", why]
+    expect voter.texts(css("article button")) == ["Yes", "No", "Skip"]
+    voter.click(css("article button", text: "No"))
+    end_and_publish(lee)
+    voter.visit("/results")
+    expect voter.texts(css(".ranked .details")) == [why]
+    expect voter.texts(css(".counts")) == ["0 yes, 1 no, 0 skipped"]
   })
 }
