@@ -17,9 +17,9 @@ Who may see and do what:
 
 Suggestions:
 1. Nobody makes, rewords or withdraws a suggestion in someone else's name.
-2. Only a librarian approves a suggestion, declines it or takes it out, and nobody reviews their own.
+2. Only a librarian approves a suggestion, declines it or takes it out, and never their own.
 3. Once a suggestion is approved, its words never change and it's never deleted.
-4. Until a suggestion is approved, only its author and the librarians can read it. Only librarians see who wrote one.
+4. Until a suggestion is approved, only its author and the librarians can read it. Nobody but the librarians is told who wrote someone else's.
 
 Dealing and answering:
 
@@ -42,6 +42,7 @@ Ranking and rounds:
 - A patron can have five suggestions waiting for review at once.
 - A suggestion that's declined or taken out comes with a reason, which its author reads. The author can reword a declined one and send it again.
 - A suggestion can be taken out only while its round is open, and the results say how many were.
+- Librarians see a score only once its suggestion is ranked, and the 50 newest of the declined suggestions.
 - An author sees how many patrons have answered their suggestion, but not how.
 - Suggestions can be made at any time, but are approved only while a round is open.
 - Among equally answered suggestions, the one that's in the fewest hands is dealt first, and then the oldest.
