@@ -73,7 +73,8 @@ test "signing in takes the right password, which its owner can change" with scen
 test "a screen that's left on a public computer hides itself" with scenarios, test_tabs {
   play(() => {
     ann = joined("ann")
-    tab = ann.open_tab("/account")
+    tab = ann.open_tab("/suggestions")
+    tab.type("Your suggestion", "Half an idea")
     wait(14m)
     expect tab.is_visible("Sign out")
     wait(3m)
