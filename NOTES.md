@@ -16,9 +16,9 @@ Who may see and do what:
 - An **admin** is a librarian who can also give out roles.
 
 Suggestions:
-1. Nobody makes, rewords or withdraws a suggestion in someone else's name.
+1. Nobody makes, rewords, sends again or withdraws a suggestion in someone else's name.
 2. Only a librarian approves a suggestion, declines it or takes it out, and never their own.
-3. Once a suggestion is approved, its words never change and it's never deleted.
+3. Once a suggestion is approved, its words never change and it's never deleted. One that's taken out stays out.
 4. Until a suggestion is approved, only its author and the librarians can read it. Nobody but the librarians is told who wrote someone else's.
 
 Dealing and answering:

@@ -59,6 +59,17 @@ test "nobody reviews their own suggestion, even once they've become a librarian"
   })
 }
 
+test "a librarian can't take out what they suggested as a patron" {
+  play(() => {
+    (lee, (ann, ann_id)) = (signed_in("admin"), invited("ann"))
+    start_round(lee)
+    taking_out = Server.review.take_out(approved(lee, ann, "A quiet row"), "It's losing.")
+    lee.send(Server.people.set_role(ann_id, :librarian))
+    expect signed_in("ann").send(taking_out) fails e and e.message.contains("your own")
+    lee.send(taking_out)
+  })
+}
+
 test "a suggestion that's taken out leaves every hand, and doesn't hold up the next" {
   play(() => {
     (ids, lee, bo) = (round_of_anns(["A", "B", "C"]), signed_in("admin"), joined("bo"))

@@ -25,6 +25,12 @@ pub State is saved_state.Stored {
     )
     proved require kept_authors
 
+    kept_patrons_suggest = tx.keeps_rule(
+      "a librarian doesn't suggest",
+      only_patrons_suggest(before, after, is_librarian),
+    )
+    proved require kept_patrons_suggest
+
     kept_reviews = tx.keeps_rule(
       "only a librarian reviews a suggestion, and never their own",
       only_librarians_review(before, after, tx.user_id, is_librarian),
@@ -36,6 +42,12 @@ pub State is saved_state.Stored {
       approved_words_stay(before, after),
     )
     proved require kept_words
+
+    kept_taken_out = tx.keeps_rule(
+      "a suggestion is taken out only of the round that it's in, and stays out",
+      taken_out_stays_out(before, after),
+    )
+    proved require kept_taken_out
 
     kept_contents = tx.keeps_rule(
       "a suggestion joins only an open round, and leaves an ended one only if it had no rank",

@@ -75,7 +75,38 @@ test "only a librarian reviews a suggestion, and never their own" {
   expect is_allowed("lee", db => db.suggestions.put("waiting", by("ann", status)))
   expect not is_allowed(each("ann", "bo"), db => db.suggestions.put("waiting", by("ann", status)))
   expect not is_allowed("ann", db => db.suggestions.put("new", by("ann", status)))
-  expect not is_allowed("lee", db => db.suggestions.put("new", by("lee", status)))
+
+  var before = open_round()
+  before.suggestions.insert("own", by("lee"))
+  for id in ["new", "own"] {
+    expect not is_allowed("lee", before: before, db => db.suggestions.put(id, by("lee", status)))
+  }
+}
+
+test "a librarian doesn't take out their own suggestion, or change why it was declined" {
+  var before = open_round()
+  before.suggestions.insert("in voting", by("lee", :approved(1)))
+  before.suggestions.insert("declined", by("lee", :declined("No room.")))
+  (id, status): (Str, Status) =
+    each(("in voting", :taken_out(1, "It's losing.")), ("declined", :declined("Too good.")))
+  expect not is_allowed("lee", before: before, db => db.suggestions.put(id, by("lee", status)))
+}
+
+test "only its author sends a declined suggestion back for review, or moves it in the queue" {
+  var before = open_round()
+  before.suggestions.insert("declined", by("ann", :declined("No room.")))
+  (id, sent_at): (Str, Moment) = each(("declined", Moment.epoch()), ("waiting", closing_time))
+  sent_again = Suggestion { ..by("ann"), sent_at }
+  expect is_allowed("ann", before: before, db => db.suggestions.put(id, sent_again))
+  expect not is_allowed(each("bo", "lee"), before: before, db => db.suggestions.put(id, sent_again))
+}
+
+test "a librarian doesn't suggest, but can withdraw what they suggested as a patron" {
+  var before = open_round()
+  before.suggestions.insert("own", by("lee"))
+  expect not is_allowed("lee", db => db.suggestions.put("new", by("lee")))
+  expect not is_allowed("lee", before: before, db => reword(edit db, "own"))
+  expect is_allowed("lee", before: before, db => db.suggestions.remove("own"))
 }
 
 test "an approved suggestion is never reworded or deleted" {
@@ -90,6 +121,18 @@ test "a suggestion joins or leaves a round while that's open" {
   expect is_allowed("lee", db => db.suggestions.put(id, by("ann", status)))
   expect not is_allowed("lee", closing_time, db => db.suggestions.put(id, by("ann", status)))
   expect not is_allowed("lee", db => db.suggestions.put(id, by("ann", :approved(2))))
+}
+
+test "a suggestion is taken out only of the round that it's in, and stays out" {
+  var before = open_round()
+  before.suggestions.insert("out", by("ann", :taken_out(1, "A duplicate.")))
+  (id, status): (Str, Status) = each(
+    ("waiting", :taken_out(1, "A duplicate.")),
+    ("approved", :taken_out(2, "A duplicate.")),
+    ("out", :taken_out(2, "A duplicate.")),
+    ("out", :approved(1)),
+  )
+  expect not is_allowed("lee", before: before, db => db.suggestions.put(id, by("ann", status)))
 }
 
 test "only a librarian runs a round" {
@@ -192,6 +235,16 @@ test "only a suggestion that had no rank is carried into the next round" {
     published_round(),
     db => start_next_round(edit db, "answered"),
   )
+}
+
+test "a librarian's own suggestion is carried over like any other" {
+  var before = open_round()
+  before.suggestions.insert("own", by("lee", :approved(1)))
+  publish(edit before)
+  expect is_allowed("lee", closing_time, before, db => {
+    start_next_round(edit db, "approved")
+    db.suggestions.put("own", by("lee", :approved(2)))
+  })
 }
 
 test "only a librarian replies, and only to a published rank" {
