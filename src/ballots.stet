@@ -23,8 +23,20 @@ pub fn State.answer_count(self, suggestion_id: Str) -> Int {
 }
 
 pub fn State.turnout(self, number: Int) -> Turnout {
+  claim result.answers == @cast_in(number).size
+  claim result.patrons == SpecSet.of(@cast_in(number).map(key => key.0)).size()
+
   keys = @ballots.all_with_key(it => it.round, number).keys()
-  Turnout { patrons: Set.of(keys.map(key => key.0)).size, answers: keys.size }
+  patrons = Set.of(keys.map(key => key.0))
+  prove every key: CardKey { keys.has(key) == @cast_in(number).has(key) }
+  proof pigeonhole(keys, key => key, @cast_in(number))
+  proof pigeonhole(@cast_in(number), key => key, keys)
+  prove every id: Text {
+    patrons.has(id) == SpecSet.of(@cast_in(number).map(key => key.0)).has(id)
+  }
+
+  prove SpecSet.of(patrons.keys()) == SpecSet.of(@cast_in(number).map(key => key.0))
+  Turnout { patrons: patrons.size, answers: keys.size }
 }
 
 // The only way to a score that isn't published. Only an export that's for librarians has a Staff.

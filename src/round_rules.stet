@@ -14,6 +14,15 @@ fn only_open_rounds_change(before: State, after: State, now: Moment) -> Bool {
   })
 }
 
+fn unranked_are_carried_over(before: State, after: State) -> Bool {
+  after.rounds.all_changes(before.rounds, (number, old_row, _) => {
+    if old_row is not none or number <= 1 { return true }
+    before.suggestions_in(number - 1).all(id => {
+      before.published_rank(number - 1, id) is not none or after.round_of(id) == number
+    })
+  })
+}
+
 fn rounds_go_in_order(before: State, after: State, now: Moment) -> Bool {
   after.rounds.all_changes(before.rounds, (number, old_row, new_row) => {
     round = new_row else return false
@@ -25,6 +34,11 @@ fn rounds_go_in_order(before: State, after: State, now: Moment) -> Bool {
 fn results_are_true(before: State, after: State, now: Moment) -> Bool {
   after.publications.all_changes(before.publications, (number, old_row, new_row) => {
     has_ended = before.rounds.has(number) and not before.is_open(number, now)
-    has_ended and old_row is none and new_row?.standings == before.rank_round(number)
+    published = new_row else return false
+    has_ended
+      and old_row is none
+      and published.published_at == now
+      and published.standings == before.rank_round(number)
+      and published.turnout == before.turnout(number)
   })
 }

@@ -39,7 +39,13 @@ export mutation start(
 // about it twice.
 fn carry_over(edit db: State, last: Int, now: Moment) {
   if not db.is_open(last + 1, now) { panic("the next round has just been opened") }
-  for id in db.suggestions_in(last) {
+  ids = db.suggestions_in(last)
+  for done, id in ids {
+    invariant every other in ids { db.suggestions.has(other) }
+    invariant every earlier in ids[..done] {
+      db.published_rank(last, earlier) is not none or db.round_of(earlier) == last + 1
+    }
+
     if db.published_rank(last, id) is none {
       _ = db.suggestions.update(id, suggestion => { suggestion.status = :approved(last + 1) })
     }

@@ -55,6 +55,12 @@ pub State is saved_state.Stored {
     )
     proved require kept_contents
 
+    kept_carrying = tx.keeps_rule(
+      "a new round takes in every suggestion that the last couldn't rank",
+      unranked_are_carried_over(before, after),
+    )
+    proved require kept_carrying
+
     kept_librarians_rounds = tx.keeps_rule(
       "only a librarian runs a round",
       is_librarian
@@ -86,6 +92,12 @@ pub State is saved_state.Stored {
       answers_only_dealt(before, after, tx.user_id, is_librarian, tx.now),
     )
     proved require kept_answering
+
+    kept_ballots_round = tx.keeps_rule(
+      "an answer is saved with the round that it was given in",
+      ballots_name_their_round(before, after),
+    )
+    proved require kept_ballots_round
 
     kept_once = tx.keeps_rule(
       "nothing is dealt to a patron twice, and no answer is changed or removed",

@@ -1,5 +1,6 @@
 // What the server saves. The rows' types are in rows/, and rules.stet says how they may change.
 // Rows are held in memory, and each change is synced to a log on disk before the reply is sent.
+part answers_given
 part ballots
 part round_rules
 part rules

@@ -22,8 +22,8 @@ fn deal(edit db: State, patron_id: Str, id: Str, hand: Int = 1) {
   db.cards.put((patron_id, id), Card { hand, position: 0 })
 }
 
-fn answer(edit db: State, patron_id: Str, id: Str, given: Answer) {
-  db.ballots.put((patron_id, id), Private(patron_id, Ballot { answer: given, round: 1 }))
+fn answer(edit db: State, patron_id: Str, id: Str, given: Answer, round: Int = 1) {
+  db.ballots.put((patron_id, id), Private(patron_id, Ballot { answer: given, round }))
 }
 
 // Lee is a librarian, and everyone else is a patron. Round 1 is open until `closing_time`, and Ann
@@ -174,6 +174,12 @@ test "a patron answers only what they were dealt, while its round is open" {
   expect not is_allowed("cy", closing_time, db => answer(edit db, "cy", "approved", :no))
 }
 
+test "an answer is saved with the round that it was given in" {
+  given = each(Answer.yes, Answer.no, Answer.skip)
+  expect is_allowed("cy", db => answer(edit db, "cy", "approved", given, round: 1))
+  expect not is_allowed("cy", db => answer(edit db, "cy", "approved", given, round: each(0, 2)))
+}
+
 test "nothing is dealt to a patron twice, and no answer is changed or removed" {
   expect not is_allowed("cy", db => deal(edit db, "cy", "approved", hand: 2))
   expect not is_allowed("cy", db => db.cards.remove(("cy", "approved")))
@@ -202,9 +208,20 @@ test "results are published once, after their round, and are what the answers ad
   expect not is_allowed("lee", db => publish(edit db))
   expect not is_allowed("lee", closing_time, published_round(), db => publish(edit db, "Again"))
   expect not is_allowed("lee", closing_time, published_round(), db => db.publications.remove(1))
-  expect not is_allowed("lee", closing_time, db => {
+  expect not may_publish_with(rigged => rigged.standings.reverse())
+}
+
+test "published results have the true turnout and date" {
+  expect may_publish_with(results => { results.turnout = Turnout { patrons: 1, answers: 1 } })
+  expect not may_publish_with(rigged => { rigged.turnout.patrons += 1 })
+  expect not may_publish_with(rigged => { rigged.turnout.answers += 1 })
+  expect not may_publish_with(rigged => { rigged.published_at = Moment.epoch() })
+}
+
+fn may_publish_with(make_edit: fn(edit Publication)) -> Bool {
+  is_allowed("lee", closing_time, db => {
     publish(edit db)
-    _ = db.publications.update(1, rigged => rigged.standings.reverse())
+    _ = db.publications.update(1, make_edit)
   })
 }
 
@@ -217,34 +234,32 @@ test "a published round stays closed, even if the clock is set back" {
   )
 }
 
-fn start_next_round(edit db: State, carrying: Str) {
+fn start_next_round(edit db: State, carrying: [Str]) {
   db.rounds.insert(2, spring(closes_at: closing_time + 24h))
-  db.suggestions.put(carrying, by("ann", :approved(2)))
+  for id in carrying {
+    _ = db.suggestions.update(id, suggestion => { suggestion.status = :approved(2) })
+  }
+}
+
+fn may_carry_over(ids: [Str], before: State = published_round()) -> Bool {
+  is_allowed("lee", closing_time, before, db => start_next_round(edit db, ids))
 }
 
 test "only a suggestion that had no rank is carried into the next round" {
-  expect is_allowed(
-    "lee",
-    closing_time,
-    published_round(),
-    db => start_next_round(edit db, "approved"),
-  )
-  expect not is_allowed(
-    "lee",
-    closing_time,
-    published_round(),
-    db => start_next_round(edit db, "answered"),
-  )
+  expect may_carry_over(["approved"])
+  expect not may_carry_over(["answered"]) and not may_carry_over(["approved", "answered"])
+}
+
+test "a new round takes in every suggestion that the last couldn't rank" {
+  expect not may_carry_over([])
 }
 
 test "a librarian's own suggestion is carried over like any other" {
   var before = open_round()
   before.suggestions.insert("own", by("lee", :approved(1)))
   publish(edit before)
-  expect is_allowed("lee", closing_time, before, db => {
-    start_next_round(edit db, "approved")
-    db.suggestions.put("own", by("lee", :approved(2)))
-  })
+  expect may_carry_over(["approved", "own"], before)
+  expect not may_carry_over(["approved"], before)
 }
 
 test "only a librarian replies, and only to a published rank" {

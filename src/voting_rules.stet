@@ -47,3 +47,11 @@ fn answers_only_dealt(
       and before.is_open(number, now)
   })
 }
+
+// A round's turnout is counted from this. It tries each answer, since rules can't open a ballot.
+fn ballots_name_their_round(before: State, after: State) -> Bool {
+  after.ballots.all_changes(before.ballots, (key, _, new_row) => {
+    round = before.round_of(key.1) else return false
+    Answer.all.any(answer => new_row == Private(key.0, Ballot { answer, round }))
+  })
+}
