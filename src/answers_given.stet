@@ -3,11 +3,58 @@
 // code, or one slip would change both.
 part of state
 
+// The store's counts stop here, far beyond what its memory could hold.
+const most_counted = 1 << 50
+
 spec fn opened(stored: Private<Ballot>) -> Ballot? {
   stored.read(private_rows.read_as(stored.owner))
+}
+
+pub spec fn State.answer_given(self, patron_id: Str, id: Str) -> Answer? {
+  opened(try @ballots.row((patron_id, id)))?.answer
 }
 
 // The key of each ballot that was cast in this round.
 spec fn State.cast_in(self, number: Int) -> [CardKey] {
   @ballots.contents().filter((_, stored) => opened(stored)?.round == number).keys()
+}
+
+spec fn State.ballots_on(self, id: Str) -> SpecMap<CardKey, Private<Ballot>> {
+  @ballots.contents().filter((key, _) => key.1 == id)
+}
+
+spec fn State.ballots_saying(self, id: Str, answer: Answer) -> SpecMap<CardKey, Private<Ballot>> {
+  @ballots.contents().filter((key, stored) => key.1 == id and opened(stored)?.answer == answer)
+}
+
+// How many patrons gave this answer to this suggestion.
+spec fn State.times_said(self, id: Str, answer: Answer) -> Int {
+  min(@ballots_saying(id, answer).size(), most_counted)
+}
+
+// ## Ranking, as the brief defines it
+// A skip is counted, and plays no other part.
+
+spec fn State.times_judged(self, id: Str) -> Int { @times_said(id, :yes) + @times_said(id, :no) }
+
+spec fn State.has_higher_share(self, id: Str, other: Str) -> Bool {
+  @times_said(id, :yes) * @times_judged(other) > @times_said(other, :yes) * @times_judged(id)
+}
+
+// Whether `other` is ranked, and ahead of `id`.
+spec fn State.is_ahead(self, other: Str, id: Str, minimum: Int) -> Bool {
+  @times_judged(other) >= minimum and @has_higher_share(other, id)
+}
+
+// Whether this is the line that its suggestion's answers earn it, among those of `rivals`.
+spec fn State.is_earned(self, line: Standing, rivals: [Text], minimum: Int) -> Bool {
+  if line.judged != @times_judged(line.id) or line.skips != @times_said(line.id, :skip) {
+    return false
+  }
+
+  rank = line.rank else return @times_judged(line.id) < minimum
+  @times_judged(line.id) >= minimum
+    and rank.score.yes == @times_said(line.id, :yes)
+    and rank.score.no == @times_said(line.id, :no)
+    and rank.place == 1 + rivals.count(other => @is_ahead(other, line.id, minimum))
 }

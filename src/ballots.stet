@@ -8,18 +8,28 @@ pub fn State.cast(edit self, tx: saved_state.Tx, suggestion_id: Str, ballot: Bal
 }
 
 pub fn State.has_answered(self, patron_id: Str, suggestion_id: Str) -> Bool {
+  claim result == (@answer_given(patron_id, suggestion_id) is not none)
+
   @ballots.has((patron_id, suggestion_id))
 }
 
 // Only the server's sign-in can make a User, so nobody can ask for another person's answer.
 pub fn State.own_answer(self, user: User, suggestion_id: Str) -> Answer? {
+  claim result is none or result == @answer_given(user.id, suggestion_id)
+
   stored = try @ballots.get((user.id, suggestion_id))
   stored.read(private_rows.read_as(user.id))?.answer
 }
 
 // Counts yes, no and skip alike, so it says nothing of the score.
 pub fn State.answer_count(self, suggestion_id: Str) -> Int {
-  @ballots.count_by(it => it.suggestion, suggestion_id)
+  claim result == min(@ballots_on(suggestion_id).size(), most_counted)
+
+  count = @ballots.count_by(it => it.suggestion, suggestion_id)
+  spec rows = @ballots.rows_with(it => it.suggestion, suggestion_id)
+  prove every key: CardKey { rows.has(key) == @ballots_on(suggestion_id).has(key) }
+  prove rows == @ballots_on(suggestion_id)
+  count
 }
 
 pub fn State.turnout(self, number: Int) -> Turnout {
@@ -43,11 +53,32 @@ pub fn State.turnout(self, number: Int) -> Turnout {
 pub fn State.standings(self, _: Staff, number: Int) -> List<Standing> { @rank_round(number) }
 
 fn State.rank_round(self, number: Int) -> List<Standing> {
+  claim if @rounds.row(number) is not none {
+    is_permutation(result.map(line => line.id), @suggestions_in(number))
+  }
+
+  claim every line in result {
+    @rounds.row(number) is some(round) and @is_earned(line, @suggestions_in(number), round.minimum)
+  }
+
+  claim ranking.is_in_order(result)
+
   round = @rounds.get(number) else return []
-  ranking.standings(@suggestions_in(number).map(id => @tally(id)), round.minimum)
+  ids = @suggestions_in(number)
+  tallies = ids.map(id => @tally(id))
+  prove tallies.map(tally => tally.id) == ids
+  prove every tally in tallies {
+    tallies.count(other => ranking.is_ahead(other.score, tally.score, round.minimum))
+      == ids.count(other => @is_ahead(other, tally.id, round.minimum))
+  }
+
+  ranking.standings(tallies, round.minimum)
 }
 
 fn State.tally(self, id: Str) -> Tally {
+  claim result.id == id and result.skips == @times_said(id, :skip)
+  claim result.score.yes == @times_said(id, :yes) and result.score.no == @times_said(id, :no)
+
   Tally {
     id,
     score: Score { yes: @count(id, :yes), no: @count(id, :no) },
@@ -56,5 +87,14 @@ fn State.tally(self, id: Str) -> Tally {
 }
 
 fn State.count(self, suggestion_id: Str, answer: Answer) -> Size {
-  @ballots.count_by(it => it.answer, (suggestion_id, Int(answer)))
+  claim result == @times_said(suggestion_id, answer)
+
+  count = @ballots.count_by(it => it.answer, (suggestion_id, Int(answer)))
+  spec rows = @ballots.rows_with(it => it.answer, (suggestion_id, Int(answer)))
+  prove every key: CardKey {
+    rows.has(key) == @ballots_saying(suggestion_id, answer).has(key)
+  }
+
+  prove rows == @ballots_saying(suggestion_id, answer)
+  count
 }

@@ -14,20 +14,23 @@ pub data Standing { id: Text, judged: Int, skips: Int, rank: Rank? }
 // The best come first, and those with no rank last. Among equals the most judged comes first.
 pub fn standings(tallies: [Tally], minimum: Int) -> List<Standing> {
   claim is_permutation(result, tallies.map(tally => standing(tally, tallies, minimum)))
-  claim every i in 1..result.size {
-    if result[i].rank is some(lower) {
-      result[i - 1].rank is some(upper) and upper.place <= lower.place
-    }
-  }
+  claim is_in_order(result)
+  claim is_permutation(result.map(line => line.id), tallies.map(tally => tally.id))
 
   var listed = tallies.map(tally => standing(tally, tallies, minimum))
+  spec unsorted = listed
   listed.sort_by(line => (line.rank?.place else Int.max_value(), -line.judged))
+  proof permutation_map(listed, unsorted, line => line.id)
+  prove unsorted.map(line => line.id) == tallies.map(tally => tally.id)
   listed
 }
 
 fn standing(tally: Tally, tallies: [Tally], minimum: Int) -> Standing {
   claim (result.rank is none) == (tally.score.yes + tally.score.no < minimum)
-  claim if result.rank is some(rank) { rank.score == tally.score }
+  claim if result.rank is some(rank) {
+    rank.score == tally.score
+      and rank.place == 1 + tallies.count(other => is_ahead(other.score, tally.score, minimum))
+  }
 
   Tally { id, score, skips } = tally
   rank = if score.is_enough(minimum) {
@@ -69,6 +72,20 @@ pub fn Score.percent(self) -> Int {
 // The share as the brief defines it: a's yes / (yes + no) is more than b's.
 spec fn has_higher_share(a: Score, b: Score) -> Bool {
   a.yes * (b.yes + b.no) > b.yes * (a.yes + a.no)
+}
+
+pub spec fn is_ahead(a: Score, b: Score, minimum: Int) -> Bool {
+  a.yes + a.no >= minimum and has_higher_share(a, b)
+}
+
+pub spec fn is_in_order(lines: [Standing]) -> Bool {
+  every i in 1..lines.size { may_follow(lines[i - 1], lines[i]) }
+}
+
+spec fn may_follow(upper: Standing, lower: Standing) -> Bool {
+  if upper.rank?.place == lower.rank?.place { return upper.judged >= lower.judged }
+  place = lower.rank?.place else return true
+  upper.rank is some(rank) and rank.place < place
 }
 
 // One is placed ahead of the other exactly if its share is higher, so equal shares tie.

@@ -3,6 +3,7 @@ import calls
 import server/backend { Now, Tx, User }
 import ./access
 import ./dealing { Candidate }
+import ./roles
 import ./rounds { RoundInfo }
 import ./rows/card { Answer, Ballot, Card, CardKey }
 import ./rows/suggestion { Wording }
@@ -82,9 +83,23 @@ fn choose_hand(db: State, patron_id: Str, number: Int, hand_size: Size) -> List<
 }
 
 export mutation answer(edit db: State, edit tx: Tx, id: Text, answer: Answer) {
+  claim succeeds == may_answer(old db, old tx, id)
+  claim if succeeds { db.answer_given(tx.user_id, id) == answer }
+  claim every other: Text {
+    other == id or db.answer_given(tx.user_id, other) == (old db).answer_given(tx.user_id, other)
+  }
+
   access.check_is_patron(tx.role)
   round = access.round_to_answer_in(db, tx.user_id, id, tx.now)
   db.cast(tx, id, Ballot { answer, round })
+}
+
+spec fn may_answer(db: State, tx: Tx, id: Str) -> Bool {
+  not roles.is_librarian(tx.role)
+    and db.cards.row((tx.user_id, id)) is not none
+    and db.answer_given(tx.user_id, id) is none
+    and db.round_of(id) is some(number)
+    and db.is_open(number, tx.now)
 }
 
 // Oldest first.
