@@ -87,6 +87,18 @@ pub State is saved_state.Stored {
     )
     proved require kept_fairness
 
+    kept_one_hand = tx.keeps_rule(
+      "a patron gets no more cards until they've answered those that they hold",
+      deals_only_to_empty_hands(before, after, tx.user_id),
+    )
+    proved require kept_one_hand
+
+    kept_hand_size = tx.keeps_rule(
+      "a hand is the round's size, or all that's left for the patron if that's fewer",
+      deals_whole_hands(before, after, tx.user_id),
+    )
+    proved require kept_hand_size
+
     kept_answering = tx.keeps_rule(
       "a patron answers only what they were dealt, while its round is open",
       answers_only_dealt(before, after, tx.user_id, is_librarian, tx.now),

@@ -22,6 +22,11 @@ fn deal(edit db: State, patron_id: Str, id: Str, hand: Int = 1) {
   db.cards.put((patron_id, id), Card { hand, position: 0 })
 }
 
+// Deals all that's in `open_round`.
+fn deal_both(edit db: State, patron_id: Str) {
+  for id in ["approved", "answered"] { deal(edit db, patron_id, id) }
+}
+
 fn answer(edit db: State, patron_id: Str, id: Str, given: Answer, round: Int = 1) {
   db.ballots.put((patron_id, id), Private(patron_id, Ballot { answer: given, round }))
 }
@@ -34,7 +39,7 @@ fn open_round() -> State {
   db.suggestions.insert("waiting", by("ann"))
   db.suggestions.insert("approved", by("ann", :approved(1)))
   db.suggestions.insert("answered", by("ann", :approved(1)))
-  for id in ["approved", "answered"] { deal(edit db, "cy", id) }
+  deal_both(edit db, "cy")
   answer(edit db, "cy", "answered", :yes)
   db
 }
@@ -153,19 +158,55 @@ test "rounds come one at a time, keep their minimum, and never reopen" {
 }
 
 test "a patron is dealt only other people's suggestions from the open round" {
-  expect is_allowed("bo", db => deal(edit db, "bo", "approved"))
-  expect not is_allowed("ann", db => deal(edit db, "ann", "approved"))
-  expect not is_allowed("lee", db => deal(edit db, "lee", "approved"))
-  expect not is_allowed("cy", db => deal(edit db, "bo", "approved"))
+  expect is_allowed("bo", db => deal_both(edit db, "bo"))
+  expect not is_allowed("ann", db => deal_both(edit db, "ann"))
+  expect not is_allowed("lee", db => deal_both(edit db, "lee"))
+  expect not is_allowed("cy", db => deal_both(edit db, "bo"))
   expect not is_allowed("bo", db => deal(edit db, "bo", each("waiting", "missing")))
-  expect not is_allowed("bo", closing_time, db => deal(edit db, "bo", "approved"))
+  expect not is_allowed("bo", closing_time, db => deal_both(edit db, "bo"))
+}
+
+// A third suggestion has been approved since Cy's hand was dealt.
+fn round_of_three() -> State {
+  var db = open_round()
+  db.suggestions.insert("late", by("ann", :approved(1)))
+  db
+}
+
+fn may_deal(patron_id: Str, ids: [Str], before: State = round_of_three()) -> Bool {
+  is_allowed(patron_id, before: before, db => {
+    for id in ids { deal(edit db, patron_id, id) }
+  })
 }
 
 test "a patron is dealt the least answered suggestions that they haven't seen" {
-  expect not is_allowed("bo", db => deal(edit db, "bo", "answered"))
-  expect is_allowed("bo", db => {
-    for id in ["approved", "answered"] { deal(edit db, "bo", id) }
-  })
+  expect may_deal("bo", ["approved", "late"])
+  expect not may_deal("bo", [each("approved", "late"), "answered"])
+}
+
+test "a patron isn't dealt their own suggestion, even in a hand of the right size" {
+  var before = round_of_three()
+  before.suggestions.insert("own", by("bo", :approved(1)))
+  expect may_deal("bo", ["approved", "late"], before)
+  expect not may_deal("bo", ["approved", "own"], before)
+}
+
+test "a hand is the round's size, or all that's left for the patron if that's fewer" {
+  expect not may_deal("bo", ["late"])
+  expect not may_deal("bo", ["approved", "late", "answered"])
+
+  var before = open_round()
+  before.suggestions.put("answered", by("bo", :approved(1)))
+  expect may_deal("bo", ["approved"], before)
+}
+
+test "a patron gets no more cards until they've answered those that they hold" {
+  expect not may_deal("cy", ["late"])
+
+  var answered = round_of_three(), taken_out = round_of_three()
+  answer(edit answered, "cy", "approved", :skip)
+  taken_out.suggestions.put("approved", by("ann", :taken_out(1, "A duplicate.")))
+  expect may_deal("cy", ["late"], answered) and may_deal("cy", ["late"], taken_out)
 }
 
 test "a patron answers only what they were dealt, while its round is open" {

@@ -38,15 +38,22 @@ export query hand(user: User, db: State, now: Now) -> Hand {
 // This does nothing while the patron has cards to answer, so a reload or a second tab can't be used
 // to fish for a friend's suggestion.
 export mutation deal(edit db: State, edit tx: Tx) {
+  spec latest = (old db).latest_round()
+  claim succeeds == (not roles.is_librarian(tx.role) and (old db).is_open(latest, tx.now))
+  claim if succeeds {
+    db.cards.size() == (old db).cards.size() + cards_due(old db, tx.user_id, latest)
+  }
+
   access.check_is_patron(tx.role)
   number = db.latest_round()
   round = db.rounds.get(number) else fail calls.invalid("Voting hasn't started yet.")
   if not db.is_open(number, tx.now) { fail calls.invalid("Voting has ended for this round.") }
-  if latest_hand(db, tx.user_id, number).any(id => not db.has_answered(tx.user_id, id)) { return }
+  if db.suggestions_in(number).any(id => is_held(db, tx.user_id, id)) { return }
 
   next_hand = hands_dealt(db, tx.user_id) + 1
   ids = choose_hand(db, tx.user_id, number, round.hand_size)
   for position, id in ids {
+    invariant db.cards.size() == (old db).cards.size() + position
     invariant every done in ids[..position] { db.cards.has((tx.user_id, done)) }
     invariant every key: CardKey {
       if db.cards.row(key) != (old db).cards.row(key) { ids.has(key.1) }
@@ -56,8 +63,18 @@ export mutation deal(edit db: State, edit tx: Tx) {
   }
 }
 
+// A whole hand, unless the patron still holds a card from this round or fewer are left for them.
+spec fn cards_due(db: State, patron_id: Str, number: Int) -> Int {
+  round = db.rounds.row(number) else return 0
+  holds_a_card = any id in db.suggestions_in(number) {
+    db.cards.row((patron_id, id)) is not none and db.answer_given(patron_id, id) is none
+  }
+
+  if holds_a_card { 0 } else { min(round.hand_size, db.count_left_for(patron_id, number)) }
+}
+
 fn choose_hand(db: State, patron_id: Str, number: Int, hand_size: Size) -> List<Text> {
-  claim result.size == min(hand_size, unseen(db, patron_id, number).size)
+  claim result.size == min(hand_size, db.count_left_for(patron_id, number))
   claim every id in result { db.round_of(id) == number and is_unseen(db, patron_id, id) }
   claim every other in db.suggestions_in(number) {
     if is_unseen(db, patron_id, other) and not result.has(other) {
@@ -110,6 +127,10 @@ fn unseen(db: State, patron_id: Str, number: Int) -> List<Text> {
 // Whether the patron neither wrote this suggestion nor has ever been dealt it.
 fn is_unseen(db: State, patron_id: Str, id: Str) -> Bool {
   db.suggestions.get(id)?.author_id != patron_id and not db.cards.has((patron_id, id))
+}
+
+fn is_held(db: State, patron_id: Str, id: Str) -> Bool {
+  db.cards.has((patron_id, id)) and not db.has_answered(patron_id, id)
 }
 
 fn candidate(db: State, id: Str) -> Candidate {

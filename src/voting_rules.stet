@@ -32,6 +32,32 @@ fn deals_least_answered(before: State, after: State, user_id: Str) -> Bool {
   })
 }
 
+fn deals_only_to_empty_hands(before: State, after: State, user_id: Str) -> Bool {
+  after.cards.all_changes(before.cards, (key, _, _) => {
+    number = before.round_of(key.1) else return false
+    before.suggestions_in(number).all(id => {
+      not before.cards.has((user_id, id)) or before.ballots.has((user_id, id))
+    })
+  })
+}
+
+// A change that deals nothing isn't seen here, so `voting.deal` claims when it deals.
+fn deals_whole_hands(before: State, after: State, user_id: Str) -> Bool {
+  after.cards.all_changes(before.cards, (key, _, _) => {
+    number = before.round_of(key.1) else return false
+    round = before.rounds.get(number) else return false
+    after.cards.size() - before.cards.size()
+      == min(round.hand_size, before.count_left_for(user_id, number))
+  })
+}
+
+// How many of the round's suggestions the patron neither wrote nor has been dealt.
+pub fn State.count_left_for(self, patron_id: Str, number: Int) -> Int {
+  @suggestions_in(number).count(id => {
+    @suggestions.get(id)?.author_id != patron_id and not @cards.has((patron_id, id))
+  })
+}
+
 fn answers_only_dealt(
   before: State,
   after: State,
