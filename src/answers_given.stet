@@ -27,6 +27,8 @@ spec fn State.ballots_saying(self, id: Str, answer: Answer) -> SpecMap<CardKey, 
   @ballots.contents().filter((key, stored) => key.1 == id and opened(stored)?.answer == answer)
 }
 
+pub spec fn State.times_answered(self, id: Str) -> Int { min(@ballots_on(id).size(), most_counted) }
+
 // How many patrons gave this answer to this suggestion.
 spec fn State.times_said(self, id: Str, answer: Answer) -> Int {
   min(@ballots_saying(id, answer).size(), most_counted)
@@ -57,4 +59,28 @@ spec fn State.is_earned(self, line: Standing, rivals: [Text], minimum: Int) -> B
     and rank.score.yes == @times_said(line.id, :yes)
     and rank.score.no == @times_said(line.id, :no)
     and rank.place == 1 + rivals.count(other => @is_ahead(other, line.id, minimum))
+}
+
+// ## Two worlds
+
+// The same patrons have answered the same suggestions, but may have said anything.
+pub spec fn State.differs_only_in_answers(self, other: State) -> Bool {
+  identical(other, State { ..self, ballots: other.ballots }) and every key: CardKey {
+    (@ballots.row(key) is none) == (other.ballots.row(key) is none)
+  }
+}
+
+pub spec fn State.has_same_answers_from(self, other: State, patron_id: Str) -> Bool {
+  every id: Text {
+    identical(@ballots.row((patron_id, id)), other.ballots.row((patron_id, id)))
+  }
+}
+
+pub proof fn same_times_answered(one: State, other: State) {
+  require one.differs_only_in_answers(other)
+  claim every id: Text { one.times_answered(id) == other.times_answered(id) } by {
+    prove every key: CardKey { one.ballots_on(id).has(key) == other.ballots_on(id).has(key) }
+    pigeonhole(one.ballots_on(id).keys(), key => key, other.ballots_on(id).keys())
+    pigeonhole(other.ballots_on(id).keys(), key => key, one.ballots_on(id).keys())
+  }
 }

@@ -23,7 +23,7 @@ pub fn State.own_answer(self, user: User, suggestion_id: Str) -> Answer? {
 
 // Counts yes, no and skip alike, so it says nothing of the score.
 pub fn State.answer_count(self, suggestion_id: Str) -> Int {
-  claim result == min(@ballots_on(suggestion_id).size(), most_counted)
+  claim result == @times_answered(suggestion_id)
 
   count = @ballots.count_by(it => it.suggestion, suggestion_id)
   spec rows = @ballots.rows_with(it => it.suggestion, suggestion_id)

@@ -14,6 +14,7 @@ import server/private_rows
 import server/saved_state
 import ./people
 import ./routes
+import ./secrecy  // so that a release proves it
 import ./state { database }
 
 // Only one function can look inside a saved answer, and it reads for the person who is asking.
