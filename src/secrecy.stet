@@ -3,12 +3,15 @@
 // patrons may have said anything at all, and claims that the reply or the refusal is the same.
 //
 // Add a function here for each new export that takes a State and no Staff.
-import server/backend { Now, User }
+import calls { Edit, Seen }
+import server/backend { Now, Tx, User }
 import ./access
 import ./account
 import ./results
+import ./rows/card { Answer, CardKey }
+import ./rows/suggestion { Wording }
 import ./state { State }
-import ./suggestions
+import ./suggestions { OwnSuggestion }
 import ./voting
 
 type Outcome<T, E> = replied(T) | refused(E)
@@ -75,4 +78,94 @@ pub fn hand_hides_answers(one: State, other: State, user: User, now: Now) -> Pro
   prove ids.filter(id => one.has_answered(user.id, id))
     == ids.filter(id => other.has_answered(user.id, id))
   proof_only(identical(first, second))
+}
+
+// ## Changes
+// These also claim that the worlds stay alike, so a change can't copy an answer to where a later
+// query would show it.
+
+pub data World { db: State, tx: Tx }
+
+spec fn are_alike(one: World, other: World) -> Bool {
+  one.db.differs_only_in_answers(other.db) and identical(one.tx, other.tx)
+}
+
+pub fn dealing_hides_answers(edit one: World, edit other: World) -> ProofOnly<Bool> fails nothing {
+  proved require are_alike(one, other)
+  claim result
+
+  spec number = one.db.latest_round()
+  proof {
+    if one.db.rounds.row(number) is some(round) {
+      voting.chooses_alike(one.db, other.db, one.tx.user_id, number, round.hand_size)
+    }
+  }
+
+  prove identical(one.db.suggestions_in(number), other.db.suggestions_in(number))
+  prove every id: Text {
+    one.db.has_answered(one.tx.user_id, id) == other.db.has_answered(one.tx.user_id, id)
+  }
+
+  first = outcome(() => voting.deal(edit one.db, edit one.tx))
+  second = outcome(() => voting.deal(edit other.db, edit other.tx))
+  prove identical(first, second)
+  prove identical(one.db.suggestions, other.db.suggestions)
+  prove every key: CardKey { one.db.has_answered(key.0, key.1) == other.db.has_answered(key.0, key.1) }
+  prove one.db.cards.size() == other.db.cards.size()
+  prove identical(one.db.cards, other.db.cards)
+  proof_only(identical(first, second) and one.db.differs_only_in_answers(other.db))
+}
+
+pub fn answering_hides_answers(
+  edit one: World,
+  edit other: World,
+  id: Text,
+  answer: Answer,
+) -> ProofOnly<Bool> fails nothing {
+  proved require are_alike(one, other)
+  claim result
+
+  first = outcome(() => voting.answer(edit one.db, edit one.tx, id, answer))
+  second = outcome(() => voting.answer(edit other.db, edit other.tx, id, answer))
+  proof_only(identical(first, second) and one.db.differs_only_in_answers(other.db))
+}
+
+pub fn sending_hides_answers(
+  edit one: World,
+  edit other: World,
+  wording: Wording,
+) -> ProofOnly<Bool> fails nothing {
+  proved require are_alike(one, other)
+  claim result
+
+  first = outcome(() => suggestions.send(edit one.db, edit one.tx, wording))
+  second = outcome(() => suggestions.send(edit other.db, edit other.tx, wording))
+  proof_only(identical(first, second) and one.db.differs_only_in_answers(other.db))
+}
+
+pub fn rewording_hides_answers(
+  edit one: World,
+  edit other: World,
+  id: Text,
+  change: Edit<Wording>,
+) -> ProofOnly<Bool> fails nothing {
+  proved require are_alike(one, other)
+  claim result
+
+  first = outcome(() => suggestions.reword(edit one.db, edit one.tx, id, change))
+  second = outcome(() => suggestions.reword(edit other.db, edit other.tx, id, change))
+  proof_only(identical(first, second) and one.db.differs_only_in_answers(other.db))
+}
+
+pub fn withdrawing_hides_answers(
+  edit one: World,
+  edit other: World,
+  seen: Seen<OwnSuggestion>,
+) -> ProofOnly<Bool> fails nothing {
+  proved require are_alike(one, other)
+  claim result
+
+  first = outcome(() => suggestions.withdraw(edit one.db, edit one.tx, seen))
+  second = outcome(() => suggestions.withdraw(edit other.db, edit other.tx, seen))
+  proof_only(identical(first, second) and one.db.differs_only_in_answers(other.db))
 }

@@ -1,11 +1,12 @@
 // Dealing a patron their hand, and taking their answers.
 import calls
 import server/backend { Now, Tx, User }
+import server/store
 import ./access
 import ./dealing { Candidate }
 import ./roles
 import ./rounds { RoundInfo }
-import ./rows/card { Answer, Ballot, Card, CardKey }
+import ./rows/card { Answer, Ballot, Card, CardIndexes, CardKey }
 import ./rows/suggestion { Wording }
 import ./state { State }
 
@@ -52,14 +53,23 @@ export mutation deal(edit db: State, edit tx: Tx) {
 
   next_hand = hands_dealt(db, tx.user_id) + 1
   ids = choose_hand(db, tx.user_id, number, round.hand_size)
+  hand_over(edit db.cards, tx.user_id, next_hand, ids)
+}
+
+fn hand_over(
+  edit cards: store.Table<CardKey, Card, store.InMemory, CardIndexes>,
+  patron_id: Str,
+  hand: Int,
+  ids: [Text],
+) {
   for position, id in ids {
-    invariant db.cards.size() == (old db).cards.size() + position
-    invariant every done in ids[..position] { db.cards.has((tx.user_id, done)) }
+    invariant cards.size() == (old cards).size() + position
+    invariant every done in ids[..position] { cards.has((patron_id, done)) }
     invariant every key: CardKey {
-      if db.cards.row(key) != (old db).cards.row(key) { ids.has(key.1) }
+      if cards.row(key) != (old cards).row(key) { ids.has(key.1) }
     }
 
-    db.cards.insert((tx.user_id, id), Card { hand: next_hand, position })
+    cards.insert((patron_id, id), Card { hand, position })
   }
 }
 
@@ -151,4 +161,16 @@ fn latest_hand(db: State, patron_id: Str, number: Int) -> List<Text> {
     .filter(((key, card)) => card.hand == latest and db.round_of(key.1) == number)
     .sorted_by(((_, card)) => card.position)
     .map(((key, _)) => key.1)
+}
+
+// For secrecy.stet: which cards are dealt doesn't depend on what anyone answered.
+pub proof fn chooses_alike(one: State, other: State, patron_id: Str, number: Int, hand_size: Size) {
+  require one.differs_only_in_answers(other)
+  claim if choose_hand(one, patron_id, number, hand_size) returns first
+      and choose_hand(other, patron_id, number, hand_size) returns second {
+    identical(first, second)
+  }
+
+  state.same_times_answered(one, other)
+  prove identical(unseen(one, patron_id, number), unseen(other, patron_id, number))
 }
