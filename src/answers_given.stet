@@ -76,6 +76,16 @@ pub spec fn State.has_same_answers_from(self, other: State, patron_id: Str) -> B
   }
 }
 
+// The counts that librarians may see are the same, and so is the score of anything that's ranked.
+pub spec fn State.differs_only_in_unranked_scores(self, other: State, number: Int) -> Bool {
+  round = @rounds.row(number) else return @differs_only_in_answers(other)
+  @differs_only_in_answers(other) and every id: Text {
+    @times_judged(id) == other.times_judged(id)
+      and @times_said(id, :skip) == other.times_said(id, :skip)
+      and (@times_judged(id) < round.minimum or @times_said(id, :yes) == other.times_said(id, :yes))
+  }
+}
+
 pub proof fn same_times_answered(one: State, other: State) {
   require one.differs_only_in_answers(other)
   claim every id: Text { one.times_answered(id) == other.times_answered(id) } by {
@@ -83,4 +93,20 @@ pub proof fn same_times_answered(one: State, other: State) {
     pigeonhole(one.ballots_on(id).keys(), key => key, other.ballots_on(id).keys())
     pigeonhole(other.ballots_on(id).keys(), key => key, one.ballots_on(id).keys())
   }
+}
+
+pub proof fn ranks_alike(one: State, other: State, number: Int) {
+  require one.differs_only_in_unranked_scores(other, number)
+  claim if one.rank_round(number) returns first and other.rank_round(number) returns second {
+    identical(first, second)
+  }
+
+  round = one.rounds.row(number) else return
+  ids = one.suggestions_in(number)
+  prove identical(ids, other.suggestions_in(number))
+  ranking.unranked_scores_change_nothing(
+    ids.map(id => one.tally(id)),
+    ids.map(id => other.tally(id)),
+    round.minimum,
+  )
 }

@@ -109,3 +109,36 @@ pub proof fn skips_change_nothing(
   claim standing(Tally { ..tally, skips }, others, minimum).rank
     == standing(tally, tallies, minimum).rank
 }
+
+// Not even the order of the list gives away the score of a suggestion that has no rank.
+pub proof fn unranked_scores_change_nothing(tallies: [Tally], others: [Tally], minimum: Int) {
+  require tallies.size == others.size
+  require every i, tally in tallies { looks_the_same(tally, others[i], minimum) }
+  claim identical(standings(tallies, minimum), standings(others, minimum))
+
+  prove every tally in tallies {
+    tallies.map(it => is_ahead(it.score, tally.score, minimum))
+      == others.map(it => is_ahead(it.score, tally.score, minimum))
+  }
+
+  prove every tally in tallies {
+    tallies.count(it => is_ahead(it.score, tally.score, minimum))
+      == others.count(it => is_ahead(it.score, tally.score, minimum))
+  }
+
+  prove every i, tally in tallies {
+    identical(standing(tally, tallies, minimum), standing(others[i], others, minimum))
+  }
+
+  prove identical(
+    tallies.map(tally => standing(tally, tallies, minimum)),
+    others.map(tally => standing(tally, others, minimum)),
+  )
+}
+
+spec fn looks_the_same(a: Tally, b: Tally, minimum: Int) -> Bool {
+  judged = a.score.yes + a.score.no
+  (a.id, a.skips) == (b.id, b.skips)
+    and judged == b.score.yes + b.score.no
+    and (judged < minimum or a.score == b.score)
+}

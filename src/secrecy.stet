@@ -4,12 +4,13 @@
 //
 // Add a function here for each new export that takes a State and no Staff.
 import calls { Edit, Seen }
-import server/backend { Now, Tx, User }
+import server/backend { Now, Staff, Tx, User }
 import ./access
 import ./account
 import ./results
 import ./rows/card { Answer, CardKey }
 import ./rows/suggestion { Wording }
+import ./standings
 import ./state { State }
 import ./suggestions { OwnSuggestion }
 import ./voting
@@ -110,7 +111,10 @@ pub fn dealing_hides_answers(edit one: World, edit other: World) -> ProofOnly<Bo
   second = outcome(() => voting.deal(edit other.db, edit other.tx))
   prove identical(first, second)
   prove identical(one.db.suggestions, other.db.suggestions)
-  prove every key: CardKey { one.db.has_answered(key.0, key.1) == other.db.has_answered(key.0, key.1) }
+  prove every key: CardKey {
+    one.db.has_answered(key.0, key.1) == other.db.has_answered(key.0, key.1)
+  }
+
   prove one.db.cards.size() == other.db.cards.size()
   prove identical(one.db.cards, other.db.cards)
   proof_only(identical(first, second) and one.db.differs_only_in_answers(other.db))
@@ -168,4 +172,19 @@ pub fn withdrawing_hides_answers(
   first = outcome(() => suggestions.withdraw(edit one.db, edit one.tx, seen))
   second = outcome(() => suggestions.withdraw(edit other.db, edit other.tx, seen))
   proof_only(identical(first, second) and one.db.differs_only_in_answers(other.db))
+}
+
+// ## Suggestions with no rank
+// They go on into the next round, so not even librarians may learn their scores. What's published
+// is the same standings, by the rule in round_rules.stet.
+
+pub fn standings_hide_unranked_scores(one: State, other: State, staff: Staff) -> ProofOnly<Bool>
+    fails nothing {
+  proved require one.differs_only_in_unranked_scores(other, one.latest_round())
+  claim result
+
+  first = outcome(() => standings.latest(staff, one).rows)
+  second = outcome(() => standings.latest(staff, other).rows)
+  proof state.ranks_alike(one, other, one.latest_round())
+  proof_only(identical(first, second))
 }
