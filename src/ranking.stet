@@ -59,12 +59,17 @@ pub fn Score.percent(self) -> Int {
   require @yes + @no > 0
   claim 0 <= result <= 100
   claim (result == 0) == (@yes == 0) and (result == 100) == (@no == 0)
-  claim (result - 1) * (@yes + @no) < 100 * @yes < (result + 1) * (@yes + @no)
+  claim @is_near(result)
 
   if @yes == 0 { return 0 }
   if @no == 0 { return 100 }
   judged = i128(@judged())
   Int((200 * i128(@yes) + judged) / (2 * judged)).clamp(1, 99)
+}
+
+// Less than one point from the true share.
+pub spec fn Score.is_near(self, percent: Int) -> Bool {
+  (percent - 1) * (@yes + @no) < 100 * @yes < (percent + 1) * (@yes + @no)
 }
 
 // ## What's proved of any two suggestions

@@ -44,6 +44,12 @@ export query published_rounds(db: State) -> List<PublishedRound> by anyone {
 
 // With no number, this gives the latest that are published, if any are.
 export query of_round(db: State, wanted: Int?) -> RoundResults? by anyone {
+  claim if wanted is some(number) { succeeds == (db.publications.row(number) is not none) }
+  claim if succeeds and wanted is not none { result?.number == wanted }
+  claim if succeeds and result is some(shown) {
+    db.publications.row(shown.number) is some(published) and shows(shown, published)
+  }
+
   number = try (wanted else db.publications.all().reversed().limit(1).keys().first())
   published = db.publications.get(number)
     else fail calls.not_found("That round's results haven't been published.")
@@ -59,6 +65,25 @@ export query of_round(db: State, wanted: Int?) -> RoundResults? by anyone {
     unranked: published.standings.filter_map(standing => unranked_line(db, standing)),
     taken_out: db.suggestions.count_by(it => it.taken_out, number),
   }
+}
+
+// Every line is there, in its order and with its figures.
+spec fn shows(shown: RoundResults, published: Publication) -> Bool {
+  ranked = published.standings.filter(standing => standing.rank is not none)
+  unranked = published.standings.filter(standing => standing.rank is none)
+  shown.turnout == published.turnout
+    and shown.ranked.size == ranked.size
+    and (every i, line in shown.ranked { shows_rank(line, ranked[i]) })
+    and shown.unranked.map(line => (line.id, line.judged))
+      == unranked.map(standing => (standing.id, standing.judged))
+}
+
+spec fn shows_rank(line: RankedLine, standing: Standing) -> Bool {
+  rank = standing.rank else return false
+  (line.id, line.place, line.skips) == (standing.id, rank.place, standing.skips)
+    and line.yes == rank.score.yes
+    and line.no == rank.score.no
+    and rank.score.is_near(line.percent)
 }
 
 fn ranked_line(db: State, standing: Standing) -> RankedLine? {
@@ -82,6 +107,12 @@ fn unranked_line(db: State, standing: Standing) -> UnrankedLine? {
 }
 
 export mutation publish(staff: Staff, edit db: State, edit tx: Tx, number: Int, message: Message) {
+  claim succeeds
+    == ((old db).rounds.row(number) is some(round)
+      and round.schedule.closes_at <= tx.now
+      and (old db).publications.row(number) is none)
+  claim if succeeds { db.publications.row(number) is not none }
+
   if not db.rounds.has(number) { fail calls.not_found("There's no such round.") }
   match db.stage(number, tx.now) {
     :open => fail calls.invalid("Voting is still open. Publish the results once it has ended.")

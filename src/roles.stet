@@ -18,6 +18,8 @@ pub fn with_rank(rank: Int) -> Role {
 // An admin is a librarian too.
 pub fn is_librarian(rank: Int) -> Bool { rank >= Role.librarian.rank() }
 
+claim every role: Role { is_librarian(role.rank()) == (role != :patron) }
+
 pub fn check_at_least(rank: Int, least: Role) {
   if rank < least.rank() { fail calls.forbidden("You aren't allowed to do that.") }
 }

@@ -65,12 +65,21 @@ pub const store_options: saved_state.Options = saved_state.Options {
 // The latest round's number, or 0 before the first.
 pub fn State.latest_round(self) -> Int { @rounds.size() }
 
+// The rules and the routes both rely on the functions below, so each claims what it means.
+
 pub fn State.may_start_round(self) -> Bool {
+  claim result == (@rounds.size() == 0 or @publications.row(@rounds.size()) is not none)
+
   @latest_round() == 0 or @publications.has(@latest_round())
 }
 
 // A round ends by the clock, so no job has to run for answers to stop.
 pub fn State.is_open(self, number: Int, now: Moment) -> Bool {
+  claim if @rounds.row(number) is none or @publications.row(number) is not none { not result }
+  claim if @rounds.row(number) is some(round) and @publications.row(number) is none {
+    result == (now < round.schedule.closes_at)
+  }
+
   @rounds.get(number) is some(round)
     and now < round.schedule.closes_at
     and not @publications.has(number)
@@ -88,6 +97,10 @@ pub fn State.stage(self, number: Int, now: Moment) -> Stage {
 
 // The round that a suggestion is in, if it's approved.
 pub fn State.round_of(self, suggestion_id: Str) -> Int? {
+  claim every number: Int {
+    (result == number) == (@suggestions.row(suggestion_id)?.status == some(:approved(number)))
+  }
+
   saved = try @suggestions.get(suggestion_id)
   if saved.status is :approved(number) { number } else { none }
 }
@@ -104,10 +117,20 @@ pub fn State.approved_suggestion(self, id: Str) -> Suggestion {
 }
 
 pub fn State.published_rank(self, number: Int, id: Str) -> Rank? {
+  spec lines = @publications.row(number)?.standings else []
+  claim (any line in lines { line.id == id and line.rank == result })
+    or (result is none and every line in lines { line.id != id })
+
   published = try @publications.get(number)
   (try published.standings.first_where(standing => standing.id == id)).rank
 }
 
 pub fn State.has_published_rank(self, id: Str) -> Bool {
+  claim if result {
+    @round_of(id) is some(number)
+      and @publications.row(number) is some(published)
+      and any line in published.standings { line.id == id and line.rank is not none }
+  }
+
   @round_of(id) is some(number) and @published_rank(number, id) is not none
 }

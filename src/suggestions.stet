@@ -21,6 +21,14 @@ pub type Progress =
 pub data OwnSuggestion { key id: Text, wording: Wording, progress: Progress }
 
 export query mine(user: User, db: State, now: Now) -> List<OwnSuggestion> {
+  claim if succeeds {
+    every own in result {
+      db.suggestions.row(own.id) is some(saved)
+        and saved.author_id == user.id
+        and saved.wording == own.wording
+    }
+  }
+
   access.own_suggestions(db, user).map(((id, saved)) => describe(db, id, saved, now))
 }
 

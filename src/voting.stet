@@ -18,6 +18,14 @@ pub data HandCard { key id: Text, wording: Wording, answer: Answer? }
 pub data Hand { round: RoundInfo?, cards: List<HandCard> = [], answered: Int = 0, unseen: Int = 0 }
 
 export query hand(user: User, db: State, now: Now) -> Hand {
+  claim if succeeds {
+    every card in result.cards {
+      db.cards.row((user.id, card.id)) is not none
+        and db.round_of(card.id) == db.latest_round()
+        and db.suggestions.row(card.id)?.wording == card.wording
+    }
+  }
+
   access.check_is_patron(user.role)
   (number, round) = (db.latest_round(), rounds.latest_info(db, now))
   if not db.is_open(number, now) { return Hand { round } }
@@ -154,10 +162,14 @@ fn hands_dealt(db: State, patron_id: Str) -> Int {
 
 // The ids in the patron's latest hand, as they were dealt, without any that aren't in this round.
 fn latest_hand(db: State, patron_id: Str, number: Int) -> List<Text> {
+  claim every id in result {
+    db.cards.row((patron_id, id)) is not none and db.round_of(id) == number
+  }
+
   latest = hands_dealt(db, patron_id)
-  db.cards.all()
-    .under(patron_id)
-    .to_list()
+  dealt = db.cards.all().under(patron_id).to_list()
+  prove every (key, _) in dealt { key.0 == patron_id and db.cards.row(key) is not none }
+  dealt
     .filter(((key, card)) => card.hand == latest and db.round_of(key.1) == number)
     .sorted_by(((_, card)) => card.position)
     .map(((key, _)) => key.1)

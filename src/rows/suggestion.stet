@@ -29,7 +29,11 @@ pub data Suggestion {
 }
 
 // From then on patrons may have answered it, so its words are fixed.
-pub fn Suggestion.was_approved(self) -> Bool { @status is :approved(_) | :taken_out(_, _) }
+pub fn Suggestion.was_approved(self) -> Bool {
+  claim result == (@status is not :waiting and @status is not :declined(_))
+
+  @status is :approved(_) | :taken_out(_, _)
+}
 
 pub data SuggestionIndexes {
   author: store.Index<Text>,
