@@ -1,148 +1,206 @@
-// Tries the routes together, against a plain model.
-import server/scenarios { TestClient }
+// Five patrons and an admin take steps at random. After each one, all that they and a visitor can
+// read is compared with the model in model.tests.
+import calls { Edit }
+import server/scenarios { TestClient, anonymous, kill, start, wait }
 import ./account { joined, signed_in }
 import ./main { play }
-import ./results { end_and_publish }
+import ./model { Idea, Line, Model, Person }
+import ./results
 import ./review { approved }
 import ./rounds { start_round }
 import ./rows/card { Answer }
+import ./rows/round { HandSize, Schedule }
 
-// Four patrons and a librarian take steps at random. The model keeps a list of all that's happened,
-// and works everything out from that by counting, without any of the server's code.
+with scenarios
 
-type Patron = ann | bo | cy | di
+// Four patrons can answer each suggestion.
+type Minimum = Int where 1 <= it <= 4
 
 // A suggestion is chosen by its position, which wraps round.
 type Step =
-  | suggest(Patron)
-  | deal(Patron)
-  | answer(patron: Patron, suggestion: u8, answer: Answer)
-  | answer_hand(patron: Patron, answer: Answer)
+  | put_to_vote(author: Person)
   | take_out(suggestion: u8)
-  | next_round
+  | deal(Person)
+  | answer(patron: Person, suggestion: u8, answer: Answer)
+  | answer_hand(patron: Person, answer: Answer)
+  | all_answer_hands(answers: [Answer; 5])
+  | end_round(by_clock: Bool)
+  | publish
+  | start_round(minimum: Minimum, hand_size: HandSize)
+  | next_round(by_clock: Bool, minimum: Minimum, hand_size: HandSize)
+  | restart
 
-data Idea { id: Text, author: Patron, is_in_voting: Bool = true }
-data Dealt { patron: Patron, id: Text, answer: Answer? = none }
-data Model { ideas: List<Idea> = [], dealt: List<Dealt> = [], round: Int = 1 }
+data Library { admin: TestClient, people: List<TestClient>, model: Model = Model {} }
 
-const minimum = 2
-const hand_size = 2
+fn Library.client(self, person: Person) -> TestClient { @people[Int(person)] }
 
-fn Model.count(self, id: Str, answers: [Answer?]) -> Int {
-  @dealt.count(card => card.id == id and answers.has(card.answer))
-}
+fn Library.position(self, chosen: u8) -> Int { chosen % @model.ideas.size }
 
-fn Model.in_voting(self) -> List<Text> {
-  @ideas.filter(idea => idea.is_in_voting).map(idea => idea.id)
-}
-
-fn Model.held_by(self, patron: Patron) -> List<Text> {
-  unanswered = @dealt.filter(card => card.patron == patron and card.answer is none)
-  unanswered.map(card => card.id).filter(id => @in_voting().has(id))
-}
-
-fn Model.deal(edit self, patron: Patron) {
-  if not @held_by(patron).is_empty() { return }
-  for _ in 0..hand_size {
-    unseen = @ideas.filter(idea => {
-      idea.is_in_voting
-        and idea.author != patron
-        and not @dealt.any(card => card.patron == patron and card.id == idea.id)
-    })
-
-    next = unseen.min_by(idea => (@count(idea.id, [:yes, :no, :skip]), @count(idea.id, [none])))
-      else return
-    @dealt.push(Dealt { patron, id: next.id })
-  }
-}
-
-// Returns whether the answer counts.
-fn Model.answer(edit self, patron: Patron, id: Str, answer: Answer) -> Bool {
-  if not @held_by(patron).has(id) { return false }
-  for edit card in @dealt {
-    if card.patron == patron and card.id == id { card.answer = answer }
+// A broken rule or a panic isn't a refusal, and fails the test.
+fn is_accepted(call: fn() fails calls.CallError) -> Bool {
+  call() catch refusal {
+    expect refusal.kind is :invalid | :forbidden | :not_found
+    return false
   }
 
   true
 }
 
-// In twelfths, which is exact for up to four answers.
-fn Model.share(self, id: Str) -> Int? {
-  judged = @count(id, [:yes, :no])
-  if judged < minimum { none } else { 12 * @count(id, [:yes]) / judged }
-}
-
-fn Model.place(self, id: Str) -> Int? {
-  share = try @share(id)
-  1 + @in_voting().count(other => (@share(other) else 0) > share)
-}
-
-fn Model.retire(edit self, ids: [Text]) {
-  for edit idea in @ideas {
-    if ids.has(idea.id) { idea.is_in_voting = false }
-  }
-}
-
-fn take_step(edit model: Model, librarian: TestClient, patrons: [TestClient], step: Step) {
+fn Library.take_step(edit self, step: Step) {
+  number = @model.rounds.size
   match step {
-    :suggest(author) =>
-      model.ideas.push(Idea { id: approved(librarian, patrons[Int(author)], "An idea"), author })
-    :deal(patron) => {
-      patrons[Int(patron)].send(Server.voting.deal())
-      model.deal(patron)
+    :put_to_vote(author) => if @model.is_open() {
+      title: Text = "Idea {@model.ideas.size}"
+      id = approved(@admin, @client(author), title)
+      @model.ideas.push(Idea { id, author, title, place: :in_round(number) })
     }
-    :answer(patron, position, answer) => {
-      id = copy model.ideas[position % model.ideas.size].id
-      was_refused = patrons[Int(patron)].send(Server.voting.answer(id, answer)) fails _
-      expect was_refused != model.answer(patron, id, answer)
+    :take_out(chosen) => {
+      call = Server.review.take_out(@model.ideas[@position(chosen)].id, "A duplicate.")
+      expect is_accepted(() => @admin.send(call)) == @model.take_out(@position(chosen))
     }
+    :deal(patron) =>
+      expect is_accepted(() => @client(patron).send(Server.voting.deal())) == @model.deal(patron)
+    :answer(patron, chosen, answer) =>
+      @answer(patron, copy @model.ideas[@position(chosen)].id, answer)
     :answer_hand(patron, answer) => {
-      take_step(edit model, librarian, patrons, :deal(patron))
-      for id in model.held_by(patron) {
-        patrons[Int(patron)].send(Server.voting.answer(id, answer))
-        expect model.answer(patron, id, answer)
-      }
+      @take_step(:deal(patron))
+      for id in @model.held_by(patron) { @answer(patron, id, answer) }
     }
-    :take_out(position) => {
-      id = copy model.ideas[position % model.ideas.size].id
-      was_refused = librarian.send(Server.review.take_out(id, "A duplicate.")) fails _
-      expect was_refused != model.in_voting().has(id)
-      model.retire([id])
+    :all_answer_hands(answers) => for patron in Person.all {
+      @take_step(:answer_hand(patron, answers[Int(patron)]))
     }
-    :next_round => {
-      end_and_publish(librarian, model.round)
-      start_round(librarian, minimum, hand_size)
-      model.round += 1
-      model.retire(model.in_voting().filter(id => model.share(id) is not none))
+    :end_round(by_clock) => expect is_accepted(() => @end_round(by_clock)) == @model.end_round()
+    :publish =>
+      expect is_accepted(() => @admin.send(Server.results.publish(number, ""))) == @model.publish()
+    :start_round(minimum, hand_size) => expect is_accepted(
+      () => start_round(@admin, minimum, hand_size)
+    ) == @model.start_round(minimum, hand_size)
+    :next_round(by_clock, minimum, hand_size) => {
+      @take_step(:end_round(by_clock))
+      @take_step(:publish)
+      @compare()
+      @take_step(:start_round(minimum, hand_size))
+    }
+    :restart => {
+      kill()
+      start([])
     }
   }
 }
 
-fn compare(model: Model, librarian: TestClient, patrons: [TestClient]) {
-  for patron in Patron.all {
-    cards = patrons[Int(patron)].send(Server.voting.hand()).cards
-    expect cards.filter(card => card.answer is none).map(card => card.id) == model.held_by(patron)
+fn Library.answer(edit self, patron: Person, id: Str, answer: Answer) {
+  expect is_accepted(() => @client(patron).send(Server.voting.answer(id, answer)))
+    == @model.answer(patron, id, answer)
+}
+
+fn Library.end_round(self, by_clock: Bool) {
+  number = @model.rounds.size
+  if not by_clock { return @admin.send(Server.rounds.end_now(number)) }
+  seen = (@admin.send(Server.rounds.latest()) else panic("a round has started")).schedule
+  soon = Schedule { ..seen, closes_at: Clock.now() + 5s }
+  _ = @admin.send(Server.rounds.reschedule(number, Edit.of(seen, soon)))
+  wait(5s)
+}
+
+fn Library.compare(self) {
+  for patron in Person.all { @compare_hand(patron) }
+  @compare_standings()
+  @compare_results()
+}
+
+fn Library.compare_hand(self, patron: Person) {
+  hand = @client(patron).send(Server.voting.hand())
+  expect (hand.round?.stage == :open) == @model.is_open()
+  if not @model.is_open() {
+    expect hand.cards.is_empty()
+    return
   }
 
-  rows = librarian.send(Server.standings.latest()).rows
-  expect rows.map(row => row.id).sorted() == model.in_voting()
-  for row in rows {
-    expect (row.place, row.skips) == (model.place(row.id), model.count(row.id, [:skip]))
-    expect row.yes == model.share(row.id).map(_ => model.count(row.id, [:yes]))
+  cards = @model.cards_of(patron)
+  latest = cards.filter(card => card.hand == @model.hands_dealt(patron))
+  expect hand.cards.map(card => (card.id, card.answer))
+    == latest.map(card => (card.id, card.answer))
+  expect hand.cards.filter(card => card.answer is none).size == @model.held_by(patron).size
+  expect hand.answered == cards.count(card => card.answer is not none)
+  expect hand.unseen == @model.unseen_by(patron).size
+}
+
+fn Library.compare_standings(self) {
+  shown = @admin.send(Server.standings.latest())
+  expect (shown.turnout.patrons, shown.turnout.answers) == @model.turnout()
+  expect shown.rows.map(
+    row => (row.id, row.judged, row.skips, row.place, row.percent, row.yes, row.no)
+  )
+    == @model.standings().map(line => {
+      (line.id, line.judged, line.skips, line.rank?.0, line.rank?.1, line.rank?.2, line.rank?.3)
+    })
+}
+
+// This reads every round each time, since published results must never change.
+fn Library.compare_results(self) {
+  for i, round in @model.rounds {
+    reading = Server.results.of_round(i + 1)
+    lines = round.ranking else {
+      expect anonymous().send(reading) fails e and e.kind is :not_found
+      continue
+    }
+
+    shown = anonymous().send(reading) else panic("they're published")
+    expect shown.ranked.map(it => Line {
+      id: it.id,
+      judged: it.yes + it.no,
+      skips: it.skips,
+      rank: (it.place, it.percent, it.yes, it.no),
+    }) == lines.filter(line => line.rank is not none)
+
+    expect shown.unranked.map(it => (it.id, it.judged))
+      == lines.filter(line => line.rank is none).map(line => (line.id, line.judged))
+    (patrons, answers) = (shown.turnout.patrons, shown.turnout.answers)
+    expect "{patrons} gave {answers}, {shown.minimum} to rank, {shown.taken_out} taken out"
+      == round.summary
   }
 }
 
-test "hands and standings match a plain model, whatever people do" (steps: [Step; 40])
-    with scenarios {
+// Starts a round that has a suggestion from everyone, takes the steps, and returns the model.
+fn play_steps(minimum: Minimum, hand_size: HandSize, steps: [Step]) -> Model {
+  var library = Library {
+    admin: signed_in("admin"),
+    people: Person.all.map(person => joined(person.name)),
+  }
+
+  library.take_step(:start_round(minimum, hand_size))
+  for author in Person.all { library.take_step(:put_to_vote(author)) }
+  for step in steps {
+    library.take_step(step)
+    library.compare()
+  }
+
+  library.model
+}
+
+test "all that people can read matches a plain model, whatever they do" (
+  minimum: Minimum,
+  hand_size: HandSize,
+  steps: [Step; 40],
+) {
   set_time_limit(5m)
+  play(() => { _ = play_steps(minimum, hand_size, steps) })
+}
+
+test "a suggestion that's carried over is ranked by its new round's minimum" {
   play(() => {
-    (librarian, patrons) = (signed_in("admin"), Patron.all.map(patron => joined(patron.name)))
-    start_round(librarian, minimum, hand_size)
-    var model = Model {}
-    for author in Patron.all { take_step(edit model, librarian, patrons, :suggest(author)) }
-    for step in steps {
-      take_step(edit model, librarian, patrons, step)
-      compare(model, librarian, patrons)
-    }
+    model = play_steps(3, 6, [
+      :answer_hand(:ann, :yes),
+      :answer_hand(:bo, :no),
+      :next_round(true, 4, 2),
+      :answer_hand(:cy, :skip),
+      :next_round(false, 2, 3),
+      :next_round(true, 1, 2),
+      :next_round(false, 1, 2),
+    ])
+
+    // Only Cy's, Di's and Ed's have two answers. Ann's and Bo's have one, and wait for round 4.
+    ranked = model.rounds.map(round => (round.ranking else []).count(line => line.rank is not none))
+    expect ranked == [0, 0, 3, 2, 0]
   })
 }

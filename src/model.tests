@@ -1,0 +1,146 @@
+// A plain model of NOTES.md, which routes.tests compares with the server. It keeps lists of all
+// that's happened, and works everything out by counting, without any of the server's code.
+//
+// A method that's named for a step takes it, and returns false if the server should refuse it.
+import ./rows/card { Answer }
+
+pub type Person = ann | bo | cy | di | ed
+
+pub type Place = in_round(Int) | taken_out(Int)
+
+pub data Idea { id: Text, author: Person, title: Text, place: Place }
+
+// `given_in` is the round that it was answered in.
+pub data Dealt { patron: Person, id: Text, hand: Int, answer: Answer? = none, given_in: Int = 0 }
+
+// `ranking` and `summary` are written down when the round is published.
+pub data Contest {
+  minimum: Int,
+  hand_size: Int,
+  is_open: Bool = true,
+  ranking: List<Line>? = none,
+  summary: Text = "",
+}
+
+// `rank` is the place, the percent, and the yeses and noes.
+pub data Line { id: Text, judged: Int, skips: Int, rank: (Int, Int, Int, Int)? }
+
+pub data Model { ideas: List<Idea> = [], dealt: List<Dealt> = [], rounds: List<Contest> = [] }
+
+pub fn Model.is_open(self) -> Bool { @rounds.last()?.is_open == true }
+
+// The ids in the latest round, oldest first.
+pub fn Model.in_voting(self) -> List<Text> {
+  @ideas.filter(idea => idea.place == :in_round(@rounds.size)).map(idea => idea.id)
+}
+
+pub fn Model.count(self, id: Str, answers: [Answer?]) -> Int {
+  @dealt.count(card => card.id == id and answers.has(card.answer))
+}
+
+// ## Suggestions
+
+pub fn Model.take_out(edit self, position: Int) -> Bool {
+  if not @is_open() or not @in_voting().has(@ideas[position].id) { return false }
+  @ideas[position].place = :taken_out(@rounds.size)
+  true
+}
+
+// ## Dealing and answering
+
+pub fn Model.cards_of(self, patron: Person) -> List<Dealt> {
+  @dealt.filter(card => card.patron == patron and @in_voting().has(card.id))
+}
+
+pub fn Model.held_by(self, patron: Person) -> List<Text> {
+  @cards_of(patron).filter(card => card.answer is none).map(card => card.id)
+}
+
+pub fn Model.hands_dealt(self, patron: Person) -> Int {
+  @dealt.last_where(card => card.patron == patron)?.hand else 0
+}
+
+pub fn Model.unseen_by(self, patron: Person) -> List<Text> {
+  others = @ideas.filter(idea => idea.author != patron).map(idea => idea.id)
+  @in_voting().filter(id => others.has(id) and not @cards_of(patron).any(card => card.id == id))
+}
+
+pub fn Model.deal(edit self, patron: Person) -> Bool {
+  if not @is_open() { return false }
+  if not @held_by(patron).is_empty() { return true }
+  hand = @hands_dealt(patron) + 1
+  for _ in 0..@rounds[@rounds.size - 1].hand_size {
+    unseen = @unseen_by(patron)
+    id = unseen.min_by(it => (@count(it, [:yes, :no, :skip]), @count(it, [none]))) else break
+    @dealt.push(Dealt { patron, id, hand })
+  }
+
+  true
+}
+
+pub fn Model.answer(edit self, patron: Person, id: Str, answer: Answer) -> Bool {
+  if not @is_open() or not @held_by(patron).has(id) { return false }
+  at = @dealt.find_where(card => card.patron == patron and card.id == id) else panic("it's held")
+  @dealt[at].answer = answer
+  @dealt[at].given_in = @rounds.size
+  true
+}
+
+// ## Rounds
+
+// In twelfths, which is exact for up to four answers.
+fn Model.share(self, id: Str) -> Int? {
+  judged = @count(id, [:yes, :no])
+  if judged < (try @rounds.last()).minimum { none } else { 12 * @count(id, [:yes]) / judged }
+}
+
+pub fn Model.standings(self) -> List<Line> {
+  lines = @in_voting().map(id => Line {
+    id,
+    judged: @count(id, [:yes, :no]),
+    skips: @count(id, [:skip]),
+    rank: @share(id).map(share => {
+      place = 1 + @in_voting().count(other => (@share(other) else 0) > share)
+      (place, (100 * share + 6) / 12, @count(id, [:yes]), @count(id, [:no]))
+    }),
+  })
+
+  lines.sorted_by(line => (-(@share(line.id) else -1), -line.judged))
+}
+
+// How many patrons answered in the latest round, and how many answers they gave.
+pub fn Model.turnout(self) -> (Int, Int) {
+  given = @dealt.filter(card => card.answer is not none and card.given_in == @rounds.size)
+  (Person.all.count(person => given.any(card => card.patron == person)), given.size)
+}
+
+pub fn Model.start_round(edit self, minimum: Int, hand_size: Int) -> Bool {
+  if @rounds.last() is some(last) and last.ranking is none { return false }
+  unranked = @in_voting().filter(id => @share(id) is none)
+  @rounds.push(Contest { minimum, hand_size })
+  number = @rounds.size
+  for edit idea in @ideas {
+    if unranked.has(idea.id) { idea.place = :in_round(number) }
+  }
+
+  true
+}
+
+pub fn Model.end_round(edit self) -> Bool {
+  if not @is_open() { return false }
+  @rounds[@rounds.size - 1].is_open = false
+  true
+}
+
+pub fn Model.publish(edit self) -> Bool {
+  latest = @rounds.last() else return false
+  if latest.is_open or latest.ranking is not none { return false }
+  (patrons, answers) = @turnout()
+  taken_out = @ideas.count(idea => idea.place == :taken_out(@rounds.size))
+  @rounds[@rounds.size - 1] = Contest {
+    ..latest,
+    ranking: @standings(),
+    summary: "{patrons} gave {answers}, {latest.minimum} to rank, {taken_out} taken out",
+  }
+  true
+}
