@@ -3,12 +3,17 @@
 //
 // A method that's named for a step takes it, and returns false if the server should refuse it.
 import ./rows/card { Answer }
+import ./suggestions { Progress }
+
+// For all that's declined or taken out.
+pub const reason = "A duplicate."
 
 pub type Person = ann | bo | cy | di | ed
 
-pub type Place = in_round(Int) | taken_out(Int)
+pub type Place = waiting | declined | withdrawn | in_round(Int) | taken_out(Int)
 
-pub data Idea { id: Text, author: Person, title: Text, place: Place }
+// `sent` counts up, each time that any idea joins the queue.
+pub data Idea { id: Text, author: Person, title: Text, sent: Int, place: Place = :waiting }
 
 // `given_in` is the round that it was answered in.
 pub data Dealt { patron: Person, id: Text, hand: Int, answer: Answer? = none, given_in: Int = 0 }
@@ -25,7 +30,13 @@ pub data Contest {
 // `rank` is the place, the percent, and the yeses and noes.
 pub data Line { id: Text, judged: Int, skips: Int, rank: (Int, Int, Int, Int)? }
 
-pub data Model { ideas: List<Idea> = [], dealt: List<Dealt> = [], rounds: List<Contest> = [] }
+pub data Model {
+  ideas: List<Idea> = [],
+  dealt: List<Dealt> = [],
+  rounds: List<Contest> = [],
+  librarians: List<Person> = [],
+  sent: Int = 0,
+}
 
 pub fn Model.is_open(self) -> Bool { @rounds.last()?.is_open == true }
 
@@ -40,10 +51,92 @@ pub fn Model.count(self, id: Str, answers: [Answer?]) -> Int {
 
 // ## Suggestions
 
-pub fn Model.take_out(edit self, position: Int) -> Bool {
-  if not @is_open() or not @in_voting().has(@ideas[position].id) { return false }
+pub fn Model.may_send(self, author: Person) -> Bool {
+  not @librarians.has(author)
+    and @ideas.count(idea => idea.author == author and idea.place is :waiting) < 5
+}
+
+pub fn Model.add(edit self, author: Person, id: Str, title: Str) {
+  @sent += 1
+  @ideas.push(Idea { id, author, title, sent: @sent })
+}
+
+fn Model.is_undecided(self, position: Int) -> Bool {
+  @ideas[position].place is :waiting | :declined
+}
+
+pub fn Model.reword(edit self, person: Person, position: Int, title: Str) -> Bool {
+  if person != @ideas[position].author or @librarians.has(person) { return false }
+  if not @is_undecided(position) { return false }
+  if @ideas[position].place is :declined {
+    if not @may_send(person) { return false }
+    @sent += 1
+    @ideas[position].sent = @sent
+  }
+
+  @ideas[position].title = title
+  @ideas[position].place = :waiting
+  true
+}
+
+pub fn Model.withdraw(edit self, person: Person, position: Int) -> Bool {
+  if person != @ideas[position].author or not @is_undecided(position) { return false }
+  @ideas[position].place = :withdrawn
+  true
+}
+
+// A reviewer of none is the admin.
+fn Model.may_review(self, reviewer: Person?, position: Int) -> Bool {
+  person = reviewer else return true
+  @librarians.has(person) and person != @ideas[position].author
+}
+
+pub fn Model.approve(edit self, reviewer: Person?, position: Int) -> Bool {
+  if not (@may_review(reviewer, position) and @is_undecided(position) and @is_open()) {
+    return false
+  }
+
+  @ideas[position].place = :in_round(@rounds.size)
+  true
+}
+
+pub fn Model.decline(edit self, reviewer: Person?, position: Int) -> Bool {
+  if not (@may_review(reviewer, position) and @is_undecided(position)) { return false }
+  @ideas[position].place = :declined
+  true
+}
+
+pub fn Model.take_out(edit self, reviewer: Person?, position: Int) -> Bool {
+  is_in_voting = @is_open() and @in_voting().has(@ideas[position].id)
+  if not (@may_review(reviewer, position) and is_in_voting) { return false }
   @ideas[position].place = :taken_out(@rounds.size)
   true
+}
+
+// What its author is told, or none if it's gone.
+pub fn Model.progress(self, idea: Idea) -> Progress? {
+  match idea.place {
+    :waiting => :waiting
+    :declined => :declined(reason)
+    :withdrawn => none
+    :taken_out(_) => :taken_out(reason)
+    :in_round(number) => {
+      round = @rounds[number - 1]
+      if round.is_open { return :in_voting(@count(idea.id, [:yes, :no, :skip])) }
+      lines = round.ranking else return :awaiting_results
+      (place, percent, _, _) =
+        lines.first_where(line => line.id == idea.id)?.rank else return :not_ranked
+      :ranked(number, place, percent)
+    }
+  }
+}
+
+pub fn Model.change_role(edit self, person: Person) {
+  if @librarians.has(person) {
+    @librarians.retain(other => other != person)
+  } else {
+    @librarians.push(person)
+  }
 }
 
 // ## Dealing and answering
@@ -66,7 +159,7 @@ pub fn Model.unseen_by(self, patron: Person) -> List<Text> {
 }
 
 pub fn Model.deal(edit self, patron: Person) -> Bool {
-  if not @is_open() { return false }
+  if not @is_open() or @librarians.has(patron) { return false }
   if not @held_by(patron).is_empty() { return true }
   hand = @hands_dealt(patron) + 1
   for _ in 0..@rounds[@rounds.size - 1].hand_size {
@@ -79,7 +172,7 @@ pub fn Model.deal(edit self, patron: Person) -> Bool {
 }
 
 pub fn Model.answer(edit self, patron: Person, id: Str, answer: Answer) -> Bool {
-  if not @is_open() or not @held_by(patron).has(id) { return false }
+  if not @is_open() or @librarians.has(patron) or not @held_by(patron).has(id) { return false }
   at = @dealt.find_where(card => card.patron == patron and card.id == id) else panic("it's held")
   @dealt[at].answer = answer
   @dealt[at].given_in = @rounds.size
@@ -142,5 +235,6 @@ pub fn Model.publish(edit self) -> Bool {
     ranking: @standings(),
     summary: "{patrons} gave {answers}, {latest.minimum} to rank, {taken_out} taken out",
   }
+
   true
 }

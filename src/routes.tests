@@ -1,12 +1,16 @@
 // Five patrons and an admin take steps at random. After each one, all that they and a visitor can
 // read is compared with the model in model.tests.
-import calls { Edit }
+import calls { Edit, Seen }
 import server/scenarios { TestClient, anonymous, kill, start, wait }
 import ./account { joined, signed_in }
 import ./main { play }
-import ./model { Idea, Line, Model, Person }
+import ./model { Idea, Line, Model, Person, reason }
+import ./people { id_of }
+import ./roles { Role }
+import ./rows/suggestion { Status, Wording }
+import ./suggestions { OwnSuggestion, suggest }
 import ./results
-import ./review { approved }
+import ./review { Proposal }
 import ./rounds { start_round }
 import ./rows/card { Answer }
 import ./rows/round { HandSize, Schedule }
@@ -16,10 +20,20 @@ with scenarios
 // Four patrons can answer each suggestion.
 type Minimum = Int where 1 <= it <= 4
 
-// A suggestion is chosen by its position, which wraps round.
+// Who tries to change a suggestion. `other` is a patron unless their role has been changed.
+type Actor = usual | author | other(Person)
+
+// A suggestion is chosen by counting back from the newest, which wraps round. Its author is the
+// usual one to reword or withdraw it, and the admin to review it.
 type Step =
+  | suggest(author: Person)
+  | reword(suggestion: u8, by: Actor)
+  | withdraw(suggestion: u8, by: Actor)
+  | approve(suggestion: u8, by: Actor)
+  | decline(suggestion: u8, by: Actor)
+  | take_out(suggestion: u8, by: Actor)
   | put_to_vote(author: Person)
-  | take_out(suggestion: u8)
+  | change_role(Person)
   | deal(Person)
   | answer(patron: Person, suggestion: u8, answer: Answer)
   | answer_hand(patron: Person, answer: Answer)
@@ -34,7 +48,7 @@ data Library { admin: TestClient, people: List<TestClient>, model: Model = Model
 
 fn Library.client(self, person: Person) -> TestClient { @people[Int(person)] }
 
-fn Library.position(self, chosen: u8) -> Int { chosen % @model.ideas.size }
+fn Library.position(self, chosen: u8) -> Int { @model.ideas.size - 1 - chosen % @model.ideas.size }
 
 // A broken rule or a panic isn't a refusal, and fails the test.
 fn is_accepted(call: fn() fails calls.CallError) -> Bool {
@@ -49,15 +63,17 @@ fn is_accepted(call: fn() fails calls.CallError) -> Bool {
 fn Library.take_step(edit self, step: Step) {
   number = @model.rounds.size
   match step {
-    :put_to_vote(author) => if @model.is_open() {
-      title: Text = "Idea {@model.ideas.size}"
-      id = approved(@admin, @client(author), title)
-      @model.ideas.push(Idea { id, author, title, place: :in_round(number) })
+    :suggest(author) => @suggest(author)
+    :reword(chosen, actor) => @reword(@position(chosen), actor)
+    :withdraw(chosen, actor) => @withdraw(@position(chosen), actor)
+    :approve(chosen, actor) => @review(:approve, @position(chosen), actor)
+    :decline(chosen, actor) => @review(:decline, @position(chosen), actor)
+    :take_out(chosen, actor) => @review(:take_out, @position(chosen), actor)
+    :put_to_vote(author) => {
+      @suggest(author)
+      @take_step(:approve(0, :usual))
     }
-    :take_out(chosen) => {
-      call = Server.review.take_out(@model.ideas[@position(chosen)].id, "A duplicate.")
-      expect is_accepted(() => @admin.send(call)) == @model.take_out(@position(chosen))
-    }
+    :change_role(person) => @change_role(person)
     :deal(patron) =>
       expect is_accepted(() => @client(patron).send(Server.voting.deal())) == @model.deal(patron)
     :answer(patron, chosen, answer) =>
@@ -88,6 +104,59 @@ fn Library.take_step(edit self, step: Step) {
   }
 }
 
+fn Library.suggest(edit self, author: Person) {
+  title: Text = "Idea {@model.ideas.size}"
+  var id = ""
+  expect is_accepted(() => { id = suggest(@client(author), title) }) == @model.may_send(author)
+  if id != "" { @model.add(author, id, title) }
+}
+
+fn Actor.person(self, idea: Idea) -> Person {
+  if self is :other(person) { person } else { idea.author }
+}
+
+fn Library.reword(edit self, position: Int, actor: Actor) {
+  idea = copy @model.ideas[position]
+  (person, title) = (actor.person(idea), idea.title + "!")
+  call =
+    Server.suggestions.reword(idea.id, Edit.of(Wording { title: idea.title }, Wording { title }))
+  expect is_accepted(() => { _ = @client(person).send(call) })
+    == @model.reword(person, position, title)
+}
+
+fn Library.withdraw(edit self, position: Int, actor: Actor) {
+  idea = copy @model.ideas[position]
+  progress = @model.progress(idea) else :waiting
+  seen = Seen.of(OwnSuggestion { id: idea.id, wording: Wording { title: idea.title }, progress })
+  expect is_accepted(() => @client(actor.person(idea)).send(Server.suggestions.withdraw(seen)))
+    == @model.withdraw(actor.person(idea), position)
+}
+
+type Decision = approve | decline | take_out
+
+fn Library.review(edit self, decision: Decision, position: Int, actor: Actor) {
+  idea = copy @model.ideas[position]
+  reviewer = if actor is :usual { none } else { some(actor.person(idea)) }
+  client = reviewer.map(person => @client(person)) else copy @admin
+  status: Status = if idea.place is :declined { :declined(reason) } else { :waiting }
+  seen = Seen.of(Proposal { id: idea.id, wording: Wording { title: idea.title }, status })
+  match decision {
+    :approve => expect is_accepted(() => client.send(Server.review.approve(seen)))
+      == @model.approve(reviewer, position)
+    :decline => expect is_accepted(() => client.send(Server.review.decline(seen, reason)))
+      == @model.decline(reviewer, position)
+    :take_out => expect is_accepted(() => client.send(Server.review.take_out(idea.id, reason)))
+      == @model.take_out(reviewer, position)
+  }
+}
+
+fn Library.change_role(edit self, person: Person) {
+  @model.change_role(person)
+  role: Role = if @model.librarians.has(person) { :librarian } else { :patron }
+  @admin.send(Server.people.set_role(id_of(@admin, person.name), role))
+  @people[Int(person)] = signed_in(person.name)
+}
+
 fn Library.answer(edit self, patron: Person, id: Str, answer: Answer) {
   expect is_accepted(() => @client(patron).send(Server.voting.answer(id, answer)))
     == @model.answer(patron, id, answer)
@@ -103,9 +172,36 @@ fn Library.end_round(self, by_clock: Bool) {
 }
 
 fn Library.compare(self) {
-  for patron in Person.all { @compare_hand(patron) }
+  for person in Person.all {
+    @compare_own_suggestions(person)
+    if @model.librarians.has(person) {
+      expect @client(person).send(Server.voting.hand()) fails e and e.kind is :forbidden
+    } else {
+      expect @client(person).send(Server.standings.latest()) fails e and e.kind is :forbidden
+      @compare_hand(person)
+    }
+  }
+
+  @compare_queue()
   @compare_standings()
   @compare_results()
+}
+
+fn Library.compare_own_suggestions(self, author: Person) {
+  own = @model.ideas.filter(idea => idea.author == author).reversed()
+  expect @client(author).send(Server.suggestions.mine()) == own.filter_map(idea => OwnSuggestion {
+    id: idea.id,
+    wording: Wording { title: idea.title },
+    progress: try @model.progress(idea),
+  })
+}
+
+fn Library.compare_queue(self) {
+  (queue, ideas) = (@admin.send(Server.review.queue()), @model.ideas.sorted_by(idea => idea.sent))
+  expect queue.waiting.map(entry => "{entry.proposal.wording.title} {entry.author}")
+    == ideas.filter(idea => idea.place is :waiting).map(idea => "{idea.title} {idea.author.name}")
+  expect queue.declined.map(entry => entry.proposal.id)
+    == ideas.reversed().filter(idea => idea.place is :declined).map(idea => idea.id)
 }
 
 fn Library.compare_hand(self, patron: Person) {
@@ -171,6 +267,7 @@ fn play_steps(minimum: Minimum, hand_size: HandSize, steps: [Step]) -> Model {
   library.take_step(:start_round(minimum, hand_size))
   for author in Person.all { library.take_step(:put_to_vote(author)) }
   for step in steps {
+    wait(1s)
     library.take_step(step)
     library.compare()
   }
@@ -202,5 +299,46 @@ test "a suggestion that's carried over is ranked by its new round's minimum" {
     // Only Cy's, Di's and Ed's have two answers. Ann's and Bo's have one, and wait for round 4.
     ranked = model.rounds.map(round => (round.ranking else []).count(line => line.rank is not none))
     expect ranked == [0, 0, 3, 2, 0]
+  })
+}
+
+test "a patron who becomes a librarian stops voting, and comes back to the same hand" {
+  play(() => {
+    model = play_steps(1, 2, [
+      :suggest(:ann),
+      :deal(:ann),
+      :change_role(:ann),
+      :answer_hand(:ann, :yes),
+      :approve(0, :author),
+      :decline(0, :author),
+      :reword(0, :author),
+      :take_out(5, :author),
+      :take_out(1, :other(:ann)),
+      :change_role(:ann),
+      :answer_hand(:ann, :no),
+    ])
+
+    expect model.dealt.map(card => card.answer) == [some(:no), some(:no)]
+    expect model.ideas.map(idea => idea.place)[4..] == [:taken_out(1), :waiting]
+  })
+}
+
+test "a declined suggestion that's reworded goes to the back of the queue" {
+  play(() => {
+    model = play_steps(1, 2, [
+      :suggest(:ann),
+      :suggest(:bo),
+      :suggest(:cy),
+      :decline(2, :usual),
+      :reword(2, :other(:bo)),
+      :reword(2, :author),
+      :reword(1, :author),
+      :decline(0, :usual),
+      :withdraw(0, :author),
+      :approve(0, :usual),
+    ])
+
+    queue = model.ideas.filter(idea => idea.place is :waiting).sorted_by(idea => idea.sent)
+    expect queue.map(idea => idea.title) == ["Idea 6!", "Idea 5!"]
   })
 }
