@@ -32,23 +32,20 @@ fn deals_least_answered(before: State, after: State, user_id: Str) -> Bool {
   })
 }
 
+// This rule and the next look at the hand as a whole, so each walks the round only once.
 fn deals_only_to_empty_hands(before: State, after: State, user_id: Str) -> Bool {
-  after.cards.all_changes(before.cards, (key, _, _) => {
-    number = before.round_of(key.1) else return false
-    before.suggestions_in(number).all(id => {
-      not before.cards.has((user_id, id)) or before.ballots.has((user_id, id))
-    })
+  if after.cards.size() == before.cards.size() { return true }
+  before.suggestions_in(before.latest_round()).all(id => {
+    not before.cards.has((user_id, id)) or before.ballots.has((user_id, id))
   })
 }
 
-// A change that deals nothing isn't seen here, so `voting.deal` claims when it deals.
+// No rule can tell that a patron asked for cards and got none, so `voting.deal` claims that part.
 fn deals_whole_hands(before: State, after: State, user_id: Str) -> Bool {
-  after.cards.all_changes(before.cards, (key, _, _) => {
-    number = before.round_of(key.1) else return false
-    round = before.rounds.get(number) else return false
-    after.cards.size() - before.cards.size()
-      == min(round.hand_size, before.count_left_for(user_id, number))
-  })
+  (dealt, number) = (after.cards.size() - before.cards.size(), before.latest_round())
+  if dealt == 0 { return true }
+  round = before.rounds.get(number) else return false
+  dealt == min(round.hand_size, before.count_left_for(user_id, number))
 }
 
 // How many of the round's suggestions the patron neither wrote nor has been dealt.
