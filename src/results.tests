@@ -49,6 +49,39 @@ test "of two librarians who publish or start a round at once, one succeeds" {
   })
 }
 
+test "an answer that races the end of its round is either published or refused" {
+  play(() => {
+    (lee, ann, patrons) = (signed_in("admin"), joined("ann"), [joined("bo"), joined("cy")])
+    start_round(lee, minimum: 1)
+    id = approved(lee, ann, "A quiet row")
+    for patron in patrons { _ = dealt(patron) }
+    simulate(only: [], () => {
+      were_counted = tasks.map_index(3, i => {
+        if i == 0 {
+          end_and_publish(lee)
+          false
+        } else {
+          is_counted(patrons[i - 1], id)
+        }
+      })
+
+      counted = were_counted.count(was_counted => was_counted)
+      results = anonymous().send(Server.results.of_round(1)) else panic("they're published")
+      expect results.ranked.sum(line => line.yes) == counted
+      expect results.turnout == Turnout { patrons: counted, answers: counted }
+    })
+  })
+}
+
+fn is_counted(patron: TestClient, id: Str) -> Bool {
+  patron.send(Server.voting.answer(id, :yes)) catch refusal {
+    expect refusal.message.contains("wasn't counted")
+    return false
+  }
+
+  true
+}
+
 test "a screen that's a round behind can't end or publish the next one" {
   play(() => {
     lee = signed_in("admin")

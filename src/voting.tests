@@ -92,6 +92,17 @@ test "patrons who sit down together are spread over the suggestions" {
   })
 }
 
+test "a patron who asks for cards in three tabs at once gets one hand" {
+  play(() => {
+    (_, bo) = (round_of_anns(["A", "B", "C", "D", "E", "F"]), joined("bo"))
+    simulate(only: [], () => {
+      hands = tasks.map_index(3, _ => dealt(bo))
+      expect hands.all(titles => titles == ["A", "B"])
+      expect bo.send(Server.voting.hand()).unseen == 4
+    })
+  })
+}
+
 test "of three answers that one patron sends at once, exactly one counts" {
   play(() => {
     simulate(only: [], () => {
