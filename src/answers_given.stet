@@ -88,11 +88,7 @@ pub spec fn State.differs_only_in_unranked_scores(self, other: State, number: In
 
 pub proof fn same_times_answered(one: State, other: State) {
   require one.differs_only_in_answers(other)
-  claim every id: Text { one.times_answered(id) == other.times_answered(id) } by {
-    prove every key: CardKey { one.ballots_on(id).has(key) == other.ballots_on(id).has(key) }
-    pigeonhole(one.ballots_on(id).keys(), key => key, other.ballots_on(id).keys())
-    pigeonhole(other.ballots_on(id).keys(), key => key, one.ballots_on(id).keys())
-  }
+  claim every id: Text { one.times_answered(id) == other.times_answered(id) }
 }
 
 pub proof fn ranks_alike(one: State, other: State, number: Int) {

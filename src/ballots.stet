@@ -38,6 +38,8 @@ pub fn State.turnout(self, number: Int) -> Turnout {
 
   keys = @ballots.all_with_key(it => it.round, number).keys()
   patrons = Set.of(keys.map(key => key.0))
+
+  // The index finds just the round's ballots, and each of them once.
   prove every key: CardKey { keys.has(key) == @cast_in(number).has(key) }
   proof pigeonhole(keys, key => key, @cast_in(number))
   proof pigeonhole(@cast_in(number), key => key, keys)
@@ -66,7 +68,8 @@ fn State.rank_round(self, number: Int) -> List<Standing> {
   round = @rounds.get(number) else return []
   ids = @suggestions_in(number)
   tallies = ids.map(id => @tally(id))
-  prove tallies.map(tally => tally.id) == ids
+
+  // Counting the tallies that are ahead is the same as counting the suggestions that are.
   prove every tally in tallies {
     tallies.count(other => ranking.is_ahead(other.score, tally.score, round.minimum))
       == ids.count(other => @is_ahead(other, tally.id, round.minimum))

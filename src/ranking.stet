@@ -20,7 +20,6 @@ pub fn standings(tallies: [Tally], minimum: Int) -> List<Standing> {
   var listed = tallies.map(tally => standing(tally, tallies, minimum))
   spec unsorted = listed
   listed.sort_by(line => (line.rank?.place else Int.max_value(), -line.judged))
-  proof permutation_map(listed, unsorted, line => line.id)
   prove unsorted.map(line => line.id) == tallies.map(tally => tally.id)
   listed
 }
@@ -122,11 +121,6 @@ pub proof fn unranked_scores_change_nothing(tallies: [Tally], others: [Tally], m
   claim identical(standings(tallies, minimum), standings(others, minimum))
 
   prove every tally in tallies {
-    tallies.map(it => is_ahead(it.score, tally.score, minimum))
-      == others.map(it => is_ahead(it.score, tally.score, minimum))
-  }
-
-  prove every tally in tallies {
     tallies.count(it => is_ahead(it.score, tally.score, minimum))
       == others.count(it => is_ahead(it.score, tally.score, minimum))
   }
@@ -134,11 +128,6 @@ pub proof fn unranked_scores_change_nothing(tallies: [Tally], others: [Tally], m
   prove every i, tally in tallies {
     identical(standing(tally, tallies, minimum), standing(others[i], others, minimum))
   }
-
-  prove identical(
-    tallies.map(tally => standing(tally, tallies, minimum)),
-    others.map(tally => standing(tally, others, minimum)),
-  )
 }
 
 spec fn looks_the_same(a: Tally, b: Tally, minimum: Int) -> Bool {

@@ -102,19 +102,16 @@ pub fn dealing_hides_answers(edit one: World, edit other: World) -> ProofOnly<Bo
     }
   }
 
-  prove identical(one.db.suggestions_in(number), other.db.suggestions_in(number))
   prove every id: Text {
     one.db.has_answered(one.tx.user_id, id) == other.db.has_answered(one.tx.user_id, id)
   }
 
   first = outcome(() => voting.deal(edit one.db, edit one.tx))
   second = outcome(() => voting.deal(edit other.db, edit other.tx))
+
+  // Both worlds choose the same hand, and so save the same cards.
   prove identical(first, second)
   prove identical(one.db.suggestions, other.db.suggestions)
-  prove every key: CardKey {
-    one.db.has_answered(key.0, key.1) == other.db.has_answered(key.0, key.1)
-  }
-
   prove one.db.cards.size() == other.db.cards.size()
   prove identical(one.db.cards, other.db.cards)
   proof_only(identical(first, second) and one.db.differs_only_in_answers(other.db))

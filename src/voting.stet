@@ -104,6 +104,9 @@ fn choose_hand(db: State, patron_id: Str, number: Int, hand_size: Size) -> List<
   chosen = dealing.least_answered(candidates, hand_size)
   ids = chosen.map(dealt => dealt.id)
 
+  // The hand is drawn from just the suggestions that the rule about its size counts.
+  prove unseen(db, patron_id, number).size == db.count_left_for(patron_id, number)
+
   // These steps carry what `least_answered` claims about candidates over to their ids.
   prove every dealt in chosen {
     dealt.answers == db.answer_count(dealt.id) and ids.has(dealt.id)
