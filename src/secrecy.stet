@@ -8,7 +8,7 @@ import server/backend { Now, Staff, Tx, User }
 import ./access
 import ./account
 import ./results
-import ./rows/card { Answer, CardKey }
+import ./rows/card { Answer }
 import ./rows/suggestion { Wording }
 import ./standings
 import ./state { State }
@@ -88,7 +88,9 @@ pub fn hand_hides_answers(one: State, other: State, user: User, now: Now) -> Pro
 pub data World { db: State, tx: Tx }
 
 spec fn are_alike(one: World, other: World) -> Bool {
-  one.db.differs_only_in_answers(other.db) and identical(one.tx, other.tx)
+  one.db.differs_only_in_answers(other.db)
+    and one.db.has_same_answers_from(other.db, one.tx.user_id)
+    and identical(one.tx, other.tx)
 }
 
 pub fn dealing_hides_answers(edit one: World, edit other: World) -> ProofOnly<Bool> fails nothing {
@@ -114,7 +116,7 @@ pub fn dealing_hides_answers(edit one: World, edit other: World) -> ProofOnly<Bo
   prove identical(one.db.suggestions, other.db.suggestions)
   prove one.db.cards.size() == other.db.cards.size()
   prove identical(one.db.cards, other.db.cards)
-  proof_only(identical(first, second) and one.db.differs_only_in_answers(other.db))
+  proof_only(identical(first, second) and are_alike(one, other))
 }
 
 pub fn answering_hides_answers(
@@ -128,7 +130,7 @@ pub fn answering_hides_answers(
 
   first = outcome(() => voting.answer(edit one.db, edit one.tx, id, answer))
   second = outcome(() => voting.answer(edit other.db, edit other.tx, id, answer))
-  proof_only(identical(first, second) and one.db.differs_only_in_answers(other.db))
+  proof_only(identical(first, second) and are_alike(one, other))
 }
 
 pub fn sending_hides_answers(
@@ -141,7 +143,7 @@ pub fn sending_hides_answers(
 
   first = outcome(() => suggestions.send(edit one.db, edit one.tx, wording))
   second = outcome(() => suggestions.send(edit other.db, edit other.tx, wording))
-  proof_only(identical(first, second) and one.db.differs_only_in_answers(other.db))
+  proof_only(identical(first, second) and are_alike(one, other))
 }
 
 pub fn rewording_hides_answers(
@@ -155,7 +157,7 @@ pub fn rewording_hides_answers(
 
   first = outcome(() => suggestions.reword(edit one.db, edit one.tx, id, change))
   second = outcome(() => suggestions.reword(edit other.db, edit other.tx, id, change))
-  proof_only(identical(first, second) and one.db.differs_only_in_answers(other.db))
+  proof_only(identical(first, second) and are_alike(one, other))
 }
 
 pub fn withdrawing_hides_answers(
@@ -168,7 +170,7 @@ pub fn withdrawing_hides_answers(
 
   first = outcome(() => suggestions.withdraw(edit one.db, edit one.tx, seen))
   second = outcome(() => suggestions.withdraw(edit other.db, edit other.tx, seen))
-  proof_only(identical(first, second) and one.db.differs_only_in_answers(other.db))
+  proof_only(identical(first, second) and are_alike(one, other))
 }
 
 // ## Suggestions with no rank
