@@ -24,7 +24,7 @@ Suggestions:
 Dealing and answering:
 
 5. A patron is always dealt the least answered suggestions that they haven't seen.
-6. A patron is dealt only suggestions that are in the open round, and never their own.
+6. A patron is dealt only suggestions that are in the open round, and never their own. A hand is the round's size, or all that's left for them, and they get no more while they hold an unanswered card.
 7. A patron answers only what they were dealt, only for themselves, and only while its round is open.
 8. A patron answers each suggestion once. An answer is never changed or removed.
 9. No patron or visitor sees a score before it's published, and nobody is shown another person's answer.
@@ -33,13 +33,14 @@ Ranking and rounds:
 
 10. A suggestion is ranked only when it has the round's minimum number of yes or no answers.
 11. A higher share of yes answers always ranks higher, and equal shares tie. Skips never affect a share or a rank.
-12. Only a librarian starts, changes or publishes a round, and the next starts only when the last is published.
+12. Only a librarian starts, changes or publishes a round, and the next starts only when the last is published. It takes in every suggestion that the last couldn't rank, even that librarian's own.
 13. A round's minimum never changes, and a round that has ended never reopens.
-14. Results are published only after their round has ended. They're what the answers add up to, and they never change.
+14. Results are published only after their round has ended. Their ranks and turnout are what the answers add up to, and they never change.
 15. Only a librarian replies for the library, and only to a suggestion whose rank is published.
 
 ## Other rules that a user would notice
 - A patron can have five suggestions waiting for review at once.
+- A patron who becomes a librarian can still withdraw a suggestion that isn't approved. Their answers still count, and their hand waits in case they become a patron again.
 - A suggestion that's declined or taken out comes with a reason, which its author reads. The author can reword a declined one and send it again.
 - A suggestion can be taken out only while its round is open, and the results say how many were.
 - Librarians see a score only once its suggestion is ranked, and the 50 newest of the declined suggestions.

@@ -15,24 +15,44 @@ Open http://127.0.0.1:8081, sign in as that admin, and start a round. In another
     stet test --thorough --scripts   # runs the tests, and opens the built server in Chromium
 
 ## What's proved
-These hold for every change that the server can save, and are checked again on each one (src/rules.stet):
+**Every change that the server can save** keeps these rules, which are checked again on each one (src/rules.stet):
 - A patron is never dealt a suggestion while one that they haven't seen has fewer answers.
 - A patron is dealt only from the open round, never their own suggestion, and never the same one twice.
-- A patron answers only what they were dealt, once, while its round is open. No answer is changed or removed.
-- Only its author words or deletes a suggestion, and nobody does once it's approved. Only a librarian approves or declines one, and never their own.
+- A hand is the round's size, or all that's left for the patron. They get no more while they hold an unanswered card from that round.
+- A patron answers only what they were dealt, once, while its round is open. The answer is saved with that round, and is never changed or removed.
+- Only its author words a suggestion, sends it again or deletes it, and nobody does once it's approved. Librarians don't suggest or vote.
+- Only a librarian approves, declines or takes out a suggestion, and never their own. One is taken out only while its round is open, and stays out.
 - Only a librarian runs a round, publishes it or replies. Its minimum never changes, and it can't be rescheduled once it has ended.
-- Results are published only after the round has ended, are its standings at that moment, and never change.
+- A round starts only when the last is published, and takes in just the suggestions that the last couldn't rank, until a librarian approves more.
+- Results are published only after the round has ended, are its standings and turnout at that moment, and never change.
 
-These hold for any counts of answers (src/ranking.stet):
-- A suggestion is ranked exactly when its yes and no answers reach the minimum.
-- One is placed ahead of another exactly when its share of yes is higher, and skips change no share or place.
-- A percent is less than one point from the true share, and is 0 or 100 only if nobody disagreed.
+**Valid requests work.** A patron who asks for cards in an open round gets the hand that they're due. Their answer to a card that they hold in that round is accepted, and saved as they gave it. A round that has ended can be published.
 
-The proofs take Stet's store and sign-in on trust. The rules and the code share the few lines that count saved answers and tell whether a round is open, and those are only tested.
+**Ranks come from the answers that patrons gave,** which the claims count one by one (src/answers_given.stet):
+- The standings have each suggestion in the round once. It's ranked exactly when its yes and no answers reach that round's minimum.
+- Its place is one more than the number of ranked suggestions that have a higher share of yes. So equal shares tie, and skips change no share or place.
+- The best are listed first, and among equals the most judged. The turnout counts the answers that were given in the round, and the patrons who gave them.
+- The results that a visitor is sent have those places and counts, in that order. A percent is less than one point from the true share.
+- For any counts, a percent is 0 or 100 only if nobody disagreed.
+
+**Answers stay secret** (src/secrecy.stet):
+- Apart from published results, nothing that a patron or a visitor is sent depends on whether someone else said yes, no or skip. That covers the replies and refusals for hands, dealing, answering, their own suggestions, their name and the results.
+- Not even the librarians' standings, or their order, depend on the score of a suggestion that has no rank.
+- A hand shows only cards that the patron was dealt, and an author's list only their own suggestions.
+
+### Where the proofs stop
+- They take Stet's store and sign-in on trust, including who is calling and in what role.
+- The rules are about this build's changes. They say nothing of rows that another build saved.
+- The secrecy proofs name each export, so a new one isn't covered until it's added. They leave out signing in, joining and passwords, how long a reply takes, and who has answered what.
+- They end at what an export returns, and say nothing of the page, or of a call that panics.
+
+That only a librarian can set someone else's name is checked on every change, and isn't proved. The compiler checks that only one function opens a saved answer.
 
 ## What's only tested
-- That no patron or visitor learns an unpublished score, another's answer, an author's name or an unapproved suggestion. Each is tested by playing a scene twice with only the secret changed (src/access.tests). The compiler also checks that only one function opens a saved answer.
-- That the server deals and saves what it should, breaks ties as NOTES.md says, and carries suggestions over. Random sequences of steps are compared with a plain model (src/routes.tests).
+- That no patron or visitor learns an author's name or another's unapproved suggestion. Each is tested by playing a scene twice with only the secret changed, and calling every route (src/access.tests). Answers and scores are tested that way too, which also covers a new export.
+- That the other valid requests work, that dealing breaks ties as NOTES.md says, and that a hand shows every card that's left to answer.
+- The figures in the librarians' standings and in an author's list, the review queue, and the results' wording and count of suggestions taken out. Most of this and the line above is tested by comparing random sequences of steps with a plain model (src/routes.tests and src/model.tests).
+- That each rule refuses a bad change (src/state.tests).
 - Everything on the page, and what happens with stale screens, races, lost replies and crashes.
 
 ## What it doesn't promise
