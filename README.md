@@ -23,7 +23,7 @@ Open http://127.0.0.1:8081, sign in as that admin, and start a round. In another
 - Only its author words a suggestion, sends it again or deletes it, and nobody does once it's approved. Librarians don't suggest or vote.
 - Only a librarian approves, declines or takes out a suggestion, and never their own. One is taken out only while its round is open, and stays out.
 - Only a librarian runs a round, publishes it or replies. Its minimum never changes, and it can't be rescheduled once it has ended.
-- A round starts only when the last is published, and takes in just the suggestions that the last couldn't rank, until a librarian approves more.
+- A round starts only when the last is published, and takes in every suggestion that the last couldn't rank, and none that it ranked.
 - Results are published only after the round has ended, are its standings and turnout at that moment, and never change.
 
 **Valid requests work.** A patron who asks for cards in an open round gets the hand that they're due. Their answer to a card that they hold in that round is accepted, and saved as they gave it. A round that has ended can be published.
@@ -49,7 +49,7 @@ Open http://127.0.0.1:8081, sign in as that admin, and start a round. In another
 That only a librarian can set someone else's name is checked on every change, and isn't proved. The compiler checks that only one function opens a saved answer.
 
 ## What's only tested
-- That no patron or visitor learns an author's name or another's unapproved suggestion. Each is tested by playing a scene twice with only the secret changed, and calling every route (src/access.tests). Answers and scores are tested that way too, which also covers a new export.
+- That no patron or visitor learns an author's name or another's unapproved suggestion. Each is tested by playing a scene twice with only the secret changed, and calling each route that the test can find arguments for (src/access.tests). Answers and scores are tested that way too, and those tests find a new export by themselves.
 - That the other valid requests work, that dealing breaks ties as NOTES.md says, and that a hand shows every card that's left to answer.
 - The figures in the librarians' standings and in an author's list, the review queue, and the results' wording and count of suggestions taken out. Most of this and the line above is tested by comparing random sequences of steps with a plain model (src/routes.tests and src/model.tests).
 - That each rule refuses a bad change (src/state.tests).
