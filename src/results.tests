@@ -149,6 +149,14 @@ test "a librarian publishes, and a visitor reads every figure" with test_tabs {
   })
 }
 
+test "a visitor who is reading the results can go on to sign in" with test_tabs {
+  play(() => {
+    board = anonymous().open_tab("/results")
+    board.click("Take part")
+    expect board.address() == "/" and board.is_visible("Sign in to take part")
+  })
+}
+
 test "an author learns how their suggestions did only when that's published" with test_tabs {
   play(() => {
     (_, lee) = (hold_a_vote(), signed_in("admin"))
