@@ -1,0 +1,69 @@
+// Tests that go over every screen, as each kind of person finds it.
+import test_tabs { BrowserTab, css }
+import server/scenarios { TestClient, anonymous }
+import ./account { signed_in }
+import ./main { play }
+import ./results { end_and_publish }
+import ./rounds { start_round }
+import ./standings { hold_a_vote }
+import ./suggestions { suggest }
+
+with scenarios, test_tabs
+
+type Viewer = visitor | author | voter | librarian
+
+fn Viewer.client(self) -> TestClient {
+  match self {
+    :visitor => anonymous()
+    :author => signed_in("ann")
+    :voter => signed_in("flo")
+    :librarian => signed_in("admin")
+  }
+}
+
+// Two rounds have been published, and a suggestion is waiting. A third round may be under way.
+fn fill_library(is_voting: Bool) {
+  (_, lee) = (hold_a_vote(), signed_in("admin"))
+  end_and_publish(lee)
+  start_round(lee, minimum: 3, title: "Summer ideas")
+  end_and_publish(lee, 2)
+  _ = suggest(signed_in("ann"), "Free coffee")
+  if is_voting { start_round(lee, minimum: 3, title: "Autumn ideas") }
+}
+
+// Starts at "/", presses each link on each screen that it comes to, and returns their addresses.
+fn follow_links(tab: BrowserTab) -> List<Text> {
+  tab.visit("/")
+  var found: List<Text> = [tab.address()], done = 0
+  while done < found.size {
+    address = copy found[done]
+    tab.visit(address)
+    expect tab.count(css("a:not([href])")) == 0
+    for label in tab.texts(css("a")) {
+      tab.visit(address)
+      tab.click(css("a", text: label))
+      expect not tab.is_visible("Go to the start")  // which only the error page says
+      if not found.has(tab.address()) { found.push(tab.address()) }
+    }
+
+    done += 1
+  }
+
+  found
+}
+
+table Viewer.own_screens(self) -> List<Text> {
+  :visitor          => ["/", "/forgot-password"]
+  :author or :voter => ["/account", "/suggestions", "/vote"]
+  :librarian        => ["/account", "/people", "/review", "/round"]
+}
+
+test "every link leads to a screen, and everyone can reach all of theirs" {
+  set_time_limit(2m)
+  (viewer, is_voting) = (each(Viewer.all), each(true, false))
+  play(() => {
+    fill_library(is_voting)
+    expected = viewer.own_screens() + ["/results", "/results?round=1", "/results?round=2"]
+    expect follow_links(viewer.client().open_tab("/")).sorted() == expected.sorted()
+  })
+}
