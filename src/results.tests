@@ -152,8 +152,11 @@ test "a librarian publishes, and a visitor reads every figure" with test_tabs {
 test "a visitor who is reading the results can go on to sign in" with test_tabs {
   play(() => {
     board = anonymous().open_tab("/results")
+    current = css("nav [aria-current]")
+    expect board.texts(current) == ["Results"]
     board.click("Take part")
     expect board.address() == "/" and board.is_visible("Sign in to take part")
+    expect board.texts(current) == ["Take part"]
   })
 }
 

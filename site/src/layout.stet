@@ -38,18 +38,18 @@ pub view Layout(children: view()) {
 view Navigation(me: Me?) {
   <nav aria-label="Main">
     match me?.role {
-      none => <NavLink section=""><Icon name={icons.log_in}/>"Take part"</NavLink>
+      none => <NavLink to="/"><Icon name={icons.log_in}/>"Take part"</NavLink>
       some(:patron) => {
-        <NavLink section="vote"><Icon name={icons.stamp}/>"Vote"</NavLink>
-        <NavLink section="suggestions"><Icon name={icons.lightbulb}/>"Suggest"</NavLink>
+        <NavLink to="/vote"><Icon name={icons.stamp}/>"Vote"</NavLink>
+        <NavLink to="/suggestions"><Icon name={icons.lightbulb}/>"Suggest"</NavLink>
       }
       some(:librarian | :admin) => {
-        <NavLink section="round"><Icon name={icons.chart_bar}/>"Round"</NavLink>
-        <NavLink section="review"><Icon name={icons.inbox}/>"Review"<WaitingCount/></NavLink>
-        <NavLink section="people"><Icon name={icons.users}/>"People"</NavLink>
+        <NavLink to="/round"><Icon name={icons.chart_bar}/>"Round"</NavLink>
+        <NavLink to="/review"><Icon name={icons.inbox}/>"Review"<WaitingCount/></NavLink>
+        <NavLink to="/people"><Icon name={icons.users}/>"People"</NavLink>
       }
     }
-    <NavLink section="results"><Icon name={icons.trophy}/>"Results"</NavLink>
+    <NavLink to="/results"><Icon name={icons.trophy}/>"Results"</NavLink>
   </nav>
 }
 
@@ -59,11 +59,11 @@ view WaitingCount() {
   if @count is some(count) and count > 0 { <span class="badge primary">"{count}"</span> }
 }
 
-// `section` is the first segment of the screen's path.
-view NavLink(section: Str, children: view()) {
-  live is_current = (router.segments().first() else "") == section
+// `to` is "/", or a path of one segment.
+view NavLink(to: Href, children: view()) {
+  live is_current = "{to}" == "/{router.segments().first() else ""}"
 
-  <a href="/{section}" aria-current={if @is_current { "page" }}>
+  <a href={to} aria-current={if @is_current { "page" }}>
     children()
   </a>
 }
