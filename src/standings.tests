@@ -1,3 +1,4 @@
+import calls { Seen }
 import test_tabs { css }
 import server/scenarios { becomes_true }
 import ./account { joined, signed_in }
@@ -5,7 +6,9 @@ import ./main { play }
 import ./review { approved }
 import ./rounds { start_round }
 import ./rows/card { Answer }
+import ./rows/suggestion { Wording }
 import ./voting { dealt, say }
+import ./suggestions
 
 with scenarios
 
@@ -60,5 +63,15 @@ test "a librarian sees the figures and the standings, and watches them change" w
     expect becomes_true(5s, () => tab.texts(css(".stats dd")) == ["4", "4", "5", "17"])
     expect tab.texts(column) == ["A quiet row", "Headphones", "A scanner", "Longer sessions"]
     expect tab.texts(css("tbody td:nth-child(2)")) == ["1", "2", "2", "4"]
+  })
+}
+
+test "a librarian can read all that patrons are being asked, without a mouse" with test_tabs {
+  play(() => {
+    (lee, why) = (signed_in("admin"), "No calls by the window.")
+    start_round(lee)
+    _ = joined("ann").send(Server.suggestions.send(Wording { title: "A quiet row", details: why }))
+    lee.send(Server.review.approve(Seen.of(lee.send(Server.review.queue()).waiting[0].proposal)))
+    expect lee.open_tab("/round").is_visible(why)
   })
 }
