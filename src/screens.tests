@@ -52,6 +52,8 @@ fn follow_links(tab: BrowserTab) -> List<Text> {
   found
 }
 
+const results_screens: List<Text> = ["/results", "/results?round=1", "/results?round=2"]
+
 table Viewer.own_screens(self) -> List<Text> {
   :visitor          => ["/", "/forgot-password"]
   :author or :voter => ["/account", "/suggestions", "/vote"]
@@ -63,7 +65,21 @@ test "every link leads to a screen, and everyone can reach all of theirs" {
   (viewer, is_voting) = (each(Viewer.all), each(true, false))
   play(() => {
     fill_library(is_voting)
-    expected = viewer.own_screens() + ["/results", "/results?round=1", "/results?round=2"]
+    expected = viewer.own_screens() + results_screens
     expect follow_links(viewer.client().open_tab("/")).sorted() == expected.sorted()
+  })
+}
+
+// A tooltip may name an icon's button, or spell out a time that's shown. Any other would have words
+// that can't be read from a keyboard or a touch screen.
+test "no screen keeps its words in a tooltip" {
+  set_time_limit(2m)
+  (viewer, is_voting) = (each(Viewer.all), each(true, false))
+  play(() => {
+    fill_library(is_voting)
+    client = viewer.client()
+    for address in viewer.own_screens() + results_screens {
+      expect client.open_tab(address).texts(css("[title]:not(button.icon, time)")) == []
+    }
   })
 }
