@@ -46,7 +46,8 @@ pub view StandingsTable(round: RoundInfo, rows: List<StandingRow>) {
       match field {
         "title" => {
           <div>
-            <strong class="title" title={row.details}>{row.title}</strong>
+            <strong class="title">{row.title}</strong>
+            if not row.details.is_blank() { <small class="details">{row.details}</small> }
             <small class="muted author">"From {row.author}"</small>
           </div>
         }
