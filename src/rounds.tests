@@ -1,8 +1,11 @@
 import test_tabs { css, open_blank_tab }
 import time
-import server/scenarios { TestClient, becomes_true, wait }
+import server/scenarios { TestClient, becomes_true, kill, move_clock, wait }
 import ./account { joined, sign_in_by_form, signed_in }
 import ./main { play }
+import ./results
+import ./review
+import ./voting { dealt, round_of_anns }
 
 with scenarios
 
@@ -63,6 +66,31 @@ test "a round that has ended can't be reopened" {
       and e.message == "That round has already ended."
     expect lee.send(Server.rounds.end_now(1)) fails e
       and e.message == "That round has already ended."
+  })
+}
+
+test "a round that has ended stays ended if the server's clock is set back" {
+  play(() => {
+    ids = round_of_anns(["A quiet row"], closes: "2027-03-01T09:05")
+    (lee, bo) = (signed_in("admin"), joined("bo"))
+    _ = dealt(bo)
+    if each(true, false) { wait(5m) } else { lee.send(Server.rounds.end_now(1)) }
+    if each(true, false) {
+      move_clock(-2m)
+    } else {
+      kill()
+      move_clock(-2m)
+      scenarios.start([])
+    }
+
+    expect bo.send(Server.voting.answer(ids[0], :no)) fails e
+      and e.message.contains("wasn't counted")
+    expect lee.send(Server.review.take_out(ids[0], "It won.")) fails e
+      and e.message.contains("stays in the results")
+    expect move_closing_time(lee, "2027-03-20T18:00") fails e
+      and e.message == "That round has already ended."
+    expect latest_round(lee).stage is :ended
+    lee.send(Server.results.publish(1, ""))
   })
 }
 
