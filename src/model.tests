@@ -61,6 +61,10 @@ pub fn Model.add(edit self, author: Person, id: Str, title: Str) {
   @ideas.push(Idea { id, author, title, sent: @sent })
 }
 
+// The queue goes by the server's clock, so whatever is sent next is ahead of all that's in it.
+// Nothing else changes.
+pub fn Model.set_clock_back(edit self) { @sent -= 1_000 }
+
 fn Model.is_undecided(self, position: Int) -> Bool {
   @ideas[position].place is :waiting | :declined
 }

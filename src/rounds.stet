@@ -68,6 +68,10 @@ export mutation reschedule(
 
 // The round is named, so that a screen that's out of date can't end a later one.
 export mutation end_now(_: Staff, edit db: State, edit tx: Tx, number: Int) {
+  claim if succeeds {
+    every clock: Moment { not db.is_open(number, clock) }
+  }
+
   var round = open_round(db, number, tx.now)
   round.schedule.closes_at = tx.now
   db.rounds.put(number, round)

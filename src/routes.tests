@@ -1,7 +1,7 @@
 // Five patrons and an admin take steps at random. After each one, all that they and a visitor can
 // read is compared with the model in model.tests.
 import calls { Edit, Seen }
-import server/scenarios { TestClient, anonymous, kill, start, wait }
+import server/scenarios { TestClient, anonymous, kill, move_clock, start, wait }
 import ./account { joined, signed_in }
 import ./main { play }
 import ./model { Idea, Line, Model, Person, reason }
@@ -43,6 +43,7 @@ type Step =
   | start_round(minimum: Minimum, hand_size: HandSize)
   | next_round(by_clock: Bool, minimum: Minimum, hand_size: HandSize)
   | restart
+  | set_clock_back
 
 data Library { admin: TestClient, people: List<TestClient>, model: Model = Model {} }
 
@@ -101,6 +102,7 @@ fn Library.take_step(edit self, step: Step) {
       kill()
       start([])
     }
+    :set_clock_back => @set_clock_back()
   }
 }
 
@@ -169,6 +171,14 @@ fn Library.end_round(self, by_clock: Bool) {
   soon = Schedule { ..seen, closes_at: Clock.now() + 5s }
   _ = @admin.send(Server.rounds.reschedule(number, Edit.of(seen, soon)))
   wait(5s)
+}
+
+// This goes back to before every earlier step. That can end a session, so everyone signs in again.
+fn Library.set_clock_back(edit self) {
+  move_clock(-10m)
+  @model.set_clock_back()
+  @admin = signed_in("admin")
+  @people = Person.all.map(person => signed_in(person.name))
 }
 
 fn Library.compare(self) {
