@@ -34,7 +34,7 @@ Ranking and rounds:
 10. A suggestion is ranked only when it has the round's minimum number of yes or no answers.
 11. A higher share of yes answers always ranks higher, and equal shares tie. Skips never affect a share or a rank.
 12. Only a librarian starts, changes or publishes a round, and the next starts only when the last is published. It takes in every suggestion that the last couldn't rank, even that librarian's own.
-13. A round's minimum never changes, and a round that has ended never reopens.
+13. A round's minimum never changes, and a round that has ended never reopens, even if the server's clock is set back.
 14. Results are published only after their round has ended. Their ranks and turnout are what the answers add up to, and they never change.
 15. Only a librarian replies for the library, and only to a suggestion whose rank is published.
 

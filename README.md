@@ -23,6 +23,7 @@ Open http://127.0.0.1:8081, sign in as that admin, and start a round. In another
 - Only its author words a suggestion, sends it again or deletes it, and nobody does once it's approved. Librarians don't suggest or vote.
 - Only a librarian approves, declines or takes out a suggestion, and never their own. One is taken out only while its round is open, and stays out.
 - Only a librarian runs a round, publishes it or replies. Its minimum never changes, and it can't be rescheduled once it has ended.
+- Once a round's ending is saved, it stays ended, whatever the server's clock says. Ending it early saves that at once.
 - A round starts only when the last is published, and takes in every suggestion that the last couldn't rank, and none that it ranked.
 - Results are published only after the round has ended, are its standings and turnout at that moment, and never change.
 
@@ -52,12 +53,13 @@ That only a librarian can set someone else's name is checked on every change, an
 - That no patron or visitor learns an author's name or another's unapproved suggestion. Each is tested by playing a scene twice with only the secret changed, and calling each route that the test can find arguments for (src/access.tests). Answers and scores are tested that way too, and those tests find a new export by themselves.
 - That the other valid requests work, that dealing breaks ties as NOTES.md says, and that a hand shows every card that's left to answer.
 - The figures in the librarians' standings and in an author's list, the review queue, and the results' wording and count of suggestions taken out. Most of this and the line above is tested by comparing random sequences of steps with a plain model (src/routes.tests and src/model.tests).
+- That a round's ending is saved when its closing time comes, or when the server next starts.
 - That each rule refuses a bad change (src/state.tests).
 - Everything on the page, and what happens with stale screens, races, lost replies and crashes.
 
 ## What it doesn't promise
 - Answers aren't anonymous on the disk. And a librarian who watches a ranked suggestion's counts while a patron answers can tell what they said.
-- A round ends by the server's clock. If that's set back before the results are published, voting opens again until it catches up.
+- A round's closing time goes by the server's clock. One that's fast ends the round early, and for good. One that's set back in the moment before the ending is saved keeps it open.
 
 ## Finding your way
 - src/state.stet has the tables, src/rows/ their rows, and src/rules.stet how they may change. src/access.stet and src/ballots.stet say who may see what.

@@ -109,7 +109,7 @@ fn unranked_line(db: State, standing: Standing) -> UnrankedLine? {
 export mutation publish(staff: Staff, edit db: State, edit tx: Tx, number: Int, message: Message) {
   claim succeeds
     == ((old db).rounds.row(number) is some(round)
-      and round.schedule.closes_at <= tx.now
+      and (round.has_ended or round.schedule.closes_at <= tx.now)
       and (old db).publications.row(number) is none)
   claim if succeeds { db.publications.row(number) is not none }
 

@@ -27,8 +27,15 @@ fn rounds_go_in_order(before: State, after: State, now: Moment) -> Bool {
   after.rounds.all_changes(before.rounds, (number, old_row, new_row) => {
     round = new_row else return false
     previous = old_row else return number == before.latest_round() + 1 and before.may_start_round()
-    before.is_open(number, now) and round.minimum == previous.minimum
+    (before.is_open(number, now) and round.minimum == previous.minimum)
+      or only_saves_ending(old_row, new_row, now)
   })
+}
+
+// Whether the round's closing time has come, and the change does nothing but record that.
+fn only_saves_ending(old_row: Round?, new_row: Round?, now: Moment) -> Bool {
+  previous = old_row else return false
+  previous.schedule.closes_at <= now and new_row == Round { ..previous, has_ended: true }
 }
 
 fn results_are_true(before: State, after: State, now: Moment) -> Bool {

@@ -1,4 +1,4 @@
-// Starting and ending rounds, which librarians do.
+// Starting and ending rounds.
 import calls { Edit }
 import server/backend { Now, Staff, Tx }
 import ./rows/round { HandSize, Minimum, Round, Schedule, Stage }
@@ -11,7 +11,7 @@ pub data RoundInfo { number: Int, schedule: Schedule, minimum: Int, hand_size: I
 
 pub fn latest_info(db: State, now: Moment) -> RoundInfo? {
   number = db.latest_round()
-  Round { schedule, minimum, hand_size } = try db.rounds.get(number)
+  Round { schedule, minimum, hand_size, .. } = try db.rounds.get(number)
   RoundInfo { number, schedule, minimum, hand_size, stage: db.stage(number, now) }
 }
 
@@ -74,7 +74,20 @@ export mutation end_now(_: Staff, edit db: State, edit tx: Tx, number: Int) {
 
   var round = open_round(db, number, tx.now)
   round.schedule.closes_at = tx.now
+  round.has_ended = true
   db.rounds.put(number, round)
+}
+
+// A job calls this at the closing time, and again later if it saves nothing.
+pub fn save_ending(edit db: State, edit tx: Tx, number: Int) {
+  claim if (old db).rounds.row(number) is some(round) and round.schedule.closes_at <= tx.now {
+    every clock: Moment { not db.is_open(number, clock) }
+  }
+
+  round = db.rounds.get(number) else panic("a round is never removed")
+  if round.schedule.closes_at <= tx.now {
+    db.rounds.put(number, Round { ..round, has_ended: true })
+  }
 }
 
 fn open_round(db: State, number: Int, now: Moment) -> Round {

@@ -94,6 +94,22 @@ test "a round that has ended stays ended if the server's clock is set back" {
   })
 }
 
+test "a round that's extended ends at its new time, even if the server is down then" {
+  play(() => {
+    lee = signed_in("admin")
+    start_round(lee, closes: "2027-03-01T09:02")
+    move_closing_time(lee, "2027-03-01T09:06")
+    wait(4m)
+    expect latest_round(lee).stage is :open
+    kill()
+    wait(4m)
+    scenarios.start([])
+    wait(1s)
+    move_clock(-5m)
+    expect latest_round(lee).stage is :ended
+  })
+}
+
 test "a patron can't start or end a round" {
   play(() => {
     ann = joined("ann")

@@ -64,8 +64,10 @@ pub State is saved_state.Stored {
     kept_librarians_rounds = tx.keeps_rule(
       "only a librarian runs a round",
       is_librarian
-        or (rounds.all_changes(before.rounds, (_, _, _) => false)
-          and publications.all_changes(before.publications, (_, _, _) => false)),
+        or (rounds.all_changes(
+          before.rounds,
+          (_, old_row, new_row) => only_saves_ending(old_row, new_row, tx.now),
+        ) and publications.all_changes(before.publications, (_, _, _) => false)),
     )
     proved require kept_librarians_rounds
 

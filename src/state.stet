@@ -16,7 +16,7 @@ import ./ranking { Rank, Score, Standing, Tally }
 import ./roles { Role }
 import ./rows/card { Answer, Ballot, BallotIndexes, Card, CardIndexes, CardKey }
 import ./rows/publication { Publication, SavedReply }
-import ./rows/round { Round, Stage, Turnout }
+import ./rows/round { Round, RoundIndexes, Stage, Turnout }
 import ./rows/suggestion { Suggestion, SuggestionIndexes }
 
 // A form shows the message that follows each `where`.
@@ -31,7 +31,7 @@ pub type State {
   pub suggestions: store.Table<Text, Suggestion, store.InMemory, SuggestionIndexes> = store.Table(),
 
   // By number, counting from 1.
-  pub rounds: store.Table<Int, Round> = store.Table(),
+  pub rounds: store.Table<Int, Round, store.InMemory, RoundIndexes> = store.Table(),
 
   // Every suggestion that each patron has been dealt.
   pub cards: store.Table<CardKey, Card, store.InMemory, CardIndexes> = store.Table(),
@@ -73,14 +73,15 @@ pub fn State.may_start_round(self) -> Bool {
   @latest_round() == 0 or @publications.has(@latest_round())
 }
 
-// A round ends by the clock, so no job has to run for answers to stop.
+// Answers stop at the closing time, even if the job that saves the ending is late.
 pub fn State.is_open(self, number: Int, now: Moment) -> Bool {
   claim if @rounds.row(number) is none or @publications.row(number) is not none { not result }
   claim if @rounds.row(number) is some(round) and @publications.row(number) is none {
-    result == (now < round.schedule.closes_at)
+    result == (not round.has_ended and now < round.schedule.closes_at)
   }
 
   @rounds.get(number) is some(round)
+    and not round.has_ended
     and now < round.schedule.closes_at
     and not @publications.has(number)
 }

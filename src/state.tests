@@ -157,6 +157,25 @@ test "rounds come one at a time, keep their minimum, and never reopen" {
   )
 }
 
+test "a job can save a round's ending once its closing time has come, and change nothing else" {
+  ended = Round { ..spring(), has_ended: true }
+  expect is_allowed("", closing_time, db => db.rounds.put(1, ended))
+  expect not is_allowed("", closing_time - 1ms, db => db.rounds.put(1, ended))
+  expect not is_allowed(each("", "lee"), closing_time, db => db.rounds.put(1, Round {
+    ..ended,
+    minimum: 2,
+  }))
+}
+
+test "a round whose ending is saved stays closed, even if the clock is set back" {
+  var before = open_round()
+  before.rounds.put(1, Round { ..spring(), has_ended: true })
+  now = each(Moment.epoch(), closing_time)
+  expect not is_allowed("lee", now, before, db => db.rounds.put(1, spring()))
+  expect not is_allowed("cy", now, before, db => answer(edit db, "cy", "approved", :no))
+  expect not is_allowed("bo", now, before, db => deal_both(edit db, "bo"))
+}
+
 test "a patron is dealt only other people's suggestions from the open round" {
   expect is_allowed("bo", db => deal_both(edit db, "bo"))
   expect not is_allowed("ann", db => deal_both(edit db, "ann"))

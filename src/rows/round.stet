@@ -1,4 +1,5 @@
 // A round of voting, as it's saved.
+import server/store
 
 pub type RoundTitle = Text
   where not it.is_blank() and it.char_count() <= 60, "Name the round, in up to 60 characters."
@@ -10,8 +11,22 @@ pub type HandSize = Int where 2 <= it <= 6, "Choose a number from 2 to 6."
 pub data Schedule { title: RoundTitle, closes_at: Moment }
 
 // `minimum` is how many yes or no answers a suggestion needs to be ranked. It's fixed at the start,
-// so that nobody can tune it after seeing the scores.
-pub data Round { schedule: Schedule, minimum: Minimum, hand_size: HandSize }
+// so that nobody can tune it after seeing the scores. `has_ended` is saved because the server's
+// clock can be set back. It may be a moment late, so ask `State.is_open`.
+pub data Round {
+  schedule: Schedule,
+  minimum: Minimum,
+  hand_size: HandSize,
+  has_ended: Bool = false,
+}
+
+pub data RoundIndexes { closing: store.Due }
+
+pub RoundIndexes is store.Indexes<Int, Round> {
+  fn add_keys(edit self, _number: Int, round: Round) {
+    if not round.has_ended { @closing.add(round.schedule.closes_at) }
+  }
+}
 
 pub type Stage = open | ended | published
 
