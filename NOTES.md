@@ -6,13 +6,16 @@ The brief leaves these open. Each says what the app does today.
 - **Does a skip count as an answer when dealing?** Yes. The brief lists skip among the answers, and deals "the least seen" first. So a suggestion that everyone skips isn't dealt ahead of the others for ever, but it may end its round without a rank.
 - **Has a patron seen a suggestion that they were dealt and didn't answer?** Yes. It waits in their hand, even after they sign out, and they get no more until they've answered it. It was among the least answered when it was dealt, and may not be when they come back.
 - **What becomes of a suggestion that ends a round short of the minimum?** It goes into the next round with the answers that it has, and its score stays hidden until it's ranked.
-- **Who counts as a patron?** Anyone who confirms an email address. Library cards aren't checked, so someone with two addresses can have two accounts, and answer twice.
+- **Who counts as a patron?** Anyone who confirms an email address. Library cards aren't checked, so someone with two addresses can have two accounts, and answer twice. Disabling one doesn't take back its answers.
+- **Should librarians see scores while voting is open?** They do. So one who watches the counts while a patron answers can tell what they said. They can also take out the leader, which the results count but don't name, or end the round when the order suits them. One who is made a patron again can vote, knowing the scores. The other choice is to show only the number of answers until the round ends.
+- **Can published words be taken down?** No. If a suggestion turns out to name someone, it stays in its round's public results, even if it's taken out of the next. The other choice is to let a librarian hide its words and keep its figures.
+- **Should a screen that's left open hide itself without the server?** It doesn't. It hides when the server says that the session has ended, so during an outage the last person's answers or standings stay up. Even then its text is in the page until that's reloaded. The other choice is for the page to sign out by its own timer, which would erase unsent typing.
 
 ## Rules that must always hold
 Who may see and do what:
 - A **visitor** can read published results, and nothing else.
 - A **patron** can make suggestions, follow their own, and answer the ones that they're dealt.
-- A **librarian** reviews suggestions, runs rounds, watches the standings, publishes results and replies to them. Librarians see scores, so they don't vote or suggest.
+- A **librarian** reviews suggestions, runs rounds, watches the standings, publishes results and replies to them. They see everyone's email address, and can invite or disable patrons. Librarians see scores, so they don't vote or suggest.
 - An **admin** is a librarian who can also give out roles.
 
 Suggestions:
@@ -27,7 +30,7 @@ Dealing and answering:
 6. A patron is dealt only suggestions that are in the open round, and never their own. A hand is the round's size, or all that's left for them, and they get no more while they hold an unanswered card.
 7. A patron answers only what they were dealt, only for themselves, and only while its round is open.
 8. A patron answers each suggestion once. An answer is never changed or removed.
-9. No patron or visitor sees a score before it's published, and nobody is shown another person's answer.
+9. No patron or visitor sees a score before it's published, and nobody is shown another person's answer, though a librarian may work one out (above).
 
 Ranking and rounds:
 

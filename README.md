@@ -16,7 +16,7 @@ Open http://127.0.0.1:8081, sign in as that admin, and start a round. In another
 
 ## What's proved
 **Every change that the server can save** keeps these rules, which are checked again on each one (src/rules.stet):
-- A patron is never dealt a suggestion while one that they haven't seen has fewer answers.
+- A deal never passes over a suggestion that the patron could be dealt for one that has more answers.
 - A patron is dealt only from the open round, never their own suggestion, and never the same one twice.
 - A hand is the round's size, or all that's left for the patron. They get no more while they hold an unanswered card from that round.
 - A patron answers only what they were dealt, once, while its round is open. The answer is saved with that round, and is never changed or removed.
@@ -47,7 +47,7 @@ Open http://127.0.0.1:8081, sign in as that admin, and start a round. In another
 - The secrecy proofs name each export, so a new one isn't covered until it's added. They leave out signing in, joining and passwords, how long a reply takes, and who has answered what.
 - They end at what an export returns, and say nothing of the page, or of a call that panics.
 
-That only a librarian can set someone else's name is checked on every change, and isn't proved. The compiler checks that only one function opens a saved answer.
+That only a librarian can set someone else's name is checked on every change, and isn't proved. The compiler checks that only one function opens a saved answer. That doesn't stop the state module's other code from working one out by comparing rows, and no proof says that a librarian isn't sent one for a ranked suggestion.
 
 ## What's only tested
 - That no patron or visitor learns an author's name or another's unapproved suggestion. Each is tested by playing a scene twice with only the secret changed, and calling each route that the test can find arguments for (src/access.tests). Answers and scores are tested that way too, and those tests find a new export by themselves.
@@ -55,10 +55,11 @@ That only a librarian can set someone else's name is checked on every change, an
 - The figures in the librarians' standings and in an author's list, the review queue, and the results' wording and count of suggestions taken out. Most of this and the line above is tested by comparing random sequences of steps with a plain model (src/routes.tests and src/model.tests).
 - That a round's ending is saved when its closing time comes, or when the server next starts.
 - That each rule refuses a bad change (src/state.tests).
-- Everything on the page, and what happens with stale screens, races, lost replies and crashes.
+- Everything on the page, and what happens with stale screens, races, lost replies and crashes. src/screens.tests presses every link as each kind of person.
 
 ## What it doesn't promise
-- Answers aren't anonymous on the disk. And a librarian who watches a ranked suggestion's counts while a patron answers can tell what they said.
+- Answers aren't anonymous on the disk, and the server's log says who answered which suggestion. A librarian who watches the standings while a patron answers can tell whether they skipped, and for a ranked suggestion, whether they said yes or no.
+- A screen that's left open doesn't hide itself while the server can't be reached.
 - A round's closing time goes by the server's clock. One that's fast ends the round early, and for good. One that's set back in the moment before the ending is saved keeps it open.
 
 ## Finding your way
