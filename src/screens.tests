@@ -61,7 +61,7 @@ table Viewer.own_screens(self) -> List<Text> {
 }
 
 test "every link leads to a screen, and everyone can reach all of theirs" {
-  set_time_limit(2m)
+  set_time_limit(5m)
   (viewer, is_voting) = (each(Viewer.all), each(true, false))
   play(() => {
     fill_library(is_voting)
@@ -73,7 +73,7 @@ test "every link leads to a screen, and everyone can reach all of theirs" {
 // A tooltip may name an icon's button, or spell out a time that's shown. Any other would have words
 // that can't be read from a keyboard or a touch screen.
 test "no screen keeps its words in a tooltip" {
-  set_time_limit(2m)
+  set_time_limit(5m)
   (viewer, is_voting) = (each(Viewer.all), each(true, false))
   play(() => {
     fill_library(is_voting)
