@@ -1,21 +1,15 @@
 # Notes
 
 ## Open questions
-The brief leaves these open. Each says what the app does today.
+Each says what the app does today.
 
-- **Does a skip count as an answer when dealing?** Yes. The brief lists skip among the answers, and deals "the least seen" first. So a suggestion that everyone skips isn't dealt ahead of the others for ever, but it may end its round without a rank.
-- **Has a patron seen a suggestion that they were dealt and didn't answer?** Yes. It waits in their hand, even after they sign out, and they get no more until they've answered it. It was among the least answered when it was dealt, and may not be when they come back.
-- **What becomes of a suggestion that ends a round short of the minimum?** It goes into the next round with the answers that it has, and its score stays hidden until it's ranked.
 - **Who counts as a patron?** Anyone who confirms an email address. Library cards aren't checked, so someone with two addresses can have two accounts, and answer twice. Disabling one doesn't take back its answers.
-- **Should librarians see scores while voting is open?** They do. So one who watches the counts while a patron answers can tell what they said. They can also take out the leader, which the results count but don't name, or end the round when the order suits them. One who is made a patron again can vote, knowing the scores. The other choice is to show only the number of answers until the round ends.
-- **Can published words be taken down?** No. If a suggestion turns out to name someone, it stays in its round's public results, even if it's taken out of the next. The other choice is to let a librarian hide its words and keep its figures.
-- **Should a screen that's left open hide itself without the server?** It doesn't. It hides when the server says that the session has ended, so during an outage the last person's answers or standings stay up. Even then its text is in the page until that's reloaded. The other choice is for the page to sign out by its own timer, which would erase unsent typing.
 
 ## Rules that must always hold
 Who may see and do what:
 - A **visitor** can read published results, and nothing else.
 - A **patron** can make suggestions, follow their own, and answer the ones that they're dealt.
-- A **librarian** reviews suggestions, runs rounds, watches the standings, publishes results and replies to them. They see everyone's email address, and can invite or disable patrons. Librarians see scores, so they don't vote or suggest.
+- A **librarian** reviews suggestions, runs rounds, watches how many answers come in, publishes results, and replies to or hides a suggestion in them. They see everyone's email address, and can invite or disable patrons. They don't vote or suggest.
 - An **admin** is a librarian who can also give out roles.
 
 Suggestions:
@@ -30,28 +24,48 @@ Dealing and answering:
 6. A patron is dealt only suggestions that are in the open round, and never their own. A hand is the round's size, or all that's left for them, and they get no more while they hold an unanswered card.
 7. A patron answers only what they were dealt, only for themselves, and only while its round is open.
 8. A patron answers each suggestion once. An answer is never changed or removed.
-9. No patron or visitor sees a score before it's published, and nobody is shown another person's answer, though a librarian may work one out (above).
+9. Nobody is shown another person's answer.
+
+Scores, which are a suggestion's share, its place, and its counts of yes and of no:
+
+10. While a round is open, nobody is sent a score for any suggestion in it, not even a librarian or an admin. Nothing that anyone else is sent depends on whether a patron said yes or no to one.
+11. Librarians see the scores once voting has ended, and everyone else once they're published. A suggestion that has no rank, or was taken out, never shows one.
 
 Ranking and rounds:
 
-10. A suggestion is ranked only when it has the round's minimum number of yes or no answers.
-11. A higher share of yes answers always ranks higher, and equal shares tie. Skips never affect a share or a rank.
-12. Only a librarian starts, changes or publishes a round, and the next starts only when the last is published. It takes in every suggestion that the last couldn't rank, even that librarian's own.
-13. A round's minimum never changes, and a round that has ended never reopens, even if the server's clock is set back.
-14. Results are published only after their round has ended. Their ranks and turnout are what the answers add up to, and they never change.
-15. Only a librarian replies for the library, and only to a suggestion whose rank is published.
+12. A suggestion is ranked only when it has the round's minimum number of yes or no answers.
+13. A higher share of yes answers always ranks higher, and equal shares tie. Skips never affect a share or a rank.
+14. Only a librarian starts, changes or publishes a round, and the next starts only when the last is published. It takes in every suggestion that the last couldn't rank, even that librarian's own.
+15. A round's minimum never changes, and a round that has ended never reopens, even if the server's clock is set back.
+16. Results are published only after their round has ended. Their ranks and turnout are what the answers add up to, and they never change.
+17. Only a librarian replies for the library, and only to a suggestion whose rank is published.
+
+Hiding:
+
+18. Only a librarian hides a suggestion or shows it again, and only one that's in published results, ranked or not.
+19. Results never give a patron or a visitor the title, details, topic or library reply of a hidden suggestion. That goes for every round that lists it, including those published later.
+20. Hiding or showing a suggestion changes no answer, place, figure or deal.
 
 ## Other rules that a user would notice
 - A patron can have five suggestions waiting for review at once.
 - A patron who becomes a librarian can still withdraw a suggestion that isn't approved. Their answers still count, and their hand waits in case they become a patron again.
 - A suggestion that's declined or taken out comes with a reason, which its author reads. The author can reword a declined one and send it again.
 - A suggestion can be taken out only while its round is open, and the results say how many were.
-- Librarians see a score only once its suggestion is ranked, and the 50 newest of the declined suggestions.
+- Librarians see the 50 newest of the declined suggestions.
+- While a round is open, librarians see each suggestion's words, author and skips, how many yes or no answers it has in all, and whether that reaches the minimum. They also see how many have reached it, and the turnout. The list starts with the fewest yes or no answers, and among equals the oldest.
+- Wherever a screen counts answers towards the minimum, it says that they're yes or no answers.
 - An author sees how many patrons have answered their suggestion, but not how.
 - Suggestions can be made at any time, but are approved only while a round is open.
+- A skip counts as an answer when dealing. So a suggestion that everyone skips isn't dealt ahead of the others for ever, but it may end its round without a rank.
+- An unanswered hand waits, even after its patron signs out. Its cards were among the least answered when they were dealt, and may not be when the patron comes back.
 - Among equally answered suggestions, the one that's in the fewest hands is dealt first, and then the oldest.
 - A patron who finishes a hand can ask for another, until they've seen everything.
 - A round ends by itself at its closing time, which is at most a year away. Until then a librarian can move that time, or end the round early.
+- A suggestion that ends a round short of the minimum is carried into the next with the answers that it has.
 - Tied suggestions share a place, as in 1, 2, 2, 4, and the one with more yes or no answers is listed first.
 - A share is shown to the nearest whole percent, but as 0% or 100% only if nobody disagreed. Ranking uses the exact share.
+- A hidden suggestion's line reads "Hidden by a librarian", and keeps its position, place and figures. Librarians still read its words and reply there, marked as hidden, but the results that they print leave those out. Its author still reads it among their own suggestions, and is told that it's hidden.
+- Hiding doesn't take a suggestion out of voting. A librarian confirms it first, and is told if the suggestion can still be dealt, now or in the next round.
 - These are shared computers, so a session ends after 15 idle minutes, and signing out erases unsent typing.
+- A screen that's left open hides itself only when the server says that the session has ended, so it stays up during an outage. Even once it's hidden, its text is in the page until that's reloaded.
+- Answers aren't anonymous on the disk, and the log says who answered which suggestion. A librarian who watches the counts can spot a skip.
