@@ -3,6 +3,7 @@ import test_tabs { css }
 import server/scenarios { becomes_true }
 import ./account { joined, signed_in }
 import ./main { play }
+import ./people { invited }
 import ./review { approved }
 import ./rounds { start_round }
 import ./rows/card { Answer }
@@ -38,6 +39,43 @@ fn answer_all(name: Str, answers: [Answer]) {
   patron = joined(name)
   _ = dealt(patron)
   for i, title in titles { say(patron, title, answers[i]) }
+}
+
+// Ann sends A, B and C, for a round with a minimum of 2 that closes at 09:05. Returns their ids.
+//
+//     A   Bo and Cy say yes, and Di says no
+//     B   Bo says no, and Cy skips it
+//     C   nobody answers
+pub fn hold_a_short_vote(di_says: Answer = :no) -> List<Text> {
+  (lee, ann) = (signed_in("admin"), joined("ann"))
+  start_round(lee, minimum: 2, hand_size: 3, closes: "2027-03-01T09:05")
+  ids = ["A", "B", "C"].map(title => approved(lee, ann, title))
+  (bo, cy, di) = (joined("bo"), joined("cy"), joined("di"))
+  _ = (dealt(bo), dealt(cy), dealt(di))
+  say(bo, "A", :yes)
+  say(cy, "A", :yes)
+  say(di, "A", di_says)
+  say(bo, "B", :no)
+  say(cy, "B", :skip)
+  ids
+}
+
+fn has_score(row: StandingRow) -> Bool {
+  [row.place, row.percent, row.yes, row.no].any(figure => figure is not none)
+}
+
+test "while voting is open, a librarian is sent no score, and the fewest answers come first" {
+  di_says = each(Answer.no, Answer.yes)
+  play(() => {
+    _ = hold_a_short_vote(di_says)
+    for staff in [invited("lee", :librarian).0, signed_in("admin")] {
+      shown = staff.send(Server.standings.latest())
+      expect not shown.rows.any(has_score)
+      expect shown.rows.map(row => (row.title, row.judged, row.skips))
+        == [("C", 0, 0), ("B", 1, 1), ("A", 3, 0)]
+      expect shown.turnout == Turnout { patrons: 3, answers: 5 }
+    }
+  })
 }
 
 test "a patron can't see the standings" {
