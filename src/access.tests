@@ -9,6 +9,7 @@ import ./review { approved }
 import ./rounds { start_round }
 import ./rows/card { Answer }
 import ./rows/suggestion { Wording }
+import ./standings { hold_a_short_vote }
 import ./suggestions { suggest }
 import ./voting { dealt, play_hand, round_of_anns }
 
@@ -85,6 +86,28 @@ test "no patron or visitor can tell how someone answered before the results are 
       () => bo.post_call(Server.voting.answer(ids[0], other_answer)),
     )
     _ = (play_hand(cy, :no), dealt(cy))
+  })
+}
+
+// Di's answer is the third, so the suggestion has reached its minimum. If it's taken out, its score
+// stays a secret even once the round is published.
+test "nobody else, even a librarian, can tell a yes from a no while the round is open" {
+  set_time_limit(5m)
+  is_taken_out = each(false, true)
+  two_worlds.run(play, worlds => {
+    (ids, (lee, _), di) =
+      (hold_a_short_vote(di_says: none), invited("lee", :librarian), signed_in("di"))
+    _ = worlds.secretly_either(
+      owner: di,
+      outsiders: [copy lee, signed_in("admin"), signed_in("bo"), anonymous()],
+      () => di.post_call(Server.voting.answer(ids[0], :no)),
+      () => di.post_call(Server.voting.answer(ids[0], :yes)),
+    )
+    _ = di.send(Server.voting.hand())
+    if is_taken_out {
+      lee.send(Server.review.take_out(ids[0], "A duplicate."))
+      end_and_publish(lee)
+    }
   })
 }
 

@@ -14,6 +14,8 @@ pub spec fn State.answer_given(self, patron_id: Str, id: Str) -> Answer? {
   opened(try @ballots.row((patron_id, id)))?.answer
 }
 
+spec fn State.round_answered(self, key: CardKey) -> Int? { opened(try @ballots.row(key))?.round }
+
 // The key of each ballot that was cast in this round.
 spec fn State.cast_in(self, number: Int) -> [CardKey] {
   @ballots.contents().filter((_, stored) => opened(stored)?.round == number).keys()
@@ -73,6 +75,15 @@ pub spec fn State.differs_only_in_answers(self, other: State) -> Bool {
 pub spec fn State.has_same_answers_from(self, other: State, patron_id: Str) -> Bool {
   every id: Text {
     identical(@ballots.row((patron_id, id)), other.ballots.row((patron_id, id)))
+  }
+}
+
+// The same patrons have answered in the same rounds and skipped the same suggestions, but any yes
+// may be a no, and any no a yes.
+pub spec fn State.differs_only_in_yes_or_no(self, other: State) -> Bool {
+  @differs_only_in_answers(other) and every key: CardKey {
+    (@answer_given(key.0, key.1) == :skip) == (other.answer_given(key.0, key.1) == :skip)
+      and @round_answered(key) == other.round_answered(key)
   }
 }
 

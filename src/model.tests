@@ -202,6 +202,7 @@ pub fn Model.standings(self) -> List<Line> {
     }),
   })
 
+  if @is_open() { return lines.map(line => Line { ..line, rank: none }).sorted_by(it => it.judged) }
   lines.sorted_by(line => (-(@share(line.id) else -1), -line.judged))
 }
 

@@ -173,6 +173,23 @@ pub fn withdrawing_hides_answers(
   proof_only(identical(first, second) and are_alike(one, other))
 }
 
+// ## While a round is open
+// Librarians may count the answers and the skips, but can't tell a yes from a no.
+
+pub fn open_standings_hide_yes_and_no(
+  one: State,
+  other: State,
+  staff: Staff,
+  now: Moment,
+) -> ProofOnly<Bool> fails nothing {
+  proved require one.differs_only_in_yes_or_no(other) and one.is_open(one.latest_round(), now)
+  claim result
+
+  first = outcome(() => standings.latest(staff, one))
+  second = outcome(() => standings.latest(staff, other))
+  proof_only(identical(first, second))
+}
+
 // ## Suggestions with no rank
 // They go on into the next round, so not even librarians may learn their scores. What's published
 // is the same standings, by the rule in round_rules.stet.

@@ -46,7 +46,7 @@ fn answer_all(name: Str, answers: [Answer]) {
 //     A   Bo and Cy say yes, and Di says no
 //     B   Bo says no, and Cy skips it
 //     C   nobody answers
-pub fn hold_a_short_vote(di_says: Answer = :no) -> List<Text> {
+pub fn hold_a_short_vote(di_says: Answer? = :no) -> List<Text> {
   (lee, ann) = (signed_in("admin"), joined("ann"))
   start_round(lee, minimum: 2, hand_size: 3, closes: "2027-03-01T09:05")
   ids = ["A", "B", "C"].map(title => approved(lee, ann, title))
@@ -54,7 +54,7 @@ pub fn hold_a_short_vote(di_says: Answer = :no) -> List<Text> {
   _ = (dealt(bo), dealt(cy), dealt(di))
   say(bo, "A", :yes)
   say(cy, "A", :yes)
-  say(di, "A", di_says)
+  if di_says is some(answer) { say(di, "A", answer) }
   say(bo, "B", :no)
   say(cy, "B", :skip)
   ids
