@@ -6,10 +6,10 @@ import ./roles
 import ./rows/suggestion { Suggestion }
 import ./state { State }
 
-// Librarians see the scores, so they take no part.
+// Librarians run the vote, so they take no part.
 pub fn check_is_patron(rank: Int) {
   if roles.is_librarian(rank) {
-    fail calls.forbidden("Librarians can see the scores, so only patrons suggest and vote.")
+    fail calls.forbidden("Librarians run the vote, so only patrons suggest and vote.")
   }
 }
 

@@ -90,11 +90,11 @@ test "no patron or visitor can tell how someone answered before the results are 
 }
 
 // Di's answer is the third, so the suggestion has reached its minimum. If it's taken out, its score
-// stays a secret even once the round is published.
+// stays a secret even once the round is published. Otherwise, ending the round is meant to tell.
 test "nobody else, even a librarian, can tell a yes from a no while the round is open" {
   set_time_limit(5m)
   is_taken_out = each(false, true)
-  two_worlds.run(play, worlds => {
+  two_worlds.run(play, except: ["POST /_calls/rounds/end_now"], worlds => {
     (ids, (lee, _), di) =
       (hold_a_short_vote(di_says: none), invited("lee", :librarian), signed_in("di"))
     _ = worlds.secretly_either(

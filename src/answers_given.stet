@@ -102,6 +102,39 @@ pub proof fn same_times_answered(one: State, other: State) {
   claim every id: Text { one.times_answered(id) == other.times_answered(id) }
 }
 
+pub proof fn counts_alike(one: State, other: State, number: Int) {
+  require one.differs_only_in_yes_or_no(other) or one.differs_only_in_unranked_scores(other, number)
+  claim if one.rounds.row(number) is not none
+      and one.count_round(number) returns first
+      and other.count_round(number) returns second {
+    identical(first, second)
+  }
+
+  same_times_answered(one, other)
+  if one.rounds.row(number) is none { return }
+  prove every id: Text { one.times_said(id, :skip) == other.times_said(id, :skip) }
+  prove identical(one.suggestions_in(number), other.suggestions_in(number))
+}
+
+pub proof fn same_turnout(one: State, other: State, number: Int) {
+  require one.differs_only_in_yes_or_no(other)
+  claim if one.turnout(number) returns first and other.turnout(number) returns second {
+    first == second
+  }
+
+  // The same ballots were cast in the round, and so by the same patrons.
+  (cast, other_cast) = (one.cast_in(number), other.cast_in(number))
+  prove every key: CardKey { cast.has(key) == other_cast.has(key) }
+  pigeonhole(cast, key => key, other_cast)
+  pigeonhole(other_cast, key => key, cast)
+  prove cast.size == other_cast.size
+  prove every id: Text {
+    SpecSet.of(cast.map(key => key.0)).has(id) == SpecSet.of(other_cast.map(key => key.0)).has(id)
+  }
+
+  prove SpecSet.of(cast.map(key => key.0)) == SpecSet.of(other_cast.map(key => key.0))
+}
+
 pub proof fn ranks_alike(one: State, other: State, number: Int) {
   require one.differs_only_in_unranked_scores(other, number)
   claim if one.rank_round(number) returns first and other.rank_round(number) returns second {

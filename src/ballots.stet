@@ -51,8 +51,31 @@ pub fn State.turnout(self, number: Int) -> Turnout {
   Turnout { patrons: patrons.size, answers: keys.size }
 }
 
-// The only way to a score that isn't published. Only an export that's for librarians has a Staff.
-pub fn State.standings(self, _: Staff, number: Int) -> List<Standing> { @rank_round(number) }
+// The only way to a score that isn't published, and it gives none until the round is over. Only an
+// export that's for librarians has a Staff.
+pub fn State.standings(self, _: Staff, number: Int) -> List<Standing> {
+  if @is_over(number) { @rank_round(number) } else { @count_round(number) }
+}
+
+// The rules refuse this while the round is open.
+pub fn State.save_results(edit self, _: Staff, number: Int, message: Message, now: Moment) {
+  @publications.insert(number, Publication {
+    published_at: now,
+    message,
+    standings: @rank_round(number),
+    turnout: @turnout(number),
+  })
+}
+
+// The fewest yes or no answers come first, and then the oldest. This never counts a yes or a no.
+fn State.count_round(self, number: Int) -> List<Standing> {
+  lines = @suggestions_in(number).map(id => {
+    skips = @count(id, :skip)
+    Standing { id, judged: @answer_count(id) - skips, skips, rank: none }
+  })
+
+  lines.sorted_by(line => line.judged)
+}
 
 fn State.rank_round(self, number: Int) -> List<Standing> {
   claim if @rounds.row(number) is not none {

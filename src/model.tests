@@ -191,6 +191,8 @@ fn Model.share(self, id: Str) -> Int? {
   if judged < (try @rounds.last()).minimum { none } else { 12 * @count(id, [:yes]) / judged }
 }
 
+pub fn Model.has_enough(self, id: Str) -> Bool { @share(id) is not none }
+
 pub fn Model.standings(self) -> List<Line> {
   lines = @in_voting().map(id => Line {
     id,
@@ -202,7 +204,10 @@ pub fn Model.standings(self) -> List<Line> {
     }),
   })
 
-  if @is_open() { return lines.map(line => Line { ..line, rank: none }).sorted_by(it => it.judged) }
+  if @is_open() {
+    return lines.map(line => Line { ..line, rank: none }).sorted_by(it => it.judged)
+  }
+
   lines.sorted_by(line => (-(@share(line.id) else -1), -line.judged))
 }
 

@@ -120,11 +120,5 @@ export mutation publish(staff: Staff, edit db: State, edit tx: Tx, number: Int, 
     :ended => {}
   }
 
-  standings = db.standings(staff, number)
-  db.publications.insert(number, Publication {
-    published_at: tx.now,
-    message,
-    standings,
-    turnout: db.turnout(number),
-  })
+  db.save_results(staff, number, message, tx.now)
 }

@@ -234,6 +234,8 @@ fn Library.compare_hand(self, patron: Person) {
 fn Library.compare_standings(self) {
   shown = @admin.send(Server.standings.latest())
   expect (shown.turnout.patrons, shown.turnout.answers) == @model.turnout()
+  expect shown.has_scores == not @model.is_open()
+  expect shown.rows.all(row => row.has_enough == @model.has_enough(row.id))
   expect shown.rows.map(
     row => (row.id, row.judged, row.skips, row.place, row.percent, row.yes, row.no)
   )

@@ -187,6 +187,8 @@ pub fn open_standings_hide_yes_and_no(
 
   first = outcome(() => standings.latest(staff, one))
   second = outcome(() => standings.latest(staff, other))
+  proof state.counts_alike(one, other, one.latest_round())
+  proof state.same_turnout(one, other, one.latest_round())
   proof_only(identical(first, second))
 }
 
@@ -201,6 +203,7 @@ pub fn standings_hide_unranked_scores(one: State, other: State, staff: Staff) ->
 
   first = outcome(() => standings.latest(staff, one).rows)
   second = outcome(() => standings.latest(staff, other).rows)
+  proof state.counts_alike(one, other, one.latest_round())
   proof state.ranks_alike(one, other, one.latest_round())
   proof_only(identical(first, second))
 }

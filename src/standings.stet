@@ -6,7 +6,7 @@ import ./ranking { Standing }
 import ./rows/round { Turnout }
 import ./state { State }
 
-// `place`, `percent`, `yes` and `no` are none until the suggestion is ranked.
+// `place`, `percent`, `yes` and `no` are none until voting has ended, and then unless it's ranked.
 pub data StandingRow {
   id: Text,
   title: Text,
@@ -17,22 +17,26 @@ pub data StandingRow {
   yes: Int?,
   no: Int?,
   judged: Int,
+  has_enough: Bool,
   skips: Int,
 }
 
 pub StandingRow is fields.Fields
 
-pub data Standings { rows: List<StandingRow>, turnout: Turnout }
+pub data Standings { rows: List<StandingRow> = [], turnout: Turnout, has_scores: Bool = false }
 
 export query latest(staff: Staff, db: State) -> Standings {
   number = db.latest_round()
+  turnout = db.turnout(number)
+  round = db.rounds.get(number) else return Standings { turnout }
   Standings {
-    rows: db.standings(staff, number).map(standing => describe(db, standing)),
-    turnout: db.turnout(number),
+    rows: db.standings(staff, number).map(standing => describe(db, standing, round.minimum)),
+    turnout,
+    has_scores: db.is_over(number),
   }
 }
 
-fn describe(db: State, standing: Standing) -> StandingRow {
+fn describe(db: State, standing: Standing, minimum: Int) -> StandingRow {
   Standing { id, judged, skips, rank } = standing
   saved = db.approved_suggestion(id)
   StandingRow {
@@ -45,6 +49,7 @@ fn describe(db: State, standing: Standing) -> StandingRow {
     yes: rank.map(it => Int(it.score.yes)),
     no: rank.map(it => Int(it.score.no)),
     judged,
+    has_enough: judged >= minimum,
     skips,
   }
 }

@@ -15,7 +15,7 @@ import server/store
 import ./ranking { Rank, Score, Standing, Tally }
 import ./roles { Role }
 import ./rows/card { Answer, Ballot, BallotIndexes, Card, CardIndexes, CardKey }
-import ./rows/publication { Publication, SavedReply }
+import ./rows/publication { Message, Publication, SavedReply }
 import ./rows/round { Round, RoundIndexes, Stage, Turnout }
 import ./rows/suggestion { Suggestion, SuggestionIndexes }
 
@@ -84,6 +84,15 @@ pub fn State.is_open(self, number: Int, now: Moment) -> Bool {
     and not round.has_ended
     and now < round.schedule.closes_at
     and not @publications.has(number)
+}
+
+// Whether the round's ending is saved. Until it is, a clock that's set back could reopen it.
+pub fn State.is_over(self, number: Int) -> Bool {
+  claim if result {
+    every clock: Moment { not @is_open(number, clock) }
+  }
+
+  @rounds.get(number)?.has_ended == true or @publications.has(number)
 }
 
 pub fn State.stage(self, number: Int, now: Moment) -> Stage {

@@ -16,7 +16,7 @@ view RoundScreen() at "/round" in Layout {
     <RoundHeader round={round} key={round.number}/>
     if round.stage is :ended { <PublishForm number={round.number}/> }
     <RoundFigures standings={@standings}/>
-    <div class="card stack"><StandingsTable round={round} rows={@standings.rows}/></div>
+    <div class="card stack"><StandingsTable round={round} standings={@standings}/></div>
   } else {
     <hgroup>
       <h1>"No round is open"</h1>

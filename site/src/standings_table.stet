@@ -1,4 +1,5 @@
-// The librarian's figures for a round, and its suggestions from first to last.
+// The librarian's figures for a round, and its suggestions, with their scores once voting has
+// ended.
 import icons { Icon }
 import extra/data_table
 import ../../src/review
@@ -11,29 +12,44 @@ pub view RoundFigures(standings: Standings) {
   <dl class="stats">
     <div><dt>"Suggestions"</dt><dd>{standings.rows.size.with_commas()}</dd></div>
     <div>
-      <dt>"Ranked"</dt><dd>{standings.rows.count(row => row.place is not none).with_commas()}</dd>
+      <dt>
+        if standings.has_scores { "Ranked" } else { "Reached the minimum" }
+      </dt>
+      <dd>{standings.rows.count(row => row.has_enough).with_commas()}</dd>
     </div>
     <div><dt>"Patrons taking part"</dt><dd>{standings.turnout.patrons.with_commas()}</dd></div>
     <div><dt>"Answers"</dt><dd>{standings.turnout.answers.with_commas()}</dd></div>
   </dl>
 }
 
-pub view StandingsTable(round: RoundInfo, rows: List<StandingRow>) {
-  live columns = [
-    data_table.column("title", "Suggestion", cell_class: "wrap", also_shows: ["details", "author"]),
+fn columns_for(has_scores: Bool) -> List<data_table.Column> {
+  title =
+    data_table.column("title", "Suggestion", cell_class: "wrap", also_shows: ["details", "author"])
+  skips = data_table.column("skips", "Skips", searchable: false)
+  if not has_scores {
+    judged = data_table.column("judged", "Yes or no answers", searchable: false)
+    return [title, judged, skips, data_table.actions_column("Take out")]
+  }
+
+  [
+    title,
     data_table.column("place", "Place", searchable: false),
     data_table.column("percent", "Share of yes", searchable: false),
     data_table.column("yes", "Yes", searchable: false),
     data_table.column("no", "No", searchable: false),
-    data_table.column("skips", "Skips", searchable: false),
-    data_table.actions_column("Take out"),
+    skips,
   ]
+}
+
+pub view StandingsTable(round: RoundInfo, standings: Standings) {
+  live columns = columns_for(standings.has_scores)
   var taking_out: StandingRow? = none
-  live table = data_table.table(rows, row => row.id, @columns)
+  live table = data_table.table(standings.rows, row => row.id, @columns)
 
   <div class="row">
     <p class="muted">
       "Only librarians see this. A suggestion is ranked once it has {round.minimum.with_noun("yes or no answer", "yes or no answers")}."
+      if not standings.has_scores { " Scores appear when voting ends." }
     </p>
     <div class="end"><data_table.Search table={@table}/></div>
   </div>
@@ -50,6 +66,13 @@ pub view StandingsTable(round: RoundInfo, rows: List<StandingRow>) {
             if not row.details.is_blank() { <small class="details">{row.details}</small> }
             <small class="muted author">"From {row.author}"</small>
           </div>
+        }
+        "judged" => {
+          if row.has_enough {
+            <span class="badge success">"Has {row.judged.with_commas()}, which is enough"</span>
+          } else {
+            <span class="badge warning">"Has {row.judged} of {round.minimum}"</span>
+          }
         }
         "percent" => {
           if row.percent is some(percent) {
