@@ -144,7 +144,7 @@ test "a librarian publishes, and a visitor reads every figure" with test_tabs {
     expect (board.attribute(css(".ranked:nth-child(2) .fill"), "style") else "").contains("67%")
     expect board.texts(css(".counts"))
       == ["3 yes, 0 no, 1 skipped", "2 yes, 1 no, 1 skipped", "1 yes, 3 no, 0 skipped"]
-    expect board.texts(css(".unranked li > *")) == ["A scanner", "Had 2 of 3 answers"]
+    expect board.texts(css(".unranked li > *")) == ["A scanner", "Had 2 of 3 yes or no answers"]
     expect board.has_text(css(".method"), "Librarians took 1 suggestion out of this round.")
   })
 }
@@ -169,7 +169,7 @@ test "an author learns how their suggestions did only when that's published" wit
     lee.send(Server.results.publish(1, ""))
     expect becomes_true(5s, () => tab.is_visible("Ranked number 1, with 100% yes"))
     expect tab.texts(css("article .status")) == [
-      "Too few answers to rank, so it goes into the next round",
+      "Too few yes or no answers to rank, so it goes into the next round",
       "Ranked number 3, with 25% yes",
       "Ranked number 1, with 100% yes",
       "Ranked number 2, with 67% yes",
@@ -187,7 +187,7 @@ test "the latest results come first, and earlier ones stay" with test_tabs {
     end_and_publish(lee, 2)
     board = anonymous().open_tab("/results")
     expect board.is_visible("Summer ideas: the results")
-    expect board.is_visible("No suggestion had enough answers to be ranked.")
+    expect board.is_visible("No suggestion had enough yes or no answers to be ranked.")
     board.click("Spring ideas")
     expect board.texts(css(".share")) == ["100%", "67%", "25%"]
   })

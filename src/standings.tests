@@ -110,7 +110,8 @@ test "a librarian sees the figures and the standings once voting has ended" with
     expect tab.texts(css(".stats dd")) == ["4", "3", "4", "16"]
     expect tab.texts(column) == ["A quiet row", "Headphones", "Longer sessions", "A scanner"]
     expect tab.texts(css("tbody td:nth-child(2)")) == ["1", "2", "3", ""]
-    expect tab.texts(css("tbody td:nth-child(3)")) == ["100%", "67%", "25%", "Has 2 of 3 answers"]
+    expect tab.texts(css("tbody td:nth-child(3)"))
+      == ["100%", "67%", "25%", "Has 2 of 3 yes or no answers"]
     expect tab.texts(css("tbody td:nth-child(4)")) == ["3", "2", "1", ""]
     expect tab.texts(css("tbody td:nth-child(5)")) == ["0", "1", "3", ""]
     expect tab.texts(css("tbody td:nth-child(6)")) == ["1", "1", "0", "2"]

@@ -72,7 +72,7 @@ view RoundLinks(published: List<PublishedRound>, shown: Int) {
 
 view Ranking(results: RoundResults, may_reply: Bool) {
   if results.ranked.is_empty() {
-    <p class="empty">"No suggestion had enough answers to be ranked."</p>
+    <p class="empty">"No suggestion had enough yes or no answers to be ranked."</p>
   } else {
     <ol class="ranking">
       for line in results.ranked { <RankedItem line={line} may_reply={may_reply}/> }
@@ -92,7 +92,7 @@ view Unranked(results: RoundResults) {
       for line in results.unranked {
         <li>
           <div>{line.wording.title}</div>
-          <small class="muted">"Had {line.judged} of {results.minimum} answers"</small>
+          <small class="muted">"Had {line.judged} of {results.minimum} yes or no answers"</small>
         </li>
       }
     </ul>
