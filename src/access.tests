@@ -8,6 +8,7 @@ import ./results { end_and_publish }
 import ./review { approved }
 import ./rounds { start_round }
 import ./rows/card { Answer }
+import ./rows/round { Stage }
 import ./rows/suggestion { Wording }
 import ./standings { hold_a_short_vote }
 import ./suggestions { suggest }
@@ -124,6 +125,34 @@ test "nobody else, even a librarian, can tell the score of a suggestion that isn
     )
     end_and_publish(lee)
     start_round(lee)
+  })
+}
+
+// The score is the same in both worlds, so this holds even once it's shown.
+test "nobody else, even a librarian, can tell who said yes and who said no" {
+  set_time_limit(10m)
+  stage = each(Stage.all)
+  two_worlds.run(play, worlds => {
+    (ids, (lee, _)) = (round_of_anns(["A"]), invited("lee", :librarian))
+    (bo, cy) = (joined("bo"), joined("cy"))
+    _ = (dealt(bo), dealt(cy))
+    (yes, no) = (Server.voting.answer(ids[0], :yes), Server.voting.answer(ids[0], :no))
+    _ = worlds.secretly_either(
+      owner: bo,
+      outsiders: [copy lee, signed_in("admin"), signed_in("ann"), anonymous()],
+      () => {
+        bo.send(yes)
+        cy.post_call(no)
+      },
+      () => {
+        bo.send(no)
+        cy.post_call(yes)
+      },
+    )
+    _ = bo.send(Server.voting.hand())
+    expect lee.send(Server.standings.latest()).rows[0].has_enough
+    if stage is not :open { lee.send(Server.rounds.end_now(1)) }
+    if stage is :published { lee.send(Server.results.publish(1, "")) }
   })
 }
 
