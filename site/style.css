@@ -57,6 +57,9 @@ h1 { font-size: 1.9rem }
   overflow-wrap: anywhere;
 }
 
+/* A hidden suggestion's words in the results, which only librarians are sent. */
+.hidden-words { padding: 0.5rem 0.75rem; border: 1px dashed var(--input); border-radius: var(--radius) }
+
 .sign-in { width: 100%; max-width: 24rem; margin-inline: auto }
 .signed-out { visibility: hidden }
 .sign-in-again { width: 26rem; border: 0; background: none; box-shadow: none }

@@ -58,3 +58,9 @@ pub fn round_to_answer_in(db: State, patron_id: Str, id: Str, now: Moment) -> In
 
   number
 }
+
+// Whether the results give this reader a suggestion's words and the library's reply. A visitor is
+// none.
+pub fn may_read_in_results(db: State, reader: User?, id: Str) -> Bool {
+  not db.hidden.has(id) or (reader is some(user) and roles.is_librarian(user.role))
+}

@@ -59,7 +59,7 @@ fn set_up_users(name: Str) -> Customer {
     staff: [copy admin, copy librarian],  // They may see every user's data.
     staff_only: [
       "/_calls/people/* /_calls/replies/* /_calls/review/* /_calls/rounds/* /_calls/standings/*",
-      "/_calls/results/publish",
+      "/_calls/hiding/* /_calls/results/publish",
     ],
     refused: [
       (signed_out, "/_calls/account/me"),

@@ -1,25 +1,29 @@
 // Publishing a round's results, and reading them. Anyone can read them, and they name nobody.
 import calls
-import server/backend { Staff, Tx }
+import server/backend { Staff, Tx, User }
+import ./access
 import ./ranking { Standing }
 import ./replies { Reply }
+import ./roles
 import ./rows/publication { Message, Publication }
 import ./rows/round { Turnout }
 import ./rows/suggestion { Wording }
 import ./state { State }
 
+// While a suggestion is hidden, its `wording` and `reply` are none for everyone but librarians.
 pub data RankedLine {
   key id: Text,
-  wording: Wording,
+  wording: Wording?,
+  is_hidden: Bool,
   place: Int,
   percent: Int,
   yes: Int,
   no: Int,
   skips: Int,
-  reply: Reply,
+  reply: Reply?,
 }
 
-pub data UnrankedLine { key id: Text, wording: Wording, judged: Int }
+pub data UnrankedLine { key id: Text, wording: Wording?, is_hidden: Bool, judged: Int }
 
 pub data RoundResults {
   number: Int,
@@ -43,12 +47,14 @@ export query published_rounds(db: State) -> List<PublishedRound> by anyone {
 }
 
 // With no number, this gives the latest that are published, if any are.
-export query of_round(db: State, wanted: Int?) -> RoundResults? by anyone {
+export query of_round(user: User?, db: State, wanted: Int?) -> RoundResults? by anyone {
   claim if wanted is some(number) { succeeds == (db.publications.row(number) is not none) }
   claim if succeeds and wanted is not none { result?.number == wanted }
   claim if succeeds and result is some(shown) {
     db.publications.row(shown.number) is some(published) and shows(shown, published)
   }
+
+  claim if succeeds and result is some(shown) { has_right_words(shown, db, user) }
 
   number = try (wanted else db.publications.all().reversed().limit(1).keys().first())
   published = db.publications.get(number)
@@ -61,8 +67,8 @@ export query of_round(db: State, wanted: Int?) -> RoundResults? by anyone {
     published_at: published.published_at,
     message: published.message,
     turnout: published.turnout,
-    ranked: published.standings.filter_map(standing => ranked_line(db, standing)),
-    unranked: published.standings.filter_map(standing => unranked_line(db, standing)),
+    ranked: published.standings.filter_map(standing => ranked_line(db, user, standing)),
+    unranked: published.standings.filter_map(standing => unranked_line(db, user, standing)),
     taken_out: db.suggestions.count_by(it => it.taken_out, number),
   }
 }
@@ -86,24 +92,50 @@ spec fn shows_rank(line: RankedLine, standing: Standing) -> Bool {
     and rank.score.is_near(line.percent)
 }
 
-fn ranked_line(db: State, standing: Standing) -> RankedLine? {
+// A patron or a visitor gets no words or reply for a hidden suggestion. Every other line has its
+// own suggestion's words.
+spec fn has_right_words(shown: RoundResults, db: State, reader: User?) -> Bool {
+  (every line in shown.ranked {
+    line.is_hidden == (db.hidden.row(line.id) is not none)
+      and line.wording == words_due(db, reader, line.id)
+      and (line.reply is none) == (line.wording is none)
+  })
+    and every line in shown.unranked {
+      line.is_hidden == (db.hidden.row(line.id) is not none)
+        and line.wording == words_due(db, reader, line.id)
+    }
+}
+
+spec fn words_due(db: State, reader: User?, id: Str) -> Wording? {
+  is_public = reader is none or reader is some(user) and not roles.is_librarian(user.role)
+  if is_public and db.hidden.row(id) is not none { none } else { db.suggestions.row(id)?.wording }
+}
+
+fn wording_for(db: State, reader: User?, id: Str) -> Wording? {
+  if access.may_read_in_results(db, reader, id) { db.approved_suggestion(id).wording } else { none }
+}
+
+fn ranked_line(db: State, reader: User?, standing: Standing) -> RankedLine? {
   rank = try standing.rank
+  wording = wording_for(db, reader, standing.id)
+  reply = wording.map(_ => replies.reply_to(db, standing.id))
   RankedLine {
     id: standing.id,
-    wording: db.approved_suggestion(standing.id).wording,
+    wording,
+    is_hidden: db.hidden.has(standing.id),
     place: rank.place,
     percent: rank.score.percent(),
     yes: rank.score.yes,
     no: rank.score.no,
     skips: standing.skips,
-    reply: replies.reply_to(db, standing.id),
+    reply,
   }
 }
 
-fn unranked_line(db: State, standing: Standing) -> UnrankedLine? {
+fn unranked_line(db: State, reader: User?, standing: Standing) -> UnrankedLine? {
   Standing { id, judged, rank, .. } = standing
   if rank is not none { return none }
-  UnrankedLine { id, wording: db.approved_suggestion(id).wording, judged }
+  UnrankedLine { id, wording: wording_for(db, reader, id), is_hidden: db.hidden.has(id), judged }
 }
 
 export mutation publish(staff: Staff, edit db: State, edit tx: Tx, number: Int, message: Message) {

@@ -29,9 +29,10 @@ test "results are published by a librarian, after the round has ended, and last 
     kill()
     start([])
     results = anonymous().send(Server.results.of_round(none)) else panic("they're published")
-    expect results.ranked.map(line => "{line.place} {line.wording.title} {line.percent}")
+    expect results.ranked.map(line => "{line.place} {line.wording?.title else ""} {line.percent}")
       == ["1 A quiet row 100", "2 Headphones 67", "3 Longer sessions 25"]
-    expect results.unranked.map(line => "{line.wording.title} {line.judged}") == ["A scanner 2"]
+    expect results.unranked.map(line => "{line.wording?.title else ""} {line.judged}")
+      == ["A scanner 2"]
   })
 }
 
@@ -114,8 +115,8 @@ test "an unranked suggestion goes into the next round with its answers, and nobo
 
     end_and_publish(lee, 2)
     results = anonymous().send(Server.results.of_round(2)) else panic("they're published")
-    expect results.ranked.map(line => (line.wording.title, line.yes, line.no))
-      == [("A scanner", 2, 1)]
+    expect results.ranked.map(line => (line.wording?.title, line.yes, line.no))
+      == [(some("A scanner"), 2, 1)]
     expect results.turnout == Turnout { patrons: 1, answers: 1 }
     expect anonymous().send(Server.results.of_round(1)) == first_results
   })

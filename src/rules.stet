@@ -13,7 +13,7 @@ pub State is saved_state.Stored {
 
   fn rules(before: State, after: State, edit tx: saved_state.Tx) {
     // A new table won't compile until it's listed here.
-    State { names, suggestions: _, rounds, cards, ballots, publications, replies } = after
+    State { names, suggestions: _, rounds, cards, ballots, publications, replies, hidden } = after
     is_librarian = roles.is_librarian(tx.role)
 
     only_own_name = names.all_changes(before.names, (member_id, _, _) => member_id == tx.user_id)
@@ -134,5 +134,11 @@ pub State is saved_state.Stored {
       ),
     )
     proved require kept_replies
+
+    kept_hiding = tx.keeps_rule(
+      "only a librarian hides or shows a suggestion, and only one that's in published results",
+      hidden.all_changes(before.hidden, (id, _, _) => is_librarian and before.is_in_results(id)),
+    )
+    proved require kept_hiding
   }
 }

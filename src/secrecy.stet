@@ -21,15 +21,15 @@ fn outcome<T, E>(call: fn() -> T fails E) -> Outcome<T, E> {
   :replied(call() catch refusal { return :refused(refusal) })
 }
 
-pub fn results_hide_answers(one: State, other: State, wanted: Int?) -> ProofOnly<Bool>
+pub fn results_hide_answers(one: State, other: State, user: User?, wanted: Int?) -> ProofOnly<Bool>
     fails nothing {
   proved require one.differs_only_in_answers(other)
   claim result
 
   first =
-    (outcome(() => results.published_rounds(one)), outcome(() => results.of_round(one, wanted)))
+    (outcome(() => results.published_rounds(one)), outcome(() => results.of_round(user, one, wanted)))
   second =
-    (outcome(() => results.published_rounds(other)), outcome(() => results.of_round(other, wanted)))
+    (outcome(() => results.published_rounds(other)), outcome(() => results.of_round(user, other, wanted)))
   proof_only(identical(first, second))
 }
 

@@ -44,6 +44,9 @@ pub type State {
 
   // By the suggestion's id.
   pub replies: store.Table<Text, SavedReply> = store.Table(),
+
+  // The ids of the suggestions whose words a librarian has hidden in the results.
+  pub hidden: store.Table<Text, ()> = store.Table(),
 }
 
 pub State is store.Tables
@@ -143,4 +146,18 @@ pub fn State.has_published_rank(self, id: Str) -> Bool {
   }
 
   @round_of(id) is some(number) and @published_rank(number, id) is not none
+}
+
+// Whether any round's published results list it, whatever has become of it since.
+pub fn State.is_in_results(self, id: Str) -> Bool {
+  claim result == (any number: Int {
+    @publications.row(number) is some(published)
+      and any line in published.standings { line.id == id }
+  })
+
+  @publications.all().values().any(published => published.standings.any(line => line.id == id))
+}
+
+pub spec fn State.differs_only_in_hiding(self, other: State) -> Bool {
+  identical(other, State { ..self, hidden: other.hidden })
 }

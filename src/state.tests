@@ -333,3 +333,16 @@ test "only a librarian replies, and only to a published rank" {
   )
   expect not is_allowed("lee", closing_time, db => db.replies.put("answered", reply))
 }
+
+test "only a librarian hides or shows a suggestion, and only one that's in published results" {
+  (id, published) = (each("answered", "approved"), published_round())
+  expect is_allowed("lee", closing_time, published, db => db.hidden.put(id, ()))
+  expect not is_allowed(each("ann", "bo"), closing_time, published, db => db.hidden.put(id, ()))
+  expect not is_allowed("lee", closing_time, db => db.hidden.put(id, ()))
+  expect not is_allowed("lee", closing_time, published, db => db.hidden.put("waiting", ()))
+
+  var hidden = copy published
+  hidden.hidden.put(id, ())
+  expect is_allowed("lee", closing_time, hidden, db => db.hidden.remove(id))
+  expect not is_allowed("ann", closing_time, hidden, db => db.hidden.remove(id))
+}

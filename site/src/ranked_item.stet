@@ -10,20 +10,25 @@ pub view RankedItem(line: RankedLine, may_reply: Bool) {
   <li class="ranked">
     <span class="place" class.first={line.place == 1}>"{line.place}"</span>
     <div class="words">
-      <h3>{line.wording.title}</h3>
-      if not line.wording.details.is_blank() { <p class="muted details">{line.wording.details}</p> }
-      <ReplyLine reply={line.reply}/>
-      if may_reply {
-        <button
-          class="link screen-only"
-          aria-label="Reply to {line.wording.title}"
-          on.click={@is_replying = true}
-        >
-          "Reply for the library"
-        </button>
-      }
-      if @is_replying {
-        <ReplyDialog line={line} on.close={@is_replying = false}/>
+      if line.is_hidden { <h3 class="muted">"Hidden by a librarian"</h3> }
+      if line.wording is some(wording) and line.reply is some(reply) {
+        <div class="words" class.hidden-words={line.is_hidden}>
+          <h3>{wording.title}</h3>
+          if not wording.details.is_blank() { <p class="muted details">{wording.details}</p> }
+          <ReplyLine reply={reply}/>
+        </div>
+        if may_reply {
+          <button
+            class="link screen-only"
+            aria-label="Reply to {wording.title}"
+            on.click={@is_replying = true}
+          >
+            "Reply for the library"
+          </button>
+        }
+        if @is_replying {
+          <ReplyDialog id={line.id} title={wording.title} reply={reply} on.close={@is_replying = false}/>
+        }
       }
     </div>
     <div class="score">

@@ -2,22 +2,22 @@
 import editing { Draft }
 import widgets/dialog
 import ../../share/plans { Plan }
-import ../../src/replies
-import ../../src/results { RankedLine }
+import ../../src/replies { Reply }
 
-pub view ReplyDialog(line: RankedLine, on.close) {
-  var draft = Draft.of(line.reply)
+// `id` and `title` are the suggestion's.
+pub view ReplyDialog(id: Str, title: Str, reply: Reply, on.close) {
+  var draft = Draft.of(reply)
 
   <dialog.Dialog aria-label="The library's reply" on.close={on.close()}>
     <form
       edits={edit @draft}
-      key={line.id}
+      key={id}
       on.submit={
-        await Server.replies.write(line.id, form)
+        await Server.replies.write(id, form)
         on.close()
       }
     >
-      <h2>"Reply to “{line.wording.title}”"</h2>
+      <h2>"Reply to “{title}”"</h2>
       <label>
         "What will the library do?"
         <select value={edit @draft.plan}>

@@ -91,7 +91,12 @@ view Unranked(results: RoundResults) {
     <ul class="list unranked">
       for line in results.unranked {
         <li>
-          <div>{line.wording.title}</div>
+          <div>
+            if line.is_hidden { <div class="muted">"Hidden by a librarian"</div> }
+            if line.wording is some(wording) {
+              <div class.hidden-words={line.is_hidden}>{wording.title}</div>
+            }
+          </div>
           <small class="muted">"Had {line.judged} of {results.minimum} yes or no answers"</small>
         </li>
       }

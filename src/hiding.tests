@@ -1,0 +1,111 @@
+import calls { Edit }
+import server/scenarios { TestClient, anonymous, kill, start }
+import ./account { joined, signed_in }
+import ./main { play }
+import ./people { id_of, invited }
+import ./replies { Reply }
+import ./results { RoundResults, end_and_publish }
+import ./review { approved }
+import ./rounds { start_round }
+import ./standings { hold_a_short_vote }
+import ./suggestions { suggest }
+import ./voting { dealt, say }
+
+with scenarios
+
+const planned = Reply { plan: :planned, note: "From April." }
+
+// A is ranked and has a reply, and B and C have no rank. Returns their ids.
+fn publish_a_short_vote() -> List<Text> {
+  (ids, lee) = (hold_a_short_vote(), signed_in("admin"))
+  end_and_publish(lee)
+  _ = lee.send(Server.replies.write(ids[0], Edit.of(Reply {}, planned)))
+  ids
+}
+
+fn results_for(reader: TestClient, number: Int = 1) -> RoundResults {
+  reader.send(Server.results.of_round(number)) else panic("they're published")
+}
+
+test "a hidden suggestion keeps its figures and loses its words, until it's shown again" {
+  play(() => {
+    (ids, (lee, _)) = (publish_a_short_vote(), invited("lee", :librarian))
+    before = results_for(anonymous())
+    expect before.ranked.map(line => (line.wording?.title, line.reply))
+      == [(some("A"), some(planned))]
+    var marked = copy before
+    marked.ranked[0].is_hidden = true
+    var withheld = copy marked
+    withheld.ranked[0].wording = none
+    withheld.ranked[0].reply = none
+
+    lee.send(Server.hiding.set_hidden(ids[0], true))
+    if each(false, true) {
+      kill()
+      start([])
+    }
+
+    for reader in [anonymous(), signed_in("ann"), signed_in("bo")] {
+      expect results_for(reader) == withheld
+      expect reader.send(Server.results.of_round(none)) == withheld
+    }
+
+    expect results_for(lee) == marked and results_for(signed_in("admin")) == marked
+    lee.send(Server.hiding.set_hidden(ids[0], false))
+    expect results_for(anonymous()) == before
+  })
+}
+
+test "a hidden suggestion is still dealt, and is hidden in the results that come later" {
+  play(() => {
+    (ids, lee, eve) = (publish_a_short_vote(), signed_in("admin"), joined("eve"))
+    lee.send(Server.hiding.set_hidden(ids[1], true))
+    start_round(lee, minimum: 2)
+    expect dealt(eve) == ["C", "B"]
+    say(eve, "B", :yes)
+    end_and_publish(lee, 2)
+
+    [line] = results_for(eve, 2).ranked else panic("only B is ranked")
+    expect (line.place, line.percent, line.yes, line.no, line.skips) == (1, 50, 1, 1, 1)
+    expect line.id == ids[1] and line.is_hidden and line.wording is none
+    expect results_for(eve).unranked.map(it => (it.wording?.title, it.judged))
+      == [(none, 1), (some("C"), 0)]
+  })
+}
+
+test "a suggestion that was taken out of the next round can be hidden, even by its author" {
+  play(() => {
+    (ids, lee) = (publish_a_short_vote(), signed_in("admin"))
+    start_round(lee)
+    lee.send(Server.review.take_out(ids[1], "It names someone."))
+    lee.send(Server.people.set_role(id_of(lee, "ann"), :librarian))
+    signed_in("ann").send(Server.hiding.set_hidden(ids[1], true))
+    expect results_for(anonymous()).unranked.map(line => line.wording?.title) == [none, some("C")]
+  })
+}
+
+test "only a librarian hides or shows a suggestion, and only one that's in published results" {
+  play(() => {
+    (ids, lee, ann) = (publish_a_short_vote(), signed_in("admin"), signed_in("ann"))
+    lee.send(Server.hiding.set_hidden(ids[1], true))
+    start_round(lee)
+    (in_voting, taken_out) = (approved(lee, ann, "D"), approved(lee, ann, "E"))
+    lee.send(Server.review.take_out(taken_out, "A duplicate."))
+    before = results_for(anonymous())
+
+    for call in [Server.hiding.set_hidden(ids[0], true), Server.hiding.set_hidden(ids[1], false)] {
+      expect ann.send(call) fails e and e.kind is :forbidden
+      expect signed_in("bo").send(call) fails e and e.kind is :forbidden
+      expect anonymous().send(call) fails e and e.kind is :signed_out
+    }
+
+    for id in [in_voting, taken_out, suggest(ann, "F"), "no-such-id"] {
+      expect lee.send(Server.hiding.set_hidden(id, true)) fails e and e.kind is :invalid
+    }
+
+    end_and_publish(lee, 2)
+    expect results_for(anonymous()) == before
+    expect results_for(anonymous(), 2).unranked.map(line => line.wording?.title)
+      == [none, some("C"), some("D")]
+  })
+}
