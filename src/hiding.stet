@@ -20,3 +20,12 @@ export mutation set_hidden(_: Staff, edit db: State, id: Text, is_hidden: Bool) 
 
   if is_hidden { db.hidden.put(id, ()) } else { db.hidden.remove(id) }
 }
+
+// Whether it's in an open round, or will be carried into the next. Hiding stops neither, so the
+// page asks this before it has the librarian confirm.
+export query can_be_dealt(staff: Staff, db: State, id: Text) -> Bool {
+  number = db.round_of(id) else return false
+
+  // No line has a rank until its round is over, and one that has none then is carried over.
+  db.standings(staff, number).any(line => line.id == id and line.rank is none)
+}

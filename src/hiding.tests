@@ -1,5 +1,6 @@
 import calls { Edit }
-import server/scenarios { TestClient, anonymous, kill, start }
+import test_tabs { css }
+import server/scenarios { TestClient, anonymous, becomes_true, kill, start }
 import ./account { joined, signed_in }
 import ./main { play }
 import ./people { id_of, invited }
@@ -107,5 +108,58 @@ test "only a librarian hides or shows a suggestion, and only one that's in publi
     expect results_for(anonymous()) == before
     expect results_for(anonymous(), 2).unranked.map(line => line.wording?.title)
       == [none, some("C"), some("D")]
+  })
+}
+
+// ## Through the page
+
+const placeholder = "Hidden by a librarian"
+const warning = "it can still be dealt"
+
+test "a librarian hides a ranked suggestion after confirming, and shows it again" with test_tabs {
+  play(() => {
+    _ = publish_a_short_vote()
+    (desk, board) = (signed_in("admin").open_tab("/results"), anonymous().open_tab("/results"))
+    own = signed_in("ann").open_tab("/suggestions")
+    before = board.screen()
+    expect not board.is_visible("Hide A") and own.count(css(".note")) == 0
+    desk.click("Hide A")
+    expect not desk.has_text(css("dialog"), warning)
+    desk.click("Cancel")
+    expect not results_for(anonymous()).ranked[0].is_hidden
+
+    desk.click("Hide A")
+    desk.click(css("dialog button", text: "Hide"))
+    expect becomes_true(5s, () => board.texts(css("h3")) == [placeholder])
+    expect board.texts(css(".place, .share, .counts")) == ["1", "67%", "2 yes, 1 no, 0 skipped"]
+    expect board.count(css(".reply")) == 0
+    expect desk.texts(css("h3")) == [placeholder, "A"] and desk.is_visible("From April.")
+    expect becomes_true(5s, () => own.count(css(".note")) == 1)
+    expect own.has_text(css("article", showing: "A librarian has hidden"), "Ranked number 1")
+    expect own.texts(css("article h3")) == ["C", "B", "A"]
+
+    newcomer = joined("eve").open_tab("/results")
+    expect newcomer.is_visible(placeholder) and not newcomer.is_visible("Show again: A")
+    expect not newcomer.received_text().contains("From April.")
+
+    desk.click("Show again: A")
+    expect becomes_true(5s, () => board.screen() == before and own.count(css(".note")) == 0)
+  })
+}
+
+test "a librarian is warned that a suggestion with no rank can still be dealt" with test_tabs {
+  has_next_round_started = each(false, true)
+  play(() => {
+    (_, lee) = (publish_a_short_vote(), signed_in("admin"))
+    if has_next_round_started { start_round(lee) }
+    desk = lee.open_tab("/results")
+    desk.click("Hide B")
+    expect desk.has_text(css("dialog"), warning)
+    desk.click(css("dialog button", text: "Hide"))
+    expect desk.is_visible(placeholder)
+      and desk.is_visible("B")
+      and desk.is_visible("Show again: B")
+    expect anonymous().open_tab("/results").texts(css(".unranked li > *"))
+      == [placeholder, "Had 1 of 2 yes or no answers", "C", "Had 0 of 2 yes or no answers"]
   })
 }

@@ -18,7 +18,13 @@ pub type Progress =
   | ranked(round: Int, place: Int, percent: Int)
   | not_ranked
 
-pub data OwnSuggestion { key id: Text, wording: Wording, progress: Progress }
+// `is_hidden` is whether a librarian has hidden its words in the results.
+pub data OwnSuggestion {
+  key id: Text,
+  wording: Wording,
+  progress: Progress,
+  is_hidden: Bool = false,
+}
 
 export query mine(user: User, db: State, now: Now) -> List<OwnSuggestion> {
   claim if succeeds {
@@ -40,7 +46,7 @@ fn describe(db: State, id: Str, saved: Suggestion, now: Moment) -> OwnSuggestion
     :taken_out(_, reason) => :taken_out(reason)
   }
 
-  OwnSuggestion { id, wording: saved.wording, progress }
+  OwnSuggestion { id, wording: saved.wording, progress, is_hidden: db.hidden.has(id) }
 }
 
 fn progress_in_round(db: State, id: Str, number: Int, now: Moment) -> Progress {

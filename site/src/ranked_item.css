@@ -25,7 +25,7 @@
 .words > * { margin-block: 0 }
 h3 { font: 700 1.2rem / 1.25 var(--font-heading) }
 .reply .badge { margin-inline-end: 0.5rem }
-.link { justify-self: start; font-size: 0.875rem }
+.link { font-size: 0.875rem }
 .details { white-space: pre-line }
 
 @media (max-width: 40rem) {

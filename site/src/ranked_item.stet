@@ -1,10 +1,11 @@
 // One suggestion in the published results.
 import ../../src/results { RankedLine }
 import ../../src/replies { Reply }
+import ./hide_button { HideButton }
 import ./reply_dialog { ReplyDialog }
 import ./share_bar { ShareBar }
 
-pub view RankedItem(line: RankedLine, may_reply: Bool) {
+pub view RankedItem(line: RankedLine, is_librarian: Bool) {
   var is_replying = false
 
   <li class="ranked">
@@ -17,14 +18,17 @@ pub view RankedItem(line: RankedLine, may_reply: Bool) {
           if not wording.details.is_blank() { <p class="muted details">{wording.details}</p> }
           <ReplyLine reply={reply}/>
         </div>
-        if may_reply {
-          <button
-            class="link screen-only"
-            aria-label="Reply to {wording.title}"
-            on.click={@is_replying = true}
-          >
-            "Reply for the library"
-          </button>
+        if is_librarian {
+          <div class="row screen-only">
+            <button
+              class="link"
+              aria-label="Reply to {wording.title}"
+              on.click={@is_replying = true}
+            >
+              "Reply for the library"
+            </button>
+            <HideButton id={line.id} title={wording.title} is_hidden={line.is_hidden}/>
+          </div>
         }
         if @is_replying {
           <ReplyDialog id={line.id} title={wording.title} reply={reply} on.close={@is_replying = false}/>

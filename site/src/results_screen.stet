@@ -3,6 +3,7 @@ import icons { Icon }
 import locale
 import ../../src/account
 import ../../src/results { PublishedRound, RoundResults }
+import ./hide_button { HideButton }
 import ./layout { Layout }
 import ./ranked_item { RankedItem }
 
@@ -10,6 +11,7 @@ view ResultsScreen(round: Int? = none) at "/results" in Layout {
   live results = await Server.results.of_round(round)
   live published = await Server.results.published_rounds()
   live me = await Server.account.me_if_signed_in()
+  live is_librarian = @me?.role is some(:librarian | :admin)
 
   <title>"Results"</title>
   if @results is some(results) {
@@ -26,8 +28,8 @@ view ResultsScreen(round: Int? = none) at "/results" in Layout {
       <RoundLinks published={@published} shown={results.number}/>
     }
     if not results.message.is_blank() { <p class="note message">{results.message}</p> }
-    <Ranking results={results} may_reply={@me?.role is some(:librarian | :admin)}/>
-    if not results.unranked.is_empty() { <Unranked results={results}/> }
+    <Ranking results={results} is_librarian={@is_librarian}/>
+    if not results.unranked.is_empty() { <Unranked results={results} is_librarian={@is_librarian}/> }
     <p class="muted method">{method(results)}</p>
   } else {
     <div class="empty">
@@ -70,17 +72,17 @@ view RoundLinks(published: List<PublishedRound>, shown: Int) {
   </nav>
 }
 
-view Ranking(results: RoundResults, may_reply: Bool) {
+view Ranking(results: RoundResults, is_librarian: Bool) {
   if results.ranked.is_empty() {
     <p class="empty">"No suggestion had enough yes or no answers to be ranked."</p>
   } else {
     <ol class="ranking">
-      for line in results.ranked { <RankedItem line={line} may_reply={may_reply}/> }
+      for line in results.ranked { <RankedItem line={line} is_librarian={is_librarian}/> }
     </ol>
   }
 }
 
-view Unranked(results: RoundResults) {
+view Unranked(results: RoundResults, is_librarian: Bool) {
   <section>
     <hgroup>
       <h2>"Not ranked"</h2>
@@ -95,6 +97,9 @@ view Unranked(results: RoundResults) {
             if line.is_hidden { <div class="muted">"Hidden by a librarian"</div> }
             if line.wording is some(wording) {
               <div class.hidden-words={line.is_hidden}>{wording.title}</div>
+              if is_librarian {
+                <HideButton id={line.id} title={wording.title} is_hidden={line.is_hidden}/>
+              }
             }
           </div>
           <small class="muted">"Had {line.judged} of {results.minimum} yes or no answers"</small>

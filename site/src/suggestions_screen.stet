@@ -43,6 +43,9 @@ view OwnCard(suggestion: OwnSuggestion) {
     if suggestion.progress is :declined(reason) | :taken_out(reason) {
       <p class="note"><strong>"The librarian says: "</strong>{reason}</p>
     }
+    if suggestion.is_hidden {
+      <p class="note">"A librarian has hidden this suggestion's words in the published results."</p>
+    }
     <div class="row">
       <ProgressLine progress={suggestion.progress}/>
       if suggestion.progress is :waiting | :declined(_) {

@@ -1,0 +1,1 @@
+.link { font-size: 0.875rem }
