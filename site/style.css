@@ -44,7 +44,10 @@ h1 { font-size: 1.9rem }
 
 @media print {
   body { background: none }
-  .screen-only, .account { display: none }
+  .account { display: none }
+
+  /* No view's own layout may bring these back, since printouts go on the notice board. */
+  .screen-only, .hidden-words { display: none !important }
 }
 
 /* What a librarian has written about a suggestion. */

@@ -163,3 +163,26 @@ test "a librarian is warned that a suggestion with no rank can still be dealt" w
       == [placeholder, "Had 1 of 2 yes or no answers", "C", "Had 0 of 2 yes or no answers"]
   })
 }
+
+test "what a librarian prints has no hidden words or reply, even from the reply's dialog"
+    with test_tabs {
+  play(() => {
+    (ids, lee) = (publish_a_short_vote(), signed_in("admin"))
+    for id in ids[..2] { lee.send(Server.hiding.set_hidden(id, true)) }
+    desk = lee.open_tab("/results")
+    expect desk.is_visible("A") and desk.is_visible("B") and desk.is_visible("From April.")
+    desk.set_printing(true)
+    expect desk.texts(css("h3")) == [placeholder]
+      and desk.is_visible("67%")
+      and desk.is_visible("C")
+    expect not (desk.is_visible("A")
+      or desk.is_visible("B")
+      or desk.is_visible("From April.")
+      or desk.is_visible("Planned"))
+
+    desk.set_printing(false)
+    desk.click("Reply to A")
+    desk.set_printing(true)
+    expect not (desk.is_visible("Reply to “A”") or desk.is_visible(css("textarea, select")))
+  })
+}

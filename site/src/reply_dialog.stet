@@ -4,12 +4,13 @@ import widgets/dialog
 import ../../share/plans { Plan }
 import ../../src/replies { Reply }
 
-// `id` and `title` are the suggestion's.
-pub view ReplyDialog(id: Str, title: Str, reply: Reply, on.close) {
+// `id`, `title` and `is_hidden` are the suggestion's. An open dialog is printed in place of the page.
+pub view ReplyDialog(id: Str, title: Str, reply: Reply, is_hidden: Bool, on.close) {
   var draft = Draft.of(reply)
 
   <dialog.Dialog aria-label="The library's reply" on.close={on.close()}>
     <form
+      class.screen-only={is_hidden}
       edits={edit @draft}
       key={id}
       on.submit={
