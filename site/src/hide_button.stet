@@ -4,8 +4,7 @@ import ../../src/hiding
 
 pub view HideButton(id: Str, title: Str, is_hidden: Bool) {
   fn hide() {
-    var detail =
-      "Patrons and visitors won't see its words or the library's reply in any round's results. Its place and figures stay, and you can show it again."
+    var detail = "Patrons and visitors won't see its words or the library's reply in any round's results. Its place and figures stay, and you can show it again."
     if await Server.hiding.can_be_dealt(id) {
       detail.add(
         " Hiding doesn't take it out of voting: it can still be dealt to patrons, with its words. To stop that, take it out while its round is open."

@@ -31,7 +31,13 @@ pub view RankedItem(line: RankedLine, is_librarian: Bool) {
           </div>
         }
         if @is_replying {
-          <ReplyDialog id={line.id} title={wording.title} reply={reply} is_hidden={line.is_hidden} on.close={@is_replying = false}/>
+          <ReplyDialog
+            id={line.id}
+            title={wording.title}
+            reply={reply}
+            is_hidden={line.is_hidden}
+            on.close={@is_replying = false}
+          />
         }
       }
     </div>

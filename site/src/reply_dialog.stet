@@ -4,7 +4,8 @@ import widgets/dialog
 import ../../share/plans { Plan }
 import ../../src/replies { Reply }
 
-// `id`, `title` and `is_hidden` are the suggestion's. An open dialog is printed in place of the page.
+// `id`, `title` and `is_hidden` are the suggestion's. An open dialog is printed in place of the
+// page.
 pub view ReplyDialog(id: Str, title: Str, reply: Reply, is_hidden: Bool, on.close) {
   var draft = Draft.of(reply)
 

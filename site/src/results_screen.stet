@@ -29,7 +29,9 @@ view ResultsScreen(round: Int? = none) at "/results" in Layout {
     }
     if not results.message.is_blank() { <p class="note message">{results.message}</p> }
     <Ranking results={results} is_librarian={@is_librarian}/>
-    if not results.unranked.is_empty() { <Unranked results={results} is_librarian={@is_librarian}/> }
+    if not results.unranked.is_empty() {
+      <Unranked results={results} is_librarian={@is_librarian}/>
+    }
     <p class="muted method">{method(results)}</p>
   } else {
     <div class="empty">

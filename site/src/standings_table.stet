@@ -78,7 +78,9 @@ pub view StandingsTable(round: RoundInfo, standings: Standings) {
           if row.percent is some(percent) {
             <ShareBar percent={percent}/>
           } else {
-            <span class="badge warning">"Has {row.judged} of {round.minimum} yes or no answers"</span>
+            <span class="badge warning">
+              "Has {row.judged} of {round.minimum} yes or no answers"
+            </span>
           }
         }
         "actions" => {

@@ -79,7 +79,9 @@ view ProgressLine(progress: Progress) {
     :ranked(round, place, percent) => <p class="status primary">
       <a href="/results?round={round}">"Ranked number {place}, with {percent}% yes"</a>
     </p>
-    :not_ranked => <p class="status">"Too few yes or no answers to rank, so it goes into the next round"</p>
+    :not_ranked => <p class="status">
+      "Too few yes or no answers to rank, so it goes into the next round"
+    </p>
     :awaiting_results => <p class="status">"Voting has ended, and the results are on their way"</p>
   }
 }
