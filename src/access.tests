@@ -4,6 +4,7 @@ import server/two_worlds
 import ./account { joined, signed_in }
 import ./main { play }
 import ./people { invited }
+import ./replies { Reply }
 import ./results { end_and_publish }
 import ./review { approved }
 import ./rounds { start_round }
@@ -13,6 +14,7 @@ import ./rows/suggestion { Wording }
 import ./standings { hold_a_short_vote }
 import ./suggestions { suggest }
 import ./voting { dealt, play_hand, round_of_anns }
+import ./hiding
 
 with scenarios
 
@@ -188,6 +190,35 @@ test "no other patron can tell who wrote a suggestion, in their hand or in the r
     )
     _ = play_hand(cy, :yes)
     if is_published { end_and_publish(lee) }
+  })
+}
+
+// Bo is dealt the suggestion before it's hidden, and Cy never is. The reply repeats its title.
+test "no other patron or visitor can tell what a hidden suggestion or its reply says" {
+  set_time_limit(5m)
+  bo_says = each(Answer.yes, Answer.skip)
+  two_worlds.run(play, worlds => {
+    (lee, ann, bo, cy) = (signed_in("admin"), joined("ann"), joined("bo"), joined("cy"))
+    start_round(lee, minimum: 1)
+    rude = Wording { title: "Move the man at seat 4", details: "He hums.", topic: :space }
+    _ = worlds.secretly_either(
+      owner: ann,
+      outsiders: [cy, anonymous()],
+      () => ann.post_call(Server.suggestions.send(rude)),
+      () => ann.post_call(Server.suggestions.send(Wording { title: "Headphones" })),
+    )
+    proposal = copy lee.send(Server.review.queue()).waiting[0].proposal
+    lee.send(Server.review.approve(calls.Seen.of(proposal)))
+    _ = play_hand(bo, bo_says)
+    end_and_publish(lee)
+    lee.send(Server.hiding.set_hidden(proposal.id, true))
+    if bo_says is :yes {
+      reply = Reply { note: "About {proposal.wording.title}" }
+      _ = lee.send(Server.replies.write(proposal.id, calls.Edit.of(Reply {}, reply)))
+    }
+
+    start_round(lee)
+    end_and_publish(lee, 2)
   })
 }
 

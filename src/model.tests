@@ -13,7 +13,14 @@ pub type Person = ann | bo | cy | di | ed
 pub type Place = waiting | declined | withdrawn | in_round(Int) | taken_out(Int)
 
 // `sent` counts up, each time that any idea joins the queue.
-pub data Idea { id: Text, author: Person, title: Text, sent: Int, place: Place = :waiting }
+pub data Idea {
+  id: Text,
+  author: Person,
+  title: Text,
+  sent: Int,
+  place: Place = :waiting,
+  is_hidden: Bool = false,
+}
 
 // `given_in` is the round that it was answered in.
 pub data Dealt { patron: Person, id: Text, hand: Int, answer: Answer? = none, given_in: Int = 0 }
@@ -247,4 +254,26 @@ pub fn Model.publish(edit self) -> Bool {
   }
 
   true
+}
+
+// ## Hiding
+
+// A caller of none is the admin.
+pub fn Model.set_hidden(edit self, caller: Person?, position: Int, is_hidden: Bool) -> Bool {
+  if caller is some(person) and not @librarians.has(person) { return false }
+  published = @rounds.flat_map(round => round.ranking else [])
+  if not published.any(line => line.id == @ideas[position].id) { return false }
+  @ideas[position].is_hidden = is_hidden
+  true
+}
+
+// Now, or in the next round.
+pub fn Model.can_be_dealt(self, id: Str) -> Bool {
+  @in_voting().has(id) and (@is_open() or not @has_enough(id))
+}
+
+// The title on its line in the results, and whether that's marked as hidden.
+pub fn Model.words(self, id: Str, is_librarian: Bool) -> (Text?, Bool) {
+  idea = @ideas.first_where(it => it.id == id) else panic("it was published")
+  (if idea.is_hidden and not is_librarian { none } else { some(idea.title) }, idea.is_hidden)
 }

@@ -24,7 +24,7 @@ type Minimum = Int where 1 <= it <= 4
 type Actor = usual | author | other(Person)
 
 // A suggestion is chosen by counting back from the newest, which wraps round. Its author is the
-// usual one to reword or withdraw it, and the admin to review it.
+// usual one to reword or withdraw it, and the admin to review or hide it.
 type Step =
   | suggest(author: Person)
   | reword(suggestion: u8, by: Actor)
@@ -42,6 +42,7 @@ type Step =
   | publish
   | start_round(minimum: Minimum, hand_size: HandSize)
   | next_round(by_clock: Bool, minimum: Minimum, hand_size: HandSize)
+  | set_hidden(suggestion: u8, by: Actor, is_hidden: Bool)
   | restart
   | set_clock_back
 
@@ -98,6 +99,7 @@ fn Library.take_step(edit self, step: Step) {
       @compare()
       @take_step(:start_round(minimum, hand_size))
     }
+    :set_hidden(chosen, actor, is_hidden) => @set_hidden(@position(chosen), actor, is_hidden)
     :restart => {
       kill()
       start([])
@@ -152,6 +154,14 @@ fn Library.review(edit self, decision: Decision, position: Int, actor: Actor) {
   }
 }
 
+fn Library.set_hidden(edit self, position: Int, actor: Actor, is_hidden: Bool) {
+  idea = copy @model.ideas[position]
+  caller = if actor is :usual { none } else { some(actor.person(idea)) }
+  client = caller.map(person => @client(person)) else copy @admin
+  expect is_accepted(() => client.send(Server.hiding.set_hidden(idea.id, is_hidden)))
+    == @model.set_hidden(caller, position, is_hidden)
+}
+
 fn Library.change_role(edit self, person: Person) {
   @model.change_role(person)
   role: Role = if @model.librarians.has(person) { :librarian } else { :patron }
@@ -195,6 +205,9 @@ fn Library.compare(self) {
   @compare_queue()
   @compare_standings()
   @compare_results()
+  for idea in @model.ideas {
+    expect @admin.send(Server.hiding.can_be_dealt(idea.id)) == @model.can_be_dealt(idea.id)
+  }
 }
 
 fn Library.compare_own_suggestions(self, author: Person) {
@@ -203,6 +216,7 @@ fn Library.compare_own_suggestions(self, author: Person) {
     id: idea.id,
     wording: Wording { title: idea.title },
     progress: try @model.progress(idea),
+    is_hidden: idea.is_hidden,
   })
 }
 
@@ -266,7 +280,20 @@ fn Library.compare_results(self) {
     (patrons, answers) = (shown.turnout.patrons, shown.turnout.answers)
     expect "{patrons} gave {answers}, {shown.minimum} to rank, {shown.taken_out} taken out"
       == round.summary
+    @compare_words(anonymous(), false, i + 1, lines)
+    @compare_words(@admin, true, i + 1, lines)
+    @compare_words(@client(:ann), @model.librarians.has(:ann), i + 1, lines)
   }
+}
+
+fn Library.compare_words(self, reader: TestClient, is_librarian: Bool, number: Int, lines: [Line]) {
+  shown = reader.send(Server.results.of_round(number)) else panic("they're published")
+  ranked = shown.ranked.map(it => (it.wording, it.is_hidden))
+  unranked = shown.unranked.map(it => (it.wording, it.is_hidden))
+  expect ranked + unranked == lines.map(line => {
+    (title, is_hidden) = @model.words(line.id, is_librarian)
+    (title.map(it => Wording { title: it }), is_hidden)
+  })
 }
 
 // Starts a round that has a suggestion from everyone, takes the steps, and returns the model.
@@ -311,6 +338,27 @@ test "a suggestion that's carried over is ranked by its new round's minimum" {
     // Only Cy's, Di's and Ed's have two answers. Ann's and Bo's have one, and wait for round 4.
     ranked = model.rounds.map(round => (round.ranking else []).count(line => line.rank is not none))
     expect ranked == [0, 0, 3, 2, 0]
+  })
+}
+
+test "hiding and showing change no deal, place or figure, from one round to the next" {
+  play(() => {
+    model = play_steps(2, 3, [
+      :answer_hand(:ann, :yes),
+      :answer_hand(:bo, :no),
+      :set_hidden(0, :usual, true),
+      :next_round(false, 2, 2),
+      :set_hidden(0, :usual, true),
+      :set_hidden(2, :usual, true),
+      :set_hidden(4, :usual, true),
+      :set_hidden(4, :author, false),
+      :all_answer_hands([:yes, :no, :skip, :yes, :no]),
+      :end_round(true),
+      :set_hidden(0, :usual, false),
+      :next_round(false, 1, 2),
+    ])
+
+    expect model.ideas.map(idea => idea.is_hidden) == [true, false, true, false, false]
   })
 }
 

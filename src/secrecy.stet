@@ -7,6 +7,7 @@ import calls { Edit, Seen }
 import server/backend { Now, Staff, Tx, User }
 import ./access
 import ./account
+import ./hiding
 import ./results
 import ./rows/card { Answer }
 import ./rows/suggestion { Wording }
@@ -26,10 +27,14 @@ pub fn results_hide_answers(one: State, other: State, user: User?, wanted: Int?)
   proved require one.differs_only_in_answers(other)
   claim result
 
-  first =
-    (outcome(() => results.published_rounds(one)), outcome(() => results.of_round(user, one, wanted)))
-  second =
-    (outcome(() => results.published_rounds(other)), outcome(() => results.of_round(user, other, wanted)))
+  first = (
+    outcome(() => results.published_rounds(one)),
+    outcome(() => results.of_round(user, one, wanted)),
+  )
+  second = (
+    outcome(() => results.published_rounds(other)),
+    outcome(() => results.of_round(user, other, wanted)),
+  )
   proof_only(identical(first, second))
 }
 
@@ -189,6 +194,27 @@ pub fn open_standings_hide_yes_and_no(
   second = outcome(() => standings.latest(staff, other))
   proof state.counts_alike(one, other, one.latest_round())
   proof state.same_turnout(one, other, one.latest_round())
+  proof_only(identical(first, second))
+}
+
+// Nor does the warning that comes before hiding a suggestion in that round.
+pub fn warning_hides_yes_and_no(
+  one: State,
+  other: State,
+  staff: Staff,
+  id: Text,
+  now: Moment,
+) -> ProofOnly<Bool> fails nothing {
+  proved require one.differs_only_in_yes_or_no(other)
+  proved require one.round_of(id) is some(number) and one.is_open(number, now)
+  claim result
+
+  first = outcome(() => hiding.can_be_dealt(staff, one, id))
+  second = outcome(() => hiding.can_be_dealt(staff, other, id))
+  proof {
+    if one.round_of(id) is some(number) { state.counts_alike(one, other, number) }
+  }
+
   proof_only(identical(first, second))
 }
 
