@@ -1,4 +1,5 @@
 import calls { Edit }
+import tasks
 import test_tabs { css }
 import server/scenarios { TestClient, anonymous, becomes_true, kill, start }
 import ./account { joined, signed_in }
@@ -108,6 +109,27 @@ test "only a librarian hides or shows a suggestion, and only one that's in publi
     expect results_for(anonymous()) == before
     expect results_for(anonymous(), 2).unranked.map(line => line.wording?.title)
       == [none, some("C"), some("D")]
+  })
+}
+
+test "two librarians hide a suggestion while a third replies, and neither it nor the reply gets out" {
+  play(() => {
+    (ids, lee) = (publish_a_short_vote(), signed_in("admin"))
+    done = Reply { plan: :done, note: "It's in." }
+    simulate(only: [], () => {
+      _ = tasks.map_index(3, i => {
+        if i == 0 {
+          _ = lee.send(Server.replies.write(ids[0], Edit.of(planned, done)))
+        } else {
+          lee.send(Server.hiding.set_hidden(ids[0], true))
+          expect results_for(anonymous()).ranked.map(line => (line.wording, line.reply))
+            == [(none, none)]
+        }
+      })
+
+      lee.send(Server.hiding.set_hidden(ids[0], false))
+      expect results_for(anonymous()).ranked[0].reply == done
+    })
   })
 }
 
