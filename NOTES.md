@@ -53,6 +53,7 @@ Hiding:
 - A suggestion can be taken out only while its round is open, and the results say how many were.
 - Librarians see the 50 newest of the declined suggestions.
 - While a round is open, librarians see each suggestion's words, author and skips, how many yes or no answers it has in all, and whether that reaches the minimum. They also see how many have reached it, and the turnout. The list starts with the fewest yes or no answers, and among equals the oldest.
+- When a round ends by the clock, its scores wait until that ending is saved, which takes up to about two seconds. Otherwise a clock that was then set back would reopen a round whose scores had been read.
 - Wherever a screen counts answers towards the minimum, it says that they're yes or no answers.
 - An author sees how many patrons have answered their suggestion, but not how.
 - Suggestions can be made at any time, but are approved only while a round is open.
@@ -65,6 +66,7 @@ Hiding:
 - Tied suggestions share a place, as in 1, 2, 2, 4, and the one with more yes or no answers is listed first.
 - A share is shown to the nearest whole percent, but as 0% or 100% only if nobody disagreed. Ranking uses the exact share.
 - A hidden suggestion's line reads "Hidden by a librarian", and keeps its position, place and figures. Librarians still read its words and reply there, marked as hidden, but the results that they print leave those out. Its author still reads it among their own suggestions, and is told that it's hidden.
+- Hiding covers only the suggestion's line in the results. A round's name and message stay as they were published, and the librarians' Round screen still has the words of one that's carried over, on paper too.
 - Hiding doesn't take a suggestion out of voting. A librarian confirms it first, and is told if the suggestion can still be dealt, now or in the next round.
 - These are shared computers, so a session ends after 15 idle minutes, and signing out erases unsent typing.
 - A screen that's left open hides itself only when the server says that the session has ended, so it stays up during an outage. Even once it's hidden, its text is in the page until that's reloaded.

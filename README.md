@@ -2,7 +2,7 @@
 
 Patrons of a library's public computers suggest improvements, and judge each other's a few at a time. The least answered are dealt first, so a late idea gets the same hearing as an early one.
 
-A librarian starts a round and approves suggestions for it. Each patron who signs in is dealt a hand, and answers yes, no or skip without seeing any scores. When the round ends, the librarian publishes the ranking for anyone to read or print, and can reply to each suggestion in it. Any that had too few answers go into the next round. NOTES.md has the rules, and the questions that the brief left open.
+A librarian starts a round and approves suggestions for it. Each patron who signs in is dealt a hand, and answers yes, no or skip without seeing any scores. Librarians see none either, until the round ends. One then publishes the ranking for anyone to read or print, and can reply to a suggestion in it or hide its words. Any that had too few yes or no answers go into the next round. NOTES.md has the rules, and what the brief leaves open.
 
 ## Starting it
 It needs Stet, and Node 22.15 or later.
@@ -12,7 +12,7 @@ It needs Stet, and Node 22.15 or later.
 Open http://127.0.0.1:8081, sign in as that admin, and start a round. In another browser, create a patron's account, whose emailed code is printed in the terminal. Nobody is dealt their own suggestions, so it takes two patrons to see a vote. Admins make librarians on the People screen, and can demote or disable each other.
 
     stet prove --thorough            # proves the claims
-    stet test --thorough --scripts   # runs the tests, and opens the built server in Chromium
+    stet test --thorough --scripts   # runs the tests, and uses Chromium for printing and the built server
 
 ## What's proved
 **Every change that the server can save** keeps these rules, which are checked again on each one (src/rules.stet):
@@ -26,11 +26,12 @@ Open http://127.0.0.1:8081, sign in as that admin, and start a round. In another
 - Once a round's ending is saved, it stays ended, whatever the server's clock says. Ending it early saves that at once.
 - A round starts only when the last is published, and takes in every suggestion that the last couldn't rank, and none that it ranked.
 - Results are published only after the round has ended, are its standings and turnout at that moment, and never change.
+- Only a librarian hides a suggestion or shows it again, and only one that's in published results.
 
-**Valid requests work.** A patron who asks for cards in an open round gets the hand that they're due. Their answer to a card that they hold in that round is accepted, and saved as they gave it. A round that has ended can be published.
+**Valid requests work.** A patron who asks for cards in an open round gets the hand that they're due. Their answer to a card that they hold in that round is accepted, and saved as they gave it. A round that has ended can be published, and any suggestion in published results can be hidden or shown.
 
 **Ranks come from the answers that patrons gave,** which the claims count one by one (src/answers_given.stet):
-- The standings have each suggestion in the round once. It's ranked exactly when its yes and no answers reach that round's minimum.
+- The standings that are published have each suggestion in the round once. It's ranked exactly when its yes and no answers reach that round's minimum.
 - Its place is one more than the number of ranked suggestions that have a higher share of yes. So equal shares tie, and skips change no share or place.
 - The best are listed first, and among equals the most judged. The turnout counts the answers that were given in the round, and the patrons who gave them.
 - The results that a visitor is sent have those places and counts, in that order. A percent is less than one point from the true share.
@@ -38,29 +39,35 @@ Open http://127.0.0.1:8081, sign in as that admin, and start a round. In another
 
 **Answers stay secret** (src/secrecy.stet):
 - Apart from published results, nothing that a patron or a visitor is sent depends on whether someone else said yes, no or skip. That covers the replies and refusals for hands, dealing, answering, their own suggestions, their name and the results.
+- While a round is open, the librarians' list, its order and the turnout don't depend on whether anyone said yes or no. Nor does the warning before they hide a suggestion that's in it.
 - Not even the librarians' standings, or their order, depend on the score of a suggestion that has no rank.
 - A hand shows only cards that the patron was dealt, and an author's list only their own suggestions.
+
+**Hidden words stay out of the results** (src/results.stet and src/hiding.stet):
+- In any round's results, a patron or a visitor gets no title, details, topic or reply on a hidden suggestion's line. Every other line has its own suggestion's words, and so does every line that a librarian gets.
+- Hiding or showing saves nothing but whether that one suggestion is hidden. The claims above about deals, places and figures hold whatever is hidden.
 
 ### Where the proofs stop
 - They take Stet's store and sign-in on trust, including who is calling and in what role.
 - The rules are about this build's changes. They say nothing of rows that another build saved.
-- The secrecy proofs name each export, so a new one isn't covered until it's added. They leave out signing in, joining and passwords, how long a reply takes, and who has answered what.
+- The secrecy proofs name each export, so a new one isn't covered until it's added. They leave out the librarians' other calls, signing in, joining and passwords, how long a reply takes, and who has answered what.
 - They end at what an export returns, and say nothing of the page, or of a call that panics.
 
-That only a librarian can set someone else's name is checked on every change, and isn't proved. The compiler checks that only one function opens a saved answer. That doesn't stop the state module's other code from working one out by comparing rows, and no proof says that a librarian isn't sent one for a ranked suggestion.
+That only a librarian can set someone else's name is checked on every change, and isn't proved. The compiler checks that only one function opens a saved answer. That doesn't stop the state module's other code from working one out from an index or by comparing rows, which is left to the tests below.
 
 ## What's only tested
-- That no patron or visitor learns an author's name or another's unapproved suggestion. Each is tested by playing a scene twice with only the secret changed, and calling each route that the test can find arguments for (src/access.tests). Answers and scores are tested that way too, and those tests find a new export by themselves.
-- That the other valid requests work, that dealing breaks ties as NOTES.md says, and that a hand shows every card that's left to answer.
-- The figures in the librarians' standings and in an author's list, the review queue, and the results' wording and count of suggestions taken out. Most of this and the line above is tested by comparing random sequences of steps with a plain model (src/routes.tests and src/model.tests).
+- That no call tells anyone else, even a librarian, who said yes and who said no, whether the round is open, ended or published. That's tested by playing a scene twice with only the secret changed, and calling each route that the test can find arguments for (src/access.tests). Those tests find a new export by themselves.
+- In the same way, that no other call gives away a score in an open round, the score of a suggestion that was taken out, or a hidden suggestion's words. Also that no patron or visitor learns an author's name or another's unapproved suggestion.
+- That the other valid requests work, that dealing breaks ties as NOTES.md says whatever is hidden, and that a hand shows every card that's left to answer.
+- The figures and the order in the librarians' list, an author's list, the review queue, the warning that a suggestion can still be dealt, and the results' replies and count of suggestions taken out. Most of this and the line above is tested by comparing random sequences of steps with a plain model (src/routes.tests and src/model.tests).
 - That a round's ending is saved when its closing time comes, or when the server next starts.
 - That each rule refuses a bad change (src/state.tests).
-- Everything on the page, and what happens with stale screens, races, lost replies and crashes. src/screens.tests presses every link as each kind of person.
+- Everything on the page, including what's printed, and what happens with stale screens, races, lost replies and crashes. src/screens.tests presses every link as each kind of person.
 
 ## What it doesn't promise
-- Answers aren't anonymous on the disk, and the server's log says who answered which suggestion. A librarian who watches the standings while a patron answers can tell whether they skipped, and for a ranked suggestion, whether they said yes or no.
+- Answers aren't anonymous on the disk, and the server's log says who answered which suggestion. A librarian who watches the counts while a patron answers can tell whether they skipped. And once a score of 0% or 100% is shown, anyone who knows that a patron judged that suggestion knows what they said.
 - A screen that's left open doesn't hide itself while the server can't be reached.
-- A round's closing time goes by the server's clock. One that's fast ends the round early, and for good. One that's set back in the moment before the ending is saved keeps it open.
+- A round's closing time goes by the server's clock. One that's fast ends the round early, and for good. One that's set back in the moment before the ending is saved keeps it open, so librarians get no scores until it's saved.
 
 ## Finding your way
 - src/state.stet has the tables, src/rows/ their rows, and src/rules.stet how they may change. src/access.stet and src/ballots.stet say who may see what.

@@ -2,6 +2,8 @@
 // published. Nothing calls this code. Each function makes one call in two worlds, where other
 // patrons may have said anything at all, and claims that the reply or the refusal is the same.
 //
+// The last two sections do the same for what librarians mustn't learn.
+//
 // Add a function here for each new export that takes a State and no Staff.
 import calls { Edit, Seen }
 import server/backend { Now, Staff, Tx, User }

@@ -1,4 +1,5 @@
-// How the latest round stands, which only librarians see until it's published.
+// How the latest round stands, which only librarians see until it's published. It has no scores
+// until voting has ended.
 import fields
 import server/backend { Staff }
 import ./account
