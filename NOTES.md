@@ -3,13 +3,14 @@
 ## Open questions
 Each says what the app does today.
 
-- **Who counts as a patron?** Anyone who confirms an email address. Library cards aren't checked, so someone with two addresses can have two accounts, and answer twice. Disabling one doesn't take back its answers.
+- **Can a lost card that turns up go back on its account?** Yes, since only a number that was *another* account's is refused. Its old slip stays ended.
+- **What becomes of a slip for a new card, if that card is put on an account first?** It ends, even if the account has no email. Otherwise a slip that was handed out for joining would open someone's account.
 
 ## Rules that must always hold
 Who may see and do what:
 - A **visitor** can read published results, and nothing else.
 - A **patron** can make suggestions, follow their own, and answer the ones that they're dealt.
-- A **librarian** reviews suggestions, runs rounds, watches how many answers come in, publishes results, and replies to or hides a suggestion in them. They see everyone's email address, and can invite or disable patrons. They don't vote or suggest.
+- A **librarian** reviews suggestions, runs rounds, watches how many answers come in, publishes results, and replies to or hides a suggestion in them. They see everyone's email address and card number, make slips, put cards on patrons' accounts, and can invite or disable patrons. They don't vote or suggest.
 - An **admin** is a librarian who can also give out roles.
 
 Suggestions:
@@ -36,7 +37,7 @@ Ranking and rounds:
 12. A suggestion is ranked only when it has the round's minimum number of yes or no answers.
 13. A higher share of yes answers always ranks higher, and equal shares tie. Skips never affect a share or a rank.
 14. Only a librarian starts, changes or publishes a round, and the next starts only when the last is published. It takes in every suggestion that the last couldn't rank, even that librarian's own.
-15. A round's minimum never changes, and a round that has ended never reopens, even if the server's clock is set back.
+15. A round's minimum and who may vote in it never change, and a round that has ended never reopens, even if the server's clock is set back.
 16. Results are published only after their round has ended. Their ranks and turnout are what the answers add up to, and they never change.
 17. Only a librarian replies for the library, and only to a suggestion whose rank is published.
 
@@ -46,7 +47,27 @@ Hiding:
 19. Results never give a patron or a visitor the title, details, topic or library reply of a hidden suggestion. That goes for every round that lists it, including those published later.
 20. Hiding or showing a suggestion changes no answer, place, figure or deal.
 
+Library cards and slips:
+
+21. A library card only ever belongs to one account, even once it's replaced, so it answers each suggestion once at most.
+22. In a card holders' round, only an account with a library card is dealt anything or answers. That outranks rules 5 and 6.
+23. Only a librarian makes a slip, or puts a card on an account that exists. Only librarians and its holder are sent a card's number.
+24. A slip's code is shown once, and works once, for 7 days, with its own card's number. Every bad code is refused in the same words.
+25. No slip opens an account that has an email or is disabled.
+26. No slip shows anyone an answer that was given before it was used. Those answers still count.
+27. An account with no email is never a librarian or an admin.
+
 ## Other rules that a user would notice
+- A card's number is 4 to 20 of A to Z and 0 to 9. Spaces, hyphens and case are ignored wherever a number or a slip's code is typed, and leading zeros count.
+- A slip for a card with no account lets its holder join, with a name, a password and no email, and signs them in. One for an account with no email sets a new password and ends its sessions, and keeps its name. They then sign in with that password.
+- A slip ends when a newer one is made for its card, or when that card is replaced or put on an account. A password that's refused leaves it usable. So does disabling its account and enabling it again, within the 7 days.
+- After a slip sets a password, the patron's hand says "Answered" in place of each earlier answer.
+- A card goes only on a patron who has joined, even one who is disabled. It can be replaced but not taken off, and stays on a patron who becomes a librarian.
+- A replaced number doesn't sign in or get a slip. Replacing it ends no session.
+- The sign-in form takes a card number or an email. Wrong passwords by either count towards the same limits, and an unknown number is refused as a wrong password is.
+- Each round is for "Library card holders" or "Anyone with an account", and those from before there was a choice are for anyone. Answers that are carried over count, whoever gave them.
+- In a card holders' round, a patron with no card can still suggest. A hand that they hold from an earlier round isn't shown, and waits until they have a card.
+- A suggestion whose topic is "Something else" has no heading.
 - A patron can have five suggestions waiting for review at once.
 - A patron who becomes a librarian can still withdraw a suggestion that isn't approved. Their answers still count, and their hand waits in case they become a patron again.
 - A suggestion that's declined or taken out comes with a reason, which its author reads. The author can reword a declined one and send it again.
