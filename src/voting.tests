@@ -240,3 +240,19 @@ test "what a patron writes reaches the librarian, the voter and the results" wit
     expect voter.texts(css(".counts")) == ["0 yes, 1 no, 0 skipped"]
   })
 }
+
+test "a suggestion about something else has no heading" with test_tabs {
+  play(() => {
+    _ = round_of_anns(["A quiet row"])
+    _ = suggest(signed_in("ann"), "Headphones")
+    for (client, address) in [
+      (joined("bo"), "/vote"),
+      (signed_in("ann"), "/suggestions"),
+      (signed_in("admin"), "/review"),
+    ] {
+      tab = client.open_tab(address)
+      expect tab.count(css("article h3")) > 0
+      expect not tab.texts(css("article")).any(it => it.lower_ascii().contains("something else"))
+    }
+  })
+}

@@ -19,6 +19,7 @@
   display: flex;
   align-items: center;
   gap: 0.5rem;
+  min-height: calc(1lh + 0.6rem + 2px);  /* so that the rule lines up on a card with no heading */
   margin-inline: -1.25rem;
   padding: 0 1.25rem 0.6rem;
   border-bottom: 2px solid var(--card-rule);

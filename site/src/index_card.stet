@@ -6,7 +6,12 @@ import ../../src/rows/suggestion { Wording }
 // `children` goes at the foot of the card.
 pub view IndexCard(wording: Wording, children: view(), ...article) {
   <article class="index-card" aria-label={wording.title} ...>
-    <p class="topic"><TopicIcon topic={wording.topic}/>{wording.topic.label}</p>
+    // As a heading, "Something else" would read like an instruction.
+    if wording.topic is :other {
+      <div class="topic"></div>
+    } else {
+      <p class="topic"><TopicIcon topic={wording.topic}/>{wording.topic.label}</p>
+    }
     <h3>{wording.title}</h3>
     <p class="details">{wording.details}</p>
     children()
@@ -20,6 +25,6 @@ view TopicIcon(topic: Topic) {
     :equipment => <Icon name={icons.monitor}/>
     :printing => <Icon name={icons.printer}/>
     :help => <Icon name={icons.hand_helping}/>
-    :other => <Icon name={icons.lightbulb}/>
+    :other => {}
   }
 }
