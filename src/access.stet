@@ -2,6 +2,7 @@
 // of who the user is goes here, apart from reading answers, which is in ballots.stet.
 import calls
 import server/backend { User }
+import server/members { Member }
 import ./roles
 import ./rows/suggestion { Suggestion }
 import ./state { State }
@@ -10,6 +11,14 @@ import ./state { State }
 pub fn check_is_patron(rank: Int) {
   if roles.is_librarian(rank) {
     fail calls.forbidden("Librarians run the vote, so only patrons suggest and vote.")
+  }
+}
+
+// An invitation can be withdrawn, which would leave the card with an account that's gone.
+pub fn check_may_be_given_card(account: Member?) {
+  member = account else fail calls.not_found("There's no such account.")
+  if member.invited or roles.is_librarian(member.role) {
+    fail calls.forbidden("A card goes only on a patron who has joined.")
   }
 }
 

@@ -2,6 +2,7 @@ import server/access_test { Customer }
 import server/scenarios { anonymous }
 import server/two_worlds
 import ./account { joined, signed_in }
+import ./library_cards { holder, put_card }
 import ./main { play }
 import ./people { invited }
 import ./replies { Reply }
@@ -55,13 +56,14 @@ fn set_up_users(name: Str) -> Customer {
   (librarian, _) = invited("clerk-{name}", :librarian)
   (leaver, leaver_id) = invited("left-{name}", :librarian)
   _ = (approved(admin, patron, "Approved for {name}"), suggest(patron, "Waiting for {name}"))
+  put_card(admin, name, "card-of-{name}")
   _ = (play_hand(patron, :yes), dealt(patron))
   Customer {
     people: [patron],
     staff: [copy admin, copy librarian],  // They may see every user's data.
     staff_only: [
       "/_calls/people/* /_calls/replies/* /_calls/review/* /_calls/rounds/* /_calls/standings/*",
-      "/_calls/hiding/* /_calls/results/publish",
+      "/_calls/hiding/* /_calls/library_cards/* /_calls/results/publish",
     ],
     refused: [
       (signed_out, "/_calls/account/me"),
@@ -232,5 +234,20 @@ test "only librarians can tell what someone's email address is" {
       () => admin.post_call(Server.people.invite("Ann", "ann@example.com", :patron)),
       () => admin.post_call(Server.people.invite("Ann", "amy@example.com", :patron)),
     )
+  })
+}
+
+test "only librarians and its holder can tell what someone's card number is" {
+  set_time_limit(5m)
+  two_worlds.run(play, worlds => {
+    (_, lee, bo) = (round_of_anns(["A"]), signed_in("admin"), joined("bo"))
+    ann = holder(lee, "ann")
+    _ = worlds.secretly_either(
+      owner: signed_in("ann"),
+      outsiders: [copy bo, anonymous()],
+      () => lee.post_call(Server.library_cards.put_on(ann, "5555")),
+      () => lee.post_call(Server.library_cards.put_on(ann, "6666")),
+    )
+    _ = dealt(bo)
   })
 }

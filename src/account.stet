@@ -10,10 +10,10 @@ pub type UserName = state.UserName
 
 pub fn name_of(db: State, user_id: Str) -> Text { db.names.get(user_id) else "" }
 
-pub data Me { name: Text, role: Role }
+pub data Me { name: Text, role: Role, card_number: Text? }
 
 export query me(user: User, db: State) -> Me {
-  Me { name: name_of(db, user.id), role: roles.with_rank(user.role) }
+  Me { name: name_of(db, user.id), role: roles.with_rank(user.role), card_number: db.library_cards.get(user.id) }
 }
 
 // For the page's frame, which a visitor sees too.

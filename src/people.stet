@@ -31,6 +31,7 @@ pub data Person {
   key id: Text,
   name: Text,
   email: Text,
+  card_number: Text?,
   role: Role,
   is_invited: Bool,
   is_disabled: Bool,
@@ -44,6 +45,7 @@ export query list(staff: Staff) -> List<Person> {
     id: member.id,
     name: account.name_of(database.state(), member.id),
     email: member.name,
+    card_number: database.state().library_cards.get(member.id),
     role: roles.with_rank(member.role),
     is_invited: member.invited,
     is_disabled: member.disabled,

@@ -5,6 +5,7 @@ import server/jobs
 import ./account
 import ./account_mail
 import ./hiding
+import ./library_cards
 import ./people
 import ./replies
 import ./reset
@@ -26,6 +27,7 @@ pub fn config() -> http.Config {
 pub fn add(edit router: backend.Router) {
   account.add_routes(edit router)
   hiding.add_routes(edit router)
+  library_cards.add_routes(edit router)
   people.add_routes(edit router)
   replies.add_routes(edit router)
   reset.add_routes(edit router)

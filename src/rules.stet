@@ -13,7 +13,19 @@ pub State is saved_state.Stored {
 
   fn rules(before: State, after: State, edit tx: saved_state.Tx) {
     // A new table won't compile until it's listed here.
-    State { names, suggestions: _, rounds, cards, ballots, publications, replies, hidden } = after
+    State {
+      names,
+      suggestions: _,
+      rounds,
+      cards,
+      ballots,
+      publications,
+      replies,
+      hidden,
+      library_cards: _,
+      card_owners: _,
+    } = after
+
     is_librarian = roles.is_librarian(tx.role)
 
     only_own_name = names.all_changes(before.names, (member_id, _, _) => member_id == tx.user_id)
@@ -140,5 +152,17 @@ pub State is saved_state.Stored {
       hidden.all_changes(before.hidden, (id, _, _) => is_librarian and before.is_in_results(id)),
     )
     proved require kept_hiding
+
+    kept_card_owners = tx.keeps_rule(
+      "a library card only ever belongs to one account",
+      cards_keep_their_owners(before, after),
+    )
+    proved require kept_card_owners
+
+    kept_card_giving = tx.keeps_rule(
+      "only a librarian puts a card on an account",
+      only_librarians_give_cards(before, after, is_librarian),
+    )
+    proved require kept_card_giving
   }
 }

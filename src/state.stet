@@ -2,6 +2,7 @@
 // Rows are held in memory, and each change is synced to a log on disk before the reply is sent.
 part answers_given
 part ballots
+part card_rules
 part round_rules
 part rules
 part suggestion_rules
@@ -12,6 +13,7 @@ import server/members
 import server/private_rows { Private }
 import server/saved_state
 import server/store
+import /share/card_numbers { CardNumber }
 import ./ranking { Rank, Score, Standing, Tally }
 import ./roles { Role }
 import ./rows/card { Answer, Ballot, BallotIndexes, Card, CardIndexes, CardKey }
@@ -47,6 +49,12 @@ pub type State {
 
   // The ids of the suggestions whose words a librarian has hidden in the results.
   pub hidden: store.Table<Text, ()> = store.Table(),
+
+  // The number of the library card that each account has now, by user id.
+  pub library_cards: store.Table<Text, CardNumber> = store.Table(),
+
+  // A user id for each number that has ever been on an account, including those that were replaced.
+  pub card_owners: store.Table<Text, Text> = store.Table(),
 }
 
 pub State is store.Tables

@@ -346,3 +346,37 @@ test "only a librarian hides or shows a suggestion, and only one that's in publi
   expect is_allowed("lee", closing_time, hidden, db => db.hidden.remove(id))
   expect not is_allowed("ann", closing_time, hidden, db => db.hidden.remove(id))
 }
+
+fn give_card(edit db: State, id: Str, number: CardNumber) {
+  db.card_owners.put(number, id)
+  db.library_cards.put(id, number)
+}
+
+// Bo's card is 7777, and was 1111.
+fn round_with_bos_card() -> State {
+  var db = open_round()
+  give_card(edit db, "bo", "1111")
+  give_card(edit db, "bo", "7777")
+  db
+}
+
+test "a library card only ever belongs to one account" {
+  before = round_with_bos_card()
+  number: CardNumber = each("1111", "7777")
+  expect is_allowed("lee", before: before, db => give_card(edit db, "bo", number))
+  expect not is_allowed("lee", before: before, db => give_card(edit db, "di", number))
+  expect not is_allowed("lee", before: before, db => db.library_cards.put("di", number))
+  expect not is_allowed("lee", before: before, db => db.library_cards.put("di", "2222"))
+  expect not is_allowed("lee", before: before, db => db.card_owners.remove(number))
+}
+
+test "only a librarian puts a card on an account" {
+  expect is_allowed("lee", db => give_card(edit db, "bo", "1111"))
+  expect not is_allowed(each("bo", "di", ""), db => give_card(edit db, "bo", "1111"))
+  expect not is_allowed("bo", db => db.card_owners.put("1111", "bo"))
+  expect not is_allowed(
+    "bo",
+    before: round_with_bos_card(),
+    db => db.library_cards.put("bo", "1111"),
+  )
+}

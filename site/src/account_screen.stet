@@ -7,7 +7,11 @@ view AccountScreen() at "/account" in Layout {
   var is_changed = false
 
   <title>"Your account"</title>
-  <hgroup><h1>"Your account"</h1><p>"You're signed in as {@me.name}."</p></hgroup>
+  <hgroup>
+    <h1>"Your account"</h1>
+    <p>"You're signed in as {@me.name}."</p>
+    if @me.card_number is some(number) { <p>"Your library card is {number}."</p> }
+  </hgroup>
   <form
     class="card small-form"
     on.submit={

@@ -1,13 +1,15 @@
 // The librarians' list of accounts. For anyone else the query is refused, and they get the error
 // page.
 import icons { Icon }
-import extra/data_table
+import extra/data_table { Query }
 import widgets/dialog
 import widgets/menus
 import widgets/toasts
+import ../../share/card_numbers
 import ../../src/account
 import ../../src/people { Person }
 import ../../src/roles { Role }
+import ./card_dialog { CardDialog }
 import ./layout { Field, Layout }
 
 view PeopleScreen() at "/people" in Layout {
@@ -17,11 +19,22 @@ view PeopleScreen() at "/people" in Layout {
   live columns = [
     data_table.column("name", "Name"),
     data_table.column("email", "Email"),
+    data_table.column("card_number", "Library card"),
     data_table.column("role", "Role"),
     data_table.actions_column("Change"),
   ]
-  live table = data_table.table(@everyone, person => person.id, @columns, default_sort: "-role")
+  var search = ""
+  var query = Query {}
+  live table = data_table.table(
+    @everyone,
+    person => person.id,
+    @columns,
+    query: Query { ..@query, search: as_listed(@search, @everyone) },
+    default_sort: "-role",
+    on.query: { @query = value },
+  )
   var is_inviting = false
+  var card_for: Text? = none
 
   <title>"People"</title>
   <header>
@@ -31,12 +44,22 @@ view PeopleScreen() at "/people" in Layout {
     <button class="primary" on.click={@is_inviting = true}>"Invite someone"</button>
   </header>
   <div class="card stack">
-    <data_table.Search table={@table}/>
+    <input
+      type="search"
+      aria-label="Search"
+      placeholder="Name, email or card number"
+      data-never-store=""
+      value={@search}
+      on.input={
+        @search = value
+        @query.page = 1
+      }
+    />
     <data_table.Table table={@table} label="People">
       view cell(person, field) {
         match field {
           "role" => <RoleCell person={person}/>
-          "actions" => if person.may_change { <PersonMenu person={person} is_admin={@is_admin}/> }
+          "actions" => if person.may_change { <PersonMenu person={person} is_admin={@is_admin} on.card={@card_for = person.id}/> }
           else => "{@table.cell_text(person, field)}"
         }
       }
@@ -46,6 +69,15 @@ view PeopleScreen() at "/people" in Layout {
   if @is_inviting {
     <InviteDialog is_admin={@is_admin} on.close={@is_inviting = false}/>
   }
+  if @everyone.first_where(person => person.id == @card_for) is some(person) {
+    <CardDialog person={person} key={person.id} on.close={@card_for = none}/>
+  }
+}
+
+// A card may be typed or scanned with spaces and hyphens, which its listed number doesn't have.
+fn as_listed(search: Str, everyone: [Person]) -> Text {
+  number = card_numbers.parse(search) else return search
+  if everyone.any(person => person.card_number?.contains(number) == true) { number } else { search }
 }
 
 table label(role: Role) -> Str {
@@ -62,9 +94,14 @@ view RoleCell(person: Person) {
   </div>
 }
 
-view PersonMenu(person: Person, is_admin: Bool) {
+view PersonMenu(person: Person, is_admin: Bool, on.card) {
   <menus.Menu class="icon ghost" aria-label="Change {person.email}">
     view label() { <Icon name={icons.ellipsis}/> }
+    if person.role is :patron and not person.is_invited {
+      <menus.MenuItem on.click={on.card()}>
+        if person.card_number is none { "Add a library card" } else { "Replace their card" }
+      </menus.MenuItem>
+    }
     for role in Role.all.filter(it => is_admin and it != person.role) key role {
       <menus.MenuItem on.click={await Server.people.set_role(person.id, role)}>
         "Make {role.name}"

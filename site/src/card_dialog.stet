@@ -1,0 +1,37 @@
+// Puts a library card on a patron's account, or replaces the one that they've lost.
+import calls
+import widgets/dialog
+import widgets/toasts
+import ../../src/library_cards { Holder }
+import ../../src/people { Person }
+import ./layout { Field }
+
+pub view CardDialog(person: Person, on.close) {
+  live decision = calls.deciding_on(Holder { id: person.id, card_number: person.card_number })
+
+  <dialog.Dialog aria-label="Library card" on.close={on.close()}>
+    <form
+      data-never-store=""
+      on.submit={
+        await Server.library_cards.put_on(@decision.seen, form)
+        toasts.show("The card is on their account.", kind: :success)
+        on.close()
+      }
+    >
+      if person.card_number is some(number) {
+        <h2>"Replace {person.name}'s card"</h2>
+        <p>
+          "{number} will no longer sign in, and can never be anyone else's. They keep their password, suggestions and answers."
+        </p>
+      } else {
+        <h2>"Put a card on {person.name}'s account"</h2>
+        <p>"Check that it's theirs, since a card can never move to another account."</p>
+      }
+      <Field label="Card number" name="number" required autocomplete="off" autofocus/>
+      <footer>
+        <button type="button" on.click={on.close()}>"Cancel"</button>
+        <button class="primary">"Save"</button>
+      </footer>
+    </form>
+  </dialog.Dialog>
+}
