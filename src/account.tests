@@ -1,8 +1,10 @@
 // Scenes get their users from `joined`, `signed_in` and `join_by_form`, and from people.tests.
+import tasks
 import test_tabs { BrowserTab, css, open_tab, wait }
 import server/scenarios {
   Checkpoint, Reply, TestClient, anonymous, as_user, becomes_true, checkpoint, last_as_reply,
 }
+import ./library_cards { put_card }
 import ./main { play }
 import ./people { invited }
 
@@ -30,8 +32,18 @@ pub fn mailed_code(name: Str, since: Checkpoint) -> Text {
 
 // The settings in `play` add an admin, who is `signed_in("admin")`.
 pub fn signed_in(name: Str) -> TestClient {
-  signing_in = Server.account.sign_in("{name}@example.com", "a-password")
-  as_user(name).with_login(anonymous().post_call(signing_in))
+  as_user(name).with_login(post_sign_in("{name}@example.com"))
+}
+
+pub fn post_sign_in(email_or_card: Str, password: Str = "a-password") -> Reply {
+  anonymous().post_call(Server.account.sign_in(email_or_card, password))
+}
+
+// The name of whoever that signs in, if anyone.
+pub fn who_signs_in(email_or_card: Str, password: Str = "a-password") -> Text? {
+  reply = post_sign_in(email_or_card, password)
+  if reply.status() != 200 { return none }
+  as_user("someone").with_login(reply).send(Server.account.me()).name
 }
 
 pub fn join_by_form(tab: BrowserTab, name: Str) {
@@ -51,7 +63,7 @@ pub fn join_by_form(tab: BrowserTab, name: Str) {
 }
 
 pub fn sign_in_by_form(tab: BrowserTab, name: Str, password: Str) {
-  tab.type("Email", "{name}@example.com")
+  tab.type("Email or card number", "{name}@example.com")
   tab.type("Password", password)
   tab.click("Sign in")
 }
@@ -91,5 +103,84 @@ test "nobody joins without the code that was mailed to their address" with scena
     refusal = if anyone_may_join { "That code is wrong" } else { "You need an invitation" }
     expect post_join("bo", code).contains(refusal)
     expect anonymous().send(Server.account.sign_in("bo@example.com", "a-password")) fails _
+  })
+}
+
+test "an address signs in as it's typed, even if the form that joined sent its domain in ASCII"
+    with scenarios {
+  play(() => {
+    (since, email) = (checkpoint(), "ann@xn--mller-kva.de")
+    anonymous().send(Server.account.join("ann", email, "a-password", none))
+    expect becomes_true(20s, () => not since.outgoing_calls("MAIL").is_empty())
+    code = copy last_as_reply(since.outgoing_calls("MAIL")).body.lines()[0]
+    anonymous().send(Server.account.join("ann", email, "a-password", code))
+    for typed in [email, "ann@müller.de", " Ann@Müller.de "] { expect who_signs_in(typed) == "ann" }
+  })
+}
+
+// ## By library card
+
+test "the sign-in form takes a card or an email, with the same password" with scenarios, test_tabs {
+  play(() => {
+    (_, tab) = (joined("cy"), open_tab("/"))
+    put_card(signed_in("admin"), "cy", "AB5555")
+    tab.type("Email or card number", each("ab-55 55", "cy@example.com"))
+    tab.type("Password", "a-password")
+    tab.click("Sign in")
+    expect tab.is_visible("Your account, cy")
+  })
+}
+
+test "an unknown or replaced number is refused just as a wrong password is" with scenarios {
+  play(() => {
+    (_, lee) = (joined("cy"), signed_in("admin"))
+    for number in ["5555", "7777"] { put_card(lee, "cy", number) }
+    wrong = post_sign_in("cy@example.com", "a-wrong-one")
+    for reply in [post_sign_in("7777", "a-wrong-one"), post_sign_in("5555"), post_sign_in("9999")] {
+      expect (reply.status(), reply.body) == (wrong.status(), wrong.body)
+    }
+
+    expect who_signs_in("7777") == "cy"
+  })
+}
+
+// Makes twelve wrong guesses, by these in turn, and returns how many seconds they took.
+fn time_to_guess(spellings: [Str]) -> Int {
+  wait(10m)
+  began = Clock.now()
+  for i in 0..12 {
+    _ = post_sign_in(spellings[i % spellings.size], "guess-number-{i}")
+  }
+
+  (Clock.now() - began).ms() / 1_000
+}
+
+test "guesses by card are slowed as those by email are, however the number is typed"
+    with test_tabs, scenarios {
+  play(() => {
+    _ = joined("cy")
+    put_card(signed_in("admin"), "cy", "5555")
+    by_email = time_to_guess(["cy@example.com"])
+    expect by_email >= 10
+    expect time_to_guess(["5555", "55-55", "5 555", "cy@example.com"]) == by_email
+    expect time_to_guess(["9999", "99-99", "9 999"]) == by_email
+  })
+}
+
+test "a card that's replaced while its sign-in is waiting doesn't sign in"
+    with test_tabs, scenarios {
+  play(() => {
+    (_, lee) = (joined("cy"), signed_in("admin"))
+    put_card(lee, "cy", "5555")
+    for _ in 0..5 { _ = post_sign_in("5555", "a-wrong-one") }
+    (reply, _) = tasks.all(
+      () => post_sign_in("5555"),
+      () => {
+        wait(500ms)
+        put_card(lee, "cy", "7777")
+      },
+    )
+
+    expect reply.status() == 400 and reply.contains("Those details don't match an account.")
   })
 }

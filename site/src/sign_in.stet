@@ -14,8 +14,15 @@ pub view SignInForm() {
     if @is_joining {
       <JoinForm/>
     } else {
-      <form on.submit={await Server.account.sign_in(form)}>
-        <Field label="Email" name="email" type="email" required autocomplete="username"/>
+      <form data-never-store="" on.submit={await Server.account.sign_in(form)}>
+        <Field
+          label="Email or card number"
+          name="email_or_card"
+          required
+          autocomplete="username"
+          autocapitalize="none"
+          spellcheck="false"
+        />
         <Field
           label="Password"
           name="password"
