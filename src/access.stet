@@ -14,6 +14,19 @@ pub fn check_is_patron(rank: Int) {
   }
 }
 
+pub fn needs_library_card(db: State, patron_id: Str, number: Int) -> Bool {
+  claim result
+    == (db.rounds.row(number)?.voters == :card_holders and db.library_cards.row(patron_id) is none)
+
+  db.rounds.get(number)?.voters == :card_holders and not db.library_cards.has(patron_id)
+}
+
+pub fn check_may_vote_in(db: State, patron_id: Str, number: Int) {
+  if needs_library_card(db, patron_id, number) {
+    fail calls.forbidden("This round is for library card holders. Take your card to the desk.")
+  }
+}
+
 // An invitation can be withdrawn, which would leave the card with an account that's gone.
 pub fn check_may_be_given_card(account: Member?) {
   member = account else fail calls.not_found("There's no such account.")
@@ -65,6 +78,7 @@ pub fn round_to_answer_in(db: State, patron_id: Str, id: Str, now: Moment) -> In
     fail calls.invalid("Voting has ended for this round, so that answer wasn't counted.")
   }
 
+  check_may_vote_in(db, patron_id, number)
   number
 }
 

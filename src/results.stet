@@ -1,6 +1,7 @@
 // Publishing a round's results, and reading them. Anyone can read them, and they name nobody.
 import calls
 import server/backend { Staff, Tx, User }
+import /share/voters { Voters }
 import ./access
 import ./ranking { Standing }
 import ./replies { Reply }
@@ -29,6 +30,7 @@ pub data RoundResults {
   number: Int,
   title: Text,
   minimum: Int,
+  voters: Voters,
   published_at: Moment,
   message: Text,
   turnout: Turnout,
@@ -64,6 +66,7 @@ export query of_round(user: User?, db: State, wanted: Int?) -> RoundResults? by 
     number,
     title: round.schedule.title,
     minimum: round.minimum,
+    voters: round.voters,
     published_at: published.published_at,
     message: published.message,
     turnout: published.turnout,

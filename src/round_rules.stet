@@ -27,8 +27,8 @@ fn rounds_go_in_order(before: State, after: State, now: Moment) -> Bool {
   after.rounds.all_changes(before.rounds, (number, old_row, new_row) => {
     round = new_row else return false
     previous = old_row else return number == before.latest_round() + 1 and before.may_start_round()
-    (before.is_open(number, now) and round.minimum == previous.minimum)
-      or only_saves_ending(old_row, new_row, now)
+    keeps_terms = round.minimum == previous.minimum and round.voters == previous.voters
+    (before.is_open(number, now) and keeps_terms) or only_saves_ending(old_row, new_row, now)
   })
 }
 

@@ -1,18 +1,26 @@
 // Starting and ending rounds.
 import calls { Edit }
 import server/backend { Now, Staff, Tx }
+import /share/voters { Voters }
 import ./rows/round { HandSize, Minimum, Round, Schedule, Stage }
 import ./state { State }
 
 const longest_round = 366 * 24h
 
 // What anyone who is signed in may know of a round.
-pub data RoundInfo { number: Int, schedule: Schedule, minimum: Int, hand_size: Int, stage: Stage }
+pub data RoundInfo {
+  number: Int,
+  schedule: Schedule,
+  minimum: Int,
+  hand_size: Int,
+  voters: Voters,
+  stage: Stage,
+}
 
 pub fn latest_info(db: State, now: Moment) -> RoundInfo? {
   number = db.latest_round()
-  Round { schedule, minimum, hand_size, .. } = try db.rounds.get(number)
-  RoundInfo { number, schedule, minimum, hand_size, stage: db.stage(number, now) }
+  Round { schedule, minimum, hand_size, voters, .. } = try db.rounds.get(number)
+  RoundInfo { number, schedule, minimum, hand_size, voters, stage: db.stage(number, now) }
 }
 
 export query latest(_: Staff, db: State, now: Now) -> RoundInfo? { latest_info(db, now) }
@@ -24,6 +32,7 @@ export mutation start(
   schedule: Schedule,
   minimum: Minimum,
   hand_size: HandSize,
+  voters: Voters,
 ) {
   if not db.may_start_round() {
     fail calls.invalid("A round is already under way. Publish its results before starting another.")
@@ -31,7 +40,7 @@ export mutation start(
 
   check_closing_time(schedule.closes_at, tx.now)
   last = db.latest_round()
-  db.rounds.insert(last + 1, Round { schedule, minimum, hand_size })
+  db.rounds.insert(last + 1, Round { schedule, minimum, hand_size, voters })
   if db.publications.has(last) { carry_over(edit db, last, tx.now) }
 }
 

@@ -18,9 +18,10 @@ pub fn start_round(
   hand_size: HandSize = 3,
   closes: Str = "2027-03-15T18:00",
   title: Str = "Spring ideas",
+  voters: Voters = :anyone,
 ) {
   schedule = Schedule { title, closes_at: at(closes) }
-  librarian.send(Server.rounds.start(schedule, minimum, hand_size))
+  librarian.send(Server.rounds.start(schedule, minimum, hand_size, voters))
 }
 
 fn latest_round(librarian: TestClient) -> RoundInfo {
@@ -136,6 +137,7 @@ test "a librarian starts a round by their own clock, moves its end, and ends it 
     tab.click("Start the round")
     round = latest_round(lee)
     expect (round.minimum, round.hand_size) == (7, 4)
+    expect round.voters is :card_holders and tab.is_visible("Who may vote: Library card holders")
     expect round.schedule.closes_at == at("2027-03-15T23:00")
     expect tab.is_visible("Voting is open until Mar 15, 2027, 6:00 PM")
 
@@ -150,6 +152,21 @@ test "a librarian starts a round by their own clock, moves its end, and ends it 
     tab.click("End voting early")
     tab.click("End voting")
     expect tab.is_visible("Voting ended on Mar 1, 2027, 3:00 AM")
+  })
+}
+
+test "a round can be for anyone, which its screen and its results say" with test_tabs {
+  play(() => {
+    tab = signed_in("admin").open_tab("/round")
+    tab.type("Name", "Spring ideas")
+    tab.type("Who may vote", "anyone")
+    tab.click("Start the round")
+    expect tab.is_visible("Who may vote: Anyone with an account")
+    tab.click("End voting early")
+    tab.click("End voting")
+    tab.click(css("button", text: "Publish the results"))
+    tab.visit("/results")
+    expect tab.is_visible("This round was for anyone with an account.")
   })
 }
 

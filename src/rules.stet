@@ -84,7 +84,7 @@ pub State is saved_state.Stored {
     proved require kept_librarians_rounds
 
     kept_rounds_in_order = tx.keeps_rule(
-      "rounds come one at a time, keep their minimum, and never reopen",
+      "rounds come one at a time, keep their minimum and who may vote, and never reopen",
       rounds_go_in_order(before, after, tx.now),
     )
     proved require kept_rounds_in_order
@@ -118,6 +118,13 @@ pub State is saved_state.Stored {
       answers_only_dealt(before, after, tx.user_id, is_librarian, tx.now),
     )
     proved require kept_answering
+
+    kept_voters = tx.keeps_rule(
+      "in a card holders' round, only an account with a library card is dealt anything or answers",
+      cards.all_changes(before.cards, (key, _, _) => has_card_if_needed(before, key))
+        and ballots.all_changes(before.ballots, (key, _, _) => has_card_if_needed(before, key)),
+    )
+    proved require kept_voters
 
     kept_ballots_round = tx.keeps_rule(
       "an answer is saved with the round that it was given in",

@@ -146,7 +146,8 @@ test "only a librarian runs a round" {
   expect not is_allowed("ann", db => db.rounds.put(1, extended))
 }
 
-test "rounds come one at a time, keep their minimum, and never reopen" {
+test "rounds come one at a time, keep their minimum and who may vote, and never reopen" {
+  expect not is_allowed("lee", db => db.rounds.put(1, Round { ..spring(), voters: :card_holders }))
   expect not is_allowed("lee", db => db.rounds.put(2, spring()))
   expect not is_allowed("lee", db => db.rounds.put(1, spring(minimum: 2)))
   expect not is_allowed("lee", db => db.rounds.remove(1))
@@ -379,4 +380,15 @@ test "only a librarian puts a card on an account" {
     before: round_with_bos_card(),
     db => db.library_cards.put("bo", "1111"),
   )
+}
+
+test "in a card holders' round, only an account with a library card is dealt anything or answers" {
+  var before = round_with_bos_card()
+  before.rounds.put(1, Round { ..spring(), voters: :card_holders })
+  expect is_allowed("bo", before: before, db => deal_both(edit db, "bo"))
+  expect not is_allowed("di", before: before, db => deal_both(edit db, "di"))
+  expect not is_allowed("cy", before: before, db => answer(edit db, "cy", "approved", :no))
+
+  give_card(edit before, "cy", "5555")
+  expect is_allowed("cy", before: before, db => answer(edit db, "cy", "approved", :no))
 }

@@ -15,7 +15,13 @@ pub data HandCard { key id: Text, wording: Wording, answer: Answer? }
 
 // `cards` is the latest hand, answered or not. `answered` and `unseen` count all of the round's
 // suggestions that this patron has answered, and has yet to be dealt.
-pub data Hand { round: RoundInfo?, cards: List<HandCard> = [], answered: Int = 0, unseen: Int = 0 }
+pub data Hand {
+  round: RoundInfo?,
+  cards: List<HandCard> = [],
+  answered: Int = 0,
+  unseen: Int = 0,
+  needs_library_card: Bool = false,
+}
 
 export query hand(user: User, db: State, now: Now) -> Hand {
   claim if succeeds {
@@ -26,9 +32,16 @@ export query hand(user: User, db: State, now: Now) -> Hand {
     }
   }
 
+  claim if succeeds and access.needs_library_card(db, user.id, db.latest_round()) {
+    result.cards.is_empty()
+  }
+
   access.check_is_patron(user.role)
   (number, round) = (db.latest_round(), rounds.latest_info(db, now))
   if not db.is_open(number, now) { return Hand { round } }
+  if access.needs_library_card(db, user.id, number) {
+    return Hand { round, needs_library_card: true }
+  }
 
   cards = latest_hand(db, user.id, number).map(id => HandCard {
     id,
@@ -48,7 +61,10 @@ export query hand(user: User, db: State, now: Now) -> Hand {
 // to fish for a friend's suggestion.
 export mutation deal(edit db: State, edit tx: Tx) {
   spec latest = (old db).latest_round()
-  claim succeeds == (not roles.is_librarian(tx.role) and (old db).is_open(latest, tx.now))
+  claim succeeds
+    == (not roles.is_librarian(tx.role)
+      and (old db).is_open(latest, tx.now)
+      and not access.needs_library_card(old db, tx.user_id, latest))
   claim if succeeds {
     db.cards.size() == (old db).cards.size() + cards_due(old db, tx.user_id, latest)
   }
@@ -57,6 +73,7 @@ export mutation deal(edit db: State, edit tx: Tx) {
   number = db.latest_round()
   round = db.rounds.get(number) else fail calls.invalid("Voting hasn't started yet.")
   if not db.is_open(number, tx.now) { fail calls.invalid("Voting has ended for this round.") }
+  access.check_may_vote_in(db, tx.user_id, number)
   if db.suggestions_in(number).any(id => is_held(db, tx.user_id, id)) { return }
 
   next_hand = hands_dealt(db, tx.user_id) + 1
@@ -138,6 +155,7 @@ spec fn may_answer(db: State, tx: Tx, id: Str) -> Bool {
     and db.answer_given(tx.user_id, id) is none
     and db.round_of(id) is some(number)
     and db.is_open(number, tx.now)
+    and not access.needs_library_card(db, tx.user_id, number)
 }
 
 // Oldest first.

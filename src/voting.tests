@@ -1,7 +1,8 @@
 import tasks
 import test_tabs { css, open_tab }
 import server/scenarios { TestClient, becomes_true, kill, start, wait }
-import ./account { joined, sign_in_by_form, signed_in }
+import ./account { joined, sign_in_by_form, signed_in, who_signs_in }
+import ./library_cards { another_accounts, put_card }
 import ./main { play }
 import ./results { end_and_publish }
 import ./review { approved }
@@ -254,5 +255,49 @@ test "a suggestion about something else has no heading" with test_tabs {
       expect tab.count(css("article h3")) > 0
       expect not tab.texts(css("article")).any(it => it.lower_ascii().contains("something else"))
     }
+  })
+}
+
+// ## Card holders' rounds
+
+test "a patron with no card is sent to the desk, and votes as soon as it's on their account"
+    with test_tabs {
+  play(() => {
+    (lee, ann, cy, _) = (signed_in("admin"), joined("ann"), joined("cy"), joined("di"))
+    start_round(lee, hand_size: 3, voters: :card_holders)
+    for title in ["A", "B"] { _ = approved(lee, ann, title) }
+    expect dealt(cy) fails e and e.kind is :forbidden
+    tab = cy.open_tab("/vote")
+    expect tab.is_visible("Take your library card to the desk") and tab.count(css("article")) == 0
+    _ = suggest(cy, "Cy's own")
+
+    put_card(lee, "cy", "5555")
+    expect becomes_true(5s, () => tab.texts(css("h3")) == ["A", "B"])
+    expect who_signs_in("5555") == "cy" and who_signs_in("cy@example.com") == "cy"
+    expect put_card(lee, "di", "5555") fails e and e.message == another_accounts
+  })
+}
+
+test "a hand from a round for anyone needs a card in the next, but its answers still count"
+    with test_tabs {
+  play(() => {
+    (ids, lee, di, bo) = (round_of_anns(["A", "B"]), signed_in("admin"), joined("di"), joined("bo"))
+    put_card(lee, "bo", "1234")
+    expect dealt(di) == ["A", "B"]
+    say(di, "A", :yes)
+    end_and_publish(lee)
+    start_round(lee, minimum: 2, hand_size: 2, voters: :card_holders)
+
+    expect di.send(Server.voting.answer(ids[1], :yes)) fails e and e.kind is :forbidden
+    expect di.send(Server.voting.hand()).cards.is_empty()
+    expect dealt(bo) == ["B", "A"]
+    say(bo, "A", :no)
+    end_and_publish(lee, 2)
+
+    board = open_tab("/results")
+    expect board.texts(css("h3, .place, .share, .counts"))
+      == ["1", "A", "50%", "1 yes, 1 no, 0 skipped"]
+    expect board.has_text(css("hgroup", showing: "the results"), "1 patron gave 1 answer.")
+    expect board.is_visible("This round was for library card holders.")
   })
 }

@@ -71,6 +71,11 @@ fn answers_only_dealt(
   })
 }
 
+fn has_card_if_needed(db: State, key: CardKey) -> Bool {
+  number = db.round_of(key.1) else return false
+  db.rounds.get(number)?.voters == :anyone or db.library_cards.has(key.0)
+}
+
 // A round's turnout is counted from this. It tries each answer, since rules can't open a ballot.
 fn ballots_name_their_round(before: State, after: State) -> Bool {
   after.ballots.all_changes(before.ballots, (key, _, new_row) => {

@@ -19,6 +19,7 @@ view ResultsScreen(round: Int? = none) at "/results" in Layout {
       <hgroup>
         <h1>"{results.title}: the results"</h1>
         <p>{summary(results)}</p>
+        <p>"This round was for {results.voters.label.lower_ascii()}."</p>
       </hgroup>
       <button class="outlined wide-only screen-only" on.click={Window.print()}>
         <Icon name={icons.printer}/>"Print"

@@ -2,6 +2,7 @@
 import editing { Draft }
 import locale
 import widgets/dialog
+import ../../share/voters { Voters }
 import ../../src/results
 import ../../src/rounds { RoundInfo }
 import ./layout { Field }
@@ -31,6 +32,15 @@ pub view StartRoundForm(carried_over: Int) {
         "How many each patron is dealt at a time. They can always ask for more."
       </NumberField>
     </div>
+    <label>
+      "Who may vote"
+      <select name="voters" aria-label="Who may vote" value="card_holders">
+        for voters in Voters.all { <option value={voters.name}>{voters.label}</option> }
+      </select>
+      <small>
+        "One person can have several accounts, but a card is only ever on one. This can't be changed once the round starts."
+      </small>
+    </label>
     if carried_over > 0 {
       <p>
         "It will begin with {carried_over.with_noun("suggestion", "suggestions")} that the last round couldn't rank."

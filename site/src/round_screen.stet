@@ -55,6 +55,7 @@ view RoundHeader(round: RoundInfo) {
       } else {
         <p class="status warning">"Voting ended on {@closing_time}"</p>
       }
+      <p>"Who may vote: {round.voters.label}"</p>
     </hgroup>
     if round.stage is :open {
       <button class="outlined" on.click={@is_changing = true}>"Change name or date"</button>

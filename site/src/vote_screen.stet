@@ -14,7 +14,7 @@ view VoteScreen() at "/vote" in Layout {
 
   <title>"Vote"</title>
   if @hand.round is some(round) and round.stage is :open {
-    <OpenRound round={round} hand={@hand}/>
+    if @hand.needs_library_card { <CardNeeded round={round}/> } else { <OpenRound round={round} hand={@hand}/> }
   } else {
     <BetweenRounds last={@hand.round}/>
   }
@@ -35,6 +35,17 @@ view BetweenRounds(last: RoundInfo?) {
       }
     }
     <p><a href="/suggestions">"Make a suggestion"</a>" now, and it can be in the next round."</p>
+  </div>
+}
+
+view CardNeeded(round: RoundInfo) {
+  <div class="empty">
+    <Icon name={icons.id_card}/>
+    <h1>"Take your library card to the desk"</h1>
+    <p>
+      "{round.schedule.title} is for library card holders. You can vote as soon as a librarian has put your card on your account."
+    </p>
+    <p>"You can "<a href="/suggestions">"make a suggestion"</a>" without one."</p>
   </div>
 }
 
