@@ -35,6 +35,15 @@ pub fn check_may_be_given_card(account: Member?) {
   }
 }
 
+pub fn check_may_have_slip(db: State, number: Str) {
+  if not db.card_owners.has(number) { return }
+  if db.holder_of(number) is none {
+    fail calls.invalid("That card has been replaced, so its number can't be used.", field: "number")
+  }
+
+  fail calls.invalid("That card is already on an account.", field: "number")
+}
+
 // With their ids, newest first.
 pub fn own_suggestions(db: State, user: User) -> List<(Text, Suggestion)> {
   db.suggestions.all_with_key(it => it.author, user.id).reversed().to_list()

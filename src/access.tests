@@ -12,6 +12,7 @@ import ./rounds { start_round }
 import ./rows/card { Answer }
 import ./rows/round { Stage }
 import ./rows/suggestion { Wording }
+import ./slips { joined_by_slip }
 import ./standings { hold_a_short_vote }
 import ./suggestions { suggest }
 import ./voting { dealt, play_hand, round_of_anns }
@@ -26,6 +27,7 @@ test "each route keeps users apart" {
   access_test.run(play_with_a_round, set_up_users, [
     :shared("/_calls/account/join"),
     :shared("/_calls/reset/*"),
+    :shared("/_calls/slips/redeem"),  // A slip works for whoever has it.
     // Patrons are dealt each other's suggestions. The tests below cover what a hand mustn't show.
     :shared_reply("/_calls/voting/hand"),
     :shared_input("/_calls/voting/answer", "id"),
@@ -59,11 +61,11 @@ fn set_up_users(name: Str) -> Customer {
   put_card(admin, name, "card-of-{name}")
   _ = (play_hand(patron, :yes), dealt(patron))
   Customer {
-    people: [patron],
+    people: [patron, joined_by_slip("slip-{name}", "slip-of-{name}")],
     staff: [copy admin, copy librarian],  // They may see every user's data.
     staff_only: [
       "/_calls/people/* /_calls/replies/* /_calls/review/* /_calls/rounds/* /_calls/standings/*",
-      "/_calls/hiding/* /_calls/library_cards/* /_calls/results/publish",
+      "/_calls/hiding/* /_calls/library_cards/* /_calls/results/publish /_calls/slips/make",
     ],
     refused: [
       (signed_out, "/_calls/account/me"),

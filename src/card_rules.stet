@@ -19,8 +19,40 @@ fn cards_keep_their_owners(before: State, after: State) -> Bool {
     )
 }
 
-fn only_librarians_give_cards(before: State, after: State, is_librarian: Bool) -> Bool {
-  is_librarian
-    or (after.card_owners.all_changes(before.card_owners, (_, _, _) => false)
-      and after.library_cards.all_changes(before.library_cards, (_, _, _) => false))
+fn only_librarians_give_cards(
+  before: State,
+  after: State,
+  user_id: Str,
+  is_librarian: Bool,
+  now: Moment,
+) -> Bool {
+  if is_librarian { return true }
+  after.card_owners.all_changes(
+    before.card_owners,
+    (number, _, _) => after.library_cards.get(user_id) == number,
+  )
+    and after.library_cards.all_changes(before.library_cards, (id, old_row, new_row) => {
+      slip = before.slips.get(new_row else return false) else return false
+      id == user_id and old_row is none and now < slip.expires_at and not before.names.has(id)
+    })
+}
+
+// Every account has a name from the start, so this can't befall one that joined by email.
+fn only_new_accounts_lack_email(before: State, after: State) -> Bool {
+  after.without_email.all_changes(before.without_email, (id, old_row, _) => {
+    old_row is none and not before.names.has(id) and after.library_cards.has(id)
+  })
+}
+
+fn only_librarians_make_slips(before: State, after: State, is_librarian: Bool) -> Bool {
+  after.slips.all_changes(before.slips, (number, _, new_row) => {
+    new_row is none or (is_librarian and not after.card_owners.has(number))
+  })
+}
+
+fn moving_cards_ends_slips(before: State, after: State) -> Bool {
+  after.library_cards.all_changes(before.library_cards, (_, old_row, new_row) => {
+    not (old_row is some(replaced) and after.slips.has(replaced))
+      and not (new_row is some(given) and after.slips.has(given))
+  })
 }

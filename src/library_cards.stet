@@ -20,7 +20,14 @@ export mutation put_on(_: Staff, edit db: State, edit tx: Tx, seen: Seen<Holder>
   give(edit db, id, card)
 }
 
+// This ends the slips for both numbers. One that was made for joining mustn't open this account.
 pub fn give(edit db: State, id: Str, card: CardNumber) {
+  if db.library_cards.get(id) is some(replaced) {
+    if replaced == card { return }
+    db.slips.remove(replaced)
+  }
+
+  db.slips.remove(card)
   db.card_owners.put(card, id)
   db.library_cards.put(id, card)
 }

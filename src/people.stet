@@ -30,7 +30,7 @@ pub fn add_first_admin() {
 pub data Person {
   key id: Text,
   name: Text,
-  email: Text,
+  email: Text?,
   card_number: Text?,
   role: Role,
   is_invited: Bool,
@@ -41,11 +41,14 @@ pub data Person {
 pub Person is fields.Fields
 
 export query list(staff: Staff) -> List<Person> {
-  database.members().list().items.map(member => Person {
+  // The members are read first, so that the rows of one who has just joined are there too.
+  everyone = database.members().list().items
+  db = database.state()
+  everyone.map(member => Person {
     id: member.id,
-    name: account.name_of(database.state(), member.id),
-    email: member.name,
-    card_number: database.state().library_cards.get(member.id),
+    name: account.name_of(db, member.id),
+    email: if db.without_email.has(member.id) { none } else { member.name },
+    card_number: db.library_cards.get(member.id),
     role: roles.with_rank(member.role),
     is_invited: member.invited,
     is_disabled: member.disabled,

@@ -24,6 +24,8 @@ pub State is saved_state.Stored {
       hidden,
       library_cards: _,
       card_owners: _,
+      slips: _,
+      without_email,
     } = after
 
     is_librarian = roles.is_librarian(tx.role)
@@ -167,9 +169,36 @@ pub State is saved_state.Stored {
     proved require kept_card_owners
 
     kept_card_giving = tx.keeps_rule(
-      "only a librarian puts a card on an account",
-      only_librarians_give_cards(before, after, is_librarian),
+      "only a librarian puts a card on an account, unless it's joining with that card's slip",
+      only_librarians_give_cards(before, after, tx.user_id, is_librarian, tx.now),
     )
     proved require kept_card_giving
+
+    kept_emails = tx.keeps_rule(
+      "an account has no email only if it joined that way, and then never has one",
+      only_new_accounts_lack_email(before, after),
+    )
+    proved require kept_emails
+
+    kept_slip_making = tx.keeps_rule(
+      "only a librarian makes a slip, and never for a replaced card or an account with an email",
+      only_librarians_make_slips(before, after, is_librarian),
+    )
+    proved require kept_slip_making
+
+    kept_slip_ending = tx.keeps_rule(
+      "a slip ends when its card is replaced or put on an account",
+      moving_cards_ends_slips(before, after),
+    )
+    proved require kept_slip_ending
+
+    // Any librarian could open such an account with a slip.
+    tx.guard_rule(
+      "an account with no email is never a librarian or an admin",
+      tx.members.new_roles().all(given => {
+        not (without_email.has(given.id) and roles.is_librarian(given.role))
+      }),
+      message: "An account with no email can't be a librarian or an admin.",
+    )
   }
 }

@@ -19,6 +19,7 @@ import ./roles { Role }
 import ./rows/card { Answer, Ballot, BallotIndexes, Card, CardIndexes, CardKey }
 import ./rows/publication { Message, Publication, SavedReply }
 import ./rows/round { Round, RoundIndexes, Stage, Turnout }
+import ./rows/slip { Slip }
 import ./rows/suggestion { Suggestion, SuggestionIndexes }
 
 // A form shows the message that follows each `where`.
@@ -55,13 +56,20 @@ pub type State {
 
   // A user id for each number that has ever been on an account, including those that were replaced.
   pub card_owners: store.Table<Text, Text> = store.Table(),
+
+  // The newest slip for each card's number, until it's used.
+  pub slips: store.Table<Text, Slip> = store.Table(),
+
+  // The ids of those who joined by a slip.
+  pub without_email: store.Table<Text, ()> = store.Table(),
 }
 
 pub State is store.Tables
 
 pub const database = saved_state.Database<State>.new()
 
-// Users sign in with an email address that they've shown is theirs. Their session is in a cookie.
+// Users are named by an email address that they've shown is theirs, or by a stand-in for one (see
+// slips.stet). Their session is in a cookie.
 pub const store_options: saved_state.Options = saved_state.Options {
   members: members.Options {
     token_transport: :cookie,

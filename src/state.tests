@@ -371,7 +371,7 @@ test "a library card only ever belongs to one account" {
   expect not is_allowed("lee", before: before, db => db.card_owners.remove(number))
 }
 
-test "only a librarian puts a card on an account" {
+test "only a librarian puts a card on an account that exists" {
   expect is_allowed("lee", db => give_card(edit db, "bo", "1111"))
   expect not is_allowed(each("bo", "di", ""), db => give_card(edit db, "bo", "1111"))
   expect not is_allowed("bo", db => db.card_owners.put("1111", "bo"))
@@ -391,4 +391,57 @@ test "in a card holders' round, only an account with a library card is dealt any
 
   give_card(edit before, "cy", "5555")
   expect is_allowed("cy", before: before, db => answer(edit db, "cy", "approved", :no))
+}
+
+const unused_slip = Slip { code_hash: [0; 32], expires_at: closing_time }
+
+// There's a slip for Bo's card, and one for the new card 8888. Bo has no email, and Di has.
+fn desk() -> State {
+  var db = round_with_bos_card()
+  for id in ["bo", "di"] { db.names.insert(id, "Someone") }
+  db.without_email.insert("bo", ())
+  for number in ["7777", "8888"] { db.slips.insert(number, unused_slip) }
+  db
+}
+
+fn join_with(edit db: State, id: Str, number: CardNumber) {
+  give_card(edit db, id, number)
+  db.slips.remove(number)
+}
+
+test "a patron gives themselves a card only by joining with its slip, in time" {
+  expect is_allowed("ed", before: desk(), db => join_with(edit db, "ed", "8888"))
+  expect not is_allowed("ed", closing_time, desk(), db => join_with(edit db, "ed", "8888"))
+  expect not is_allowed("ed", before: desk(), db => join_with(edit db, "ed", "9999"))
+  expect not is_allowed(each("di", "ed"), before: desk(), db => join_with(edit db, "di", "8888"))
+}
+
+test "an account has no email only if it joined that way, and then never has one" {
+  id = each("ed", "di")
+  expect (id == "ed") == is_allowed("lee", before: desk(), db => {
+    join_with(edit db, id, "8888")
+    db.without_email.put(id, ())
+  })
+
+  expect not is_allowed(each("bo", "lee"), before: desk(), db => db.without_email.remove("bo"))
+}
+
+test "only a librarian makes a slip, and never for a replaced card or an account with an email" {
+  var before = desk()
+  give_card(edit before, "di", "5555")
+  expect is_allowed("lee", before: before, db => db.slips.put("9999", unused_slip))
+  expect not is_allowed(each("bo", ""), before: before, db => db.slips.put("9999", unused_slip))
+  expect not is_allowed(
+    "lee",
+    before: before,
+    db => db.slips.put(each("1111", "5555"), unused_slip),
+  )
+}
+
+test "a slip ends when its card is replaced or put on an account" {
+  left = each(none, some("7777"), some("8888"))
+  expect (left is none) == is_allowed("lee", before: desk(), db => {
+    give_card(edit db, "bo", "8888")
+    for number in ["7777", "8888"].filter(it => it != left) { db.slips.remove(number) }
+  })
 }

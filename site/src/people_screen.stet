@@ -95,14 +95,14 @@ view RoleCell(person: Person) {
 }
 
 view PersonMenu(person: Person, is_admin: Bool, on.card) {
-  <menus.Menu class="icon ghost" aria-label="Change {person.email}">
+  <menus.Menu class="icon ghost" aria-label="Change {person.email else person.card_number else person.name}">
     view label() { <Icon name={icons.ellipsis}/> }
     if person.role is :patron and not person.is_invited {
       <menus.MenuItem on.click={on.card()}>
         if person.card_number is none { "Add a library card" } else { "Replace their card" }
       </menus.MenuItem>
     }
-    for role in Role.all.filter(it => is_admin and it != person.role) key role {
+    for role in Role.all.filter(it => is_admin and person.email is not none and it != person.role) key role {
       <menus.MenuItem on.click={await Server.people.set_role(person.id, role)}>
         "Make {role.name}"
       </menus.MenuItem>
