@@ -1,8 +1,8 @@
 // Who may see and do what. An export that's only for librarians takes a `Staff`. Every other test
 // of who the user is goes here, apart from reading answers, which is in ballots.stet.
-import calls
+import calls { CallError }
 import server/backend { User }
-import server/members { Member }
+import server/members { Member, Members }
 import ./roles
 import ./rows/suggestion { Suggestion }
 import ./state { State }
@@ -35,14 +35,19 @@ pub fn check_may_be_given_card(account: Member?) {
   }
 }
 
-pub fn check_may_have_slip(db: State, number: Str) {
-  if not db.card_owners.has(number) { return }
-  if db.holder_of(number) is none {
-    fail calls.invalid("That card has been replaced, so its number can't be used.", field: "number")
+// The account that a slip for this card would open, or none if it would make a new one.
+pub fn account_for_slip(db: State, accounts: Members, number: Str) -> Text? {
+  if not db.card_owners.has(number) { return none }
+  id = db.holder_of(number) else fail no_slip("That card has been replaced.")
+  if not db.without_email.has(id) {
+    fail no_slip("That card's account has an email, so they can reset their password by mail.")
   }
 
-  fail calls.invalid("That card is already on an account.", field: "number")
+  if accounts.get(id)?.disabled != false { fail no_slip("That card's account is disabled.") }
+  id
 }
+
+fn no_slip(reason: Str) -> CallError { calls.invalid(reason, field: "number") }
 
 // With their ids, newest first.
 pub fn own_suggestions(db: State, user: User) -> List<(Text, Suggestion)> {

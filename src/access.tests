@@ -58,10 +58,11 @@ fn set_up_users(name: Str) -> Customer {
   (librarian, _) = invited("clerk-{name}", :librarian)
   (leaver, leaver_id) = invited("left-{name}", :librarian)
   _ = (approved(admin, patron, "Approved for {name}"), suggest(patron, "Waiting for {name}"))
-  put_card(admin, name, "card-of-{name}")
   _ = (play_hand(patron, :yes), dealt(patron))
+  by_slip = joined_by_slip("slip-{name}", "slip-of-{name}")
+  put_card(admin, name, "card-of-{name}")
   Customer {
-    people: [patron, joined_by_slip("slip-{name}", "slip-of-{name}")],
+    people: [patron, by_slip],
     staff: [copy admin, copy librarian],  // They may see every user's data.
     staff_only: [
       "/_calls/people/* /_calls/replies/* /_calls/review/* /_calls/rounds/* /_calls/standings/*",

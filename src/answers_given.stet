@@ -14,6 +14,10 @@ pub spec fn State.answer_given(self, patron_id: Str, id: Str) -> Answer? {
   opened(try @ballots.row((patron_id, id)))?.answer
 }
 
+pub spec fn State.is_sealed(self, patron_id: Str, id: Str) -> Bool {
+  @sealed.row((patron_id, id)) is not none
+}
+
 spec fn State.round_answered(self, key: CardKey) -> Int? { opened(try @ballots.row(key))?.round }
 
 // The key of each ballot that was cast in this round.

@@ -16,9 +16,16 @@ pub fn State.has_answered(self, patron_id: Str, suggestion_id: Str) -> Bool {
 // Only the server's sign-in can make a User, so nobody can ask for another person's answer.
 pub fn State.own_answer(self, user: User, suggestion_id: Str) -> Answer? {
   claim result is none or result == @answer_given(user.id, suggestion_id)
+  claim if @is_sealed(user.id, suggestion_id) { result is none }
 
+  if @sealed.has((user.id, suggestion_id)) { return none }
   stored = try @ballots.get((user.id, suggestion_id))
   stored.read(private_rows.read_as(user.id))?.answer
+}
+
+// This goes by which answers there are, and not by when they were given, so no clock can undo it.
+pub fn State.seal_answers(edit self, patron_id: Str) {
+  for key in @ballots.all().under(patron_id).keys() { @sealed.put(key, ()) }
 }
 
 // Counts yes, no and skip alike, so it says nothing of the score.

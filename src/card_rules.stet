@@ -46,8 +46,20 @@ fn only_new_accounts_lack_email(before: State, after: State) -> Bool {
 
 fn only_librarians_make_slips(before: State, after: State, is_librarian: Bool) -> Bool {
   after.slips.all_changes(before.slips, (number, _, new_row) => {
-    new_row is none or (is_librarian and not after.card_owners.has(number))
+    if new_row is none { return true }
+    is_librarian
+      and (not after.card_owners.has(number)
+        or (after.holder_of(number) is some(id) and after.without_email.has(id)))
   })
+}
+
+// A slip that anyone but a librarian ends has been used.
+fn slips_seal_answers(before: State, after: State, is_librarian: Bool) -> Bool {
+  after.sealed.all_old_rows(before.sealed, _ => false)
+    and after.slips.all_changes(before.slips, (number, _, _) => {
+      id = before.holder_of(number) else return true
+      is_librarian or after.ballots.all().under(id).keys().all(key => after.sealed.has(key))
+    })
 }
 
 fn moving_cards_ends_slips(before: State, after: State) -> Bool {

@@ -19,6 +19,7 @@ pub State is saved_state.Stored {
       rounds,
       cards,
       ballots,
+      sealed: _,
       publications,
       replies,
       hidden,
@@ -191,6 +192,12 @@ pub State is saved_state.Stored {
       moving_cards_ends_slips(before, after),
     )
     proved require kept_slip_ending
+
+    kept_sealing = tx.keeps_rule(
+      "using a slip seals all that its account has answered, for good",
+      slips_seal_answers(before, after, is_librarian),
+    )
+    proved require kept_sealing
 
     // Any librarian could open such an account with a slip.
     tx.guard_rule(

@@ -1,12 +1,20 @@
 import tasks
+import test_tabs { css }
 import server/scenarios {
-  Reply, TestClient, anonymous, as_user, checkpoint, count_files_containing, kill, start, wait,
+  Reply, TestClient, anonymous, as_user, checkpoint, count_files_containing, kill, move_clock,
+  start, wait,
 }
-import ./account { joined, signed_in, who_signs_in }
+import ./account { joined, post_sign_in, signed_in, who_signs_in }
 import ./library_cards { another_accounts, holder, put_card }
 import ./main { play }
 import ./people { id_of, invited, listed }
+import ./results { end_and_publish }
+import ./review { approved }
 import ./roles { Role }
+import ./rounds { start_round }
+import ./rows/card { Answer }
+import ./suggestions { suggest }
+import ./voting { dealt, say }
 
 with scenarios
 
@@ -146,5 +154,116 @@ test "joining by a slip saves all of the account or none, even if the server cra
     expect (post_slip("1234", code, "Bo").status() == 200) == not has_joined
     everyone = signed_in("admin").send(Server.people.list())
     expect everyone.map(it => (it.name, it.card_number)) == [("Admin", none), ("Bo", some("1234"))]
+  })
+}
+
+// ## Forgotten passwords and lost cards
+
+// Bo has the card 1234 and no email, and is dealt Ann's A, B and C. Returns him, and their ids.
+pub fn deal_to_bo() -> (TestClient, List<Text>) {
+  (lee, ann, bo) = (signed_in("admin"), joined("ann"), joined_by_slip("bo", "1234"))
+  start_round(lee, minimum: 1, hand_size: 3, voters: :card_holders)
+  ids = ["A", "B", "C"].map(title => approved(lee, ann, title))
+  expect dealt(bo) == ["A", "B", "C"]
+  (bo, ids)
+}
+
+// Has a slip set the card's password to "a-new-password", and signs in with that.
+pub fn let_back_in(number: Str) -> TestClient {
+  expect post_slip(number, make_slip(number), none, "a-new-password").status() == 200
+  as_user("bo").with_login(post_sign_in(number, "a-new-password"))
+}
+
+fn answers_shown(patron: TestClient) -> List<Answer?> {
+  patron.send(Server.voting.hand()).cards.map(card => card.answer)
+}
+
+test "a slip sets a forgotten password, and the earlier answers count but are never shown"
+    with test_tabs {
+  play(() => {
+    (old_session, ids) = deal_to_bo()
+    say(old_session, "A", :yes)
+    say(old_session, "B", :no)
+    code = make_slip("1234")
+    expect answers_shown(old_session) == [some(:yes), some(:no), none]
+    expect who_signs_in("1234") == "bo"
+
+    expect post_slip("1234", code, none, "short").text_at("field") == "password"
+    expect post_slip("1234", code, "Mal", "a-new-password").status() == 200
+    expect is_bad_code(post_slip("1234", code, none, "a-third-password"))
+    expect old_session.send(Server.account.me()) fails e and e.kind is :signed_out
+    expect who_signs_in("1234") is none and who_signs_in("1234", "a-new-password") == "bo"
+
+    kill()
+    move_clock(-10m)
+    start([])
+    bo = as_user("bo").with_login(post_sign_in("1234", "a-new-password"))
+    tab = bo.open_tab("/vote")
+    expect tab.is_visible("You've answered 2 of 3")
+    tab.click("No to C")
+    expect tab.texts(css(".stamp")) == ["Answered", "Answered", "You said no"]
+    expect tab.is_visible("You've seen them all. Thank you!")
+    for id in ids[..2] {
+      expect bo.send(Server.voting.answer(id, :skip)) fails e
+        and e.message.contains("already answered")
+    }
+
+    expect answers_shown(let_back_in("1234")) == [none, none, none]
+    end_and_publish(signed_in("admin"))
+    results = anonymous().send(Server.results.of_round(1)) else panic("they're published")
+    expect results.ranked.map(line => (line.id, line.yes, line.no))
+      == [(ids[0], 1, 0), (ids[1], 0, 1), (ids[2], 0, 1)]
+  })
+}
+
+test "an answer that races with a slip is refused or sealed" {
+  play(() => {
+    simulate(only: [], () => {
+      ((bo, ids), code) = (deal_to_bo(), make_slip("1234"))
+      (answering, first, second) = tasks.all(
+        () => bo.post_call(Server.voting.answer(ids[0], :yes)),
+        () => post_slip("1234", code, none, "first-password"),
+        () => post_slip("1234", code, none, "second-password"),
+      )
+
+      expect [first.status(), second.status()].sorted() == [200, 400]
+      password = if first.status() == 200 { "first-password" } else { "second-password" }
+      hand = as_user("bo").with_login(post_sign_in("1234", password)).send(Server.voting.hand())
+      expect hand.cards[0].is_answered == (answering.status() == 200)
+      expect hand.cards[0].answer is none
+    })
+  })
+}
+
+test "a replaced card keeps its account as it was, and its old number is good for nothing" {
+  play(() => {
+    ((bo, _), lee, _) = (deal_to_bo(), signed_in("admin"), joined("di"))
+    say(bo, "A", :yes)
+    _ = suggest(bo, "Bo's own")
+    (hand, own) = (bo.send(Server.voting.hand()), bo.send(Server.suggestions.mine()))
+    code = make_slip("1234")
+    put_card(lee, "bo", "7777")
+
+    again = as_user("bo").with_login(post_sign_in("7777"))
+    expect again.send(Server.voting.hand()) == hand and again.send(Server.suggestions.mine()) == own
+    for number in ["1234", "7777"] { expect is_bad_code(post_slip(number, code, "Mal")) }
+    expect who_signs_in("1234") is none
+    expect make_slip("1234") fails e and e.message == "That card has been replaced."
+    expect put_card(lee, "di", "1234") fails e and e.message == another_accounts
+
+    earlier = make_slip("7777")
+    lee.send(Server.people.set_disabled(id_of(lee, "bo"), true))
+    expect make_slip("7777") fails e and e.message == "That card's account is disabled."
+    expect is_bad_code(post_slip("7777", earlier, "Mal"))
+    expect put_card(lee, "di", "7777") fails e and e.message == another_accounts
+  })
+}
+
+test "a slip that was made for joining never opens the account that its card then goes on" {
+  play(() => {
+    (_, code) = (joined_by_slip("bo", "1234"), make_slip("8888"))
+    put_card(signed_in("admin"), "bo", "8888")
+    expect is_bad_code(post_slip("8888", code, "Mal", "another-password"))
+    expect who_signs_in("8888") == "bo"
   })
 }

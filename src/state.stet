@@ -42,6 +42,10 @@ pub type State {
   // Their answers, which other modules reach only through ballots.stet.
   ballots: store.Table<CardKey, Private<Ballot>, store.InMemory, BallotIndexes> = store.Table(),
 
+  // The answers that were given before a slip set their patron's password. They count, but not even
+  // that patron is shown them.
+  sealed: store.Table<CardKey, ()> = store.Table(),
+
   // By the round's number.
   pub publications: store.Table<Int, Publication> = store.Table(),
 

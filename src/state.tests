@@ -429,7 +429,8 @@ test "an account has no email only if it joined that way, and then never has one
 test "only a librarian makes a slip, and never for a replaced card or an account with an email" {
   var before = desk()
   give_card(edit before, "di", "5555")
-  expect is_allowed("lee", before: before, db => db.slips.put("9999", unused_slip))
+  before.slips.remove("7777")
+  expect is_allowed("lee", before: before, db => db.slips.put(each("7777", "9999"), unused_slip))
   expect not is_allowed(each("bo", ""), before: before, db => db.slips.put("9999", unused_slip))
   expect not is_allowed(
     "lee",
@@ -444,4 +445,21 @@ test "a slip ends when its card is replaced or put on an account" {
     give_card(edit db, "bo", "8888")
     for number in ["7777", "8888"].filter(it => it != left) { db.slips.remove(number) }
   })
+}
+
+test "using a slip seals all that its account has answered, for good" {
+  var before = desk()
+  for id in ["approved", "answered"] { answer(edit before, "bo", id, :yes) }
+  ids: List<Text> = each([], ["approved"], ["approved", "answered"])
+  expect (ids.size == 2) == is_allowed("", before: before, db => {
+    db.slips.remove("7777")
+    for id in ids { db.sealed.put(("bo", id), ()) }
+  })
+
+  before.seal_answers("bo")
+  expect not is_allowed(
+    each("bo", "lee"),
+    before: before,
+    db => db.sealed.remove(("bo", "approved")),
+  )
 }

@@ -10,8 +10,9 @@ import ./rows/card { Answer, Ballot, Card, CardIndexes, CardKey }
 import ./rows/suggestion { Wording }
 import ./state { State }
 
-// It has no author and no count, so that nothing sways the answer.
-pub data HandCard { key id: Text, wording: Wording, answer: Answer? }
+// It has no author and no count, so that nothing sways the answer. `answer` is also none if it's
+// sealed, so ask `is_answered`.
+pub data HandCard { key id: Text, wording: Wording, is_answered: Bool, answer: Answer? }
 
 // `cards` is the latest hand, answered or not. `answered` and `unseen` count all of the round's
 // suggestions that this patron has answered, and has yet to be dealt.
@@ -46,6 +47,7 @@ export query hand(user: User, db: State, now: Now) -> Hand {
   cards = latest_hand(db, user.id, number).map(id => HandCard {
     id,
     wording: db.approved_suggestion(id).wording,
+    is_answered: db.has_answered(user.id, id),
     answer: db.own_answer(user, id),
   })
 

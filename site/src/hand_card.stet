@@ -10,6 +10,8 @@ pub view CardToJudge(card: HandCard) {
     <div class="verdict">
       if card.answer is some(answer) {
         <p class="stamp {answer.name}" role="status">{stamp_text(answer)}</p>
+      } else if card.is_answered {
+        <p class="stamp" role="status">"Answered"</p>
       } else {
         <AnswerButton card={card} answer={:yes}><Icon name={icons.thumbs_up}/>"Yes"</AnswerButton>
         <AnswerButton card={card} answer={:no}><Icon name={icons.thumbs_down}/>"No"</AnswerButton>

@@ -50,7 +50,7 @@ view CardNeeded(round: RoundInfo) {
 }
 
 view OpenRound(round: RoundInfo, hand: Hand) {
-  live is_finished = hand.cards.all(card => card.answer is not none)
+  live is_finished = hand.cards.all(card => card.is_answered)
   live needs_cards = @is_finished and hand.unseen > 0
 
   task deal_first_hand {
@@ -90,7 +90,7 @@ view OpenRound(round: RoundInfo, hand: Hand) {
 }
 
 view Progress(hand: Hand) {
-  live total = hand.answered + hand.cards.count(card => card.answer is none) + hand.unseen
+  live total = hand.answered + hand.cards.count(card => not card.is_answered) + hand.unseen
 
   if @total > 0 {
     <label class="own-progress">
