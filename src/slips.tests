@@ -1,5 +1,5 @@
 import tasks
-import test_tabs { css }
+import test_tabs { BrowserTab, css, open_tab }
 import server/scenarios {
   Reply, TestClient, anonymous, as_user, checkpoint, count_files_containing, kill, move_clock,
   start, wait,
@@ -265,5 +265,100 @@ test "a slip that was made for joining never opens the account that its card the
     put_card(signed_in("admin"), "bo", "8888")
     expect is_bad_code(post_slip("8888", code, "Mal", "another-password"))
     expect who_signs_in("8888") == "bo"
+  })
+}
+
+// ## Through the page
+
+// Returns the code as it's printed.
+fn make_by_form(desk: BrowserTab, number: Str) -> Text {
+  desk.click("Make a slip")
+  expect desk.has_text(css("dialog"), "put the card on that account instead")
+  desk.type("Card number", number)
+  desk.click("Make the slip")
+  copy desk.texts(css(".slip dd"))[1]
+}
+
+fn use_by_form(tab: BrowserTab, number: Str, code: Str, name: Str, password: Str) {
+  tab.type("Card number", number)
+  tab.type("Code", code)
+  tab.type("Name", name)
+  tab.type("Choose a password", password)
+  tab.click("Use the slip")
+}
+
+test "a librarian prints a slip, and its holder joins by following it" with test_tabs {
+  play(() => {
+    desk = signed_in("admin").open_tab("/people")
+    code = make_by_form(desk, "2100 1234-5678")
+    expect code.split('-').list().map(part => part.size) == [4, 4, 4, 4, 4]
+    desk.set_printing(true)
+    expect desk.is_visible("Your slip to join") and desk.is_visible(code)
+    expect desk.is_visible("210012345678")
+      and desk.is_visible("Choose “I have a slip from the desk”.")
+    expect not desk.is_visible("admin@example.com") and not desk.is_visible("Done")
+    desk.set_printing(false)
+    desk.click("Done")
+    expect not desk.screen().contains(code)
+
+    tab = open_tab("/", browser: "public")
+    tab.click("I have a slip from the desk")
+    use_by_form(tab, "210012345679", code, "Bo", "a-password")
+    expect tab.has_text(css("form"), "That code doesn't work with that card number.")
+    use_by_form(tab, "210012345678", code, "Bo", "a-password")
+    expect tab.address() == "/vote" and tab.is_visible("Your account, Bo")
+
+    desk.reload()
+    expect desk.texts(css("tbody tr", showing: "Bo")).map(row => row.contains("@")) == [false]
+    desk.click("Change 210012345678")
+    expect desk.texts(css("[role=menuitem]")) == ["Replace their card", "Disable"]
+  })
+}
+
+test "a patron with no email is sent to the desk for a slip, and sets a password with it"
+    with test_tabs {
+  play(() => {
+    (_, tab) = (joined_by_slip("bo", "1234"), open_tab("/", browser: "public"))
+    tab.click("Forgot your password?")
+    expect tab.has_text(
+      css("main"),
+      "If your account has no email, take your library card to the desk",
+    )
+
+    desk = signed_in("admin").open_tab("/people")
+    code = make_by_form(desk, "12-34")
+    expect desk.is_visible("Your slip for a new password")
+    expect desk.has_text(css("dialog"), "This opens bo's account")
+
+    tab.click("Back")
+    tab.click("I have a slip from the desk")
+    use_by_form(tab, "1234", code, "", "a-new-password")
+    expect tab.is_visible("Your password has been set. Sign in with it.")
+    tab.type("Email or card number", "1234")
+    tab.type("Password", "a-new-password")
+    tab.click("Sign in")
+    expect tab.is_visible("Your account, bo")
+  })
+}
+
+test "a slip whose reply is lost still has a code that works" with test_tabs {
+  play(() => {
+    desk = signed_in("admin").open_tab("/people")
+    desk.click("Make a slip")
+    desk.type("Card number", "1234")
+    desk.set_network(:lost_reply(1), only: "/_calls/slips/make")
+    desk.click("Make the slip")
+    wait(45s)
+    expect post_slip("1234", desk.texts(css(".slip dd"))[1], "Bo").status() == 200
+  })
+}
+
+test "the next person at a public computer doesn't find a card number that was typed"
+    with test_tabs {
+  play(() => {
+    tab = open_tab("/")
+    tab.type("Email or card number", "210012345678")
+    tab.reload()
+    expect tab.value("Email or card number") == "" and not tab.screen().contains("210012345678")
   })
 }

@@ -11,6 +11,7 @@ import ../../src/people { Person }
 import ../../src/roles { Role }
 import ./card_dialog { CardDialog }
 import ./layout { Field, Layout }
+import ./slip_dialog { SlipDialog }
 
 view PeopleScreen() at "/people" in Layout {
   live everyone = await Server.people.list()
@@ -34,16 +35,22 @@ view PeopleScreen() at "/people" in Layout {
     on.query: { @query = value },
   )
   var is_inviting = false
+  var is_making_slip = false
   var card_for: Text? = none
 
   <title>"People"</title>
   <header>
     <hgroup>
-      <h1>"People"</h1><p>"Patrons can join by themselves. An admin makes someone a librarian."</p>
+      <h1>"People"</h1>
+      <p>
+        "Patrons join by email, or with a slip for their card. An admin makes someone a librarian."
+      </p>
     </hgroup>
-    <button class="primary" on.click={@is_inviting = true}>"Invite someone"</button>
+    <button class="outlined" on.click={@is_inviting = true}>"Invite someone"</button>
+    <button class="primary" on.click={@is_making_slip = true}>"Make a slip"</button>
   </header>
-  <div class="card stack">
+  // A slip is handed to a patron, so the list mustn't be under it on the paper.
+  <div class="card stack" class.screen-only={@is_making_slip}>
     <input
       type="search"
       aria-label="Search"
@@ -59,7 +66,9 @@ view PeopleScreen() at "/people" in Layout {
       view cell(person, field) {
         match field {
           "role" => <RoleCell person={person}/>
-          "actions" => if person.may_change { <PersonMenu person={person} is_admin={@is_admin} on.card={@card_for = person.id}/> }
+          "actions" => if person.may_change {
+            <PersonMenu person={person} is_admin={@is_admin} on.card={@card_for = person.id}/>
+          }
           else => "{@table.cell_text(person, field)}"
         }
       }
@@ -68,6 +77,9 @@ view PeopleScreen() at "/people" in Layout {
   </div>
   if @is_inviting {
     <InviteDialog is_admin={@is_admin} on.close={@is_inviting = false}/>
+  }
+  if @is_making_slip {
+    <SlipDialog everyone={@everyone} on.close={@is_making_slip = false}/>
   }
   if @everyone.first_where(person => person.id == @card_for) is some(person) {
     <CardDialog person={person} key={person.id} on.close={@card_for = none}/>
@@ -95,14 +107,18 @@ view RoleCell(person: Person) {
 }
 
 view PersonMenu(person: Person, is_admin: Bool, on.card) {
-  <menus.Menu class="icon ghost" aria-label="Change {person.email else person.card_number else person.name}">
+  <menus.Menu
+    class="icon ghost"
+    aria-label="Change {person.email else person.card_number else person.name}"
+  >
     view label() { <Icon name={icons.ellipsis}/> }
     if person.role is :patron and not person.is_invited {
       <menus.MenuItem on.click={on.card()}>
         if person.card_number is none { "Add a library card" } else { "Replace their card" }
       </menus.MenuItem>
     }
-    for role in Role.all.filter(it => is_admin and person.email is not none and it != person.role) key role {
+    for role in Role.all.filter(it => is_admin and person.email is not none and it != person.role)
+        key role {
       <menus.MenuItem on.click={await Server.people.set_role(person.id, role)}>
         "Make {role.name}"
       </menus.MenuItem>

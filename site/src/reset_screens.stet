@@ -7,7 +7,10 @@ view ForgotPassword() at "/forgot-password" in Layout {
   var is_sent = false
 
   <title>"Forgot your password?"</title>
-  <h1>"Forgot your password?"</h1>
+  <hgroup>
+    <h1>"Forgot your password?"</h1>
+    <p>"If your account has no email, take your library card to the desk and ask for a slip."</p>
+  </hgroup>
   <form
     class="card small-form"
     on.submit={

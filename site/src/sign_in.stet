@@ -3,16 +3,28 @@ import calls
 import ../../share/joining { anyone_may_join }
 import ../../src/account
 import ./layout { Field }
+import ./slip_form { SlipForm }
+
+type Errand = sign_in | join | use_slip | sign_in_after_slip
 
 pub view SignInForm() {
-  var is_joining = false
+  var errand = Errand.sign_in
 
   <div class="card stack sign-in">
     <h2>
-      if @is_joining { "Create an account" } else { "Sign in to take part" }
+      match @errand {
+        :sign_in | :sign_in_after_slip => "Sign in to take part"
+        :join => "Create an account"
+        :use_slip => "Use your slip"
+      }
     </h2>
-    if @is_joining {
+    if @errand is :sign_in_after_slip {
+      <p class="alert success" role="status">"Your password has been set. Sign in with it."</p>
+    }
+    if @errand is :join {
       <JoinForm/>
+    } else if @errand is :use_slip {
+      <SlipForm on.password_set={@errand = :sign_in_after_slip}/>
     } else {
       <form data-never-store="" on.submit={await Server.account.sign_in(form)}>
         <Field
@@ -35,10 +47,13 @@ pub view SignInForm() {
         <a href="/forgot-password" rel="external">"Forgot your password?"</a>
       </form>
     }
-    if anyone_may_join {
-      <button on.click={@is_joining = not @is_joining}>
-        if @is_joining { "Back" } else { "Create an account" }
-      </button>
+    if @errand is :join | :use_slip {
+      <button on.click={@errand = :sign_in}>"Back"</button>
+    } else {
+      if anyone_may_join {
+        <button on.click={@errand = :join}>"Create an account"</button>
+      }
+      <button on.click={@errand = :use_slip}>"I have a slip from the desk"</button>
     }
   </div>
 }

@@ -14,7 +14,11 @@ view VoteScreen() at "/vote" in Layout {
 
   <title>"Vote"</title>
   if @hand.round is some(round) and round.stage is :open {
-    if @hand.needs_library_card { <CardNeeded round={round}/> } else { <OpenRound round={round} hand={@hand}/> }
+    if @hand.needs_library_card {
+      <CardNeeded round={round}/>
+    } else {
+      <OpenRound round={round} hand={@hand}/>
+    }
   } else {
     <BetweenRounds last={@hand.round}/>
   }

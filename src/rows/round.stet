@@ -11,9 +11,9 @@ pub type HandSize = Int where 2 <= it <= 6, "Choose a number from 2 to 6."
 // The part of a round that a librarian can change while it's open.
 pub data Schedule { title: RoundTitle, closes_at: Moment }
 
-// `minimum` is how many yes or no answers a suggestion needs to be ranked. It and `voters` are fixed
-// at the start, so that nobody can tune them after seeing the scores. `has_ended` is saved because
-// the server's clock can be set back. It may be a moment late, so ask `State.is_open`.
+// `minimum` is how many yes or no answers a suggestion needs to be ranked. It and `voters` are
+// fixed at the start, so that nobody can tune them after seeing the scores. `has_ended` is saved
+// because the server's clock can be set back. It may be a moment late, so ask `State.is_open`.
 pub data Round {
   schedule: Schedule,
   minimum: Minimum,

@@ -1,0 +1,42 @@
+// Where a card's holder uses a slip from the desk. Joining signs them in, which loads the page
+// afresh.
+import calls
+import ../../src/account { UserName }
+import ../../src/slips
+import ./layout { Field }
+
+pub view SlipForm(on.password_set) {
+  action redeem(number: Text, code: Text, name: UserName?, password: Text) {
+    skip if running
+
+    outcome = await Server.slips.redeem(number, code, name, password) catch error {
+      if error.kind is :uncertain {
+        fail calls.invalid("That may have worked. If you can't sign in with it, try again.")
+      }
+
+      fail error
+    }
+
+    if outcome is :password_set { await on.password_set() }
+  }
+
+  <form data-never-store="" on.submit={redeem(form)}>
+    <Field label="Card number" name="number" required autocomplete="username" autofocus/>
+    <Field label="Code" name="code" required autocomplete="one-time-code" spellcheck="false"/>
+    <div>
+      <label>
+        "Name"
+        <input name="name" aria-label="Name" autocomplete="name"/>
+        <small>"Leave this blank if your slip is for a new password."</small>
+      </label>
+    </div>
+    <Field
+      label="Choose a password"
+      name="password"
+      type="password"
+      required
+      autocomplete="new-password"
+    />
+    <button class="primary">"Use the slip"</button>
+  </form>
+}
