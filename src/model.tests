@@ -2,12 +2,14 @@
 // that's happened, and works everything out by counting, without any of the server's code.
 //
 // A method that's named for a step takes it, and returns false if the server should refuse it.
+import /share/voters { Voters }
 import ./rows/card { Answer }
 import ./suggestions { Progress }
 
 // For all that's declined or taken out.
 pub const reason = "A duplicate."
 
+// Ed joined by a slip, and has no email.
 pub type Person = ann | bo | cy | di | ed
 
 pub type Place = waiting | declined | withdrawn | in_round(Int) | taken_out(Int)
@@ -23,12 +25,13 @@ pub data Idea {
 }
 
 // `given_in` is the round that it was answered in.
-pub data Dealt { patron: Person, id: Text, hand: Int, answer: Answer? = none, given_in: Int = 0 }
+pub data Dealt { patron: Person, id: Text, hand: Int, answer: Answer? = none, given_in: Int = 0, is_before_slip: Bool = false }
 
 // `ranking` and `summary` are written down when the round is published.
 pub data Contest {
   minimum: Int,
   hand_size: Int,
+  voters: Voters,
   is_open: Bool = true,
   ranking: List<Line>? = none,
   summary: Text = "",
@@ -42,6 +45,7 @@ pub data Model {
   dealt: List<Dealt> = [],
   rounds: List<Contest> = [],
   librarians: List<Person> = [],
+  card_holders: List<Person> = [:ed],
   sent: Int = 0,
 }
 
@@ -142,15 +146,37 @@ pub fn Model.progress(self, idea: Idea) -> Progress? {
   }
 }
 
-pub fn Model.change_role(edit self, person: Person) {
+// ## Accounts
+
+pub fn Model.change_role(edit self, person: Person) -> Bool {
+  if person is :ed { return false }
   if @librarians.has(person) {
     @librarians.retain(other => other != person)
   } else {
     @librarians.push(person)
   }
+
+  true
+}
+
+// It's a new number each time.
+pub fn Model.give_card(edit self, person: Person) -> Bool {
+  if @librarians.has(person) { return false }
+  @card_holders.push(person)
+  true
+}
+
+pub fn Model.use_eds_slip(edit self) {
+  for edit card in @dealt {
+    if card.patron is :ed and card.answer is not none { card.is_before_slip = true }
+  }
 }
 
 // ## Dealing and answering
+
+pub fn Model.is_sent_to_desk(self, patron: Person) -> Bool {
+  @is_open() and @rounds[@rounds.size - 1].voters is :card_holders and not @card_holders.has(patron)
+}
 
 pub fn Model.cards_of(self, patron: Person) -> List<Dealt> {
   @dealt.filter(card => card.patron == patron and @in_voting().has(card.id))
@@ -170,7 +196,7 @@ pub fn Model.unseen_by(self, patron: Person) -> List<Text> {
 }
 
 pub fn Model.deal(edit self, patron: Person) -> Bool {
-  if not @is_open() or @librarians.has(patron) { return false }
+  if not @is_open() or @librarians.has(patron) or @is_sent_to_desk(patron) { return false }
   if not @held_by(patron).is_empty() { return true }
   hand = @hands_dealt(patron) + 1
   for _ in 0..@rounds[@rounds.size - 1].hand_size {
@@ -184,6 +210,7 @@ pub fn Model.deal(edit self, patron: Person) -> Bool {
 
 pub fn Model.answer(edit self, patron: Person, id: Str, answer: Answer) -> Bool {
   if not @is_open() or @librarians.has(patron) or not @held_by(patron).has(id) { return false }
+  if @is_sent_to_desk(patron) { return false }
   at = @dealt.find_where(card => card.patron == patron and card.id == id) else panic("it's held")
   @dealt[at].answer = answer
   @dealt[at].given_in = @rounds.size
@@ -224,10 +251,10 @@ pub fn Model.turnout(self) -> (Int, Int) {
   (Person.all.count(person => given.any(card => card.patron == person)), given.size)
 }
 
-pub fn Model.start_round(edit self, minimum: Int, hand_size: Int) -> Bool {
+pub fn Model.start_round(edit self, minimum: Int, hand_size: Int, voters: Voters) -> Bool {
   if @rounds.last() is some(last) and last.ranking is none { return false }
   unranked = @in_voting().filter(id => @share(id) is none)
-  @rounds.push(Contest { minimum, hand_size })
+  @rounds.push(Contest { minimum, hand_size, voters })
   number = @rounds.size
   for edit idea in @ideas {
     if unranked.has(idea.id) { idea.place = :in_round(number) }

@@ -1,13 +1,16 @@
 // Five patrons and an admin take steps at random. After each one, all that they and a visitor can
 // read is compared with the model in model.tests.
 import calls { Edit, Seen }
-import server/scenarios { TestClient, anonymous, kill, move_clock, start, wait }
-import ./account { joined, signed_in }
+import server/scenarios { TestClient, anonymous, as_user, kill, move_clock, start, wait }
+import /share/voters { Voters }
+import ./account { joined, post_sign_in, signed_in }
+import ./library_cards { put_card }
 import ./main { play }
 import ./model { Idea, Line, Model, Person, reason }
-import ./people { id_of }
+import ./people { id_of, listed }
 import ./roles { Role }
 import ./rows/suggestion { Status, Wording }
+import ./slips { joined_by_slip, post_slip }
 import ./suggestions { OwnSuggestion, suggest }
 import ./results
 import ./review { Proposal }
@@ -34,19 +37,28 @@ type Step =
   | take_out(suggestion: u8, by: Actor)
   | put_to_vote(author: Person)
   | change_role(Person)
+  | give_card(Person)
+  | use_eds_slip
   | deal(Person)
   | answer(patron: Person, suggestion: u8, answer: Answer)
   | answer_hand(patron: Person, answer: Answer)
   | all_answer_hands(answers: [Answer; 5])
   | end_round(by_clock: Bool)
   | publish
+  | choose_voters(Voters)
   | start_round(minimum: Minimum, hand_size: HandSize)
   | next_round(by_clock: Bool, minimum: Minimum, hand_size: HandSize)
   | set_hidden(suggestion: u8, by: Actor, is_hidden: Bool)
   | restart
   | set_clock_back
 
-data Library { admin: TestClient, people: List<TestClient>, model: Model = Model {} }
+// `voters` is for any round that starts from now on.
+data Library {
+  admin: TestClient,
+  people: List<TestClient>,
+  voters: Voters,
+  model: Model = Model {},
+}
 
 fn Library.client(self, person: Person) -> TestClient { @people[Int(person)] }
 
@@ -76,6 +88,11 @@ fn Library.take_step(edit self, step: Step) {
       @take_step(:approve(0, :usual))
     }
     :change_role(person) => @change_role(person)
+    :give_card(person) => {
+      card: Text = "card {@model.card_holders.size}"
+      expect is_accepted(() => put_card(@admin, person.name, card)) == @model.give_card(person)
+    }
+    :use_eds_slip => @use_eds_slip()
     :deal(patron) =>
       expect is_accepted(() => @client(patron).send(Server.voting.deal())) == @model.deal(patron)
     :answer(patron, chosen, answer) =>
@@ -90,9 +107,10 @@ fn Library.take_step(edit self, step: Step) {
     :end_round(by_clock) => expect is_accepted(() => @end_round(by_clock)) == @model.end_round()
     :publish =>
       expect is_accepted(() => @admin.send(Server.results.publish(number, ""))) == @model.publish()
+    :choose_voters(voters) => @voters = voters
     :start_round(minimum, hand_size) => expect is_accepted(
-      () => start_round(@admin, minimum, hand_size)
-    ) == @model.start_round(minimum, hand_size)
+      () => start_round(@admin, minimum, hand_size, voters: @voters)
+    ) == @model.start_round(minimum, hand_size, @voters)
     :next_round(by_clock, minimum, hand_size) => {
       @take_step(:end_round(by_clock))
       @take_step(:publish)
@@ -163,10 +181,23 @@ fn Library.set_hidden(edit self, position: Int, actor: Actor, is_hidden: Bool) {
 }
 
 fn Library.change_role(edit self, person: Person) {
-  @model.change_role(person)
-  role: Role = if @model.librarians.has(person) { :librarian } else { :patron }
-  @admin.send(Server.people.set_role(id_of(@admin, person.name), role))
-  @people[Int(person)] = signed_in(person.name)
+  role: Role = if @model.librarians.has(person) { :patron } else { :librarian }
+  call = Server.people.set_role(id_of(@admin, person.name), role)
+  expect is_accepted(() => @admin.send(call)) == @model.change_role(person)
+  @people[Int(person)] = @sign_in(person)
+}
+
+// By card, if they have one.
+fn Library.sign_in(self, person: Person) -> TestClient {
+  card = listed(@admin, person.name).card_number else return signed_in(person.name)
+  as_user(person.name).with_login(post_sign_in(card))
+}
+
+fn Library.use_eds_slip(edit self) {
+  card = listed(@admin, "ed").card_number else panic("he joined by one")
+  expect post_slip(card, @admin.send(Server.slips.make(card))).status() == 200
+  @model.use_eds_slip()
+  @people[Int(Person.ed)] = @sign_in(:ed)
 }
 
 fn Library.answer(edit self, patron: Person, id: Str, answer: Answer) {
@@ -188,7 +219,7 @@ fn Library.set_clock_back(edit self) {
   move_clock(-10m)
   @model.set_clock_back()
   @admin = signed_in("admin")
-  @people = Person.all.map(person => signed_in(person.name))
+  @people = Person.all.map(person => @sign_in(person))
 }
 
 fn Library.compare(self) {
@@ -231,7 +262,9 @@ fn Library.compare_queue(self) {
 fn Library.compare_hand(self, patron: Person) {
   hand = @client(patron).send(Server.voting.hand())
   expect (hand.round?.stage == :open) == @model.is_open()
-  if not @model.is_open() {
+  expect hand.round?.voters == @model.rounds.last()?.voters
+  expect hand.needs_library_card == @model.is_sent_to_desk(patron)
+  if not @model.is_open() or @model.is_sent_to_desk(patron) {
     expect hand.cards.is_empty()
     return
   }
@@ -239,8 +272,9 @@ fn Library.compare_hand(self, patron: Person) {
   cards = @model.cards_of(patron)
   latest = cards.filter(card => card.hand == @model.hands_dealt(patron))
   expect hand.cards.map(card => (card.id, card.answer))
-    == latest.map(card => (card.id, card.answer))
-  expect hand.cards.filter(card => card.answer is none).size == @model.held_by(patron).size
+    == latest.map(card => (card.id, if card.is_before_slip { none } else { card.answer }))
+  expect hand.cards.filter(card => not card.is_answered).map(card => card.id)
+    == @model.held_by(patron)
   expect hand.answered == cards.count(card => card.answer is not none)
   expect hand.unseen == @model.unseen_by(patron).size
 }
@@ -280,6 +314,7 @@ fn Library.compare_results(self) {
     (patrons, answers) = (shown.turnout.patrons, shown.turnout.answers)
     expect "{patrons} gave {answers}, {shown.minimum} to rank, {shown.taken_out} taken out"
       == round.summary
+    expect shown.voters == round.voters
     @compare_words(anonymous(), false, i + 1, lines)
     @compare_words(@admin, true, i + 1, lines)
     @compare_words(@client(:ann), @model.librarians.has(:ann), i + 1, lines)
@@ -297,10 +332,20 @@ fn Library.compare_words(self, reader: TestClient, is_librarian: Bool, number: I
 }
 
 // Starts a round that has a suggestion from everyone, takes the steps, and returns the model.
-fn play_steps(minimum: Minimum, hand_size: HandSize, steps: [Step]) -> Model {
+fn play_steps(
+  minimum: Minimum,
+  hand_size: HandSize,
+  steps: [Step],
+  voters: Voters = :anyone,
+) -> Model {
   var library = Library {
     admin: signed_in("admin"),
-    people: Person.all.map(person => joined(person.name)),
+    people: Person.all.map(person => if person is :ed {
+      joined_by_slip("ed", "1234")
+    } else {
+      joined(person.name)
+    }),
+    voters,
   }
 
   library.take_step(:start_round(minimum, hand_size))
@@ -317,10 +362,11 @@ fn play_steps(minimum: Minimum, hand_size: HandSize, steps: [Step]) -> Model {
 test "all that people can read matches a plain model, whatever they do" (
   minimum: Minimum,
   hand_size: HandSize,
+  voters: Voters,
   steps: [Step; 40],
 ) {
   set_time_limit(5m)
-  play(() => { _ = play_steps(minimum, hand_size, steps) })
+  play(() => { _ = play_steps(minimum, hand_size, steps, voters: voters) })
 }
 
 test "a suggestion that's carried over is ranked by its new round's minimum" {
@@ -400,5 +446,26 @@ test "a declined suggestion that's reworded goes to the back of the queue" {
 
     queue = model.ideas.filter(idea => idea.place is :waiting).sorted_by(idea => idea.sent)
     expect queue.map(idea => idea.title) == ["Idea 6!", "Idea 5!"]
+  })
+}
+
+test "a hand waits for its patron's card, and a slip hides only what was answered before it" {
+  play(() => {
+    model = play_steps(4, 2, [
+      :deal(:ann),
+      :answer_hand(:ed, :yes),
+      :use_eds_slip,
+      :change_role(:ed),
+      :choose_voters(:card_holders),
+      :next_round(false, 1, 2),
+      :all_answer_hands([:no, :no, :no, :no, :skip]),
+      :give_card(:ann),
+      :give_card(:ed),
+      :answer_hand(:ann, :no),
+      :next_round(true, 1, 2),
+    ])
+
+    expect model.dealt.map(card => "{card.patron.name} {card.given_in} {card.is_before_slip}")
+      == ["ann 2 false", "ann 2 false", "ed 1 true", "ed 1 true", "ed 2 false", "ed 2 false"]
   })
 }
