@@ -12,10 +12,10 @@ import ./rounds { start_round }
 import ./rows/card { Answer }
 import ./rows/round { Stage }
 import ./rows/suggestion { Wording }
-import ./slips { joined_by_slip }
+import ./slips { deal_to_bo, joined_by_slip, let_back_in }
 import ./standings { hold_a_short_vote }
 import ./suggestions { suggest }
-import ./voting { dealt, play_hand, round_of_anns }
+import ./voting { dealt, play_hand, round_of_anns, say }
 import ./hiding
 
 with scenarios
@@ -160,6 +160,36 @@ test "nobody else, even a librarian, can tell who said yes and who said no" {
     expect lee.send(Server.standings.latest()).rows[0].has_enough
     if stage is not :open { lee.send(Server.rounds.end_now(1)) }
     if stage is :published { lee.send(Server.results.publish(1, "")) }
+  })
+}
+
+// The librarian can tell the worlds apart by the count of skips. The second secret is no secret,
+// and only names the session that the slip led to as an outsider.
+test "whoever uses a slip can't tell how its account answered before, while the round is open" {
+  set_time_limit(5m)
+  two_worlds.run(play, worlds => {
+    ((bo, ids), lee) = (deal_to_bo(), signed_in("admin"))
+    _ = worlds.secretly_either(
+      owner: lee,
+      outsiders: [anonymous()],
+      () => {
+        say(bo, "A", :yes)
+        bo.post_call(Server.voting.answer(ids[1], :no))
+      },
+      () => {
+        say(bo, "A", :skip)
+        bo.post_call(Server.voting.answer(ids[1], :yes))
+      },
+    )
+    intruder = let_back_in("1234")
+    reading = Server.account.me()
+    _ = worlds.secretly_either(
+      owner: lee,
+      outsiders: [copy intruder],
+      () => lee.post_call(reading),
+      () => lee.post_call(reading),
+    )
+    say(intruder, "C", :no)
   })
 }
 
