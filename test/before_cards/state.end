@@ -1,0 +1,2 @@
+
+2207432552 13792 24 2 5537
