@@ -76,9 +76,11 @@ pub spec fn State.differs_only_in_answers(self, other: State) -> Bool {
   }
 }
 
+// Those that are sealed may still differ.
 pub spec fn State.has_same_answers_from(self, other: State, patron_id: Str) -> Bool {
   every id: Text {
-    identical(@ballots.row((patron_id, id)), other.ballots.row((patron_id, id)))
+    @is_sealed(patron_id, id)
+      or identical(@ballots.row((patron_id, id)), other.ballots.row((patron_id, id)))
   }
 }
 

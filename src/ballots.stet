@@ -25,7 +25,20 @@ pub fn State.own_answer(self, user: User, suggestion_id: Str) -> Answer? {
 
 // This goes by which answers there are, and not by when they were given, so no clock can undo it.
 pub fn State.seal_answers(edit self, patron_id: Str) {
-  for key in @ballots.all().under(patron_id).keys() { @sealed.put(key, ()) }
+  claim identical(self, State { ..old self, sealed: @sealed })
+  claim every key: CardKey {
+    @is_sealed(key.0, key.1)
+      == (old @is_sealed(key.0, key.1) or (key.0 == patron_id and @ballots.row(key) is not none))
+  }
+
+  keys = @ballots.all().under(patron_id).keys()
+  for done, key in keys {
+    invariant every other: CardKey {
+      @is_sealed(other.0, other.1) == (old @is_sealed(other.0, other.1) or keys[..done].has(other))
+    }
+
+    @sealed.put(key, ())
+  }
 }
 
 // Counts yes, no and skip alike, so it says nothing of the score.

@@ -10,6 +10,10 @@ pub data Holder { id: Text, card_number: Text? }
 
 // This also replaces a lost card. All that a patron has is saved under their id, and so stays.
 export mutation put_on(_: Staff, edit db: State, edit tx: Tx, seen: Seen<Holder>, number: Text) {
+  claim if succeeds {
+    card_numbers.parse(number) is some(given) and db.holder_of(given) == seen.value.id
+  }
+
   (id, card) = (copy seen.value.id, read_number(number))
   access.check_may_be_given_card(tx.members.get(id))
   seen.check_unchanged(Holder { id, card_number: db.library_cards.get(id) })
@@ -22,13 +26,13 @@ export mutation put_on(_: Staff, edit db: State, edit tx: Tx, seen: Seen<Holder>
 
 // This ends the slips for both numbers. One that was made for joining mustn't open this account.
 pub fn give(edit db: State, id: Str, card: CardNumber) {
+  db.card_owners.put(card, id)
   if db.library_cards.get(id) is some(replaced) {
     if replaced == card { return }
     db.slips.remove(replaced)
   }
 
   db.slips.remove(card)
-  db.card_owners.put(card, id)
   db.library_cards.put(id, card)
 }
 

@@ -10,15 +10,20 @@ import server/compression
 import server/config
 import server/earlier_pages
 import server/http
+import server/members
 import server/private_rows
 import server/saved_state
 import ./people
 import ./routes
 import ./secrecy  // so that a release proves it
+import ./slips
 import ./state { database }
 
 // Only one function can look inside a saved answer, and it reads for the person who is asking.
 claim never uses private_rows.read_as except [state.State.own_answer]
+
+// Nothing but a slip sets a password without the old one, or a link that was mailed to its owner.
+claim never uses members.set_password except [slips.set_password]
 
 fn main() {
   system.private_file_modes()  // so that this machine's other users can't read what it saves

@@ -25,7 +25,14 @@ pub data Idea {
 }
 
 // `given_in` is the round that it was answered in.
-pub data Dealt { patron: Person, id: Text, hand: Int, answer: Answer? = none, given_in: Int = 0, is_before_slip: Bool = false }
+pub data Dealt {
+  patron: Person,
+  id: Text,
+  hand: Int,
+  answer: Answer? = none,
+  given_in: Int = 0,
+  is_before_slip: Bool = false,
+}
 
 // `ranking` and `summary` are written down when the round is published.
 pub data Contest {

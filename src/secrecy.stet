@@ -1,6 +1,7 @@
 // Proves that a patron or a visitor learns nothing of how anyone else answered, beyond what's
 // published. Nothing calls this code. Each function makes one call in two worlds, where other
-// patrons may have said anything at all, and claims that the reply or the refusal is the same.
+// patrons may have said anything at all, and claims that the reply or the refusal is the same. The
+// caller's own sealed answers may differ too, so whoever uses a slip learns nothing of those.
 //
 // The last two sections do the same for what librarians mustn't learn.
 //
@@ -78,7 +79,7 @@ pub fn hand_hides_answers(one: State, other: State, user: User, now: Now) -> Pro
   spec ids = one.suggestions_in(one.latest_round())
   prove identical(ids, other.suggestions_in(one.latest_round()))
   prove every id: Text {
-    one.answer_given(user.id, id) == other.answer_given(user.id, id)
+    one.has_answered(user.id, id) == other.has_answered(user.id, id)
   }
 
   prove ids.count(id => one.has_answered(user.id, id))

@@ -64,9 +64,21 @@ fn bad_code() -> error.Error {
 
 // Refuses a bad code, and otherwise returns the account that the slip opens, if it has one yet.
 fn account_opened(db: State, accounts: Members, typed: Typed, now: Moment) -> Text? {
+  claim if succeeds {
+    is_live(db, typed, now) and result == db.holder_of(typed.card)
+  }
+
+  claim if succeeds and result is none { db.card_owners.row(typed.card) is none }
+
   slip = db.slips.get(typed.card) else fail bad_code()
   if slip.code_hash != typed.code_hash or now >= slip.expires_at { fail bad_code() }
   access.account_for_slip(db, accounts, typed.card) catch _ { fail bad_code() }
+}
+
+spec fn is_live(db: State, typed: Typed, now: Moment) -> Bool {
+  db.slips.row(typed.card) is some(slip)
+    and slip.code_hash == typed.code_hash
+    and now < slip.expires_at
 }
 
 // Stet's members are all named by an address here, and its looser kind of name would change who can
@@ -80,6 +92,12 @@ fn join(edit session: Session, typed: Typed, name: UserName, password: Password)
 }
 
 fn save_new_patron(edit db: State, tx: Tx, typed: Typed, name: UserName) {
+  claim if succeeds {
+    is_live(old db, typed, tx.now) and db.slips.row(typed.card) is none
+  }
+
+  claim if succeeds { db.holder_of(typed.card) == tx.user_id }
+
   if account_opened(db, tx.members, typed, tx.now) is not none { fail bad_code() }
   if db.library_cards.has(tx.user_id) { panic("a new account has no card") }
   db.names.insert(tx.user_id, name)
@@ -88,7 +106,11 @@ fn save_new_patron(edit db: State, tx: Tx, typed: Typed, name: UserName) {
 }
 
 // This also ends the account's sessions.
-fn set_password(edit db: State, edit tx: Tx, typed: Typed, hash: members.PasswordHash) {
+pub fn set_password(edit db: State, edit tx: Tx, typed: Typed, hash: members.PasswordHash) {
+  claim before members.set_password(_, opened, _, _, _) {
+    any use_up(_, _, _) returned id { id == opened }
+  }
+
   id = use_up(edit db, tx, typed)
   members.set_password(edit tx, id, hash, members.allowed_by_app(), database)
 }
@@ -96,6 +118,20 @@ fn set_password(edit db: State, edit tx: Tx, typed: Typed, hash: members.Passwor
 // Returns the account that the slip opens. A librarian could be holding it, so the account's
 // answers are sealed.
 fn use_up(edit db: State, tx: Tx, typed: Typed) -> Text {
+  claim if succeeds {
+    is_live(old db, typed, tx.now) and db.slips.row(typed.card) is none
+  }
+
+  claim if succeeds { db.library_cards.row(result) == typed.card }
+
+  // No slip opens an account that has an email, or leaves one of its answers to be shown.
+  claim if succeeds { db.without_email.row(result) is not none }
+  claim if succeeds {
+    every id: Text {
+      db.answer_given(result, id) is none or db.is_sealed(result, id)
+    }
+  }
+
   id = account_opened(db, tx.members, typed, tx.now) else fail bad_code()
   db.slips.remove(typed.card)
   db.seal_answers(id)

@@ -33,6 +33,10 @@ export query hand(user: User, db: State, now: Now) -> Hand {
     }
   }
 
+  claim if succeeds {
+    every card in result.cards { card.answer is none or not db.is_sealed(user.id, card.id) }
+  }
+
   claim if succeeds and access.needs_library_card(db, user.id, db.latest_round()) {
     result.cards.is_empty()
   }

@@ -49,6 +49,7 @@ view PeopleScreen() at "/people" in Layout {
     <button class="outlined" on.click={@is_inviting = true}>"Invite someone"</button>
     <button class="primary" on.click={@is_making_slip = true}>"Make a slip"</button>
   </header>
+
   // A slip is handed to a patron, so the list mustn't be under it on the paper.
   <div class="card stack" class.screen-only={@is_making_slip}>
     <input
