@@ -4,12 +4,14 @@ Patrons of a library's public computers suggest improvements, and judge each oth
 
 A librarian starts a round and approves suggestions for it. Each patron who signs in is dealt a hand, and answers yes, no or skip without seeing any scores. Librarians see none either, until the round ends. One then publishes the ranking for anyone to read or print, and can reply to a suggestion in it or hide its words. Any that had too few yes or no answers go into the next round. NOTES.md has the rules, and what the brief leaves open.
 
+Patrons join by email, or with a slip that a librarian prints for their library card. A card is only ever on one account, and each round is either for card holders or for anyone with an account.
+
 ## Starting it
 It needs Stet, and Node 22.15 or later.
 
     ADMIN_EMAIL=you@example.com ADMIN_PASSWORD='a long password' stet run --watch
 
-Open http://127.0.0.1:8081, sign in as that admin, and start a round. In another browser, create a patron's account, whose emailed code is printed in the terminal. Nobody is dealt their own suggestions, so it takes two patrons to see a vote. Admins make librarians on the People screen, and can demote or disable each other.
+Open http://127.0.0.1:8081, sign in as that admin, and start a round. On the People screen, make a slip for any card number, and use it in another browser to join as a patron. Or create an account there by email, whose code is printed in the terminal, and put a card on it from People. Nobody is dealt their own suggestions, so it takes two patrons to see a vote. Admins make librarians on the People screen, and can demote or disable each other.
 
     stet prove --thorough            # proves the claims
     stet test --thorough --scripts   # runs the tests, and uses Chromium for printing and the built server
@@ -22,13 +24,21 @@ Open http://127.0.0.1:8081, sign in as that admin, and start a round. In another
 - A patron answers only what they were dealt, once, while its round is open. The answer is saved with that round, and is never changed or removed.
 - Only its author words a suggestion, sends it again or deletes it, and nobody does once it's approved. Librarians don't suggest or vote.
 - Only a librarian approves, declines or takes out a suggestion, and never their own. One is taken out only while its round is open, and stays out.
-- Only a librarian runs a round, publishes it or replies. Its minimum never changes, and it can't be rescheduled once it has ended.
+- Only a librarian runs a round, publishes it or replies. Its minimum and who may vote in it never change, and it can't be rescheduled once it has ended.
 - Once a round's ending is saved, it stays ended, whatever the server's clock says. Ending it early saves that at once.
 - A round starts only when the last is published, and takes in every suggestion that the last couldn't rank, and none that it ranked.
 - Results are published only after the round has ended, are its standings and turnout at that moment, and never change.
 - Only a librarian hides a suggestion or shows it again, and only one that's in published results.
+- A library card only ever belongs to one account, even once it's replaced. So it answers each suggestion once at most.
+- In a card holders' round, only an account with a card is dealt anything or answers.
+- Only a librarian makes a slip, and never for a replaced card or an account that has an email. Only a librarian puts a card on an account, unless that's joining while the card has a slip.
+- A slip ends when its card is replaced or put on an account. Using one seals every answer that its account has given, for good.
 
-**Valid requests work.** A patron who asks for cards in an open round gets the hand that they're due. Their answer to a card that they hold in that round is accepted, and saved as they gave it. A round that has ended can be published, and any suggestion in published results can be hidden or shown.
+**Valid requests work.** A patron who may vote in an open round, and asks for a hand, gets the one that they're due. Their answer to a suggestion that they hold in that round is accepted, and saved as they gave it. A round that has ended can be published, and any suggestion in published results can be hidden or shown.
+
+**Slips** (src/slips.stet):
+- A slip makes an account or sets a password only if the hash of the code that was typed is the one saved for that card's number, and it hasn't expired. It's then gone.
+- It sets a password only for the account that has that card now, and only if that account has no email. No other code of this app's sets a password without the old one or a mailed link.
 
 **Ranks come from the answers that patrons gave,** which the claims count one by one (src/answers_given.stet):
 - The standings that are published have each suggestion in the round once. It's ranked exactly when its yes and no answers reach that round's minimum.
@@ -39,6 +49,7 @@ Open http://127.0.0.1:8081, sign in as that admin, and start a round. In another
 
 **Answers stay secret** (src/secrecy.stet):
 - Apart from published results, nothing that a patron or a visitor is sent depends on whether someone else said yes, no or skip. That covers the replies and refusals for hands, dealing, answering, their own suggestions, their name and the results.
+- Nor does any of that depend on the caller's own sealed answers. So whoever uses a slip can tell which suggestions its account had answered, but not how.
 - While a round is open, the librarians' list, its order and the turnout don't depend on whether anyone said yes or no. Nor does the warning before they hide a suggestion that's in it.
 - Not even the librarians' standings, or their order, depend on the score of a suggestion that has no rank.
 - A hand shows only cards that the patron was dealt, and an author's list only their own suggestions.
@@ -50,29 +61,35 @@ Open http://127.0.0.1:8081, sign in as that admin, and start a round. In another
 ### Where the proofs stop
 - They take Stet's store and sign-in on trust, including who is calling and in what role.
 - The rules are about this build's changes. They say nothing of rows that another build saved.
-- The secrecy proofs name each export, so a new one isn't covered until it's added. They leave out the librarians' other calls, signing in, joining and passwords, how long a reply takes, and who has answered what.
+- The secrecy proofs name each export, so a new one isn't covered until it's added. They leave out the librarians' other calls, signing in, joining, using a slip and passwords, how long a reply takes, and who has answered what.
 - They end at what an export returns, and say nothing of the page, or of a call that panics.
 
-That only a librarian can set someone else's name is checked on every change, and isn't proved. The compiler checks that only one function opens a saved answer. That doesn't stop the state module's other code from working one out from an index or by comparing rows, which is left to the tests below.
+That only a librarian can set someone else's name, and that an account with no email is never made a librarian or an admin, are checked on every change, and aren't proved. The compiler checks that only one function opens a saved answer. That doesn't stop the state module's other code from working one out from an index or by comparing rows, which is left to the tests below.
 
 ## What's only tested
 - That no call tells anyone else, even a librarian, who said yes and who said no, whether the round is open, ended or published. That's tested by playing a scene twice with only the secret changed, and calling each route that the test can find arguments for (src/access.tests). Those tests find a new export by themselves.
-- In the same way, that no other call gives away a score in an open round, the score of a suggestion that was taken out, or a hidden suggestion's words. Also that no patron or visitor learns an author's name or another's unapproved suggestion.
+- In the same way, that no other call gives away a score in an open round, the score of a suggestion that was taken out, or a hidden suggestion's words. Also that no patron or visitor learns an author's name, or another's unapproved suggestion or card number.
 - That the other valid requests work, that dealing breaks ties as NOTES.md says whatever is hidden, and that a hand shows every card that's left to answer.
 - The figures and the order in the librarians' list, an author's list, the review queue, the warning that a suggestion can still be dealt, and the results' replies and count of suggestions taken out. Most of this and the line above is tested by comparing random sequences of steps with a plain model (src/routes.tests and src/model.tests).
+- That a good slip works, lasts 7 days, is ended by a newer one, is refused for a disabled account and ends the account's sessions. That every bad code gets the same words, and that no code is saved or logged.
+- Reading a card's number, signing in by it, and the limits on guessing. That a round keeps the choice of voters that it was started with is proved, but saving and showing the right one is only tested.
+- That data from before library cards still opens (src/main.tests).
 - That a round's ending is saved when its closing time comes, or when the server next starts.
 - That each rule refuses a bad change (src/state.tests).
 - Everything on the page, including what's printed, and what happens with stale screens, races, lost replies and crashes. src/screens.tests presses every link as each kind of person.
 
 ## What it doesn't promise
+- The app can't tell that a card is real, or that two accounts are one person. Someone with two cards can vote twice, and in a round for anyone, so can someone with two addresses. Answers that are carried over from such a round still count in a card holders' one.
+- It trusts librarians not to use a slip themselves. One who does can make up a patron, or take over an account that has no email and answer in its name. They'd see which suggestions are in its hand, so the next point applies.
 - Answers aren't anonymous on the disk, and the server's log says who answered which suggestion. A librarian who watches the counts while a patron answers can tell whether they skipped. And once a score of 0% or 100% is shown, anyone who knows that a patron judged that suggestion knows what they said.
 - A screen that's left open doesn't hide itself while the server can't be reached.
-- A round's closing time goes by the server's clock. One that's fast ends the round early, and for good. One that's set back in the moment before the ending is saved keeps it open, so librarians get no scores until it's saved.
+- A slip's 7 days go by the server's clock, and so does a round's closing time. A clock that's fast ends the round early, and for good. One that's set back in the moment before the ending is saved keeps it open, so librarians get no scores until it's saved.
 
 ## Finding your way
 - src/state.stet has the tables, src/rows/ their rows, and src/rules.stet how they may change. src/access.stet and src/ballots.stet say who may see what.
 - src/dealing.stet and src/ranking.stet are the two algorithms, as plain functions. Most other files in src/ export what a screen calls.
-- site/src/ is the page, which starts in app.stet. It uses Stet's look, data tables, dialogs, tabs, menus, toasts and icons. It leaves widgets/shortcuts, since an answer is final and a stray key shouldn't give one. The published ranking is a list and not a data table, since it's read in one order and printed.
+- In the code, a *card* alone is a suggestion that's been dealt. Library cards are in src/library_cards.stet, src/card_rules.stet and src/slips.stet. Stet names each account by an address, so one with no email has a random stand-in at no-email.invalid, which nobody is shown.
+- site/src/ is the page, which starts in app.stet. It uses Stet's look, data tables, dialogs, tabs, menus, toasts and icons. It leaves widgets/shortcuts, since an answer is final and a stray key shouldn't give one. The published ranking is a list and not a data table, since it's read in one order and printed. The People table has a search box of its own, which ignores a card number's spaces and hyphens.
 - After changing a saved type, run `stet accept` and commit saved/.
 
 ## Putting it online

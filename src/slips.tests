@@ -310,6 +310,7 @@ test "a librarian prints a slip, and its holder joins by following it" with test
 
     desk.reload()
     expect desk.texts(css("tbody tr", showing: "Bo")).map(row => row.contains("@")) == [false]
+    expect not (desk.received_text() + tab.received_text()).contains("no-email.invalid")
     desk.click("Change 210012345678")
     expect desk.texts(css("[role=menuitem]")) == ["Replace their card", "Disable"]
   })
