@@ -98,6 +98,10 @@ test "a librarian adds a card, finds its holder by it, and replaces it" with tes
       expect desk.count(css("tbody tr")) == 1 and desk.has_text(css("tbody"), "AB0012345678")
     }
 
+    desk.type("Search", "9999")
+    desk.click("Clear filters")
+    expect desk.value("Search") == "" and desk.count(css("tbody tr")) == 4
+
     desk.click("Change cy@example.com")
     desk.click("Replace their card")
     expect desk.has_text(css("dialog"), "AB0012345678 will no longer sign in")

@@ -32,7 +32,10 @@ view PeopleScreen() at "/people" in Layout {
     @columns,
     query: Query { ..@query, search: as_listed(@search, @everyone) },
     default_sort: "-role",
-    on.query: { @query = value },
+    on.query: {
+      @query = value
+      if value.search.is_empty() { @search = "" }  // as after "Clear filters"
+    },
   )
   var is_inviting = false
   var is_making_slip = false
