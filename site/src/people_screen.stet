@@ -1,5 +1,6 @@
 // The librarians' list of accounts. For anyone else the query is refused, and they get the error
 // page.
+import fields
 import icons { Icon }
 import extra/data_table { Query }
 import widgets/dialog
@@ -18,24 +19,21 @@ view PeopleScreen() at "/people" in Layout {
   live me = await Server.account.me()
   live is_admin = @me.role is :admin
   live columns = [
-    data_table.column("name", "Name"),
-    data_table.column("email", "Email"),
-    data_table.column("card_number", "Library card"),
-    data_table.column("role", "Role"),
+    data_table.column("person.name", "Name"),
+    data_table.column("person.email", "Email"),
+    data_table.column("person.card_number", "Library card", also_shows: ["card_as_typed"]),
+    data_table.column("person.role", "Role"),
     data_table.actions_column("Change"),
   ]
-  var search = ""
   var query = Query {}
+  live rows = @everyone.map(person => row_for(person, @query.search))
   live table = data_table.table(
-    @everyone,
-    person => person.id,
+    @rows,
+    row => row.person.id,
     @columns,
-    query: Query { ..@query, search: as_listed(@search, @everyone) },
-    default_sort: "-role",
-    on.query: {
-      @query = value
-      if value.search.is_empty() { @search = "" }  // as after "Clear filters"
-    },
+    query: @query,
+    default_sort: "-person.role",
+    on.query: { @query = value },
   )
   var is_inviting = false
   var is_making_slip = false
@@ -55,25 +53,16 @@ view PeopleScreen() at "/people" in Layout {
 
   // A slip is handed to a patron, so the list mustn't be under it on the paper.
   <div class="card stack" class.screen-only={@is_making_slip}>
-    <input
-      type="search"
-      aria-label="Search"
-      placeholder="Name, email or card number"
-      data-never-store=""
-      value={@search}
-      on.input={
-        @search = value
-        @query.page = 1
-      }
-    />
+    <data_table.Search table={@table}/>
     <data_table.Table table={@table} label="People">
-      view cell(person, field) {
+      view cell(row, field) {
+        person = row.person
         match field {
-          "role" => <RoleCell person={person}/>
+          "person.role" => <RoleCell person={person}/>
           "actions" => if person.may_change {
             <PersonMenu person={person} is_admin={@is_admin} on.card={@card_for = person.id}/>
           }
-          else => "{@table.cell_text(person, field)}"
+          else => "{@table.cell_text(row, field)}"
         }
       }
     </data_table.Table>
@@ -90,10 +79,15 @@ view PeopleScreen() at "/people" in Layout {
   }
 }
 
-// A card may be typed or scanned with spaces and hyphens, which its listed number doesn't have.
-fn as_listed(search: Str, everyone: [Person]) -> Text {
-  number = card_numbers.parse(search) else return search
-  if everyone.any(person => person.card_number?.contains(number) == true) { number } else { search }
+// A card may be typed or scanned with spaces and hyphens, which its listed number doesn't have. So
+// a row whose card matches also holds the search itself, for the table to find.
+data Row { person: Person, card_as_typed: Text }
+
+Row is fields.Fields
+
+fn row_for(person: Person, search: Str) -> Row {
+  is_match = person.card_number?.contains(card_numbers.tidy(search)) == true
+  Row { person, card_as_typed: if is_match { search } else { "" } }
 }
 
 table label(role: Role) -> Str {
