@@ -1,5 +1,5 @@
 import server/access_test { Customer }
-import server/scenarios { anonymous }
+import server/scenarios { anonymous, as_user }
 import server/two_worlds
 import ./account { joined, signed_in }
 import ./library_cards { holder, put_card }
@@ -275,8 +275,12 @@ test "only librarians and its holder can tell what someone's card number is" {
   two_worlds.run(play, worlds => {
     (_, lee, bo) = (round_of_anns(["A"]), signed_in("admin"), joined("bo"))
     ann = holder(lee, "ann")
+
+    // Otherwise she'd have the same password as Bo, who could then sign in by her number.
+    changing =
+      signed_in("ann").post_call(Server.account.change_password("a-password", "known-only-to-ann"))
     _ = worlds.secretly_either(
-      owner: signed_in("ann"),
+      owner: as_user("ann").with_login(changing),
       outsiders: [copy bo, anonymous()],
       () => lee.post_call(Server.library_cards.put_on(ann, "5555")),
       () => lee.post_call(Server.library_cards.put_on(ann, "6666")),

@@ -152,7 +152,7 @@ test "joining by a slip saves all of the account or none, even if the server cra
     _ = simulate(() => post_slip("1234", code, "Bo"))
     has_joined = who_signs_in("1234") == "Bo"
     expect (post_slip("1234", code, "Bo").status() == 200) == not has_joined
-    everyone = signed_in("admin").send(Server.people.list())
+    everyone = signed_in("admin").send(Server.people.list()).sorted_by(it => it.name)
     expect everyone.map(it => (it.name, it.card_number)) == [("Admin", none), ("Bo", some("1234"))]
   })
 }
