@@ -3,8 +3,8 @@
 ## Open questions
 Each says what the app does today.
 
-- **Can a lost card that turns up go back on its account?** Yes, since only a number that was *another* account's is refused. Its old slip stays ended.
-- **What becomes of a slip for a new card, if that card is put on an account first?** It ends, even if the account has no email. Otherwise a slip that was handed out for joining would open someone's account.
+- **Should "Already suggested?" list other patrons' waiting and declined suggestions?** It doesn't. The ticket says "any round or author", but rule 4 keeps those to their author and the librarians. So a patron isn't warned of an idea that was declined for someone else, and librarians may still decline it again. To list them, change rule 4: any patron could then read titles that no librarian has passed.
+- **Should it list a suggestion that a librarian has hidden?** Only for its author, even while it's being voted on again. A title beside its rank would give back the line that rule 19 hides.
 
 ## Rules that must always hold
 Who may see and do what:
@@ -57,17 +57,28 @@ Library cards and slips:
 26. No slip shows anyone an answer that was given before it was used. Those answers still count.
 27. An account with no email is never a librarian or an admin.
 
+Similar suggestions, which are listed under "Already suggested?" as a patron types a new title:
+
+28. The list is only advice. It never stops a patron from sending a suggestion.
+29. Looking saves nothing and changes no deal. A patron is still dealt a suggestion that they've seen listed.
+30. Only a patron gets the list, with or without a card. A line gives only a title and where it stands, and never a librarian's reason or a count of answers.
+31. It never lists a suggestion that was taken out, or someone else's that's waiting, declined or hidden. Nor does such a suggestion affect what's listed.
+
 ## Other rules that a user would notice
 - A card's number is 4 to 20 of A to Z and 0 to 9. Spaces, hyphens and case are ignored wherever a number or a slip's code is typed, and leading zeros count.
 - A slip for a card with no account lets its holder join, with a name, a password and no email, and signs them in. One for an account with no email sets a new password and ends its sessions, and keeps its name. They then sign in with that password.
-- A slip ends when a newer one is made for its card, or when that card is replaced or put on an account. A password that's refused leaves it usable. So does disabling its account and enabling it again, within the 7 days.
+- A slip ends when a newer one is made for its card, or when that card is replaced or put on any account, even one with no email. A password that's refused leaves it usable. So does disabling its account and enabling it again, within the 7 days.
 - After a slip sets a password, the patron's hand says "Answered" in place of each earlier answer.
 - A card goes only on a patron who has joined, even one who is disabled. It can be replaced but not taken off, and stays on a patron who becomes a librarian.
-- A replaced number doesn't sign in or get a slip. Replacing it ends no session.
+- A replaced number doesn't sign in or get a slip. Replacing it ends no session. A lost card that turns up can go back on its own account, and its old slip stays ended.
 - The sign-in form takes a card number or an email. Wrong passwords by either count towards the same limits, and an unknown number is refused as a wrong password is.
 - Each round is for "Library card holders" or "Anyone with an account", and those from before there was a choice are for anyone. Answers that are carried over count, whoever gave them.
 - In a card holders' round, a patron with no card can still suggest. A hand that they hold from an earlier round isn't shown, and waits until they have a card.
 - A suggestion whose topic is "Something else" has no heading.
+- "Already suggested?" lists up to three suggestions, from any round, whose titles have a word that matches a typed one. Those that match the most typed words come first, and then the most recently sent. One that was declined and sent again counts from then.
+- A word is a run of letters and digits in any script, with their accents. Case is ignored, and accents aren't. Words of one or two characters are left out, and so are "the", "and", "for", "with" and "more". Two words match if they're equal or begin with the same four characters, and typed words that match each other count as one.
+- A line says where its suggestion stands in the words that its author sees, but one in the open round says just "Being voted on". A rank links to its results.
+- The list follows the typing within a second, never takes the focus, and clears when the suggestion is sent. If nothing is similar, or the server can't be reached, there's no list, heading or error. Rewording has no list.
 - A patron can have five suggestions waiting for review at once.
 - A patron who becomes a librarian can still withdraw a suggestion that isn't approved. Their answers still count, and their hand waits in case they become a patron again.
 - A suggestion that's declined or taken out comes with a reason, which its author reads. The author can reword a declined one and send it again.
@@ -87,7 +98,7 @@ Library cards and slips:
 - Tied suggestions share a place, as in 1, 2, 2, 4, and the one with more yes or no answers is listed first.
 - A share is shown to the nearest whole percent, but as 0% or 100% only if nobody disagreed. Ranking uses the exact share.
 - A hidden suggestion's line reads "Hidden by a librarian", and keeps its position, place and figures. Librarians still read its words and reply there, marked as hidden, but the results that they print leave those out. Its author still reads it among their own suggestions, and is told that it's hidden.
-- Hiding covers only the suggestion's line in the results. A round's name and message stay as they were published, and the librarians' Round screen still has the words of one that's carried over, on paper too.
+- Hiding covers only the suggestion's line in the results and in "Already suggested?". A round's name and message stay as they were published, and the librarians' Round screen still has the words of one that's carried over, on paper too.
 - Hiding doesn't take a suggestion out of voting. A librarian confirms it first, and is told if the suggestion can still be dealt, now or in the next round.
 - These are shared computers, so a session ends after 15 idle minutes, and signing out erases unsent typing.
 - A screen that's left open hides itself only when the server says that the session has ended, so it stays up during an outage. Even once it's hidden, its text is in the page until that's reloaded.
