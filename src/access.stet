@@ -54,6 +54,16 @@ pub fn own_suggestions(db: State, user: User) -> List<(Text, Suggestion)> {
   db.suggestions.all_with_key(it => it.author, user.id).reversed().to_list()
 }
 
+// Whether "Already suggested?" may list it for this patron. A hidden one's title, beside its rank,
+// would give back its line in the results.
+pub fn may_list_as_similar(db: State, patron_id: Str, id: Str, saved: Suggestion) -> Bool {
+  match saved.status {
+    :waiting | :declined(_) => saved.author_id == patron_id
+    :approved(_) => saved.author_id == patron_id or not db.hidden.has(id)
+    :taken_out(_, _) => false
+  }
+}
+
 // For its author to reword or withdraw. Anyone else is told nothing about it.
 pub fn suggestion_to_change(db: State, author_id: Str, id: Str) -> Suggestion {
   saved = db.suggestions.get(id) else fail calls.not_found("That suggestion has been deleted.")

@@ -34,6 +34,8 @@ test "each route keeps users apart" {
     // An author is told how many others have answered. The tests below cover the rest of that
     // reply.
     :shared_reply("/_calls/suggestions/mine"),
+    // It lists others' approved suggestions. The tests below cover what it mustn't list.
+    :shared_reply("/_calls/similar/to_title"),
     :shared("/_calls/results/of_round /_calls/results/published_rounds"),
   ])
 }
@@ -71,7 +73,7 @@ fn set_up_users(name: Str) -> Customer {
     refused: [
       (signed_out, "/_calls/account/me"),
       (copy librarian, only_for_admins),
-      (librarian, "/_calls/voting/* /_calls/suggestions/send"),
+      (librarian, "/_calls/voting/* /_calls/suggestions/send /_calls/similar/*"),
     ],
     leavers: [(leaver, admin.new_call(Server.people.set_disabled(leaver_id, true)))],
   }

@@ -12,6 +12,7 @@ import ./reset
 import ./results
 import ./review
 import ./rounds
+import ./similar
 import ./slips
 import ./standings
 import ./state { database }
@@ -35,6 +36,7 @@ pub fn add(edit router: backend.Router) {
   results.add_routes(edit router)
   review.add_routes(edit router)
   rounds.add_routes(edit router)
+  similar.add_routes(edit router)
   slips.add_routes(edit router)
   standings.add_routes(edit router)
   suggestions.add_routes(edit router)

@@ -38,7 +38,7 @@ export query mine(user: User, db: State, now: Now) -> List<OwnSuggestion> {
   access.own_suggestions(db, user).map(((id, saved)) => describe(db, id, saved, now))
 }
 
-fn describe(db: State, id: Str, saved: Suggestion, now: Moment) -> OwnSuggestion {
+pub fn describe(db: State, id: Str, saved: Suggestion, now: Moment) -> OwnSuggestion {
   progress: Progress = match saved.status {
     :waiting => :waiting
     :declined(reason) => :declined(reason)
