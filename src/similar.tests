@@ -1,4 +1,5 @@
 import calls { Edit }
+import test_tabs { BrowserTab, css }
 import server/scenarios { TestClient, anonymous, wait }
 import ./account { joined, signed_in }
 import ./library_cards { put_card }
@@ -11,6 +12,7 @@ import ./rows/suggestion { Wording }
 import ./suggestions { suggest }
 import ./voting { dealt, say }
 import ./hiding
+import ./standings
 
 with scenarios
 
@@ -113,5 +115,187 @@ test "one that's hidden is listed only for its author, until it's shown again" {
     expect lines(bo, "colour usb") == []
     lee.send(Server.hiding.set_hidden(ids[5], false))
     expect lines(bo, "colour usb") == [(usb, :in_voting)]
+  })
+}
+
+// ## Through the page
+
+const title_field = "Your suggestion"
+const heading = "Already suggested?"
+
+// Each line's title, and then where it stands.
+fn shown(tab: BrowserTab) -> List<Text> {
+  parts = tab.texts(css(".similar li p"))
+  expect tab.is_visible(heading) == not parts.is_empty()
+  parts
+}
+
+fn shown_for(tab: BrowserTab, typed: Str) -> List<Text> {
+  tab.type(title_field, typed)
+  wait(1s)
+  shown(tab)
+}
+
+const voted_on = "Being voted on"
+
+test "the list follows the title, and has no heading if nothing is similar" with test_tabs {
+  play(() => {
+    tab = open_library().bo.open_tab("/suggestions")
+    expect shown(tab) == []
+    expect shown_for(tab, "Cheap PRINTS in colour")
+      == [colour, voted_on, phone, voted_on, keyboards, voted_on]
+    for typed in ["hea", "More for the", "to a", ""] {
+      expect shown_for(tab, "head") == [headphones, voted_on]
+      expect shown_for(tab, typed) == []
+    }
+
+    expect tab.is_focused(title_field)
+  })
+}
+
+test "a patron sends a duplicate anyway, and sees it listed until they delete it" with test_tabs {
+  play(() => {
+    tab = open_library().bo.open_tab("/suggestions")
+    expect shown_for(tab, colour) == [colour, voted_on, phone, voted_on, keyboards, voted_on]
+    tab.click("Send to the librarian")
+    expect tab.value(title_field) == "" and shown(tab) == []
+    expect shown_for(tab, "colour") == [colour, "Waiting for a librarian", colour, voted_on]
+    tab.click("Delete {colour}")
+    tab.click(css("dialog .danger"))
+    expect shown(tab) == [colour, voted_on]
+  })
+}
+
+test "a line follows its suggestion from round to round, and links to its rank" with test_tabs {
+  play(() => {
+    Library { lee, bo, cy, .. } = open_library()
+    tab = bo.open_tab("/suggestions")
+    _ = dealt(cy)
+    say(cy, colour, :yes)
+    expect shown_for(tab, "cheap") == [colour, voted_on]
+    lee.send(Server.rounds.end_now(1))
+    expect shown_for(tab, "head")
+      == [headphones, "Voting has ended, and the results are on their way"]
+
+    lee.send(Server.results.publish(1, ""))
+    ranked = "Ranked number 1, with 100% yes"
+    expect shown_for(tab, "usb")
+      == [usb, "Too few yes or no answers to rank, so it goes into the next round"]
+    expect shown_for(tab, "colour") == [colour, ranked]
+
+    start_round(lee)
+    expect shown_for(tab, "usb") == [usb, voted_on]
+    expect shown_for(tab, "colour") == [colour, ranked]
+    tab.click(ranked)
+    expect tab.address() == "/results?round=1"
+    tab.back()
+    wait(1s)
+    expect tab.value(title_field) == "colour" and shown(tab) == [colour, ranked]
+  })
+}
+
+test "a declined suggestion's line has no reason, and rewording has no list" with test_tabs {
+  play(() => {
+    Library { lee, bo, .. } = open_library()
+    lee.send(Server.review.decline(as_sent(suggest(bo, "Tea"), "Tea"), "It would spill."))
+    tab = bo.open_tab("/suggestions")
+    tab.click("Reword Tea")
+    tab.type(css("dialog input"), "usb")
+    wait(1s)
+    expect shown(tab) == []
+    tab.click("Cancel")
+    expect shown_for(tab, "tea") == ["Tea", "Declined"]
+  })
+}
+
+test "looking changes no queue, count or deal" with test_tabs {
+  play(() => {
+    Library { lee, bo, .. } = open_library()
+    before = (lee.send(Server.review.queue()), lee.send(Server.standings.latest()))
+    tab = bo.open_tab("/suggestions")
+    expect shown_for(tab, "colour") == [colour, voted_on]
+      and shown_for(tab, "usb") == [usb, voted_on]
+    expect (lee.send(Server.review.queue()), lee.send(Server.standings.latest())) == before
+    expect lee.send(Server.review.waiting_count()) == 0
+    expect dealt(bo) == [colour, printer, keyboards]
+  })
+}
+
+const list_call = "/_calls/similar/"
+
+// All that the screen would show with this title, if nothing were similar.
+fn screen_with_no_list(tab: BrowserTab, typed: Str) -> Text {
+  expect shown_for(tab, "xyzzy") == []
+  tab.screen().replace("xyzzy", typed)
+}
+
+test "a late reply is dropped, and an outage leaves no list and no error" with test_tabs {
+  play(() => {
+    tab = open_library().bo.open_tab("/suggestions")
+    without_list = screen_with_no_list(tab, "head")
+    tab.set_network(:late_reply(1.5s), only: list_call)
+    tab.type(title_field, "print")
+    expect shown_for(tab, "usb") == [usb, voted_on]
+    wait(5s)
+    expect shown(tab) == [usb, voted_on] and tab.is_focused(title_field)
+
+    tab.set_network(:offline)
+    expect shown_for(tab, "head") == []
+    expect tab.screen() == without_list and tab.is_focused(title_field)
+    tab.set_network(:ok)
+    expect shown_for(tab, "heads") == [headphones, voted_on]
+  })
+}
+
+test "the list keeps up with someone who doesn't pause, and doesn't blink" with test_tabs {
+  play(() => {
+    (tab, title) = (open_library().bo.open_tab("/suggestions"), "usb hubs at every desk")
+    for size in 3..=title.size {
+      if size == 10 { tab.set_network(:late_reply(300ms), only: list_call) }
+      tab.type(title_field, title.first_chars(size))
+      wait(100ms)
+      expect shown(tab) == [usb, voted_on]
+    }
+  })
+}
+
+test "a list that never comes changes nothing on the screen" with test_tabs {
+  play(() => {
+    tab = open_library().bo.open_tab("/suggestions")
+    without_list = screen_with_no_list(tab, "head")
+    expect shown_for(tab, "usb") == [usb, voted_on]
+    tab.set_network(:lost_request(1_000), only: list_call)
+    tab.type(title_field, "head")
+    for _ in 0..40 {
+      wait(1s)
+      expect tab.screen() == without_list
+    }
+  })
+}
+
+test "a list that's slow or lost doesn't hold up sending" with test_tabs {
+  is_lost = each(false, true)
+  play(() => {
+    Library { lee, bo, .. } = open_library()
+    tab = bo.open_tab("/suggestions")
+    tab.set_network(if is_lost { :lost_reply(1_000) } else { :late_reply(20s) }, only: list_call)
+    tab.type(title_field, "USB hubs")
+    tab.click("Send to the librarian")
+    expect lee.send(Server.review.waiting_count()) == 1 and tab.value(title_field) == ""
+    wait(30s)
+    expect shown(tab) == []
+  })
+}
+
+test "a list that's left showing doesn't keep the session alive" with test_tabs {
+  play(() => {
+    Library { ann, cy, .. } = open_library()
+    tab = ann.open_tab("/suggestions")
+    expect shown_for(tab, "usb") == [usb, voted_on]
+    wait(10m)
+    _ = dealt(cy)
+    say(cy, colour, :yes)  // This changes her screen.
+    wait(7m)
+    expect tab.title() == "Sign in again"
   })
 }

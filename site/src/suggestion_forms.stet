@@ -6,8 +6,9 @@ import ../../share/topics { Topic }
 import ../../src/rows/suggestion { Wording }
 import ../../src/suggestions { OwnSuggestion }
 import ./layout { Field }
+import ./similar_list { SimilarList }
 
-pub view NewSuggestionForm() {
+pub view NewSuggestionForm(own: [Wording]) {
   var draft = Draft<Wording>.blank()
 
   <form
@@ -21,7 +22,7 @@ pub view NewSuggestionForm() {
     }
   >
     <h2>"Make a suggestion"</h2>
-    <WordingFields wording={edit @draft}/>
+    <WordingFields wording={edit @draft}><SimilarList typed={@draft.title.text()} own={own}/></WordingFields>
     <button class="primary">"Send to the librarian"</button>
     <small class="muted">"Librarians see your name. Other patrons don't."</small>
   </form>
@@ -51,8 +52,9 @@ pub view RewordDialog(suggestion: OwnSuggestion, on.close) {
   </dialog.Dialog>
 }
 
-// The browser isn't to remember one patron's words and offer them to the next.
-view WordingFields(edit wording: Draft<Wording>) {
+// The browser isn't to remember one patron's words and offer them to the next. `children` goes
+// beneath the title.
+view WordingFields(edit wording: Draft<Wording>, children: view()) {
   <Field
     label="Your suggestion"
     value={edit @wording.title}
@@ -60,6 +62,7 @@ view WordingFields(edit wording: Draft<Wording>) {
     autocomplete="off"
     required
   />
+  children()
   <div>
     <label>
       "Why would it help? (optional)" <textarea rows="3" value={edit @wording.details}></textarea>

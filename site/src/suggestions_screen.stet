@@ -1,9 +1,10 @@
 // A patron's own suggestions, and the form for a new one.
 import calls
 import widgets/dialog
-import ../../src/suggestions { OwnSuggestion, Progress }
+import ../../src/suggestions { OwnSuggestion }
 import ./index_card { IndexCard }
 import ./layout { Layout }
+import ./progress_line { ProgressLine }
 import ./suggestion_forms { NewSuggestionForm, RewordDialog }
 
 view SuggestionsScreen() at "/suggestions" in Layout {
@@ -15,7 +16,7 @@ view SuggestionsScreen() at "/suggestions" in Layout {
     <p>"It's never too late in a round. New suggestions are dealt first until they catch up."</p>
   </hgroup>
   <div class="beside-form">
-    <NewSuggestionForm/>
+    <NewSuggestionForm own={@mine.map(it => it.wording)}/>
     <div class="stack" role="region" aria-label="Your suggestions" tabindex="-1">
       <h2 class="sr-only">"Your suggestions"</h2>
       if @mine.is_empty() {
@@ -64,24 +65,5 @@ view OwnCard(suggestion: OwnSuggestion) {
   </IndexCard>
   if @is_rewording {
     <RewordDialog suggestion={suggestion} on.close={@is_rewording = false}/>
-  }
-}
-
-view ProgressLine(progress: Progress) {
-  match progress {
-    :waiting => <p class="status warning">"Waiting for a librarian"</p>
-    :declined(_) => <p class="status danger">"Declined"</p>
-    :in_voting(0) => <p class="status success">"Being voted on, and at the top of the deck"</p>
-    :in_voting(answers) => <p class="status success">
-      "Being voted on, and answered by {answers.with_noun("patron", "patrons")}"
-    </p>
-    :taken_out(_) => <p class="status danger">"Taken out of voting"</p>
-    :ranked(round, place, percent) => <p class="status primary">
-      <a href="/results?round={round}">"Ranked number {place}, with {percent}% yes"</a>
-    </p>
-    :not_ranked => <p class="status">
-      "Too few yes or no answers to rank, so it goes into the next round"
-    </p>
-    :awaiting_results => <p class="status">"Voting has ended, and the results are on their way"</p>
   }
 }
