@@ -4,7 +4,9 @@
 // A method that's named for a step takes it, and returns false if the server should refuse it.
 import /share/voters { Voters }
 import ./rows/card { Answer }
+import ./similar { BriefProgress }
 import ./suggestions { Progress }
+import ./title_words { plain_matches }
 
 // For all that's declined or taken out.
 pub const reason = "A duplicate."
@@ -310,4 +312,31 @@ pub fn Model.can_be_dealt(self, id: Str) -> Bool {
 pub fn Model.words(self, id: Str, is_librarian: Bool) -> (Text?, Bool) {
   idea = @ideas.first_where(it => it.id == id) else panic("it was published")
   (if idea.is_hidden and not is_librarian { none } else { some(idea.title) }, idea.is_hidden)
+}
+
+// ## Similar suggestions
+
+// The titles that are listed, each with where it stands.
+pub fn Model.similar(self, patron: Person, typed: Str) -> List<(Text, BriefProgress)> {
+  readable = @ideas.filter(idea => {
+    idea.author == patron or (idea.place is :in_round(_) and not idea.is_hidden)
+  })
+
+  alike = readable.filter(idea => plain_matches(typed, idea.title) > 0)
+  best_first = alike.sorted_by(idea => (plain_matches(typed, idea.title), idea.sent)).reversed()
+  var lines = best_first.filter_map(idea => (idea.title, try @brief_progress(idea)))
+  lines.truncate(3)
+  lines
+}
+
+fn Model.brief_progress(self, idea: Idea) -> BriefProgress? {
+  match try @progress(idea) {
+    :waiting => :waiting
+    :declined(_) => :declined
+    :in_voting(_) => :in_voting
+    :taken_out(_) => none
+    :awaiting_results => :awaiting_results
+    :ranked(round, place, percent) => :ranked(round, place, percent)
+    :not_ranked => :not_ranked
+  }
 }

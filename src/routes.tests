@@ -127,7 +127,7 @@ fn Library.take_step(edit self, step: Step) {
 }
 
 fn Library.suggest(edit self, author: Person) {
-  title: Text = "Idea {@model.ideas.size}"
+  title: Text = "Idea {@model.ideas.size.zero_pad(3)}"  // so that its number counts as a word
   var id = ""
   expect is_accepted(() => { id = suggest(@client(author), title) }) == @model.may_send(author)
   if id != "" { @model.add(author, id, title) }
@@ -227,9 +227,11 @@ fn Library.compare(self) {
     @compare_own_suggestions(person)
     if @model.librarians.has(person) {
       expect @client(person).send(Server.voting.hand()) fails e and e.kind is :forbidden
+      expect @client(person).send(Server.similar.to_title("")) fails e and e.kind is :forbidden
     } else {
       expect @client(person).send(Server.standings.latest()) fails e and e.kind is :forbidden
       @compare_hand(person)
+      @compare_similar(person)
     }
   }
 
@@ -249,6 +251,14 @@ fn Library.compare_own_suggestions(self, author: Person) {
     progress: try @model.progress(idea),
     is_hidden: idea.is_hidden,
   })
+}
+
+// Each patron types the number of every third suggestion, so that older ones come first too.
+fn Library.compare_similar(self, patron: Person) {
+  var typed = "IDEAS"
+  for number in Int(patron)..@model.ideas.size by 3 { typed.add(" {number.zero_pad(3)}") }
+  listed_lines = @client(patron).send(Server.similar.to_title(typed))
+  expect listed_lines.map(line => (line.title, line.progress)) == @model.similar(patron, typed)
 }
 
 fn Library.compare_queue(self) {
@@ -445,7 +455,7 @@ test "a declined suggestion that's reworded goes to the back of the queue" {
     ])
 
     queue = model.ideas.filter(idea => idea.place is :waiting).sorted_by(idea => idea.sent)
-    expect queue.map(idea => idea.title) == ["Idea 6!", "Idea 5!"]
+    expect queue.map(idea => idea.title) == ["Idea 006!", "Idea 005!"]
   })
 }
 
