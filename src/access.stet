@@ -54,14 +54,14 @@ pub fn own_suggestions(db: State, user: User) -> List<(Text, Suggestion)> {
   db.suggestions.all_with_key(it => it.author, user.id).reversed().to_list()
 }
 
-// Whether "Already suggested?" may list it for this patron. A hidden one's title, beside its rank,
-// would give back its line in the results.
-pub fn may_list_as_similar(db: State, patron_id: Str, id: Str, saved: Suggestion) -> Bool {
-  match saved.status {
-    :waiting | :declined(_) => saved.author_id == patron_id
-    :approved(_) => saved.author_id == patron_id or not db.hidden.has(id)
+// Those that "Already suggested?" may list for this patron, with their ids, newest first. A hidden
+// one's title, beside its rank, would give back its line in the results.
+pub fn listable_suggestions(db: State, user: User) -> List<(Text, Suggestion)> {
+  db.suggestions.all().reversed().to_list().filter(((id, saved)) => match saved.status {
+    :waiting | :declined(_) => saved.author_id == user.id
+    :approved(_) => saved.author_id == user.id or not db.hidden.has(id)
     :taken_out(_, _) => false
-  }
+  })
 }
 
 // For its author to reword or withdraw. Anyone else is told nothing about it.

@@ -14,6 +14,7 @@ import ./hiding
 import ./results
 import ./rows/card { Answer }
 import ./rows/suggestion { Wording }
+import ./similar
 import ./standings
 import ./state { State }
 import ./suggestions { OwnSuggestion }
@@ -66,6 +67,23 @@ pub fn own_suggestions_hide_answers(
   second = outcome(() => suggestions.mine(user, other, now))
   proof state.same_times_answered(one, other)
   prove identical(access.own_suggestions(one, user), access.own_suggestions(other, user))
+  proof_only(identical(first, second))
+}
+
+pub fn similar_hides_answers(
+  one: State,
+  other: State,
+  user: User,
+  now: Now,
+  typed: Text,
+) -> ProofOnly<Bool> fails nothing {
+  proved require one.differs_only_in_answers(other)
+  claim result
+
+  first = outcome(() => similar.to_title(user, one, now, typed))
+  second = outcome(() => similar.to_title(user, other, now, typed))
+  proof state.same_times_answered(one, other)
+  prove identical(access.listable_suggestions(one, user), access.listable_suggestions(other, user))
   proof_only(identical(first, second))
 }
 

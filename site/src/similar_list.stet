@@ -16,7 +16,12 @@ pub view SimilarList(typed: Str, own: [Wording]) {
   task look {
     restart on typed, own
 
-    @lines = if typed.is_blank() { [] } else { await Server.similar.to_title(typed) catch _ { [] } }
+    @lines = if typed.is_blank() {
+      []
+    } else {
+      await Server.similar.to_title(typed) catch _ { [] }
+    }
+
     @listed_for = typed
   }
 

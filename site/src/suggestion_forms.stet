@@ -22,7 +22,9 @@ pub view NewSuggestionForm(own: [Wording]) {
     }
   >
     <h2>"Make a suggestion"</h2>
-    <WordingFields wording={edit @draft}><SimilarList typed={@draft.title.text()} own={own}/></WordingFields>
+    <WordingFields wording={edit @draft}>
+      <SimilarList typed={@draft.title.text()} own={own}/>
+    </WordingFields>
     <button class="primary">"Send to the librarian"</button>
     <small class="muted">"Librarians see your name. Other patrons don't."</small>
   </form>
