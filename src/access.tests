@@ -17,6 +17,7 @@ import ./standings { hold_a_short_vote }
 import ./suggestions { suggest }
 import ./voting { dealt, play_hand, round_of_anns, say }
 import ./hiding
+import ./similar
 
 with scenarios
 
@@ -81,7 +82,8 @@ fn set_up_users(name: Str) -> Customer {
 
 // ## Secrets
 // Each of these plays a scene twice, changing only a secret, and fails if any route then sends an
-// outsider something different.
+// outsider something different. The test doesn't guess a secret's words, so the scene has to type
+// them into a search.
 
 test "no patron or visitor can tell how someone answered before the results are published" {
   set_time_limit(5m)
@@ -205,7 +207,7 @@ test "no other patron can read a suggestion that isn't approved" {
       () => ann.post_call(Server.suggestions.send(Wording { title: "Free coffee" })),
       () => ann.post_call(Server.suggestions.send(Wording { title: "Free muffins" })),
     )
-    _ = dealt(bo)
+    _ = (dealt(bo), bo.send(Server.similar.to_title("coffee")))
   })
 }
 
@@ -240,7 +242,7 @@ test "no other patron or visitor can tell what a hidden suggestion or its reply 
     rude = Wording { title: "Move the man at seat 4", details: "He hums.", topic: :space }
     _ = worlds.secretly_either(
       owner: ann,
-      outsiders: [cy, anonymous()],
+      outsiders: [copy cy, anonymous()],
       () => ann.post_call(Server.suggestions.send(rude)),
       () => ann.post_call(Server.suggestions.send(Wording { title: "Headphones" })),
     )
@@ -254,7 +256,9 @@ test "no other patron or visitor can tell what a hidden suggestion or its reply 
       _ = lee.send(Server.replies.write(proposal.id, calls.Edit.of(Reply {}, reply)))
     }
 
+    _ = cy.send(Server.similar.to_title("seat"))
     start_round(lee)
+    _ = cy.send(Server.similar.to_title("seat"))
     end_and_publish(lee, 2)
   })
 }
