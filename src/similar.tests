@@ -162,6 +162,7 @@ test "a patron sends a duplicate anyway, and sees it listed until they delete it
     expect shown_for(tab, "colour") == [colour, "Waiting for a librarian", colour, voted_on]
     tab.click("Delete {colour}")
     tab.click(css("dialog .danger"))
+    wait(1s)
     expect shown(tab) == [colour, voted_on]
   })
 }
@@ -243,7 +244,8 @@ test "a late reply is dropped, and an outage leaves no list and no error" with t
     expect shown_for(tab, "head") == []
     expect tab.screen() == without_list and tab.is_focused(title_field)
     tab.set_network(:ok)
-    expect shown_for(tab, "heads") == [headphones, voted_on]
+    wait(5s)
+    expect shown(tab) == [headphones, voted_on]
   })
 }
 
@@ -287,15 +289,17 @@ test "a list that's slow or lost doesn't hold up sending" with test_tabs {
   })
 }
 
-test "a list that's left showing doesn't keep the session alive" with test_tabs {
+test "a list that's left showing follows changes, and doesn't keep the session alive"
+    with test_tabs {
   play(() => {
-    Library { ann, cy, .. } = open_library()
-    tab = ann.open_tab("/suggestions")
-    expect shown_for(tab, "usb") == [usb, voted_on]
-    wait(10m)
-    _ = dealt(cy)
-    say(cy, colour, :yes)  // This changes her screen.
-    wait(7m)
+    Library { lee, bo, ids, .. } = open_library()
+    tab = bo.open_tab("/suggestions")
+    expect shown_for(tab, "usb phone") == [usb, voted_on, phone, voted_on]
+    wait(14m)
+    lee.send(Server.review.take_out(ids[3], "A duplicate."))
+    wait(1.1s)
+    expect shown(tab) == [usb, voted_on]
+    wait(3m)
     expect tab.title() == "Sign in again"
   })
 }

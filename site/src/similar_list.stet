@@ -1,28 +1,27 @@
 // "Already suggested?", beneath the title of a new suggestion.
-import ../../src/rows/suggestion { Wording }
 import ../../src/similar { BriefProgress, SimilarLine }
 import ./progress_line { ProgressLine }
 
 // How long the list for an earlier title may stay, so that the form doesn't jump at each key.
 const longest_lag = 800ms
 
-// `own` is the patron's own suggestions, which they can reword or delete while the list shows.
-pub view SimilarList(typed: Str, own: [Wording]) {
+pub view SimilarList(typed: Str) {
   var lines: List<SimilarLine> = []
   var listed_for = ""
 
-  // This isn't a live query, since the form couldn't be sent while that was loading. Nor does it
-  // poll, which would keep a session alive after its patron has walked away.
+  // This isn't a live query, since the form couldn't be sent while that was loading. So it asks
+  // again by itself, to follow changes to the suggestions.
   task look {
-    restart on typed, own
+    run while not Server.session_ended
+    restart on typed
 
-    @lines = if typed.is_blank() {
-      []
-    } else {
-      await Server.similar.to_title(typed) catch _ { [] }
+    while not typed.is_blank() {
+      @lines = await Server.similar.to_title(typed) catch _ { [] }
+      @listed_for = typed
+      await sleep(1s)
     }
 
-    @listed_for = typed
+    @lines = []
   }
 
   task drop_old_list {

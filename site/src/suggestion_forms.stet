@@ -8,7 +8,7 @@ import ../../src/suggestions { OwnSuggestion }
 import ./layout { Field }
 import ./similar_list { SimilarList }
 
-pub view NewSuggestionForm(own: [Wording]) {
+pub view NewSuggestionForm() {
   var draft = Draft<Wording>.blank()
 
   <form
@@ -23,7 +23,7 @@ pub view NewSuggestionForm(own: [Wording]) {
   >
     <h2>"Make a suggestion"</h2>
     <WordingFields wording={edit @draft}>
-      <SimilarList typed={@draft.title.text()} own={own}/>
+      <SimilarList typed={@draft.title.text()}/>
     </WordingFields>
     <button class="primary">"Send to the librarian"</button>
     <small class="muted">"Librarians see your name. Other patrons don't."</small>

@@ -16,7 +16,7 @@ view SuggestionsScreen() at "/suggestions" in Layout {
     <p>"It's never too late in a round. New suggestions are dealt first until they catch up."</p>
   </hgroup>
   <div class="beside-form">
-    <NewSuggestionForm own={@mine.map(it => it.wording)}/>
+    <NewSuggestionForm/>
     <div class="stack" role="region" aria-label="Your suggestions" tabindex="-1">
       <h2 class="sr-only">"Your suggestions"</h2>
       if @mine.is_empty() {
