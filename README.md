@@ -4,6 +4,8 @@ Patrons of a library's public computers suggest improvements, and judge each oth
 
 A librarian starts a round and approves suggestions for it. Each patron who signs in is dealt a hand, and answers yes, no or skip without seeing any scores. Librarians see none either, until the round ends. One then publishes the ranking for anyone to read or print, and can reply to a suggestion in it or hide its words. Any that had too few yes or no answers go into the next round. NOTES.md has the rules, and what the brief leaves open.
 
+As a patron types a new suggestion's title, up to three similar ones are listed beneath it, with where each stands.
+
 Patrons join by email, or with a slip that a librarian prints for their library card. A card is only ever on one account, and each round is either for card holders or for anyone with an account.
 
 ## Starting it
@@ -48,7 +50,7 @@ Open http://127.0.0.1:8081, sign in as that admin, and start a round. On the Peo
 - For any counts, a percent is 0 or 100 only if nobody disagreed.
 
 **Answers stay secret** (src/secrecy.stet):
-- Apart from published results, nothing that a patron or a visitor is sent depends on whether someone else said yes, no or skip. That covers the replies and refusals for hands, dealing, answering, their own suggestions, their name and the results.
+- Apart from published results, nothing that a patron or a visitor is sent depends on whether someone else said yes, no or skip. That covers the replies and refusals for hands, dealing, answering, their own suggestions, similar suggestions, their name and the results.
 - Nor does any of that depend on the caller's own sealed answers. So whoever uses a slip can tell which suggestions its account had answered, but not how.
 - While a round is open, the librarians' list, its order and the turnout don't depend on whether anyone said yes or no. Nor does the warning before they hide a suggestion that's in it.
 - Not even the librarians' standings, or their order, depend on the score of a suggestion that has no rank.
@@ -58,19 +60,25 @@ Open http://127.0.0.1:8081, sign in as that admin, and start a round. On the Peo
 - In any round's results, a patron or a visitor gets no title, details, topic or reply on a hidden suggestion's line. Every other line has its own suggestion's words, and so does every line that a librarian gets.
 - Hiding or showing saves nothing but whether that one suggestion is hidden. The claims above about deals, places and figures hold whatever is hidden.
 
+**Similar suggestions** (src/similar.stet):
+- Any patron who asks gets a list of at most three, and a librarian is refused. Finding and ordering them is only tested.
+- Each line has the title of a suggestion that wasn't taken out. If that's someone else's, a librarian has approved it, and it isn't hidden.
+- A line says that it's being voted on exactly when it's in the open round. Any place that it gives was published for that suggestion in the round that it names, and its percent is less than one point from that share.
+
 ### Where the proofs stop
 - They take Stet's store and sign-in on trust, including who is calling and in what role.
 - The rules are about this build's changes. They say nothing of rows that another build saved.
 - The secrecy proofs name each export, so a new one isn't covered until it's added. They leave out the librarians' other calls, signing in, joining, using a slip and passwords, how long a reply takes, and who has answered what.
 - They end at what an export returns, and say nothing of the page, or of a call that panics.
 
-That only a librarian can set someone else's name, and that an account with no email is never made a librarian or an admin, are checked on every change, and aren't proved. The compiler checks that only one function opens a saved answer. That doesn't stop the state module's other code from working one out from an index or by comparing rows, which is left to the tests below.
+That only a librarian can set someone else's name, and that an account with no email is never made a librarian or an admin, are checked on every change, and aren't proved. The compiler checks that looking for similar suggestions saves nothing, since that's a query, and that only one function opens a saved answer. The second doesn't stop the state module's other code from working an answer out from an index or by comparing rows, which is left to the tests below.
 
 ## What's only tested
-- That no call tells anyone else, even a librarian, who said yes and who said no, whether the round is open, ended or published. That's tested by playing a scene twice with only the secret changed, and calling each route that the test can find arguments for (src/access.tests). Those tests find a new export by themselves.
+- That no call tells anyone else, even a librarian, who said yes and who said no, whether the round is open, ended or published. That's tested by playing a scene twice with only the secret changed, and calling each route that the test can find arguments for (src/access.tests). Those tests find a new export by themselves, but don't guess a secret's words to search for.
 - In the same way, that no other call gives away a score in an open round, the score of a suggestion that was taken out, or a hidden suggestion's words. Also that no patron or visitor learns an author's name, or another's unapproved suggestion or card number.
 - That the other valid requests work, that dealing breaks ties as NOTES.md says whatever is hidden, and that a hand shows every card that's left to answer.
 - The figures and the order in the librarians' list, an author's list, the review queue, the warning that a suggestion can still be dealt, and the results' replies and count of suggestions taken out. Most of this and the line above is tested by comparing random sequences of steps with a plain model (src/routes.tests and src/model.tests).
+- Which titles are similar, their order, the rest of where each stands, and that looking changes no deal. Those are compared with the model too. That a slow or lost list doesn't hold up sending, and that one left on the screen doesn't keep a session alive (src/similar.tests).
 - That a good slip works, lasts 7 days, is ended by a newer one, is refused for a disabled account and ends the account's sessions. That every bad code gets the same words, and that no code is saved or logged.
 - Reading a card's number, signing in by it, and the limits on guessing. That a round keeps the choice of voters that it was started with is proved, but saving and showing the right one is only tested.
 - That data from before library cards still opens (src/main.tests).
@@ -82,14 +90,15 @@ That only a librarian can set someone else's name, and that an account with no e
 - The app can't tell that a card is real, or that two accounts are one person. Someone with two cards can vote twice, and in a round for anyone, so can someone with two addresses. Answers that are carried over from such a round still count in a card holders' one.
 - It trusts librarians not to use a slip themselves. One who does can make up a patron, or take over an account that has no email and answer in its name. They'd see which suggestions are in its hand, so the next point applies.
 - Answers aren't anonymous on the disk, and the server's log says who answered which suggestion. A librarian who watches the counts while a patron answers can tell whether they skipped. And once a score of 0% or 100% is shown, anyone who knows that a patron judged that suggestion knows what they said.
+- "Already suggested?" can't warn of someone else's suggestion that's waiting, declined or hidden, and it knows no synonyms. It reads every title, at each key and each second while a title is in the form. With 5,000 of the longest, that takes about 10 ms.
 - A screen that's left open doesn't hide itself while the server can't be reached.
 - A slip's 7 days go by the server's clock, and so does a round's closing time. A clock that's fast ends the round early, and for good. One that's set back in the moment before the ending is saved keeps it open, so librarians get no scores until it's saved.
 
 ## Finding your way
 - src/state.stet has the tables, src/rows/ their rows, and src/rules.stet how they may change. src/access.stet and src/ballots.stet say who may see what.
-- src/dealing.stet and src/ranking.stet are the two algorithms, as plain functions. Most other files in src/ export what a screen calls.
+- src/dealing.stet, src/ranking.stet and src/title_words.stet are the algorithms, as plain functions. Most other files in src/ export what a screen calls.
 - In the code, a *card* alone is a suggestion that's been dealt. Library cards are in src/library_cards.stet, src/card_rules.stet and src/slips.stet. Stet names each account by an address, so one with no email has a random stand-in at no-email.invalid, which nobody is shown.
-- site/src/ is the page, which starts in app.stet. It uses Stet's look, data tables, dialogs, tabs, menus, toasts and icons. It leaves widgets/shortcuts, since an answer is final and a stray key shouldn't give one. The published ranking is a list and not a data table, since it's read in one order and printed.
+- site/src/ is the page, which starts in app.stet. It uses Stet's look, data tables, dialogs, tabs, menus, toasts and icons. It leaves widgets/shortcuts, since an answer is final and a stray key shouldn't give one. It leaves widgets/combobox, since similar suggestions are there to be read, and not picked. The published ranking is a list and not a data table, since it's read in one order and printed.
 - After changing a saved type, run `stet accept` and commit saved/.
 
 ## Putting it online
