@@ -19,10 +19,12 @@ Open http://127.0.0.1:8081, sign in as that admin, and start a round. On the Peo
     stet test --thorough --scripts   # runs the tests, and uses Chromium for printing and the built server
 
 ## What's proved
+The proofs are about what the server saves and sends. What the page does with that is only tested, and REVIEWS.md lists the bugs that are known there.
+
 **Every change that the server can save** keeps these rules, which are checked again on each one (src/rules.stet):
 - A deal never passes over a suggestion that the patron could be dealt for one that has more answers.
 - A patron is dealt only from the open round, never their own suggestion, and never the same one twice.
-- A hand is the round's size, or all that's left for the patron. They get no more while they hold an unanswered card from that round.
+- A hand is the round's size, or all that's left for the patron. They get no more while they hold an unanswered suggestion from that round.
 - A patron answers only what they were dealt, once, while its round is open. The answer is saved with that round, and is never changed or removed.
 - Only its author words a suggestion, sends it again or deletes it, and nobody does once it's approved. Librarians don't suggest or vote.
 - Only a librarian approves, declines or takes out a suggestion, and never their own. One is taken out only while its round is open, and stays out.
@@ -34,12 +36,12 @@ Open http://127.0.0.1:8081, sign in as that admin, and start a round. On the Peo
 - A library card only ever belongs to one account, even once it's replaced. So it answers each suggestion once at most.
 - In a card holders' round, only an account with a card is dealt anything or answers.
 - Only a librarian makes a slip, and never for a replaced card or an account that has an email. Only a librarian puts a card on an account, unless that's joining while the card has a slip.
-- A slip ends when its card is replaced or put on an account. Using one seals every answer that its account has given, for good.
+- A slip ends when its card is replaced or put on an account. Using one *seals* every answer that its account has given, for good: those still count, but the server no longer tells even that account what they were.
 
 **Valid requests work.** A patron who may vote in an open round, and asks for a hand, gets the one that they're due. Their answer to a suggestion that they hold in that round is accepted, and saved as they gave it. A round that has ended can be published, and any suggestion in published results can be hidden or shown.
 
 **Slips** (src/slips.stet):
-- A slip makes an account or sets a password only if the hash of the code that was typed is the one saved for that card's number, and it hasn't expired. It's then gone.
+- A slip lets someone join with its card, or set a password, only if their code matches the one saved for that card and hasn't expired. The slip is then gone. Reading what they typed is only tested, and so is that a bad code makes no account at all.
 - It sets a password only for the account that has that card now, and only if that account has no email. No other code of this app's sets a password without the old one or a mailed link.
 
 **Ranks come from the answers that patrons gave,** which the claims count one by one (src/answers_given.stet):
@@ -47,29 +49,30 @@ Open http://127.0.0.1:8081, sign in as that admin, and start a round. On the Peo
 - Its place is one more than the number of ranked suggestions that have a higher share of yes. So equal shares tie, and skips change no share or place.
 - The best are listed first, and among equals the most judged. The turnout counts the answers that were given in the round, and the patrons who gave them.
 - The results that a visitor is sent have those places and counts, in that order. A percent is less than one point from the true share.
-- For any counts, a percent is 0 or 100 only if nobody disagreed.
+- The function that works out a percent gives 0 or 100 only if nobody disagreed. That each screen gets its percent from there isn't proved.
 
 **Answers stay secret** (src/secrecy.stet):
 - Apart from published results, nothing that a patron or a visitor is sent depends on whether someone else said yes, no or skip. That covers the replies and refusals for hands, dealing, answering, their own suggestions, similar suggestions, their name and the results.
-- Nor does any of that depend on the caller's own sealed answers. So whoever uses a slip can tell which suggestions its account had answered, but not how.
+- Nor does any of that depend on the caller's own sealed answers. So the server tells whoever uses a slip which suggestions its account had answered, but not how. A screen that the patron left open can still show how (REVIEWS.md).
 - While a round is open, the librarians' list, its order and the turnout don't depend on whether anyone said yes or no. Nor does the warning before they hide a suggestion that's in it.
 - Not even the librarians' standings, or their order, depend on the score of a suggestion that has no rank.
-- A hand shows only cards that the patron was dealt, and an author's list only their own suggestions.
+- A hand shows only suggestions that the patron was dealt, and an author's list only their own suggestions.
 
 **Hidden words stay out of the results** (src/results.stet and src/hiding.stet):
-- In any round's results, a patron or a visitor gets no title, details, topic or reply on a hidden suggestion's line. Every other line has its own suggestion's words, and so does every line that a librarian gets.
+- In any round's results, a patron or a visitor gets no title, details, topic or reply on a hidden suggestion's line. Every other line has its own suggestion's words, and so does every line that a librarian gets. A hidden suggestion that's still in voting is dealt with its words.
 - Hiding or showing saves nothing but whether that one suggestion is hidden. The claims above about deals, places and figures hold whatever is hidden.
 
 **Similar suggestions** (src/similar.stet):
-- Any patron who asks gets a list of at most three, and a librarian is refused. Finding and ordering them is only tested.
+- Any patron who asks gets a list of at most three, and a librarian is refused. An empty list would meet that, since finding and ordering the similar ones is only tested.
 - Each line has the title of a suggestion that wasn't taken out. If that's someone else's, a librarian has approved it, and it isn't hidden.
 - A line says that it's being voted on exactly when it's in the open round. Any place that it gives was published for that suggestion in the round that it names, and its percent is less than one point from that share.
 
 ### Where the proofs stop
 - They take Stet's store and sign-in on trust, including who is calling and in what role.
 - The rules are about this build's changes. They say nothing of rows that another build saved.
-- The secrecy proofs name each export, so a new one isn't covered until it's added. They leave out the librarians' other calls, signing in, joining, using a slip and passwords, how long a reply takes, and who has answered what.
-- They end at what an export returns, and say nothing of the page, or of a call that panics.
+- They start from what's saved. That a round is saved with the minimum, hand size, closing time and voters that the librarian chose is only tested.
+- The secrecy proofs name each of the server's calls, so a new one isn't covered until it's added. They leave out the librarians' other calls, signing in, joining, using a slip and passwords, how long a reply takes, and who has answered what.
+- They say nothing of a call that panics.
 
 That only a librarian can set someone else's name, and that an account with no email is never made a librarian or an admin, are checked on every change, and aren't proved. The compiler checks that looking for similar suggestions saves nothing, since that's a query, and that only one function opens a saved answer. The second doesn't stop the state module's other code from working an answer out from an index or by comparing rows, which is left to the tests below.
 
@@ -80,7 +83,7 @@ That only a librarian can set someone else's name, and that an account with no e
 - The figures and the order in the librarians' list, an author's list, the review queue, the warning that a suggestion can still be dealt, and the results' replies and count of suggestions taken out. Most of this and the line above is tested by comparing random sequences of steps with a plain model (src/routes.tests and src/model.tests).
 - Which titles are similar, their order, the rest of where each stands, and that looking changes no deal. Those are compared with the model too. That a slow or lost list doesn't hold up sending, and that one left on the screen doesn't keep a session alive (src/similar.tests).
 - That a good slip works, lasts 7 days, is ended by a newer one, is refused for a disabled account and ends the account's sessions. That every bad code gets the same words, and that no code is saved or logged.
-- Reading a card's number, signing in by it, and the limits on guessing. That a round keeps the choice of voters that it was started with is proved, but saving and showing the right one is only tested.
+- Reading a card's number, signing in by it, and the limits on guessing.
 - That data from before library cards still opens (src/main.tests).
 - That a round's ending is saved when its closing time comes, or when the server next starts.
 - That each rule refuses a bad change (src/state.tests).
