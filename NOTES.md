@@ -1,10 +1,7 @@
 # Notes
 
 ## Open questions
-Each says what the app does today.
-
-- **Should "Already suggested?" list other patrons' waiting and declined suggestions?** It doesn't. The ticket says "any round or author", but rule 4 keeps those to their author and the librarians. So a patron isn't warned of an idea that was declined for someone else, and librarians may still decline it again. To list them, change rule 4: any patron could then read titles that no librarian has passed.
-- **Should it list a suggestion that a librarian has hidden?** Only for its author, even while it's being voted on again. A title beside its rank would give back the line that rule 19 hides.
+None.
 
 ## Rules that must always hold
 Who may see and do what:
