@@ -271,7 +271,7 @@ test "a slip that was made for joining never opens the account that its card the
 // ## Through the page
 
 // Returns the code as it's printed.
-fn make_by_form(desk: BrowserTab, number: Str) -> Text {
+pub fn make_by_form(desk: BrowserTab, number: Str) -> Text {
   desk.click("Make a slip")
   expect desk.has_text(css("dialog"), "put the card on that account instead")
   desk.type("Card number", number)
