@@ -1,12 +1,16 @@
 // When a session ends, and what the next person at a public computer finds.
 import test_tabs { BrowserTab, css }
-import server/scenarios { TestClient, wait }
+import server/scenarios { TestClient, anonymous, wait }
 import ./account { joined, signed_in }
 import ./main { play }
-import ./people { invited }
+import ./people { id_of, invited }
+import ./results { end_and_publish }
 import ./review { approved }
 import ./rounds { start_round }
 import ./slips { joined_by_slip, make_by_form, post_slip }
+import ./suggestions { suggest }
+import ./voting { dealt, say }
+import ./hiding
 
 with scenarios, test_tabs
 
@@ -110,5 +114,148 @@ test "unsent typing goes with the session, and no Back, reload or sign-in brings
     expect_no_trace_of_bo(tab)
     sign_in_as(tab, "2222")
     expect tab.value("Your suggestion") == "" and not tab.screen().contains("Half an idea")
+  })
+}
+
+// Each screen, in each state where it has something private. A visitor can open the last few too.
+table Scene     | is_librarians: Bool | address: Str {
+  answered      | false               | "/vote"
+  suggesting    | false               | "/suggestions"
+  rewording     | false               | "/suggestions"
+  deleting      | false               | "/suggestions"
+  own_account   | false               | "/account"
+  taking_out    | true                | "/round"
+  declining     | true                | "/review"
+  printing_slip | true                | "/people"
+  inviting      | true                | "/people"
+  quoted        | false               | "/results"
+  replying      | true                | "/results"
+  hiding_words  | true                | "/results"
+  forgetful     | false               | "/forgot-password"
+}
+
+// Round 1 has ranked the first suggestion, which is hidden, and round 2 has the other two. Bo has
+// one waiting.
+fn open_second_round() -> Library {
+  library = open_library()
+  _ = dealt(library.cy)
+  say(library.cy, colour, :yes)
+  end_and_publish(library.admin)
+  library.admin.send(Server.hiding.set_hidden(library.ids[0], true))
+  start_round(library.admin, minimum: 1, voters: :card_holders)
+  _ = suggest(library.bo, "Tea")
+  library
+}
+
+const unsent = "My own words"
+
+fn Scene.first_address(self) -> Str {
+  if @is_librarians { "/round" } else { "/suggestions" }
+}
+
+fn Scene.open(self, client: TestClient) -> BrowserTab {
+  tab = client.open_tab(@first_address())
+  match self {
+    :answered => {
+      tab.type("Your suggestion", unsent)
+      tab.click("Vote")
+      tab.click("No to {usb}")
+    }
+    :suggesting => tab.type("Your suggestion", unsent)
+    :rewording | :quoted => {
+      tab.click("Reword Tea")
+      tab.type(css("dialog textarea"), unsent)
+      if self is :quoted {
+        tab.reload()
+        tab.click("Results")
+        expect tab.screen().contains(unsent)
+      }
+    }
+    :deleting => tab.click("Delete Tea")
+    :own_account => tab.click("Your account, Bo Jones")
+    :taking_out => {
+      tab.click("Take out {usb}")
+      tab.type("Reason", unsent)
+    }
+    :declining => {
+      tab.click(css("nav a", showing: "Review"))
+      tab.click("Decline Tea")
+      tab.type("Reason", unsent)
+    }
+    :printing_slip => {
+      tab.click("People")
+      _ = make_by_form(tab, "3333")
+    }
+    :inviting => {
+      tab.click("People")
+      tab.click("Invite someone")
+      tab.type("Their name", unsent)
+    }
+    :replying => {
+      tab.click("Results")
+      tab.click("Reply to {colour}")
+      tab.type(css("dialog textarea"), unsent)
+    }
+    :hiding_words => {
+      tab.click("Results")
+      tab.click("Hide {usb}")
+    }
+    :forgetful => {
+      tab.visit("/forgot-password")
+      tab.type("Email", "{unsent.replace(" ", "-")}@example.com")
+    }
+  }
+
+  expect tab.address() == @address
+  tab
+}
+
+// What a page shows, and how many elements it has, shown or covered. Saying that a session has
+// ended takes one.
+fn contents(tab: BrowserTab) -> (List<Text>, Int) {
+  lines = tab.screen().lines().map(line => Text(line))
+  others = lines.filter(line => line != "Your session has ended.")
+  (others, tab.count(css("body :not(script)")) - (lines.size - others.size))
+}
+
+fn expect_a_visitors_page(tab: BrowserTab) {
+  visitor = anonymous().open_tab(tab.address())
+  expect contents(tab) == contents(visitor)
+  visitor.close()
+}
+
+test "once its session has ended, any screen is just what a new visitor would get" {
+  set_time_limit(5m)
+  (scene, is_idle) = (each(Scene.all), each(true, false))
+  play(() => {
+    (Library { admin, bo, .. }, (lee, lee_id)) = (open_second_round(), invited("lee", :librarian))
+    tab = scene.open(if scene.is_librarians { lee } else { bo })
+    if is_idle {
+      wait(17m)
+    } else {
+      id = if scene.is_librarians { lee_id } else { id_of(admin, "bo jones") }
+      admin.send(Server.people.set_disabled(id, true))
+      wait(5s)
+      admin.send(Server.people.set_disabled(id, false))
+    }
+
+    expect_a_visitors_page(tab)
+    for _ in 0..3 { tab.press("escape") }
+    expect_a_visitors_page(tab)
+    if scene.address != scene.first_address() {
+      tab.back()
+      expect_a_visitors_page(tab)
+    }
+
+    // Nor does its owner get any of it back.
+    if not tab.is_visible("Sign in") { tab.click("Take part") }
+    sign_in_as(tab, if scene.is_librarians { "lee@example.com" } else { "2222" })
+    for address in [scene.address, scene.first_address()] {
+      expect tab.is_visible("Sign out") and tab.count(css("dialog")) == 0
+      expect not tab.screen().contains(unsent)
+      tab.visit(address)
+    }
+
+    expect not tab.screen().contains(unsent)
   })
 }
