@@ -61,6 +61,10 @@ Similar suggestions, which are listed under "Already suggested?" as a patron typ
 30. Only a patron gets the list, with or without a card. A line gives only a title and where it stands, and never a librarian's reason or a count of answers.
 31. It never lists a suggestion that was taken out, or someone else's that's waiting, declined or hidden. Nor does such a suggestion affect what's listed.
 
+Public computers:
+
+32. Once a page knows that its session has ended, for any reason, it holds nothing that a visitor couldn't read, shown or covered. No key, Back, reload or sign-in brings that screen's old contents back.
+
 ## Other rules that a user would notice
 - A card's number is 4 to 20 of A to Z and 0 to 9. Spaces, hyphens and case are ignored wherever a number or a slip's code is typed, and leading zeros count.
 - A slip for a card with no account lets its holder join, with a name, a password and no email, and signs them in. One for an account with no email sets a new password and ends its sessions, and keeps its name. They then sign in with that password.
@@ -98,5 +102,5 @@ Similar suggestions, which are listed under "Already suggested?" as a patron typ
 - Hiding covers only the suggestion's line in the results and in "Already suggested?". A round's name and message stay as they were published, and the librarians' Round screen still has the words of one that's carried over, on paper too.
 - Hiding doesn't take a suggestion out of voting. A librarian confirms it first, and is told if the suggestion can still be dealt, now or in the next round.
 - These are shared computers, so a session ends after 15 idle minutes, and signing out erases unsent typing.
-- A screen that's left open hides itself only when the server says that the session has ended, so it stays up during an outage. Even once it's hidden, its text is in the page until that's reloaded.
+- A page that learns that its session has ended signs out, in every tab, and loads its address again as a visitor. A screen that needs an account then says "Your session has ended", and offers to sign in.
 - Answers aren't anonymous on the disk, and the log says who answered which suggestion. A librarian who watches the counts can spot a skip.

@@ -64,9 +64,4 @@ h1 { font-size: 1.9rem }
 .hidden-words { padding: 0.5rem 0.75rem; border: 1px dashed var(--input); border-radius: var(--radius) }
 
 .sign-in { width: 100%; max-width: 24rem; margin-inline: auto }
-.signed-out { visibility: hidden }
-.sign-in-again { width: 26rem; border: 0; background: none; box-shadow: none }
-.sign-in-again[open] { display: grid; gap: 1rem }
-.sign-in-again > .row { order: -1 }
-.sign-in-again::backdrop { background: var(--desk) }
 fieldset[name=code] { display: contents }

@@ -82,7 +82,7 @@ test "signing in takes the right password, which its owner can change" with scen
   })
 }
 
-test "a screen that's left on a public computer hides itself" with scenarios, test_tabs {
+test "a screen that's left on a public computer signs itself out" with scenarios, test_tabs {
   play(() => {
     ann = joined("ann")
     tab = ann.open_tab("/suggestions")
@@ -90,7 +90,7 @@ test "a screen that's left on a public computer hides itself" with scenarios, te
     wait(14m)
     expect tab.is_visible("Sign out")
     wait(3m)
-    expect tab.has_text(css("dialog"), "Sign in") and tab.count(css(".signed-out main")) == 1
+    expect tab.is_visible("Your session has ended.") and tab.count(css("textarea")) == 0
     expect ann.send(Server.account.me()) fails e and e.kind is :signed_out
   })
 }

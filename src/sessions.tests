@@ -1,5 +1,5 @@
 // When a session ends, and what the next person at a public computer finds.
-import test_tabs { BrowserTab, css }
+import test_tabs { BrowserTab, css, open_tab }
 import server/scenarios { TestClient, anonymous, wait }
 import ./account { joined, signed_in }
 import ./main { play }
@@ -114,6 +114,25 @@ test "unsent typing goes with the session, and no Back, reload or sign-in brings
     expect_no_trace_of_bo(tab)
     sign_in_as(tab, "2222")
     expect tab.value("Your suggestion") == "" and not tab.screen().contains("Half an idea")
+  })
+}
+
+test "a tab in the background keeps nothing, and doesn't sign out the next person" {
+  has_next_come = each(false, true)
+  play(() => {
+    old_tab = open_library().bo.open_tab("/suggestions", browser: "public")
+    old_tab.type("Your suggestion", "Half an idea")
+    old_tab.hide()
+    wait(17m)
+    next_tab = if has_next_come { some(open_tab("/account", browser: "public")) } else { none }
+    if next_tab is some(tab) { sign_in_as(tab, "3333") }
+    old_tab.show()
+    wait(5s)
+    expect_no_trace_of_bo(old_tab)
+    if next_tab is some(tab) {
+      tab.reload()
+      expect tab.is_visible("Your account, Cy Young")
+    }
   })
 }
 

@@ -300,6 +300,6 @@ test "a list that's left showing follows changes, and doesn't keep the session a
     wait(1.1s)
     expect shown(tab) == [usb, voted_on]
     wait(3m)
-    expect tab.title() == "Sign in again"
+    expect tab.is_visible("Your session has ended.")
   })
 }

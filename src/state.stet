@@ -78,7 +78,7 @@ pub const store_options: saved_state.Options = saved_state.Options {
   members: members.Options {
     token_transport: :cookie,
     names: :confirmed_emails,
-    // People walk away from public computers. Once this has passed, their screen hides itself.
+    // People walk away from public computers. Once this has passed, their screen signs itself out.
     idle_timeout: 15m,
     // So that an admin who leaves can be removed by another.
     top_role: Role.admin.rank(),

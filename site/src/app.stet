@@ -19,8 +19,7 @@ const config = site.Config { erase_unsent_at_sign_out: true }
 // This takes a screen's place if there's no such address, or if a query that the screen awaits is
 // refused.
 view ErrorPage(error: CallError) at else in Layout {
-  // If a session has just ended, the layout is already offering a sign-in.
-  if error.kind is :signed_out and not Server.session_ended {
+  if error.kind is :signed_out {
     <Welcome/>
   } else {
     <div class="empty">

@@ -6,7 +6,7 @@ import widgets/dialog
 import widgets/toasts
 import ../../src/account { Me }
 import ../../src/review
-import ./sign_in { SignInAgain }
+import ./session { SessionWatch }
 
 pub view Layout(children: view()) {
   live me = await Server.account.me_if_signed_in()
@@ -14,10 +14,8 @@ pub view Layout(children: view()) {
   task live { await Server.follow_changes() }
 
   <title>"Every Suggestion Gets Seen"</title>
-  if Server.session_ended { <SignInAgain/> }
-
-  // An invisible screen keeps its typing and its scroll position.
-  <div class="shell" class.signed-out={Server.session_ended}>
+  <SessionWatch has_account={@me is not none}/>
+  <div class="shell">
     <header>
       <a class="brand" href="/">
         <Icon name={icons.library_big}/>
@@ -30,9 +28,6 @@ pub view Layout(children: view()) {
   </div>
   <dialog.ConfirmDialog/>
   <toasts.ToastList/>
-
-  // The last title wins, and the screen's may be private.
-  if Server.session_ended { <title>"Sign in again"</title> }
 }
 
 view Navigation(me: Me?) {

@@ -3,6 +3,7 @@ import calls
 import ../../share/joining { anyone_may_join }
 import ../../src/account
 import ./layout { Field }
+import ./session
 import ./slip_form { SlipForm }
 
 type Errand = sign_in | join | use_slip | sign_in_after_slip
@@ -18,6 +19,9 @@ pub view SignInForm() {
         :use_slip => "Use your slip"
       }
     </h2>
+    if @errand is :sign_in and session.has_just_ended {
+      <p role="status">"Your session has ended."</p>
+    }
     if @errand is :sign_in_after_slip {
       <p class="alert success" role="status">"Your password has been set. Sign in with it."</p>
     }
@@ -43,8 +47,7 @@ pub view SignInForm() {
           autocomplete="current-password"
         />
         <button class="primary">"Sign in"</button>
-        // This loads a new page, so that SignInAgain doesn't stay over it.
-        <a href="/forgot-password" rel="external">"Forgot your password?"</a>
+        <a href="/forgot-password">"Forgot your password?"</a>
       </form>
     }
     if @errand is :join | :use_slip {
@@ -96,18 +99,4 @@ view JoinForm() {
     </fieldset>
     <button class="primary">"Join"</button>
   </form>
-}
-
-// For a session that ends while a screen is open. The same member signs in with no reload.
-pub view SignInAgain() {
-  // Escape does nothing, since there's no screen to go back to.
-  <dialog aria-label="Sign in again" class="sign-in-again" on.cancel={}>
-    <SignInForm/>
-
-    // This follows the form so that it doesn't get the focus, where a typed space would press it.
-    <div class="row">
-      <p>"Your session has ended."</p>
-      <button class="end" on.click={Nav.reload()}>"Continue as a visitor"</button>
-    </div>
-  </dialog>
 }

@@ -12,7 +12,6 @@ pub view SimilarList(typed: Str) {
   // This isn't a live query, since the form couldn't be sent while that was loading. So it asks
   // again by itself, to follow changes to the suggestions.
   task look {
-    run while not Server.session_ended
     restart on typed
 
     while not typed.is_blank() {

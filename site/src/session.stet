@@ -1,0 +1,29 @@
+// What the page does when its session ends. These are public computers, so it signs out, which
+// erases the screen and any unsent typing, and loads the address again as a visitor.
+import router
+
+const ended_key = "session_ended"
+
+// Whether that's why this page was loaded.
+pub var has_just_ended = Storage.get(:tab, ended_key) is not none
+
+task forget_ending { _ = Storage.set(:tab, ended_key, none) }
+
+var had_account = false
+
+// `has_account` is whether the server's latest answer was for someone who is signed in.
+pub view SessionWatch(has_account: Bool) {
+  task note_account {
+    run while has_account
+
+    @had_account = true
+  }
+
+  // A screen that visitors can open too is never refused, so there the account just goes.
+  task sign_out {
+    run while Server.session_ended or (@had_account and not has_account)
+
+    _ = Storage.set(:tab, ended_key, "")
+    Server.sign_out(Href.on_this_site(router.url) else "/")
+  }
+}
