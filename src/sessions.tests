@@ -1,7 +1,8 @@
 // When a session ends, and what the next person at a public computer finds.
 import test_tabs { BrowserTab, css, open_tab }
-import server/scenarios { TestClient, anonymous, wait }
+import server/scenarios { TestClient, anonymous, stored_rows, wait }
 import ./account { joined, signed_in }
+import ./library_cards { put_card }
 import ./main { play }
 import ./people { id_of, invited }
 import ./results { end_and_publish }
@@ -276,5 +277,48 @@ test "once its session has ended, any screen is just what a new visitor would ge
     }
 
     expect not tab.screen().contains(unsent)
+  })
+}
+
+// ## When it ends
+
+// This asks the page, since a call from the test would lengthen the session.
+fn is_signed_in(tab: BrowserTab) -> Bool { tab.is_visible("Sign out") }
+
+fn hand_shown(tab: BrowserTab) -> List<Text> { tab.texts(css("article h3")) }
+
+test "a Vote screen offers a hand when a round starts, and only asking for it lengthens the session" {
+  play(() => {
+    Library { admin, bo, cy, .. } = open_library()
+    end_and_publish(admin)
+    (bos, cys) = (bo.open_tab("/vote"), cy.open_tab("/vote"))
+    wait(10m)
+    start_round(admin, minimum: 1, voters: :card_holders)
+    wait(1m)
+    for tab in [bos, cys] {
+      expect hand_shown(tab) == [] and tab.is_visible("Deal me 3 more")
+    }
+
+    expect stored_rows("cards").is_empty()
+    cys.click("Deal me 3 more")
+    expect hand_shown(cys) == [colour, printer, usb] and stored_rows("cards").size == 3
+    wait(3m)
+    expect is_signed_in(bos)
+    wait(3m)
+    expect offers_to_sign_in(bos) and is_signed_in(cys)
+  })
+}
+
+test "a Vote screen offers a hand when a card goes on its account, and the next sign-in deals it" {
+  play(() => {
+    (Library { admin, .. }, tab) = (open_library(), joined("di").open_tab("/vote"))
+    wait(10m)
+    put_card(admin, "di", "5555")
+    wait(5s)
+    expect hand_shown(tab) == [] and tab.is_visible("Deal me 3 more")
+    wait(7m)
+    expect offers_to_sign_in(tab)
+    sign_in_as(tab, "di@example.com")
+    expect hand_shown(tab) == [colour, printer, usb]
   })
 }
