@@ -1,6 +1,6 @@
 // When a session ends, and what the next person at a public computer finds.
 import test_tabs { BrowserTab, css, open_tab }
-import server/scenarios { TestClient, anonymous, stored_rows, wait }
+import server/scenarios { TestClient, anonymous, kill, start, stored_rows, wait }
 import ./account { joined, signed_in }
 import ./library_cards { put_card }
 import ./main { play }
@@ -10,7 +10,7 @@ import ./review { approved }
 import ./rounds { start_round }
 import ./slips { joined_by_slip, make_by_form, post_slip }
 import ./suggestions { suggest }
-import ./voting { dealt, say }
+import ./voting { dealt, play_hand, say }
 import ./hiding
 
 with scenarios, test_tabs
@@ -320,5 +320,71 @@ test "a Vote screen offers a hand when a card goes on its account, and the next 
     expect offers_to_sign_in(tab)
     sign_in_as(tab, "di@example.com")
     expect hand_shown(tab) == [colour, printer, usb]
+  })
+}
+
+// What may happen to a screen that nobody is at. Each ends with cards that Di could be dealt.
+type Happening =
+  | round_starts
+  | card_is_added
+  | suggestion_is_approved
+  | role_changes_and_back
+  | server_restarts
+  | network_returns
+
+test "whatever happens meanwhile, every screen's session ends 15 minutes after its person left" {
+  set_time_limit(5m)
+  happening = each(Happening.all)
+  play(() => {
+    (Library { admin, ann, .. }, _, _) = (open_library(), joined("di"), invited("lee", :librarian))
+    if happening is not :card_is_added {
+      put_card(admin, "di", "5555")
+      end_and_publish(admin)
+    }
+
+    if happening is :suggestion_is_approved {
+      start_round(admin)
+      _ = play_hand(signed_in("di"), :skip)
+    }
+
+    // Each has a session of its own.
+    patrons = ["/", "/vote", "/suggestions", "/account", "/results"].map(address => {
+      signed_in("di").open_tab(address, browser: "di at {address}")
+    })
+
+    tabs = patrons + ["/round", "/review", "/people"].map(address => {
+      signed_in("lee").open_tab(address, browser: "lee at {address}")
+    })
+
+    tabs[2].type("Your suggestion", "usb")
+    wait(9m)
+    match happening {
+      :role_changes_and_back => admin.send(Server.people.set_role(id_of(admin, "di"), :librarian))
+      :server_restarts => {
+        kill()
+        wait(1m)
+        start([])
+      }
+      :network_returns => for tab in tabs { tab.set_network(:offline) }
+      else => {}
+    }
+
+    wait(1m)
+    match happening {
+      :card_is_added => put_card(admin, "di", "5555")
+      :suggestion_is_approved => _ = approved(admin, ann, "A quiet row")
+      else => start_round(admin)
+    }
+
+    match happening {
+      :role_changes_and_back => admin.send(Server.people.set_role(id_of(admin, "di"), :patron))
+      :network_returns => for tab in tabs { tab.set_network(:ok) }
+      else => {}
+    }
+
+    wait(3m)
+    expect tabs.all(tab => is_signed_in(tab))
+    wait(3m)
+    expect tabs.filter(tab => is_signed_in(tab)).map(tab => tab.address()) == []
   })
 }
