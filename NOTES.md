@@ -64,6 +64,7 @@ Similar suggestions, which are listed under "Already suggested?" as a patron typ
 Public computers:
 
 32. Once a page knows that its session has ended, for any reason, it holds nothing that a visitor couldn't read, shown or covered. No key, Back, reload or sign-in brings that screen's old contents back.
+33. A session ends 15 minutes after its person last did anything, whatever anyone else does. Nothing that a screen does by itself lengthens it.
 
 ## Other rules that a user would notice
 - A card's number is 4 to 20 of A to Z and 0 to 9. Spaces, hyphens and case are ignored wherever a number or a slip's code is typed, and leading zeros count.
@@ -93,6 +94,7 @@ Public computers:
 - A skip counts as an answer when dealing. So a suggestion that everyone skips isn't dealt ahead of the others for ever, but it may end its round without a rank.
 - An unanswered hand waits, even after its patron signs out. Its cards were among the least answered when they were dealt, and may not be when the patron comes back.
 - Among equally answered suggestions, the one that's in the fewest hands is dealt first, and then the oldest.
+- Opening Vote after signing in deals the first hand unasked. A Vote screen that's already open when a round starts, or a card goes on the account, offers a hand and waits to be asked.
 - A patron who finishes a hand can ask for another, until they've seen everything.
 - A round ends by itself at its closing time, which is at most a year away. Until then a librarian can move that time, or end the round early.
 - A suggestion that ends a round short of the minimum is carried into the next with the answers that it has.

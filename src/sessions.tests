@@ -357,12 +357,12 @@ test "whatever happens meanwhile, every screen's session ends 15 minutes after i
     })
 
     tabs[2].type("Your suggestion", "usb")
-    wait(9m)
+    wait(10m + 1s)  // A wait of over ten minutes moves in jumps, which is quicker.
     match happening {
       :role_changes_and_back => admin.send(Server.people.set_role(id_of(admin, "di"), :librarian))
       :server_restarts => {
         kill()
-        wait(1m)
+        wait(40s)
         start([])
       }
       :network_returns => for tab in tabs { tab.set_network(:offline) }
@@ -384,7 +384,21 @@ test "whatever happens meanwhile, every screen's session ends 15 minutes after i
 
     wait(3m)
     expect tabs.all(tab => is_signed_in(tab))
-    wait(3m)
+    wait(2m)
     expect tabs.filter(tab => is_signed_in(tab)).map(tab => tab.address()) == []
+  })
+}
+
+test "a patron who opens Vote long after signing in is still dealt their first hand unasked" {
+  play(() => {
+    Library { admin, bo, .. } = open_library()
+    end_and_publish(admin)
+    tab = bo.open_tab("/vote")
+    tab.click("Results")
+    wait(5m)
+    start_round(admin)
+    wait(5s)
+    if each(true, false) { tab.click("Vote") } else { tab.press_in("Vote", "enter") }
+    expect hand_shown(tab) == [colour, printer, usb]
   })
 }

@@ -272,7 +272,9 @@ test "a patron with no card is sent to the desk, and votes as soon as it's on th
     _ = suggest(cy, "Cy's own")
 
     put_card(lee, "cy", "5555")
-    expect becomes_true(5s, () => tab.texts(css("h3")) == ["A", "B"])
+    wait(5s)
+    tab.click("Deal me 2 more")
+    expect tab.texts(css("h3")) == ["A", "B"]
     expect who_signs_in("5555") == "cy" and who_signs_in("cy@example.com") == "cy"
     expect put_card(lee, "di", "5555") fails e and e.message == another_accounts
   })

@@ -1,10 +1,24 @@
-// What the page does when its session ends. These are public computers, so it signs out, which
-// erases the screen and any unsent typing, and loads the address again as a visitor.
+// Whether anyone is at the page, and what it does when its session ends. These are public
+// computers, so it signs out, which erases the screen and any unsent typing, and loads the address
+// again as a visitor.
 import router
+
+// Loading the page counts too.
+var last_input = Clock.now()
+
+task note_input {
+  loop {
+    await Window.wait_for(["click", "input", "keydown", "pointerdown", "popstate"])
+    @last_input = Clock.now()
+  }
+}
+
+// This allows for the longest that a link waits for its screen.
+pub fn is_attended() -> Bool { Clock.now() - @last_input < 30s }
 
 const ended_key = "session_ended"
 
-// Whether that's why this page was loaded.
+// Whether this page was loaded because the last one's session had ended.
 pub var has_just_ended = Storage.get(:tab, ended_key) is not none
 
 task forget_ending { _ = Storage.set(:tab, ended_key, none) }

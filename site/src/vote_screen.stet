@@ -5,6 +5,7 @@ import ../../src/rounds { RoundInfo }
 import ../../src/voting { Hand }
 import ./hand_card { CardToJudge }
 import ./layout { Layout }
+import ./session
 
 // Signing in loads the page afresh, and so earns one hand unasked. The patron asks for any more.
 var has_settled_in = false
@@ -12,12 +13,23 @@ var has_settled_in = false
 view VoteScreen() at "/vote" in Layout {
   live hand = await Server.voting.hand()
 
+  // A deal lengthens the session, so this is decided once, and only if the patron has just opened
+  // the screen. It can also appear by itself, as when a refusal ends.
+  var is_dealing =
+    not @has_settled_in and session.is_attended() and is_finished(@hand) and @hand.unseen > 0
+
+  task deal_first_hand {
+    // After a failure, the button below is there to try again.
+    if @is_dealing { await Server.voting.deal() catch _ {} }
+    @is_dealing = false
+  }
+
   <title>"Vote"</title>
   if @hand.round is some(round) and round.stage is :open {
     if @hand.needs_library_card {
       <CardNeeded round={round}/>
     } else {
-      <OpenRound round={round} hand={@hand}/>
+      <OpenRound round={round} hand={@hand} is_dealing={@is_dealing}/>
     }
   } else {
     <BetweenRounds last={@hand.round}/>
@@ -53,18 +65,10 @@ view CardNeeded(round: RoundInfo) {
   </div>
 }
 
-view OpenRound(round: RoundInfo, hand: Hand) {
-  live is_finished = hand.cards.all(card => card.is_answered)
-  live needs_cards = @is_finished and hand.unseen > 0
+fn is_finished(hand: Hand) -> Bool { hand.cards.all(card => card.is_answered) }
 
-  task deal_first_hand {
-    if @needs_cards and not @has_settled_in {
-      // After a failure, the button below is there to try again.
-      await Server.voting.deal() catch _ {}
-    }
-
-    @has_settled_in = true
-  }
+view OpenRound(round: RoundInfo, hand: Hand, is_dealing: Bool) {
+  task settle_in { @has_settled_in = true }
 
   <header>
     <hgroup>
@@ -75,7 +79,7 @@ view OpenRound(round: RoundInfo, hand: Hand) {
     </hgroup>
     <Progress hand={hand}/>
   </header>
-  if @needs_cards and not @has_settled_in {
+  if is_dealing and is_finished(hand) {
     <p class="empty" aria-busy="true">"Dealing your cards…"</p>
   } else {
     if not hand.cards.is_empty() {
@@ -83,7 +87,7 @@ view OpenRound(round: RoundInfo, hand: Hand) {
         for card in hand.cards { <CardToJudge card={card}/> }
       </div>
     }
-    if @is_finished {
+    if is_finished(hand) {
       <WhatNext hand={hand} hand_size={round.hand_size}/>
     } else {
       <p class="muted">
