@@ -402,3 +402,43 @@ test "a patron who opens Vote long after signing in is still dealt their first h
     expect hand_shown(tab) == [colour, printer, usb]
   })
 }
+
+// None of these sends anything to the server.
+type Errand = typing_details | rewording | opening_a_dialog | searching
+
+test "a session lasts 15 minutes from the last key or press, even one that sends nothing" {
+  errand = each(Errand.all)
+  play(() => {
+    Library { admin, bo, .. } = open_library()
+    _ = suggest(bo, "Tea")
+    tab = if errand is :searching { admin.open_tab("/people") } else { bo.open_tab("/suggestions") }
+    if errand is :rewording { tab.click("Reword Tea") }
+    wait(12m)
+    match errand {
+      :typing_details => tab.type("Why would it help? (optional)", "Slowly written")
+      :rewording => tab.type(css("dialog textarea"), "Slowly written")
+      :opening_a_dialog => tab.click("Delete Tea")
+      :searching => tab.type(css("input[type=search]"), "bo")
+    }
+
+    wait(5s)
+    wait(14m)
+    expect tab.count(css(".account")) == 1
+    wait(2m)
+    expect offers_to_sign_in(tab)
+  })
+}
+
+test "an answer that was caught in an outage doesn't lengthen the session once that's over" {
+  is_reply_lost = each(false, true)
+  play(() => {
+    tab = open_library().bo.open_tab("/vote")
+    tab.set_network(if is_reply_lost { :lost_reply(1) } else { :offline })
+    tab.click("Yes to {usb}")
+    tab.set_network(:offline)
+    wait(11m)
+    tab.set_network(:ok)
+    wait(6m)
+    expect offers_to_sign_in(tab)
+  })
+}
