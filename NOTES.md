@@ -103,6 +103,7 @@ Public computers:
 - A hidden suggestion's line reads "Hidden by a librarian", and keeps its position, place and figures. Librarians still read its words and reply there, marked as hidden, but the results that they print leave those out. Its author still reads it among their own suggestions, and is told that it's hidden.
 - Hiding covers only the suggestion's line in the results and in "Already suggested?". A round's name and message stay as they were published, and the librarians' Round screen still has the words of one that's carried over, on paper too.
 - Hiding doesn't take a suggestion out of voting. A librarian confirms it first, and is told if the suggestion can still be dealt, now or in the next round.
-- These are shared computers, so a session ends after 15 idle minutes, and signing out erases unsent typing.
+- Any key or press counts as doing something, though the server is told at most every 30 seconds, so a session may end that much early. Reading and scrolling don't count.
+- Signing out erases unsent typing.
 - A page that learns that its session has ended signs out, in every tab, and loads its address again as a visitor. A screen that needs an account then says "Your session has ended", and offers to sign in.
 - Answers aren't anonymous on the disk, and the log says who answered which suggestion. A librarian who watches the counts can spot a skip.

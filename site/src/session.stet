@@ -2,13 +2,16 @@
 // computers, so it signs out, which erases the screen and any unsent typing, and loads the address
 // again as a visitor.
 import router
+import ../../src/account
+
+const input_events: [Str] = ["click", "input", "keydown", "pointerdown", "popstate"]
 
 // Loading the page counts too.
 var last_input = Clock.now()
 
 task note_input {
   loop {
-    await Window.wait_for(["click", "input", "keydown", "pointerdown", "popstate"])
+    await Window.wait_for(input_events)
     @last_input = Clock.now()
   }
 }
@@ -31,6 +34,18 @@ pub view SessionWatch(has_account: Bool) {
     run while has_account
 
     @had_account = true
+  }
+
+  // Most typing sends nothing, and the server would take it for idleness. Stet counts a query
+  // towards the session only if it closely follows some input.
+  task report_input {
+    run while has_account
+
+    loop {
+      await sleep(30s)
+      await Window.wait_for(input_events)
+      _ = await Server.account.me_if_signed_in() catch _ { none }
+    }
   }
 
   // A screen that visitors can open too is never refused, so there the account just goes.
