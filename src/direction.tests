@@ -1,10 +1,17 @@
 // Which way people's words run. The browser orders the words, so these read back the direction that
 // it has found for each text.
+import calls { Edit }
 import test_tabs { BrowserTab, css }
 import server/scenarios { anonymous, wait }
+import ./account { joined, signed_in }
 import ./main { play }
+import ./replies { Reply }
 import ./results { end_and_publish }
+import ./rounds { start_round }
+import ./rows/suggestion { Wording }
 import ./sessions { open_library }
+import ./voting { say }
+import ./suggestions
 
 with scenarios, test_tabs
 
@@ -56,5 +63,113 @@ test "a Hebrew title and its details each run their own way, from the form to th
     expect right_to_left(board) == expected
     board.set_printing(true)
     expect right_to_left(board) == expected
+  })
+}
+
+// How a text begins. Each goes on in both directions.
+table Opening  | words: Str    | is_right_to_left: Bool {
+  hebrew_word  | "עדיף Linux"  | true
+  number_first | "3 طابعات HP" | true
+  latin_word   | "Linux עדיף"  | false
+}
+
+// Checks that wherever the screen has one of these, it runs by itself in its own direction, and
+// that nothing else runs right to left. It has to be all of its element, or between the marks that
+// isolate it in plain text.
+fn expect_each_its_own_way(tab: BrowserTab, texts: [Text]) {
+  var turned = 0
+  for text in texts {
+    opening = Opening.all.first_where(it => text.starts_with(it.words)) else panic("it has one")
+    direction = if opening.is_right_to_left { "rtl" } else { "ltr" }
+    shown = tab.texts(css("body")).join(" ").replace("\u{2068}{text}\u{2069}", "")
+    alone = tab.count(css("[dir]:dir({direction}):not(textarea)", text: text))
+    expect shown.split_text(text).list().size - 1 == alone
+    if opening.is_right_to_left { turned += alone }
+  }
+
+  expect tab.texts(css(":dir(rtl):not(input, textarea)")).size == turned
+}
+
+fn type_and_check(tab: BrowserTab, field: Str, text: Str, opening: Opening) {
+  tab.type(css(field), text)
+  expect (tab.count(css("{field}:dir(rtl)")) == 1) == opening.is_right_to_left
+}
+
+test "every title, detail, reason, reply and message runs its own way, on each screen and dialog" {
+  set_time_limit(5m)
+  (first, second) = (each(Opening.all), each(Opening.hebrew_word, Opening.latin_word))
+  play(() => {
+    (title, other) = ("{first.words} במקום Windows", "{first.words} במקום Mac")
+    details = "{second.words} نريد details"
+    reason = "{second.words} لماذا reason"
+    reply = "{second.words} نعم reply"
+    message = "{first.words} شكرا message"
+    texts = [title, other, details, reason, reply, message]
+
+    (lee, ann, bo) = (signed_in("admin"), joined("ann"), joined("bo"))
+    start_round(lee, minimum: 1)
+    (author, desk) = (ann.open_tab("/suggestions"), lee.open_tab("/review"))
+    type_and_check(author, "form input", title, first)
+    type_and_check(author, "form textarea", details, second)
+    author.click("Send to the librarian")
+    _ = ann.send(Server.suggestions.send(Wording { title: other }))
+    author.type(title_field, "linux")
+    wait(2s)
+    author.click("Delete {title}")
+    expect_each_its_own_way(author, texts)
+    author.click("Cancel")
+
+    desk.click("Decline {title}")
+    type_and_check(desk, "dialog textarea", reason, second)
+    expect_each_its_own_way(desk, texts)
+    desk.click(css("dialog .danger"))
+    desk.click("Approve {other}")
+    desk.click(css("[role=tab]", text: "Declined"))
+    wait(1s)
+    for tab in [desk, author] {
+      expect tab.screen().contains(reason)
+      expect_each_its_own_way(tab, texts)
+    }
+
+    // A reload quotes what was being typed in a dialog.
+    author.click("Reword {title}")
+    type_and_check(author, "dialog input", other, first)
+    author.reload()
+    expect author.screen().contains("You had typed")
+    expect_each_its_own_way(author, texts)
+
+    desk.click("Approve {title}")
+    desk.click("Round")
+    desk.click("Take out {title}")
+    expect_each_its_own_way(desk, texts)
+    desk.click("Cancel")
+    expect_each_its_own_way(bo.open_tab("/vote"), texts)
+    say(bo, title, :yes)
+    lee.send(Server.rounds.end_now(1))
+    wait(2s)
+    type_and_check(desk, ".publish textarea", message, first)
+    desk.click(css(".publish button"))
+
+    desk.click("Results")
+    desk.click("Reply to {title}")
+    type_and_check(desk, "dialog textarea", reply, second)
+    expect_each_its_own_way(desk, texts)
+
+    // Another librarian's reply is quoted, to choose between them.
+    line = (lee.send(Server.results.of_round(1)) else panic("they're published")).ranked[0]
+    _ = lee.send(Server.replies.write(line.id, Edit.of(Reply {}, Reply { note: reason })))
+    wait(2s)
+    desk.click("Save")
+    expect desk.has_text(css("dialog"), reason)
+    expect_each_its_own_way(desk, texts)
+    desk.click("Keep mine")
+    desk.click("Save")
+    desk.click("Hide {title}")
+    expect_each_its_own_way(desk, texts)
+
+    board = anonymous().open_tab("/results")
+    board.set_printing(true)
+    expect [title, other, details, reply, message].all(text => board.screen().contains(text))
+    expect_each_its_own_way(board, texts)
   })
 }
