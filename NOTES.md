@@ -76,6 +76,7 @@ Public computers:
 - The sign-in form takes a card number or an email. Wrong passwords by either count towards the same limits, and an unknown number is refused as a wrong password is.
 - Each round is for "Library card holders" or "Anyone with an account", and those from before there was a choice are for anyone. Answers that are carried over count, whoever gave them.
 - In a card holders' round, a patron with no card can still suggest. A hand that they hold from an earlier round isn't shown, and waits until they have a card.
+- A title, its details, a librarian's reply or reason, and the message with the results each run in the direction of their own first letter, wherever they're typed, shown or printed. The page around them runs left to right, and so do the names of rounds and people.
 - A suggestion whose topic is "Something else" has no heading.
 - "Already suggested?" lists up to three suggestions, from any round, whose titles have a word that matches a typed one. Those that match the most typed words come first, and then the most recently sent. One that was declined and sent again counts from then.
 - A word is a run of letters and digits in any script, with their accents. Case is ignored, and accents aren't. Words of one or two characters are left out, and so are "the", "and", "for", "with" and "more". Two words match if they're equal or begin with the same four characters, and typed words that match each other count as one.

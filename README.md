@@ -94,6 +94,7 @@ That only a librarian can set someone else's name, and that an account with no e
 - It trusts librarians not to use a slip themselves. One who does can make up a patron, or take over an account that has no email and answer in its name. They'd see which suggestions are in its hand, so the next point applies.
 - Answers aren't anonymous on the disk, and the server's log says who answered which suggestion. A librarian who watches the counts while a patron answers can tell whether they skipped. And once a score of 0% or 100% is shown, anyone who knows that a patron judged that suggestion knows what they said.
 - "Already suggested?" can't warn of someone else's suggestion that's waiting, declined or hidden, and it knows no synonyms. Nor does it pair the Turkish İ with i, or I with ı. It reads every title, at each key and each second while a title is in the form. With 5,000 of the longest, that takes about 10 ms.
+- Text that begins with a Latin word runs left to right, even if the rest is Hebrew or Arabic.
 - Closing the browser doesn't sign anyone out, so public computers should clear their cookies between users.
 - A screen in the background, or in an outage, stays up until it hears from the server.
 - A slip's 7 days go by the server's clock, and so does a round's closing time. A clock that's fast ends the round early, and for good. One that's set back in the moment before the ending is saved keeps it open, so librarians get no scores until it's saved.

@@ -25,6 +25,9 @@ h1 { font-size: 1.9rem }
 .outlined { border: 1px solid var(--input); background: var(--paper) }
 .outlined:hover { background: var(--muted) }
 
+/* A browser would otherwise turn each line by its own first letter, and not as the text is shown. */
+textarea[dir=auto] { unicode-bidi: isolate }
+
 .empty { gap: 0.9rem }
 .card { --card: var(--paper) }
 .start-round { max-width: 44rem }

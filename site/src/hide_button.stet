@@ -1,6 +1,7 @@
 // Lets a librarian hide a suggestion's words in the published results, or show them again.
 import widgets/dialog
 import ../../src/hiding
+import ./direction { isolated }
 
 pub view HideButton(id: Str, title: Str, is_hidden: Bool) {
   fn hide() {
@@ -11,7 +12,7 @@ pub view HideButton(id: Str, title: Str, is_hidden: Bool) {
       )
     }
 
-    if await dialog.confirm("Hide “{title}”?", detail: detail, accept: "Hide") {
+    if await dialog.confirm("Hide “{isolated(title)}”?", detail: detail, accept: "Hide") {
       await Server.hiding.set_hidden(id, true)
     }
   }

@@ -12,8 +12,8 @@ pub view IndexCard(wording: Wording, children: view(), ...article) {
     } else {
       <p class="topic"><TopicIcon topic={wording.topic}/>{wording.topic.label}</p>
     }
-    <h3>{wording.title}</h3>
-    <p class="details">{wording.details}</p>
+    <h3 dir="auto">{wording.title}</h3>
+    <p class="details" dir="auto">{wording.details}</p>
     children()
   </article>
 }

@@ -6,6 +6,7 @@ import widgets/dialog
 import widgets/toasts
 import ../../src/account { Me }
 import ../../src/review
+import ./direction { QuotingNotices }
 import ./session { SessionWatch }
 
 pub view Layout(children: view()) {
@@ -26,6 +27,7 @@ pub view Layout(children: view()) {
     </header>
     <main class="flow">children()</main>
   </div>
+  <QuotingNotices status/>
   <dialog.ConfirmDialog/>
   <toasts.ToastList/>
 }

@@ -27,6 +27,7 @@ h3 { font: 700 1.2rem / 1.25 var(--font-heading) }
 .reply .badge { margin-inline-end: 0.5rem }
 .link { font-size: 0.875rem }
 .details { white-space: pre-line }
+.details:dir(rtl) { max-width: none }  /* so that it starts beneath its title */
 
 @media (max-width: 40rem) {
   .ranked { grid-template-columns: 2.5rem minmax(0, 1fr); column-gap: 0.9rem; padding-inline: 0.9rem }

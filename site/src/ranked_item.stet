@@ -14,8 +14,8 @@ pub view RankedItem(line: RankedLine, is_librarian: Bool) {
       if line.is_hidden { <h3 class="muted">"Hidden by a librarian"</h3> }
       if line.wording is some(wording) and line.reply is some(reply) {
         <div class="words" class.hidden-words={line.is_hidden}>
-          <h3>{wording.title}</h3>
-          if not wording.details.is_blank() { <p class="muted details">{wording.details}</p> }
+          <h3 dir="auto">{wording.title}</h3>
+          if not wording.details.is_blank() { <p class="muted details" dir="auto">{wording.details}</p> }
           <ReplyLine reply={reply}/>
         </div>
         if is_librarian {
@@ -52,7 +52,7 @@ view ReplyLine(reply: Reply) {
   if reply.plan is not :undecided or not reply.note.is_blank() {
     <p class="reply">
       <span class="badge {reply.plan.tone}">{reply.plan.label}</span>
-      <span class="details">{reply.note}</span>
+      <span class="details" dir="auto">{reply.note}</span>
     </p>
   }
 }

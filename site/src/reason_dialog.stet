@@ -1,6 +1,7 @@
 // Asks a librarian why a suggestion won't be voted on.
 import widgets/dialog
 import ../../src/rows/suggestion { Reason }
+import ./direction { isolated }
 
 // `title` is the suggestion's, and `verb` labels the button.
 pub view ReasonDialog(title: Str, verb: Str, on.give: Reason, on.close) {
@@ -11,10 +12,10 @@ pub view ReasonDialog(title: Str, verb: Str, on.give: Reason, on.close) {
         on.close()
       }
     >
-      <h2>"{verb} “{title}”?"</h2>
+      <h2>"{verb} “{isolated(title)}”?"</h2>
       <label>
         "Reason"
-        <textarea name="value" aria-label="Reason" rows="3" required autofocus></textarea>
+        <textarea name="value" aria-label="Reason" rows="3" dir="auto" required autofocus></textarea>
         <small>"The patron who suggested it will read this. Other patrons won't."</small>
       </label>
       <footer>

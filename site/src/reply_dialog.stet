@@ -3,6 +3,7 @@ import editing { Draft }
 import widgets/dialog
 import ../../share/plans { Plan }
 import ../../src/replies { Reply }
+import ./direction { QuotingNotices, isolated }
 
 // `id`, `title` and `is_hidden` are the suggestion's. An open dialog is printed in place of the
 // page.
@@ -19,7 +20,7 @@ pub view ReplyDialog(id: Str, title: Str, reply: Reply, is_hidden: Bool, on.clos
         on.close()
       }
     >
-      <h2>"Reply to “{title}”"</h2>
+      <h2>"Reply to “{isolated(title)}”"</h2>
       <label>
         "What will the library do?"
         <select value={edit @draft.plan}>
@@ -27,8 +28,9 @@ pub view ReplyDialog(id: Str, title: Str, reply: Reply, is_hidden: Bool, on.clos
         </select>
       </label>
       <label>
-        "A note for everyone (optional)" <textarea rows="3" value={edit @draft.note}></textarea>
+        "A note for everyone (optional)" <textarea rows="3" dir="auto" value={edit @draft.note}></textarea>
       </label>
+      <QuotingNotices/>
       <footer>
         <button type="button" on.click={on.close()}>"Cancel"</button>
         <button class="primary">"Save"</button>

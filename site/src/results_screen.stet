@@ -28,7 +28,7 @@ view ResultsScreen(round: Int? = none) at "/results" in Layout {
     if @published.size > 1 {
       <RoundLinks published={@published} shown={results.number}/>
     }
-    if not results.message.is_blank() { <p class="note message">{results.message}</p> }
+    if not results.message.is_blank() { <p class="note message" dir="auto">{results.message}</p> }
     <Ranking results={results} is_librarian={@is_librarian}/>
     if not results.unranked.is_empty() {
       <Unranked results={results} is_librarian={@is_librarian}/>
@@ -99,7 +99,7 @@ view Unranked(results: RoundResults, is_librarian: Bool) {
           <div>
             if line.is_hidden { <div class="muted">"Hidden by a librarian"</div> }
             if line.wording is some(wording) {
-              <div class.hidden-words={line.is_hidden}>{wording.title}</div>
+              <div class.hidden-words={line.is_hidden} dir="auto">{wording.title}</div>
               if is_librarian {
                 <HideButton id={line.id} title={wording.title} is_hidden={line.is_hidden}/>
               }

@@ -6,6 +6,7 @@ import widgets/tabs
 import widgets/toasts
 import ../../src/review { Entry }
 import ../../src/rounds
+import ./direction { isolated }
 import ./index_card { IndexCard }
 import ./layout { Layout }
 import ./reason_dialog { ReasonDialog }
@@ -71,7 +72,7 @@ view EntryCard(entry: Entry, may_approve: Bool) {
       <RelativeTime at={entry.sent_at} is_past={true}/>
     </small>
     if entry.proposal.status is :declined(reason) {
-      <p class="note"><strong>"Declined: "</strong>{reason}</p>
+      <p class="note"><strong>"Declined: "</strong><span dir="auto">{reason}</span></p>
     }
     <div class="row">
       <button
@@ -80,7 +81,7 @@ view EntryCard(entry: Entry, may_approve: Bool) {
         disabled={not may_approve}
         on.click={
           await Server.review.approve(@decision.seen)
-          toasts.show("“{entry.proposal.wording.title}” is now being dealt.", kind: :success)
+          toasts.show("“{isolated(entry.proposal.wording.title)}” is now being dealt.", kind: :success)
         }
       >
         <Icon name={icons.check}/>

@@ -92,7 +92,7 @@ pub view PublishForm(number: Int) {
     <h2>"Publish the results"</h2>
     <label>
       "A message to go with them (optional)"
-      <textarea name="message" rows="2"></textarea>
+      <textarea name="message" rows="2" dir="auto"></textarea>
     </label>
     <div class="row">
       <button class="primary">"Publish the results"</button>

@@ -35,7 +35,7 @@ pub view SimilarList(typed: Str) {
       <h3>"Already suggested?"</h3>
       <ul>
         for i, line in @lines key i {
-          <li><p>{line.title}</p><BriefLine progress={line.progress}/></li>
+          <li><p dir="auto">{line.title}</p><BriefLine progress={line.progress}/></li>
         }
       </ul>
     }

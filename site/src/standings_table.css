@@ -1,3 +1,3 @@
-.title { font-weight: 600; overflow-wrap: anywhere }
+.title { display: block; font-weight: 600; overflow-wrap: anywhere }
 .author { display: block }
 .details { display: block; color: var(--foreground); overflow-wrap: anywhere }

@@ -62,8 +62,8 @@ pub view StandingsTable(round: RoundInfo, standings: Standings) {
       match field {
         "title" => {
           <div>
-            <strong class="title">{row.title}</strong>
-            if not row.details.is_blank() { <small class="details">{row.details}</small> }
+            <strong class="title" dir="auto">{row.title}</strong>
+            if not row.details.is_blank() { <small class="details" dir="auto">{row.details}</small> }
             <small class="muted author">"From {row.author}"</small>
           </div>
         }

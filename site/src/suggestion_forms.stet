@@ -5,6 +5,7 @@ import widgets/toasts
 import ../../share/topics { Topic }
 import ../../src/rows/suggestion { Wording }
 import ../../src/suggestions { OwnSuggestion }
+import ./direction { QuotingNotices }
 import ./layout { Field }
 import ./similar_list { SimilarList }
 
@@ -44,6 +45,7 @@ pub view RewordDialog(suggestion: OwnSuggestion, on.close) {
     >
       <h2>"Reword your suggestion"</h2>
       <WordingFields wording={edit @draft}/>
+      <QuotingNotices/>
       <footer>
         <button type="button" on.click={on.close()}>"Cancel"</button>
         <button class="primary">
@@ -62,12 +64,13 @@ view WordingFields(edit wording: Draft<Wording>, children: view()) {
     value={edit @wording.title}
     placeholder="One idea, to answer with yes or no"
     autocomplete="off"
+    dir="auto"
     required
   />
   children()
   <div>
     <label>
-      "Why would it help? (optional)" <textarea rows="3" value={edit @wording.details}></textarea>
+      "Why would it help? (optional)" <textarea rows="3" dir="auto" value={edit @wording.details}></textarea>
     </label>
   </div>
   <label>

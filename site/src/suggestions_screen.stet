@@ -2,6 +2,7 @@
 import calls
 import widgets/dialog
 import ../../src/suggestions { OwnSuggestion }
+import ./direction { isolated }
 import ./index_card { IndexCard }
 import ./layout { Layout }
 import ./progress_line { ProgressLine }
@@ -35,14 +36,14 @@ view OwnCard(suggestion: OwnSuggestion) {
   var is_rewording = false
 
   fn withdraw() {
-    if await dialog.confirm("Delete “{@title}”?", accept: "Delete", is_destructive: true) {
+    if await dialog.confirm("Delete “{isolated(@title)}”?", accept: "Delete", is_destructive: true) {
       await Server.suggestions.withdraw(@decision.seen)
     }
   }
 
   <IndexCard wording={suggestion.wording}>
     if suggestion.progress is :declined(reason) | :taken_out(reason) {
-      <p class="note"><strong>"The librarian says: "</strong>{reason}</p>
+      <p class="note"><strong>"The librarian says: "</strong><span dir="auto">{reason}</span></p>
     }
     if suggestion.is_hidden {
       <p class="note">"A librarian has hidden this suggestion's words in the published results."</p>
