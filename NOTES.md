@@ -65,6 +65,7 @@ Public computers:
 
 32. Once a page knows that its session has ended, for any reason, it holds nothing that a visitor couldn't read, shown or covered. No key, Back, reload or sign-in brings that screen's old contents back.
 33. A session ends 15 minutes after its person last did anything, whatever anyone else does. Nothing that a screen does by itself lengthens it.
+34. What's typed into a visitor's form goes when they leave that form, and nothing restores or quotes it. A refusal leaves it there to correct.
 
 ## Other rules that a user would notice
 - A card's number is 4 to 20 of A to Z and 0 to 9. Spaces, hyphens and case are ignored wherever a number or a slip's code is typed, and leading zeros count.
@@ -105,6 +106,6 @@ Public computers:
 - Hiding covers only the suggestion's line in the results and in "Already suggested?". A round's name and message stay as they were published, and the librarians' Round screen still has the words of one that's carried over, on paper too.
 - Hiding doesn't take a suggestion out of voting. A librarian confirms it first, and is told if the suggestion can still be dealt, now or in the next round.
 - Any key or press counts as doing something, though the server is told at most every 30 seconds, so a session may end that much early. Reading and scrolling don't count.
-- Signing out erases unsent typing.
+- Signing out erases unsent typing. Visitors' forms ask the browser not to remember card numbers, addresses or names.
 - A page that learns that its session has ended signs out, in every tab, and loads its address again as a visitor. A screen that needs an account then says "Your session has ended", and offers to sign in.
 - Answers aren't anonymous on the disk, and the log says who answered which suggestion. A librarian who watches the counts can spot a skip.

@@ -8,6 +8,7 @@ import ../../src/account { Me }
 import ../../src/review
 import ./direction { QuotingNotices }
 import ./session { SessionWatch }
+import ./visitor_form { NoQuotes }
 
 pub view Layout(children: view()) {
   live me = await Server.account.me_if_signed_in()
@@ -16,6 +17,7 @@ pub view Layout(children: view()) {
 
   <title>"Every Suggestion Gets Seen"</title>
   <SessionWatch has_account={@me is not none}/>
+  if @me is none { <NoQuotes/> }
   <div class="shell">
     <header>
       <a class="brand" href="/">

@@ -2,6 +2,7 @@
 import router
 import ../../src/reset
 import ./layout { Field, Layout }
+import ./visitor_form { VisitorForm }
 
 view ForgotPassword() at "/forgot-password" in Layout {
   var is_sent = false
@@ -11,7 +12,7 @@ view ForgotPassword() at "/forgot-password" in Layout {
     <h1>"Forgot your password?"</h1>
     <p>"If your account has no email, take your library card to the desk and ask for a slip."</p>
   </hgroup>
-  <form
+  <VisitorForm
     class="card small-form"
     on.submit={
       @is_sent = false
@@ -19,7 +20,7 @@ view ForgotPassword() at "/forgot-password" in Layout {
       @is_sent = true
     }
   >
-    <Field label="Email" name="email" type="email" required autocomplete="email" autofocus/>
+    <Field label="Email" name="email" type="email" required autocomplete="off" autofocus/>
     <button class="primary">"Send a link"</button>
     <p role="status">
       if @is_sent {
@@ -27,7 +28,7 @@ view ForgotPassword() at "/forgot-password" in Layout {
       }
     </p>
     <a href="/">"Back"</a>
-  </form>
+  </VisitorForm>
 }
 
 // The mailed link is /reset#CODE. Opening a second one in the same tab changes only the code.
@@ -41,7 +42,7 @@ view ChoosePassword() at "/reset" in Layout {
     // Someone else may be signed in on this browser.
     <button class="primary" autofocus on.click={Server.sign_out("/")}>"Sign in with it"</button>
   } else {
-    <form
+    <VisitorForm
       class="card small-form"
       on.submit={
         await Server.reset.set_password(router.fragment(), form)
@@ -52,6 +53,6 @@ view ChoosePassword() at "/reset" in Layout {
       <Field label="Password" name="password" type="password" required autocomplete="new-password"/>
       <button class="primary">"Set password"</button>
       <a href="/forgot-password">"Get a new link"</a>
-    </form>
+    </VisitorForm>
   }
 }

@@ -5,6 +5,7 @@ import ../../src/account
 import ./layout { Field }
 import ./session
 import ./slip_form { SlipForm }
+import ./visitor_form { VisitorForm }
 
 type Errand = sign_in | join | use_slip | sign_in_after_slip
 
@@ -30,12 +31,12 @@ pub view SignInForm() {
     } else if @errand is :use_slip {
       <SlipForm on.password_set={@errand = :sign_in_after_slip}/>
     } else {
-      <form data-never-store="" on.submit={await Server.account.sign_in(form)}>
+      <VisitorForm on.submit={await Server.account.sign_in(form)}>
         <Field
           label="Email or card number"
           name="email_or_card"
           required
-          autocomplete="username"
+          autocomplete="off"
           autocapitalize="none"
           spellcheck="false"
         />
@@ -48,7 +49,7 @@ pub view SignInForm() {
         />
         <button class="primary">"Sign in"</button>
         <a href="/forgot-password">"Forgot your password?"</a>
-      </form>
+      </VisitorForm>
     }
     if @errand is :join | :use_slip {
       <button on.click={@errand = :sign_in}>"Back"</button>
@@ -79,17 +80,17 @@ view JoinForm() {
     if code is none { @needs_code = true }
   }
 
-  <form on.submit={join(form)}>
+  <VisitorForm on.submit={join(form)}>
     <Field
       label="Email"
       name="email"
       type="email"
       required
       readonly={@needs_code}
-      autocomplete="username"
+      autocomplete="off"
       autofocus
     />
-    <Field label="Name" name="name" required autocomplete="name"/>
+    <Field label="Name" name="name" required autocomplete="off"/>
     <Field label="Password" name="password" type="password" required autocomplete="new-password"/>
     <fieldset name="code">
       if @needs_code {
@@ -98,5 +99,5 @@ view JoinForm() {
       }
     </fieldset>
     <button class="primary">"Join"</button>
-  </form>
+  </VisitorForm>
 }

@@ -4,6 +4,7 @@ import calls
 import ../../src/account { UserName }
 import ../../src/slips
 import ./layout { Field }
+import ./visitor_form { VisitorForm }
 
 pub view SlipForm(on.password_set) {
   action redeem(number: Text, code: Text, name: UserName?, password: Text) {
@@ -20,13 +21,13 @@ pub view SlipForm(on.password_set) {
     if outcome is :password_set { await on.password_set() }
   }
 
-  <form data-never-store="" on.submit={redeem(form)}>
-    <Field label="Card number" name="number" required autocomplete="username" autofocus/>
+  <VisitorForm on.submit={redeem(form)}>
+    <Field label="Card number" name="number" required autocomplete="off" autofocus/>
     <Field label="Code" name="code" required autocomplete="one-time-code" spellcheck="false"/>
     <div>
       <label>
         "Name"
-        <input name="name" aria-label="Name" autocomplete="name"/>
+        <input name="name" aria-label="Name" autocomplete="off"/>
         <small>"Leave this blank if your slip is for a new password."</small>
       </label>
     </div>
@@ -38,5 +39,5 @@ pub view SlipForm(on.password_set) {
       autocomplete="new-password"
     />
     <button class="primary">"Use the slip"</button>
-  </form>
+  </VisitorForm>
 }

@@ -1,0 +1,37 @@
+// A form that a visitor can use. The next person at the computer mustn't find what they typed.
+import browser
+import notices
+
+var forms_left = 0
+
+// Give each text field `autocomplete="off"`, or the browser will offer what was typed in it.
+pub view VisitorForm(children: view(), ...form) {
+  // After Back, Stet puts typing back only in a form that has the same key as before.
+  var number = @forms_left
+
+  <form key={@number} data-never-store="" on.mount={await forget_when_left(element)} ...>
+    children()
+  </form>
+}
+
+fn forget_when_left(form: HTMLFormElement) {
+  on_exit(() => @forms_left += 1)
+
+  // A browser may keep a whole page for Back.
+  loop {
+    await Window.wait_for(["pagehide"])
+    await form.reset()
+  }
+}
+
+// Stet quotes typing that it can't put back, or that's refused after its form has gone. The layout
+// draws this for a visitor, and it dismisses those notices before they're shown.
+pub view NoQuotes() {
+  task dismiss {
+    restart on notices.all
+
+    for notice in notices.all {
+      if not notice.quote.is_empty() { notice.choose(:dismiss) }
+    }
+  }
+}
