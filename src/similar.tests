@@ -12,6 +12,7 @@ import ./rows/suggestion { Wording }
 import ./suggestions { suggest }
 import ./voting { dealt, say }
 import ./hiding
+import ./sessions
 import ./standings
 
 with scenarios
@@ -258,6 +259,45 @@ test "the list keeps up with someone who doesn't pause, and doesn't blink" with 
       wait(100ms)
       expect shown(tab) == [usb, voted_on]
     }
+  })
+}
+
+const tick = 25ms
+
+// Lets this much time pass, in which each request for the list takes `latency`.
+fn wait_on_slow_network(tab: BrowserTab, time: Duration, latency: Duration, check: fn()) {
+  for _ in 0..(time.ms() / tick.ms()) {
+    tab.set_network(:late_reply(latency), only: list_call, optional: true)
+    wait(tick)
+    check()
+  }
+}
+
+fn shown_titles(tab: BrowserTab) -> List<Text> { tab.texts(css(".similar li > p:first-child")) }
+
+fn press_key(tab: BrowserTab, key: Char) {
+  tab.press(if key == ' ' { "space" } else { "{key}" })
+}
+
+test "on a slow network the list follows the typing, and keeps a line that still matches"
+    with test_tabs {
+  (latency, gap) = each((300ms, 200ms), (150ms, 125ms))
+  play(() => {
+    tab = sessions.open_library().bo.open_tab("/suggestions")
+    expect shown_for(tab, "usb") == [usb, voted_on]
+    wait_on_slow_network(tab, tick, latency, () => {})
+    var colo_at: Moment? = none
+    for key in " hubs and colour printing at each desk".chars {
+      press_key(tab, key)
+      if tab.value(title_field).ends_with("colo") { colo_at = Clock.now() }
+      wait_on_slow_network(tab, gap, latency, () => {
+        expect shown_titles(tab).has(usb)
+        if colo_at is some(at) and Clock.now() - at >= 1s { expect shown_titles(tab).has(colour) }
+      })
+    }
+
+    wait_on_slow_network(tab, 1s, latency, () => {})
+    expect shown_titles(tab) == [colour, usb, printer]
   })
 }
 
