@@ -1,4 +1,5 @@
 import calls { Edit }
+import random
 import test_tabs { BrowserTab, css }
 import server/scenarios { TestClient, anonymous, wait }
 import ./account { joined, signed_in }
@@ -298,6 +299,66 @@ test "on a slow network the list follows the typing, and keeps a line that still
 
     wait_on_slow_network(tab, 1s, latency, () => {})
     expect shown_titles(tab) == [colour, usb, printer]
+  })
+}
+
+// What's in the title after each key, as words are typed and some are rubbed out.
+fn drawn_titles(edit rng: random.Rng) -> List<Text> {
+  words = ["usb ", "colour ", "head ", "phone ", "xyz ", "print "]
+  var title = "", all: List<Text> = []
+  while all.size < 40 {
+    word = words[rng.below(words.size)]
+    sizes = List.filled_by(word.size, i => i + 1)
+    typed = sizes.map(size => "{title}{word[..size]}")
+    all.extend(typed)
+    if rng.below(2) == 0 {
+      all.extend(typed.reversed()[1..])
+      all.push(copy title)
+    } else {
+      title.add(word)
+    }
+  }
+
+  all
+}
+
+test "at any speed, with replies of up to 400 ms, the list is a recent title's and never goes back"
+    with test_tabs {
+  set_time_limit(5m)
+  (seed, gap) = (each(0..4), each(25ms, 125ms, 200ms, 450ms))
+  play(() => {
+    bo = open_library().bo
+    var rng = random.new(u64(seed))
+    typed = [""] + drawn_titles(edit rng)
+    lists = typed.map(title => titles(bo, title))
+    tab = bo.open_tab("/suggestions")
+    tab.focus(title_field)
+
+    // `typed_at` has a time for each title so far, and the list can't be for any before `oldest`.
+    var typed_at: List<Moment> = [Clock.now()], oldest = 0
+    while typed_at.size < typed.size or Clock.now() - typed_at[typed.size - 1] <= 1.5s {
+      // The first seed's replies all take the longest.
+      latency = if seed == 0 { 400ms } else { tick * (1 + rng.below(16)) }
+      tab.set_network(:late_reply(latency), only: list_call, optional: true)
+      next = typed_at.size
+      if next < typed.size and Clock.now() - typed_at[next - 1] >= gap {
+        is_longer = typed[next].size > typed[next - 1].size
+        if is_longer {
+          press_key(tab, Char(typed[next][typed[next].size - 1]))
+        } else {
+          tab.press("backspace")
+        }
+
+        typed_at.push(Clock.now())
+      }
+
+      wait(tick)
+      while typed_at.get(oldest + 1) is some(at) and Clock.now() - at >= 1s { oldest += 1 }
+      list = shown_titles(tab)
+      oldest += lists[oldest..typed_at.size].find(list) else panic("that's no recent title's list")
+    }
+
+    expect tab.value(title_field) == typed[typed.size - 1]
   })
 }
 
