@@ -82,7 +82,8 @@ Public computers:
 - "Already suggested?" lists up to three suggestions, from any round, whose titles have a word that matches a typed one. Those that match the most typed words come first, and then the most recently sent. One that was declined and sent again counts from then.
 - A word is a run of letters and digits in any script, with their accents. Case is ignored, and accents aren't. Words of one or two characters are left out, and so are "the", "and", "for", "with" and "more". Two words match if they're equal or begin with the same four characters, and typed words that match each other count as one.
 - A line says where its suggestion stands in the words that its author sees, but one in the open round says just "Being voted on". A rank links to its results.
-- The list follows the typing, and changes to the suggestions, within about a second. It never takes the focus, and clears when the suggestion is sent. If nothing is similar, or the server can't be reached, there's no list, heading or error. In an outage the page still says, after a few seconds, that it couldn't be brought up to date, as every screen does. Rewording has no list.
+- While replies take up to 400 ms, the list follows the typing within a second, however fast that is, and doesn't empty while the title still matches. It never goes back to an earlier title's list. It follows changes to the suggestions within about a second.
+- The list never takes the focus, and clears when the suggestion is sent. If nothing is similar, or the server can't be reached, there's no list, heading or error. In an outage the page still says, after a few seconds, that it couldn't be brought up to date, as every screen does. Rewording has no list.
 - A patron can have five suggestions waiting for review at once.
 - A patron who becomes a librarian can still withdraw a suggestion that isn't approved. Their answers still count, and their hand waits in case they become a patron again.
 - A suggestion that's declined or taken out comes with a reason, which its author reads. The author can reword a declined one and send it again.

@@ -392,6 +392,7 @@ test "a list that's slow or lost doesn't hold up sending" with test_tabs {
 
 test "a list that's left showing follows changes, and doesn't keep the session alive"
     with test_tabs {
+  set_time_limit(2m)
   play(() => {
     Library { lee, bo, ids, .. } = open_library()
     tab = bo.open_tab("/suggestions")

@@ -2,31 +2,47 @@
 import ../../src/similar { BriefProgress, SimilarLine }
 import ./progress_line { ProgressLine }
 
-// How long the list for an earlier title may stay, so that the form doesn't jump at each key.
-const longest_lag = 800ms
+// A reply is given this long before it's dropped for a newer title's. Dropping it at each key would
+// leave a quick typist with none.
+const patience = 550ms
+
+// How long the list for an earlier title may stay with no reply at all.
+const longest_silence = 800ms
 
 pub view SimilarList(typed: Str) {
   var lines: List<SimilarLine> = []
   var listed_for = ""
+  var replies = 0
 
   // This isn't a live query, since the form couldn't be sent while that was loading. So it asks
-  // again by itself, to follow changes to the suggestions.
+  // again by itself, to follow changes to the suggestions. It asks about one title at a time, so
+  // the replies come in order.
   task look {
-    restart on typed
+    run while not typed.is_blank()
 
-    while not typed.is_blank() {
-      @lines = await Server.similar.to_title(typed) catch _ { [] }
-      @listed_for = typed
-      await sleep(1s)
+    on_exit(() => @lines = [])
+    loop {
+      asked = Text(typed)
+      await race(
+        () => {
+          @lines = await Server.similar.to_title(asked) catch _ { [] }
+          @listed_for = asked
+          @replies += 1
+          await race(() => await sleep(1s), () => { await until typed != asked })
+        },
+        () => {
+          await sleep(patience)
+          await until typed != asked
+        },
+      )
     }
-
-    @lines = []
   }
 
   task drop_old_list {
     run while @listed_for != typed
+    restart on @replies
 
-    await sleep(longest_lag)
+    await sleep(longest_silence)
     @lines = []
   }
 
