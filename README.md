@@ -16,10 +16,10 @@ It needs Stet, and Node 22.15 or later.
 Open http://127.0.0.1:8081, sign in as that admin, and start a round. On the People screen, make a slip for any card number, and use it in another browser to join as a patron. Or create an account there by email, whose code is printed in the terminal, and put a card on it from People. Nobody is dealt their own suggestions, so it takes two patrons to see a vote. Admins make librarians on the People screen, and can demote or disable each other.
 
     stet prove --thorough            # proves the claims
-    stet test --thorough --scripts   # runs the tests, and uses Chromium for printing and the built server
+    stet test --thorough --scripts   # runs the tests, and uses Chromium for printing, text direction and the built server
 
 ## What's proved
-The proofs are about what the server saves and sends. What the page does with that is only tested, and REVIEWS.md lists the bugs that are known there.
+The proofs are about what the server saves and sends. What the page does with that is only tested.
 
 **Every change that the server can save** keeps these rules, which are checked again on each one (src/rules.stet):
 - A deal never passes over a suggestion that the patron could be dealt for one that has more answers.
@@ -53,7 +53,7 @@ The proofs are about what the server saves and sends. What the page does with th
 
 **Answers stay secret** (src/secrecy.stet):
 - Apart from published results, nothing that a patron or a visitor is sent depends on whether someone else said yes, no or skip. That covers the replies and refusals for hands, dealing, answering, their own suggestions, similar suggestions, their name and the results.
-- Nor does any of that depend on the caller's own sealed answers. So the server tells whoever uses a slip which suggestions its account had answered, but not how. A screen that the patron left open can still show how (REVIEWS.md).
+- Nor does any of that depend on the caller's own sealed answers. So the server tells whoever uses a slip which suggestions its account had answered, but not how.
 - While a round is open, the librarians' list, its order and the turnout don't depend on whether anyone said yes or no. Nor does the warning before they hide a suggestion that's in it.
 - Not even the librarians' standings, or their order, depend on the score of a suggestion that has no rank.
 - A hand shows only suggestions that the patron was dealt, and an author's list only their own suggestions.
@@ -81,13 +81,16 @@ That only a librarian can set someone else's name, and that an account with no e
 - In the same way, that no other call gives away a score in an open round, the score of a suggestion that was taken out, or a hidden suggestion's words. Also that no patron or visitor learns an author's name, or another's unapproved suggestion or card number.
 - That the other valid requests work, that dealing breaks ties as NOTES.md says whatever is hidden, and that a hand shows every card that's left to answer.
 - The figures and the order in the librarians' list, an author's list, the review queue, the warning that a suggestion can still be dealt, and the results' replies and count of suggestions taken out. Most of this and the line above is tested by comparing random sequences of steps with a plain model (src/routes.tests and src/model.tests).
-- Which titles are similar, their order, the rest of where each stands, and that looking changes no deal. Those are compared with the model too. That a slow or lost list doesn't hold up sending, and that one left on the screen doesn't keep a session alive (src/similar.tests).
+- Which titles are similar, their order, the rest of where each stands, and that looking changes no deal. Those are compared with the model too. That the list follows the typing while replies take up to 400 ms, that a slow or lost one doesn't hold up sending, and that one left on the screen doesn't keep a session alive (src/similar.tests).
 - That a good slip works, lasts 7 days, is ended by a newer one, is refused for a disabled account and ends the account's sessions. That every bad code gets the same words, and that no code is saved or logged.
 - Reading a card's number, signing in by it, and the limits on guessing.
 - That data from before library cards still opens (src/main.tests).
 - That a round's ending is saved when its closing time comes, or when the server next starts.
 - That each rule refuses a bad change (src/state.tests).
-- Everything on the page, including what's printed, and what happens with stale screens, races, lost replies and crashes. src/screens.tests presses every link as each kind of person.
+- That a page which learns that its session has ended is left as a visitor's, on every screen. That a session ends 15 minutes after the last key or press, whatever happens meanwhile (src/sessions.tests).
+- That nothing restores or quotes what a visitor typed in a form that they've left (src/visitor_forms.tests).
+- Which way each title, detail, reason and reply runs (src/direction.tests). The tests read the direction that Chromium finds, and trust it to order the words.
+- Everything else on the page, including what's printed, and what happens with stale screens, races, lost replies and crashes. src/screens.tests presses every link as each kind of person.
 
 ## What it doesn't promise
 - The app can't tell that a card is real, or that two accounts are one person. Someone with two cards can vote twice, and in a round for anyone, so can someone with two addresses. Answers that are carried over from such a round still count in a card holders' one.
@@ -96,14 +99,15 @@ That only a librarian can set someone else's name, and that an account with no e
 - "Already suggested?" can't warn of someone else's suggestion that's waiting, declined or hidden, and it knows no synonyms. Nor does it pair the Turkish İ with i, or I with ı. It reads every title, at each key and each second while a title is in the form. With 5,000 of the longest, that takes about 10 ms.
 - Text that begins with a Latin word runs left to right, even if the rest is Hebrew or Arabic.
 - Closing the browser doesn't sign anyone out, so public computers should clear their cookies between users.
-- A screen in the background, or in an outage, stays up until it hears from the server.
+- A screen in the background, or in an outage, stays up until it hears from the server. Until then, its browser may also keep that account's unsent typing for its next sign-in.
+- A visitor's form that's left on the screen keeps what's in it.
 - A slip's 7 days go by the server's clock, and so does a round's closing time. A clock that's fast ends the round early, and for good. One that's set back in the moment before the ending is saved keeps it open, so librarians get no scores until it's saved.
 
 ## Finding your way
 - src/state.stet has the tables, src/rows/ their rows, and src/rules.stet how they may change. src/access.stet and src/ballots.stet say who may see what.
 - src/dealing.stet, src/ranking.stet and src/title_words.stet are the algorithms, as plain functions. Most other files in src/ export what a screen calls.
 - In the code, a *card* alone is a suggestion that's been dealt. Library cards are in src/library_cards.stet, src/card_rules.stet and src/slips.stet. Stet names each account by an address, so one with no email has a random stand-in at no-email.invalid, which nobody is shown.
-- site/src/ is the page, which starts in app.stet. It uses Stet's look, data tables, dialogs, tabs, menus, toasts and icons. It leaves widgets/shortcuts, since an answer is final and a stray key shouldn't give one. It leaves widgets/combobox, since similar suggestions are there to be read, and not picked. The published ranking is a list and not a data table, since it's read in one order and printed.
+- site/src/ is the page, which starts in app.stet. Its session.stet and visitor_form.stet clear up for the next person. It uses Stet's look, data tables, dialogs, tabs, menus, toasts and icons. It leaves widgets/shortcuts, since an answer is final and a stray key shouldn't give one. It leaves widgets/combobox, since similar suggestions are there to be read, and not picked. The published ranking is a list and not a data table, since it's read in one order and printed.
 - After changing a saved type, run `stet accept` and commit saved/.
 
 ## Putting it online
