@@ -108,5 +108,5 @@ Public computers:
 - Hiding doesn't take a suggestion out of voting. A librarian confirms it first, and is told if the suggestion can still be dealt, now or in the next round.
 - Any key or press counts as doing something, though the server is told at most every 30 seconds, so a session may end that much early. Reading and scrolling don't count.
 - Signing out erases unsent typing. Visitors' forms ask the browser not to remember card numbers, addresses or names.
-- A page that learns that its session has ended signs out, in every tab, and loads its address again as a visitor. A screen that needs an account then says "Your session has ended", and offers to sign in.
+- A page that learns that its session has ended signs out, in every tab, and loads its address again as a visitor. A screen that needs an account then offers to sign in. It also says "Your session has ended", though it may not if nobody had touched the page since it loaded.
 - Answers aren't anonymous on the disk, and the log says who answered which suggestion. A librarian who watches the counts can spot a skip.

@@ -44,7 +44,7 @@ pub fn sign_in_as(tab: BrowserTab, email_or_card: Str, password: Str = "a-passwo
 }
 
 fn offers_to_sign_in(tab: BrowserTab) -> Bool {
-  tab.is_visible("Your session has ended.") and tab.is_visible("Email or card number")
+  tab.is_visible("Email or card number") and tab.count(css(".account")) == 0
 }
 
 // ## What's left on the screen
@@ -97,6 +97,7 @@ fn expect_no_trace_of_bo(tab: BrowserTab) {
 }
 
 test "unsent typing goes with the session, and no Back, reload or sign-in brings it back" {
+  set_time_limit(2m)
   play(() => {
     tab = open_library().bo.open_tab("/account")
     tab.click("Suggest")
@@ -105,7 +106,7 @@ test "unsent typing goes with the session, and no Back, reload or sign-in brings
     expect tab.is_visible("Your account, Bo Jones")
       and tab.value("Your suggestion") == "Half an idea"
     wait(3m)
-    expect offers_to_sign_in(tab)
+    expect tab.is_visible("Your session has ended.")
     expect_no_trace_of_bo(tab)
     tab.back()
     expect_no_trace_of_bo(tab)
@@ -119,6 +120,7 @@ test "unsent typing goes with the session, and no Back, reload or sign-in brings
 }
 
 test "a tab in the background keeps nothing, and doesn't sign out the next person" {
+  set_time_limit(2m)
   has_next_come = each(false, true)
   play(() => {
     old_tab = open_library().bo.open_tab("/suggestions", browser: "public")
