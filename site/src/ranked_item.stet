@@ -15,7 +15,9 @@ pub view RankedItem(line: RankedLine, is_librarian: Bool) {
       if line.wording is some(wording) and line.reply is some(reply) {
         <div class="words" class.hidden-words={line.is_hidden}>
           <h3 dir="auto">{wording.title}</h3>
-          if not wording.details.is_blank() { <p class="muted details" dir="auto">{wording.details}</p> }
+          if not wording.details.is_blank() {
+            <p class="muted details" dir="auto">{wording.details}</p>
+          }
           <ReplyLine reply={reply}/>
         </div>
         if is_librarian {

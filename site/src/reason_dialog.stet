@@ -15,7 +15,14 @@ pub view ReasonDialog(title: Str, verb: Str, on.give: Reason, on.close) {
       <h2>"{verb} “{isolated(title)}”?"</h2>
       <label>
         "Reason"
-        <textarea name="value" aria-label="Reason" rows="3" dir="auto" required autofocus></textarea>
+        <textarea
+          name="value"
+          aria-label="Reason"
+          rows="3"
+          dir="auto"
+          required
+          autofocus
+        ></textarea>
         <small>"The patron who suggested it will read this. Other patrons won't."</small>
       </label>
       <footer>

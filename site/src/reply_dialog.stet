@@ -28,7 +28,8 @@ pub view ReplyDialog(id: Str, title: Str, reply: Reply, is_hidden: Bool, on.clos
         </select>
       </label>
       <label>
-        "A note for everyone (optional)" <textarea rows="3" dir="auto" value={edit @draft.note}></textarea>
+        "A note for everyone (optional)"
+        <textarea rows="3" dir="auto" value={edit @draft.note}></textarea>
       </label>
       <QuotingNotices/>
       <footer>

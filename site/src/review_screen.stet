@@ -81,7 +81,10 @@ view EntryCard(entry: Entry, may_approve: Bool) {
         disabled={not may_approve}
         on.click={
           await Server.review.approve(@decision.seen)
-          toasts.show("“{isolated(entry.proposal.wording.title)}” is now being dealt.", kind: :success)
+          toasts.show(
+            "“{isolated(entry.proposal.wording.title)}” is now being dealt.",
+            kind: :success,
+          )
         }
       >
         <Icon name={icons.check}/>

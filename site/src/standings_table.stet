@@ -63,7 +63,9 @@ pub view StandingsTable(round: RoundInfo, standings: Standings) {
         "title" => {
           <div>
             <strong class="title" dir="auto">{row.title}</strong>
-            if not row.details.is_blank() { <small class="details" dir="auto">{row.details}</small> }
+            if not row.details.is_blank() {
+              <small class="details" dir="auto">{row.details}</small>
+            }
             <small class="muted author">"From {row.author}"</small>
           </div>
         }

@@ -70,7 +70,8 @@ view WordingFields(edit wording: Draft<Wording>, children: view()) {
   children()
   <div>
     <label>
-      "Why would it help? (optional)" <textarea rows="3" dir="auto" value={edit @wording.details}></textarea>
+      "Why would it help? (optional)"
+      <textarea rows="3" dir="auto" value={edit @wording.details}></textarea>
     </label>
   </div>
   <label>

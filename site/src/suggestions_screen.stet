@@ -36,7 +36,11 @@ view OwnCard(suggestion: OwnSuggestion) {
   var is_rewording = false
 
   fn withdraw() {
-    if await dialog.confirm("Delete “{isolated(@title)}”?", accept: "Delete", is_destructive: true) {
+    if await dialog.confirm(
+      "Delete “{isolated(@title)}”?",
+      accept: "Delete",
+      is_destructive: true,
+    ) {
       await Server.suggestions.withdraw(@decision.seen)
     }
   }

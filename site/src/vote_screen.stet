@@ -20,7 +20,10 @@ view VoteScreen() at "/vote" in Layout {
 
   task deal_first_hand {
     // After a failure, the button below is there to try again.
-    if @is_dealing { await Server.voting.deal() catch _ {} }
+    if @is_dealing {
+      await Server.voting.deal() catch _ {}
+    }
+
     @is_dealing = false
   }
 
