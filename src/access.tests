@@ -1,23 +1,27 @@
 import server/access_test { Customer }
 import server/scenarios { anonymous, as_user }
 import server/two_worlds
-import ./account { joined, signed_in }
-import ./library_cards { holder, put_card }
+import ./account
+import ./helpers {
+  approved, dealt, end_and_publish, holder, invited, joined, joined_by_slip, let_back_in, play_hand,
+  put_card, say, signed_in, start_round, suggest,
+}
+import ./hiding
+import ./library_cards
 import ./main { play }
-import ./people { invited }
+import ./people
 import ./replies { Reply }
-import ./results { end_and_publish }
-import ./review { approved }
-import ./rounds { start_round }
+import ./results
+import ./review
+import ./rounds
 import ./rows/card { Answer }
 import ./rows/round { Stage }
 import ./rows/suggestion { Wording }
-import ./slips { deal_to_bo, joined_by_slip, let_back_in }
-import ./standings { hold_a_short_vote }
-import ./suggestions { suggest }
-import ./voting { dealt, play_hand, round_of_anns, say }
-import ./hiding
 import ./similar
+import ./slips { deal_to_bo }
+import ./standings { hold_a_short_vote }
+import ./suggestions
+import ./voting { round_of_anns }
 
 with scenarios
 

@@ -3,14 +3,13 @@
 import calls { Edit }
 import test_tabs { BrowserTab, css }
 import server/scenarios { anonymous, wait }
-import ./account { joined, signed_in }
+import ./helpers { end_and_publish, joined, say, signed_in, start_round }
 import ./main { play }
 import ./replies { Reply }
-import ./results { end_and_publish }
-import ./rounds { start_round }
+import ./results
+import ./rounds
 import ./rows/suggestion { Wording }
 import ./sessions { open_library }
-import ./voting { say }
 import ./suggestions
 
 with scenarios, test_tabs

@@ -2,16 +2,15 @@ import calls { Edit }
 import tasks
 import test_tabs { css }
 import server/scenarios { TestClient, anonymous, becomes_true, kill, start }
-import ./account { joined, signed_in }
+import ./helpers {
+  approved, dealt, end_and_publish, id_of, invited, joined, say, signed_in, start_round, suggest,
+}
 import ./main { play }
-import ./people { id_of, invited }
+import ./people
 import ./replies { Reply }
-import ./results { RoundResults, end_and_publish }
-import ./review { approved }
-import ./rounds { start_round }
+import ./results { RoundResults }
+import ./review
 import ./standings { hold_a_short_vote }
-import ./suggestions { suggest }
-import ./voting { dealt, say }
 
 with scenarios
 

@@ -1,22 +1,12 @@
 import tasks
 import test_tabs { css, wait }
 import server/scenarios { TestClient, anonymous }
-import ./account { joined, signed_in }
+import ./account
+import ./helpers { another_accounts, holder, invited, joined, listed, put_card, signed_in }
 import ./main { play }
-import ./people { invited, listed }
+import ./people
 
 with scenarios
-
-pub fn holder(librarian: TestClient, name: Str) -> Seen<Holder> {
-  person = listed(librarian, name)
-  Seen.of(Holder { id: person.id, card_number: person.card_number })
-}
-
-pub fn put_card(librarian: TestClient, name: Str, number: Str) {
-  librarian.send(Server.library_cards.put_on(holder(librarian, name), number))
-}
-
-pub const another_accounts = "That number is, or once was, another account's."
 
 test "a number that is or ever was another account's is refused, however it's typed" {
   play(() => {

@@ -1,11 +1,10 @@
 // Scenes run the real main on a simulated network, disk and clock.
 import server/scenarios
-import ./account { joined }  // so that stet eval has it
-import ./account { signed_in, who_signs_in }
-import ./library_cards { put_card }
+import ./helpers { joined }  // so that stet eval has it
+import ./helpers { dealt, put_card, say, signed_in, who_signs_in }
 import ./rounds
 import ./slips
-import ./voting { dealt, say }
+import ./voting
 
 // Starts the server and runs a scene. Put any settings that the server needs here, as in "LIMIT=5".
 pub fn play(scene: fn()) { play_on([], scene) }

@@ -1,25 +1,9 @@
 import test_tabs { css, wait }
 import server/scenarios { TestClient, anonymous, checkpoint }
-import ./account { mailed_code, signed_in }
+import ./helpers { id_of, invited, mailed_code, signed_in }
 import ./main { play }
 import ./people
 import ./reset
-import ./roles { Role }
-
-// Returns someone whom the admin has invited, and their account's id.
-pub fn invited(name: Str, role: Role = :patron) -> (TestClient, Text) {
-  (admin, since) = (signed_in("admin"), checkpoint())
-  admin.send(Server.people.invite(name, "{name}@example.com", role))
-  anonymous().send(Server.reset.set_password(mailed_code(name, since), "a-password"))
-  (signed_in(name), id_of(admin, name))
-}
-
-pub fn listed(staff: TestClient, name: Str) -> Person {
-  everyone = staff.send(Server.people.list())
-  copy everyone.first_where(it => it.name.lower_ascii() == name) else panic("not listed")
-}
-
-pub fn id_of(staff: TestClient, name: Str) -> Text { listed(staff, name).id }
 
 test "an admin invites someone as a librarian, demotes them, and disables them"
     with scenarios, test_tabs {

@@ -1,8 +1,7 @@
 import test_tabs { css }
 import server/scenarios { anonymous, becomes_true }
-import ./account { signed_in }
+import ./helpers { end_and_publish, signed_in }
 import ./main { play }
-import ./results { end_and_publish }
 import ./standings { hold_a_vote }
 
 with scenarios

@@ -1,19 +1,14 @@
 import tasks
 import test_tabs { css }
 import server/scenarios { TestClient, anonymous, becomes_true, kill, start }
-import ./account { joined, signed_in }
+import ./helpers { approved, dealt, end_and_publish, joined, play_hand, signed_in, start_round }
 import ./main { play }
-import ./review { approved }
-import ./rounds { start_round }
+import ./review
+import ./rounds
 import ./standings { hold_a_vote }
-import ./voting { dealt, play_hand }
+import ./voting
 
 with scenarios
-
-pub fn end_and_publish(librarian: TestClient, number: Int = 1) {
-  librarian.send(Server.rounds.end_now(number))
-  librarian.send(Server.results.publish(number, ""))
-}
 
 test "results are published by a librarian, after the round has ended, and last through a restart" {
   play(() => {

@@ -1,26 +1,12 @@
 import test_tabs { css }
 import server/scenarios { TestClient, becomes_true, wait }
-import ./account { joined, signed_in }
+import ./helpers { approved, as_sent, dealt, invited, joined, say, signed_in, start_round, suggest }
 import ./main { play }
-import ./people { invited }
-import ./rounds { start_round }
-import ./rows/suggestion { Title }
-import ./suggestions { suggest }
-import ./voting { dealt, round_of_anns, say }
+import ./people
+import ./rounds
+import ./voting { round_of_anns }
 
 with scenarios
-
-// What a librarian sees of a suggestion that's waiting.
-pub fn as_sent(id: Str, title: Title) -> Seen<Proposal> {
-  Seen.of(Proposal { id, wording: Wording { title }, status: :waiting })
-}
-
-// Has a patron make a suggestion and a librarian approve it, and returns its id.
-pub fn approved(librarian: TestClient, author: TestClient, title: Title) -> Text {
-  id = suggest(author, title)
-  librarian.send(Server.review.approve(as_sent(id, title)))
-  id
-}
 
 test "a suggestion is approved only while a round is open" {
   play(() => {

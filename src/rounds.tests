@@ -1,28 +1,12 @@
 import test_tabs { css, open_blank_tab }
-import time
 import server/scenarios { TestClient, becomes_true, kill, move_clock, wait }
-import ./account { joined, sign_in_by_form, signed_in }
+import ./helpers { at, dealt, joined, sign_in_by_form, signed_in, start_round }
 import ./main { play }
 import ./results
 import ./review
-import ./voting { dealt, round_of_anns }
+import ./voting { round_of_anns }
 
 with scenarios
-
-// A scene starts just after 09:00 UTC on March 1, 2027.
-pub fn at(text: Str) -> Moment { time.parse("{text}:00Z") else panic("that isn't a time") }
-
-pub fn start_round(
-  librarian: TestClient,
-  minimum: Minimum = 2,
-  hand_size: HandSize = 3,
-  closes: Str = "2027-03-15T18:00",
-  title: Str = "Spring ideas",
-  voters: Voters = :anyone,
-) {
-  schedule = Schedule { title, closes_at: at(closes) }
-  librarian.send(Server.rounds.start(schedule, minimum, hand_size, voters))
-}
 
 fn latest_round(librarian: TestClient) -> RoundInfo {
   librarian.send(Server.rounds.latest()) else panic("no round has started")

@@ -3,20 +3,19 @@
 import calls { Edit, Seen }
 import server/scenarios { TestClient, anonymous, as_user, kill, move_clock, start, wait }
 import /share/voters { Voters }
-import ./account { joined, post_sign_in, signed_in }
-import ./library_cards { put_card }
+import ./helpers {
+  id_of, joined, joined_by_slip, listed, post_sign_in, post_slip, put_card, signed_in, start_round,
+  suggest,
+}
 import ./main { play }
 import ./model { Idea, Line, Model, Person, reason }
-import ./people { id_of, listed }
-import ./roles { Role }
-import ./rows/suggestion { Status, Wording }
-import ./slips { joined_by_slip, post_slip }
-import ./suggestions { OwnSuggestion, suggest }
 import ./results
 import ./review { Proposal }
-import ./rounds { start_round }
+import ./roles { Role }
 import ./rows/card { Answer }
 import ./rows/round { HandSize, Schedule }
+import ./rows/suggestion { Status, Wording }
+import ./suggestions { OwnSuggestion }
 
 with scenarios
 

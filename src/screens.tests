@@ -1,12 +1,9 @@
 // Tests that go over every screen, as each kind of person finds it.
 import test_tabs { BrowserTab, css }
 import server/scenarios { TestClient, anonymous }
-import ./account { signed_in }
+import ./helpers { end_and_publish, signed_in, start_round, suggest }
 import ./main { play }
-import ./results { end_and_publish }
-import ./rounds { start_round }
 import ./standings { hold_a_vote }
-import ./suggestions { suggest }
 
 with scenarios, test_tabs
 

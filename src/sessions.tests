@@ -1,17 +1,13 @@
 // When a session ends, and what the next person at a public computer finds.
 import test_tabs { BrowserTab, css, open_tab }
 import server/scenarios { TestClient, anonymous, kill, start, stored_rows, wait }
-import ./account { joined, signed_in }
-import ./library_cards { put_card }
-import ./main { play }
-import ./people { id_of, invited }
-import ./results { end_and_publish }
-import ./review { approved }
-import ./rounds { start_round }
-import ./slips { joined_by_slip, make_by_form, post_slip }
-import ./suggestions { suggest }
-import ./voting { dealt, play_hand, say }
+import ./helpers {
+  approved, dealt, end_and_publish, id_of, invited, joined, joined_by_slip, make_by_form, play_hand,
+  post_slip, put_card, say, signed_in, start_round, suggest,
+}
 import ./hiding
+import ./main { play }
+import ./people
 
 with scenarios, test_tabs
 

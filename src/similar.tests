@@ -2,17 +2,16 @@ import calls { Edit }
 import random
 import test_tabs { BrowserTab, css }
 import server/scenarios { TestClient, anonymous, wait }
-import ./account { joined, signed_in }
-import ./library_cards { put_card }
-import ./main { play }
-import ./people { invited }
-import ./results { end_and_publish }
-import ./review { approved, as_sent }
-import ./rounds { start_round }
-import ./rows/suggestion { Wording }
-import ./suggestions { suggest }
-import ./voting { dealt, say }
+import ./helpers {
+  approved, as_sent, dealt, end_and_publish, invited, joined, put_card, say, signed_in, start_round,
+  suggest,
+}
 import ./hiding
+import ./main { play }
+import ./results
+import ./review
+import ./rounds
+import ./rows/suggestion { Wording }
 import ./sessions
 import ./standings
 

@@ -4,38 +4,24 @@ import server/scenarios {
   Reply, TestClient, anonymous, as_user, checkpoint, count_files_containing, kill, move_clock,
   start, wait,
 }
-import ./account { joined, post_sign_in, signed_in, who_signs_in }
-import ./library_cards { another_accounts, holder, put_card }
+import ./account
+import ./helpers {
+  another_accounts, approved, dealt, end_and_publish, holder, id_of, invited, joined,
+  joined_by_slip, let_back_in, listed, make_by_form, make_slip, post_sign_in, post_slip, put_card,
+  say, signed_in, start_round, suggest, who_signs_in,
+}
 import ./main { play }
-import ./people { id_of, invited, listed }
-import ./results { end_and_publish }
-import ./review { approved }
+import ./people
+import ./results
 import ./roles { Role }
-import ./rounds { start_round }
 import ./rows/card { Answer }
-import ./suggestions { suggest }
-import ./voting { dealt, say }
+import ./suggestions
+import ./voting
 
 with scenarios
 
-// Returns its code.
-pub fn make_slip(number: Str) -> Text { signed_in("admin").send(Server.slips.make(number)) }
-
-pub fn post_slip(
-  number: Str,
-  code: Str,
-  name: UserName? = none,
-  password: Str = "a-password",
-) -> Reply {
-  anonymous().post_call(Server.slips.redeem(number, code, name, password))
-}
-
-pub fn joined_by_slip(name: Str, number: Str) -> TestClient {
-  as_user(name).with_login(post_slip(number, make_slip(number), UserName.of(name)))
-}
-
 // Whether the reply is just what a made-up code for an unknown card gets.
-pub fn is_bad_code(reply: Reply) -> Bool {
+fn is_bad_code(reply: Reply) -> Bool {
   usual = post_slip("NOSUCHCARD", "NOSUCHCODE")
   usual.contains("That code doesn't work") and (reply.status(), reply.body) == (400, usual.body)
 }
@@ -168,12 +154,6 @@ pub fn deal_to_bo() -> (TestClient, List<Text>) {
   (bo, ids)
 }
 
-// Has a slip set the card's password to "a-new-password", and signs in with that.
-pub fn let_back_in(number: Str) -> TestClient {
-  expect post_slip(number, make_slip(number), none, "a-new-password").status() == 200
-  as_user("bo").with_login(post_sign_in(number, "a-new-password"))
-}
-
 fn answers_shown(patron: TestClient) -> List<Answer?> {
   patron.send(Server.voting.hand()).cards.map(card => card.answer)
 }
@@ -269,15 +249,6 @@ test "a slip that was made for joining never opens the account that its card the
 }
 
 // ## Through the page
-
-// Returns the code as it's printed.
-pub fn make_by_form(desk: BrowserTab, number: Str) -> Text {
-  desk.click("Make a slip")
-  expect desk.has_text(css("dialog"), "put the card on that account instead")
-  desk.type("Card number", number)
-  desk.click("Make the slip")
-  copy desk.texts(css(".slip dd"))[1]
-}
 
 fn use_by_form(tab: BrowserTab, number: Str, code: Str, name: Str, password: Str) {
   tab.type("Card number", number)

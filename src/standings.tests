@@ -1,14 +1,12 @@
 import calls { Seen }
 import test_tabs { css }
 import server/scenarios { becomes_true, move_clock, wait }
-import ./account { joined, signed_in }
+import ./helpers { approved, dealt, invited, joined, say, signed_in, start_round }
 import ./main { play }
-import ./people { invited }
-import ./review { approved }
-import ./rounds { start_round }
+import ./review
+import ./rounds
 import ./rows/card { Answer }
 import ./rows/suggestion { Wording }
-import ./voting { dealt, say }
 import ./suggestions
 
 with scenarios

@@ -1,17 +1,12 @@
 import test_tabs { css, open_tab }
 import server/scenarios { TestClient, anonymous, becomes_true, kill, start, wait }
-import ./account { join_by_form, joined, signed_in }
+import ./helpers { as_sent, join_by_form, joined, signed_in, start_round, suggest }
 import ./main { play }
-import ./review { approved, as_sent }
-import ./rounds { start_round }
+import ./review
+import ./rounds
 import ./rows/suggestion { Title }
 
 with scenarios
-
-// Returns the new suggestion's id.
-pub fn suggest(patron: TestClient, title: Title) -> Text {
-  patron.send(Server.suggestions.send(Wording { title }))
-}
 
 test "a suggestion is saved once, even if it's sent again after the server is killed" {
   play(() => {

@@ -1,36 +1,14 @@
 import tasks
 import test_tabs { css, open_tab }
 import server/scenarios { TestClient, becomes_true, kill, start, wait }
-import ./account { joined, sign_in_by_form, signed_in, who_signs_in }
-import ./library_cards { another_accounts, put_card }
+import ./helpers {
+  another_accounts, approved, dealt, end_and_publish, joined, play_hand, put_card, say,
+  sign_in_by_form, signed_in, start_round, suggest, who_signs_in,
+}
 import ./main { play }
-import ./results { end_and_publish }
-import ./review { approved }
-import ./rounds { start_round }
-import ./suggestions { suggest }
 import ./standings
 
 with scenarios
-
-// Asks for a hand, and returns the titles in it.
-pub fn dealt(patron: TestClient) -> List<Text> {
-  patron.send(Server.voting.deal())
-  patron.send(Server.voting.hand()).cards.map(card => card.wording.title)
-}
-
-// Answers the card in the patron's hand that has this title.
-pub fn say(patron: TestClient, title: Str, answer: Answer) {
-  cards = patron.send(Server.voting.hand()).cards
-  card = cards.first_where(it => it.wording.title == title) else panic("it wasn't dealt")
-  patron.send(Server.voting.answer(card.id, answer))
-}
-
-// Asks for a hand, gives the same answer to all of it, and returns its titles.
-pub fn play_hand(patron: TestClient, answer: Answer) -> List<Text> {
-  titles = dealt(patron)
-  for title in titles { say(patron, title, answer) }
-  titles
-}
 
 // Opens a round with hands of two, in which Ann has suggested these. Returns their ids.
 pub fn round_of_anns(titles: [Str], closes: Str = "2027-03-15T18:00") -> List<Text> {
