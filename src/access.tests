@@ -17,11 +17,11 @@ import ./rounds
 import ./rows/card { Answer }
 import ./rows/round { Stage }
 import ./rows/suggestion { Wording }
+import ./scenes { deal_to_bo, hold_a_short_vote, round_of_anns }
 import ./similar
-import ./slips { deal_to_bo }
-import ./standings { hold_a_short_vote }
+import ./standings
 import ./suggestions
-import ./voting { round_of_anns }
+import ./voting
 
 with scenarios
 
@@ -189,7 +189,7 @@ test "whoever uses a slip can't tell how its account answered before, while the 
         bo.post_call(Server.voting.answer(ids[1], :yes))
       },
     )
-    intruder = let_back_in("1234")
+    intruder = let_back_in("2222")
     reading = Server.account.me()
     _ = worlds.secretly_either(
       owner: lee,

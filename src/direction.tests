@@ -9,7 +9,7 @@ import ./replies { Reply }
 import ./results
 import ./rounds
 import ./rows/suggestion { Wording }
-import ./sessions { open_library }
+import ./scenes { open_library }
 import ./suggestions
 
 with scenarios, test_tabs

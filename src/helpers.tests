@@ -158,11 +158,13 @@ pub fn play_hand(patron: TestClient, answer: Answer) -> List<Text> {
 // A scene starts just after 09:00 UTC on March 1, 2027.
 pub fn at(text: Str) -> Moment { time.parse("{text}:00Z") else panic("that isn't a time") }
 
+pub const usual_closing_time = "2027-03-15T18:00"
+
 pub fn start_round(
   librarian: TestClient,
   minimum: Minimum = 2,
   hand_size: HandSize = 3,
-  closes: Str = "2027-03-15T18:00",
+  closes: Str = usual_closing_time,
   title: Str = "Spring ideas",
   voters: Voters = :anyone,
 ) {

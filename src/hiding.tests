@@ -10,7 +10,7 @@ import ./people
 import ./replies { Reply }
 import ./results { RoundResults }
 import ./review
-import ./standings { hold_a_short_vote }
+import ./scenes { hold_a_short_vote }
 
 with scenarios
 

@@ -2,7 +2,7 @@ import test_tabs { css }
 import server/scenarios { anonymous, becomes_true }
 import ./helpers { end_and_publish, signed_in }
 import ./main { play }
-import ./standings { hold_a_vote }
+import ./scenes { hold_a_vote }
 
 with scenarios
 

@@ -5,7 +5,7 @@ import ./helpers { approved, dealt, end_and_publish, joined, play_hand, signed_i
 import ./main { play }
 import ./review
 import ./rounds
-import ./standings { hold_a_vote }
+import ./scenes { hold_a_vote }
 import ./voting
 
 with scenarios

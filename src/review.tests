@@ -4,7 +4,8 @@ import ./helpers { approved, as_sent, dealt, invited, joined, say, signed_in, st
 import ./main { play }
 import ./people
 import ./rounds
-import ./voting { round_of_anns }
+import ./scenes { round_of_anns }
+import ./voting
 
 with scenarios
 

@@ -4,7 +4,8 @@ import ./helpers { at, dealt, joined, sign_in_by_form, signed_in, start_round }
 import ./main { play }
 import ./results
 import ./review
-import ./voting { round_of_anns }
+import ./scenes { round_of_anns }
+import ./voting
 
 with scenarios
 

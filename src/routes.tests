@@ -51,17 +51,13 @@ type Step =
   | restart
   | set_clock_back
 
-// `voters` is for any round that starts from now on.
-data Library {
-  admin: TestClient,
-  people: List<TestClient>,
-  voters: Voters,
-  model: Model = Model {},
-}
+// Everyone's client, beside the model of what they've done. `voters` is for any round that starts
+// from now on.
+data Game { admin: TestClient, people: List<TestClient>, voters: Voters, model: Model = Model {} }
 
-fn Library.client(self, person: Person) -> TestClient { @people[Int(person)] }
+fn Game.client(self, person: Person) -> TestClient { @people[Int(person)] }
 
-fn Library.position(self, chosen: u8) -> Int { @model.ideas.size - 1 - chosen % @model.ideas.size }
+fn Game.position(self, chosen: u8) -> Int { @model.ideas.size - 1 - chosen % @model.ideas.size }
 
 // A broken rule or a panic isn't a refusal, and fails the test.
 fn is_accepted(call: fn() fails calls.CallError) -> Bool {
@@ -73,7 +69,7 @@ fn is_accepted(call: fn() fails calls.CallError) -> Bool {
   true
 }
 
-fn Library.take_step(edit self, step: Step) {
+fn Game.take_step(edit self, step: Step) {
   number = @model.rounds.size
   match step {
     :suggest(author) => @suggest(author)
@@ -125,7 +121,7 @@ fn Library.take_step(edit self, step: Step) {
   }
 }
 
-fn Library.suggest(edit self, author: Person) {
+fn Game.suggest(edit self, author: Person) {
   title: Text = "Idea {@model.ideas.size.zero_pad(3)}"  // so that its number counts as a word
   var id = ""
   expect is_accepted(() => { id = suggest(@client(author), title) }) == @model.may_send(author)
@@ -136,7 +132,7 @@ fn Actor.person(self, idea: Idea) -> Person {
   if self is :other(person) { person } else { idea.author }
 }
 
-fn Library.reword(edit self, position: Int, actor: Actor) {
+fn Game.reword(edit self, position: Int, actor: Actor) {
   idea = copy @model.ideas[position]
   (person, title) = (actor.person(idea), idea.title + "!")
   call =
@@ -145,7 +141,7 @@ fn Library.reword(edit self, position: Int, actor: Actor) {
     == @model.reword(person, position, title)
 }
 
-fn Library.withdraw(edit self, position: Int, actor: Actor) {
+fn Game.withdraw(edit self, position: Int, actor: Actor) {
   idea = copy @model.ideas[position]
   progress = @model.progress(idea) else :waiting
   seen = Seen.of(OwnSuggestion { id: idea.id, wording: Wording { title: idea.title }, progress })
@@ -155,7 +151,7 @@ fn Library.withdraw(edit self, position: Int, actor: Actor) {
 
 type Decision = approve | decline | take_out
 
-fn Library.review(edit self, decision: Decision, position: Int, actor: Actor) {
+fn Game.review(edit self, decision: Decision, position: Int, actor: Actor) {
   idea = copy @model.ideas[position]
   reviewer = if actor is :usual { none } else { some(actor.person(idea)) }
   client = reviewer.map(person => @client(person)) else copy @admin
@@ -171,7 +167,7 @@ fn Library.review(edit self, decision: Decision, position: Int, actor: Actor) {
   }
 }
 
-fn Library.set_hidden(edit self, position: Int, actor: Actor, is_hidden: Bool) {
+fn Game.set_hidden(edit self, position: Int, actor: Actor, is_hidden: Bool) {
   idea = copy @model.ideas[position]
   caller = if actor is :usual { none } else { some(actor.person(idea)) }
   client = caller.map(person => @client(person)) else copy @admin
@@ -179,7 +175,7 @@ fn Library.set_hidden(edit self, position: Int, actor: Actor, is_hidden: Bool) {
     == @model.set_hidden(caller, position, is_hidden)
 }
 
-fn Library.change_role(edit self, person: Person) {
+fn Game.change_role(edit self, person: Person) {
   role: Role = if @model.librarians.has(person) { :patron } else { :librarian }
   call = Server.people.set_role(id_of(@admin, person.name), role)
   expect is_accepted(() => @admin.send(call)) == @model.change_role(person)
@@ -187,24 +183,24 @@ fn Library.change_role(edit self, person: Person) {
 }
 
 // By card, if they have one.
-fn Library.sign_in(self, person: Person) -> TestClient {
+fn Game.sign_in(self, person: Person) -> TestClient {
   card = listed(@admin, person.name).card_number else return signed_in(person.name)
   as_user(person.name).with_login(post_sign_in(card))
 }
 
-fn Library.use_eds_slip(edit self) {
+fn Game.use_eds_slip(edit self) {
   card = listed(@admin, "ed").card_number else panic("he joined by one")
   expect post_slip(card, @admin.send(Server.slips.make(card))).status() == 200
   @model.use_eds_slip()
   @people[Int(Person.ed)] = @sign_in(:ed)
 }
 
-fn Library.answer(edit self, patron: Person, id: Str, answer: Answer) {
+fn Game.answer(edit self, patron: Person, id: Str, answer: Answer) {
   expect is_accepted(() => @client(patron).send(Server.voting.answer(id, answer)))
     == @model.answer(patron, id, answer)
 }
 
-fn Library.end_round(self, by_clock: Bool) {
+fn Game.end_round(self, by_clock: Bool) {
   number = @model.rounds.size
   if not by_clock { return @admin.send(Server.rounds.end_now(number)) }
   seen = (@admin.send(Server.rounds.latest()) else panic("a round has started")).schedule
@@ -214,14 +210,14 @@ fn Library.end_round(self, by_clock: Bool) {
 }
 
 // This goes back to before every earlier step. That can end a session, so everyone signs in again.
-fn Library.set_clock_back(edit self) {
+fn Game.set_clock_back(edit self) {
   move_clock(-10m)
   @model.set_clock_back()
   @admin = signed_in("admin")
   @people = Person.all.map(person => @sign_in(person))
 }
 
-fn Library.compare(self) {
+fn Game.compare(self) {
   for person in Person.all {
     @compare_own_suggestions(person)
     if @model.librarians.has(person) {
@@ -242,7 +238,7 @@ fn Library.compare(self) {
   }
 }
 
-fn Library.compare_own_suggestions(self, author: Person) {
+fn Game.compare_own_suggestions(self, author: Person) {
   own = @model.ideas.filter(idea => idea.author == author).reversed()
   expect @client(author).send(Server.suggestions.mine()) == own.filter_map(idea => OwnSuggestion {
     id: idea.id,
@@ -253,14 +249,14 @@ fn Library.compare_own_suggestions(self, author: Person) {
 }
 
 // Each patron types the number of every third suggestion, so that older ones come first too.
-fn Library.compare_similar(self, patron: Person) {
+fn Game.compare_similar(self, patron: Person) {
   var typed = "IDEAS"
   for number in Int(patron)..@model.ideas.size by 3 { typed.add(" {number.zero_pad(3)}") }
   listed_lines = @client(patron).send(Server.similar.to_title(typed))
   expect listed_lines.map(line => (line.title, line.progress)) == @model.similar(patron, typed)
 }
 
-fn Library.compare_queue(self) {
+fn Game.compare_queue(self) {
   (queue, ideas) = (@admin.send(Server.review.queue()), @model.ideas.sorted_by(idea => idea.sent))
   expect queue.waiting.map(entry => "{entry.proposal.wording.title} {entry.author}")
     == ideas.filter(idea => idea.place is :waiting).map(idea => "{idea.title} {idea.author.name}")
@@ -268,7 +264,7 @@ fn Library.compare_queue(self) {
     == ideas.reversed().filter(idea => idea.place is :declined).map(idea => idea.id)
 }
 
-fn Library.compare_hand(self, patron: Person) {
+fn Game.compare_hand(self, patron: Person) {
   hand = @client(patron).send(Server.voting.hand())
   expect (hand.round?.stage == :open) == @model.is_open()
   expect hand.round?.voters == @model.rounds.last()?.voters
@@ -288,7 +284,7 @@ fn Library.compare_hand(self, patron: Person) {
   expect hand.unseen == @model.unseen_by(patron).size
 }
 
-fn Library.compare_standings(self) {
+fn Game.compare_standings(self) {
   shown = @admin.send(Server.standings.latest())
   expect (shown.turnout.patrons, shown.turnout.answers) == @model.turnout()
   expect shown.has_scores == not @model.is_open()
@@ -302,7 +298,7 @@ fn Library.compare_standings(self) {
 }
 
 // This reads every round each time, since published results must never change.
-fn Library.compare_results(self) {
+fn Game.compare_results(self) {
   for i, round in @model.rounds {
     reading = Server.results.of_round(i + 1)
     lines = round.ranking else {
@@ -330,7 +326,7 @@ fn Library.compare_results(self) {
   }
 }
 
-fn Library.compare_words(self, reader: TestClient, is_librarian: Bool, number: Int, lines: [Line]) {
+fn Game.compare_words(self, reader: TestClient, is_librarian: Bool, number: Int, lines: [Line]) {
   shown = reader.send(Server.results.of_round(number)) else panic("they're published")
   ranked = shown.ranked.map(it => (it.wording, it.is_hidden))
   unranked = shown.unranked.map(it => (it.wording, it.is_hidden))
@@ -347,7 +343,7 @@ fn play_steps(
   steps: [Step],
   voters: Voters = :anyone,
 ) -> Model {
-  var library = Library {
+  var game = Game {
     admin: signed_in("admin"),
     people: Person.all.map(person => if person is :ed {
       joined_by_slip("ed", "1234")
@@ -357,15 +353,15 @@ fn play_steps(
     voters,
   }
 
-  library.take_step(:start_round(minimum, hand_size))
-  for author in Person.all { library.take_step(:put_to_vote(author)) }
+  game.take_step(:start_round(minimum, hand_size))
+  for author in Person.all { game.take_step(:put_to_vote(author)) }
   for step in steps {
     wait(1s)
-    library.take_step(step)
-    library.compare()
+    game.take_step(step)
+    game.compare()
   }
 
-  library.model
+  game.model
 }
 
 test "all that people can read matches a plain model, whatever they do" (

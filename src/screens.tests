@@ -3,7 +3,7 @@ import test_tabs { BrowserTab, css }
 import server/scenarios { TestClient, anonymous }
 import ./helpers { end_and_publish, signed_in, start_round, suggest }
 import ./main { play }
-import ./standings { hold_a_vote }
+import ./scenes { hold_a_vote }
 
 with scenarios, test_tabs
 

@@ -2,36 +2,15 @@
 import test_tabs { BrowserTab, css, open_tab }
 import server/scenarios { TestClient, anonymous, kill, start, stored_rows, wait }
 import ./helpers {
-  approved, dealt, end_and_publish, id_of, invited, joined, joined_by_slip, make_by_form, play_hand,
-  post_slip, put_card, say, signed_in, start_round, suggest,
+  approved, dealt, end_and_publish, id_of, invited, joined, make_by_form, play_hand, post_slip,
+  put_card, say, signed_in, start_round, suggest,
 }
 import ./hiding
 import ./main { play }
 import ./people
+import ./scenes { Library, colour, open_library, printer, usb }
 
 with scenarios, test_tabs
-
-pub const colour = "Cheaper colour printing"
-pub const printer = "A second printer"
-pub const usb = "USB sticks for sale"
-
-// `ids` are those of Ann's three suggestions, in the order above.
-pub data Library {
-  admin: TestClient,
-  ann: TestClient,
-  bo: TestClient,
-  cy: TestClient,
-  ids: List<Text>,
-}
-
-// Opens a card holders' round. Bo has the card 2222 and Cy has 3333, and neither has an email.
-pub fn open_library() -> Library {
-  (admin, ann) = (signed_in("admin"), joined("ann"))
-  (bo, cy) = (joined_by_slip("Bo Jones", "2222"), joined_by_slip("Cy Young", "3333"))
-  start_round(admin, minimum: 1, hand_size: 3, voters: :card_holders)
-  ids = [colour, printer, usb].map(title => approved(admin, ann, title))
-  Library { admin, ann, bo, cy, ids }
-}
 
 pub fn sign_in_as(tab: BrowserTab, email_or_card: Str, password: Str = "a-password") {
   tab.type("Email or card number", email_or_card)

@@ -2,40 +2,22 @@ import calls { Edit }
 import random
 import test_tabs { BrowserTab, css }
 import server/scenarios { TestClient, anonymous, wait }
-import ./helpers {
-  approved, as_sent, dealt, end_and_publish, invited, joined, put_card, say, signed_in, start_round,
-  suggest,
-}
+import ./helpers { as_sent, dealt, end_and_publish, invited, joined, say, start_round, suggest }
 import ./hiding
 import ./main { play }
 import ./results
 import ./review
 import ./rounds
 import ./rows/suggestion { Wording }
-import ./sessions
+import ./scenes { Library, colour, open_library, printer, usb }
 import ./standings
 
 with scenarios
 
-const colour = "Cheaper colour printing"
-const printer = "A second printer"
 const keyboards = "Large-print keyboards"
 const phone = "Print from a phone"
 const headphones = "Headphones to borrow"
-const usb = "USB sticks for sale"
-
-// `ids` are those of Ann's six suggestions, in the order above.
-data Library { lee: TestClient, ann: TestClient, bo: TestClient, cy: TestClient, ids: List<Text> }
-
-// Opens a card holders' round, in which Bo and Cy have cards.
-fn open_library() -> Library {
-  (lee, ann, bo, cy) = (signed_in("admin"), joined("ann"), joined("bo"), joined("cy"))
-  put_card(lee, "bo", "1111")
-  put_card(lee, "cy", "2222")
-  start_round(lee, minimum: 1, hand_size: 3, voters: :card_holders)
-  ids = [colour, printer, keyboards, phone, headphones, usb].map(title => approved(lee, ann, title))
-  Library { lee, ann, bo, cy, ids }
-}
+const six_titles: [Str] = [colour, printer, keyboards, phone, headphones, usb]
 
 fn lines(patron: TestClient, typed: Str) -> List<(Text, BriefProgress)> {
   patron.send(Server.similar.to_title(typed)).map(line => (line.title, line.progress))
@@ -45,21 +27,21 @@ fn titles(patron: TestClient, typed: Str) -> List<Text> { lines(patron, typed).m
 
 test "any patron gets the list, with or without a card, and nobody else does" {
   play(() => {
-    (library, typed) = (open_library(), "Cheap PRINTS in colour")
+    (library, typed) = (open_library(six_titles), "Cheap PRINTS in colour")
     for patron in [copy library.bo, joined("di")] {
       expect lines(patron, typed)
         == [(colour, :in_voting), (phone, :in_voting), (keyboards, :in_voting)]
     }
 
     expect lines(anonymous(), typed) fails e and e.kind is :signed_out
-    expect lines(library.lee, typed) fails e and e.kind is :forbidden
+    expect lines(library.admin, typed) fails e and e.kind is :forbidden
     expect lines(invited("max", :librarian).0, typed) fails e and e.kind is :forbidden
   })
 }
 
 test "among equal matches the most recently sent come first, and only three are listed" {
   play(() => {
-    Library { bo, .. } = open_library()
+    Library { bo, .. } = open_library(six_titles)
     expect titles(bo, "print, printer or usb") == [usb, phone, keyboards]
     expect titles(bo, "head") == [headphones]
     expect titles(bo, "phone") == [phone]
@@ -69,10 +51,10 @@ test "among equal matches the most recently sent come first, and only three are 
 
 test "one that's declined and sent again counts from then" {
   play(() => {
-    Library { lee, bo, .. } = open_library()
+    Library { admin, bo, .. } = open_library(six_titles)
     first = suggest(bo, "Tea")
     _ = suggest(bo, "Iced tea")
-    lee.send(Server.review.decline(as_sent(first, "Tea"), "Too vague."))
+    admin.send(Server.review.decline(as_sent(first, "Tea"), "Too vague."))
     expect lines(bo, "tea") == [("Iced tea", :waiting), ("Tea", :declined)]
     wait(1s)
     change = Edit.of(Wording { title: "Tea" }, Wording { title: "Hot tea" })
@@ -83,8 +65,8 @@ test "one that's declined and sent again counts from then" {
 
 test "one that was taken out isn't listed, even for its author" {
   play(() => {
-    Library { lee, ann, bo, ids, .. } = open_library()
-    lee.send(Server.review.take_out(ids[3], "A duplicate."))
+    Library { admin, ann, bo, ids, .. } = open_library(six_titles)
+    admin.send(Server.review.take_out(ids[3], "A duplicate."))
     for patron in [ann, bo] {
       expect titles(patron, "phone") == []
       expect titles(patron, "printer") == [keyboards, printer, colour]
@@ -94,9 +76,9 @@ test "one that was taken out isn't listed, even for its author" {
 
 test "someone else's that's waiting or declined isn't listed, and takes nothing's place" {
   play(() => {
-    Library { lee, bo, cy, .. } = open_library()
+    Library { admin, bo, cy, .. } = open_library(six_titles)
     _ = suggest(cy, "Free printing")
-    lee.send(Server.review.decline(as_sent(suggest(cy, "A 3D printer"), "A 3D printer"), "Cost."))
+    admin.send(Server.review.decline(as_sent(suggest(cy, "A 3D printer"), "A 3D printer"), "Cost."))
     expect titles(bo, "free print") == [phone, keyboards, printer]
     expect lines(cy, "free print")
       == [("Free printing", :waiting), ("A 3D printer", :declined), (phone, :in_voting)]
@@ -105,16 +87,16 @@ test "someone else's that's waiting or declined isn't listed, and takes nothing'
 
 test "one that's hidden is listed only for its author, until it's shown again" {
   play(() => {
-    Library { lee, ann, bo, cy, ids } = open_library()
+    Library { admin, ann, bo, cy, ids } = open_library(six_titles)
     _ = dealt(cy)
     say(cy, colour, :yes)
-    end_and_publish(lee)
-    for id in [copy ids[0], copy ids[5]] { lee.send(Server.hiding.set_hidden(id, true)) }
+    end_and_publish(admin)
+    for id in [copy ids[0], copy ids[5]] { admin.send(Server.hiding.set_hidden(id, true)) }
     expect lines(bo, "colour usb") == []
     expect lines(ann, "colour usb") == [(usb, :not_ranked), (colour, :ranked(1, 1, 100))]
-    start_round(lee)
+    start_round(admin)
     expect lines(bo, "colour usb") == []
-    lee.send(Server.hiding.set_hidden(ids[5], false))
+    admin.send(Server.hiding.set_hidden(ids[5], false))
     expect lines(bo, "colour usb") == [(usb, :in_voting)]
   })
 }
@@ -141,7 +123,7 @@ const voted_on = "Being voted on"
 
 test "the list follows the title, and has no heading if nothing is similar" with test_tabs {
   play(() => {
-    tab = open_library().bo.open_tab("/suggestions")
+    tab = open_library(six_titles).bo.open_tab("/suggestions")
     expect shown(tab) == []
     expect shown_for(tab, "Cheap PRINTS in colour")
       == [colour, voted_on, phone, voted_on, keyboards, voted_on]
@@ -156,7 +138,7 @@ test "the list follows the title, and has no heading if nothing is similar" with
 
 test "a patron sends a duplicate anyway, and sees it listed until they delete it" with test_tabs {
   play(() => {
-    tab = open_library().bo.open_tab("/suggestions")
+    tab = open_library(six_titles).bo.open_tab("/suggestions")
     expect shown_for(tab, colour) == [colour, voted_on, phone, voted_on, keyboards, voted_on]
     tab.click("Send to the librarian")
     expect tab.value(title_field) == "" and shown(tab) == []
@@ -170,22 +152,22 @@ test "a patron sends a duplicate anyway, and sees it listed until they delete it
 
 test "a line follows its suggestion from round to round, and links to its rank" with test_tabs {
   play(() => {
-    Library { lee, bo, cy, .. } = open_library()
+    Library { admin, bo, cy, .. } = open_library(six_titles)
     tab = bo.open_tab("/suggestions")
     _ = dealt(cy)
     say(cy, colour, :yes)
     expect shown_for(tab, "cheap") == [colour, voted_on]
-    lee.send(Server.rounds.end_now(1))
+    admin.send(Server.rounds.end_now(1))
     expect shown_for(tab, "head")
       == [headphones, "Voting has ended, and the results are on their way"]
 
-    lee.send(Server.results.publish(1, ""))
+    admin.send(Server.results.publish(1, ""))
     ranked = "Ranked number 1, with 100% yes"
     expect shown_for(tab, "usb")
       == [usb, "Too few yes or no answers to rank, so it goes into the next round"]
     expect shown_for(tab, "colour") == [colour, ranked]
 
-    start_round(lee)
+    start_round(admin)
     expect shown_for(tab, "usb") == [usb, voted_on]
     expect shown_for(tab, "colour") == [colour, ranked]
     tab.click(ranked)
@@ -198,8 +180,8 @@ test "a line follows its suggestion from round to round, and links to its rank" 
 
 test "a declined suggestion's line has no reason, and rewording has no list" with test_tabs {
   play(() => {
-    Library { lee, bo, .. } = open_library()
-    lee.send(Server.review.decline(as_sent(suggest(bo, "Tea"), "Tea"), "It would spill."))
+    Library { admin, bo, .. } = open_library(six_titles)
+    admin.send(Server.review.decline(as_sent(suggest(bo, "Tea"), "Tea"), "It would spill."))
     tab = bo.open_tab("/suggestions")
     tab.click("Reword Tea")
     tab.type(css("dialog input"), "usb")
@@ -212,13 +194,13 @@ test "a declined suggestion's line has no reason, and rewording has no list" wit
 
 test "looking changes no queue, count or deal" with test_tabs {
   play(() => {
-    Library { lee, bo, .. } = open_library()
-    before = (lee.send(Server.review.queue()), lee.send(Server.standings.latest()))
+    Library { admin, bo, .. } = open_library(six_titles)
+    before = (admin.send(Server.review.queue()), admin.send(Server.standings.latest()))
     tab = bo.open_tab("/suggestions")
     expect shown_for(tab, "colour") == [colour, voted_on]
       and shown_for(tab, "usb") == [usb, voted_on]
-    expect (lee.send(Server.review.queue()), lee.send(Server.standings.latest())) == before
-    expect lee.send(Server.review.waiting_count()) == 0
+    expect (admin.send(Server.review.queue()), admin.send(Server.standings.latest())) == before
+    expect admin.send(Server.review.waiting_count()) == 0
     expect dealt(bo) == [colour, printer, keyboards]
   })
 }
@@ -233,7 +215,7 @@ fn screen_with_no_list(tab: BrowserTab, typed: Str) -> Text {
 
 test "a late reply is dropped, and an outage leaves no list and no error" with test_tabs {
   play(() => {
-    tab = open_library().bo.open_tab("/suggestions")
+    tab = open_library(six_titles).bo.open_tab("/suggestions")
     without_list = screen_with_no_list(tab, "head")
     tab.set_network(:late_reply(1.5s), only: list_call)
     tab.type(title_field, "print")
@@ -252,7 +234,7 @@ test "a late reply is dropped, and an outage leaves no list and no error" with t
 
 test "the list keeps up with someone who doesn't pause, and doesn't blink" with test_tabs {
   play(() => {
-    (tab, title) = (open_library().bo.open_tab("/suggestions"), "usb hubs at every desk")
+    (tab, title) = (open_library(six_titles).bo.open_tab("/suggestions"), "usb hubs at every desk")
     for size in 3..=title.size {
       if size == 10 { tab.set_network(:late_reply(300ms), only: list_call) }
       tab.type(title_field, title.first_chars(size))
@@ -283,7 +265,7 @@ test "on a slow network the list follows the typing, and keeps a line that still
     with test_tabs {
   (latency, gap) = each((300ms, 200ms), (150ms, 125ms))
   play(() => {
-    tab = sessions.open_library().bo.open_tab("/suggestions")
+    tab = open_library().bo.open_tab("/suggestions")
     expect shown_for(tab, "usb") == [usb, voted_on]
     wait_on_slow_network(tab, tick, latency, () => {})
     var colo_at: Moment? = none
@@ -326,7 +308,7 @@ test "at any speed, with replies of up to 400 ms, the list is a recent title's a
   set_time_limit(5m)
   (seed, gap) = (each(0..4), each(25ms, 125ms, 200ms, 450ms))
   play(() => {
-    bo = open_library().bo
+    bo = open_library(six_titles).bo
     var rng = random.new(u64(seed))
     typed = [""] + drawn_titles(edit rng)
     lists = typed.map(title => titles(bo, title))
@@ -363,7 +345,7 @@ test "at any speed, with replies of up to 400 ms, the list is a recent title's a
 
 test "a list that never comes changes nothing on the screen" with test_tabs {
   play(() => {
-    tab = open_library().bo.open_tab("/suggestions")
+    tab = open_library(six_titles).bo.open_tab("/suggestions")
     without_list = screen_with_no_list(tab, "head")
     expect shown_for(tab, "usb") == [usb, voted_on]
     tab.set_network(:lost_request(1_000), only: list_call)
@@ -378,12 +360,12 @@ test "a list that never comes changes nothing on the screen" with test_tabs {
 test "a list that's slow or lost doesn't hold up sending" with test_tabs {
   is_lost = each(false, true)
   play(() => {
-    Library { lee, bo, .. } = open_library()
+    Library { admin, bo, .. } = open_library(six_titles)
     tab = bo.open_tab("/suggestions")
     tab.set_network(if is_lost { :lost_reply(1_000) } else { :late_reply(20s) }, only: list_call)
     tab.type(title_field, "USB hubs")
     tab.click("Send to the librarian")
-    expect lee.send(Server.review.waiting_count()) == 1 and tab.value(title_field) == ""
+    expect admin.send(Server.review.waiting_count()) == 1 and tab.value(title_field) == ""
     wait(30s)
     expect shown(tab) == []
   })
@@ -393,11 +375,11 @@ test "a list that's left showing follows changes, and doesn't keep the session a
     with test_tabs {
   set_time_limit(2m)
   play(() => {
-    Library { lee, bo, ids, .. } = open_library()
+    Library { admin, bo, ids, .. } = open_library(six_titles)
     tab = bo.open_tab("/suggestions")
     expect shown_for(tab, "usb phone") == [usb, voted_on, phone, voted_on]
     wait(14m)
-    lee.send(Server.review.take_out(ids[3], "A duplicate."))
+    admin.send(Server.review.take_out(ids[3], "A duplicate."))
     wait(1.1s)
     expect shown(tab) == [usb, voted_on]
     wait(3m)

@@ -6,15 +6,16 @@ import server/scenarios {
 }
 import ./account
 import ./helpers {
-  another_accounts, approved, dealt, end_and_publish, holder, id_of, invited, joined,
-  joined_by_slip, let_back_in, listed, make_by_form, make_slip, post_sign_in, post_slip, put_card,
-  say, signed_in, start_round, suggest, who_signs_in,
+  another_accounts, end_and_publish, holder, id_of, invited, joined, joined_by_slip, let_back_in,
+  listed, make_by_form, make_slip, post_sign_in, post_slip, put_card, say, signed_in, suggest,
+  who_signs_in,
 }
 import ./main { play }
 import ./people
 import ./results
 import ./roles { Role }
 import ./rows/card { Answer }
+import ./scenes { deal_to_bo }
 import ./suggestions
 import ./voting
 
@@ -145,15 +146,6 @@ test "joining by a slip saves all of the account or none, even if the server cra
 
 // ## Forgotten passwords and lost cards
 
-// Bo has the card 1234 and no email, and is dealt Ann's A, B and C. Returns him, and their ids.
-pub fn deal_to_bo() -> (TestClient, List<Text>) {
-  (lee, ann, bo) = (signed_in("admin"), joined("ann"), joined_by_slip("bo", "1234"))
-  start_round(lee, minimum: 1, hand_size: 3, voters: :card_holders)
-  ids = ["A", "B", "C"].map(title => approved(lee, ann, title))
-  expect dealt(bo) == ["A", "B", "C"]
-  (bo, ids)
-}
-
 fn answers_shown(patron: TestClient) -> List<Answer?> {
   patron.send(Server.voting.hand()).cards.map(card => card.answer)
 }
@@ -164,20 +156,20 @@ test "a slip sets a forgotten password, and the earlier answers count but are ne
     (old_session, ids) = deal_to_bo()
     say(old_session, "A", :yes)
     say(old_session, "B", :no)
-    code = make_slip("1234")
+    code = make_slip("2222")
     expect answers_shown(old_session) == [some(:yes), some(:no), none]
-    expect who_signs_in("1234") == "bo"
+    expect who_signs_in("2222") == "bo"
 
-    expect post_slip("1234", code, none, "short").text_at("field") == "password"
-    expect post_slip("1234", code, "Mal", "a-new-password").status() == 200
-    expect is_bad_code(post_slip("1234", code, none, "a-third-password"))
+    expect post_slip("2222", code, none, "short").text_at("field") == "password"
+    expect post_slip("2222", code, "Mal", "a-new-password").status() == 200
+    expect is_bad_code(post_slip("2222", code, none, "a-third-password"))
     expect old_session.send(Server.account.me()) fails e and e.kind is :signed_out
-    expect who_signs_in("1234") is none and who_signs_in("1234", "a-new-password") == "bo"
+    expect who_signs_in("2222") is none and who_signs_in("2222", "a-new-password") == "bo"
 
     kill()
     move_clock(-10m)
     start([])
-    bo = as_user("bo").with_login(post_sign_in("1234", "a-new-password"))
+    bo = as_user("bo").with_login(post_sign_in("2222", "a-new-password"))
     tab = bo.open_tab("/vote")
     expect tab.is_visible("You've answered 2 of 3")
     tab.click("No to C")
@@ -188,7 +180,7 @@ test "a slip sets a forgotten password, and the earlier answers count but are ne
         and e.message.contains("already answered")
     }
 
-    expect answers_shown(let_back_in("1234")) == [none, none, none]
+    expect answers_shown(let_back_in("2222")) == [none, none, none]
     end_and_publish(signed_in("admin"))
     results = anonymous().send(Server.results.of_round(1)) else panic("they're published")
     expect results.ranked.map(line => (line.id, line.yes, line.no))
@@ -199,16 +191,16 @@ test "a slip sets a forgotten password, and the earlier answers count but are ne
 test "an answer that races with a slip is refused or sealed" {
   play(() => {
     simulate(only: [], () => {
-      ((bo, ids), code) = (deal_to_bo(), make_slip("1234"))
+      ((bo, ids), code) = (deal_to_bo(), make_slip("2222"))
       (answering, first, second) = tasks.all(
         () => bo.post_call(Server.voting.answer(ids[0], :yes)),
-        () => post_slip("1234", code, none, "first-password"),
-        () => post_slip("1234", code, none, "second-password"),
+        () => post_slip("2222", code, none, "first-password"),
+        () => post_slip("2222", code, none, "second-password"),
       )
 
       expect [first.status(), second.status()].sorted() == [200, 400]
       password = if first.status() == 200 { "first-password" } else { "second-password" }
-      hand = as_user("bo").with_login(post_sign_in("1234", password)).send(Server.voting.hand())
+      hand = as_user("bo").with_login(post_sign_in("2222", password)).send(Server.voting.hand())
       expect hand.cards[0].is_answered == (answering.status() == 200)
       expect hand.cards[0].answer is none
     })
@@ -221,15 +213,15 @@ test "a replaced card keeps its account as it was, and its old number is good fo
     say(bo, "A", :yes)
     _ = suggest(bo, "Bo's own")
     (hand, own) = (bo.send(Server.voting.hand()), bo.send(Server.suggestions.mine()))
-    code = make_slip("1234")
+    code = make_slip("2222")
     put_card(lee, "bo", "7777")
 
     again = as_user("bo").with_login(post_sign_in("7777"))
     expect again.send(Server.voting.hand()) == hand and again.send(Server.suggestions.mine()) == own
-    for number in ["1234", "7777"] { expect is_bad_code(post_slip(number, code, "Mal")) }
-    expect who_signs_in("1234") is none
-    expect make_slip("1234") fails e and e.message == "That card has been replaced."
-    expect put_card(lee, "di", "1234") fails e and e.message == another_accounts
+    for number in ["2222", "7777"] { expect is_bad_code(post_slip(number, code, "Mal")) }
+    expect who_signs_in("2222") is none
+    expect make_slip("2222") fails e and e.message == "That card has been replaced."
+    expect put_card(lee, "di", "2222") fails e and e.message == another_accounts
 
     earlier = make_slip("7777")
     lee.send(Server.people.set_disabled(id_of(lee, "bo"), true))

@@ -1,62 +1,16 @@
 import calls { Seen }
 import test_tabs { css }
 import server/scenarios { becomes_true, move_clock, wait }
-import ./helpers { approved, dealt, invited, joined, say, signed_in, start_round }
+import ./helpers { invited, joined, say, signed_in, start_round }
 import ./main { play }
 import ./review
 import ./rounds
 import ./rows/card { Answer }
 import ./rows/suggestion { Wording }
+import ./scenes { hold_a_short_vote, hold_a_vote }
 import ./suggestions
 
 with scenarios
-
-const titles: [Str] = ["Headphones", "A quiet row", "Longer sessions", "A scanner"]
-
-// Four patrons answer Ann's suggestions, and a fifth is dealt them and leaves. With a minimum of 3:
-//
-//     A quiet row       3 yes  0 no  1 skip    100%, first
-//     Headphones        2 yes  1 no  1 skip     67%, second
-//     Longer sessions   1 yes  3 no             25%, third
-//     A scanner         2 yes  0 no  2 skips   not ranked
-//
-// Returns their ids, in the order of `titles`.
-pub fn hold_a_vote() -> List<Text> {
-  (lee, ann) = (signed_in("admin"), joined("ann"))
-  start_round(lee, minimum: 3, hand_size: 4)
-  ids = titles.map(title => approved(lee, ann, title))
-  answer_all("bo", [:yes, :yes, :no, :yes])
-  answer_all("cy", [:no, :yes, :no, :skip])
-  answer_all("di", [:skip, :yes, :yes, :skip])
-  answer_all("ed", [:yes, :skip, :no, :yes])
-  _ = dealt(joined("flo"))
-  ids
-}
-
-fn answer_all(name: Str, answers: [Answer]) {
-  patron = joined(name)
-  _ = dealt(patron)
-  for i, title in titles { say(patron, title, answers[i]) }
-}
-
-// Ann sends A, B and C, for a round with a minimum of 2 that closes at 09:05. Returns their ids.
-//
-//     A   Bo and Cy say yes, and Di says no
-//     B   Bo says no, and Cy skips it
-//     C   nobody answers
-pub fn hold_a_short_vote(di_says: Answer? = :no) -> List<Text> {
-  (lee, ann) = (signed_in("admin"), joined("ann"))
-  start_round(lee, minimum: 2, hand_size: 3, closes: "2027-03-01T09:05")
-  ids = ["A", "B", "C"].map(title => approved(lee, ann, title))
-  (bo, cy, di) = (joined("bo"), joined("cy"), joined("di"))
-  _ = (dealt(bo), dealt(cy), dealt(di))
-  say(bo, "A", :yes)
-  say(cy, "A", :yes)
-  if di_says is some(answer) { say(di, "A", answer) }
-  say(bo, "B", :no)
-  say(cy, "B", :skip)
-  ids
-}
 
 fn has_score(row: StandingRow) -> Bool {
   [row.place, row.percent, row.yes, row.no].any(figure => figure is not none)

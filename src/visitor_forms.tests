@@ -2,7 +2,8 @@
 import test_tabs { BrowserTab, css, open_tab }
 import server/scenarios { wait }
 import ./main { play }
-import ./sessions { open_library, sign_in_as }
+import ./scenes { open_library }
+import ./sessions { sign_in_as }
 
 with scenarios, test_tabs
 

@@ -6,16 +6,10 @@ import ./helpers {
   sign_in_by_form, signed_in, start_round, suggest, who_signs_in,
 }
 import ./main { play }
+import ./scenes { round_of_anns }
 import ./standings
 
 with scenarios
-
-// Opens a round with hands of two, in which Ann has suggested these. Returns their ids.
-pub fn round_of_anns(titles: [Str], closes: Str = "2027-03-15T18:00") -> List<Text> {
-  (lee, ann) = (signed_in("admin"), joined("ann"))
-  start_round(lee, hand_size: 2, closes: closes)
-  titles.map(title => approved(lee, ann, title))
-}
 
 test "a late suggestion is dealt first, and a skip counts as having been seen" {
   play(() => {
