@@ -3,8 +3,8 @@ import server/scenarios { anonymous, as_user }
 import server/two_worlds
 import ./account
 import ./helpers {
-  approved, dealt, end_and_publish, holder, invited, joined, joined_by_slip, let_back_in, play_hand,
-  put_card, say, signed_in, start_round, suggest,
+  approve_first, approved, dealt, end_and_publish, holder, invited, joined, joined_by_slip,
+  let_back_in, play_hand, put_card, say, signed_in, start_round, suggest,
 }
 import ./hiding
 import ./library_cards
@@ -228,9 +228,7 @@ test "no other patron can tell who wrote a suggestion, in their hand or in the r
       () => ann.post_call(sending),
       () => bo.post_call(sending),
     )
-    lee.send(
-      Server.review.approve(calls.Seen.of(lee.send(Server.review.queue()).waiting[0].proposal))
-    )
+    _ = approve_first(lee)
     _ = play_hand(cy, :yes)
     if is_published { end_and_publish(lee) }
   })
@@ -250,8 +248,7 @@ test "no other patron or visitor can tell what a hidden suggestion or its reply 
       () => ann.post_call(Server.suggestions.send(rude)),
       () => ann.post_call(Server.suggestions.send(Wording { title: "Headphones" })),
     )
-    proposal = copy lee.send(Server.review.queue()).waiting[0].proposal
-    lee.send(Server.review.approve(calls.Seen.of(proposal)))
+    proposal = approve_first(lee)
     _ = play_hand(bo, bo_says)
     end_and_publish(lee)
     lee.send(Server.hiding.set_hidden(proposal.id, true))

@@ -11,9 +11,9 @@ import ./main { play }
 test "signing in takes the right password, which its owner can change" with scenarios, test_tabs {
   play(() => {
     (_, tab) = (joined("ann"), open_tab("/"))
-    sign_in_by_form(tab, "ann", "a-wrong-one")
+    sign_in_by_form(tab, "ann@example.com", "a-wrong-one")
     expect tab.is_visible("Those details don't match an account.")
-    sign_in_by_form(tab, "ann", "a-password")
+    sign_in_by_form(tab, "ann@example.com")
     tab.visit("/account")
     tab.type("Current password", "a-password")
     tab.type("New password", "another-password")
@@ -64,9 +64,7 @@ test "the sign-in form takes a card or an email, with the same password" with sc
   play(() => {
     (_, tab) = (joined("cy"), open_tab("/"))
     put_card(signed_in("admin"), "cy", "AB5555")
-    tab.type("Email or card number", each("ab-55 55", "cy@example.com"))
-    tab.type("Password", "a-password")
-    tab.click("Sign in")
+    sign_in_by_form(tab, each("ab-55 55", "cy@example.com"))
     expect tab.is_visible("Your account, cy")
   })
 }

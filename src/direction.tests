@@ -3,10 +3,9 @@
 import calls { Edit }
 import test_tabs { BrowserTab, css }
 import server/scenarios { anonymous, wait }
-import ./helpers { end_and_publish, joined, say, signed_in, start_round }
+import ./helpers { end_and_publish, joined, results_for, say, signed_in, start_round, title_field }
 import ./main { play }
 import ./replies { Reply }
-import ./results
 import ./rounds
 import ./rows/suggestion { Wording }
 import ./scenes { open_library }
@@ -17,7 +16,6 @@ with scenarios, test_tabs
 const hebrew = "עדיף Linux במקום Windows"
 const arabic = "نريد طابعة HP جديدة"
 
-const title_field = "Your suggestion"
 const details_field = "Why would it help? (optional)"
 
 // The texts that run right to left, and then what's in the fields that do.
@@ -155,7 +153,7 @@ test "every title, detail, reason, reply and message runs its own way, on each s
     expect_each_its_own_way(desk, texts)
 
     // Another librarian's reply is quoted, to choose between them.
-    line = (lee.send(Server.results.of_round(1)) else panic("they're published")).ranked[0]
+    line = results_for(lee).ranked[0]
     _ = lee.send(Server.replies.write(line.id, Edit.of(Reply {}, Reply { note: reason })))
     wait(2s)
     desk.click("Save")

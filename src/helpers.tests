@@ -14,13 +14,13 @@ import ./account { UserName }
 import ./library_cards { Holder }
 import ./people { Person }
 import ./reset
-import ./results
+import ./results { RoundResults }
 import ./review { Proposal }
 import ./roles { Role }
-import ./rounds
+import ./rounds { RoundInfo }
 import ./rows/card { Answer }
 import ./rows/round { HandSize, Minimum, Schedule }
-import ./rows/suggestion { Title, Wording }
+import ./rows/suggestion { Reason, Title, Wording }
 import ./slips
 import ./suggestions
 import ./voting
@@ -49,6 +49,10 @@ pub fn mailed_code(name: Str, since: Checkpoint) -> Text {
 // The settings in `play` add an admin, who is `signed_in("admin")`.
 pub fn signed_in(name: Str) -> TestClient {
   as_user(name).with_login(post_sign_in("{name}@example.com"))
+}
+
+pub fn signed_in_by_card(name: Str, number: Str, password: Str = "a-password") -> TestClient {
+  as_user(name).with_login(post_sign_in(number, password))
 }
 
 pub fn post_sign_in(email_or_card: Str, password: Str = "a-password") -> Reply {
@@ -109,7 +113,7 @@ pub fn joined_by_slip(name: Str, number: Str) -> TestClient {
 // Has a slip set the card's password to "a-new-password", and signs in with that.
 pub fn let_back_in(number: Str) -> TestClient {
   expect post_slip(number, make_slip(number), none, "a-new-password").status() == 200
-  as_user("bo").with_login(post_sign_in(number, "a-new-password"))
+  signed_in_by_card("bo", number, "a-new-password")
 }
 
 // ## Suggestions
@@ -129,6 +133,20 @@ pub fn approved(librarian: TestClient, author: TestClient, title: Title) -> Text
   id = suggest(author, title)
   librarian.send(Server.review.approve(as_sent(id, title)))
   id
+}
+
+// The same, but the librarian declines it.
+pub fn declined(librarian: TestClient, author: TestClient, title: Title, reason: Reason) -> Text {
+  id = suggest(author, title)
+  librarian.send(Server.review.decline(as_sent(id, title), reason))
+  id
+}
+
+// Approves whichever suggestion has waited longest, and returns it.
+pub fn approve_first(librarian: TestClient) -> Proposal {
+  proposal = copy librarian.send(Server.review.queue()).waiting[0].proposal
+  librarian.send(Server.review.approve(Seen.of(proposal)))
+  proposal
 }
 
 // ## Dealing and answering
@@ -172,12 +190,29 @@ pub fn start_round(
   librarian.send(Server.rounds.start(schedule, minimum, hand_size, voters))
 }
 
+pub fn latest_round(librarian: TestClient) -> RoundInfo {
+  librarian.send(Server.rounds.latest()) else panic("no round has started")
+}
+
 pub fn end_and_publish(librarian: TestClient, number: Int = 1) {
   librarian.send(Server.rounds.end_now(number))
   librarian.send(Server.results.publish(number, ""))
 }
 
+// A number of none asks for the latest.
+pub fn results_for(reader: TestClient, number: Int? = 1) -> RoundResults {
+  reader.send(Server.results.of_round(number)) else panic("no round has been published")
+}
+
 // ## On the page
+
+pub const title_field = "Your suggestion"
+
+pub fn sign_in_by_form(tab: BrowserTab, email_or_card: Str, password: Str = "a-password") {
+  tab.type("Email or card number", email_or_card)
+  tab.type("Password", password)
+  tab.click("Sign in")
+}
 
 pub fn join_by_form(tab: BrowserTab, name: Str) {
   tab.click("Create an account")
@@ -190,14 +225,8 @@ pub fn join_by_form(tab: BrowserTab, name: Str) {
   tab.click("Join")
 }
 
-pub fn sign_in_by_form(tab: BrowserTab, name: Str, password: Str) {
-  tab.type("Email or card number", "{name}@example.com")
-  tab.type("Password", password)
-  tab.click("Sign in")
-}
-
 // Returns the code as it's printed.
-pub fn make_by_form(desk: BrowserTab, number: Str) -> Text {
+pub fn make_slip_by_form(desk: BrowserTab, number: Str) -> Text {
   desk.click("Make a slip")
   expect desk.has_text(css("dialog"), "put the card on that account instead")
   desk.type("Card number", number)

@@ -3,7 +3,8 @@ import tasks
 import test_tabs { css }
 import server/scenarios { TestClient, anonymous, becomes_true, kill, start }
 import ./helpers {
-  approved, dealt, end_and_publish, id_of, invited, joined, say, signed_in, start_round, suggest,
+  approved, dealt, end_and_publish, id_of, invited, joined, results_for, say, signed_in,
+  start_round, suggest,
 }
 import ./main { play }
 import ./people
@@ -22,10 +23,6 @@ fn publish_a_short_vote() -> List<Text> {
   end_and_publish(lee)
   _ = lee.send(Server.replies.write(ids[0], Edit.of(Reply {}, planned)))
   ids
-}
-
-fn results_for(reader: TestClient, number: Int = 1) -> RoundResults {
-  reader.send(Server.results.of_round(number)) else panic("they're published")
 }
 
 test "a hidden suggestion keeps its figures and loses its words, until it's shown again" {

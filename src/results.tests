@@ -1,7 +1,9 @@
 import tasks
 import test_tabs { css }
 import server/scenarios { TestClient, anonymous, becomes_true, kill, start }
-import ./helpers { approved, dealt, end_and_publish, joined, play_hand, signed_in, start_round }
+import ./helpers {
+  approved, dealt, end_and_publish, joined, play_hand, results_for, signed_in, start_round,
+}
 import ./main { play }
 import ./review
 import ./rounds
@@ -23,7 +25,7 @@ test "results are published by a librarian, after the round has ended, and last 
     lee.send(publishing)
     kill()
     start([])
-    results = anonymous().send(Server.results.of_round(none)) else panic("they're published")
+    results = results_for(anonymous(), none)
     expect results.ranked.map(line => "{line.place} {line.wording?.title else ""} {line.percent}")
       == ["1 A quiet row 100", "2 Headphones 67", "3 Longer sessions 25"]
     expect results.unranked.map(line => "{line.wording?.title else ""} {line.judged}")
@@ -62,7 +64,7 @@ test "an answer that races the end of its round is either published or refused" 
       })
 
       counted = were_counted.count(was_counted => was_counted)
-      results = anonymous().send(Server.results.of_round(1)) else panic("they're published")
+      results = results_for(anonymous())
       expect results.ranked.sum(line => line.yes) == counted
       expect results.turnout == Turnout { patrons: counted, answers: counted }
     })
@@ -109,7 +111,7 @@ test "an unranked suggestion goes into the next round with its answers, and nobo
     expect play_hand(flo, :no) == ["A scanner"]
 
     end_and_publish(lee, 2)
-    results = anonymous().send(Server.results.of_round(2)) else panic("they're published")
+    results = results_for(anonymous(), 2)
     expect results.ranked.map(line => (line.wording?.title, line.yes, line.no))
       == [(some("A scanner"), 2, 1)]
     expect results.turnout == Turnout { patrons: 1, answers: 1 }

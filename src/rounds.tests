@@ -1,6 +1,6 @@
 import test_tabs { css, open_blank_tab }
 import server/scenarios { TestClient, becomes_true, kill, move_clock, wait }
-import ./helpers { at, dealt, joined, sign_in_by_form, signed_in, start_round }
+import ./helpers { at, dealt, joined, latest_round, sign_in_by_form, signed_in, start_round }
 import ./main { play }
 import ./results
 import ./review
@@ -8,10 +8,6 @@ import ./scenes { round_of_anns }
 import ./voting
 
 with scenarios
-
-fn latest_round(librarian: TestClient) -> RoundInfo {
-  librarian.send(Server.rounds.latest()) else panic("no round has started")
-}
 
 fn move_closing_time(librarian: TestClient, closes: Str) {
   seen = latest_round(librarian).schedule
@@ -114,7 +110,7 @@ test "a librarian starts a round by their own clock, moves its end, and ends it 
     tab = open_blank_tab()
     tab.set_time_zone("America/Chicago")
     tab.visit("/")
-    sign_in_by_form(tab, "admin", "a-password")
+    sign_in_by_form(tab, "admin@example.com")
     expect tab.address() == "/round" and tab.value("Voting closes") == "2027-03-15T18:00"
     tab.type("Name", "Spring ideas")
     tab.type("Answers needed to rank", "7")

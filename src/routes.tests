@@ -4,8 +4,8 @@ import calls { Edit, Seen }
 import server/scenarios { TestClient, anonymous, as_user, kill, move_clock, start, wait }
 import /share/voters { Voters }
 import ./helpers {
-  id_of, joined, joined_by_slip, listed, post_sign_in, post_slip, put_card, signed_in, start_round,
-  suggest,
+  id_of, joined, joined_by_slip, latest_round, listed, post_slip, put_card, results_for, signed_in,
+  signed_in_by_card, start_round, suggest,
 }
 import ./main { play }
 import ./model { Idea, Line, Model, Person, reason }
@@ -185,7 +185,7 @@ fn Game.change_role(edit self, person: Person) {
 // By card, if they have one.
 fn Game.sign_in(self, person: Person) -> TestClient {
   card = listed(@admin, person.name).card_number else return signed_in(person.name)
-  as_user(person.name).with_login(post_sign_in(card))
+  signed_in_by_card(person.name, card)
 }
 
 fn Game.use_eds_slip(edit self) {
@@ -203,7 +203,7 @@ fn Game.answer(edit self, patron: Person, id: Str, answer: Answer) {
 fn Game.end_round(self, by_clock: Bool) {
   number = @model.rounds.size
   if not by_clock { return @admin.send(Server.rounds.end_now(number)) }
-  seen = (@admin.send(Server.rounds.latest()) else panic("a round has started")).schedule
+  seen = latest_round(@admin).schedule
   soon = Schedule { ..seen, closes_at: Clock.now() + 5s }
   _ = @admin.send(Server.rounds.reschedule(number, Edit.of(seen, soon)))
   wait(5s)
@@ -300,13 +300,12 @@ fn Game.compare_standings(self) {
 // This reads every round each time, since published results must never change.
 fn Game.compare_results(self) {
   for i, round in @model.rounds {
-    reading = Server.results.of_round(i + 1)
     lines = round.ranking else {
-      expect anonymous().send(reading) fails e and e.kind is :not_found
+      expect results_for(anonymous(), i + 1) fails e and e.kind is :not_found
       continue
     }
 
-    shown = anonymous().send(reading) else panic("they're published")
+    shown = results_for(anonymous(), i + 1)
     expect shown.ranked.map(it => Line {
       id: it.id,
       judged: it.yes + it.no,
@@ -327,7 +326,7 @@ fn Game.compare_results(self) {
 }
 
 fn Game.compare_words(self, reader: TestClient, is_librarian: Bool, number: Int, lines: [Line]) {
-  shown = reader.send(Server.results.of_round(number)) else panic("they're published")
+  shown = results_for(reader, number)
   ranked = shown.ranked.map(it => (it.wording, it.is_hidden))
   unranked = shown.unranked.map(it => (it.wording, it.is_hidden))
   expect ranked + unranked == lines.map(line => {

@@ -2,8 +2,8 @@
 import test_tabs { BrowserTab, css, open_tab }
 import server/scenarios { TestClient, anonymous, kill, start, stored_rows, wait }
 import ./helpers {
-  approved, dealt, end_and_publish, id_of, invited, joined, make_by_form, play_hand, post_slip,
-  put_card, say, signed_in, start_round, suggest,
+  approved, dealt, end_and_publish, id_of, invited, joined, make_slip_by_form, play_hand, post_slip,
+  put_card, say, sign_in_by_form, signed_in, start_round, suggest,
 }
 import ./hiding
 import ./main { play }
@@ -11,12 +11,6 @@ import ./people
 import ./scenes { Library, colour, open_library, printer, usb }
 
 with scenarios, test_tabs
-
-pub fn sign_in_as(tab: BrowserTab, email_or_card: Str, password: Str = "a-password") {
-  tab.type("Email or card number", email_or_card)
-  tab.type("Password", password)
-  tab.click("Sign in")
-}
 
 fn offers_to_sign_in(tab: BrowserTab) -> Bool {
   tab.is_visible("Email or card number") and tab.count(css(".account")) == 0
@@ -31,7 +25,7 @@ test "a slip that's left open is gone once the librarian's session has ended" {
   play(() => {
     _ = open_library()
     desk = invited("lee", :librarian).0.open_tab("/people")
-    code = make_by_form(desk, "3333")
+    code = make_slip_by_form(desk, "3333")
     expect desk.has_text(css("dialog"), "This opens Cy Young's account")
     wait(17m)
     for _ in 0..4 {
@@ -40,7 +34,7 @@ test "a slip that's left open is gone once the librarian's session has ended" {
       desk.press("escape")
     }
 
-    sign_in_as(desk, "lee@example.com")
+    sign_in_by_form(desk, "lee@example.com")
     expect desk.is_visible("Cy Young") and desk.count(css(".slip")) == 0
     expect post_slip("3333", code, none, "a-new-password").status() == 200
   })
@@ -60,7 +54,7 @@ test "a disabled librarian's screen keeps no patron's name or card" {
       desk.press("escape")
     }
 
-    sign_in_as(desk, "3333")
+    sign_in_by_form(desk, "3333")
     expect desk.is_visible("Your account, Cy Young") and desk.count(css("table, dialog")) == 0
     expect not desk.screen().contains("Bo Jones") and not desk.screen().contains("2222")
   })
@@ -89,7 +83,7 @@ test "unsent typing goes with the session, and no Back, reload or sign-in brings
     expect_no_trace_of_bo(tab)
     if each(false, true) { tab.reload() }
     expect_no_trace_of_bo(tab)
-    sign_in_as(tab, "2222")
+    sign_in_by_form(tab, "2222")
     expect tab.value("Your suggestion") == "" and not tab.screen().contains("Half an idea")
   })
 }
@@ -103,7 +97,7 @@ test "a tab in the background keeps nothing, and doesn't sign out the next perso
     old_tab.hide()
     wait(17m)
     next_tab = if has_next_come { some(open_tab("/account", browser: "public")) } else { none }
-    if next_tab is some(tab) { sign_in_as(tab, "3333") }
+    if next_tab is some(tab) { sign_in_by_form(tab, "3333") }
     old_tab.show()
     wait(5s)
     expect_no_trace_of_bo(old_tab)
@@ -181,7 +175,7 @@ fn Scene.open(self, client: TestClient) -> BrowserTab {
     }
     :printing_slip => {
       tab.click("People")
-      _ = make_by_form(tab, "3333")
+      _ = make_slip_by_form(tab, "3333")
     }
     :inviting => {
       tab.click("People")
@@ -246,7 +240,7 @@ test "once its session has ended, any screen is just what a new visitor would ge
 
     // Nor does its owner get any of it back.
     if not tab.is_visible("Sign in") { tab.click("Take part") }
-    sign_in_as(tab, if scene.is_librarians { "lee@example.com" } else { "2222" })
+    sign_in_by_form(tab, if scene.is_librarians { "lee@example.com" } else { "2222" })
     for address in [scene.address, scene.first_address()] {
       expect tab.is_visible("Sign out") and tab.count(css("dialog")) == 0
       expect not tab.screen().contains(unsent)
@@ -295,7 +289,7 @@ test "a Vote screen offers a hand when a card goes on its account, and the next 
     expect hand_shown(tab) == [] and tab.is_visible("Deal me 3 more")
     wait(7m)
     expect offers_to_sign_in(tab)
-    sign_in_as(tab, "di@example.com")
+    sign_in_by_form(tab, "di@example.com")
     expect hand_shown(tab) == [colour, printer, usb]
   })
 }

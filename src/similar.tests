@@ -2,7 +2,10 @@ import calls { Edit }
 import random
 import test_tabs { BrowserTab, css }
 import server/scenarios { TestClient, anonymous, wait }
-import ./helpers { as_sent, dealt, end_and_publish, invited, joined, say, start_round, suggest }
+import ./helpers {
+  as_sent, dealt, declined, end_and_publish, invited, joined, say, start_round, suggest,
+  title_field,
+}
 import ./hiding
 import ./main { play }
 import ./results
@@ -78,7 +81,7 @@ test "someone else's that's waiting or declined isn't listed, and takes nothing'
   play(() => {
     Library { admin, bo, cy, .. } = open_library(six_titles)
     _ = suggest(cy, "Free printing")
-    admin.send(Server.review.decline(as_sent(suggest(cy, "A 3D printer"), "A 3D printer"), "Cost."))
+    _ = declined(admin, cy, "A 3D printer", "Cost.")
     expect titles(bo, "free print") == [phone, keyboards, printer]
     expect lines(cy, "free print")
       == [("Free printing", :waiting), ("A 3D printer", :declined), (phone, :in_voting)]
@@ -103,7 +106,6 @@ test "one that's hidden is listed only for its author, until it's shown again" {
 
 // ## Through the page
 
-const title_field = "Your suggestion"
 const heading = "Already suggested?"
 
 // Each line's title, and then where it stands.
@@ -181,7 +183,7 @@ test "a line follows its suggestion from round to round, and links to its rank" 
 test "a declined suggestion's line has no reason, and rewording has no list" with test_tabs {
   play(() => {
     Library { admin, bo, .. } = open_library(six_titles)
-    admin.send(Server.review.decline(as_sent(suggest(bo, "Tea"), "Tea"), "It would spill."))
+    _ = declined(admin, bo, "Tea", "It would spill.")
     tab = bo.open_tab("/suggestions")
     tab.click("Reword Tea")
     tab.type(css("dialog input"), "usb")

@@ -7,12 +7,11 @@ import server/scenarios {
 import ./account
 import ./helpers {
   another_accounts, end_and_publish, holder, id_of, invited, joined, joined_by_slip, let_back_in,
-  listed, make_by_form, make_slip, post_sign_in, post_slip, put_card, say, signed_in, suggest,
-  who_signs_in,
+  listed, make_slip, make_slip_by_form, post_slip, put_card, results_for, say, sign_in_by_form,
+  signed_in, signed_in_by_card, suggest, who_signs_in,
 }
 import ./main { play }
 import ./people
-import ./results
 import ./roles { Role }
 import ./rows/card { Answer }
 import ./scenes { deal_to_bo }
@@ -169,7 +168,7 @@ test "a slip sets a forgotten password, and the earlier answers count but are ne
     kill()
     move_clock(-10m)
     start([])
-    bo = as_user("bo").with_login(post_sign_in("2222", "a-new-password"))
+    bo = signed_in_by_card("bo", "2222", "a-new-password")
     tab = bo.open_tab("/vote")
     expect tab.is_visible("You've answered 2 of 3")
     tab.click("No to C")
@@ -182,7 +181,7 @@ test "a slip sets a forgotten password, and the earlier answers count but are ne
 
     expect answers_shown(let_back_in("2222")) == [none, none, none]
     end_and_publish(signed_in("admin"))
-    results = anonymous().send(Server.results.of_round(1)) else panic("they're published")
+    results = results_for(anonymous())
     expect results.ranked.map(line => (line.id, line.yes, line.no))
       == [(ids[0], 1, 0), (ids[1], 0, 1), (ids[2], 0, 1)]
   })
@@ -200,7 +199,7 @@ test "an answer that races with a slip is refused or sealed" {
 
       expect [first.status(), second.status()].sorted() == [200, 400]
       password = if first.status() == 200 { "first-password" } else { "second-password" }
-      hand = as_user("bo").with_login(post_sign_in("2222", password)).send(Server.voting.hand())
+      hand = signed_in_by_card("bo", "2222", password).send(Server.voting.hand())
       expect hand.cards[0].is_answered == (answering.status() == 200)
       expect hand.cards[0].answer is none
     })
@@ -216,7 +215,7 @@ test "a replaced card keeps its account as it was, and its old number is good fo
     code = make_slip("2222")
     put_card(lee, "bo", "7777")
 
-    again = as_user("bo").with_login(post_sign_in("7777"))
+    again = signed_in_by_card("bo", "7777")
     expect again.send(Server.voting.hand()) == hand and again.send(Server.suggestions.mine()) == own
     for number in ["2222", "7777"] { expect is_bad_code(post_slip(number, code, "Mal")) }
     expect who_signs_in("2222") is none
@@ -242,7 +241,7 @@ test "a slip that was made for joining never opens the account that its card the
 
 // ## Through the page
 
-fn use_by_form(tab: BrowserTab, number: Str, code: Str, name: Str, password: Str) {
+fn use_slip_by_form(tab: BrowserTab, number: Str, code: Str, name: Str, password: Str) {
   tab.type("Card number", number)
   tab.type("Code", code)
   tab.type("Name", name)
@@ -253,7 +252,7 @@ fn use_by_form(tab: BrowserTab, number: Str, code: Str, name: Str, password: Str
 test "a librarian prints a slip, and its holder joins by following it" with test_tabs {
   play(() => {
     desk = signed_in("admin").open_tab("/people")
-    code = make_by_form(desk, "2100 1234-5678")
+    code = make_slip_by_form(desk, "2100 1234-5678")
     expect code.split('-').list().map(part => part.size) == [4, 4, 4, 4, 4]
     desk.set_printing(true)
     expect desk.is_visible("Your slip to join") and desk.is_visible(code)
@@ -266,9 +265,9 @@ test "a librarian prints a slip, and its holder joins by following it" with test
 
     tab = open_tab("/", browser: "public")
     tab.click("I have a slip from the desk")
-    use_by_form(tab, "210012345679", code, "Bo", "a-password")
+    use_slip_by_form(tab, "210012345679", code, "Bo", "a-password")
     expect tab.has_text(css("form"), "That code doesn't work with that card number.")
-    use_by_form(tab, "210012345678", code, "Bo", "a-password")
+    use_slip_by_form(tab, "210012345678", code, "Bo", "a-password")
     expect tab.address() == "/vote" and tab.is_visible("Your account, Bo")
 
     desk.reload()
@@ -290,17 +289,15 @@ test "a patron with no email is sent to the desk for a slip, and sets a password
     )
 
     desk = signed_in("admin").open_tab("/people")
-    code = make_by_form(desk, "12-34")
+    code = make_slip_by_form(desk, "12-34")
     expect desk.is_visible("Your slip for a new password")
     expect desk.has_text(css("dialog"), "This opens bo's account")
 
     tab.click("Back")
     tab.click("I have a slip from the desk")
-    use_by_form(tab, "1234", code, "", "a-new-password")
+    use_slip_by_form(tab, "1234", code, "", "a-new-password")
     expect tab.is_visible("Your password has been set. Sign in with it.")
-    tab.type("Email or card number", "1234")
-    tab.type("Password", "a-new-password")
-    tab.click("Sign in")
+    sign_in_by_form(tab, "1234", "a-new-password")
     expect tab.is_visible("Your account, bo")
   })
 }

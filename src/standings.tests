@@ -1,9 +1,8 @@
 import calls { Seen }
 import test_tabs { css }
 import server/scenarios { becomes_true, move_clock, wait }
-import ./helpers { invited, joined, say, signed_in, start_round }
+import ./helpers { approve_first, invited, joined, say, signed_in, start_round }
 import ./main { play }
-import ./review
 import ./rounds
 import ./rows/card { Answer }
 import ./rows/suggestion { Wording }
@@ -116,7 +115,7 @@ test "a librarian can read all that patrons are being asked, without a mouse" wi
     (lee, why) = (signed_in("admin"), "No calls by the window.")
     start_round(lee)
     _ = joined("ann").send(Server.suggestions.send(Wording { title: "A quiet row", details: why }))
-    lee.send(Server.review.approve(Seen.of(lee.send(Server.review.queue()).waiting[0].proposal)))
+    _ = approve_first(lee)
     expect lee.open_tab("/round").is_visible(why)
   })
 }

@@ -1,6 +1,6 @@
 import test_tabs { css, open_tab }
 import server/scenarios { TestClient, anonymous, becomes_true, kill, start, wait }
-import ./helpers { as_sent, join_by_form, joined, signed_in, start_round, suggest }
+import ./helpers { as_sent, declined, join_by_form, joined, signed_in, start_round, suggest }
 import ./main { play }
 import ./review
 import ./rounds
@@ -105,8 +105,7 @@ test "a patron reads why they were declined, tries again, and follows it to the 
   play(() => {
     (lee, ann) = (signed_in("admin"), joined("ann"))
     start_round(lee)
-    id = suggest(ann, "Quiet")
-    lee.send(Server.review.decline(as_sent(id, "Quiet"), "Where?"))
+    id = declined(lee, ann, "Quiet", "Where?")
     tab = ann.open_tab("/suggestions")
     expect tab.is_visible("Declined") and tab.is_visible("The librarian says: Where?")
 

@@ -1,9 +1,9 @@
 // What's typed into a visitor's form is gone once they've left it.
 import test_tabs { BrowserTab, css, open_tab }
 import server/scenarios { wait }
+import ./helpers { sign_in_by_form }
 import ./main { play }
 import ./scenes { open_library }
-import ./sessions { sign_in_as }
 
 with scenarios, test_tabs
 
@@ -15,7 +15,7 @@ test "a refused card number stays to be corrected, and Back doesn't bring it bac
   delay = each(0s, 16m)
   play(() => {
     (_, tab) = (open_library(), open_tab("/"))
-    sign_in_as(tab, number, "a-wrong-one")
+    sign_in_by_form(tab, number, "a-wrong-one")
     expect tab.is_visible(refusal) and tab.value(card_field) == number
     tab.click("Results")
     wait(delay)
@@ -23,7 +23,7 @@ test "a refused card number stays to be corrected, and Back doesn't bring it bac
     expect tab.value(card_field) == "" and tab.value("Password") == ""
     expect tab.texts(css("#notices, [role=alert]")) == []
 
-    sign_in_as(tab, "2222", "a-wrong-one")
+    sign_in_by_form(tab, "2222", "a-wrong-one")
     tab.type("Password", "a-password")
     tab.click("Sign in")
     expect tab.is_visible("Your account, Bo Jones")

@@ -126,7 +126,7 @@ test "a patron is dealt a hand as they sign in, answers it, and asks for the res
     _ = round_of_anns(["A quiet row", "Longer sessions", "Headphones"])
     _ = approved(signed_in("admin"), joined("bo"), "Bo's own")
     tab = open_tab("/")
-    sign_in_by_form(tab, "bo", "a-password")
+    sign_in_by_form(tab, "bo@example.com")
     expect tab.texts(css("h3")) == ["A quiet row", "Longer sessions"]
     expect tab.is_visible("You've answered 0 of 3") and not tab.is_visible("Deal me 1 more")
 
