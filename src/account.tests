@@ -22,19 +22,6 @@ test "signing in takes the right password, which its owner can change" with scen
   })
 }
 
-test "a screen that's left on a public computer signs itself out" with scenarios, test_tabs {
-  play(() => {
-    ann = joined("ann")
-    tab = ann.open_tab("/suggestions")
-    tab.type("Your suggestion", "Half an idea")
-    wait(14m)
-    expect tab.is_visible("Sign out")
-    wait(3m)
-    expect tab.is_visible("Your session has ended.") and tab.count(css("textarea")) == 0
-    expect ann.send(Server.account.me()) fails e and e.kind is :signed_out
-  })
-}
-
 test "nobody joins without the code that was mailed to their address" with scenarios {
   play(() => {
     since = checkpoint()

@@ -1,9 +1,7 @@
 import tasks
 import test_tabs { css }
 import server/scenarios { TestClient, anonymous, becomes_true, kill, start }
-import ./helpers {
-  approved, dealt, end_and_publish, joined, play_hand, results_for, signed_in, start_round,
-}
+import ./helpers { approved, dealt, end_and_publish, joined, play_hand, results_for, signed_in, start_round }
 import ./main { play }
 import ./review
 import ./rounds

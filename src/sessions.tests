@@ -1,6 +1,7 @@
 // When a session ends, and what the next person at a public computer finds.
 import test_tabs { BrowserTab, css, open_tab }
 import server/scenarios { TestClient, anonymous, kill, start, stored_rows, wait }
+import ./account
 import ./helpers {
   approved, dealt, end_and_publish, id_of, invited, joined, make_slip_by_form, play_hand, post_slip,
   put_card, say, sign_in_by_form, signed_in, start_round, suggest,
@@ -11,6 +12,9 @@ import ./people
 import ./scenes { Library, colour, open_library, printer, usb }
 
 with scenarios, test_tabs
+
+// This asks the page, since a call from the test would lengthen the session.
+fn is_signed_in(tab: BrowserTab) -> Bool { tab.is_visible("Sign out") }
 
 fn offers_to_sign_in(tab: BrowserTab) -> Bool {
   tab.is_visible("Email or card number") and tab.count(css(".account")) == 0
@@ -68,14 +72,16 @@ fn expect_no_trace_of_bo(tab: BrowserTab) {
 test "unsent typing goes with the session, and no Back, reload or sign-in brings it back" {
   set_time_limit(2m)
   play(() => {
-    tab = open_library().bo.open_tab("/account")
+    Library { bo, .. } = open_library()
+    tab = bo.open_tab("/account")
     tab.click("Suggest")
     tab.type("Your suggestion", "Half an idea")
     wait(14m)
-    expect tab.is_visible("Your account, Bo Jones")
-      and tab.value("Your suggestion") == "Half an idea"
+    expect tab.is_visible("Your account, Bo Jones") and is_signed_in(tab)
+    expect tab.value("Your suggestion") == "Half an idea"
     wait(3m)
     expect tab.is_visible("Your session has ended.")
+    expect bo.send(Server.account.me()) fails e and e.kind is :signed_out
     expect_no_trace_of_bo(tab)
     tab.back()
     expect_no_trace_of_bo(tab)
@@ -252,9 +258,6 @@ test "once its session has ended, any screen is just what a new visitor would ge
 }
 
 // ## When it ends
-
-// This asks the page, since a call from the test would lengthen the session.
-fn is_signed_in(tab: BrowserTab) -> Bool { tab.is_visible("Sign out") }
 
 fn hand_shown(tab: BrowserTab) -> List<Text> { tab.texts(css("article h3")) }
 

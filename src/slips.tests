@@ -313,13 +313,3 @@ test "a slip whose reply is lost still has a code that works" with test_tabs {
     expect post_slip("1234", desk.texts(css(".slip dd"))[1], "Bo").status() == 200
   })
 }
-
-test "the next person at a public computer doesn't find a card number that was typed"
-    with test_tabs {
-  play(() => {
-    tab = open_tab("/")
-    tab.type("Email or card number", "210012345678")
-    tab.reload()
-    expect tab.value("Email or card number") == "" and not tab.screen().contains("210012345678")
-  })
-}

@@ -11,10 +11,14 @@ const number = "210012345678"
 const card_field = "Email or card number"
 const refusal = "Those details don't match an account."
 
-test "a refused card number stays to be corrected, and Back doesn't bring it back" {
+test "a refused card number stays to be corrected, and no reload or Back brings it back" {
   delay = each(0s, 16m)
   play(() => {
     (_, tab) = (open_library(), open_tab("/"))
+    tab.type(card_field, number)
+    tab.reload()
+    expect_nothing_typed(tab)
+
     sign_in_by_form(tab, number, "a-wrong-one")
     expect tab.is_visible(refusal) and tab.value(card_field) == number
     tab.click("Results")
