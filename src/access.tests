@@ -2,7 +2,10 @@ import server/access_test { Customer }
 import server/scenarios { anonymous, as_user }
 import server/two_worlds
 import ./account
-import ./helpers { approve_first, approved, dealt, end_and_publish, holder, invited, joined, joined_by_slip, let_back_in, play_hand, put_card, say, signed_in, start_round, suggest }
+import ./helpers {
+  approve_first, approved, dealt, end_and_publish, holder, invited, joined, joined_by_slip,
+  let_back_in, play_hand, put_card, say, signed_in, start_round, suggest,
+}
 import ./hiding
 import ./library_cards
 import ./main { play }

@@ -3,7 +3,9 @@
 import calls { Edit }
 import test_tabs { BrowserTab, css }
 import server/scenarios { anonymous, wait }
-import ./helpers { end_and_publish, joined, results_for, say, signed_in, start_round, title_field }
+import ./helpers {
+  details_field, end_and_publish, joined, results_for, say, signed_in, start_round, title_field,
+}
 import ./main { play }
 import ./replies { Reply }
 import ./rounds
@@ -15,8 +17,6 @@ with scenarios, test_tabs
 
 const hebrew = "עדיף Linux במקום Windows"
 const arabic = "نريد طابعة HP جديدة"
-
-const details_field = "Why would it help? (optional)"
 
 // The texts that run right to left, and then what's in the fields that do.
 fn right_to_left(tab: BrowserTab) -> List<Text> {

@@ -207,6 +207,7 @@ pub fn results_for(reader: TestClient, number: Int? = 1) -> RoundResults {
 // ## On the page
 
 pub const title_field = "Your suggestion"
+pub const details_field = "Why would it help? (optional)"
 
 pub fn sign_in_by_form(tab: BrowserTab, email_or_card: Str, password: Str = "a-password") {
   tab.type("Email or card number", email_or_card)

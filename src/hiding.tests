@@ -2,7 +2,10 @@ import calls { Edit }
 import tasks
 import test_tabs { css }
 import server/scenarios { TestClient, anonymous, becomes_true, kill, start }
-import ./helpers { approved, dealt, end_and_publish, id_of, invited, joined, results_for, say, signed_in, start_round, suggest }
+import ./helpers {
+  approved, dealt, end_and_publish, id_of, invited, joined, results_for, say, signed_in,
+  start_round, suggest,
+}
 import ./main { play }
 import ./people
 import ./replies { Reply }

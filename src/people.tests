@@ -1,6 +1,6 @@
-import test_tabs { css, wait }
+import test_tabs { css, open_tab, wait }
 import server/scenarios { TestClient, anonymous, checkpoint }
-import ./helpers { id_of, invited, mailed_code, signed_in }
+import ./helpers { id_of, invited, join_by_form, mailed_code, signed_in }
 import ./main { play }
 import ./people
 import ./reset
@@ -47,5 +47,25 @@ test "an admin can disable another, even the first, but not themselves" with sce
     ann.send(Server.people.set_disabled(id_of(ann, "admin"), true))
     expect first.send(Server.people.list()) fails e and e.kind is :signed_out
     expect ann.send(Server.people.set_disabled(ann_id, true)) fails e and e.kind is :forbidden
+  })
+}
+
+test "a withdrawn invitation leaves People, ends its link and frees its address"
+    with scenarios, test_tabs {
+  play(() => {
+    (admin, since) = (signed_in("admin"), checkpoint())
+    admin.send(Server.people.invite("Di", "di@example.com", :patron))
+    (code, office) = (mailed_code("di", since), admin.open_tab("/people"))
+    office.click("Change di@example.com")
+    office.click("Withdraw the invitation")
+    expect office.texts(css("tbody td:first-child, tbody th")) == ["Admin"]
+
+    tab = open_tab("/reset#{code}", browser: "di's")
+    tab.type("Password", "a-password")
+    tab.click("Set password")
+    expect tab.is_visible("This link has been used or has expired.")
+    tab.click("Take part")
+    join_by_form(tab, "di")
+    expect tab.is_visible("Your account, di")
   })
 }

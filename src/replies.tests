@@ -1,8 +1,8 @@
 import test_tabs { css }
 import server/scenarios { anonymous, becomes_true }
-import ./helpers { end_and_publish, signed_in }
+import ./helpers { dealt, end_and_publish, say, signed_in }
 import ./main { play }
-import ./scenes { hold_a_vote }
+import ./scenes { Library, colour, hold_a_vote, open_library }
 
 with scenarios
 
@@ -36,5 +36,24 @@ test "everyone reads a librarian's reply beside its suggestion" with test_tabs {
     expect becomes_true(5s, () => board.count(css(".reply")) == 1)
     expect board.texts(css(".ranked:nth-child(2) .reply > *"))
       == ["Planned", "Ten pairs are on order."]
+  })
+}
+
+test "a note alone is shown with no decision, and emptying it takes the line away" with test_tabs {
+  play(() => {
+    (Library { admin, bo, .. }, note) = (open_library(), "We've asked for a quote.")
+    _ = dealt(bo)
+    say(bo, colour, :yes)
+    end_and_publish(admin)
+    (desk, tab) = (admin.open_tab("/results"), bo.open_tab("/results"))
+    desk.click("Reply to {colour}")
+    desk.type("A note for everyone (optional)", note)
+    desk.click("Save")
+    expect becomes_true(5s, () => tab.texts(css(".reply > *")) == ["No decision yet", note])
+
+    desk.click("Reply to {colour}")
+    desk.type("A note for everyone (optional)", "")
+    desk.click("Save")
+    expect becomes_true(5s, () => tab.count(css(".reply")) == 0)
   })
 }

@@ -1,11 +1,14 @@
 import tasks
 import test_tabs { css }
 import server/scenarios { TestClient, anonymous, becomes_true, kill, start }
-import ./helpers { approved, dealt, end_and_publish, joined, play_hand, results_for, signed_in, start_round }
+import ./helpers {
+  approved, dealt, end_and_publish, joined, latest_round, play_hand, results_for, signed_in,
+  start_round,
+}
 import ./main { play }
 import ./review
 import ./rounds
-import ./scenes { hold_a_vote }
+import ./scenes { Library, hold_a_vote, open_library }
 import ./voting
 
 with scenarios
@@ -142,6 +145,22 @@ test "a librarian publishes, and a visitor reads every figure" with test_tabs {
       == ["3 yes, 0 no, 1 skipped", "2 yes, 1 no, 1 skipped", "1 yes, 3 no, 0 skipped"]
     expect board.texts(css(".unranked li > *")) == ["A scanner", "Had 2 of 3 yes or no answers"]
     expect board.has_text(css(".method"), "Librarians took 1 suggestion out of this round.")
+  })
+}
+
+test "the message with the results has up to 1,000 characters" with test_tabs {
+  play(() => {
+    (Library { admin, .. }, message) = (open_library(), "é".repeat(1_000))
+    admin.send(Server.rounds.end_now(1))
+    desk = admin.open_tab("/round")
+    desk.type(css("textarea"), "{message}é")
+    desk.click(css("form .primary"))
+    expect desk.is_visible("Keep the message to 1,000 characters.")
+    expect latest_round(admin).stage is :ended
+
+    desk.type(css("textarea"), message)
+    desk.click(css("form .primary"))
+    expect anonymous().open_tab("/results").texts(css(".message")) == [message]
   })
 }
 

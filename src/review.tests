@@ -1,10 +1,12 @@
 import test_tabs { css }
 import server/scenarios { TestClient, becomes_true, wait }
-import ./helpers { approved, as_sent, dealt, invited, joined, say, signed_in, start_round, suggest }
+import ./helpers {
+  approved, as_sent, dealt, declined, invited, joined, say, signed_in, start_round, suggest,
+}
 import ./main { play }
 import ./people
 import ./rounds
-import ./scenes { round_of_anns }
+import ./scenes { Library, open_library, round_of_anns }
 import ./voting
 
 with scenarios
@@ -129,5 +131,35 @@ test "an author sees how many have answered a suggestion, or why it was taken ou
       "Taken out of voting",
     ]
     expect tab.is_visible("The librarian says: The same as B.")
+  })
+}
+
+test "librarians see the 50 newest of the declined suggestions, and their author sees them all"
+    with test_tabs {
+  play(() => {
+    (lee, ann) = (signed_in("admin"), joined("ann"))
+    for number in 1..=51 { _ = declined(lee, ann, "Idea {number}", "Reason {number}.") }
+    newest_first = List.filled_by(51, i => "Idea {51 - i}")
+    expect lee.open_tab("/review?tray=declined").texts(css("h3")) == newest_first[..50]
+    own = ann.open_tab("/suggestions")
+    expect own.texts(css("article h3")) == newest_first
+    expect own.texts(css("article:last-child .note")) == ["The librarian says: Reason 1."]
+  })
+}
+
+test "a reason has up to 400 characters" with test_tabs {
+  play(() => {
+    Library { admin, ann, .. } = open_library()
+    _ = suggest(ann, "Tea")
+    desk = admin.open_tab("/review")
+    desk.click("Decline Tea")
+    desk.type("Reason", "é".repeat(401))
+    desk.click(css("dialog .danger"))
+    expect desk.is_visible("Give a reason, in up to 400 characters.")
+    expect admin.send(Server.review.waiting_count()) == 1
+
+    desk.type("Reason", "é".repeat(400))
+    desk.click(css("dialog .danger"))
+    expect ann.open_tab("/suggestions").is_visible("The librarian says: {"é".repeat(400)}")
   })
 }

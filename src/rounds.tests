@@ -1,10 +1,12 @@
 import test_tabs { css, open_blank_tab }
 import server/scenarios { TestClient, becomes_true, kill, move_clock, wait }
-import ./helpers { at, dealt, joined, latest_round, sign_in_by_form, signed_in, start_round }
+import ./helpers {
+  at, dealt, end_and_publish, joined, latest_round, sign_in_by_form, signed_in, start_round,
+}
 import ./main { play }
 import ./results
 import ./review
-import ./scenes { round_of_anns }
+import ./scenes { Library, colour, open_library, printer, round_of_anns, usb }
 import ./voting
 
 with scenarios
@@ -158,5 +160,59 @@ test "an open screen shows that the closing time has come" with test_tabs {
     tab = lee.open_tab("/round")
     expect becomes_true(70s, () => tab.is_visible("Voting ended on Mar 1, 2027, 9:01 AM"))
     expect not tab.is_visible("End voting early")
+  })
+}
+
+test "a round's new name reaches an open hand, which stays as it was, and heads the results"
+    with test_tabs {
+  play(() => {
+    Library { admin, bo, .. } = open_library()
+    (tab, desk) = (bo.open_tab("/vote"), admin.open_tab("/round"))
+    tab.click("Yes to {colour}")
+    desk.click("Change name or date")
+    desk.type("Name", "Easter ideas")
+    desk.click("Save")
+    expect becomes_true(5s, () => tab.has_text(css("hgroup"), "Easter ideas: voting is open"))
+    expect tab.texts(css("h3")) == [colour, printer, usb]
+    expect tab.texts(css(".stamp")) == ["You said yes"] and tab.is_visible("You've answered 1 of 3")
+
+    end_and_publish(admin)
+    tab.click("Results")
+    expect tab.is_visible("Easter ideas: the results")
+  })
+}
+
+// The closing time is 365 days after the scene starts, and the one that's refused is 367.
+const at_the_limits: List<(Text, Text)> = [
+  ("Name", "é".repeat(60)),
+  ("Answers needed to rank", "1000"),
+  ("Suggestions in a hand", "6"),
+  ("Voting closes", "2028-02-29T09:00"),
+]
+
+test "a round starts with each of its terms at the limit, and with none beyond it" with test_tabs {
+  play(() => {
+    lee = signed_in("admin")
+    tab = lee.open_tab("/round")
+    for (field, typed, refusal) in [
+      ("Name", "é".repeat(61), "Name the round, in up to 60 characters."),
+      ("Answers needed to rank", "0", "Choose a number from 1 to 1,000."),
+      ("Answers needed to rank", "1001", "Choose a number from 1 to 1,000."),
+      ("Suggestions in a hand", "1", "Choose a number from 2 to 6."),
+      ("Suggestions in a hand", "7", "Choose a number from 2 to 6."),
+      ("Voting closes", "2028-03-02T09:00", "Choose a time within the next year."),
+    ] {
+      for (label, limit) in at_the_limits { tab.type(label, limit) }
+      tab.type(field, typed)
+      tab.click("Start the round")
+      expect tab.texts(css(".field-error")) == [refusal]
+      expect lee.send(Server.rounds.latest()) is none
+    }
+
+    for (label, limit) in at_the_limits { tab.type(label, limit) }
+    tab.click("Start the round")
+    round = latest_round(lee)
+    expect (round.minimum, round.hand_size) == (1_000, 6)
+    expect round.schedule == Schedule { title: "é".repeat(60), closes_at: at("2028-02-29T09:00") }
   })
 }

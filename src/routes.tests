@@ -3,7 +3,10 @@
 import calls { Edit, Seen }
 import server/scenarios { TestClient, anonymous, as_user, kill, move_clock, start, wait }
 import /share/voters { Voters }
-import ./helpers { id_of, joined, joined_by_slip, latest_round, listed, post_slip, put_card, results_for, signed_in, signed_in_by_card, start_round, suggest }
+import ./helpers {
+  id_of, joined, joined_by_slip, latest_round, listed, post_slip, put_card, results_for, signed_in,
+  signed_in_by_card, start_round, suggest,
+}
 import ./main { play }
 import ./model { Idea, Line, Model, Person, reason }
 import ./results

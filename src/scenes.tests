@@ -2,7 +2,9 @@
 // suggestion in them.
 import server/scenarios { TestClient }
 import /share/voters { Voters }
-import ./helpers { approved, dealt, joined, joined_by_slip, say, signed_in, start_round, usual_closing_time }
+import ./helpers {
+  approved, dealt, joined, joined_by_slip, say, signed_in, start_round, usual_closing_time,
+}
 import ./rows/card { Answer }
 import ./rows/round { HandSize, Minimum }
 

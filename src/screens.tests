@@ -3,7 +3,7 @@ import test_tabs { BrowserTab, css }
 import server/scenarios { TestClient, anonymous }
 import ./helpers { end_and_publish, signed_in, start_round, suggest }
 import ./main { play }
-import ./scenes { hold_a_vote }
+import ./scenes { hold_a_vote, open_library }
 
 with scenarios, test_tabs
 
@@ -64,6 +64,24 @@ test "every link leads to a screen, and everyone can reach all of theirs" {
     fill_library(is_voting)
     expected = viewer.own_screens() + results_screens
     expect follow_links(viewer.client().open_tab("/")).sorted() == expected.sorted()
+  })
+}
+
+test "an address that a patron can't open says why, and offers a way to the start" {
+  play(() => {
+    tab = open_library().bo.open_tab("/")
+    for (address, reason) in [
+      ("/round", "You don't have permission to do that."),
+      ("/review", "You don't have permission to do that."),
+      ("/people", "You don't have permission to do that."),
+      ("/results?round=2", "That round's results haven't been published."),
+      ("/nowhere", "There's nothing at this address."),
+    ] {
+      tab.visit(address)
+      expect tab.texts(css("h1")) == [reason]
+      tab.click("Go to the start")
+      expect tab.address() == "/vote"
+    }
   })
 }
 

@@ -2,7 +2,10 @@ import calls { Edit }
 import random
 import test_tabs { BrowserTab, css }
 import server/scenarios { TestClient, anonymous, wait }
-import ./helpers { as_sent, dealt, declined, end_and_publish, invited, joined, say, start_round, suggest, title_field }
+import ./helpers {
+  as_sent, dealt, declined, end_and_publish, invited, joined, say, start_round, suggest,
+  title_field,
+}
 import ./hiding
 import ./main { play }
 import ./results

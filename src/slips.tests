@@ -7,14 +7,14 @@ import server/scenarios {
 import ./account
 import ./helpers {
   another_accounts, end_and_publish, holder, id_of, invited, joined, joined_by_slip, let_back_in,
-  listed, make_slip, make_slip_by_form, post_slip, put_card, results_for, say, sign_in_by_form,
-  signed_in, signed_in_by_card, suggest, who_signs_in,
+  listed, make_slip, make_slip_by_form, post_sign_in, post_slip, put_card, results_for, say,
+  sign_in_by_form, signed_in, signed_in_by_card, suggest, who_signs_in,
 }
 import ./main { play }
 import ./people
 import ./roles { Role }
 import ./rows/card { Answer }
-import ./scenes { deal_to_bo }
+import ./scenes { Library, deal_to_bo, open_library }
 import ./suggestions
 import ./voting
 
@@ -227,6 +227,28 @@ test "a replaced card keeps its account as it was, and its old number is good fo
     expect make_slip("7777") fails e and e.message == "That card's account is disabled."
     expect is_bad_code(post_slip("7777", earlier, "Mal"))
     expect put_card(lee, "di", "7777") fails e and e.message == another_accounts
+  })
+}
+
+test "a slip is refused while its account is disabled, and works once that's enabled again" {
+  play(() => {
+    Library { admin, .. } = open_library()
+    (code, bo_id) = (make_slip("2222"), id_of(admin, "bo jones"))
+    admin.send(Server.people.set_disabled(bo_id, true))
+    expect is_bad_code(post_slip("2222", code, none, "a-new-password"))
+    admin.send(Server.people.set_disabled(bo_id, false))
+    expect post_slip("2222", code, none, "a-new-password").status() == 200
+    expect who_signs_in("2222", "a-new-password") == "Bo Jones" and who_signs_in("2222") is none
+  })
+}
+
+test "a card that goes back on its account signs in again, but its old slip stays ended" {
+  play(() => {
+    (Library { admin, .. }, code) = (open_library(), make_slip("3333"))
+    for number in ["4444", "3333"] { put_card(admin, "cy young", number) }
+    expect is_bad_code(post_slip("3333", code, none, "a-new-password"))
+    expect who_signs_in("3333") == "Cy Young"
+    expect post_sign_in("4444").contains("Those details don't match an account.")
   })
 }
 

@@ -1,6 +1,9 @@
 import test_tabs { css, open_tab }
 import server/scenarios { TestClient, anonymous, becomes_true, kill, start, wait }
-import ./helpers { as_sent, declined, join_by_form, joined, signed_in, start_round, suggest }
+import ./helpers {
+  as_sent, declined, details_field, join_by_form, joined, signed_in, start_round, suggest,
+  title_field,
+}
 import ./main { play }
 import ./review
 import ./rounds
@@ -97,6 +100,22 @@ test "a mistake is explained, and what was typed stays" with test_tabs {
     tab.click("Send to the librarian")
     expect tab.is_visible("Say what you'd like, in up to 80 characters.")
     expect tab.value("Your suggestion").size == 81
+  })
+}
+
+test "a title has up to 80 characters, and its details up to 400" with test_tabs {
+  play(() => {
+    (ann, title, details) = (joined("ann"), "é".repeat(80), "é".repeat(400))
+    tab = ann.open_tab("/suggestions")
+    tab.type(title_field, title)
+    tab.type(details_field, "{details}é")
+    tab.click("Send to the librarian")
+    expect tab.is_visible("Keep the details to 400 characters.")
+    expect ann.send(Server.suggestions.mine()).is_empty()
+
+    tab.type(details_field, details)
+    tab.click("Send to the librarian")
+    expect tab.texts(css("article h3, article .details")) == [title, details]
   })
 }
 

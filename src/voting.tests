@@ -1,7 +1,10 @@
 import tasks
 import test_tabs { css, open_tab }
 import server/scenarios { TestClient, becomes_true, kill, start, wait }
-import ./helpers { another_accounts, approved, dealt, end_and_publish, joined, play_hand, put_card, say, sign_in_by_form, signed_in, start_round, suggest, who_signs_in }
+import ./helpers {
+  another_accounts, approved, dealt, end_and_publish, joined, play_hand, put_card, say,
+  sign_in_by_form, signed_in, start_round, suggest, who_signs_in,
+}
 import ./main { play }
 import ./scenes { round_of_anns }
 import ./standings
