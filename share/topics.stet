@@ -1,5 +1,4 @@
-// What a suggestion can be about. A topic only labels its card, and never affects dealing or
-// ranking.
+// What a suggestion can be about. A topic is only a label, and never affects dealing or ranking.
 pub table Topic | label: Str {
   sessions      | "Sessions and booking"
   space         | "Space and quiet"

@@ -34,7 +34,7 @@ textarea[dir=auto] { unicode-bidi: isolate }
 .publish { max-width: none }
 .small-form { max-width: 28rem }
 
-.cards { display: grid; grid-template-columns: repeat(auto-fill, minmax(min(19rem, 100%), 1fr)); gap: 1.25rem }
+.index-cards { display: grid; grid-template-columns: repeat(auto-fill, minmax(min(19rem, 100%), 1fr)); gap: 1.25rem }
 .beside-form { display: grid; grid-template-columns: 24rem minmax(0, 1fr); gap: 2rem; align-items: start }
 
 @media (max-width: 52rem) {

@@ -89,7 +89,7 @@ pub fn suggestion_to_review(db: State, librarian_id: Str, id: Str) -> Suggestion
 // Returns the round that the patron's answer would count in, if they may give one.
 pub fn round_to_answer_in(db: State, patron_id: Str, id: Str, now: Moment) -> Int {
   // This comes first, so that guessing at ids tells a patron nothing.
-  if not db.cards.has((patron_id, id)) {
+  if not db.dealt.has((patron_id, id)) {
     fail calls.not_found("That suggestion wasn't dealt to you.")
   }
 

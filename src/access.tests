@@ -14,7 +14,7 @@ import ./replies { Reply }
 import ./results
 import ./review
 import ./rounds
-import ./rows/card { Answer }
+import ./rows/ballot { Answer }
 import ./rows/round { Stage }
 import ./rows/suggestion { Wording }
 import ./scenes { deal_to_bo, hold_a_short_vote, round_of_anns }

@@ -18,18 +18,18 @@ pub spec fn State.is_sealed(self, patron_id: Str, id: Str) -> Bool {
   @sealed.row((patron_id, id)) is not none
 }
 
-spec fn State.round_answered(self, key: CardKey) -> Int? { opened(try @ballots.row(key))?.round }
+spec fn State.round_answered(self, key: DealtKey) -> Int? { opened(try @ballots.row(key))?.round }
 
 // The key of each ballot that was cast in this round.
-spec fn State.cast_in(self, number: Int) -> [CardKey] {
+spec fn State.cast_in(self, number: Int) -> [DealtKey] {
   @ballots.contents().filter((_, stored) => opened(stored)?.round == number).keys()
 }
 
-spec fn State.ballots_on(self, id: Str) -> SpecMap<CardKey, Private<Ballot>> {
+spec fn State.ballots_on(self, id: Str) -> SpecMap<DealtKey, Private<Ballot>> {
   @ballots.contents().filter((key, _) => key.1 == id)
 }
 
-spec fn State.ballots_saying(self, id: Str, answer: Answer) -> SpecMap<CardKey, Private<Ballot>> {
+spec fn State.ballots_saying(self, id: Str, answer: Answer) -> SpecMap<DealtKey, Private<Ballot>> {
   @ballots.contents().filter((key, stored) => key.1 == id and opened(stored)?.answer == answer)
 }
 
@@ -71,7 +71,7 @@ spec fn State.is_earned(self, line: Standing, rivals: [Text], minimum: Int) -> B
 
 // The same patrons have answered the same suggestions, but may have said anything.
 pub spec fn State.differs_only_in_answers(self, other: State) -> Bool {
-  identical(other, State { ..self, ballots: other.ballots }) and every key: CardKey {
+  identical(other, State { ..self, ballots: other.ballots }) and every key: DealtKey {
     (@ballots.row(key) is none) == (other.ballots.row(key) is none)
   }
 }
@@ -87,7 +87,7 @@ pub spec fn State.has_same_answers_from(self, other: State, patron_id: Str) -> B
 // The same patrons have answered in the same rounds and skipped the same suggestions, but any yes
 // may be a no, and any no a yes.
 pub spec fn State.differs_only_in_yes_or_no(self, other: State) -> Bool {
-  @differs_only_in_answers(other) and every key: CardKey {
+  @differs_only_in_answers(other) and every key: DealtKey {
     (@answer_given(key.0, key.1) == :skip) == (other.answer_given(key.0, key.1) == :skip)
       and @round_answered(key) == other.round_answered(key)
   }
@@ -130,7 +130,7 @@ pub proof fn same_turnout(one: State, other: State, number: Int) {
 
   // The same ballots were cast in the round, and so by the same patrons.
   (cast, other_cast) = (one.cast_in(number), other.cast_in(number))
-  prove every key: CardKey { cast.has(key) == other_cast.has(key) }
+  prove every key: DealtKey { cast.has(key) == other_cast.has(key) }
   pigeonhole(cast, key => key, other_cast)
   pigeonhole(other_cast, key => key, cast)
   prove cast.size == other_cast.size

@@ -26,14 +26,14 @@ pub fn State.own_answer(self, user: User, suggestion_id: Str) -> Answer? {
 // This goes by which answers there are, and not by when they were given, so no clock can undo it.
 pub fn State.seal_answers(edit self, patron_id: Str) {
   claim identical(self, State { ..old self, sealed: @sealed })
-  claim every key: CardKey {
+  claim every key: DealtKey {
     @is_sealed(key.0, key.1)
       == (old @is_sealed(key.0, key.1) or (key.0 == patron_id and @ballots.row(key) is not none))
   }
 
   keys = @ballots.all().under(patron_id).keys()
   for done, key in keys {
-    invariant every other: CardKey {
+    invariant every other: DealtKey {
       @is_sealed(other.0, other.1) == (old @is_sealed(other.0, other.1) or keys[..done].has(other))
     }
 
@@ -47,7 +47,7 @@ pub fn State.answer_count(self, suggestion_id: Str) -> Int {
 
   count = @ballots.count_by(it => it.suggestion, suggestion_id)
   spec rows = @ballots.rows_with(it => it.suggestion, suggestion_id)
-  prove every key: CardKey { rows.has(key) == @ballots_on(suggestion_id).has(key) }
+  prove every key: DealtKey { rows.has(key) == @ballots_on(suggestion_id).has(key) }
   prove rows == @ballots_on(suggestion_id)
   count
 }
@@ -60,7 +60,7 @@ pub fn State.turnout(self, number: Int) -> Turnout {
   patrons = Set.of(keys.map(key => key.0))
 
   // The index finds just the round's ballots, and each of them once.
-  prove every key: CardKey { keys.has(key) == @cast_in(number).has(key) }
+  prove every key: DealtKey { keys.has(key) == @cast_in(number).has(key) }
   proof pigeonhole(keys, key => key, @cast_in(number))
   proof pigeonhole(@cast_in(number), key => key, keys)
   prove every id: Text {
@@ -137,7 +137,7 @@ fn State.count(self, suggestion_id: Str, answer: Answer) -> Size {
 
   count = @ballots.count_by(it => it.answer, (suggestion_id, Int(answer)))
   spec rows = @ballots.rows_with(it => it.answer, (suggestion_id, Int(answer)))
-  prove every key: CardKey {
+  prove every key: DealtKey {
     rows.has(key) == @ballots_saying(suggestion_id, answer).has(key)
   }
 

@@ -5,7 +5,7 @@
 pub data Candidate { id: Text, answers: Int, unanswered: Int }
 
 // Returns the least answered first. Among equals it prefers those in the fewest hands, so that
-// patrons who sit down together don't all get the same cards, and then it keeps the given order.
+// patrons who sit down together don't all get the same hand, and then it keeps the given order.
 pub fn least_answered(candidates: [Candidate], hand_size: Size) -> List<Candidate> {
   claim result.size == min(hand_size, candidates.size)
   claim every dealt in result { candidates.has(dealt) }

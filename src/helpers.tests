@@ -18,7 +18,7 @@ import ./results { RoundResults }
 import ./review { Proposal }
 import ./roles { Role }
 import ./rounds { RoundInfo }
-import ./rows/card { Answer }
+import ./rows/ballot { Answer }
 import ./rows/round { HandSize, Minimum, Schedule }
 import ./rows/suggestion { Reason, Title, Wording }
 import ./slips
@@ -154,14 +154,14 @@ pub fn approve_first(librarian: TestClient) -> Proposal {
 // Asks for a hand, and returns the titles in it.
 pub fn dealt(patron: TestClient) -> List<Text> {
   patron.send(Server.voting.deal())
-  patron.send(Server.voting.hand()).cards.map(card => card.wording.title)
+  patron.send(Server.voting.hand()).suggestions.map(it => it.wording.title)
 }
 
-// Answers the card in the patron's hand that has this title.
+// Answers the suggestion in the patron's hand that has this title.
 pub fn say(patron: TestClient, title: Str, answer: Answer) {
-  cards = patron.send(Server.voting.hand()).cards
-  card = cards.first_where(it => it.wording.title == title) else panic("it wasn't dealt")
-  patron.send(Server.voting.answer(card.id, answer))
+  hand = patron.send(Server.voting.hand()).suggestions
+  found = hand.first_where(it => it.wording.title == title) else panic("it wasn't dealt")
+  patron.send(Server.voting.answer(found.id, answer))
 }
 
 // Asks for a hand, gives the same answer to all of it, and returns its titles.

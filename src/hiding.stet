@@ -11,7 +11,7 @@ export mutation set_hidden(_: Staff, edit db: State, id: Text, is_hidden: Bool) 
     other == id or db.hidden.row(other) == (old db).hidden.row(other)
   }
 
-  // No answer, card, round or result changes.
+  // No answer, hand, round or result changes.
   claim db.differs_only_in_hiding(old db)
 
   if not db.is_in_results(id) {

@@ -42,7 +42,7 @@ test "data from before library cards opens, and its round is for anyone" with sc
     (lee, di) = (signed_in("admin"), signed_in("di"))
     expect who_signs_in("ann@example.com") == "ann"
     expect lee.send(Server.rounds.latest())?.voters == :anyone
-    expect di.send(Server.voting.hand()).cards.map(card => card.answer) == [some(:yes), none]
+    expect di.send(Server.voting.hand()).suggestions.map(it => it.answer) == [some(:yes), none]
     say(di, "B", :no)
     expect dealt(di) == ["C"]
 

@@ -3,7 +3,7 @@
 //
 // A method that's named for a step takes it, and returns false if the server should refuse it.
 import /share/voters { Voters }
-import ./rows/card { Answer }
+import ./rows/ballot { Answer }
 import ./similar { BriefProgress }
 import ./suggestions { Progress }
 import ./title_words { plain_matches }
@@ -66,7 +66,7 @@ pub fn Model.in_voting(self) -> List<Text> {
 }
 
 pub fn Model.count(self, id: Str, answers: [Answer?]) -> Int {
-  @dealt.count(card => card.id == id and answers.has(card.answer))
+  @dealt.count(row => row.id == id and answers.has(row.answer))
 }
 
 // ## Suggestions
@@ -176,8 +176,8 @@ pub fn Model.give_card(edit self, person: Person) -> Bool {
 }
 
 pub fn Model.use_eds_slip(edit self) {
-  for edit card in @dealt {
-    if card.patron is :ed and card.answer is not none { card.is_before_slip = true }
+  for edit row in @dealt {
+    if row.patron is :ed and row.answer is not none { row.is_before_slip = true }
   }
 }
 
@@ -187,21 +187,21 @@ pub fn Model.is_sent_to_desk(self, patron: Person) -> Bool {
   @is_open() and @rounds[@rounds.size - 1].voters is :card_holders and not @card_holders.has(patron)
 }
 
-pub fn Model.cards_of(self, patron: Person) -> List<Dealt> {
-  @dealt.filter(card => card.patron == patron and @in_voting().has(card.id))
+pub fn Model.dealt_to(self, patron: Person) -> List<Dealt> {
+  @dealt.filter(row => row.patron == patron and @in_voting().has(row.id))
 }
 
 pub fn Model.held_by(self, patron: Person) -> List<Text> {
-  @cards_of(patron).filter(card => card.answer is none).map(card => card.id)
+  @dealt_to(patron).filter(row => row.answer is none).map(row => row.id)
 }
 
 pub fn Model.hands_dealt(self, patron: Person) -> Int {
-  @dealt.last_where(card => card.patron == patron)?.hand else 0
+  @dealt.last_where(row => row.patron == patron)?.hand else 0
 }
 
 pub fn Model.unseen_by(self, patron: Person) -> List<Text> {
   others = @ideas.filter(idea => idea.author != patron).map(idea => idea.id)
-  @in_voting().filter(id => others.has(id) and not @cards_of(patron).any(card => card.id == id))
+  @in_voting().filter(id => others.has(id) and not @dealt_to(patron).any(row => row.id == id))
 }
 
 pub fn Model.deal(edit self, patron: Person) -> Bool {
@@ -220,7 +220,7 @@ pub fn Model.deal(edit self, patron: Person) -> Bool {
 pub fn Model.answer(edit self, patron: Person, id: Str, answer: Answer) -> Bool {
   if not @is_open() or @librarians.has(patron) or not @held_by(patron).has(id) { return false }
   if @is_sent_to_desk(patron) { return false }
-  at = @dealt.find_where(card => card.patron == patron and card.id == id) else panic("it's held")
+  at = @dealt.find_where(row => row.patron == patron and row.id == id) else panic("it's held")
   @dealt[at].answer = answer
   @dealt[at].given_in = @rounds.size
   true
@@ -256,8 +256,8 @@ pub fn Model.standings(self) -> List<Line> {
 
 // How many patrons answered in the latest round, and how many answers they gave.
 pub fn Model.turnout(self) -> (Int, Int) {
-  given = @dealt.filter(card => card.answer is not none and card.given_in == @rounds.size)
-  (Person.all.count(person => given.any(card => card.patron == person)), given.size)
+  given = @dealt.filter(row => row.answer is not none and row.given_in == @rounds.size)
+  (Person.all.count(person => given.any(row => row.patron == person)), given.size)
 }
 
 pub fn Model.start_round(edit self, minimum: Int, hand_size: Int, voters: Voters) -> Bool {

@@ -12,7 +12,7 @@ import ./model { Idea, Line, Model, Person, reason }
 import ./results
 import ./review { Proposal }
 import ./roles { Role }
-import ./rows/card { Answer }
+import ./rows/ballot { Answer }
 import ./rows/round { HandSize, Schedule }
 import ./rows/suggestion { Status, Wording }
 import ./suggestions { OwnSuggestion }
@@ -270,17 +270,17 @@ fn Game.compare_hand(self, patron: Person) {
   expect hand.round?.voters == @model.rounds.last()?.voters
   expect hand.needs_library_card == @model.is_sent_to_desk(patron)
   if not @model.is_open() or @model.is_sent_to_desk(patron) {
-    expect hand.cards.is_empty()
+    expect hand.suggestions.is_empty()
     return
   }
 
-  cards = @model.cards_of(patron)
-  latest = cards.filter(card => card.hand == @model.hands_dealt(patron))
-  expect hand.cards.map(card => (card.id, card.answer))
-    == latest.map(card => (card.id, if card.is_before_slip { none } else { card.answer }))
-  expect hand.cards.filter(card => not card.is_answered).map(card => card.id)
+  dealt = @model.dealt_to(patron)
+  latest = dealt.filter(it => it.hand == @model.hands_dealt(patron))
+  expect hand.suggestions.map(it => (it.id, it.answer))
+    == latest.map(it => (it.id, if it.is_before_slip { none } else { it.answer }))
+  expect hand.suggestions.filter(it => not it.is_answered).map(it => it.id)
     == @model.held_by(patron)
-  expect hand.answered == cards.count(card => card.answer is not none)
+  expect hand.answered == dealt.count(it => it.answer is not none)
   expect hand.unseen == @model.unseen_by(patron).size
 }
 
@@ -428,7 +428,7 @@ test "a patron who becomes a librarian stops voting, and comes back to the same 
       :answer_hand(:ann, :no),
     ])
 
-    expect model.dealt.map(card => card.answer) == [some(:no), some(:no)]
+    expect model.dealt.map(it => it.answer) == [some(:no), some(:no)]
     expect model.ideas.map(idea => idea.place)[4..] == [:taken_out(1), :waiting]
   })
 }
@@ -469,7 +469,7 @@ test "a hand waits for its patron's card, and a slip hides only what was answere
       :next_round(true, 1, 2),
     ])
 
-    expect model.dealt.map(card => "{card.patron.name} {card.given_in} {card.is_before_slip}")
+    expect model.dealt.map(it => "{it.patron.name} {it.given_in} {it.is_before_slip}")
       == ["ann 2 false", "ann 2 false", "ed 1 true", "ed 1 true", "ed 2 false", "ed 2 false"]
   })
 }

@@ -17,7 +17,7 @@ pub State is saved_state.Stored {
       names,
       suggestions: _,
       rounds,
-      cards,
+      dealt,
       ballots,
       sealed: _,
       publications,
@@ -105,7 +105,7 @@ pub State is saved_state.Stored {
     proved require kept_fairness
 
     kept_one_hand = tx.keeps_rule(
-      "a patron gets no more cards until they've answered those that they hold",
+      "a patron is dealt no more until they've answered those that they hold",
       deals_only_to_empty_hands(before, after, tx.user_id),
     )
     proved require kept_one_hand
@@ -124,7 +124,7 @@ pub State is saved_state.Stored {
 
     kept_voters = tx.keeps_rule(
       "in a card holders' round, only an account with a library card is dealt anything or answers",
-      cards.all_changes(before.cards, (key, _, _) => has_card_if_needed(before, key))
+      dealt.all_changes(before.dealt, (key, _, _) => has_card_if_needed(before, key))
         and ballots.all_changes(before.ballots, (key, _, _) => has_card_if_needed(before, key)),
     )
     proved require kept_voters
@@ -137,7 +137,7 @@ pub State is saved_state.Stored {
 
     kept_once = tx.keeps_rule(
       "nothing is dealt to a patron twice, and no answer is changed or removed",
-      cards.all_old_rows(before.cards, _ => false)
+      dealt.all_old_rows(before.dealt, _ => false)
         and ballots.all_old_rows(before.ballots, _ => false),
     )
     proved require kept_once

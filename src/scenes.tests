@@ -5,7 +5,7 @@ import /share/voters { Voters }
 import ./helpers {
   approved, dealt, joined, joined_by_slip, say, signed_in, start_round, usual_closing_time,
 }
-import ./rows/card { Answer }
+import ./rows/ballot { Answer }
 import ./rows/round { HandSize, Minimum }
 
 // Opens a round in which these are approved, and returns their ids.

@@ -12,7 +12,7 @@ import ./access
 import ./account
 import ./hiding
 import ./results
-import ./rows/card { Answer }
+import ./rows/ballot { Answer }
 import ./rows/suggestion { Wording }
 import ./similar
 import ./standings
@@ -137,11 +137,11 @@ pub fn dealing_hides_answers(edit one: World, edit other: World) -> ProofOnly<Bo
   first = outcome(() => voting.deal(edit one.db, edit one.tx))
   second = outcome(() => voting.deal(edit other.db, edit other.tx))
 
-  // Both worlds choose the same hand, and so save the same cards.
+  // Both worlds choose the same hand, and so save the same rows.
   prove identical(first, second)
   prove identical(one.db.suggestions, other.db.suggestions)
-  prove one.db.cards.size() == other.db.cards.size()
-  prove identical(one.db.cards, other.db.cards)
+  prove one.db.dealt.size() == other.db.dealt.size()
+  prove identical(one.db.dealt, other.db.dealt)
   proof_only(identical(first, second) and are_alike(one, other))
 }
 

@@ -297,7 +297,7 @@ test "a Vote screen offers a hand when a card goes on its account, and the next 
   })
 }
 
-// What may happen to a screen that nobody is at. Each ends with cards that Di could be dealt.
+// What may happen to a screen that nobody is at. Each ends with suggestions that Di could be dealt.
 type Happening =
   | round_starts
   | card_is_added

@@ -13,7 +13,7 @@ import ./helpers {
 import ./main { play }
 import ./people
 import ./roles { Role }
-import ./rows/card { Answer }
+import ./rows/ballot { Answer }
 import ./scenes { Library, deal_to_bo, open_library }
 import ./suggestions
 import ./voting
@@ -146,7 +146,7 @@ test "joining by a slip saves all of the account or none, even if the server cra
 // ## Forgotten passwords and lost cards
 
 fn answers_shown(patron: TestClient) -> List<Answer?> {
-  patron.send(Server.voting.hand()).cards.map(card => card.answer)
+  patron.send(Server.voting.hand()).suggestions.map(it => it.answer)
 }
 
 test "a slip sets a forgotten password, and the earlier answers count but are never shown"
@@ -200,8 +200,8 @@ test "an answer that races with a slip is refused or sealed" {
       expect [first.status(), second.status()].sorted() == [200, 400]
       password = if first.status() == 200 { "first-password" } else { "second-password" }
       hand = signed_in_by_card("bo", "2222", password).send(Server.voting.hand())
-      expect hand.cards[0].is_answered == (answering.status() == 200)
-      expect hand.cards[0].answer is none
+      expect hand.suggestions[0].is_answered == (answering.status() == 200)
+      expect hand.suggestions[0].answer is none
     })
   })
 }

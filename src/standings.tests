@@ -4,7 +4,7 @@ import server/scenarios { becomes_true, move_clock, wait }
 import ./helpers { approve_first, invited, joined, say, signed_in, start_round }
 import ./main { play }
 import ./rounds
-import ./rows/card { Answer }
+import ./rows/ballot { Answer }
 import ./rows/suggestion { Wording }
 import ./scenes { hold_a_short_vote, hold_a_vote }
 import ./suggestions

@@ -16,7 +16,8 @@ import server/store
 import /share/card_numbers { CardNumber }
 import ./ranking { Rank, Score, Standing, Tally }
 import ./roles { Role }
-import ./rows/card { Answer, Ballot, BallotIndexes, Card, CardIndexes, CardKey }
+import ./rows/ballot { Answer, Ballot, BallotIndexes }
+import ./rows/dealt_suggestion { DealtIndexes, DealtKey, DealtSuggestion }
 import ./rows/publication { Message, Publication, SavedReply }
 import ./rows/round { Round, RoundIndexes, Stage, Turnout }
 import ./rows/slip { Slip }
@@ -37,14 +38,14 @@ pub type State {
   pub rounds: store.Table<Int, Round, store.InMemory, RoundIndexes> = store.Table(),
 
   // Every suggestion that each patron has been dealt.
-  pub cards: store.Table<CardKey, Card, store.InMemory, CardIndexes> = store.Table(),
+  pub dealt: store.Table<DealtKey, DealtSuggestion, store.InMemory, DealtIndexes> = store.Table(),
 
   // Their answers, which other modules reach only through ballots.stet.
-  ballots: store.Table<CardKey, Private<Ballot>, store.InMemory, BallotIndexes> = store.Table(),
+  ballots: store.Table<DealtKey, Private<Ballot>, store.InMemory, BallotIndexes> = store.Table(),
 
   // The answers that were given before a slip set their patron's password. They count, but not even
   // that patron is shown them.
-  sealed: store.Table<CardKey, ()> = store.Table(),
+  sealed: store.Table<DealtKey, ()> = store.Table(),
 
   // By the round's number.
   pub publications: store.Table<Int, Publication> = store.Table(),
@@ -68,7 +69,8 @@ pub type State {
   pub without_email: store.Table<Text, ()> = store.Table(),
 }
 
-pub State is store.Tables
+// `dealt` keeps the name that it was first saved under.
+pub State is store.Tables { dealt as "cards" }
 
 pub const database = saved_state.Database<State>.new()
 

@@ -19,7 +19,7 @@ fn by(author_id: Str, status: Status = :waiting) -> Suggestion {
 }
 
 fn deal(edit db: State, patron_id: Str, id: Str, hand: Int = 1) {
-  db.cards.put((patron_id, id), Card { hand, position: 0 })
+  db.dealt.put((patron_id, id), DealtSuggestion { hand, position: 0 })
 }
 
 // Deals all that's in `open_round`.
@@ -220,7 +220,7 @@ test "a hand is the round's size, or all that's left for the patron if that's fe
   expect may_deal("bo", ["approved"], before)
 }
 
-test "a patron gets no more cards until they've answered those that they hold" {
+test "a patron is dealt no more until they've answered those that they hold" {
   expect not may_deal("cy", ["late"])
 
   var answered = round_of_three(), taken_out = round_of_three()
@@ -243,7 +243,7 @@ test "an answer is saved with the round that it was given in" {
 
 test "nothing is dealt to a patron twice, and no answer is changed or removed" {
   expect not is_allowed("cy", db => deal(edit db, "cy", "approved", hand: 2))
-  expect not is_allowed("cy", db => db.cards.remove(("cy", "approved")))
+  expect not is_allowed("cy", db => db.dealt.remove(("cy", "approved")))
   expect not is_allowed("cy", db => answer(edit db, "cy", "answered", :no))
   expect not is_allowed(each("cy", "lee"), db => db.ballots.remove(("cy", "answered")))
 }

@@ -1,44 +1,51 @@
 // Dealing a patron their hand, and taking their answers.
 import calls
+import json { Json }
 import server/backend { Now, Tx, User }
 import server/store
 import ./access
 import ./dealing { Candidate }
 import ./roles
 import ./rounds { RoundInfo }
-import ./rows/card { Answer, Ballot, Card, CardIndexes, CardKey }
+import ./rows/ballot { Answer, Ballot }
+import ./rows/dealt_suggestion { DealtIndexes, DealtKey, DealtSuggestion }
 import ./rows/suggestion { Wording }
 import ./state { State }
 
 // It has no author and no count, so that nothing sways the answer. `answer` is also none if it's
 // sealed, so ask `is_answered`.
-pub data HandCard { key id: Text, wording: Wording, is_answered: Bool, answer: Answer? }
+pub data SuggestionInHand { key id: Text, wording: Wording, is_answered: Bool, answer: Answer? }
 
-// `cards` is the latest hand, answered or not. `answered` and `unseen` count all of the round's
-// suggestions that this patron has answered, and has yet to be dealt.
+// `suggestions` is the latest hand, answered or not. `answered` and `unseen` count all of the
+// round's suggestions that this patron has answered, and has yet to be dealt.
 pub data Hand {
   round: RoundInfo?,
-  cards: List<HandCard> = [],
+  suggestions: List<SuggestionInHand> = [],
   answered: Int = 0,
   unseen: Int = 0,
   needs_library_card: Bool = false,
 }
 
+// The reply keeps the field's earlier name, so that a page from an earlier release can read it.
+pub Hand is Json { suggestions as "cards" }
+
 export query hand(user: User, db: State, now: Now) -> Hand {
   claim if succeeds {
-    every card in result.cards {
-      db.cards.row((user.id, card.id)) is not none
-        and db.round_of(card.id) == db.latest_round()
-        and db.suggestions.row(card.id)?.wording == card.wording
+    every shown in result.suggestions {
+      db.dealt.row((user.id, shown.id)) is not none
+        and db.round_of(shown.id) == db.latest_round()
+        and db.suggestions.row(shown.id)?.wording == shown.wording
     }
   }
 
   claim if succeeds {
-    every card in result.cards { card.answer is none or not db.is_sealed(user.id, card.id) }
+    every shown in result.suggestions {
+      shown.answer is none or not db.is_sealed(user.id, shown.id)
+    }
   }
 
   claim if succeeds and access.needs_library_card(db, user.id, db.latest_round()) {
-    result.cards.is_empty()
+    result.suggestions.is_empty()
   }
 
   access.check_is_patron(user.role)
@@ -48,7 +55,7 @@ export query hand(user: User, db: State, now: Now) -> Hand {
     return Hand { round, needs_library_card: true }
   }
 
-  cards = latest_hand(db, user.id, number).map(id => HandCard {
+  suggestions = latest_hand(db, user.id, number).map(id => SuggestionInHand {
     id,
     wording: db.approved_suggestion(id).wording,
     is_answered: db.has_answered(user.id, id),
@@ -57,13 +64,13 @@ export query hand(user: User, db: State, now: Now) -> Hand {
 
   Hand {
     round,
-    cards,
+    suggestions,
     answered: db.suggestions_in(number).count(id => db.has_answered(user.id, id)),
     unseen: unseen(db, user.id, number).size,
   }
 }
 
-// This does nothing while the patron has cards to answer, so a reload or a second tab can't be used
+// This does nothing while the patron has some to answer, so a reload or a second tab can't be used
 // to fish for a friend's suggestion.
 export mutation deal(edit db: State, edit tx: Tx) {
   spec latest = (old db).latest_round()
@@ -72,7 +79,7 @@ export mutation deal(edit db: State, edit tx: Tx) {
       and (old db).is_open(latest, tx.now)
       and not access.needs_library_card(old db, tx.user_id, latest))
   claim if succeeds {
-    db.cards.size() == (old db).cards.size() + cards_due(old db, tx.user_id, latest)
+    db.dealt.size() == (old db).dealt.size() + suggestions_due(old db, tx.user_id, latest)
   }
 
   access.check_is_patron(tx.role)
@@ -84,34 +91,34 @@ export mutation deal(edit db: State, edit tx: Tx) {
 
   next_hand = hands_dealt(db, tx.user_id) + 1
   ids = choose_hand(db, tx.user_id, number, round.hand_size)
-  hand_over(edit db.cards, tx.user_id, next_hand, ids)
+  hand_over(edit db.dealt, tx.user_id, next_hand, ids)
 }
 
 fn hand_over(
-  edit cards: store.Table<CardKey, Card, store.InMemory, CardIndexes>,
+  edit dealt: store.Table<DealtKey, DealtSuggestion, store.InMemory, DealtIndexes>,
   patron_id: Str,
   hand: Int,
   ids: [Text],
 ) {
   for position, id in ids {
-    invariant cards.size() == (old cards).size() + position
-    invariant every done in ids[..position] { cards.has((patron_id, done)) }
-    invariant every key: CardKey {
-      if cards.row(key) != (old cards).row(key) { ids.has(key.1) }
+    invariant dealt.size() == (old dealt).size() + position
+    invariant every done in ids[..position] { dealt.has((patron_id, done)) }
+    invariant every key: DealtKey {
+      if dealt.row(key) != (old dealt).row(key) { ids.has(key.1) }
     }
 
-    cards.insert((patron_id, id), Card { hand, position })
+    dealt.insert((patron_id, id), DealtSuggestion { hand, position })
   }
 }
 
-// A whole hand, unless the patron still holds a card from this round or fewer are left for them.
-spec fn cards_due(db: State, patron_id: Str, number: Int) -> Int {
+// A whole hand, unless the patron has some from this round to answer, or fewer are left for them.
+spec fn suggestions_due(db: State, patron_id: Str, number: Int) -> Int {
   round = db.rounds.row(number) else return 0
-  holds_a_card = any id in db.suggestions_in(number) {
-    db.cards.row((patron_id, id)) is not none and db.answer_given(patron_id, id) is none
+  holds_one = any id in db.suggestions_in(number) {
+    db.dealt.row((patron_id, id)) is not none and db.answer_given(patron_id, id) is none
   }
 
-  if holds_a_card { 0 } else { min(round.hand_size, db.count_left_for(patron_id, number)) }
+  if holds_one { 0 } else { min(round.hand_size, db.count_left_for(patron_id, number)) }
 }
 
 fn choose_hand(db: State, patron_id: Str, number: Int, hand_size: Size) -> List<Text> {
@@ -157,7 +164,7 @@ export mutation answer(edit db: State, edit tx: Tx, id: Text, answer: Answer) {
 
 spec fn may_answer(db: State, tx: Tx, id: Str) -> Bool {
   not roles.is_librarian(tx.role)
-    and db.cards.row((tx.user_id, id)) is not none
+    and db.dealt.row((tx.user_id, id)) is not none
     and db.answer_given(tx.user_id, id) is none
     and db.round_of(id) is some(number)
     and db.is_open(number, tx.now)
@@ -171,38 +178,38 @@ fn unseen(db: State, patron_id: Str, number: Int) -> List<Text> {
 
 // Whether the patron neither wrote this suggestion nor has ever been dealt it.
 fn is_unseen(db: State, patron_id: Str, id: Str) -> Bool {
-  db.suggestions.get(id)?.author_id != patron_id and not db.cards.has((patron_id, id))
+  db.suggestions.get(id)?.author_id != patron_id and not db.dealt.has((patron_id, id))
 }
 
 fn is_held(db: State, patron_id: Str, id: Str) -> Bool {
-  db.cards.has((patron_id, id)) and not db.has_answered(patron_id, id)
+  db.dealt.has((patron_id, id)) and not db.has_answered(patron_id, id)
 }
 
 fn candidate(db: State, id: Str) -> Candidate {
   answers = db.answer_count(id)
-  Candidate { id, answers, unanswered: db.cards.count_by(it => it.suggestion, id) - answers }
+  Candidate { id, answers, unanswered: db.dealt.count_by(it => it.suggestion, id) - answers }
 }
 
 fn hands_dealt(db: State, patron_id: Str) -> Int {
-  db.cards.all().under(patron_id).map(row => row.value().hand).max() else 0
+  db.dealt.all().under(patron_id).map(row => row.value().hand).max() else 0
 }
 
 // The ids in the patron's latest hand, as they were dealt, without any that aren't in this round.
 fn latest_hand(db: State, patron_id: Str, number: Int) -> List<Text> {
   claim every id in result {
-    db.cards.row((patron_id, id)) is not none and db.round_of(id) == number
+    db.dealt.row((patron_id, id)) is not none and db.round_of(id) == number
   }
 
   latest = hands_dealt(db, patron_id)
-  dealt = db.cards.all().under(patron_id).to_list()
-  prove every (key, _) in dealt { key.0 == patron_id and db.cards.row(key) is not none }
+  dealt = db.dealt.all().under(patron_id).to_list()
+  prove every (key, _) in dealt { key.0 == patron_id and db.dealt.row(key) is not none }
   dealt
-    .filter(((key, card)) => card.hand == latest and db.round_of(key.1) == number)
-    .sorted_by(((_, card)) => card.position)
+    .filter(((key, row)) => row.hand == latest and db.round_of(key.1) == number)
+    .sorted_by(((_, row)) => row.position)
     .map(((key, _)) => key.1)
 }
 
-// For secrecy.stet: which cards are dealt doesn't depend on what anyone answered.
+// For secrecy.stet: what is dealt doesn't depend on what anyone answered.
 pub proof fn chooses_alike(one: State, other: State, patron_id: Str, number: Int, hand_size: Size) {
   require one.differs_only_in_answers(other)
   claim if choose_hand(one, patron_id, number, hand_size) returns first

@@ -37,7 +37,7 @@ test "a patron is dealt each approved suggestion once, and never their own" {
     expect play_hand(bo, :yes) == ["C"]
     bo.send(Server.voting.deal())
     last = bo.send(Server.voting.hand())
-    expect (last.answered, last.unseen) == (3, 0) and last.cards.all(card => card.answer == :yes)
+    expect (last.answered, last.unseen) == (3, 0) and last.suggestions.all(it => it.answer == :yes)
   })
 }
 
@@ -50,7 +50,7 @@ test "a hand stays until it's answered, even through a restart" {
     kill()
     start([])
     expect dealt(signed_in("bo")) == ["A", "B"]
-    expect bo.send(Server.voting.hand()).cards.map(card => card.answer) == [some(:no), none]
+    expect bo.send(Server.voting.hand()).suggestions.map(it => it.answer) == [some(:no), none]
   })
 }
 
@@ -65,7 +65,7 @@ test "patrons who sit down together are spread over the suggestions" {
   })
 }
 
-test "a patron who asks for cards in three tabs at once gets one hand" {
+test "a patron who asks for a hand in three tabs at once gets one" {
   play(() => {
     (_, bo) = (round_of_anns(["A", "B", "C", "D", "E", "F"]), joined("bo"))
     simulate(only: [], () => {
@@ -84,7 +84,7 @@ test "of three answers that one patron sends at once, exactly one counts" {
       replies = tasks.map_index(3, i => bo.post_call(Server.voting.answer(ids[0], Answer.all[i])))
       expect replies.count(reply => reply.contains("already answered")) == 2
       winner = replies.find_where(reply => reply.status() == 200) else panic("none was saved")
-      expect bo.send(Server.voting.hand()).cards[0].answer == Answer.all[winner]
+      expect bo.send(Server.voting.hand()).suggestions[0].answer == Answer.all[winner]
     })
   })
 }
@@ -263,7 +263,7 @@ test "a hand from a round for anyone needs a card in the next, but its answers s
     start_round(lee, minimum: 2, hand_size: 2, voters: :card_holders)
 
     expect di.send(Server.voting.answer(ids[1], :yes)) fails e and e.kind is :forbidden
-    expect di.send(Server.voting.hand()).cards.is_empty()
+    expect di.send(Server.voting.hand()).suggestions.is_empty()
     expect dealt(bo) == ["B", "A"]
     say(bo, "A", :no)
     end_and_publish(lee, 2)

@@ -8,7 +8,7 @@ fn deals_only_others(
   is_librarian: Bool,
   now: Moment,
 ) -> Bool {
-  after.cards.all_changes(before.cards, (key, _, _) => {
+  after.dealt.all_changes(before.dealt, (key, _, _) => {
     (patron_id, suggestion_id) = key
     saved = before.suggestions.get(suggestion_id) else return false
     :approved(number) = saved.status else return false
@@ -21,12 +21,12 @@ fn deals_only_others(
 
 // Whatever is left for the patron in the round has at least as many answers as what they're dealt.
 fn deals_least_answered(before: State, after: State, user_id: Str) -> Bool {
-  after.cards.all_changes(before.cards, (key, _, _) => {
+  after.dealt.all_changes(before.dealt, (key, _, _) => {
     answers = before.answer_count(key.1)
     number = before.round_of(key.1) else return false
     before.suggestions_in(number).all(other => {
       before.suggestions.get(other)?.author_id == user_id
-        or after.cards.has((user_id, other))
+        or after.dealt.has((user_id, other))
         or before.answer_count(other) >= answers
     })
   })
@@ -34,15 +34,15 @@ fn deals_least_answered(before: State, after: State, user_id: Str) -> Bool {
 
 // This rule and the next look at the hand as a whole, so each walks the round only once.
 fn deals_only_to_empty_hands(before: State, after: State, user_id: Str) -> Bool {
-  if after.cards.size() == before.cards.size() { return true }
+  if after.dealt.size() == before.dealt.size() { return true }
   before.suggestions_in(before.latest_round()).all(id => {
-    not before.cards.has((user_id, id)) or before.ballots.has((user_id, id))
+    not before.dealt.has((user_id, id)) or before.ballots.has((user_id, id))
   })
 }
 
-// No rule can tell that a patron asked for cards and got none, so `voting.deal` claims that part.
+// No rule can tell that a patron asked for a hand and got none, so `voting.deal` claims that part.
 fn deals_whole_hands(before: State, after: State, user_id: Str) -> Bool {
-  (dealt, number) = (after.cards.size() - before.cards.size(), before.latest_round())
+  (dealt, number) = (after.dealt.size() - before.dealt.size(), before.latest_round())
   if dealt == 0 { return true }
   round = before.rounds.get(number) else return false
   dealt == min(round.hand_size, before.count_left_for(user_id, number))
@@ -51,7 +51,7 @@ fn deals_whole_hands(before: State, after: State, user_id: Str) -> Bool {
 // How many of the round's suggestions the patron neither wrote nor has been dealt.
 pub fn State.count_left_for(self, patron_id: Str, number: Int) -> Int {
   @suggestions_in(number).count(id => {
-    @suggestions.get(id)?.author_id != patron_id and not @cards.has((patron_id, id))
+    @suggestions.get(id)?.author_id != patron_id and not @dealt.has((patron_id, id))
   })
 }
 
@@ -65,13 +65,13 @@ fn answers_only_dealt(
   after.ballots.all_changes(before.ballots, (key, _, new_row) => {
     is_own = key.0 == user_id and new_row?.owner == user_id and not is_librarian
     is_own
-      and before.cards.has(key)
+      and before.dealt.has(key)
       and before.round_of(key.1) is some(number)
       and before.is_open(number, now)
   })
 }
 
-fn has_card_if_needed(db: State, key: CardKey) -> Bool {
+fn has_card_if_needed(db: State, key: DealtKey) -> Bool {
   number = db.round_of(key.1) else return false
   db.rounds.get(number)?.voters == :anyone or db.library_cards.has(key.0)
 }

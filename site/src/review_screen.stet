@@ -53,15 +53,15 @@ view ReviewScreen(edit tray: Tray = :waiting) at "/review" in Layout {
         }
       </p>
     }
-    <div class="cards" tabindex="-1">
+    <div class="index-cards" tabindex="-1">
       for entry in @entries key entry.proposal.id {
-        <EntryCard entry={entry} may_approve={@is_open}/>
+        <EntryIndexCard entry={entry} may_approve={@is_open}/>
       }
     </div>
   </tabs.Panel>
 }
 
-view EntryCard(entry: Entry, may_approve: Bool) {
+view EntryIndexCard(entry: Entry, may_approve: Bool) {
   live title = entry.proposal.wording.title
   live decision = calls.deciding_on(entry.proposal)
   var is_declining = false

@@ -25,12 +25,12 @@ view SuggestionsScreen() at "/suggestions" in Layout {
           "Your suggestions will be here, so that you can see how each is getting on."
         </p>
       }
-      for suggestion in @mine { <OwnCard suggestion={suggestion}/> }
+      for suggestion in @mine { <OwnIndexCard suggestion={suggestion}/> }
     </div>
   </div>
 }
 
-view OwnCard(suggestion: OwnSuggestion) {
+view OwnIndexCard(suggestion: OwnSuggestion) {
   live title = suggestion.wording.title
   live decision = calls.deciding_on(suggestion)
   var is_rewording = false

@@ -12,7 +12,7 @@
   background: color-mix(in srgb, var(--primary) 10%, var(--desk));
 }
 
-/* A hand of four would otherwise leave one card on a row by itself. */
+/* A hand of four would otherwise leave one index card on a row by itself. */
 @media (min-width: 44rem) {
   .in-pairs { grid-template-columns: 1fr 1fr }
 }

@@ -3,7 +3,7 @@ import icons { Icon }
 import locale
 import ../../src/rounds { RoundInfo }
 import ../../src/voting { Hand }
-import ./hand_card { CardToJudge }
+import ./suggestion_to_judge { SuggestionToJudge }
 import ./layout { Layout }
 import ./session
 
@@ -68,7 +68,7 @@ view CardNeeded(round: RoundInfo) {
   </div>
 }
 
-fn is_finished(hand: Hand) -> Bool { hand.cards.all(card => card.is_answered) }
+fn is_finished(hand: Hand) -> Bool { hand.suggestions.all(it => it.is_answered) }
 
 view OpenRound(round: RoundInfo, hand: Hand, is_dealing: Bool) {
   task settle_in { @has_settled_in = true }
@@ -85,9 +85,9 @@ view OpenRound(round: RoundInfo, hand: Hand, is_dealing: Bool) {
   if is_dealing and is_finished(hand) {
     <p class="empty" aria-busy="true">"Dealing your cards…"</p>
   } else {
-    if not hand.cards.is_empty() {
-      <div class="cards" class.in-pairs={hand.cards.size is 2 | 4}>
-        for card in hand.cards { <CardToJudge card={card}/> }
+    if not hand.suggestions.is_empty() {
+      <div class="index-cards" class.in-pairs={hand.suggestions.size is 2 | 4}>
+        for suggestion in hand.suggestions { <SuggestionToJudge suggestion={suggestion}/> }
       </div>
     }
     if is_finished(hand) {
@@ -101,7 +101,7 @@ view OpenRound(round: RoundInfo, hand: Hand, is_dealing: Bool) {
 }
 
 view Progress(hand: Hand) {
-  live total = hand.answered + hand.cards.count(card => not card.is_answered) + hand.unseen
+  live total = hand.answered + hand.suggestions.count(it => not it.is_answered) + hand.unseen
 
   if @total > 0 {
     <label class="own-progress">
@@ -116,7 +116,11 @@ view WhatNext(hand: Hand, hand_size: Int) {
     <div>
       if hand.unseen > 0 {
         <h2>
-          if hand.cards.is_empty() { "Ready for a few?" } else { "Thank you. Time for a few more?" }
+          if hand.suggestions.is_empty() {
+            "Ready for a few?"
+          } else {
+            "Thank you. Time for a few more?"
+          }
         </h2>
         <p class="muted">
           "You haven't seen {hand.unseen.with_noun("suggestion", "suggestions")} yet."
