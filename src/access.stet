@@ -28,7 +28,7 @@ pub fn check_may_vote_in(db: State, patron_id: Str, number: Int) {
 }
 
 // An invitation can be withdrawn, which would leave the card with an account that's gone.
-pub fn check_may_be_given_card(account: Member?) {
+pub fn check_may_be_given_library_card(account: Member?) {
   member = account else fail calls.not_found("There's no such account.")
   if member.invited or roles.is_librarian(member.role) {
     fail calls.forbidden("A card goes only on a patron who has joined.")
@@ -37,7 +37,7 @@ pub fn check_may_be_given_card(account: Member?) {
 
 // The account that a slip for this card would open, or none if it would make a new one.
 pub fn account_for_slip(db: State, accounts: Members, number: Str) -> Text? {
-  if not db.card_owners.has(number) { return none }
+  if not db.library_card_owners.has(number) { return none }
   id = db.holder_of(number) else fail no_slip("That card has been replaced.")
   if not db.without_email.has(id) {
     fail no_slip("That card's account has an email, so they can reset their password by mail.")

@@ -15,9 +15,9 @@ export mutation put_on(_: Staff, edit db: State, edit tx: Tx, seen: Seen<Holder>
   }
 
   (id, card) = (copy seen.value.id, read_number(number))
-  access.check_may_be_given_card(tx.members.get(id))
+  access.check_may_be_given_library_card(tx.members.get(id))
   seen.check_unchanged(Holder { id, card_number: db.library_cards.get(id) })
-  if db.card_owners.get(card) is some(owner) and owner != id {
+  if db.library_card_owners.get(card) is some(owner) and owner != id {
     fail calls.invalid("That number is, or once was, another account's.", field: "number")
   }
 
@@ -26,7 +26,7 @@ export mutation put_on(_: Staff, edit db: State, edit tx: Tx, seen: Seen<Holder>
 
 // This ends the slips for both numbers. One that was made for joining mustn't open this account.
 pub fn give(edit db: State, id: Str, card: CardNumber) {
-  db.card_owners.put(card, id)
+  db.library_card_owners.put(card, id)
   if db.library_cards.get(id) is some(replaced) {
     if replaced == card { return }
     db.slips.remove(replaced)

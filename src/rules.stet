@@ -24,7 +24,7 @@ pub State is saved_state.Stored {
       replies,
       hidden,
       library_cards: _,
-      card_owners: _,
+      library_card_owners: _,
       slips: _,
       without_email,
     } = after
@@ -124,8 +124,11 @@ pub State is saved_state.Stored {
 
     kept_voters = tx.keeps_rule(
       "in a card holders' round, only an account with a library card is dealt anything or answers",
-      dealt.all_changes(before.dealt, (key, _, _) => has_card_if_needed(before, key))
-        and ballots.all_changes(before.ballots, (key, _, _) => has_card_if_needed(before, key)),
+      dealt.all_changes(before.dealt, (key, _, _) => has_library_card_if_needed(before, key))
+        and ballots.all_changes(
+          before.ballots,
+          (key, _, _) => has_library_card_if_needed(before, key),
+        ),
     )
     proved require kept_voters
 
@@ -165,13 +168,13 @@ pub State is saved_state.Stored {
 
     kept_card_owners = tx.keeps_rule(
       "a library card only ever belongs to one account",
-      cards_keep_their_owners(before, after),
+      library_cards_keep_their_owners(before, after),
     )
     proved require kept_card_owners
 
     kept_card_giving = tx.keeps_rule(
       "only a librarian puts a card on an account, unless it's joining with that card's slip",
-      only_librarians_give_cards(before, after, tx.user_id, is_librarian, tx.now),
+      only_librarians_give_library_cards(before, after, tx.user_id, is_librarian, tx.now),
     )
     proved require kept_card_giving
 
@@ -189,7 +192,7 @@ pub State is saved_state.Stored {
 
     kept_slip_ending = tx.keeps_rule(
       "a slip ends when its card is replaced or put on an account",
-      moving_cards_ends_slips(before, after),
+      moving_library_cards_ends_slips(before, after),
     )
     proved require kept_slip_ending
 

@@ -68,7 +68,7 @@ fn account_opened(db: State, accounts: Members, typed: Typed, now: Moment) -> Te
     is_live(db, typed, now) and result == db.holder_of(typed.card)
   }
 
-  claim if succeeds and result is none { db.card_owners.row(typed.card) is none }
+  claim if succeeds and result is none { db.library_card_owners.row(typed.card) is none }
 
   slip = db.slips.get(typed.card) else fail bad_code()
   if slip.code_hash != typed.code_hash or now >= slip.expires_at { fail bad_code() }

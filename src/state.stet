@@ -2,7 +2,7 @@
 // Rows are held in memory, and each change is synced to a log on disk before the reply is sent.
 part answers_given
 part ballots
-part card_rules
+part library_card_rules
 part round_rules
 part rules
 part suggestion_rules
@@ -60,7 +60,7 @@ pub type State {
   pub library_cards: store.Table<Text, CardNumber> = store.Table(),
 
   // A user id for each number that has ever been on an account, including those that were replaced.
-  pub card_owners: store.Table<Text, Text> = store.Table(),
+  pub library_card_owners: store.Table<Text, Text> = store.Table(),
 
   // The newest slip for each card's number, until it's used.
   pub slips: store.Table<Text, Slip> = store.Table(),
@@ -69,8 +69,8 @@ pub type State {
   pub without_email: store.Table<Text, ()> = store.Table(),
 }
 
-// `dealt` keeps the name that it was first saved under.
-pub State is store.Tables { dealt as "cards" }
+// These two keep the names that they were first saved under.
+pub State is store.Tables { dealt as "cards", library_card_owners as "card_owners" }
 
 pub const database = saved_state.Database<State>.new()
 

@@ -349,7 +349,7 @@ test "only a librarian hides or shows a suggestion, and only one that's in publi
 }
 
 fn give_card(edit db: State, id: Str, number: CardNumber) {
-  db.card_owners.put(number, id)
+  db.library_card_owners.put(number, id)
   db.library_cards.put(id, number)
 }
 
@@ -368,13 +368,13 @@ test "a library card only ever belongs to one account" {
   expect not is_allowed("lee", before: before, db => give_card(edit db, "di", number))
   expect not is_allowed("lee", before: before, db => db.library_cards.put("di", number))
   expect not is_allowed("lee", before: before, db => db.library_cards.put("di", "2222"))
-  expect not is_allowed("lee", before: before, db => db.card_owners.remove(number))
+  expect not is_allowed("lee", before: before, db => db.library_card_owners.remove(number))
 }
 
 test "only a librarian puts a card on an account that exists" {
   expect is_allowed("lee", db => give_card(edit db, "bo", "1111"))
   expect not is_allowed(each("bo", "di", ""), db => give_card(edit db, "bo", "1111"))
-  expect not is_allowed("bo", db => db.card_owners.put("1111", "bo"))
+  expect not is_allowed("bo", db => db.library_card_owners.put("1111", "bo"))
   expect not is_allowed(
     "bo",
     before: round_with_bos_card(),

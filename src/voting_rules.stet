@@ -71,7 +71,7 @@ fn answers_only_dealt(
   })
 }
 
-fn has_card_if_needed(db: State, key: DealtKey) -> Bool {
+fn has_library_card_if_needed(db: State, key: DealtKey) -> Bool {
   number = db.round_of(key.1) else return false
   db.rounds.get(number)?.voters == :anyone or db.library_cards.has(key.0)
 }

@@ -10,7 +10,7 @@ import ../../share/card_numbers
 import ../../src/account
 import ../../src/people { Person }
 import ../../src/roles { Role }
-import ./card_dialog { CardDialog }
+import ./library_card_dialog { LibraryCardDialog }
 import ./layout { Field, Layout }
 import ./slip_dialog { SlipDialog }
 
@@ -37,7 +37,7 @@ view PeopleScreen() at "/people" in Layout {
   )
   var is_inviting = false
   var is_making_slip = false
-  var card_for: Text? = none
+  var library_card_for: Text? = none
 
   <title>"People"</title>
   <header>
@@ -60,7 +60,11 @@ view PeopleScreen() at "/people" in Layout {
         match field {
           "person.role" => <RoleCell person={person}/>
           "actions" => if person.may_change {
-            <PersonMenu person={person} is_admin={@is_admin} on.card={@card_for = person.id}/>
+            <PersonMenu
+              person={person}
+              is_admin={@is_admin}
+              on.library_card={@library_card_for = person.id}
+            />
           }
           else => "{@table.cell_text(row, field)}"
         }
@@ -74,8 +78,8 @@ view PeopleScreen() at "/people" in Layout {
   if @is_making_slip {
     <SlipDialog everyone={@everyone} on.close={@is_making_slip = false}/>
   }
-  if @everyone.first_where(person => person.id == @card_for) is some(person) {
-    <CardDialog person={person} key={person.id} on.close={@card_for = none}/>
+  if @everyone.first_where(person => person.id == @library_card_for) is some(person) {
+    <LibraryCardDialog person={person} key={person.id} on.close={@library_card_for = none}/>
   }
 }
 
@@ -104,14 +108,14 @@ view RoleCell(person: Person) {
   </div>
 }
 
-view PersonMenu(person: Person, is_admin: Bool, on.card) {
+view PersonMenu(person: Person, is_admin: Bool, on.library_card) {
   <menus.Menu
     class="icon ghost"
     aria-label="Change {person.email else person.card_number else person.name}"
   >
     view label() { <Icon name={icons.ellipsis}/> }
     if person.role is :patron and not person.is_invited {
-      <menus.MenuItem on.click={on.card()}>
+      <menus.MenuItem on.click={on.library_card()}>
         if person.card_number is none { "Add a library card" } else { "Replace their card" }
       </menus.MenuItem>
     }

@@ -30,7 +30,7 @@ view VoteScreen() at "/vote" in Layout {
   <title>"Vote"</title>
   if @hand.round is some(round) and round.stage is :open {
     if @hand.needs_library_card {
-      <CardNeeded round={round}/>
+      <LibraryCardNeeded round={round}/>
     } else {
       <OpenRound round={round} hand={@hand} is_dealing={@is_dealing}/>
     }
@@ -57,7 +57,7 @@ view BetweenRounds(last: RoundInfo?) {
   </div>
 }
 
-view CardNeeded(round: RoundInfo) {
+view LibraryCardNeeded(round: RoundInfo) {
   <div class="empty">
     <Icon name={icons.id_card}/>
     <h1>"Take your library card to the desk"</h1>

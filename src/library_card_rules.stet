@@ -4,22 +4,22 @@ part of state
 // The account that has this card now. A number that was replaced has none.
 pub fn State.holder_of(self, number: Str) -> Text? {
   claim every id: Text {
-    (result == id) == (@card_owners.row(number) == id and @library_cards.row(id) == number)
+    (result == id) == (@library_card_owners.row(number) == id and @library_cards.row(id) == number)
   }
 
-  id = try @card_owners.get(number)
+  id = try @library_card_owners.get(number)
   if @library_cards.get(id) == number { id } else { none }
 }
 
-fn cards_keep_their_owners(before: State, after: State) -> Bool {
-  after.card_owners.all_old_rows(before.card_owners, _ => false)
+fn library_cards_keep_their_owners(before: State, after: State) -> Bool {
+  after.library_card_owners.all_old_rows(before.library_card_owners, _ => false)
     and after.library_cards.all_changes(
       before.library_cards,
-      (id, _, new_row) => new_row is some(number) and after.card_owners.get(number) == id,
+      (id, _, new_row) => new_row is some(number) and after.library_card_owners.get(number) == id,
     )
 }
 
-fn only_librarians_give_cards(
+fn only_librarians_give_library_cards(
   before: State,
   after: State,
   user_id: Str,
@@ -27,8 +27,8 @@ fn only_librarians_give_cards(
   now: Moment,
 ) -> Bool {
   if is_librarian { return true }
-  after.card_owners.all_changes(
-    before.card_owners,
+  after.library_card_owners.all_changes(
+    before.library_card_owners,
     (number, _, _) => after.library_cards.get(user_id) == number,
   )
     and after.library_cards.all_changes(before.library_cards, (id, old_row, new_row) => {
@@ -48,7 +48,7 @@ fn only_librarians_make_slips(before: State, after: State, is_librarian: Bool) -
   after.slips.all_changes(before.slips, (number, _, new_row) => {
     if new_row is none { return true }
     is_librarian
-      and (not after.card_owners.has(number)
+      and (not after.library_card_owners.has(number)
         or (after.holder_of(number) is some(id) and after.without_email.has(id)))
   })
 }
@@ -62,7 +62,7 @@ fn slips_seal_answers(before: State, after: State, is_librarian: Bool) -> Bool {
     })
 }
 
-fn moving_cards_ends_slips(before: State, after: State) -> Bool {
+fn moving_library_cards_ends_slips(before: State, after: State) -> Bool {
   after.library_cards.all_changes(before.library_cards, (_, old_row, new_row) => {
     not (old_row is some(replaced) and after.slips.has(replaced))
       and not (new_row is some(given) and after.slips.has(given))

@@ -6,7 +6,7 @@ import ../../src/library_cards { Holder }
 import ../../src/people { Person }
 import ./layout { Field }
 
-pub view CardDialog(person: Person, on.close) {
+pub view LibraryCardDialog(person: Person, on.close) {
   live decision = calls.deciding_on(Holder { id: person.id, card_number: person.card_number })
 
   <dialog.Dialog aria-label="Library card" on.close={on.close()}>
