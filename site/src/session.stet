@@ -1,12 +1,13 @@
-// Whether anyone is at the page, and what it does when its session ends. These are public
-// computers, so it signs out, which erases the screen and any unsent typing, and loads the address
-// again as a visitor.
+// What keeps a session alive, and what the page does when one ends. People walk away from public
+// computers, so the server ends a session that has been idle for 15 minutes (src/state.stet).
 import router
 import ../../src/account
 
 const input_events: [Str] = ["click", "input", "keydown", "pointerdown", "popstate"]
 
-// Loading the page counts too.
+// How often, at most, the server is told of input. A session can end this much early.
+const time_between_reports = 30s
+
 var last_input = Clock.now()
 
 task note_input {
@@ -16,8 +17,8 @@ task note_input {
   }
 }
 
-// This allows for the longest that a link waits for its screen.
-pub fn is_attended() -> Bool { Clock.now() - @last_input < 30s }
+// Since someone last pressed or typed anything, or else since the page was loaded.
+pub fn time_since_input() -> Duration { Clock.now() - @last_input }
 
 const ended_key = "session_ended"
 
@@ -42,13 +43,15 @@ pub view SessionWatch(has_account: Bool) {
     run while has_account
 
     loop {
-      await sleep(30s)
+      await sleep(time_between_reports)
       await Window.wait_for(input_events)
       _ = await Server.account.me_if_signed_in() catch _ { none }
     }
   }
 
-  // A screen that visitors can open too is never refused, so there the account just goes.
+  // Signing out erases the screen and any unsent typing, and loads the address again as a visitor.
+  // A screen that visitors can open too is never refused, so there the only sign of the session's
+  // end is that the account has gone.
   task sign_out {
     run while Server.session_ended or (@had_account and not has_account)
 

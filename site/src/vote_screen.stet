@@ -3,36 +3,20 @@ import icons { Icon }
 import locale
 import ../../src/rounds { RoundInfo }
 import ../../src/voting { Hand }
-import ./suggestion_to_judge { SuggestionToJudge }
+import ./first_hand { first_hand, is_finished }
 import ./layout { Layout }
-import ./session
-
-// Signing in loads the page afresh, and so earns one hand unasked. The patron asks for any more.
-var has_settled_in = false
+import ./suggestion_to_judge { SuggestionToJudge }
 
 view VoteScreen() at "/vote" in Layout {
   live hand = await Server.voting.hand()
-
-  // A deal lengthens the session, so this is decided once, and only if the patron has just opened
-  // the screen. It can also appear by itself, as when a refusal ends.
-  var is_dealing =
-    not @has_settled_in and session.is_attended() and is_finished(@hand) and @hand.unseen > 0
-
-  task deal_first_hand {
-    // After a failure, the button below is there to try again.
-    if @is_dealing {
-      await Server.voting.deal() catch _ {}
-    }
-
-    @is_dealing = false
-  }
+  live first = first_hand(@hand)
 
   <title>"Vote"</title>
   if @hand.round is some(round) and round.stage is :open {
     if @hand.needs_library_card {
       <LibraryCardNeeded round={round}/>
     } else {
-      <OpenRound round={round} hand={@hand} is_dealing={@is_dealing}/>
+      <OpenRound round={round} hand={@hand} is_dealing={@first.is_dealing}/>
     }
   } else {
     <BetweenRounds last={@hand.round}/>
@@ -68,11 +52,7 @@ view LibraryCardNeeded(round: RoundInfo) {
   </div>
 }
 
-fn is_finished(hand: Hand) -> Bool { hand.suggestions.all(it => it.is_answered) }
-
 view OpenRound(round: RoundInfo, hand: Hand, is_dealing: Bool) {
-  task settle_in { @has_settled_in = true }
-
   <header>
     <hgroup>
       <h1>"Should the library do these?"</h1>
