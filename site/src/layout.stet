@@ -6,9 +6,8 @@ import widgets/dialog
 import widgets/toasts
 import ../../src/account { Me }
 import ../../src/review
-import ./direction { QuotingNotices }
+import ./quoting_notices { PageNotices }
 import ./session { SessionWatch }
-import ./visitor_form { NoQuotes }
 
 pub view Layout(children: view()) {
   live me = await Server.account.me_if_signed_in()
@@ -17,7 +16,6 @@ pub view Layout(children: view()) {
 
   <title>"Every Suggestion Gets Seen"</title>
   <SessionWatch has_account={@me is not none}/>
-  if @me is none { <NoQuotes/> }
   <div class="shell">
     <header>
       <a class="brand" href="/">
@@ -29,7 +27,7 @@ pub view Layout(children: view()) {
     </header>
     <main class="flow">children()</main>
   </div>
-  <QuotingNotices status/>
+  <PageNotices is_visitor={@me is none}/>
   <dialog.ConfirmDialog/>
   <toasts.ToastList/>
 }

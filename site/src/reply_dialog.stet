@@ -3,7 +3,8 @@ import editing { Draft }
 import widgets/dialog
 import ../../share/plans { Plan }
 import ../../src/replies { Reply }
-import ./direction { QuotingNotices, isolated }
+import ./direction { isolated }
+import ./quoting_notices { FormNotices }
 
 // `id`, `title` and `is_hidden` are the suggestion's. An open dialog is printed in place of the
 // page.
@@ -31,7 +32,7 @@ pub view ReplyDialog(id: Str, title: Str, reply: Reply, is_hidden: Bool, on.clos
         "A note for everyone (optional)"
         <textarea rows="3" dir="auto" value={edit @draft.note}></textarea>
       </label>
-      <QuotingNotices/>
+      <FormNotices/>
       <footer>
         <button type="button" on.click={on.close()}>"Cancel"</button>
         <button class="primary">"Save"</button>

@@ -5,8 +5,8 @@ import widgets/toasts
 import ../../share/topics { Topic }
 import ../../src/rows/suggestion { Wording }
 import ../../src/suggestions { OwnSuggestion }
-import ./direction { QuotingNotices }
 import ./layout { Field }
+import ./quoting_notices { FormNotices }
 import ./similar_list { SimilarList }
 
 pub view NewSuggestionForm() {
@@ -45,7 +45,7 @@ pub view RewordDialog(suggestion: OwnSuggestion, on.close) {
     >
       <h2>"Reword your suggestion"</h2>
       <WordingFields wording={edit @draft}/>
-      <QuotingNotices/>
+      <FormNotices/>
       <footer>
         <button type="button" on.click={on.close()}>"Cancel"</button>
         <button class="primary">

@@ -1,6 +1,5 @@
 // A form that a visitor can use. The next person at the computer mustn't find what they typed.
 import browser
-import notices
 
 var forms_left = 0
 
@@ -21,17 +20,5 @@ fn forget_when_left(form: HTMLFormElement) {
   loop {
     await Window.wait_for(["pagehide"])
     await form.reset()
-  }
-}
-
-// Stet quotes typing that it can't put back, or that's refused after its form has gone. The layout
-// draws this for a visitor, and it dismisses those notices before they're shown.
-pub view NoQuotes() {
-  task dismiss {
-    restart on notices.all
-
-    for notice in notices.all {
-      if not notice.quote.is_empty() { notice.choose(:dismiss) }
-    }
   }
 }
