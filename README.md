@@ -107,7 +107,7 @@ That only a librarian can set someone else's name, and that an account with no e
 - src/state.stet has the tables, src/rows/ their rows, and src/rules.stet how they may change. src/access.stet and src/ballots.stet say who may see what.
 - src/dealing.stet, src/ranking.stet and src/title_words.stet are the algorithms, as plain functions. Most other files in src/ export what a screen calls.
 - Library cards are in src/library_cards.stet, src/library_card_rules.stet and src/slips.stet. Stet names each account by an address, so one with no email has a random stand-in at no-email.invalid, which nobody is shown.
-- site/src/ is the page, which starts in app.stet. Its session.stet and visitor_form.stet clear up for the next person. It uses Stet's look, data tables, dialogs, tabs, menus, toasts and icons. It leaves widgets/shortcuts, since an answer is final and a stray key shouldn't give one. It leaves widgets/combobox, since similar suggestions are there to be read, and not picked. The published ranking is a list and not a data table, since it's read in one order and printed.
+- site/src/ is the page, which starts in app.stet. Its session.stet and unsent_typing.stet clear up for the next person. It uses Stet's look, data tables, dialogs, tabs, menus, toasts and icons. It leaves widgets/shortcuts, since an answer is final and a stray key shouldn't give one. It leaves widgets/combobox, since similar suggestions are there to be read, and not picked. The published ranking is a list and not a data table, since it's read in one order and printed.
 - After changing a saved type, run `stet accept` and commit saved/.
 
 ## Putting it online

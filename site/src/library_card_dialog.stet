@@ -4,14 +4,13 @@ import widgets/dialog
 import widgets/toasts
 import ../../src/library_cards { Holder }
 import ../../src/people { Person }
-import ./layout { Field }
+import ./unsent_typing { CardNumberField }
 
 pub view LibraryCardDialog(person: Person, on.close) {
   live decision = calls.deciding_on(Holder { id: person.id, card_number: person.card_number })
 
   <dialog.Dialog aria-label="Library card" on.close={on.close()}>
     <form
-      data-never-store=""
       on.submit={
         await Server.library_cards.put_on(@decision.seen, form)
         toasts.show("The card is on their account.", kind: :success)
@@ -27,7 +26,7 @@ pub view LibraryCardDialog(person: Person, on.close) {
         <h2>"Put a card on {person.name}'s account"</h2>
         <p>"Check that it's theirs, since a card can never move to another account."</p>
       }
-      <Field label="Card number" name="number" required autocomplete="off" autofocus/>
+      <CardNumberField/>
       <footer>
         <button type="button" on.click={on.close()}>"Cancel"</button>
         <button class="primary">"Save"</button>

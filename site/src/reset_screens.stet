@@ -2,7 +2,7 @@
 import router
 import ../../src/reset
 import ./layout { Field, Layout }
-import ./visitor_form { VisitorForm }
+import ./unsent_typing { VisitorForm }
 
 view ForgotPassword() at "/forgot-password" in Layout {
   var is_sent = false

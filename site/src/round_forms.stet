@@ -6,13 +6,18 @@ import ../../share/voters { Voters }
 import ../../src/results
 import ../../src/rounds { RoundInfo }
 import ./layout { Field }
+import ./unsent_typing { same_form_each_time }
 
 // `carried_over` is how many suggestions the last round couldn't rank.
 pub view StartRoundForm(carried_over: Int) {
   var closes_at = evening_in_two_weeks(Clock.now())
 
   // allow(unchecked-edit): the closing time is only suggested, and the form replaces nothing.
-  <form class="card start-round" key={1} on.submit={await Server.rounds.start(form)}>
+  <form
+    class="card start-round"
+    key={same_form_each_time}
+    on.submit={await Server.rounds.start(form)}
+  >
     <h2>"Start a round"</h2>
     <div class="columns">
       <Field label="Name" name="title" placeholder="Spring ideas" required/>

@@ -5,7 +5,7 @@ import ../../src/account
 import ./layout { Field }
 import ./session
 import ./slip_form { SlipForm }
-import ./visitor_form { VisitorForm }
+import ./unsent_typing { VisitorForm }
 
 type Errand = sign_in | join | use_slip | sign_in_after_slip
 

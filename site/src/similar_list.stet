@@ -12,7 +12,7 @@ const longest_silence = 800ms
 pub view SimilarList(typed: Str) {
   var lines: List<SimilarLine> = []
   var listed_for = ""
-  var replies = 0
+  var replies_heard = 0
 
   // This isn't a live query, since the form couldn't be sent while that was loading. So it asks
   // again by itself, to follow changes to the suggestions. It asks about one title at a time, so
@@ -27,7 +27,7 @@ pub view SimilarList(typed: Str) {
         () => {
           @lines = await Server.similar.to_title(asked) catch _ { [] }
           @listed_for = asked
-          @replies += 1
+          @replies_heard += 1
           await race(() => await sleep(1s), () => { await until typed != asked })
         },
         () => {
@@ -38,9 +38,12 @@ pub view SimilarList(typed: Str) {
     }
   }
 
+  // The list for an earlier title goes once the server has been silent for too long. Any reply ends
+  // a silence, even one that's for the same title and has the same lines as the last. Only a count
+  // changes with every reply, so that's what starts the wait again.
   task drop_old_list {
     run while @listed_for != typed
-    restart on @replies
+    restart on @replies_heard
 
     await sleep(longest_silence)
     @lines = []

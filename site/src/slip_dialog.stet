@@ -6,7 +6,7 @@ import widgets/dialog
 import ../../share/card_numbers
 import ../../src/people { Person }
 import ../../src/slips
-import ./layout { Field }
+import ./unsent_typing { CardNumberField }
 
 // `holder_name` is none if the card has no account yet.
 data NewSlip { number: Text, code: Text, made_at: Moment, holder_name: Text? }
@@ -25,13 +25,13 @@ pub view SlipDialog(everyone: List<Person>, on.close) {
     <PrintedSlip slip={slip} on.close={on.close()}/>
   } else {
     <dialog.Dialog aria-label="Make a slip" on.close={on.close()}>
-      <form data-never-store="" on.submit={await make(form)}>
+      <form on.submit={await make(form)}>
         <h2>"Make a slip"</h2>
         <p>"A slip lets a card's holder join with no email, or replace a forgotten password."</p>
         <p class="note">
           "Do they already have an account without this card? Then put the card on that account instead, from their row in People."
         </p>
-        <Field label="Card number" name="number" required autocomplete="off" autofocus/>
+        <CardNumberField/>
         <footer>
           <button type="button" on.click={on.close()}>"Cancel"</button>
           <button class="primary">"Make the slip"</button>

@@ -4,7 +4,7 @@ import calls
 import ../../src/account { UserName }
 import ../../src/slips
 import ./layout { Field }
-import ./visitor_form { VisitorForm }
+import ./unsent_typing { CardNumberField, VisitorForm }
 
 pub view SlipForm(on.password_set) {
   action redeem(number: Text, code: Text, name: UserName?, password: Text) {
@@ -22,7 +22,7 @@ pub view SlipForm(on.password_set) {
   }
 
   <VisitorForm on.submit={redeem(form)}>
-    <Field label="Card number" name="number" required autocomplete="off" autofocus/>
+    <CardNumberField/>
     <Field label="Code" name="code" required autocomplete="one-time-code" spellcheck="false"/>
     <div>
       <label>

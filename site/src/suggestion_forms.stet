@@ -8,6 +8,7 @@ import ../../src/suggestions { OwnSuggestion }
 import ./layout { Field }
 import ./quoting_notices { FormNotices }
 import ./similar_list { SimilarList }
+import ./unsent_typing { same_form_each_time }
 
 pub view NewSuggestionForm() {
   var draft = Draft<Wording>.blank()
@@ -15,7 +16,7 @@ pub view NewSuggestionForm() {
   <form
     class="card"
     edits={edit @draft}
-    key={1}
+    key={same_form_each_time}
     on.submit={
       _ = await Server.suggestions.send(form)
       form.reset()
