@@ -4,8 +4,8 @@
 // A method that's named for a step takes it, and returns false if the server should refuse it.
 import /share/voters { Voters }
 import ./rows/ballot { Answer }
-import ./similar { BriefProgress }
-import ./suggestions { Progress }
+import ./rows/suggestion { Wording }
+import ./suggestions { OwnSuggestion, Progress }
 import ./title_words { plain_matches }
 
 // For all that's declined or taken out.
@@ -137,21 +137,34 @@ pub fn Model.take_out(edit self, reviewer: Person?, position: Int) -> Bool {
   true
 }
 
-// What its author is told, or none if it's gone.
-pub fn Model.progress(self, idea: Idea) -> Progress? {
+// Where it stands, or none if it's gone.
+fn Model.progress(self, idea: Idea) -> Progress? {
   match idea.place {
     :waiting => :waiting
-    :declined => :declined(reason)
+    :declined => :declined
     :withdrawn => none
-    :taken_out(_) => :taken_out(reason)
+    :taken_out(_) => :taken_out
     :in_round(number) => {
       round = @rounds[number - 1]
-      if round.is_open { return :in_voting(@count(idea.id, [:yes, :no, :skip])) }
+      if round.is_open { return :in_voting }
       lines = round.ranking else return :awaiting_results
       (place, percent, _, _) =
         lines.first_where(line => line.id == idea.id)?.rank else return :not_ranked
       :ranked(number, place, percent)
     }
+  }
+}
+
+// What its author is told, or none if it's gone.
+pub fn Model.told_to_author(self, idea: Idea) -> OwnSuggestion? {
+  is_in_voting = @is_open() and @in_voting().has(idea.id)
+  OwnSuggestion {
+    id: idea.id,
+    wording: Wording { title: idea.title },
+    progress: try @progress(idea),
+    reason: if idea.place is :declined | :taken_out(_) { reason } else { none },
+    answers: if is_in_voting { @count(idea.id, [:yes, :no, :skip]) } else { none },
+    is_hidden: idea.is_hidden,
   }
 }
 
@@ -317,26 +330,15 @@ pub fn Model.words(self, id: Str, is_librarian: Bool) -> (Text?, Bool) {
 // ## Similar suggestions
 
 // The titles that are listed, each with where it stands.
-pub fn Model.similar(self, patron: Person, typed: Str) -> List<(Text, BriefProgress)> {
+pub fn Model.similar(self, patron: Person, typed: Str) -> List<(Text, Progress)> {
   readable = @ideas.filter(idea => {
+    if idea.place is :taken_out(_) { return false }
     idea.author == patron or (idea.place is :in_round(_) and not idea.is_hidden)
   })
 
   alike = readable.filter(idea => plain_matches(typed, idea.title) > 0)
   best_first = alike.sorted_by(idea => (plain_matches(typed, idea.title), idea.sent)).reversed()
-  var lines = best_first.filter_map(idea => (idea.title, try @brief_progress(idea)))
+  var lines = best_first.filter_map(idea => (idea.title, try @progress(idea)))
   lines.truncate(3)
   lines
-}
-
-fn Model.brief_progress(self, idea: Idea) -> BriefProgress? {
-  match try @progress(idea) {
-    :waiting => :waiting
-    :declined(_) => :declined
-    :in_voting(_) => :in_voting
-    :taken_out(_) => none
-    :awaiting_results => :awaiting_results
-    :ranked(round, place, percent) => :ranked(round, place, percent)
-    :not_ranked => :not_ranked
-  }
 }

@@ -143,8 +143,13 @@ fn Game.reword(edit self, position: Int, actor: Actor) {
 
 fn Game.withdraw(edit self, position: Int, actor: Actor) {
   idea = copy @model.ideas[position]
-  progress = @model.progress(idea) else :waiting
-  seen = Seen.of(OwnSuggestion { id: idea.id, wording: Wording { title: idea.title }, progress })
+  as_it_was = OwnSuggestion {
+    id: idea.id,
+    wording: Wording { title: idea.title },
+    progress: :waiting,
+  }
+
+  seen = Seen.of(@model.told_to_author(idea) else as_it_was)
   expect is_accepted(() => @client(actor.person(idea)).send(Server.suggestions.withdraw(seen)))
     == @model.withdraw(actor.person(idea), position)
 }
@@ -240,12 +245,8 @@ fn Game.compare(self) {
 
 fn Game.compare_own_suggestions(self, author: Person) {
   own = @model.ideas.filter(idea => idea.author == author).reversed()
-  expect @client(author).send(Server.suggestions.mine()) == own.filter_map(idea => OwnSuggestion {
-    id: idea.id,
-    wording: Wording { title: idea.title },
-    progress: try @model.progress(idea),
-    is_hidden: idea.is_hidden,
-  })
+  expect @client(author).send(Server.suggestions.mine())
+    == own.filter_map(idea => @model.told_to_author(idea))
 }
 
 // Each patron types the number of every third suggestion, so that older ones come first too.

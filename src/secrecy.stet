@@ -82,7 +82,6 @@ pub fn similar_hides_answers(
 
   first = outcome(() => similar.to_title(user, one, now, typed))
   second = outcome(() => similar.to_title(user, other, now, typed))
-  proof state.same_times_answered(one, other)
   prove identical(access.listable_suggestions(one, user), access.listable_suggestions(other, user))
   proof_only(identical(first, second))
 }

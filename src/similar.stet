@@ -4,21 +4,12 @@ import ./access
 import ./roles
 import ./rows/suggestion { Suggestion }
 import ./state { State }
-import ./suggestions
+import ./suggestions { Progress }
 import ./title_words
 
 const most_listed = 3
 
-// What its author is told, with no librarian's reason and no count of answers.
-pub type BriefProgress =
-  | waiting
-  | declined
-  | in_voting
-  | awaiting_results
-  | ranked(round: Int, place: Int, percent: Int)
-  | not_ranked
-
-pub data SimilarLine { title: Text, progress: BriefProgress }
+pub data SimilarLine { title: Text, progress: Progress }
 
 data Candidate { id: Text, saved: Suggestion, matches: Int }
 
@@ -35,7 +26,7 @@ export query to_title(user: User, db: State, now: Now, typed: Text) -> List<Simi
   access.check_is_patron(user.role)
   closest(access.listable_suggestions(db, user), typed).map(it => SimilarLine {
     title: it.saved.wording.title,
-    progress: brief_progress(db, it.id, it.saved, now),
+    progress: suggestions.progress_of(db, it.id, it.saved, now),
   })
 }
 
@@ -63,6 +54,7 @@ spec fn is_open_to(db: State, patron_id: Str, id: Str) -> Bool {
 // The line has that suggestion's title, and no figure but a place and a share that are published.
 spec fn is_line_of(db: State, id: Str, line: SimilarLine, now: Moment) -> Bool {
   db.suggestions.row(id)?.wording.title == line.title
+    and line.progress is not :taken_out
     and (line.progress is :in_voting)
       == (db.round_of(id) is some(number) and db.is_open(number, now))
     and if line.progress is :ranked(round, place, percent) {
@@ -73,16 +65,4 @@ spec fn is_line_of(db: State, id: Str, line: SimilarLine, now: Moment) -> Bool {
           and rank.score.is_near(percent)
       }
     }
-}
-
-fn brief_progress(db: State, id: Str, saved: Suggestion, now: Moment) -> BriefProgress {
-  match suggestions.describe(db, id, saved, now).progress {
-    :waiting => :waiting
-    :declined(_) => :declined
-    :in_voting(_) => :in_voting
-    :taken_out(_) => panic("one that was taken out is never listed")
-    :awaiting_results => :awaiting_results
-    :ranked(round, place, percent) => :ranked(round, place, percent)
-    :not_ranked => :not_ranked
-  }
 }

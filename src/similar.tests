@@ -22,7 +22,7 @@ const phone = "Print from a phone"
 const headphones = "Headphones to borrow"
 const six_titles: [Str] = [colour, printer, keyboards, phone, headphones, usb]
 
-fn lines(patron: TestClient, typed: Str) -> List<(Text, BriefProgress)> {
+fn lines(patron: TestClient, typed: Str) -> List<(Text, Progress)> {
   patron.send(Server.similar.to_title(typed)).map(line => (line.title, line.progress))
 }
 

@@ -8,22 +8,25 @@ import ./state { State }
 // So that one person can't bury the librarian's queue.
 const most_waiting = 5
 
-// How far a suggestion has got. None of this tells its author a score that isn't published.
+// Where a suggestion stands. Other patrons read this under "Already suggested?", so it has no room
+// for a reason, a count of answers or a score that isn't published.
 pub type Progress =
   | waiting
-  | declined(reason: Text)
-  | in_voting(answers: Int)
-  | taken_out(reason: Text)
+  | declined
+  | in_voting
+  | taken_out
   | awaiting_results
   | ranked(round: Int, place: Int, percent: Int)
   | not_ranked
 
-// `is_hidden` is whether a librarian has hidden its words in the results.
+// What only its author is told goes here.
 pub data OwnSuggestion {
   key id: Text,
   wording: Wording,
   progress: Progress,
-  is_hidden: Bool = false,
+  reason: Text? = none,     // why it was declined or taken out
+  answers: Int? = none,     // how many patrons have answered it, while it's being voted on
+  is_hidden: Bool = false,  // whether a librarian has hidden its words in the results
 }
 
 export query mine(user: User, db: State, now: Now) -> List<OwnSuggestion> {
@@ -38,20 +41,30 @@ export query mine(user: User, db: State, now: Now) -> List<OwnSuggestion> {
   access.own_suggestions(db, user).map(((id, saved)) => describe(db, id, saved, now))
 }
 
-pub fn describe(db: State, id: Str, saved: Suggestion, now: Moment) -> OwnSuggestion {
-  progress: Progress = match saved.status {
-    :waiting => :waiting
-    :declined(reason) => :declined(reason)
-    :approved(number) => progress_in_round(db, id, number, now)
-    :taken_out(_, reason) => :taken_out(reason)
+fn describe(db: State, id: Str, saved: Suggestion, now: Moment) -> OwnSuggestion {
+  progress = progress_of(db, id, saved, now)
+  OwnSuggestion {
+    id,
+    wording: saved.wording,
+    progress,
+    reason: if saved.status is :declined(reason) | :taken_out(_, reason) { reason } else { none },
+    answers: if progress is :in_voting { db.answer_count(id) } else { none },
+    is_hidden: db.hidden.has(id),
   }
+}
 
-  OwnSuggestion { id, wording: saved.wording, progress, is_hidden: db.hidden.has(id) }
+pub fn progress_of(db: State, id: Str, saved: Suggestion, now: Moment) -> Progress {
+  match saved.status {
+    :waiting => :waiting
+    :declined(_) => :declined
+    :approved(number) => progress_in_round(db, id, number, now)
+    :taken_out(_, _) => :taken_out
+  }
 }
 
 fn progress_in_round(db: State, id: Str, number: Int, now: Moment) -> Progress {
   match db.stage(number, now) {
-    :open => :in_voting(db.answer_count(id))
+    :open => :in_voting
     :ended => :awaiting_results
     :published => {
       rank = db.published_rank(number, id) else return :not_ranked

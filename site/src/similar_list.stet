@@ -1,5 +1,5 @@
 // "Already suggested?", beneath the title of a new suggestion.
-import ../../src/similar { BriefProgress, SimilarLine }
+import ../../src/similar { SimilarLine }
 import ./progress_line { ProgressLine }
 
 // A reply is given this long before it's dropped for a newer title's. Dropping it at each key would
@@ -54,20 +54,9 @@ pub view SimilarList(typed: Str) {
       <h3>"Already suggested?"</h3>
       <ul>
         for i, line in @lines key i {
-          <li><p dir="auto">{line.title}</p><BriefLine progress={line.progress}/></li>
+          <li><p dir="auto">{line.title}</p><ProgressLine progress={line.progress}/></li>
         }
       </ul>
     }
   </div>
-}
-
-view BriefLine(progress: BriefProgress) {
-  match progress {
-    :waiting => <ProgressLine progress={:waiting}/>
-    :declined => <ProgressLine progress={:declined("")}/>
-    :in_voting => <p class="status success">"Being voted on"</p>
-    :awaiting_results => <ProgressLine progress={:awaiting_results}/>
-    :ranked(round, place, percent) => <ProgressLine progress={:ranked(round, place, percent)}/>
-    :not_ranked => <ProgressLine progress={:not_ranked}/>
-  }
 }

@@ -46,15 +46,15 @@ view OwnIndexCard(suggestion: OwnSuggestion) {
   }
 
   <IndexCard wording={suggestion.wording}>
-    if suggestion.progress is :declined(reason) | :taken_out(reason) {
+    if suggestion.reason is some(reason) {
       <p class="note"><strong>"The librarian says: "</strong><span dir="auto">{reason}</span></p>
     }
     if suggestion.is_hidden {
       <p class="note">"A librarian has hidden this suggestion's words in the published results."</p>
     }
     <div class="row">
-      <ProgressLine progress={suggestion.progress}/>
-      if suggestion.progress is :waiting | :declined(_) {
+      <ProgressLine progress={suggestion.progress} answers={suggestion.answers}/>
+      if suggestion.progress is :waiting | :declined {
         <button
           class="ghost small end"
           aria-label="Reword {@title}"
