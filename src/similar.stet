@@ -24,15 +24,28 @@ export query to_title(user: User, db: State, now: Now, typed: Text) -> List<Simi
   }
 
   access.check_is_patron(user.role)
-  closest(access.listable_suggestions(db, user), typed).map(it => SimilarLine {
-    title: it.saved.wording.title,
-    progress: suggestions.progress_of(db, it.id, it.saved, now),
-  })
+  found = closest(access.listable_suggestions(db, user), typed)
+  prove every it in found {
+    db.suggestions.row(it.id) == it.saved and is_open_to(db, user.id, it.id)
+  }
+
+  found.map(it => line_for(db, it.id, it.saved, now))
+}
+
+fn line_for(db: State, id: Str, saved: Suggestion, now: Moment) -> SimilarLine {
+  claim if db.suggestions.row(id) == saved and saved.status is not :taken_out(_, _) {
+    is_line_of(db, id, result, now)
+  }
+
+  SimilarLine { title: saved.wording.title, progress: suggestions.progress_of(db, id, saved, now) }
 }
 
 // Those that match the most typed words come first, and then the most recently sent. Two that were
 // sent at the same moment keep the given order.
 fn closest(listable: [(Text, Suggestion)], typed: Str) -> List<Candidate> {
+  claim result.size <= most_listed
+  claim every it in result { listable.has((it.id, it.saved)) }
+
   typed_stems = title_words.stems(typed)
   candidates = listable.map(((id, saved)) => {
     Candidate { id, saved, matches: title_words.matches(typed_stems, saved.wording.title) }
