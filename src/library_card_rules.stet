@@ -1,14 +1,42 @@
-// Whose each library card is, and the rules about that, which rules.stet applies.
+// The rules about library cards and slips, and then their conditions.
 part of state
 
-// The account that has this card now. A number that was replaced has none.
-pub fn State.holder_of(self, number: Str) -> Text? {
-  claim every id: Text {
-    (result == id) == (@library_card_owners.row(number) == id and @library_cards.row(id) == number)
-  }
+fn keep_library_card_rules(before: State, after: State, edit tx: saved_state.Tx) {
+  is_librarian = roles.is_librarian(tx.role)
 
-  id = try @library_card_owners.get(number)
-  if @library_cards.get(id) == number { id } else { none }
+  // Rule 23
+  kept_card_owners = tx.keeps_rule(
+    "a library card only ever belongs to one account",
+    library_cards_keep_their_owners(before, after),
+  )
+  proved require kept_card_owners
+
+  // Rule 24
+  kept_card_giving = tx.keeps_rule(
+    "only a librarian puts a card on an account, unless it's joining with that card's slip",
+    only_librarians_give_library_cards(before, after, tx.user_id, is_librarian, tx.now),
+  )
+  proved require kept_card_giving
+
+  kept_slip_making = tx.keeps_rule(
+    "only a librarian makes a slip, and never for a replaced card or an account with an email",
+    only_librarians_make_slips(before, after, is_librarian),
+  )
+  proved require kept_slip_making
+
+  // Rule 25
+  kept_slip_ending = tx.keeps_rule(
+    "a slip ends when its card is replaced or put on an account",
+    moving_library_cards_ends_slips(before, after),
+  )
+  proved require kept_slip_ending
+
+  // Rule 26
+  kept_sealing = tx.keeps_rule(
+    "using a slip seals all that its account has answered, for good",
+    slips_seal_answers(before, after, is_librarian),
+  )
+  proved require kept_sealing
 }
 
 fn library_cards_keep_their_owners(before: State, after: State) -> Bool {
@@ -37,19 +65,19 @@ fn only_librarians_give_library_cards(
     })
 }
 
-// Every account has a name from the start, so this can't befall one that joined by email.
-fn only_new_accounts_lack_email(before: State, after: State) -> Bool {
-  after.without_email.all_changes(before.without_email, (id, old_row, _) => {
-    old_row is none and not before.names.has(id) and after.library_cards.has(id)
-  })
-}
-
 fn only_librarians_make_slips(before: State, after: State, is_librarian: Bool) -> Bool {
   after.slips.all_changes(before.slips, (number, _, new_row) => {
     if new_row is none { return true }
     is_librarian
       and (not after.library_card_owners.has(number)
         or (after.holder_of(number) is some(id) and after.without_email.has(id)))
+  })
+}
+
+fn moving_library_cards_ends_slips(before: State, after: State) -> Bool {
+  after.library_cards.all_changes(before.library_cards, (_, old_row, new_row) => {
+    not (old_row is some(replaced) and after.slips.has(replaced))
+      and not (new_row is some(given) and after.slips.has(given))
   })
 }
 
@@ -60,11 +88,4 @@ fn slips_seal_answers(before: State, after: State, is_librarian: Bool) -> Bool {
       id = before.holder_of(number) else return true
       is_librarian or after.ballots.all().under(id).keys().all(key => after.sealed.has(key))
     })
-}
-
-fn moving_library_cards_ends_slips(before: State, after: State) -> Bool {
-  after.library_cards.all_changes(before.library_cards, (_, old_row, new_row) => {
-    not (old_row is some(replaced) and after.slips.has(replaced))
-      and not (new_row is some(given) and after.slips.has(given))
-  })
 }

@@ -1,26 +1,43 @@
-// The rules about rounds and their results, which rules.stet applies.
+// The rules about rounds, and then their conditions.
 part of state
 
-fn only_open_rounds_change(before: State, after: State, now: Moment) -> Bool {
-  after.suggestions.all_changes(before.suggestions, (id, _, _) => {
-    (left, joined) = (before.round_of(id), after.round_of(id))
-    if left == joined { return true }
-    if joined is some(number) and not after.is_open(number, now) { return false }
-    number = left else return true
-    is_carried_over = joined is not none
-      and before.publications.has(number)
-      and before.published_rank(number, id) is none
-    before.is_open(number, now) or is_carried_over
-  })
+fn keep_round_rules(before: State, after: State, edit tx: saved_state.Tx) {
+  is_librarian = roles.is_librarian(tx.role)
+
+  // Rule 15
+  kept_librarians_rounds = tx.keeps_rule(
+    "only a librarian runs a round",
+    only_librarians_run_rounds(before, after, is_librarian, tx.now),
+  )
+  proved require kept_librarians_rounds
+
+  // Rules 15 and 16
+  kept_rounds_in_order = tx.keeps_rule(
+    "rounds come one at a time, keep their minimum and who may vote, and never reopen",
+    rounds_go_in_order(before, after, tx.now),
+  )
+  proved require kept_rounds_in_order
+
+  // Rule 17
+  kept_carrying = tx.keeps_rule(
+    "a new round takes in every suggestion that the last couldn't rank",
+    unranked_are_carried_over(before, after),
+  )
+  proved require kept_carrying
 }
 
-fn unranked_are_carried_over(before: State, after: State) -> Bool {
-  after.rounds.all_changes(before.rounds, (number, old_row, _) => {
-    if old_row is not none or number <= 1 { return true }
-    before.suggestions_in(number - 1).all(id => {
-      before.published_rank(number - 1, id) is not none or after.round_of(id) == number
-    })
-  })
+// A job, which has no role, saves a round's ending when its closing time comes.
+fn only_librarians_run_rounds(
+  before: State,
+  after: State,
+  is_librarian: Bool,
+  now: Moment,
+) -> Bool {
+  if is_librarian { return true }
+  after.rounds.all_changes(
+    before.rounds,
+    (_, old_row, new_row) => only_saves_ending(old_row, new_row, now),
+  ) and after.publications.all_changes(before.publications, (_, _, _) => false)
 }
 
 fn rounds_go_in_order(before: State, after: State, now: Moment) -> Bool {
@@ -38,14 +55,11 @@ fn only_saves_ending(old_row: Round?, new_row: Round?, now: Moment) -> Bool {
   previous.schedule.closes_at <= now and new_row == Round { ..previous, has_ended: true }
 }
 
-fn results_are_true(before: State, after: State, now: Moment) -> Bool {
-  after.publications.all_changes(before.publications, (number, old_row, new_row) => {
-    has_ended = before.rounds.has(number) and not before.is_open(number, now)
-    published = new_row else return false
-    has_ended
-      and old_row is none
-      and published.published_at == now
-      and published.standings == before.rank_round(number)
-      and published.turnout == before.turnout(number)
+fn unranked_are_carried_over(before: State, after: State) -> Bool {
+  after.rounds.all_changes(before.rounds, (number, old_row, _) => {
+    if old_row is not none or number <= 1 { return true }
+    before.suggestions_in(number - 1).all(id => {
+      before.published_rank(number - 1, id) is not none or after.round_of(id) == number
+    })
   })
 }

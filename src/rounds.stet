@@ -3,6 +3,7 @@ import calls { Edit }
 import server/backend { Now, Staff, Tx }
 import /share/voters { Voters }
 import ./rows/round { HandSize, Minimum, Round, Schedule, Stage }
+import ./rows/suggestion { Suggestion }
 import ./state { State }
 
 const longest_round = 366 * 24h
@@ -53,6 +54,16 @@ fn carry_over(edit db: State, last: Int, now: Moment) {
     invariant every other in ids { db.suggestions.has(other) }
     invariant every earlier in ids[..done] {
       db.published_rank(last, earlier) is not none or db.round_of(earlier) == last + 1
+    }
+
+    // It changes nothing but the round of those that had no rank.
+    invariant every other: Text {
+      if db.suggestions.row(other) != (old db).suggestions.row(other) {
+        ids.has(other)
+          and db.published_rank(last, other) is none
+          and (old db).suggestions.row(other) is some(saved)
+          and db.suggestions.row(other) == Suggestion { ..saved, status: :approved(last + 1) }
+      }
     }
 
     if db.published_rank(last, id) is none {

@@ -240,7 +240,7 @@ pub fn warning_hides_yes_and_no(
 
 // ## Suggestions with no rank
 // They go on into the next round, so not even librarians may learn their scores. What's published
-// is the same standings, by the rule in round_rules.stet.
+// is the same standings, by the rule in result_rules.stet.
 
 pub fn standings_hide_unranked_scores(one: State, other: State, staff: Staff) -> ProofOnly<Bool>
     fails nothing {

@@ -1,8 +1,10 @@
 // What the server saves. The rows' types are in rows/, and rules.stet says how they may change.
 // Rows are held in memory, and each change is synced to a log on disk before the reply is sent.
+part account_rules
 part answers_given
 part ballots
 part library_card_rules
+part result_rules
 part round_rules
 part rules
 part suggestion_rules
@@ -178,6 +180,16 @@ pub fn State.is_in_results(self, id: Str) -> Bool {
   })
 
   @publications.all().values().any(published => published.standings.any(line => line.id == id))
+}
+
+// The account that has this card now. A number that was replaced has none.
+pub fn State.holder_of(self, number: Str) -> Text? {
+  claim every id: Text {
+    (result == id) == (@library_card_owners.row(number) == id and @library_cards.row(id) == number)
+  }
+
+  id = try @library_card_owners.get(number)
+  if @library_cards.get(id) == number { id } else { none }
 }
 
 pub spec fn State.differs_only_in_hiding(self, other: State) -> Bool {

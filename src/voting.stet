@@ -104,7 +104,9 @@ fn hand_over(
     invariant dealt.size() == (old dealt).size() + position
     invariant every done in ids[..position] { dealt.has((patron_id, done)) }
     invariant every key: DealtKey {
-      if dealt.row(key) != (old dealt).row(key) { ids.has(key.1) }
+      if dealt.row(key) != (old dealt).row(key) {
+        key.0 == patron_id and ids.has(key.1) and (old dealt).row(key) is none
+      }
     }
 
     dealt.insert((patron_id, id), DealtSuggestion { hand, position })
