@@ -1,6 +1,7 @@
 // A user's own account.
 import ../../src/account
-import ./layout { Field, Layout }
+import ./form_parts { Field }
+import ./layout { Layout }
 
 view AccountScreen() at "/account" in Layout {
   live me = await Server.account.me()

@@ -74,7 +74,3 @@ view AccountButtons(me: Me) {
     <button on.click={Server.sign_out("/")}>"Sign out"</button>
   </div>
 }
-
-// An input and its label. If what's typed is refused, Stet puts the reason after the label, inside
-// the div.
-pub view Field(label: Str, ...input) {<div><label>{label} <input .../></label></div>}

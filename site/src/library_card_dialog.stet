@@ -4,6 +4,7 @@ import widgets/dialog
 import widgets/toasts
 import ../../src/library_cards { Holder }
 import ../../src/people { Person }
+import ./form_parts { DialogFooter }
 import ./unsent_typing { CardNumberField }
 
 pub view LibraryCardDialog(person: Person, on.close) {
@@ -27,10 +28,7 @@ pub view LibraryCardDialog(person: Person, on.close) {
         <p>"Check that it's theirs, since a card can never move to another account."</p>
       }
       <CardNumberField/>
-      <footer>
-        <button type="button" on.click={on.close()}>"Cancel"</button>
-        <button class="primary">"Save"</button>
-      </footer>
+      <DialogFooter verb="Save" on.cancel={on.close()}/>
     </form>
   </dialog.Dialog>
 }

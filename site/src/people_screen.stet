@@ -10,8 +10,9 @@ import ../../share/card_numbers
 import ../../src/account
 import ../../src/people { Person }
 import ../../src/roles { Role }
+import ./form_parts { DialogFooter, Field }
 import ./library_card_dialog { LibraryCardDialog }
-import ./layout { Field, Layout }
+import ./layout { Layout }
 import ./slip_dialog { SlipDialog }
 
 view PeopleScreen() at "/people" in Layout {
@@ -159,10 +160,7 @@ view InviteDialog(is_admin: Bool, on.close) {
       if is_admin {
         <p class="muted">"An admin can demote or disable any other admin, including you."</p>
       }
-      <footer>
-        <button type="button" on.click={on.close()}>"Cancel"</button>
-        <button class="primary">"Invite"</button>
-      </footer>
+      <DialogFooter verb="Invite" on.cancel={on.close()}/>
     </form>
   </dialog.Dialog>
 }

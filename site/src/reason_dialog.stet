@@ -2,6 +2,7 @@
 import widgets/dialog
 import ../../src/rows/suggestion { Reason }
 import ./direction { isolated }
+import ./form_parts { DialogFooter }
 
 // `title` is the suggestion's, and `verb` labels the button.
 pub view ReasonDialog(title: Str, verb: Str, on.give: Reason, on.close) {
@@ -25,10 +26,7 @@ pub view ReasonDialog(title: Str, verb: Str, on.give: Reason, on.close) {
         ></textarea>
         <small>"The patron who suggested it will read this. Other patrons won't."</small>
       </label>
-      <footer>
-        <button type="button" on.click={on.close()}>"Cancel"</button>
-        <button class="danger">{verb}</button>
-      </footer>
+      <DialogFooter verb={verb} is_destructive on.cancel={on.close()}/>
     </form>
   </dialog.Dialog>
 }

@@ -4,6 +4,7 @@ import widgets/dialog
 import ../../share/plans { Plan }
 import ../../src/replies { Reply }
 import ./direction { isolated }
+import ./form_parts { DialogFooter }
 import ./quoting_notices { FormNotices }
 
 // `id`, `title` and `is_hidden` are the suggestion's. An open dialog is printed in place of the
@@ -33,10 +34,7 @@ pub view ReplyDialog(id: Str, title: Str, reply: Reply, is_hidden: Bool, on.clos
         <textarea rows="3" dir="auto" value={edit @draft.note}></textarea>
       </label>
       <FormNotices/>
-      <footer>
-        <button type="button" on.click={on.close()}>"Cancel"</button>
-        <button class="primary">"Save"</button>
-      </footer>
+      <DialogFooter verb="Save" on.cancel={on.close()}/>
     </form>
   </dialog.Dialog>
 }

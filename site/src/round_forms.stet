@@ -5,7 +5,7 @@ import widgets/dialog
 import ../../share/voters { Voters }
 import ../../src/results
 import ../../src/rounds { RoundInfo }
-import ./layout { Field }
+import ./form_parts { DialogFooter, Field }
 import ./unsent_typing { same_form_each_time }
 
 // `carried_over` is how many suggestions the last round couldn't rank.
@@ -30,12 +30,26 @@ pub view StartRoundForm(carried_over: Int) {
       />
     </div>
     <div class="columns">
-      <NumberField label="Answers needed to rank" name="minimum" value="10" min="1" max="1000">
-        "Only yes and no count toward this. It can't be changed once the round starts."
-      </NumberField>
-      <NumberField label="Suggestions in a hand" name="hand_size" value="3" min="2" max="6">
-        "How many each patron is dealt at a time. They can always ask for more."
-      </NumberField>
+      <Field
+        label="Answers needed to rank"
+        hint="Only yes and no count toward this. It can't be changed once the round starts."
+        type="number"
+        name="minimum"
+        value="10"
+        min="1"
+        max="1000"
+        required
+      />
+      <Field
+        label="Suggestions in a hand"
+        hint="How many each patron is dealt at a time. They can always ask for more."
+        type="number"
+        name="hand_size"
+        value="3"
+        min="2"
+        max="6"
+        required
+      />
     </div>
     <label>
       "Who may vote"
@@ -53,14 +67,6 @@ pub view StartRoundForm(carried_over: Int) {
     }
     <button class="primary">"Start the round"</button>
   </form>
-}
-
-view NumberField(label: Str, children: view(), ...input) {
-  <div>
-    <label>
-      {label} <input type="number" aria-label={label} required .../> <small>children()</small>
-    </label>
-  </div>
 }
 
 // By the librarian's own clock, as a datetime-local field writes it.
@@ -84,10 +90,7 @@ pub view ScheduleDialog(round: RoundInfo, on.close) {
       <h2>"Change the round"</h2>
       <Field label="Name" value={edit @draft.title} required/>
       <Field label="Voting closes" type="datetime-local" value={edit @draft.closes_at} required/>
-      <footer>
-        <button type="button" on.click={on.close()}>"Cancel"</button>
-        <button class="primary">"Save"</button>
-      </footer>
+      <DialogFooter verb="Save" on.cancel={on.close()}/>
     </form>
   </dialog.Dialog>
 }

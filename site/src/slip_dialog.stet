@@ -6,6 +6,7 @@ import widgets/dialog
 import ../../share/card_numbers
 import ../../src/people { Person }
 import ../../src/slips
+import ./form_parts { DialogFooter }
 import ./unsent_typing { CardNumberField }
 
 // `holder_name` is none if the card has no account yet.
@@ -32,10 +33,7 @@ pub view SlipDialog(everyone: List<Person>, on.close) {
           "Do they already have an account without this card? Then put the card on that account instead, from their row in People."
         </p>
         <CardNumberField/>
-        <footer>
-          <button type="button" on.click={on.close()}>"Cancel"</button>
-          <button class="primary">"Make the slip"</button>
-        </footer>
+        <DialogFooter verb="Make the slip" on.cancel={on.close()}/>
       </form>
     </dialog.Dialog>
   }

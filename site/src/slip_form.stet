@@ -3,7 +3,7 @@
 import calls
 import ../../src/account { UserName }
 import ../../src/slips
-import ./layout { Field }
+import ./form_parts { Field }
 import ./unsent_typing { CardNumberField, VisitorForm }
 
 pub view SlipForm(on.password_set) {
@@ -24,13 +24,12 @@ pub view SlipForm(on.password_set) {
   <VisitorForm on.submit={redeem(form)}>
     <CardNumberField/>
     <Field label="Code" name="code" required autocomplete="one-time-code" spellcheck="false"/>
-    <div>
-      <label>
-        "Name"
-        <input name="name" aria-label="Name" autocomplete="off"/>
-        <small>"Leave this blank if your slip is for a new password."</small>
-      </label>
-    </div>
+    <Field
+      label="Name"
+      hint="Leave this blank if your slip is for a new password."
+      name="name"
+      autocomplete="off"
+    />
     <Field
       label="Choose a password"
       name="password"

@@ -5,7 +5,7 @@ import widgets/toasts
 import ../../share/topics { Topic }
 import ../../src/rows/suggestion { Wording }
 import ../../src/suggestions { OwnSuggestion }
-import ./layout { Field }
+import ./form_parts { DialogFooter, Field }
 import ./quoting_notices { FormNotices }
 import ./similar_list { SimilarList }
 import ./unsent_typing { same_form_each_time }
@@ -47,12 +47,10 @@ pub view RewordDialog(suggestion: OwnSuggestion, on.close) {
       <h2>"Reword your suggestion"</h2>
       <WordingFields wording={edit @draft}/>
       <FormNotices/>
-      <footer>
-        <button type="button" on.click={on.close()}>"Cancel"</button>
-        <button class="primary">
-          if suggestion.progress is :waiting { "Save" } else { "Send again" }
-        </button>
-      </footer>
+      <DialogFooter
+        verb={if suggestion.progress is :waiting { "Save" } else { "Send again" }}
+        on.cancel={on.close()}
+      />
     </form>
   </dialog.Dialog>
 }

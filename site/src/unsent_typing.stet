@@ -4,7 +4,7 @@
 // notice (`stet doc WEB.typing`). That suits someone who is signed in, since signing out erases it
 // (app.stet). It doesn't suit a visitor, who never signs out, or anyone's card number.
 import browser
-import ./layout { Field }
+import ./form_parts { Field }
 
 // Stet puts typing back only if it knows that the form is for the same record as before. With no
 // key, any change to the rest of the screen leaves it unsure. So a form that makes something new,
