@@ -1,18 +1,14 @@
 // The librarians' list of accounts. For anyone else the query is refused, and they get the error
 // page.
-import fields
-import icons { Icon }
 import extra/data_table { Query }
-import widgets/dialog
-import widgets/menus
-import widgets/toasts
-import ../../share/card_numbers
 import ../../src/account
 import ../../src/people { Person }
-import ../../src/roles { Role }
-import ./form_parts { DialogFooter, Field }
-import ./library_card_dialog { LibraryCardDialog }
+import ./invite_dialog { InviteDialog }
 import ./layout { Layout }
+import ./library_card_dialog { LibraryCardDialog }
+import ./people_search { row_for }
+import ./person_menu { PersonMenu }
+import ./role_label { role_label }
 import ./slip_dialog { SlipDialog }
 
 view PeopleScreen() at "/people" in Layout {
@@ -84,83 +80,10 @@ view PeopleScreen() at "/people" in Layout {
   }
 }
 
-// A card may be typed or scanned with spaces and hyphens, which its listed number doesn't have. So
-// a row whose card matches also holds the search itself, for the table to find.
-data Row { person: Person, card_as_typed: Text }
-
-Row is fields.Fields
-
-fn row_for(person: Person, search: Str) -> Row {
-  is_match = person.card_number?.contains(card_numbers.tidy(search)) == true
-  Row { person, card_as_typed: if is_match { search } else { "" } }
-}
-
-table label(role: Role) -> Str {
-  :patron    => "Patron"
-  :librarian => "Librarian"
-  :admin     => "Admin"
-}
-
 view RoleCell(person: Person) {
   <div class="row">
-    {label(person.role)}
+    {role_label(person.role)}
     if person.is_invited { <span class="badge warning">"Invited"</span> }
     if person.is_disabled { <span class="badge danger">"Disabled"</span> }
   </div>
-}
-
-view PersonMenu(person: Person, is_admin: Bool, on.library_card) {
-  <menus.Menu
-    class="icon ghost"
-    aria-label="Change {person.email else person.card_number else person.name}"
-  >
-    view label() { <Icon name={icons.ellipsis}/> }
-    if person.role is :patron and not person.is_invited {
-      <menus.MenuItem on.click={on.library_card()}>
-        if person.card_number is none { "Add a library card" } else { "Replace their card" }
-      </menus.MenuItem>
-    }
-    for role in Role.all.filter(it => is_admin and person.email is not none and it != person.role)
-        key role {
-      <menus.MenuItem on.click={await Server.people.set_role(person.id, role)}>
-        "Make {role.name}"
-      </menus.MenuItem>
-    }
-    <menus.MenuItem on.click={await Server.people.set_disabled(person.id, not person.is_disabled)}>
-      if person.is_disabled { "Enable" } else { "Disable" }
-    </menus.MenuItem>
-    if person.is_invited {
-      <menus.MenuItem on.click={await Server.people.withdraw(person.id)}>
-        "Withdraw the invitation"
-      </menus.MenuItem>
-    }
-  </menus.Menu>
-}
-
-view InviteDialog(is_admin: Bool, on.close) {
-  <dialog.Dialog aria-label="Invite someone" on.close={on.close()}>
-    <form
-      on.submit={
-        await Server.people.invite(form)
-        toasts.show("They'll get an email with a link to choose a password.", kind: :success)
-        on.close()
-      }
-    >
-      <h2>"Invite someone"</h2>
-      <Field label="Their name" name="name" required autocomplete="off"/>
-      <Field label="Their email" name="email" type="email" required autocomplete="off"/>
-      <label>
-        "Their role"
-        <select name="role">
-          for role in Role.all.filter(it => is_admin or it is :patron) key role {
-            <option value={role}>{label(role)}</option>
-          }
-        </select>
-      </label>
-      if is_admin {
-        <p class="muted">"An admin can demote or disable any other admin, including you."</p>
-      }
-      <DialogFooter verb="Invite" on.cancel={on.close()}/>
-    </form>
-  </dialog.Dialog>
 }
