@@ -4,7 +4,6 @@ import error
 import smtp
 import server/backend { Password, Session, User }
 import ../share/card_numbers
-import ../share/joining { anyone_may_join }
 import ./account_mail
 import ./roles { Role }
 import ./state { database, State }
@@ -41,7 +40,6 @@ export mutation join(
 ) by anyone {
   safe to repeat
 
-  if not anyone_may_join { fail calls.forbidden("You need an invitation to join.") }
   account_mail.check_can_send()
   backend.sign_up_with_code(edit session, email, password, code, database, (draft, user) => {
     draft.state.names.insert(user.id, name)

@@ -1,6 +1,5 @@
 // Signing in and joining. Either one loads the page afresh, at the same address.
 import calls
-import ../../share/joining { anyone_may_join }
 import ../../src/account
 import ./form_parts { Field }
 import ./session
@@ -54,9 +53,7 @@ pub view SignInForm() {
     if @errand is :join | :use_slip {
       <button on.click={@errand = :sign_in}>"Back"</button>
     } else {
-      if anyone_may_join {
-        <button on.click={@errand = :join}>"Create an account"</button>
-      }
+      <button on.click={@errand = :join}>"Create an account"</button>
       <button on.click={@errand = :use_slip}>"I have a slip from the desk"</button>
     }
   </div>
