@@ -58,7 +58,7 @@ const only_for_admins = """
   /_calls/people/set_disabled
   """
 
-// This is called for each of two users, on one server.
+// This is called for each of two patrons, on one server.
 fn set_up_users(name: Str) -> Customer {
   (patron, signed_out, admin) = (joined(name), joined("old-{name}"), signed_in("admin"))
   expect signed_out.post("/_calls/sign_out", "").status() == 204
@@ -70,7 +70,7 @@ fn set_up_users(name: Str) -> Customer {
   put_card(admin, name, "card-of-{name}")
   Customer {
     people: [patron, by_slip],
-    staff: [copy admin, copy librarian],  // They may see every user's data.
+    staff: [copy admin, copy librarian],  // They may see every patron's data.
     staff_only: [
       "/_calls/people/* /_calls/replies/* /_calls/review/* /_calls/rounds/* /_calls/standings/*",
       "/_calls/hiding/* /_calls/library_cards/* /_calls/results/publish /_calls/slips/make",

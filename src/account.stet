@@ -1,4 +1,4 @@
-// Joining, signing in, and a user's own account.
+// Joining, signing in, and a person's own account.
 import calls
 import error
 import smtp
@@ -28,9 +28,8 @@ export query me_if_signed_in(user: User?, db: State) -> Me? by anyone {
 }
 
 // The page calls this twice: the first call mails a code, and the second brings it. Without that, a
-// stranger could take someone's address, and be given their records by staff who go by it. The
-// function that's passed last runs in the transaction that adds the user. It can refuse them or
-// save rows.
+// stranger could join under someone's address, and a librarian might put that person's library card
+// on the stranger's account.
 export mutation join(
   edit session: Session,
   name: UserName,

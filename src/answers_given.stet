@@ -40,7 +40,7 @@ spec fn State.times_said(self, id: Str, answer: Answer) -> Int {
   min(@ballots_saying(id, answer).size(), most_counted)
 }
 
-// ## Ranking, as the brief defines it
+// ## Ranking, as SPEC.md defines it
 // A skip is counted, and plays no other part.
 
 spec fn State.times_judged(self, id: Str) -> Int { @times_said(id, :yes) + @times_said(id, :no) }

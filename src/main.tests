@@ -6,7 +6,7 @@ import ./rounds
 import ./slips
 import ./voting
 
-// Starts the server and runs a scene. Put any settings that the server needs here, as in "LIMIT=5".
+// Starts the server with an admin and a mail relay, and runs a scene.
 pub fn play(scene: fn()) { play_on([], scene) }
 
 fn play_on(files: [(Str, [u8])], scene: fn()) {

@@ -1,6 +1,6 @@
-// What staff and admins do to other people's accounts. Each can change those of a lower rank, and
-// admins can also demote or disable each other. Nobody can change their own, so an admin is always
-// left.
+// What librarians and admins do to other people's accounts. Each can change those of a lower rank,
+// and admins can also demote or disable each other. Nobody can change their own, so an admin is
+// always left.
 //
 // Nothing here sets a password or an address, since whoever can do that can sign in as anyone, and
 // read what's private to them. People choose their own passwords, by a link that's mailed to them,
@@ -58,7 +58,7 @@ export query list(staff: Staff) -> List<Person> {
   })
 }
 
-// Adds a member, and mails them a link. Until they've used it, inviting them again sends a new one.
+// Adds an account, and mails a link to it. Until that's used, inviting them again sends a new one.
 // Checking the mail settings needs a port, which a transaction can't use. So this returns `After`,
 // and Invitation's `save` is the transaction.
 export mutation invite(_: Staff, name: UserName, email: Text, role: Role) -> After<Invitation, ()> {
@@ -88,7 +88,7 @@ export mutation set_role(staff: Staff, edit _db: State, edit tx: Tx, id: Text, r
   members.set_role(edit tx, id, role.rank(), members.as_staff(staff), database)
 }
 
-// For someone who has left. They're signed out and can't sign in, and their rows stay.
+// They're signed out and can't sign in, but their suggestions and answers stay.
 export mutation set_disabled(
   staff: Staff,
   edit _db: State,

@@ -73,7 +73,7 @@ pub spec fn Score.is_near(self, percent: Int) -> Bool {
 
 // ## What's proved of any two suggestions
 
-// The share as the brief defines it: a's yes / (yes + no) is more than b's.
+// The share as SPEC.md defines it: a's yes / (yes + no) is more than b's.
 spec fn has_higher_share(a: Score, b: Score) -> Bool {
   a.yes * (b.yes + b.no) > b.yes * (a.yes + a.no)
 }

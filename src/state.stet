@@ -30,7 +30,7 @@ pub type UserName = Text
   where not it.is_blank() and it.char_count() <= 100, "Enter a name of up to 100 characters."
 
 pub type State {
-  // By user id. Show these to others, and not email addresses.
+  // By user id. Only librarians are shown other people's.
   pub names: store.Table<Text, UserName> = store.Table(),
 
   // By id, which puts the oldest first.

@@ -35,7 +35,8 @@ test "characters are counted and compared in any script" {
   expect matched("किताब", "नई किताबें") == 1
 }
 
-// The ticket's words, for ASCII, with no stems.
+// NOTES.md's rule for matching words, spelled out for ASCII, with no stems. Keep it apart from
+// title_words.stet, which it checks.
 fn plain_words(title: Str) -> List<Text> {
   spaced = title.lower_ascii().bytes.map(b => if b is 'a'..='z' | '0'..='9' { b } else { ' ' })
   spaced.words().list().map(word => word.utf8_lossy()).filter(word => {

@@ -1,4 +1,4 @@
-// A user's own account.
+// Where someone sees their own account, and changes its password.
 import ../../src/account
 import ./form_parts { Field }
 import ./layout { Layout }
