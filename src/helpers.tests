@@ -234,3 +234,11 @@ pub fn make_slip_by_form(desk: BrowserTab, number: Str) -> Text {
   desk.click("Make the slip")
   copy desk.texts(css(".slip dd"))[1]
 }
+
+pub fn use_slip_by_form(tab: BrowserTab, number: Str, code: Str, name: Str, password: Str) {
+  tab.type("Card number", number)
+  tab.type("Code", code)
+  tab.type("Name", name)
+  tab.type("Choose a password", password)
+  tab.click("Use the slip")
+}

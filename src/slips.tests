@@ -8,7 +8,7 @@ import ./account
 import ./helpers {
   another_accounts, end_and_publish, holder, id_of, invited, joined, joined_by_slip, let_back_in,
   listed, make_slip, make_slip_by_form, post_sign_in, post_slip, put_card, results_for, say,
-  sign_in_by_form, signed_in, signed_in_by_card, suggest, who_signs_in,
+  sign_in_by_form, signed_in, signed_in_by_card, suggest, use_slip_by_form, who_signs_in,
 }
 import ./main { play }
 import ./people
@@ -262,14 +262,6 @@ test "a slip that was made for joining never opens the account that its card the
 }
 
 // ## Through the page
-
-fn use_slip_by_form(tab: BrowserTab, number: Str, code: Str, name: Str, password: Str) {
-  tab.type("Card number", number)
-  tab.type("Code", code)
-  tab.type("Name", name)
-  tab.type("Choose a password", password)
-  tab.click("Use the slip")
-}
 
 test "a librarian prints a slip, and its holder joins by following it" with test_tabs {
   play(() => {

@@ -2,7 +2,7 @@
 // visitor's.
 import test_tabs
 import server/scenarios
-import ./helpers { joined, signed_in, start_round, suggest, title_field, end_and_publish }
+import ./helpers { end_and_publish, joined, signed_in, start_round, suggest, title_field }
 import ./main { play }
 
 with scenarios, test_tabs
