@@ -33,8 +33,8 @@ pub State is saved_state.Stored {
       without_email: _,
     } = after
 
-    // A function that has such a line passes those of its callees on, for each change to prove.
-    // Without it, they'd have to hold for any two states at all (`stet doc SPEC.18.2`).
+    // This says nothing itself. But only a function that has a `proved require` passes on those of
+    // the functions that it calls, for each mutation and job to prove (`stet doc SPEC.18.2`).
     proved require true
 
     keep_account_rules(before, after, edit tx)       // Accounts
